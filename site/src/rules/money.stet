@@ -1,0 +1,64 @@
+// Amounts of money. Each is a whole number of cents, so no sum is ever rounded.
+
+pub const max_amount = 99_999_999_99
+
+// An amount that someone can enter. A balance that's worked out from these is a plain Int.
+pub type Cents = Int where 0 <= it <= max_amount
+
+pub type Percent = Int where 0 <= it <= 100
+
+// Rounds up, so that the tax that's put by is never a cent too little.
+pub fn tax_on(income: Int, rate: Percent) -> Int {
+  require income >= 0
+  claim 0 <= result <= income
+  claim 0 <= result * 100 - income * rate < 100
+
+  (income * rate).ceil_div(100)
+}
+
+// Reads an amount as a person types or pastes it, such as "$1,200.50", "12,50" or "80 + 15 - 5".
+pub fn read(typed: Str) -> Cents? {
+  var total = 0
+  for part in without_decoration(typed).split('+') {
+    var sign = 1
+    for term in part.split('-') {
+      total += sign * (try read_term(term))
+      sign = -1
+    }
+  }
+
+  Cents.of(total)
+}
+
+// Writes an amount in the plain form that a field starts with, such as "1200" or "12.50".
+pub fn write(amount: Cents) -> Text {
+  if amount % 100 == 0 { "{amount / 100}" } else { "{amount / 100}.{(amount % 100).zero_pad(2)}" }
+}
+
+fn without_decoration(typed: Str) -> Text {
+  var bare = ""
+  for c in typed.trim().chars {
+    if c is not ('$' | '€' | '£' | ' ' | '\u{a0}' | '\u{202f}') { bare.push_char(c) }
+  }
+
+  bare
+}
+
+// A comma is the decimal mark if at most two digits follow it. Otherwise the mark is a point, so
+// "1.200" is refused and not guessed at.
+fn read_term(term: Str) -> Cents? {
+  has_decimal_comma = term.cut_last(',').1 is some(tail) and tail.size <= 2
+  (mark, separator): (u8, u8) = if has_decimal_comma { (',', '.') } else { ('.', ',') }
+  (whole, after_mark) = term.cut(mark)
+  fraction = after_mark else ""
+  if fraction.size > 2 or (whole.is_empty() and fraction.is_empty()) { return none }
+
+  units = if whole.is_empty() { 0 } else { try read_grouped(whole, separator) }
+  Cents.of(units * 100 + (try fraction.pad_end(2, fill: '0').parse_digits(10)))
+}
+
+fn read_grouped(whole: Str, separator: u8) -> Cents? {
+  groups = whole.split(separator).list()
+  if groups[0].is_empty() or groups[1..].any(group => group.size != 3) { return none }
+  Cents.of(try groups.join("").parse_digits(10))
+}
