@@ -1,0 +1,87 @@
+// What an envelope is for, and what it holds during one month.
+import json { Json }
+import ./money { Cents }
+import ./months { Month, MonthOfYear }
+
+// Tax is filled from income, and the others from pay. `spare` gets the pay that's left over.
+pub type Goal = tax | monthly(amount: Cents) | yearly(amount: Cents, due: MonthOfYear) | spare
+
+pub data Envelope { key id: Int, name: Text, goal: Goal, is_protected: Bool = false }
+pub Envelope is Json
+
+// Every budget has these two, which are ranked first and last.
+pub const tax = Envelope { id: 0, name: "Tax", goal: :tax, is_protected: true }
+pub const spare = Envelope { id: 1, name: "Spending money", goal: :spare }
+
+pub fn Envelope.can_be_raided(self) -> Bool { not @is_protected and @goal is not :tax }
+
+// Whether its money is for spending now, and not owed to the tax office or to a later bill.
+pub fn Envelope.is_everyday(self) -> Bool { @goal is :monthly(_) | :spare }
+
+// A payment in the last few months before a yearly bill is due counts toward that bill. One that's
+// earlier is taken to be last year's, paid late.
+const early_payment_months = 5
+
+// One envelope's figures for one month.
+pub data Pot {
+  envelope: Envelope,
+  opening: Int = 0,
+  // What it asked for this month, and what it got.
+  wanted: Int = 0,
+  added: Int = 0,
+  spent: Int = 0,
+  // What came in to cover its overspending, or below zero, what was taken to cover another's.
+  moved: Int = 0,
+  // What had been paid toward its next yearly bill before this month.
+  paid_early: Int = 0,
+}
+
+pub fn Pot.balance(self) -> Int { @opening + @added - @spent + @moved }
+
+// The pot as it starts the month after `month`, with its leftover rolled forward.
+pub fn Pot.rolled_forward(self, month: Month) -> Pot {
+  is_bill_near =
+    @envelope.goal is :yearly(_, due) and 1 <= months.until(month, due) <= early_payment_months
+
+  Pot {
+    envelope: @envelope,
+    opening: @balance(),
+    paid_early: if is_bill_near { @paid_early + @spent } else { 0 },
+  }
+}
+
+// What the pot asks of this month's pay, unless she has typed another amount.
+pub fn Pot.usual_want(self, month: Month) -> Int {
+  claim result >= 0
+
+  match @envelope.goal {
+    :monthly(amount) => amount
+    :yearly(amount, due) => instalment(amount - @paid_early - @opening, months.until(month, due))
+    :tax | :spare => 0
+  }
+}
+
+// Spreads what's missing over this month and those that are left until the bill is due.
+fn instalment(missing: Int, months_left: Int) -> Int {
+  require months_left >= 0
+
+  // At this rate the bill is met in time, and at a cent less it wouldn't be.
+  claim result >= 0 and result * (months_left + 1) >= missing
+  claim result == 0 or (result - 1) * (months_left + 1) < missing
+
+  max(0, missing).ceil_div(months_left + 1)
+}
+
+// What a forecast expects the pot still to spend this month.
+pub fn Pot.still_to_spend(self, month: Month) -> Int {
+  claim result >= 0
+
+  usual = match @envelope.goal {
+    :monthly(_) => @wanted
+    :yearly(amount, due) => if months.of_year(month) == due { amount - @paid_early } else { 0 }
+    :spare => @added
+    :tax => 0
+  }
+
+  max(0, usual - @spent)
+}

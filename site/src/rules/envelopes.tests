@@ -1,0 +1,33 @@
+const january = months.of(2027, 1)
+const insurance = Envelope { id: 2, name: "Insurance", goal: :yearly(100_00, 3) }
+
+// What the envelope asks for in each month from January, if it always gets that and spends `spent`.
+fn instalments(spent: [Int]) -> List<Int> {
+  var pot = Pot { envelope: insurance }, asked = List<Int>()
+  for index, amount in spent {
+    pot.added = pot.usual_want(january + index)
+    pot.spent = amount
+    asked.push(pot.added)
+    pot = pot.rolled_forward(january + index)
+  }
+
+  asked
+}
+
+test "a yearly bill is saved for exactly, and then over the next twelve months" {
+  expect instalments([0, 0, 100_00, 0]) == [33_34, 33_33, 33_33, 8_34]
+}
+
+test "what's paid early isn't saved for a second time" {
+  expect instalments([30_00, 36_67, 33_33, 0]) == [33_34, 33_33, 33_33, 8_34]
+}
+
+test "a bill that's paid late doesn't count as next year's" {
+  expect instalments([0, 0, 0, 100_00, 0]) == [33_34, 33_33, 33_33, 0, 9_10]
+}
+
+test "a forecast expects a bill in its month, less what's been paid" {
+  pot = Pot { envelope: insurance, paid_early: 10_00, spent: 25_00 }
+  expect pot.still_to_spend(january + 1) == 0
+  expect pot.still_to_spend(january + 2) == 65_00
+}
