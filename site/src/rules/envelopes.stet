@@ -23,31 +23,58 @@ pub fn Envelope.is_everyday(self) -> Bool { @goal is :monthly(_) | :spare }
 const early_payment_months = 5
 
 // One envelope's figures for one month.
-pub data Pot {
-  envelope: Envelope,
-  opening: Int = 0,
-  // What it asked for this month, and what it got.
-  wanted: Int = 0,
-  added: Int = 0,
-  spent: Int = 0,
+pub type Pot {
+  pub readonly envelope: Envelope,
+  pub readonly opening: Int,
+  // What it asked of this month's pay, and what it got.
+  pub wanted: Int = 0,
+  pub readonly added: Int = 0,
+  pub readonly spent: Int = 0,
   // What came in to cover its overspending, or below zero, what was taken to cover another's.
-  moved: Int = 0,
+  pub readonly moved: Int = 0,
+  pub readonly balance: Int,
   // What had been paid toward its next yearly bill before this month.
-  paid_early: Int = 0,
+  pub readonly paid_early: Int = 0,
+}
+  claim @balance == @opening + @added - @spent + @moved and @added >= 0 and @spent >= 0
+  // No code anywhere can raid tax or a protected envelope.
+  claim if @envelope.is_protected or @envelope.goal is :tax { @moved >= 0 }
+
+pub fn Pot.new(envelope: Envelope, opening: Int, paid_early: Int = 0) -> Pot {
+  Pot { envelope, opening, balance: opening, paid_early }
 }
 
-pub fn Pot.balance(self) -> Int { @opening + @added - @spent + @moved }
+pub fn Pot.add(edit self, amount: Int) {
+  proved require amount >= 0
+
+  @added += amount
+  @balance += amount
+}
+
+pub fn Pot.spend(edit self, amount: Int) {
+  proved require amount >= 0
+
+  @spent += amount
+  @balance -= amount
+}
+
+pub fn Pot.move(edit self, amount: Int) {
+  proved require amount >= 0 or @envelope.can_be_raided()
+
+  @moved += amount
+  @balance += amount
+}
+
+pub spec fn Pot.differs_only_by_moves(self, other: Pot) -> Bool {
+  self == Pot { ..other, moved: @moved, balance: @balance }
+}
 
 // The pot as it starts the month after `month`, with its leftover rolled forward.
 pub fn Pot.rolled_forward(self, month: Month) -> Pot {
   is_bill_near =
     @envelope.goal is :yearly(_, due) and 1 <= months.until(month, due) <= early_payment_months
 
-  Pot {
-    envelope: @envelope,
-    opening: @balance(),
-    paid_early: if is_bill_near { @paid_early + @spent } else { 0 },
-  }
+  Pot(@envelope, @balance, paid_early: if is_bill_near { @paid_early + @spent } else { 0 })
 }
 
 // What the pot asks of this month's pay, unless she has typed another amount.

@@ -2,11 +2,11 @@ const january = months.of(2027, 1)
 const insurance = Envelope { id: 2, name: "Insurance", goal: :yearly(100_00, 3) }
 
 // What the envelope asks for in each month from January, if it always gets that and spends `spent`.
-fn instalments(spent: [Int]) -> List<Int> {
-  var pot = Pot { envelope: insurance }, asked = List<Int>()
+fn instalments(spent: [Cents]) -> List<Int> {
+  var pot = Pot(insurance, 0), asked = List<Int>()
   for index, amount in spent {
-    pot.added = pot.usual_want(january + index)
-    pot.spent = amount
+    pot.add(pot.usual_want(january + index))
+    pot.spend(amount)
     asked.push(pot.added)
     pot = pot.rolled_forward(january + index)
   }
@@ -27,7 +27,8 @@ test "a bill that's paid late doesn't count as next year's" {
 }
 
 test "a forecast expects a bill in its month, less what's been paid" {
-  pot = Pot { envelope: insurance, paid_early: 10_00, spent: 25_00 }
+  var pot = Pot(insurance, 90_00, paid_early: 10_00)
+  pot.spend(25_00)
   expect pot.still_to_spend(january + 1) == 0
   expect pot.still_to_spend(january + 2) == 65_00
 }

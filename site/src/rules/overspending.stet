@@ -1,0 +1,117 @@
+// Covers overspending. Pots are listed from the most important to the least.
+import ./envelopes { Pot }
+
+// `to` and `from` are positions in the list of pots. `from` is none if the reserve paid.
+pub data Raid { to: Size, from: Size?, amount: Int }
+
+pub spec fn total(pots: [Pot]) -> Int { pots.sum(pot => pot.balance) }
+
+pub spec fn from_reserve(raids: [Raid]) -> Int {
+  raids.sum(raid => if raid.from is none { raid.amount } else { 0 })
+}
+
+// Brings every overspent pot back to zero, and returns where the money came from.
+pub fn cover(edit pots: List<Pot>, edit reserve: Int) -> List<Raid> {
+  claim are_covered(old pots, pots)
+  claim every pot in pots { pot.balance >= 0 }
+  claim total(pots) + reserve == total(old pots) + old reserve
+  claim reserve == old reserve - from_reserve(result) and reserve <= old reserve
+  claim every raid in result { is_fair(raid, pots) }
+  claim every at in 0..pots.size { pots[at].moved == (old pots)[at].moved + net(result, at) }
+  claim if (old pots).all(pot => pot.balance >= 0) { result.is_empty() }
+
+  var raids = List<Raid>()
+  for needy in 0..pots.size {
+    invariant total(pots) + reserve == total(old pots) + old reserve
+    invariant every raid in raids { is_fair(raid, pots) }
+
+    spec before = pots
+    borrowed = borrow(edit pots, needy)
+    prove every raid in raids { is_fair(raid, pots) } by { stays_fair(raid, before, pots) }
+    raids.extend(borrowed)
+
+    uncovered = -pots[needy].balance
+    if uncovered > 0 {
+      raids.push(Raid { to: needy, from: none, amount: uncovered })
+      spec drained = pots
+      prove every raid in raids { is_fair(raid, pots) }
+      reserve -= uncovered
+      pots[needy].move(uncovered)
+      prove every raid in raids { is_fair(raid, pots) } by { stays_fair(raid, drained, pots) }
+    }
+  }
+
+  raids
+}
+
+// Covers as much of one pot's overspending as the pots below it can, starting with the last.
+fn borrow(edit pots: List<Pot>, needy: Size) -> List<Raid> {
+  require needy < pots.size
+  claim are_covered(old pots, pots) and total(pots) == total(old pots)
+  claim pots[needy].balance >= 0 or are_drained(pots, needy)
+  claim every raid in result { is_fair(raid, pots) }
+  claim from_reserve(result) == 0
+  claim every at in 0..pots.size { pots[at].moved == (old pots)[at].moved + net(result, at) }
+  claim if (old pots)[needy].balance >= 0 { result.is_empty() }
+
+  var raids = List<Raid>()
+  for lender in reverse needy + 1..pots.size {
+    invariant total(pots) == total(old pots)
+    invariant every raid in raids { is_fair(raid, pots) }
+    invariant pots[needy].balance >= 0 or are_drained(pots, lender)
+
+    amount = min(-pots[needy].balance, pots[lender].balance)
+    if amount > 0 and pots[lender].envelope.can_be_raided() {
+      raids.push(Raid { to: needy, from: lender, amount })
+      spec before = pots
+      prove every raid in raids { is_fair(raid, pots) }
+      pots[lender].move(-amount)
+      pots[needy].move(amount)
+      prove every raid in raids { is_fair(raid, pots) } by { stays_fair(raid, before, pots) }
+    }
+  }
+
+  raids
+}
+
+proof fn stays_fair(raid: Raid, before: [Pot], after: [Pot]) {
+  require is_fair(raid, before) and are_covered(before, after)
+  claim is_fair(raid, after)
+}
+
+// Only `moved` changes. No pot gets more than it overspent, or gives what it doesn't have, and tax
+// and protected pots give nothing.
+pub spec fn are_covered(before: [Pot], after: [Pot]) -> Bool {
+  after.size == before.size and every at in 0..after.size {
+    (was, now) = (before[at], after[at])
+    now.differs_only_by_moves(was)
+      and min(was.balance, 0) <= now.balance <= max(was.balance, 0)
+      and (if was.envelope.is_protected or was.envelope.goal is :tax { now.moved >= was.moved })
+  }
+}
+
+// Money only comes from a less important pot, and only once those below it have nothing to give.
+// The reserve comes after them all.
+pub spec fn is_fair(raid: Raid, pots: [Pot]) -> Bool {
+  raid.amount > 0
+    and raid.to < pots.size
+    and (if raid.from is some(from) { raid.to < from < pots.size })
+    and are_drained(pots, raid.from else raid.to)
+}
+
+spec fn are_drained(pots: [Pot], below: Int) -> Bool {
+  every at in 0..pots.size {
+    if at > below and pots[at].envelope.can_be_raided() { pots[at].balance <= 0 }
+  }
+}
+
+// What the raids bring to a pot, less what they take from it.
+pub spec fn net(raids: [Raid], at: Int) -> Int {
+  raids.sum(raid => if raid.to == at {
+    raid.amount
+  } else if raid.from == at {
+    -raid.amount
+  } else {
+    0
+  })
+}
