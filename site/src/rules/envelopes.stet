@@ -6,6 +6,10 @@ import ./months { Month, MonthOfYear }
 // Tax is filled from income, and the others from pay. `spare` gets the pay that's left over.
 pub type Goal = tax | monthly(amount: Cents) | yearly(amount: Cents, due: MonthOfYear) | spare
 
+pub fn Goal.due(self) -> MonthOfYear? {
+  if self is :yearly(_, due) { due } else { none }
+}
+
 pub data Envelope { key id: Int, name: Text, goal: Goal, is_protected: Bool = false }
 pub Envelope is Json
 
@@ -75,6 +79,12 @@ pub fn Pot.rolled_forward(self, month: Month) -> Pot {
     @envelope.goal is :yearly(_, due) and 1 <= months.until(month, due) <= early_payment_months
 
   Pot(@envelope, @balance, paid_early: if is_bill_near { @paid_early + @spent } else { 0 })
+}
+
+// The pot at the start of a month, after its envelope's name, goal or protection has changed.
+pub fn Pot.relabeled(self, envelope: Envelope) -> Pot {
+  is_same_bill = envelope.goal.due() == @envelope.goal.due()
+  Pot(envelope, @balance, paid_early: if is_same_bill { @paid_early } else { 0 })
 }
 
 // What the pot asks of this month's pay, unless she has typed another amount.

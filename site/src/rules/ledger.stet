@@ -1,0 +1,138 @@
+// Works out one month. Income goes to tax and the reserve, pay goes from the reserve to the
+// envelopes, and spending comes out of the envelopes.
+import ./envelopes { Envelope, Pot }
+import ./money { Cents, Percent }
+import ./months { Month }
+import ./overspending { Raid, total }
+
+// Where all her money is. The pots are in order of importance, from tax to spending money.
+pub data Holdings { reserve: Int, pots: List<Pot> }
+
+pub spec fn Holdings.worth(self) -> Int { @reserve + total(@pots) }
+
+// What goes into a month. `wanted` and `spent` are by envelope id, and `wanted` only has the
+// amounts that she has typed over the usual ones.
+pub data Sheet {
+  month: Month,
+  income: Int,
+  tax_rate: Percent,
+  pay: Cents,
+  wanted: Map<Int, Cents> = Map(),
+  spent: Map<Int, Cents> = Map(),
+} where income >= 0
+
+// What comes out of a month. `pay` is what the reserve could really give.
+pub data Statement { sheet: Sheet, tax: Int, pay: Int, raids: List<Raid>, closing: Holdings }
+
+pub fn settle(opening: Holdings, sheet: Sheet) -> Statement {
+  require opening.pots.size >= 2
+  spec closing = result.closing
+  spec before_pay = opening.reserve + sheet.income - result.tax
+
+  claim identical(result.sheet, sheet)
+  claim closing.worth() == opening.worth() + sheet.income - sheet.spent.values().sum()
+  claim closing.pots.size == opening.pots.size
+  claim every at, pot in closing.pots {
+    pot.balance >= 0
+      and pot.envelope == opening.pots[at].envelope
+      and pot.opening == opening.pots[at].opening
+  }
+
+  // The first pot gets the tax on the income, and pay never overdraws the reserve.
+  claim result.tax == money.tax_on(sheet.income, sheet.tax_rate)
+  claim closing.pots[0].added == opening.pots[0].added + result.tax
+  claim result.pay == min(sheet.pay, max(0, before_pay))
+  claim closing.reserve == before_pay - result.pay - overspending.from_reserve(result.raids)
+  claim every raid in result.raids { overspending.is_fair(raid, closing.pots) }
+  claim if sheet.spent.is_empty() and opening.pots.all(pot => pot.balance >= 0) {
+    closing.reserve == before_pay - result.pay
+  }
+
+  var pots = opening.pots, reserve = opening.reserve
+  tax = money.tax_on(sheet.income, sheet.tax_rate)
+  pots[0].add(tax)
+  reserve += sheet.income - tax
+
+  pay = reserve.clamp(0, sheet.pay)
+  reserve -= pay
+  share_out(edit pots, pay, sheet)
+
+  charge(edit pots, sheet.spent)
+  raids = overspending.cover(edit pots, edit reserve)
+  Statement { sheet, tax, pay, raids, closing: Holdings { reserve, pots } }
+}
+
+// Fills the envelopes in order of importance, and gives the last one whatever is left.
+fn share_out(edit pots: List<Pot>, pay: Int, sheet: Sheet) {
+  require pots.size >= 2 and pay >= 0
+  claim total(pots) == total(old pots) + pay
+  claim are_same_pots(old pots, pots) and pots[0] == (old pots)[0]
+  claim every at, pot in pots { pot.balance >= (old pots)[at].balance }
+
+  var left = pay
+  last = pots.size - 1
+  for at in 1..last {
+    invariant left >= 0 and total(pots) + left == total(old pots) + pay
+
+    edit pot = pots[at]
+    pot.wanted = sheet.wanted.get(pot.envelope.id) else pot.usual_want(sheet.month)
+    share = min(left, pot.wanted)
+    pot.add(share)
+    left -= share
+  }
+
+  pots[last].add(left)
+}
+
+// What was spent from an envelope that has since been removed is charged to the last one.
+fn charge(edit pots: List<Pot>, spent: Map<Int, Cents>) {
+  require pots.size >= 1
+  claim total(pots) == total(old pots) - spent.values().sum()
+  claim are_same_pots(old pots, pots) and pots[0].added == (old pots)[0].added
+  claim if spent.is_empty() { pots == old pots }
+
+  for id, amount in spent {
+    at = pots.find_where(pot => pot.envelope.id == id) else (pots.size - 1)
+    pots[at].spend(amount)
+  }
+}
+
+spec fn are_same_pots(before: [Pot], after: [Pot]) -> Bool {
+  after.size == before.size and every at, pot in after {
+    pot.envelope == before[at].envelope and pot.opening == before[at].opening
+  }
+}
+
+// Opens the month after `month`, in which each envelope starts with its leftover.
+pub fn Holdings.rolled_forward(self, month: Month) -> Holdings {
+  claim result.reserve == @reserve and result.pots.size == @pots.size
+  claim result.worth() == @worth()
+  claim every at, pot in result.pots {
+    pot.envelope == @pots[at].envelope
+      and pot.opening == @pots[at].balance
+      and pot.balance == pot.opening
+  }
+
+  Holdings { reserve: @reserve, pots: @pots.map(pot => pot.rolled_forward(month)) }
+}
+
+// Starts a month with these envelopes, which may have been added to, changed or reordered. What a
+// removed envelope held goes back to the reserve.
+pub fn Holdings.arranged(self, ranked: [Envelope]) -> Holdings {
+  claim result.worth() == @worth()
+  claim result.pots.size == ranked.size
+  claim every at, pot in result.pots { pot.envelope == ranked[at] }
+
+  var unclaimed = @pots, pots = List<Pot>()
+  for envelope in ranked {
+    invariant total(pots) + total(unclaimed) == total(@pots)
+
+    if unclaimed.find_where(pot => pot.envelope.id == envelope.id) is some(at) {
+      pots.push(unclaimed.remove(at).relabeled(envelope))
+    } else {
+      pots.push(Pot(envelope, 0))
+    }
+  }
+
+  Holdings { reserve: @reserve + unclaimed.sum(pot => pot.balance), pots }
+}
