@@ -1,0 +1,108 @@
+// The record of what has really happened. Expected income isn't kept here, so nothing that's worked
+// out from the books can include it.
+import json { Json }
+import ./envelopes { Envelope, Pot }
+import ./ledger { Holdings, Sheet, Statement }
+import ./money { Cents, Percent }
+import ./months { Month }
+
+// How a month is run. `envelopes` has her own, from the most important to the least.
+pub data Rules { pay: Cents, tax_rate: Percent, envelopes: List<Envelope> }
+
+pub fn Rules.ranked(self) -> List<Envelope> { [envelopes.tax] + @envelopes + [envelopes.spare] }
+
+// What she has typed for one month. `received` is by client, and the other maps are by envelope.
+pub data Entries {
+  received: Map<Int, Cents> = Map(),
+  spent: Map<Int, Cents> = Map(),
+  wanted: Map<Int, Cents> = Map(),
+  pay: Cents? = none,
+  // The rules that a past month had, if they've been changed since.
+  rules: Rules? = none,
+}
+
+pub data Books {
+  start: Month,
+  opening_reserve: Cents,
+  opening_tax: Cents = 0,
+  rules: Rules,
+  entries: Map<Month, Entries> = Map(),
+}
+
+pub Books is Json
+
+pub fn Books.entries_in(self, month: Month) -> Entries { @entries.get(month) else Entries {} }
+
+pub fn Books.edit_month(edit self, month: Month) -> edit Entries {
+  @entries.get_or_insert(month, Entries {})
+}
+
+pub fn Books.rules_in(self, month: Month) -> Rules { @entries_in(month).rules else @rules }
+
+// Changes the rules from the month `now` on.
+pub fn Books.set_rules(edit self, now: Month, take rules: Rules) {
+  claim @rules == rules
+  claim every month in @start..now { @rules_in(month) == (old self).rules_in(month) }
+
+  // A later month only has rules of its own if the device's clock has gone back.
+  for month, edit entries in @entries {
+    if month >= now { entries.rules = none }
+  }
+
+  for month in @start..now {
+    invariant every done in @start..month { @entries.get(done)?.rules == (old self).rules_in(done) }
+    invariant every later in month..now { @rules_in(later) == (old self).rules_in(later) }
+
+    kept = @rules_in(month)
+    @edit_month(month).rules = kept
+  }
+
+  @rules = rules
+}
+
+pub fn Books.sheet(self, month: Month) -> Sheet {
+  (entries, rules) = (@entries_in(month), @rules_in(month))
+  Sheet {
+    month,
+    income: entries.received.values().sum(amount => amount),
+    tax_rate: rules.tax_rate,
+    pay: entries.pay else rules.pay,
+    wanted: entries.wanted,
+    spent: entries.spent,
+  }
+}
+
+// Her money at the end of `last`: what she began with, plus all she received, less all she spent.
+pub spec fn Books.money(self, last: Int) -> Int {
+  if last < @start { return @opening_reserve + @opening_tax }
+  flow = match @entries.get(last) {
+    some(entries) => entries.received.values().sum() - entries.spent.values().sum()
+    none => 0
+  }
+
+  @money(last - 1) + flow
+}
+
+// Every month from the first until now, and what this month opened with.
+pub data Accounts { statements: List<Statement>, opening: Holdings }
+
+pub fn Books.accounts(self, now: Month) -> Accounts {
+  require @start <= now
+  claim result.statements.size == now - @start + 1 and result.opening.pots.size >= 2
+  claim every at, statement in result.statements {
+    statement.closing.worth() == @money(@start + at)
+  }
+
+  var carried = Holdings { reserve: @opening_reserve, pots: [Pot(envelopes.tax, @opening_tax)] }
+  var statements = List<Statement>(), opening = carried
+  for month in @start..=now {
+    invariant carried.worth() == @money(month - 1)
+
+    opening = carried.arranged(@rules_in(month).ranked())
+    statement = ledger.settle(opening, @sheet(month))
+    carried = statement.closing.rolled_forward(month)
+    statements.push(statement)
+  }
+
+  Accounts { statements, opening }
+}
