@@ -90,7 +90,7 @@ pub fn Books.accounts(self, now: Month) -> Accounts {
   require @start <= now
   claim result.statements.size == now - @start + 1 and result.opening.pots.size >= 2
   claim every at, statement in result.statements {
-    statement.closing.worth() == @money(@start + at)
+    statement.closing.worth() == @money(@start + at) and statement.closing.is_covered()
   }
 
   var carried = Holdings { reserve: @opening_reserve, pots: [Pot(envelopes.tax, @opening_tax)] }

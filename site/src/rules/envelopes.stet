@@ -19,9 +19,6 @@ pub const spare = Envelope { id: 1, name: "Spending money", goal: :spare }
 
 pub fn Envelope.can_be_raided(self) -> Bool { not @is_protected and @goal is not :tax }
 
-// Whether its money is for spending now, and not owed to the tax office or to a later bill.
-pub fn Envelope.is_everyday(self) -> Bool { @goal is :monthly(_) | :spare }
-
 // A payment in the last few months before a yearly bill is due counts toward that bill. One that's
 // earlier is taken to be last year's, paid late.
 const early_payment_months = 5

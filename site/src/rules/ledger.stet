@@ -10,6 +10,8 @@ pub data Holdings { reserve: Int, pots: List<Pot> }
 
 pub spec fn Holdings.worth(self) -> Int { @reserve + total(@pots) }
 
+pub fn Holdings.is_covered(self) -> Bool { @pots.all(pot => pot.balance >= 0) }
+
 // What goes into a month. `wanted` and `spent` are by envelope id, and `wanted` only has the
 // amounts that she has typed over the usual ones.
 pub data Sheet {
@@ -44,7 +46,7 @@ pub fn settle(opening: Holdings, sheet: Sheet) -> Statement {
   claim result.pay == min(sheet.pay, max(0, before_pay))
   claim closing.reserve == before_pay - result.pay - overspending.from_reserve(result.raids)
   claim every raid in result.raids { overspending.is_fair(raid, closing.pots) }
-  claim if sheet.spent.is_empty() and opening.pots.all(pot => pot.balance >= 0) {
+  claim if sheet.spent.is_empty() and opening.is_covered() {
     closing.reserve == before_pay - result.pay
   }
 

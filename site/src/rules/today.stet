@@ -1,0 +1,47 @@
+// Where her money is today. This only reads the books, which have no expected income in them.
+import ./books { Books }
+import ./envelopes { Pot }
+import ./months { Month }
+import ./overspending
+
+// The first four add up to `money`. `available` is what may be spent.
+pub data Today { reserve: Int, tax: Int, bills: Int, everyday: Int, money: Int, available: Int }
+
+pub fn of(books: Books, now: Month) -> Today {
+  require books.start <= now
+  claim result.money == books.money(now)
+  claim result.reserve + result.tax + result.bills + result.everyday == result.money
+  claim result.available == max(0, result.everyday + min(0, result.reserve))
+
+  // Spending all that's available never touches money that she doesn't have, or has put by.
+  claim result.tax >= 0 and result.bills >= 0
+  claim result.available == 0 or result.available <= books.money(now) - result.tax - result.bills
+
+  statements = books.accounts(now).statements
+  closing = statements[now - books.start].closing
+  (tax, bills, everyday) = add_up(closing.pots)
+  Today {
+    reserve: closing.reserve,
+    tax,
+    bills,
+    everyday,
+    money: closing.reserve + tax + bills + everyday,
+    available: max(0, everyday + min(0, closing.reserve)),
+  }
+}
+
+fn add_up(pots: [Pot]) -> (Int, Int, Int) {
+  claim result.0 + result.1 + result.2 == overspending.total(pots)
+  claim if pots.all(pot => pot.balance >= 0) { result.0 >= 0 and result.1 >= 0 }
+
+  var tax = 0, bills = 0, everyday = 0
+  for pot in pots {
+    match pot.envelope.goal {
+      :tax => tax += pot.balance
+      :yearly(_, _) => bills += pot.balance
+      :monthly(_) | :spare => everyday += pot.balance
+    }
+  }
+
+  (tax, bills, everyday)
+}
