@@ -22,6 +22,7 @@ pub fn run(take start: Holdings, sheets: [Sheet]) -> List<Statement> {
   require start.pots.size >= 2 and start.is_covered()
   require sheets.all(sheet => sheet.spent.is_empty() and sheet.month > 0)
   claim is_forecast(result, start.reserve, sheets)
+  claim every at, statement in result { identical(statement.sheet, sheets[at]) }
 
   spec reserve = start.reserve
   var closing = start, statements = List<Statement>()

@@ -1,0 +1,94 @@
+// Everything that the page shows, worked out from a budget.
+import ./budget { Budget, max_horizon }
+import ./forecast
+import ./ledger { Sheet, Statement }
+import ./months { Month }
+import ./steady { Steady }
+import ./today { Today }
+
+pub data Outlook {
+  now: Month,
+  // These two only count money that she has received. `actual` ends with this month.
+  today: Today,
+  actual: List<Statement>,
+  // These count what's expected too. `coming` begins with next month.
+  month_end: Statement,
+  coming: List<Statement>,
+  // What each month up to the horizon adds to the reserve, and the pay that this allows.
+  incomes: List<Int>,
+  steady: Steady,
+}
+
+pub fn of(budget: Budget, now: Month) -> Outlook {
+  require budget.books.start <= now
+  claim result.now == now and result.today == today.of(budget.books, now)
+  claim identical(result.actual, budget.books.accounts(now).statements)
+
+  spec reserve = result.month_end.closing.reserve
+  spec sheets = result.coming.map(statement => statement.sheet)
+  claim forecast.is_forecast(result.coming, reserve, sheets)
+  claim result.incomes == sheets[..budget.horizon].map(forecast.after_tax)
+  claim steady.is_steadiest(result.steady, reserve, result.incomes, budget.cushion)
+
+  accounts = budget.books.accounts(now)
+  var month_end = ledger.settle(accounts.opening, hopeful_sheet(budget, now))
+  forecast.spend_as_planned(edit month_end)
+
+  planned = List.filled_by(max_horizon, ahead => coming_sheet(budget, now + 1 + ahead))
+  incomes = forecast.incomes(planned[..budget.horizon])
+  Outlook {
+    now,
+    today: today.of(budget.books, now),
+    actual: accounts.statements,
+    coming: forecast.run(month_end.closing, planned),
+    steady: steady.find(month_end.closing.reserve, incomes, budget.cushion),
+    month_end,
+    incomes,
+  }
+}
+
+// A month as it will be if everyone pays. What's late from earlier months isn't counted on.
+fn hopeful_sheet(budget: Budget, month: Month) -> Sheet {
+  sheet = budget.books.sheet(month)
+  awaited = budget.clients.sum(client => budget.still_expected(month, client.id))
+  Sheet { ..sheet, income: sheet.income + awaited }
+}
+
+fn coming_sheet(budget: Budget, month: Month) -> Sheet {
+  Sheet { ..hopeful_sheet(budget, month), spent: Map() }
+}
+
+pub fn Outlook.this_month(self) -> read Statement { @actual[@actual.size - 1] }
+
+// The real figures for a month up to this one, and the forecast for a later one.
+pub fn Outlook.statement(self, month: Month) -> read Statement? {
+  if month > @now {
+    @coming.get(month - @now - 1)
+  } else {
+    @actual.get(month - @actual[0].sheet.month)
+  }
+}
+
+pub fn Outlook.limiting_month(self) -> Month { @now + 1 + @steady.limit }
+
+// The reserve at the end of each month up to the horizon, if she drew `pay` in all of them.
+pub fn Outlook.reserves(self, pay: Int) -> List<Int> {
+  steady.reserves(@month_end.closing.reserve, @incomes, pay)
+}
+
+// The steady pay if every expected payment came a month late.
+pub fn Outlook.pay_if_late(self, cushion: Int) -> Int {
+  (real, hoped) = (@this_month(), @month_end)
+  delayed = (hoped.sheet.income - hoped.tax) - (real.sheet.income - real.tax)
+  @pay_from([delayed] + @incomes[..@incomes.size - 1], cushion)
+}
+
+// The steady pay if nothing more came at all.
+pub fn Outlook.pay_if_nothing_comes(self, cushion: Int) -> Int {
+  @pay_from(@incomes.map(_ => 0), cushion)
+}
+
+// Late money would also leave this month's pay short, which mustn't be made to look like a gain.
+fn Outlook.pay_from(self, incomes: [Int], cushion: Int) -> Int {
+  min(@steady.pay, steady.find(@this_month().closing.reserve, incomes, cushion).pay)
+}
