@@ -1,0 +1,57 @@
+// What the page tests share.
+import json
+import test_tabs { BrowserTab, css, open_blank_tab }
+import ./rules/books { Books, Rules }
+import ./rules/budget { Budget }
+import ./rules/envelopes { Envelope }
+import ./rules/months
+
+// A test's clock starts on the first of March 2027.
+pub const now = months.of(2027, 3)
+
+pub const harbor = 2
+pub const rent = 3
+pub const food = 4
+pub const insurance = 5
+pub const treats = 6
+
+// A budget that's small enough to work out by hand. It began last month, and looks four months
+// ahead. With 25% tax and a pay of $2,000, it goes like this:
+//
+//                   Feb     Mar   Apr   May      Jun   Jul
+//     Received    4,000     800
+//     Expected    4,400   2,000               12,000
+//     Reserve     6,000   4,600
+pub fn small_budget() -> Budget {
+  ranked: List<Envelope> = [
+    Envelope { id: rent, name: "Rent", goal: :monthly(1000_00), is_protected: true },
+    Envelope { id: food, name: "Food", goal: :monthly(400_00) },
+    Envelope { id: insurance, name: "Insurance", goal: :yearly(600_00, 5), is_protected: true },
+    Envelope { id: treats, name: "Treats", goal: :monthly(100_00) },
+  ]
+  rules = Rules { pay: 2000_00, tax_rate: 25, envelopes: ranked }
+  books = Books { start: now - 1, opening_reserve: 5000_00, rules }
+  var small = Budget { books, cushion: 500_00, horizon: 4 }
+  small.add_client("Harbor")
+  small.next_id = treats + 1
+  small.set_received(now - 1, harbor, 4000_00)
+  small.set_received(now, harbor, 800_00)
+  small.set_expected(now - 1, harbor, 4400_00)
+  small.set_expected(now, harbor, 2000_00)
+  small.set_expected(now + 3, harbor, 12000_00)
+  small.books.edit_month(now - 1).spent =
+    Map.of_pairs([(rent, 1000_00), (food, 370_25), (treats, 100_00), (envelopes.spare.id, 300_00)])
+  small
+}
+
+pub fn open_with(saved: Budget) -> BrowserTab {
+  tab = open_blank_tab()
+  tab.store(:local, "budget", json.encode(saved))
+  tab.visit("/")
+  tab
+}
+
+// What's available, and then everyday envelopes, yearly bills, tax, the reserve and their total.
+pub fn todays_figures(tab: BrowserTab) -> Text { tab.texts(css(".today dd")).join(" ") }
+
+pub fn steady_pay(tab: BrowserTab) -> Text { tab.texts(css(".figure strong")).join(" ") }

@@ -1,0 +1,95 @@
+// The budget that a first visit shows. Its months are counted from the month of that visit, and its
+// amounts are written in whole dollars, apart from the groceries.
+import ./books { Books, Rules }
+import ./budget { Budget }
+import ./envelopes { Envelope, Goal }
+import ./money { Cents }
+import ./months { Month }
+
+const months_past = 3
+
+pub fn of(now: Month) -> Budget {
+  rules = Rules { pay: 2700_00, tax_rate: 25, envelopes: [] }
+  books = Books { start: now - months_past, opening_reserve: 7800_00, opening_tax: 900_00, rules }
+  var sample = Budget { books, cushion: 1000_00, is_sample: true }
+
+  add_client(
+    edit sample,
+    "Harbor Books",
+    [7200, 0, 0, 2400],
+    [0, 0, 0, 0, 0, 9000, 0, 0, 0, 0, 0, 12500, 0, 0, 0, 6000],
+  )
+  add_client(
+    edit sample,
+    "Fern & Finch",
+    [0, 0, 5400],
+    [0, 0, 5400, 1800, 0, 0, 2600, 4800, 0, 0, 0, 0, 6500, 0, 5200],
+  )
+  add_client(
+    edit sample,
+    "Sunday Review",
+    [450, 900, 450],
+    [450, 900, 1100, 0, 900, 0, 900, 450, 0, 0, 450, 0, 900, 1800],
+  )
+  add_client(
+    edit sample,
+    "Print shop",
+    [180, 240, 860, 210],
+    [0, 0, 0, 0, 200, 200, 200, 200, 200, 0, 200, 200, 200, 200, 900, 200],
+  )
+
+  add_envelope(
+    edit sample,
+    "Rent",
+    :monthly(1150_00),
+    [1150_00, 1150_00, 1150_00, 1150_00],
+    is_protected: true,
+  )
+  add_envelope(
+    edit sample,
+    "Health cover",
+    :monthly(310_00),
+    [310_00, 310_00, 310_00, 310_00],
+    is_protected: true,
+  )
+  add_envelope(edit sample, "Groceries", :monthly(420_00), [398_40, 431_15, 468_72, 112_36])
+  add_envelope(
+    edit sample,
+    "Studio insurance",
+    :yearly(540_00, months.of_year(now + 5)),
+    [],
+    is_protected: true,
+  )
+  add_envelope(edit sample, "Utilities", :monthly(160_00), [131_00, 149_00, 172_00])
+  add_envelope(edit sample, "Software", :yearly(660_00, months.of_year(now + 8)), [])
+  add_envelope(edit sample, "Art supplies", :monthly(120_00), [64_00, 150_00, 88_00, 342_00])
+  add_envelope(edit sample, "Eating out", :monthly(140_00), [122_00, 96_00, 185_00, 38_00])
+  add_spending(edit sample, envelopes.spare.id, [240_00, 215_00, 310_00, 45_00])
+  add_spending(edit sample, envelopes.tax.id, [0, 0, 2400_00])
+  sample
+}
+
+fn add_client(edit sample: Budget, name: Str, received: [Int], expected: [Int]) {
+  (id, start) = (sample.next_id, sample.books.start)
+  sample.add_client(name)
+  for at, dollars in received { sample.set_received(start + at, id, dollars * 100) }
+  for at, dollars in expected { sample.set_expected(start + at, id, dollars * 100) }
+}
+
+fn add_envelope(
+  edit sample: Budget,
+  name: Str,
+  goal: Goal,
+  spent: [Cents],
+  is_protected: Bool = false,
+) {
+  id = sample.new_id()
+  sample.books.rules.envelopes.push(Envelope { id, name, goal, is_protected })
+  add_spending(edit sample, id, spent)
+}
+
+fn add_spending(edit sample: Budget, id: Int, spent: [Cents]) {
+  for at, amount in spent {
+    sample.books.edit_month(sample.books.start + at).spent[id] = amount
+  }
+}

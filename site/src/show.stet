@@ -1,0 +1,12 @@
+// How amounts and months are written on the page.
+import locale
+import ./rules/months { Month }
+import ./state
+
+type Amount = Decimal(2)
+
+pub fn money(cents: Int) -> Text { locale.money_minor(cents, state.saved.currency.code) }
+
+pub fn month(it: Month) -> Text { locale.month_name(months.of_year(it)) }
+
+pub fn month_and_year(it: Month) -> Text { "{month(it)} {months.year(it)}" }

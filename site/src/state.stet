@@ -1,0 +1,31 @@
+// The budget, which is saved in the browser, and what follows from it.
+import locale
+import storage
+import time
+import ./rules/budget { Budget }
+import ./rules/months { Month }
+import ./rules/outlook
+import ./rules/sample
+
+var clock_month = month_by_clock()
+
+live store = storage.slot("budget", sample.of(@clock_month))
+
+pub live saved: Budget = @store.value
+
+// A clock that's set before the budget began is taken to be wrong.
+pub live now: Month = max(@clock_month, @saved.books.start)
+pub live seen = outlook.of(@saved, @now)
+
+fn month_by_clock() -> Month {
+  day = locale.local_date(Clock.now()) else time.date(Clock.now())
+  months.of(day.year, day.month)
+}
+
+// The page may be left open over the end of a month.
+task follow_clock {
+  loop {
+    await sleep(1m)
+    @clock_month = month_by_clock()
+  }
+}
