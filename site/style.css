@@ -16,7 +16,7 @@
   --limit-soft: light-dark(#fde8df, #47261b);
 }
 
-body { background: var(--desk) }
+html, body { background: var(--desk) }
 
 .page { max-width: 82rem; margin: 0 auto; padding: 0 1.5rem 3rem }
 .page main { display: grid; grid-template-columns: minmax(0, 1fr); gap: 1.25rem }
@@ -34,10 +34,8 @@ body { background: var(--desk) }
   box-shadow: 0 1px 2px rgb(60 40 10 / 0.05);
 }
 
-.pay { display: grid; grid-template-columns: 20rem minmax(0, 1fr); gap: 1rem 2.5rem }
 
 @media (max-width: 60rem) {
   .page { padding-inline: 0.75rem }
   .sheet { padding: 1rem }
-  .pay { grid-template-columns: minmax(0, 1fr) }
 }

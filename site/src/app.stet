@@ -1,6 +1,8 @@
 // Steady Pay, an envelope budget for someone whose earnings are uneven.
 import icons { Icon }
-import ./views/pay_answer { PayAnswer }
+import widgets/toasts
+import widgets/tooltips
+import ./views/pay_planner { PayPlanner }
 import ./views/today_strip { TodayStrip }
 
 view Page() {
@@ -10,7 +12,9 @@ view Page() {
     </header>
     <main>
       <TodayStrip/>
-      <section class="sheet pay"><PayAnswer/></section>
+      <PayPlanner/>
     </main>
+    <toasts.ToastList/>
+    <tooltips.Tooltips/>
   </div>
 }

@@ -10,3 +10,10 @@ pub fn money(cents: Int) -> Text { locale.money_minor(cents, state.saved.currenc
 pub fn month(it: Month) -> Text { locale.month_name(months.of_year(it)) }
 
 pub fn month_and_year(it: Month) -> Text { "{month(it)} {months.year(it)}" }
+
+pub fn short_month(it: Month) -> Text { locale.month_name(months.of_year(it), short: true) }
+
+// For a chart's axis, as in $15K.
+pub fn rough_money(cents: Int) -> Text {
+  locale.money(Amount.units(cents), state.saved.currency.code, compact: true)
+}

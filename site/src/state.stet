@@ -2,7 +2,8 @@
 import locale
 import storage
 import time
-import ./rules/budget { Budget }
+import widgets/toasts
+import ./rules/budget { Budget, Refusal }
 import ./rules/months { Month }
 import ./rules/outlook
 import ./rules/sample
@@ -28,4 +29,20 @@ task follow_clock {
     await sleep(1m)
     @clock_month = month_by_clock()
   }
+}
+
+// Makes a change and saves it. If it's refused, this says why and returns false.
+pub fn change(make_change: pure fn(edit Budget, Month) fails Refusal) -> ignorable Bool {
+  this_month = @now
+  @store.change(it => make_change(edit it, this_month)) catch refusal {
+    toasts.show(explain(refusal), kind: :error)
+    return false
+  }
+
+  true
+}
+
+table explain(refusal: Refusal) -> Str {
+  :too_large    => "That would make the amount too large, so nothing was changed."
+  :has_spending => "It has spending this month. Clear that first, or remove it next month."
 }

@@ -1,0 +1,15 @@
+// The changes that she can make to her pay and her envelopes. None of them alters a past month.
+import ./books { Books, Rules }
+import ./money { Cents }
+import ./months { Month }
+
+// Draws `pay` in every month after this one. This month's has already been shared out, and a pay
+// that rests on expected income mustn't reach today's envelopes.
+pub fn set_future_pay(edit books: Books, now: Month, pay: Cents) {
+  this_month = books.sheet(now).pay
+  books.set_rules(now, Rules { ..books.rules, pay })
+  books.edit_month(now).pay = this_month
+  for month, edit entries in books.entries {
+    if month > now { entries.pay = none }
+  }
+}

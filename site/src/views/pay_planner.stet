@@ -1,0 +1,74 @@
+// The steady pay beside its chart, with a slider for trying another pay.
+import ../rules/money { Cents }
+import ../rules/planning
+import ../show
+import ../state
+import ./pay_answer { PayAnswer }
+import ./reserve_chart { ReserveChart }
+
+const slider_step = 10_00
+
+pub view PayPlanner() {
+  // The chart follows the steady pay until she tries another.
+  var tried: Cents? = none
+
+  live highest = min(state.seen.steady.pay, money.max_amount)
+  live pay: Cents = @tried else @highest
+  live current = state.saved.books.rules.pay
+  live is_hers = state.seen.coming.all(statement => statement.sheet.pay == @pay)
+  live slider_end = max(@highest * 3 / 2, @current).clamp(1000_00, money.max_amount)
+
+  fn adopt() {
+    chosen = @pay
+    state.change((budget, now) => planning.set_future_pay(edit budget.books, now, chosen))
+  }
+
+  <section class="sheet planner">
+    <PayAnswer/>
+    <ReserveChart pay={@pay}/>
+    <div class="trial">
+      <label>
+        <span>"Try a pay of " <strong>{show.money(@pay)}</strong></span>
+        <input
+          type="range"
+          aria-label="Pay to try"
+          aria-valuetext={show.money(@pay)}
+          max={@slider_end}
+          step={slider_step}
+          value={@pay}
+          on.input={@tried = value}
+        />
+      </label>
+      <Verdict pay={@pay}/>
+      <div class="choices">
+        if @pay != @highest {
+          <button class="ghost" on.click={@tried = none}>"Back to highest"</button>
+        }
+        <button class="primary" disabled={@is_hers} on.click={adopt()}>
+          if @is_hers { "This is your pay" } else { "Draw this from {show.month(state.now + 1)}" }
+        </button>
+      </div>
+    </div>
+  </section>
+}
+
+view Verdict(pay: Int) {
+  reserves = state.seen.reserves(pay)
+
+  <p class="verdict" role="status">
+    if reserves.find_where(left => left < 0) is some(at) {
+      <span class="danger">
+        "The reserve runs out in {show.month_and_year(state.now + 1 + at)}."
+      </span>
+    } else if reserves.find_where(left => left < state.saved.cushion) is some(at) {
+      <span class="warning">
+        "The reserve dips into its cushion in {show.month_and_year(state.now + 1 + at)}."
+      </span>
+    } else {
+      <span class="success">
+        "The reserve never falls below {show.money(reserves.min() else 0)}."
+      </span>
+    }
+    <small>"You're drawing {show.money(state.seen.this_month().sheet.pay)} this month."</small>
+  </p>
+}

@@ -1,0 +1,71 @@
+import test_tabs { BrowserTab, css }
+import ../helpers { open_with, small_budget, steady_pay, todays_figures }
+
+with test_tabs
+
+fn column(tab: BrowserTab, number: Int) -> Text {
+  tab.attribute(css(".plot li:nth-child({number})"), "aria-label") else ""
+}
+
+fn verdict(tab: BrowserTab) -> Text { tab.texts(css(".verdict span")).join("") }
+
+test "the chart has each month's income, pay and reserve" {
+  tab = open_with(small_budget())
+  expect List.filled_by(tab.count(css(".plot li")), at => column(tab, at + 1)) == [
+    "February 2027: $4,000.00 received, $2,000.00 pay, $6,000.00 in reserve",
+    "March 2027: $800.00 received, $1,200.00 expected, $2,000.00 pay, $5,500.00 in reserve",
+    "April 2027: no income, $2,500.00 pay, $3,000.00 in reserve",
+    "May 2027: no income, $2,500.00 pay, $500.00 in reserve",
+    "June 2027: $12,000.00 expected, $2,500.00 pay, $7,000.00 in reserve",
+    "July 2027: no income, $2,500.00 pay, $4,500.00 in reserve",
+  ]
+  expect tab.texts(css(".limiting .month")) == ["May"]
+  expect tab.texts(css(".now .month")) == ["Mar"]
+}
+
+// Where something is drawn, as hundreds of dollars on an axis that goes up to $12,000.
+fn hundreds(y: Str) -> Int {
+  (120.0 - 1.2 * (y.to_float() else 0.0)).round().to_int() else 0
+}
+
+fn plotted(tab: BrowserTab, line: Str) -> List<Int> {
+  points = tab.attribute(css(line), "points") else ""
+  points.split(' ').list().map(point => hundreds(point.cut(',').1 else ""))
+}
+
+fn tops(tab: BrowserTab, selectors: [Str]) -> List<Int> {
+  selectors.map(selector => {
+    style = tab.attribute(css(selector), "style") else ""
+    hundreds((style.cut_text("top:").1 else "").cut('%').0.trim())
+  })
+}
+
+test "the chart draws its lines and bars at those amounts" {
+  tab = open_with(small_budget())
+  expect tab.texts(css(".grid-line")) == ["$0", "$2K", "$4K", "$6K", "$8K", "$10K", "$12K"]
+  expect plotted(tab, ".reserve-line") == [60, 55, 30, 5, 70, 45]
+  expect plotted(tab, ".pay-line") == [20, 20, 20, 20, 25, 25, 25, 25, 25, 25, 25, 25]
+  expect tops(tab, [".now .received", ".now .expected", ".now .dot"]) == [8, 20, 55]
+  expect hundreds(tab.attribute(css("line.cushion"), "y1") else "") == 5
+}
+
+test "trying a pay shows what it does to the reserve" {
+  tab = open_with(small_budget())
+  expect verdict(tab) == "The reserve never falls below $500.00."
+  tab.type("Pay to try", "251000")
+  expect verdict(tab) == "The reserve dips into its cushion in May 2027."
+  tab.type("Pay to try", "300000")
+  expect verdict(tab) == "The reserve runs out in May 2027."
+  expect column(tab, 4) == "May 2027: no income, $3,000.00 pay, -$500.00 in reserve"
+  tab.click("Back to highest")
+  expect tab.is_visible("Try a pay of $2,500.00")
+}
+
+test "taking the steady pay is saved, and changes nothing today" {
+  tab = open_with(small_budget())
+  before = todays_figures(tab)
+  tab.click("Draw this from April")
+  tab.reload()
+  expect tab.is_disabled("This is your pay")
+  expect todays_figures(tab) == before and steady_pay(tab) == "$2,500.00"
+}
