@@ -6,14 +6,30 @@
   --font-heading: "Iowan Old Style", Charter, "Bitstream Charter", Georgia, "Liberation Serif", serif;
   --radius: 0.5rem;
 
-  --desk: light-dark(#f5f0e6, #171614);
-  --paper: light-dark(#fffefb, #211f1c);
-  --reserve: light-dark(#1d6b5a, #5cc4a9);
-  --everyday: light-dark(#e0a22e, #e6b450);
-  --bills: light-dark(#5b8fc7, #7fb0e6);
-  --tax: light-dark(#8d6aa8, #b899d1);
-  --limit: light-dark(#b03d1e, #ff9d7e);
-  --limit-soft: light-dark(#fde8df, #47261b);
+  --desk: #f5f0e6;
+  --paper: #fffefb;
+  --now: rgb(224 162 46 / 0.12);
+  --reserve: #1d6b5a;
+  --everyday: #e0a22e;
+  --bills: #5b8fc7;
+  --tax: #8d6aa8;
+  --income: #c9b78f;
+  --limit: #b03d1e;
+  --limit-soft: #fde8df;
+}
+
+@media screen and (prefers-color-scheme: dark) {
+  :root {
+    --desk: #171614;
+    --paper: #211f1c;
+    --reserve: #5cc4a9;
+    --everyday: #e6b450;
+    --bills: #7fb0e6;
+    --tax: #b899d1;
+    --income: #8a7b5a;
+    --limit: #ff9d7e;
+    --limit-soft: #47261b;
+  }
 }
 
 html, body { background: var(--desk) }
@@ -34,6 +50,11 @@ html, body { background: var(--desk) }
   box-shadow: 0 1px 2px rgb(60 40 10 / 0.05);
 }
 
+
+.sheet > header { display: flex; flex-wrap: wrap; align-items: center; gap: 0.5rem 0.75rem; margin-bottom: 1rem }
+.sheet > header hgroup { flex: 1 1 16rem }
+.sheet > header h2 { margin: 0; font: 600 1.5rem var(--font-heading) }
+.sheet > header p { margin: 0; color: var(--muted-foreground); font-size: 0.875rem }
 
 @media (max-width: 60rem) {
   .page { padding-inline: 0.75rem }

@@ -2,6 +2,7 @@
 import icons { Icon }
 import widgets/toasts
 import widgets/tooltips
+import ./views/income { Income }
 import ./views/pay_planner { PayPlanner }
 import ./views/today_strip { TodayStrip }
 
@@ -13,6 +14,7 @@ view Page() {
     <main>
       <TodayStrip/>
       <PayPlanner/>
+      <Income/>
     </main>
     <toasts.ToastList/>
     <tooltips.Tooltips/>

@@ -55,3 +55,22 @@ pub fn open_with(saved: Budget) -> BrowserTab {
 pub fn todays_figures(tab: BrowserTab) -> Text { tab.texts(css(".today dd")).join(" ") }
 
 pub fn steady_pay(tab: BrowserTab) -> Text { tab.texts(css(".figure strong")).join(" ") }
+
+// A cell of the grid that's showing. The first line is 1, and so is the first month.
+pub fn cell(line: Int, month: Int) -> Text {
+  css("tr[aria-rowindex=\"{line + 1}\"] > :nth-child({month + 1})")
+}
+
+pub fn type_in_cell(tab: BrowserTab, line: Int, month: Int, text: Str) {
+  tab.double_click(cell(line, month))
+  tab.type(css(".month-grid input"), text)
+  tab.press("enter")
+}
+
+// Each line of the grid as its name and its first few months, with a dash for an empty cell.
+pub fn grid_lines(tab: BrowserTab, month_count: Int) -> List<Text> {
+  List.filled_by(tab.count(css(".month-grid tbody tr[aria-rowindex]")), line => {
+    texts = List.filled_by(month_count + 1, month => tab.texts(cell(line + 1, month)).join(""))
+    texts.map(text => if text.is_empty() { "-" } else { text }).join(" ")
+  })
+}

@@ -7,6 +7,11 @@ type Amount = Decimal(2)
 
 pub fn money(cents: Int) -> Text { locale.money_minor(cents, state.saved.currency.code) }
 
+// For a grid, which leaves out the currency, and the cents if there are none.
+pub fn figure(cents: Int) -> Text {
+  locale.number(Amount.units(cents), decimals: if cents % 100 == 0 { 0 } else { 2 })
+}
+
 pub fn month(it: Month) -> Text { locale.month_name(months.of_year(it)) }
 
 pub fn month_and_year(it: Month) -> Text { "{month(it)} {months.year(it)}" }

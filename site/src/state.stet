@@ -18,6 +18,12 @@ pub live saved: Budget = @store.value
 pub live now: Month = max(@clock_month, @saved.books.start)
 pub live seen = outlook.of(@saved, @now)
 
+// The grids can go back to the budget's first month, and on until they end with the forecast.
+var wanted_first: Int = @clock_month - 3
+pub live first_shown: Month = @wanted_first.clamp(@saved.books.start, @now + 1)
+
+pub fn shift_months(count: Int) { @wanted_first = @first_shown + count }
+
 fn month_by_clock() -> Month {
   day = locale.local_date(Clock.now()) else time.date(Clock.now())
   months.of(day.year, day.month)

@@ -1,4 +1,4 @@
-figure { display: flex; flex: 1; flex-direction: column; margin: 0; --income: light-dark(#c9b78f, #7d7054) }
+figure { display: flex; flex: 1; flex-direction: column; margin: 0 }
 
 figcaption { display: flex; flex-wrap: wrap; justify-content: end; gap: 0.25rem 1.125rem; margin: 0; color: var(--muted-foreground); font-size: 0.75rem }
 figcaption span { display: flex; align-items: center; gap: 0.375rem }

@@ -1,0 +1,73 @@
+import test_tabs { css }
+import ../helpers {
+  cell, grid_lines, open_with, small_budget, steady_pay, todays_figures, type_in_cell,
+}
+
+with test_tabs
+
+const received = 2
+const expected = 4
+
+test "the grid shows what's received and expected, and marks what's late" {
+  tab = open_with(small_budget())
+  expect grid_lines(tab, 5) == [
+    "Received 4,000 800 - - -",
+    "Harbor 4,000 800 - - -",
+    "Expected 4,400 2,000 - - 12,000",
+    "Harbor 4,400 2,000 - - 12,000",
+  ]
+  expect tab.texts(css("[data-mark=late]")) == ["4,400"]
+}
+
+test "expected income raises the steady pay, and changes nothing today" {
+  tab = open_with(small_budget())
+  before = todays_figures(tab)
+  type_in_cell(tab, expected, 2, "$2,400")
+  type_in_cell(tab, expected, 3, "1000 + 200")
+  expect steady_pay(tab) == "$3,100.00"
+  expect todays_figures(tab) == before
+}
+
+test "income that arrives goes to tax and the reserve, and isn't counted twice" {
+  tab = open_with(small_budget())
+  type_in_cell(tab, received, 2, "2000")
+  tab.reload()
+  expect todays_figures(tab) == "$1,929.75 $1,929.75 $300.00 $1,500.00 $5,500.00 $9,229.75"
+  expect steady_pay(tab) == "$2,500.00"
+  expect tab.texts(css("[data-mark=arrived]")) == ["2,000"]
+}
+
+test "nothing can be received in a month that hasn't begun" {
+  tab = open_with(small_budget())
+  tab.double_click(cell(received, 3))
+  expect tab.count(css(".month-grid input")) == 0
+  tab.paste(css("[role=grid]"), "900")
+  expect grid_lines(tab, 3)[1] == "Harbor 4,000 800 -"
+}
+
+test "text that isn't an amount is refused with a reason, and Escape leaves the cell as it was" {
+  tab = open_with(small_budget())
+  type_in_cell(tab, received, 2, "-50")
+  expect tab.is_visible("Mar ’27: must be an amount, such as 1200 or 80 + 15.50")
+  tab.press("escape")
+  expect grid_lines(tab, 2)[1] == "Harbor 4,000 800"
+}
+
+test "a row can be pasted from a spreadsheet, and Delete clears a cell" {
+  tab = open_with(small_budget())
+  tab.click(cell(expected, 3))
+  tab.paste(css("[role=grid]"), "1,500.50\t700")
+  tab.click(cell(expected, 5))
+  tab.press("delete")
+  expect grid_lines(tab, 5)[3] == "Harbor 4,400 2,000 1,500.50 700 -"
+}
+
+test "typing goes to the month that's shown after moving to later ones" {
+  tab = open_with(small_budget())
+  expect tab.is_disabled("Earlier")
+  tab.click("Later")
+  expect tab.is_disabled("Later") and tab.texts(cell(0, 12)) == ["Mar ’28"]
+  type_in_cell(tab, expected, 1, "75")
+  tab.click("Earlier")
+  expect grid_lines(tab, 3)[3] == "Harbor 4,400 2,000 75"
+}

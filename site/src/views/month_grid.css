@@ -1,0 +1,27 @@
+.month-grid { --row-background: var(--paper); margin: 0; padding: 0; border: 1px solid var(--border); border-radius: 0.5rem; font-size: 0.8125rem }
+.month-grid :global(table) { min-width: 100%; margin: 0; font-size: inherit }
+.month-grid :global(:is(td, th)) { height: 2rem; padding: 0 0.5rem; background-color: var(--row-background) }
+/* The months share whatever room is spare. */
+.month-grid :global(:is(col + col, th + th)) { width: auto !important }
+.month-grid :global(td + td) { border-left: 1px solid var(--border) }
+.month-grid :global(td input) { height: 1.75rem; min-height: 0; padding: 0; font-size: inherit; text-align: right }
+
+.month-grid :global(tr:has(.heading)) { --row-background: var(--desk); font-weight: 600 }
+.month-grid :global(td.this-month) { background-image: linear-gradient(var(--now), var(--now)) }
+.month-grid :global(th.this-month) { color: var(--foreground); font-weight: 700 }
+.month-grid :global(td:has(.unused)) { background-color: color-mix(in srgb, var(--desk) 55%, var(--paper)); border-left-color: transparent }
+
+.name { display: block; max-width: 100%; overflow: hidden; font: inherit; text-overflow: ellipsis; white-space: nowrap }
+.name:hover { text-decoration: underline }
+
+.amount { font-variant-numeric: tabular-nums }
+[data-mark="arrived"] { color: var(--muted-foreground) }
+[data-mark="arrived"]::before { content: "✓ " / "arrived"; color: var(--success) }
+[data-mark="late"] { color: var(--warning); font-weight: 600 }
+[data-mark="late"]::before { content: "late "; font-size: 0.6875rem; font-weight: 400 }
+
+.pager { display: flex; gap: 0.375rem }
+
+/* Taking the focus would scroll a half-hidden grid into view, and a double click would then land on
+   another line. */
+.month-grid:hover :global(table) { scroll-margin-block: -100vh }

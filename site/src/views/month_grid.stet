@@ -1,0 +1,102 @@
+// A spreadsheet with a column for each month, which serves for both income and envelopes.
+import icons { Icon }
+import extra/data_table
+import extra/data_table/grid
+import ../rules/lines { Cell, Entry, Line, Subject }
+import ../rules/months { Month }
+import ../show
+import ../state
+import ./grid_rows { Row, column_of, field_of, row_of }
+
+// `on.open` is sent when she picks a line's name.
+pub view MonthGrid(label: Str, shown: List<Line>, first: Month, on.open: Subject) {
+  live columns = columns_from(first)
+  live table = data_table.table(shown.map(row_of), row => row.id, @columns, is_paged: false)
+  live cursor = grid.cursor(
+    @table,
+    can_edit: (row, field) => cell_at(shown, row, field).can_edit,
+    on.edit: save(value),
+    on.open: if line_of(shown, value) is some(line) { on.open(line.subject) },
+  )
+
+  fn save(edits: List<grid.Edit<Row>>) {
+    entries = edits.flat_map(it => entries_of(it, shown, first))
+    state.change((budget, _) => for entry in entries { lines.enter(edit budget, entry) })
+  }
+
+  <grid.Grid table={@table} cursor={@cursor} label={label} class="month-grid pin-first">
+    view cell(row, field) {
+      line = line_of(shown, row) else return
+      if column_of(field) is some(column) {
+        <Figure cell={line.cells[column]}/>
+      } else if line.subject is :total(_) {
+        <strong class="heading">{line.name}</strong>
+      } else {
+        <button class="plain name" tabindex="-1" on.click={on.open(line.subject)}>
+          {line.name}
+        </button>
+      }
+    }
+  </grid.Grid>
+}
+
+view Figure(cell: Cell) {
+  <span
+    class="amount"
+    class.fixed={not cell.can_edit}
+    class.unused={cell.amount is none}
+    data-mark={cell.mark?.name}
+  >
+    if cell.amount is some(amount) and amount != 0 { {show.figure(amount)} }
+  </span>
+}
+
+fn columns_from(first: Month) -> List<data_table.Column> {
+  names = data_table.column("name", "", sortable: false, width: 150)
+  [names] + List.filled_by(lines.width, column => month_column(column, first + column))
+}
+
+fn month_column(column: Size, month: Month) -> data_table.Column {
+  data_table.column(
+    field_of(column),
+    "{show.short_month(month)} ’{(months.year(month) % 100).zero_pad(2)}",
+    sortable: false,
+    width: 84,
+    numeric: true,
+    cell_class: if month == state.now { "this-month" } else { none },
+  )
+}
+
+// Moves the grids through the months.
+pub view Pager() {
+  <div class="pager">
+    <button
+      class="small"
+      disabled={state.first_shown == state.saved.books.start}
+      on.click={state.shift_months(-3)}
+    >
+      <Icon name={icons.chevron_left}/>"Earlier"
+    </button>
+    <button class="small" disabled={state.first_shown > state.now} on.click={state.shift_months(3)}>
+      "Later"<Icon name={icons.chevron_right}/>
+    </button>
+  </div>
+}
+
+fn line_of(shown: [Line], row: Row) -> read Line? {
+  shown.first_where(line => line.subject.key() == row.id)
+}
+
+fn cell_at(shown: [Line], row: Row, field: Str) -> Cell {
+  line = line_of(shown, row) else return Cell {}
+  line.cells[column_of(field) else return Cell {}]
+}
+
+fn entries_of(change: grid.Edit<Row>, shown: [Line], first: Month) -> List<Entry> {
+  line = line_of(shown, change.after) else return []
+  change.fields.filter_map(field => Entry {
+    subject: line.subject,
+    month: first + (try column_of(field)),
+    amount: change.after.amount(field),
+  })
+}
