@@ -60,3 +60,6 @@ html, body { background: var(--desk) }
   .page { padding-inline: 0.75rem }
   .sheet { padding: 1rem }
 }
+
+dialog h2 { font: 600 1.5rem var(--font-heading) }
+dialog footer .away { margin-inline-end: auto }

@@ -1,10 +1,24 @@
 // Where she types what each client has paid, and is expected to.
+import icons { Icon }
+import ../rules/budget { Awaited, Client }
 import ../rules/income_lines
+import ../rules/lines { Subject }
+import ../show
 import ../state
+import ./client_dialog { ClientDialog }
 import ./month_grid { MonthGrid, Pager }
 
 pub view Income() {
+  var is_adding = false
+  var editing: Client? = none
+
   live shown = income_lines.of(state.saved, state.now, state.first_shown)
+
+  fn open(subject: Subject) {
+    if subject is :received(id) | :expected(id) {
+      @editing = state.saved.clients.first_where(client => client.id == id)
+    }
+  }
 
   <section class="sheet">
     <header>
@@ -12,8 +26,69 @@ pub view Income() {
         <h2>"Income"</h2>
         <p>"Pick a cell and type the amount before tax, or paste from a spreadsheet."</p>
       </hgroup>
+      <button class="small" on.click={@is_adding = true}>
+        <Icon name={icons.plus}/>"Add a client"
+      </button>
       <Pager/>
     </header>
-    <MonthGrid label="Income" shown={@shown} first={state.first_shown} on.open={}/>
+    <MonthGrid label="Income" shown={@shown} first={state.first_shown} on.open={open(value)}/>
+    <AwaitedPayments/>
   </section>
+  if @is_adding {
+    <ClientDialog key="new" client={none} on.close={@is_adding = false}/>
+  }
+  if @editing is some(client) {
+    <ClientDialog key={client.id} client={client} on.close={@editing = none}/>
+  }
 }
+
+view AwaitedPayments() {
+  live awaited = state.saved.awaited(state.now)
+
+  <div class="awaited" tabindex="-1">
+    if not @awaited.is_empty() {
+      <h3>"Waiting for"</h3>
+      <ul class="list">
+        for payment in @awaited key (payment.month, payment.client.id) {
+          <Payment payment={payment}/>
+        }
+      </ul>
+    }
+  </div>
+}
+
+view Payment(payment: Awaited) {
+  fn receive() {
+    (client, from) = (payment.client.id, payment.month)
+    state.change((budget, now) => budget.receive(client, from, now))
+  }
+
+  fn postpone() {
+    (client, from) = (payment.client.id, payment.month)
+    state.change((budget, now) => budget.postpone(client, from, now + 1))
+  }
+
+  <li>
+    <div>
+      <span><strong>{show.money(payment.amount)}</strong>" from {payment.client.name}"</span>
+      if payment.month < state.now {
+        <small class="warning">
+          "Late since {show.month_and_year(payment.month)}, so your steady pay doesn't count on it."
+        </small>
+      } else {
+        <small>"Expected this month. You can't spend it until it arrives."</small>
+      }
+    </div>
+    <span class="row">
+      <button class="small ghost" on.click={if is_first(event) { postpone() }}>
+        "Expect in {show.month(state.now + 1)}"
+      </button>
+      <button class="small" on.click={if is_first(event) { receive() }}>
+        <Icon name={icons.check}/>"It arrived"
+      </button>
+    </span>
+  </li>
+}
+
+// The second half of a double click would land on the next payment, which has moved up by then.
+fn is_first(click: PointerEvent) -> Bool { click.click_count <= 1 }

@@ -1,4 +1,4 @@
-import test_tabs { css }
+import test_tabs { css, in_row }
 import ../helpers {
   cell, grid_lines, open_with, small_budget, steady_pay, todays_figures, type_in_cell,
 }
@@ -70,4 +70,45 @@ test "typing goes to the month that's shown after moving to later ones" {
   type_in_cell(tab, expected, 1, "75")
   tab.click("Earlier")
   expect grid_lines(tab, 3)[3] == "Harbor 4,400 2,000 75"
+}
+
+test "a late payment is counted once it arrives, and a double click doesn't take the next too" {
+  tab = open_with(small_budget())
+  expect tab.texts(css(".awaited li span:first-child"))
+    == ["$400.00 from Harbor", "$1,200.00 from Harbor"]
+  tab.double_click(in_row("$400.00 from Harbor", "It arrived"))
+  expect tab.texts(css(".awaited li span:first-child")) == ["$1,200.00 from Harbor"]
+  expect todays_figures(tab) == "$1,929.75 $1,929.75 $300.00 $1,300.00 $4,900.00 $8,429.75"
+  expect steady_pay(tab) == "$2,650.00"
+}
+
+test "a payment that's put off is counted on again, but can't be spent" {
+  tab = open_with(small_budget())
+  before = todays_figures(tab)
+  tab.click(in_row("$400.00 from Harbor", "Expect in April"))
+  expect grid_lines(tab, 3)[3] == "Harbor 4,000 2,000 400"
+  expect steady_pay(tab) == "$2,650.00" and todays_figures(tab) == before
+}
+
+test "a new client needs a name, and gets lines of their own" {
+  tab = open_with(small_budget())
+  tab.click("Add a client")
+  tab.type("Name", "  ")
+  expect tab.is_disabled("Save")
+  tab.type("Name", " Finch ")
+  tab.click("Save")
+  type_in_cell(tab, 3, 2, "50")
+  expect grid_lines(tab, 2)[..3] == ["Received 4,000 850", "Harbor 4,000 800", "Finch - 50"]
+}
+
+test "a client can be renamed, and removing them keeps what they paid" {
+  tab = open_with(small_budget())
+  before = todays_figures(tab)
+  tab.click(css("tr[aria-rowindex=\"3\"] .name"))
+  tab.type("Name", "Haven")
+  tab.click("Save")
+  tab.click(css("tr[aria-rowindex=\"3\"] .name"))
+  tab.click("Remove")
+  expect grid_lines(tab, 2) == ["Received 4,000 800", "Haven 4,000 800", "Expected - -"]
+  expect todays_figures(tab) == before and steady_pay(tab) == "$1,025.00"
 }

@@ -16,8 +16,12 @@ pub view MonthGrid(label: Str, shown: List<Line>, first: Month, on.open: Subject
     @table,
     can_edit: (row, field) => cell_at(shown, row, field).can_edit,
     on.edit: save(value),
-    on.open: if line_of(shown, value) is some(line) { on.open(line.subject) },
+    on.open: open(value),
   )
+
+  fn open(row: Row) {
+    if @cursor.cell?.column == 0 and line_of(shown, row) is some(line) { on.open(line.subject) }
+  }
 
   fn save(edits: List<grid.Edit<Row>>) {
     entries = edits.flat_map(it => entries_of(it, shown, first))

@@ -1,0 +1,50 @@
+// Adds a client, or renames or removes one.
+import unicode
+import widgets/dialog
+import ../rules/budget { Client }
+import ../state
+
+pub view ClientDialog(client: Client?, on.close) {
+  var name = client?.name else ""
+
+  fn save() {
+    typed: Text = unicode.trim(@name)
+    if typed.is_empty() { return }
+    id = client?.id
+    state.change((budget, _) => if id is some(known) {
+      budget.rename_client(known, typed)
+    } else {
+      budget.add_client(typed)
+    })
+
+    on.close()
+  }
+
+  fn remove(id: Int) {
+    state.change((budget, _) => budget.remove_client(id))
+    on.close()
+  }
+
+  title = if client is none { "New client" } else { "Edit client" }
+
+  <dialog.Dialog aria-label={title} on.close={on.close()}>
+    <form on.submit={save()}>
+      <h2>{title}</h2>
+      <label>"Name" <input autofocus maxlength="40" value={edit @name}/></label>
+      if client is not none {
+        <p class="muted">
+          "Removing a client drops what you expect from them, and keeps what they've paid."
+        </p>
+      }
+      <footer>
+        if client is some(known) and not known.is_former {
+          <button type="button" class="ghost danger away" on.click={remove(known.id)}>
+            "Remove"
+          </button>
+        }
+        <button type="button" on.click={on.close()}>"Cancel"</button>
+        <button class="primary" disabled={unicode.trim(@name).is_empty()}>"Save"</button>
+      </footer>
+    </form>
+  </dialog.Dialog>
+}
