@@ -35,11 +35,14 @@
 html, body { background: var(--desk) }
 
 .page { max-width: 82rem; margin: 0 auto; padding: 0 1.5rem 3rem }
-.page main { display: grid; grid-template-columns: minmax(0, 1fr); gap: 1.25rem }
+.page main, .screen { display: grid; grid-template-columns: minmax(0, 1fr); gap: 1.25rem }
 
 .top { display: flex; flex-wrap: wrap; align-items: center; gap: 0.25rem 2rem; padding: 0.875rem 0 1.125rem }
 .top h1 { display: flex; align-items: center; gap: 0.5rem; margin: 0; font-size: 1.5rem }
 .top h1 svg { color: var(--reserve) }
+.top [role="tablist"] { margin: 0; border: 0; box-shadow: none }
+.top [role="tab"] { font-size: 0.9375rem }
+.screen { margin: 0; padding: 0 }
 
 /* Each part of the page is a sheet of paper on the desk. */
 .sheet {

@@ -4,6 +4,7 @@ import test_tabs { BrowserTab, css, open_blank_tab }
 import ./rules/books { Books, Rules }
 import ./rules/budget { Budget }
 import ./rules/envelopes { Envelope }
+import ./rules/money { Cents }
 import ./rules/months
 
 // A test's clock starts on the first of March 2027.
@@ -73,4 +74,20 @@ pub fn grid_lines(tab: BrowserTab, month_count: Int) -> List<Text> {
     texts = List.filled_by(month_count + 1, month => tab.texts(cell(line + 1, month)).join(""))
     texts.map(text => if text.is_empty() { "-" } else { text }).join(" ")
   })
+}
+
+pub fn open_envelopes(saved: Budget) -> BrowserTab {
+  tab = open_with(saved)
+  tab.click("Envelopes")
+  tab
+}
+
+// Each envelope's name and what it holds, in the order that they're shown.
+pub fn cards(tab: BrowserTab) -> Text { tab.texts(css(".envelope h3, .envelope .holds")).join(" ") }
+
+// The small budget, with this much spent from one envelope in March.
+pub fn having_spent(id: Int, amount: Cents) -> Budget {
+  var small = small_budget()
+  small.books.edit_month(now).spent[id] = amount
+  small
 }

@@ -1,0 +1,92 @@
+// One envelope, with what it holds today.
+import icons { Icon }
+import locale
+import ../rules/envelopes { Envelope, Pot }
+import ../rules/planning
+import ../show
+import ../state
+
+pub view EnvelopeCard(pot: Pot) {
+  envelope = pot.envelope
+
+  <article class="envelope {kind_of(envelope)}" aria-label={envelope.name}>
+    <div class="flap"></div>
+    <Seal envelope={envelope}/>
+    <h3>{envelope.name}</h3>
+    <p class="holds">{show.money(pot.balance)}</p>
+    <div class="level" aria-hidden="true"><span style.width="{percent_full(pot)}%"></span></div>
+    <p class="purpose">{purpose(pot)}</p>
+    <p class="news" class.alarming={pot.moved != 0 or pot.added < pot.wanted}>{news(pot)}</p>
+  </article>
+}
+
+// Her own envelopes are sealed and unsealed here. Tax is always sealed, and spending money never.
+view Seal(envelope: Envelope) {
+  fn toggle() {
+    changed = Envelope { ..envelope, is_protected: not envelope.is_protected }
+    state.change((budget, now) => planning.update_envelope(edit budget.books, now, changed))
+  }
+
+  match envelope.goal {
+    :tax => <span class="seal sealed" data-tip="Tax is never raided">
+      <Icon name={icons.lock}/>
+    </span>
+    :spare => <span class="seal" data-tip="The first to cover overspending">
+      <Icon name={icons.coins}/>
+    </span>
+    :monthly(_) | :yearly(_, _) => <button
+      class="plain seal"
+      class.sealed={envelope.is_protected}
+      aria-label="Protect {envelope.name}"
+      aria-pressed={envelope.is_protected}
+      data-tip={
+        if envelope.is_protected {
+          "Protected, so it's never raided"
+        } else {
+          "Click to protect it from raids"
+        }
+      }
+      on.click={toggle()}
+    >
+      <Icon name={if envelope.is_protected { icons.lock } else { icons.lock_open }}/>
+    </button>
+  }
+}
+
+fn kind_of(envelope: Envelope) -> Literal {
+  match envelope.goal {
+    :tax => "tax"
+    :yearly(_, _) => "bill"
+    :monthly(_) | :spare => "everyday"
+  }
+}
+
+// A yearly envelope fills toward its bill, and any other empties as the month goes on.
+fn percent_full(pot: Pot) -> Int {
+  full = if pot.envelope.goal is :yearly(bill, _) {
+    bill - pot.paid_early
+  } else {
+    pot.opening + pot.added
+  }
+
+  if full <= 0 { 0 } else { min(100, 100 * pot.balance / full) }
+}
+
+fn purpose(pot: Pot) -> Text {
+  match pot.envelope.goal {
+    :tax => "{state.saved.books.rules.tax_rate}% of all income"
+    :monthly(amount) => "{show.money(amount)} a month"
+    :yearly(bill, due) => "{show.money(bill)} due in {locale.month_name(due)}"
+    :spare => "What's left of your pay"
+  }
+}
+
+// The one thing about this month that she most needs to know.
+fn news(pot: Pot) -> Text {
+  if pot.moved > 0 { return "Overspent by {show.money(pot.moved)}" }
+  if pot.moved < 0 { return "Gave {show.money(-pot.moved)} to others" }
+  if pot.added < pot.wanted { return "Got {show.money(pot.wanted - pot.added)} too little" }
+  if pot.spent > 0 { return "Spent {show.money(pot.spent)}" }
+  if pot.opening > 0 { return "{show.money(pot.opening)} rolled forward" }
+  "Nothing spent yet"
+}

@@ -1,0 +1,24 @@
+.rack { display: grid; grid-template-columns: 11rem minmax(0, 1fr) 11rem; align-items: start; gap: 0.875rem }
+
+.fixed-rank p { margin: 0.75rem 0.25rem 0; color: var(--muted-foreground); font-size: 0.8125rem; text-align: center }
+
+.ranked {
+  display: grid;
+  grid-template-columns: repeat(auto-fill, minmax(10rem, 1fr));
+  gap: 0.875rem;
+  align-self: stretch;
+  margin: 0;
+  padding: 0 0.875rem;
+  border-inline: 1px dashed var(--border);
+  counter-reset: rank;
+}
+.ranked > :global(li) { position: relative; display: flex; align-items: stretch; margin: 0; padding: 0; border: 0; background: none; counter-increment: rank }
+.ranked > :global(li)::after { content: counter(rank); position: absolute; top: 0.2rem; left: 50%; translate: -50%; font-size: 0.6875rem; font-weight: 600; line-height: 1.2 }
+.ranked > :global(li > button) { position: absolute; z-index: 1; top: 1.25rem; left: 0.125rem }
+
+@media (max-width: 48rem) {
+  .rack { grid-template-columns: minmax(0, 1fr) }
+  .fixed-rank { display: grid; grid-template-columns: 1fr 1fr; align-items: center; gap: 0.875rem }
+  .fixed-rank p { margin: 0 }
+  .ranked { grid-template-columns: repeat(auto-fill, minmax(9rem, 1fr)); padding: 0; border: 0 }
+}

@@ -1,0 +1,53 @@
+// Her envelopes in order of importance, which she sets by dragging them.
+import extra/sortable { Sortable }
+import ../rules/planning
+import ../show
+import ../state
+import ./envelope_card { EnvelopeCard }
+
+pub view EnvelopeRack() {
+  live pots = state.seen.this_month().closing.pots
+  live own = @pots.filter(pot => pot.envelope.goal is :monthly(_) | :yearly(_, _))
+
+  fn rank(move: sortable.Move<Int>) {
+    state.change((budget, now) => {
+      planning.change_envelopes(
+        edit budget.books,
+        now,
+        ranked => move.apply(edit ranked, it => it.id),
+      )
+    })
+  }
+
+  <section class="sheet">
+    <header>
+      <hgroup>
+        <h2>"Envelopes in {show.month(state.now)}"</h2>
+        <p>
+          "Drag them into order of importance. Pay fills the first ones first, and overspending is taken from the last."
+        </p>
+      </hgroup>
+    </header>
+    <div class="rack">
+      <div class="fixed-rank">
+        <EnvelopeCard pot={@pots[0]}/>
+        <p>"Tax comes off every payment as it arrives, and is never raided."</p>
+      </div>
+      <Sortable
+        items={@own}
+        id={pot => pot.envelope.id}
+        name={pot => pot.envelope.name}
+        label="Envelopes, from most to least important"
+        flow={:across}
+        class="ranked"
+        on.move={rank(value)}
+      >
+        view row(pot) { <EnvelopeCard pot={pot}/> }
+      </Sortable>
+      <div class="fixed-rank">
+        <EnvelopeCard pot={@pots[@pots.size - 1]}/>
+        <p>"This is the first to cover overspending. The reserve is the last."</p>
+      </div>
+    </div>
+  </section>
+}
