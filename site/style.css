@@ -66,3 +66,5 @@ html, body { background: var(--desk) }
 
 dialog h2 { font: 600 1.5rem var(--font-heading) }
 dialog footer .away { margin-inline-end: auto }
+dialog .pair { display: grid; grid-auto-columns: minmax(0, 1fr); grid-auto-flow: column; align-items: start; gap: 1rem }
+dialog p.muted { margin: 0; font-size: 0.8125rem }

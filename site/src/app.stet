@@ -3,6 +3,7 @@ import icons { Icon }
 import widgets/tabs
 import widgets/toasts
 import widgets/tooltips
+import ./views/dialogs { OpenDialog }
 import ./views/envelope_rack { EnvelopeRack }
 import ./views/income { Income }
 import ./views/pay_planner { PayPlanner }
@@ -43,6 +44,7 @@ view Page() {
         }
       </tabs.Panel>
     </main>
+    <OpenDialog/>
     <toasts.ToastList/>
     <tooltips.Tooltips/>
   </div>

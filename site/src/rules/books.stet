@@ -106,3 +106,7 @@ pub fn Books.accounts(self, now: Month) -> Accounts {
 
   Accounts { statements, opening }
 }
+
+pub fn Books.holdings(self, now: Month) -> Holdings {
+  @accounts(now).statements[now - @start].closing
+}

@@ -17,6 +17,8 @@ pub Envelope is Json
 pub const tax = Envelope { id: 0, name: "Tax", goal: :tax, is_protected: true }
 pub const spare = Envelope { id: 1, name: "Spending money", goal: :spare }
 
+pub fn Envelope.is_her_own(self) -> Bool { @goal is :monthly(_) | :yearly(_, _) }
+
 pub fn Envelope.can_be_raided(self) -> Bool { not @is_protected and @goal is not :tax }
 
 // A payment in the last few months before a yearly bill is due counts toward that bill. One that's

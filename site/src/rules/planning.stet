@@ -1,5 +1,6 @@
 // The changes that she can make to her pay and her envelopes. None of them alters a past month.
 import ./books { Books, Rules }
+import ./budget { Budget, Refusal, add }
 import ./envelopes { Envelope }
 import ./money { Cents }
 import ./months { Month }
@@ -22,8 +23,58 @@ pub fn change_envelopes(edit books: Books, now: Month, change: fn(edit List<Enve
   books.set_rules(now, rules)
 }
 
+// A new envelope is the least important, until she moves it.
+pub fn add_envelope(edit budget: Budget, now: Month, envelope: Envelope) {
+  id = budget.new_id()
+  change_envelopes(edit budget.books, now, ranked => ranked.push(Envelope { ..envelope, id }))
+}
+
 pub fn update_envelope(edit books: Books, now: Month, envelope: Envelope) {
   change_envelopes(edit books, now, ranked => {
     if ranked.find_where(it => it.id == envelope.id) is some(at) { ranked[at] = envelope }
   })
+}
+
+// What it held goes back to the reserve. This month's spending would have nothing to come out of.
+pub fn remove_envelope(edit books: Books, now: Month, id: Int) {
+  if spent_from(books, now, id) > 0 { fail Refusal.has_spending }
+  change_envelopes(edit books, now, ranked => ranked.retain(it => it.id != id))
+}
+
+pub fn spend(edit books: Books, now: Month, id: Int, amount: Cents) {
+  total = add(spent_from(books, now, id), amount)
+  books.edit_month(now).spent[id] = total
+}
+
+fn spent_from(books: Books, month: Month, id: Int) -> Cents {
+  books.entries.get(month)?.spent.get(id) else 0
+}
+
+// How a balance would change. `id` is an envelope's, or none for the reserve.
+pub data Effect { id: Int?, name: Text, before: Int, after: Int }
+
+// Tries the spending on a copy of the books, so that what's promised is what would happen.
+pub fn effects_of_spending(books: Books, now: Month, id: Int, amount: Cents) -> List<Effect> {
+  var tried = copy books
+  spend(edit tried, now, id, amount) catch _ { return [] }
+  (before, after) = (books.holdings(now), tried.holdings(now))
+
+  var effects = List<Effect>()
+  for at, pot in before.pots {
+    (envelope, left) = (pot.envelope, after.pots[at].balance)
+    if envelope.id == id or left != pot.balance {
+      effects.push(Effect {
+        id: envelope.id,
+        name: envelope.name,
+        before: pot.balance,
+        after: left,
+      })
+    }
+  }
+
+  if after.reserve != before.reserve {
+    effects.push(Effect { id: none, name: "Reserve", before: before.reserve, after: after.reserve })
+  }
+
+  effects
 }

@@ -50,3 +50,7 @@ h3 { overflow: hidden; font: 600 0.875rem / 1.4 var(--font-sans); text-overflow:
 
 .level { height: 0.25rem; margin: 0.375rem 0; overflow: hidden; border-radius: 1rem; background: color-mix(in srgb, var(--color) 22%, var(--paper)) }
 .level span { display: block; height: 100%; background: var(--color); transition: width 0.3s }
+
+.actions { display: flex; justify-content: center; gap: 0.25rem; margin-top: 0.5rem }
+.actions button:not(.ghost) { background: var(--paper); box-shadow: inset 0 0 0 1px color-mix(in srgb, var(--color) 55%, var(--paper)) }
+.actions button:hover { background: color-mix(in srgb, var(--color) 30%, var(--paper)) }

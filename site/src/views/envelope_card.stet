@@ -5,6 +5,7 @@ import ../rules/envelopes { Envelope, Pot }
 import ../rules/planning
 import ../show
 import ../state
+import ./dialogs
 
 pub view EnvelopeCard(pot: Pot) {
   envelope = pot.envelope
@@ -17,6 +18,24 @@ pub view EnvelopeCard(pot: Pot) {
     <div class="level" aria-hidden="true"><span style.width="{percent_full(pot)}%"></span></div>
     <p class="purpose">{purpose(pot)}</p>
     <p class="news" class.alarming={pot.moved != 0 or pot.added < pot.wanted}>{news(pot)}</p>
+    <div class="actions">
+      <button
+        class="small"
+        aria-label="Spend from {envelope.name}"
+        on.click={dialogs.open(:spend(envelope))}
+      >
+        "Spend"
+      </button>
+      if envelope.is_her_own() {
+        <button
+          class="small ghost"
+          aria-label="Edit {envelope.name}"
+          on.click={dialogs.open(:envelope(envelope))}
+        >
+          "Edit"
+        </button>
+      }
+    </div>
   </article>
 }
 

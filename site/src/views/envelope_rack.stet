@@ -1,13 +1,15 @@
 // Her envelopes in order of importance, which she sets by dragging them.
+import icons { Icon }
 import extra/sortable { Sortable }
 import ../rules/planning
 import ../show
 import ../state
+import ./dialogs
 import ./envelope_card { EnvelopeCard }
 
 pub view EnvelopeRack() {
   live pots = state.seen.this_month().closing.pots
-  live own = @pots.filter(pot => pot.envelope.goal is :monthly(_) | :yearly(_, _))
+  live own = @pots.filter(pot => pot.envelope.is_her_own())
 
   fn rank(move: sortable.Move<Int>) {
     state.change((budget, now) => {
@@ -27,6 +29,9 @@ pub view EnvelopeRack() {
           "Drag them into order of importance. Pay fills the first ones first, and overspending is taken from the last."
         </p>
       </hgroup>
+      <button class="small" on.click={dialogs.open(:envelope(none))}>
+        <Icon name={icons.plus}/>"Add an envelope"
+      </button>
     </header>
     <div class="rack">
       <div class="fixed-rank">

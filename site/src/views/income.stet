@@ -1,22 +1,19 @@
 // Where she types what each client has paid, and is expected to.
 import icons { Icon }
-import ../rules/budget { Awaited, Client }
+import ../rules/budget { Awaited }
 import ../rules/income_lines
 import ../rules/lines { Subject }
 import ../show
 import ../state
-import ./client_dialog { ClientDialog }
+import ./dialogs
 import ./month_grid { MonthGrid, Pager }
 
 pub view Income() {
-  var is_adding = false
-  var editing: Client? = none
-
   live shown = income_lines.of(state.saved, state.now, state.first_shown)
 
   fn open(subject: Subject) {
     if subject is :received(id) | :expected(id) {
-      @editing = state.saved.clients.first_where(client => client.id == id)
+      dialogs.open(:client(state.saved.clients.first_where(client => client.id == id)))
     }
   }
 
@@ -26,7 +23,7 @@ pub view Income() {
         <h2>"Income"</h2>
         <p>"Pick a cell and type the amount before tax, or paste from a spreadsheet."</p>
       </hgroup>
-      <button class="small" on.click={@is_adding = true}>
+      <button class="small" on.click={dialogs.open(:client(none))}>
         <Icon name={icons.plus}/>"Add a client"
       </button>
       <Pager/>
@@ -34,12 +31,6 @@ pub view Income() {
     <MonthGrid label="Income" shown={@shown} first={state.first_shown} on.open={open(value)}/>
     <AwaitedPayments/>
   </section>
-  if @is_adding {
-    <ClientDialog key="new" client={none} on.close={@is_adding = false}/>
-  }
-  if @editing is some(client) {
-    <ClientDialog key={client.id} client={client} on.close={@editing = none}/>
-  }
 }
 
 view AwaitedPayments() {

@@ -1,0 +1,61 @@
+import test_tabs { css }
+import ../helpers { cards, food, having_spent, open_envelopes, small_budget, todays_figures }
+
+with test_tabs
+
+test "a new yearly bill starts saving at once, out of spending money" {
+  tab = open_envelopes(small_budget())
+  tab.click("Add an envelope")
+  tab.type("Name", "Laptop")
+  tab.click("A yearly bill")
+  tab.type("The whole bill", "1,000")
+  tab.type("Due in", "August")
+  tab.click("Save")
+  expect cards(tab).ends_with("Treats $100.00 Laptop $166.67 Spending money $233.33")
+}
+
+test "a half-filled form can't be saved, and is forgotten on Cancel" {
+  tab = open_envelopes(small_budget())
+  tab.click("Add an envelope")
+  tab.type("Name", "Laptop")
+  expect tab.is_disabled("Save")
+  tab.type("Each month", "some")
+  expect tab.is_disabled("Save") and tab.is_visible("Type an amount, such as 1200 or 80 + 15.50.")
+  tab.click("Cancel")
+  tab.click("Add an envelope")
+  expect tab.value("Name") == "" and tab.count(css(".envelope")) == 6
+}
+
+test "a new monthly amount begins this month, and keeps last month's leftover" {
+  tab = open_envelopes(small_budget())
+  tab.click("Edit Food")
+  expect tab.value("Each month") == "400"
+  tab.type("Each month", "450")
+  tab.click("Save")
+  expect cards(tab)
+    .ends_with("Food $479.75 Insurance $300.00 Treats $100.00 Spending money $350.00")
+}
+
+test "saving a bill without touching it changes nothing" {
+  tab = open_envelopes(small_budget())
+  before = tab.screen()
+  tab.click("Edit Insurance")
+  tab.click("Save")
+  expect tab.screen() == before
+}
+
+test "a removed envelope's savings go back to the reserve" {
+  tab = open_envelopes(small_budget())
+  tab.click("Edit Insurance")
+  tab.click("Remove")
+  expect todays_figures(tab) == "$2,079.75 $2,079.75 $0.00 $1,200.00 $4,750.00 $8,029.75"
+}
+
+test "an envelope that has spending this month isn't removed" {
+  tab = open_envelopes(having_spent(food, 5_00))
+  tab.click("Edit Food")
+  tab.click("Remove")
+  expect tab.is_visible("It has spending this month. Clear that first, or remove it next month.")
+  tab.click("Cancel")
+  expect cards(tab).contains("Food $424.75")
+}
