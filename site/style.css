@@ -40,7 +40,7 @@ html, body { background: var(--desk) }
 .top { display: flex; flex-wrap: wrap; align-items: center; gap: 0.25rem 2rem; padding: 0.875rem 0 1.125rem }
 .top h1 { display: flex; align-items: center; gap: 0.5rem; margin: 0; font-size: 1.5rem }
 .top h1 svg { color: var(--reserve) }
-.top [role="tablist"] { margin: 0; border: 0; box-shadow: none }
+.page [role="tablist"] { margin: 0; border: 0; box-shadow: none }
 .top [role="tab"] { font-size: 0.9375rem }
 .screen { margin: 0; padding: 0 }
 
@@ -55,6 +55,7 @@ html, body { background: var(--desk) }
 
 
 .sheet > header { display: flex; flex-wrap: wrap; align-items: center; gap: 0.5rem 0.75rem; margin-bottom: 1rem }
+.sheet:has(.month-grid) > header { margin-bottom: 0.25rem }
 .sheet > header hgroup { flex: 1 1 16rem }
 .sheet > header h2 { margin: 0; font: 600 1.5rem var(--font-heading) }
 .sheet > header p { margin: 0; color: var(--muted-foreground); font-size: 0.875rem }

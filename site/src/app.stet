@@ -4,6 +4,7 @@ import widgets/tabs
 import widgets/toasts
 import widgets/tooltips
 import ./views/dialogs { OpenDialog }
+import ./views/envelope_grid { EnvelopeGrid }
 import ./views/envelope_rack { EnvelopeRack }
 import ./views/income { Income }
 import ./views/pay_planner { PayPlanner }
@@ -40,6 +41,7 @@ view Page() {
           }
           :envelopes => {
             <EnvelopeRack/>
+            <EnvelopeGrid/>
           }
         }
       </tabs.Panel>

@@ -5,22 +5,46 @@ import ./months { Month }
 
 pub const width = 12
 
-// What a line is about. Clients are given by id.
-pub type Subject = total(Text) | received(Int) | expected(Int)
+// What a line is about. Clients and envelopes are given by id.
+pub type Subject =
+  | total(Text)
+  | received(Int)
+  | expected(Int)
+  | pay
+  | wanted(Int)
+  | spent(Int)
+  | left(Int)
+  | reserve
 
+// Tells a line from the others in its grid.
 pub fn Subject.key(self) -> Text {
   match self {
-    :total(name) => "total-{name}"
-    :received(id) => "received-{id}"
-    :expected(id) => "expected-{id}"
+    :total(name) => name
+    :pay => "pay"
+    :reserve => "reserve"
+    :expected(id) => "expected {id}"
+    :received(id) | :wanted(id) | :spent(id) | :left(id) => "{id}"
   }
 }
 
 // Why a figure stands out.
-pub type Mark = arrived | late
+pub table Mark | sign: Str | meaning: Str {
+  arrived      | "✓"       | "Has arrived"
+  late         | "!"       | "Late, in full or in part"
+  typed        | "•"       | "Set for that month alone"
+  short        | "!"       | "Less than was needed"
+  over         | "▲"       | "Overspent"
+  raided       | "▼"       | "Lower because it covered overspending"
+}
 
-// A cell with no amount is for a month that the line has nothing to do with.
-pub data Cell { amount: Int? = none, can_edit: Bool = false, mark: Mark? = none }
+pub data Cell {
+  // It's none for a month that the line has nothing to do with.
+  amount: Int? = none,
+  // What an edit starts from, where that may be more than the amount that's shown.
+  entered: Cents? = none,
+  can_edit: Bool = false,
+  mark: Mark? = none,
+}
 
 pub data Line { subject: Subject, name: Text, cells: List<Cell> }
 
@@ -45,6 +69,10 @@ pub fn enter(edit budget: Budget, entry: Entry) {
   match entry.subject {
     :received(client) => budget.set_received(month, client, amount)
     :expected(client) => budget.set_expected(month, client, amount)
-    :total(_) => {}
+    :pay => budget.books.edit_month(month).pay = entry.amount
+    :wanted(id) if entry.amount is none => budget.books.edit_month(month).wanted.swap_remove(id)
+    :wanted(id) => budget.books.edit_month(month).wanted[id] = amount
+    :spent(id) => budget.books.edit_month(month).spent[id] = amount
+    :total(_) | :left(_) | :reserve => {}
   }
 }

@@ -9,7 +9,7 @@ fn is_amount(typed: Str) -> Bool { typed.is_blank() or money.read(typed) is not 
 
 pub data Row {
   id: Text,
-  name: Text,
+  name: Text = "",
   m0: Typed,
   m1: Typed,
   m2: Typed,
@@ -40,6 +40,7 @@ pub fn row_of(line: Line) -> Row {
 
 // What an edit starts with, and what's copied.
 fn text_of(cell: Cell) -> Text {
+  if cell.entered is some(entered) { return money.write(entered) }
   amount = Cents.of(cell.amount else 0) else 0
   if amount == 0 { "" } else { money.write(amount) }
 }

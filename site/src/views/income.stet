@@ -2,7 +2,6 @@
 import icons { Icon }
 import ../rules/budget { Awaited }
 import ../rules/income_lines
-import ../rules/lines { Subject }
 import ../show
 import ../state
 import ./dialogs
@@ -10,12 +9,6 @@ import ./month_grid { MonthGrid, Pager }
 
 pub view Income() {
   live shown = income_lines.of(state.saved, state.now, state.first_shown)
-
-  fn open(subject: Subject) {
-    if subject is :received(id) | :expected(id) {
-      dialogs.open(:client(state.saved.clients.first_where(client => client.id == id)))
-    }
-  }
 
   <section class="sheet">
     <header>
@@ -28,7 +21,7 @@ pub view Income() {
       </button>
       <Pager/>
     </header>
-    <MonthGrid label="Income" shown={@shown} first={state.first_shown} on.open={open(value)}/>
+    <MonthGrid label="Income" shown={@shown} first={state.first_shown}/>
     <AwaitedPayments/>
   </section>
 }

@@ -14,9 +14,9 @@ test "the grid shows what's received and expected, and marks what's late" {
     "Received 4,000 800 - - -",
     "Harbor 4,000 800 - - -",
     "Expected 4,400 2,000 - - 12,000",
-    "Harbor 4,400 2,000 - - 12,000",
+    "Harbor ! 4,400 2,000 - - 12,000",
   ]
-  expect tab.texts(css("[data-mark=late]")) == ["4,400"]
+  expect tab.texts(css(".key span")) == ["! Late, in full or in part"]
 }
 
 test "expected income raises the steady pay, and changes nothing today" {
@@ -34,7 +34,7 @@ test "income that arrives goes to tax and the reserve, and isn't counted twice" 
   tab.reload()
   expect todays_figures(tab) == "$1,929.75 $1,929.75 $300.00 $1,500.00 $5,500.00 $9,229.75"
   expect steady_pay(tab) == "$2,500.00"
-  expect tab.texts(css("[data-mark=arrived]")) == ["2,000"]
+  expect tab.texts(css("td [data-mark=arrived]")) == ["✓ 2,000"]
 }
 
 test "nothing can be received in a month that hasn't begun" {
@@ -59,7 +59,7 @@ test "a row can be pasted from a spreadsheet, and Delete clears a cell" {
   tab.paste(css("[role=grid]"), "1,500.50\t700")
   tab.click(cell(expected, 5))
   tab.press("delete")
-  expect grid_lines(tab, 5)[3] == "Harbor 4,400 2,000 1,500.50 700 -"
+  expect grid_lines(tab, 5)[3] == "Harbor ! 4,400 2,000 1,500.50 700 -"
 }
 
 test "typing goes to the month that's shown after moving to later ones" {
@@ -69,7 +69,7 @@ test "typing goes to the month that's shown after moving to later ones" {
   expect tab.is_disabled("Later") and tab.texts(cell(0, 12)) == ["Mar ’28"]
   type_in_cell(tab, expected, 1, "75")
   tab.click("Earlier")
-  expect grid_lines(tab, 3)[3] == "Harbor 4,400 2,000 75"
+  expect grid_lines(tab, 3)[3] == "Harbor ! 4,400 2,000 75"
 }
 
 test "a late payment is counted once it arrives, and a double click doesn't take the next too" {
@@ -86,7 +86,7 @@ test "a payment that's put off is counted on again, but can't be spent" {
   tab = open_with(small_budget())
   before = todays_figures(tab)
   tab.click(in_row("$400.00 from Harbor", "Expect in April"))
-  expect grid_lines(tab, 3)[3] == "Harbor 4,000 2,000 400"
+  expect grid_lines(tab, 3)[3] == "Harbor ✓ 4,000 2,000 400"
   expect steady_pay(tab) == "$2,650.00" and todays_figures(tab) == before
 }
 

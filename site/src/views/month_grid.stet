@@ -2,14 +2,14 @@
 import icons { Icon }
 import extra/data_table
 import extra/data_table/grid
-import ../rules/lines { Cell, Entry, Line, Subject }
+import ../rules/lines { Cell, Entry, Line, Mark, Subject }
 import ../rules/months { Month }
 import ../show
 import ../state
+import ./dialogs
 import ./grid_rows { Row, column_of, field_of, row_of }
 
-// `on.open` is sent when she picks a line's name.
-pub view MonthGrid(label: Str, shown: List<Line>, first: Month, on.open: Subject) {
+pub view MonthGrid(label: Str, shown: List<Line>, first: Month) {
   live columns = columns_from(first)
   live table = data_table.table(shown.map(row_of), row => row.id, @columns, is_paged: false)
   live cursor = grid.cursor(
@@ -20,7 +20,10 @@ pub view MonthGrid(label: Str, shown: List<Line>, first: Month, on.open: Subject
   )
 
   fn open(row: Row) {
-    if @cursor.cell?.column == 0 and line_of(shown, row) is some(line) { on.open(line.subject) }
+    line = line_of(shown, row) else return
+    if @cursor.cell?.column == 0 and editor_for(line.subject) is some(editor) {
+      dialogs.open(editor)
+    }
   }
 
   fn save(edits: List<grid.Edit<Row>>) {
@@ -28,31 +31,57 @@ pub view MonthGrid(label: Str, shown: List<Line>, first: Month, on.open: Subject
     state.change((budget, _) => for entry in entries { lines.enter(edit budget, entry) })
   }
 
+  <MarkKey shown={shown}/>
   <grid.Grid table={@table} cursor={@cursor} label={label} class="month-grid pin-first">
     view cell(row, field) {
       line = line_of(shown, row) else return
       if column_of(field) is some(column) {
-        <Figure cell={line.cells[column]}/>
-      } else if line.subject is :total(_) {
+        <Figure cell={line.cells[column]} is_forecast={first + column > state.now}/>
+      } else if line.subject is :total(_) | :pay {
         <strong class="heading">{line.name}</strong>
-      } else {
-        <button class="plain name" tabindex="-1" on.click={on.open(line.subject)}>
+      } else if editor_for(line.subject) is some(editor) {
+        <button class="plain name" tabindex="-1" on.click={dialogs.open(editor)}>
           {line.name}
         </button>
+      } else {
+        {line.name}
       }
     }
   </grid.Grid>
 }
 
-view Figure(cell: Cell) {
+// A zero is left out, unless there's something to say about it.
+view Figure(cell: Cell, is_forecast: Bool) {
   <span
     class="amount"
-    class.fixed={not cell.can_edit}
+    class.forecast={is_forecast and not cell.can_edit}
     class.unused={cell.amount is none}
     data-mark={cell.mark?.name}
   >
-    if cell.amount is some(amount) and amount != 0 { {show.figure(amount)} }
+    if cell.mark is some(mark) { <i role="img" aria-label={mark.meaning}>"{mark.sign} "</i> }
+    if cell.amount is some(amount) and (amount != 0 or cell.mark is not none) {
+      {show.figure(amount)}
+    }
   </span>
+}
+
+// Explains the marks that are in view.
+view MarkKey(shown: List<Line>) {
+  <p class="key">
+    for mark in Mark.all.filter(it => shown.any(line => line.cells.any(cell => cell.mark == it))) {
+      <span data-mark={mark.name}><i>"{mark.sign} "</i>{mark.meaning}</span>
+    }
+  </p>
+}
+
+// The dialog that a line's name opens.
+fn editor_for(subject: Subject) -> dialogs.Task? {
+  match subject {
+    :received(id) | :expected(id) => :client(try state.saved.clients.first_where(it => it.id == id))
+    :wanted(id) | :spent(id) | :left(id) =>
+      :envelope(try state.saved.books.rules.envelopes.first_where(it => it.id == id))
+    :total(_) | :pay | :reserve => none
+  }
 }
 
 fn columns_from(first: Month) -> List<data_table.Column> {

@@ -1,0 +1,98 @@
+import test_tabs { css }
+import ../helpers {
+  cards, cell, food, grid_lines, having_spent, open_envelopes, small_budget, steady_pay,
+  type_in_cell,
+}
+
+with test_tabs
+
+test "the pay is shared out, and the bill is saved for again once it's paid" {
+  expect grid_lines(open_envelopes(small_budget()), 5) == [
+    "Tax 1,000 200 - - 3,000",
+    "Pay 2,000 2,000 2,000 2,000 2,000",
+    "Rent 1,000 1,000 1,000 1,000 1,000",
+    "Food 400 400 400 400 400",
+    "Insurance 150 150 150 150 50",
+    "Treats 100 100 100 100 100",
+    "Spending money 350 350 350 350 450",
+  ]
+}
+
+test "spending is real up to this month, and a forecast after it" {
+  tab = open_envelopes(small_budget())
+  tab.click("Spent")
+  expect grid_lines(tab, 4) == [
+    "All spending 1,770.25 - 1,850 2,450",
+    "Tax - - - -",
+    "Rent 1,000 - 1,000 1,000",
+    "Food 370.25 - 400 400",
+    "Insurance - - - 600",
+    "Treats 100 - 100 100",
+    "Spending money 300 - 350 350",
+  ]
+  tab.double_click(cell(4, 3))
+  expect tab.count(css("input")) == 0
+}
+
+test "what's left adds up to her money in every month" {
+  tab = open_envelopes(small_budget())
+  tab.click("Left")
+  expect grid_lines(tab, 4) == [
+    "All your money 7,229.75 8,029.75 5,529.75 3,079.75",
+    "Reserve 6,000 4,600 3,500 1,500",
+    "Tax 1,000 1,200 1,500 1,500",
+    "Rent - 1,000 - -",
+    "Food 29.75 429.75 29.75 29.75",
+    "Insurance 150 300 450 -",
+    "Treats - 100 - -",
+    "Spending money 50 400 50 50",
+  ]
+}
+
+test "a forgotten receipt from last month is covered then, and rolls forward" {
+  tab = open_envelopes(small_budget())
+  tab.click("Spent")
+  type_in_cell(tab, 4, 1, "370.25 + 49.75")
+  expect tab.texts(css("td [data-mark=over]")) == ["▲ 420"]
+  expect cards(tab)
+    .ends_with("Food $400.00 Insurance $300.00 Treats $100.00 Spending money $380.00")
+  tab.click("Left")
+  expect tab.texts(css("td [data-mark=raided]")) == ["▼ 30"]
+}
+
+test "a month can be skipped for a bill, which the later ones make up, and Delete undoes that" {
+  tab = open_envelopes(small_budget())
+  type_in_cell(tab, 5, 2, "0")
+  expect grid_lines(tab, 4)[4] == "Insurance 150 • 0 225 225"
+  tab.click(cell(5, 2))
+  tab.press("delete")
+  expect grid_lines(tab, 4)[4] == "Insurance 150 150 150 150"
+}
+
+test "a lower pay for one month leaves the last envelopes short, and raises the steady pay" {
+  tab = open_envelopes(small_budget())
+  type_in_cell(tab, 2, 2, "1500")
+  expect grid_lines(tab, 3)[1] == "Pay 2,000 1,500 2,000"
+  expect tab.texts(css(".this-month [data-mark=short]")) == ["! 100", "! 0"]
+
+  // With no more income after June, the reserve only has 1,000 left for November.
+  expect tab.texts(cell(2, 10)) == ["! 1,000"]
+  tab.click("Income and pay")
+  expect steady_pay(tab) == "$2,750.00"
+}
+
+test "a new pay fills the months to come, even one that she had typed over" {
+  tab = open_envelopes(small_budget())
+  type_in_cell(tab, 2, 4, "900")
+  tab.click("Income and pay")
+  tab.click("Draw this from April")
+  tab.click("Envelopes")
+  expect grid_lines(tab, 4)[1] == "Pay 2,000 2,000 2,500 2,500"
+}
+
+test "a removed envelope keeps its past" {
+  tab = open_envelopes(having_spent(food, 1))
+  tab.click(css(".name", text: "Treats"))
+  tab.click("Remove")
+  expect grid_lines(tab, 3)[5..] == ["Spending money 350 450 450", "Treats 100 - -"]
+}
