@@ -3,6 +3,7 @@ import icons { Icon }
 import widgets/tabs
 import widgets/toasts
 import widgets/tooltips
+import ./views/alerts { Alerts }
 import ./views/dialogs { OpenDialog }
 import ./views/envelope_grid { EnvelopeGrid }
 import ./views/envelope_rack { EnvelopeRack }
@@ -33,6 +34,7 @@ view Page() {
     </header>
     <main>
       <TodayStrip/>
+      <Alerts/>
       <tabs.Panel id="screens" class="screen">
         match @screen {
           :pay => {

@@ -16,6 +16,9 @@
 .ranked > :global(li)::after { content: counter(rank); position: absolute; top: 0.2rem; left: 50%; translate: -50%; font-size: 0.6875rem; font-weight: 600; line-height: 1.2 }
 .ranked > :global(li > button) { position: absolute; z-index: 1; top: 1.25rem; left: 0.125rem }
 
+.raids { display: flex; flex-wrap: wrap; justify-content: center; gap: 0.375rem; margin: 1rem 0 0; padding: 0; list-style: none }
+.raids li { display: flex; align-items: center; gap: 0.375rem; margin: 0; padding: 0.25rem 0.75rem; border-radius: 1rem; background: var(--limit-soft); color: var(--limit); font-size: 0.8125rem }
+
 @media (max-width: 48rem) {
   .rack { grid-template-columns: minmax(0, 1fr) }
   .fixed-rank { display: grid; grid-template-columns: 1fr 1fr; align-items: center; gap: 0.875rem }

@@ -54,5 +54,25 @@ pub view EnvelopeRack() {
         <p>"This is the first to cover overspending. The reserve is the last."</p>
       </div>
     </div>
+    <Raids/>
   </section>
+}
+
+view Raids() {
+  statement = state.seen.this_month()
+  names = statement.closing.pots.map(pot => pot.envelope.name)
+
+  if not statement.raids.is_empty() {
+    <ul class="raids" aria-label="How overspending was covered">
+      for at, raid in statement.raids key at {
+        lender = if raid.from is some(from) { names[from] } else { "the reserve" }
+        <li>
+          <Icon name={icons.arrow_left_right}/>
+          <span>
+            "{names[raid.to]} took " <strong>{show.money(raid.amount)}</strong> " from {lender}"
+          </span>
+        </li>
+      }
+    </ul>
+  }
 }

@@ -1,0 +1,39 @@
+// What she should be told about, today or up to the horizon.
+import ./ledger { Statement }
+import ./months { Month }
+import ./outlook { Outlook }
+
+pub type Warning =
+  | overdrawn(amount: Int)
+  | pay_short(missing: Int)
+  | pay_too_low(missing: Int)
+  | pay_runs_out(month: Month)
+  | bill_short(name: Text, month: Month, missing: Int)
+
+pub fn of(seen: Outlook) -> List<Warning> {
+  var found = of_today(seen.this_month())
+  ahead = seen.coming[..seen.incomes.size]
+  if ahead.first_where(it => it.pay < it.sheet.pay) is some(dry) {
+    found.push(:pay_runs_out(dry.sheet.month))
+  }
+
+  found + short_bills(seen.month_end) + ahead.flat_map(short_bills)
+}
+
+fn of_today(statement: Statement) -> List<Warning> {
+  var found = List<Warning>()
+  (reserve, pay) = (statement.closing.reserve, statement.sheet.pay)
+  if reserve < 0 { found.push(:overdrawn(-reserve)) }
+  if statement.pay < pay { found.push(:pay_short(pay - statement.pay)) }
+
+  wanted = statement.closing.pots.sum(pot => pot.wanted)
+  if wanted > pay { found.push(:pay_too_low(wanted - pay)) }
+  found
+}
+
+fn short_bills(statement: Statement) -> List<Warning> {
+  month = statement.sheet.month
+  statement.closing.pots
+    .filter(pot => pot.envelope.goal is :yearly(_, _) and pot.still_to_spend(month) > 0)
+    .map(pot => Warning.bill_short(pot.envelope.name, month, pot.still_to_spend(month)))
+}

@@ -1,0 +1,8 @@
+.alerts { display: grid; gap: 0.25rem; margin: 0; padding: 0.75rem 1.75rem; border: 1px solid var(--warning-mark); border-radius: 0.875rem; background: var(--warning-soft); list-style: none }
+li { display: flex; gap: 0.5rem; margin: 0 }
+li :global(svg) { flex: none; margin-top: 0.2em; color: var(--warning) }
+.grave, .grave :global(svg) { color: var(--destructive); font-weight: 600 }
+
+@media (max-width: 60rem) {
+  .alerts { padding-inline: 1rem }
+}

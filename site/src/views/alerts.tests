@@ -1,0 +1,51 @@
+import test_tabs { css }
+import ../helpers {
+  food, having_spent, now, open_envelopes, open_with, small_budget, steady_pay, todays_figures,
+}
+
+with test_tabs
+
+test "a sound budget has no warnings" {
+  expect open_with(small_budget()).count(css(".alerts li")) == 0
+}
+
+test "spending more than there is overdraws the reserve, and leaves tax and protected money" {
+  tab = open_envelopes(having_spent(food, 5929_75))
+  expect todays_figures(tab) == "$600.00 $1,000.00 $300.00 $1,200.00 -$400.00 $2,100.00"
+  expect tab.texts(css(".alerts li")) == [
+    "Your reserve is overdrawn by $400.00. New income repays that before you're paid.",
+    "At the pay that you've planned, the reserve runs out in April 2027.",
+    "Insurance will be $300.00 short when it's due in May 2027.",
+  ]
+  expect tab.texts(css(".raids li")) == [
+    "Food took $400.00 from Spending money",
+    "Food took $100.00 from Treats",
+    "Food took $5,000.00 from the reserve",
+  ]
+}
+
+test "expected income doesn't make up a pay that the reserve can't give today" {
+  var thin = small_budget()
+  thin.books.opening_reserve = 0
+  tab = open_with(thin)
+  expect tab.texts(css(".alerts li"))[0]
+    == "This month's pay is $400.00 short. It's topped up as income arrives."
+  expect todays_figures(tab) == "$1,529.75 $1,529.75 $300.00 $1,200.00 $0.00 $3,029.75"
+}
+
+test "a pay that can't fill the envelopes is pointed out" {
+  var low = small_budget()
+  low.books.edit_month(now).pay = 1600_00
+  expect open_with(low).texts(css(".alerts li"))
+    == ["Your envelopes ask for $50.00 more than this month's pay, so the last ones go without."]
+}
+
+test "a cushion that can't be kept gives no pay, and says why" {
+  var careful = small_budget()
+  careful.cushion = 6000_00
+  tab = open_with(careful)
+  expect steady_pay(tab) == "$0.00"
+  expect tab.texts(css(".limit")) == [
+    "April 2027 limits it. Even with no pay, your reserve would be below your $6,000.00 cushion then.",
+  ]
+}
