@@ -42,6 +42,7 @@ html, body { background: var(--desk) }
 .top h1 svg { color: var(--reserve) }
 .page [role="tablist"] { margin: 0; border: 0; box-shadow: none }
 .top [role="tab"] { font-size: 0.9375rem }
+.tools { --gap: 0.125rem }
 .screen { margin: 0; padding: 0 }
 
 /* Each part of the page is a sheet of paper on the desk. */

@@ -1,8 +1,10 @@
 // Steady Pay, an envelope budget for someone whose earnings are uneven.
 import icons { Icon }
+import widgets/shortcuts { Command }
 import widgets/tabs
 import widgets/toasts
 import widgets/tooltips
+import ./state
 import ./views/alerts { Alerts }
 import ./views/dialogs { OpenDialog }
 import ./views/envelope_grid { EnvelopeGrid }
@@ -10,16 +12,34 @@ import ./views/envelope_rack { EnvelopeRack }
 import ./views/income { Income }
 import ./views/pay_planner { PayPlanner }
 import ./views/today_strip { TodayStrip }
+import ./views/toolbar { Toolbar }
 
 table Screen | label: Str {
   pay        | "Income and pay"
   envelopes  | "Envelopes"
 }
 
+type Step = undo | redo
+
+const commands: List<Command<Step>> = [
+  Command { id: :undo, label: "Undo", keys: "mod+z" },
+  Command { id: :redo, label: "Redo", keys: "mod+shift+z" },
+  Command { id: :redo, label: "Redo", keys: "mod+y" },
+]
+
 view Page() {
   var screen = Screen.pay
+  var listener = shortcuts.Listener()
 
-  <div class="page">
+  fn hear(key: KeyEvent) {
+    step = @listener.press(key, commands) else return
+    match step {
+      :undo => state.undo()
+      :redo => state.redo()
+    }
+  }
+
+  <div class="page" on.keydown={hear(event)}>
     <header class="top">
       <h1><Icon name={icons.mail_open}/>"Steady Pay"</h1>
       <tabs.Tabs
@@ -31,6 +51,7 @@ view Page() {
       >
         view label(it) { {it.label} }
       </tabs.Tabs>
+      <Toolbar/>
     </header>
     <main>
       <TodayStrip/>

@@ -1,5 +1,5 @@
-import test_tabs { css, open_tab }
-import ./helpers { open_with, small_budget, steady_pay, todays_figures }
+import test_tabs { css, open_tab, wait }
+import ./helpers { harbor, now, open_with, small_budget, steady_pay, todays_figures, type_in_cell }
 
 with test_tabs
 
@@ -21,4 +21,41 @@ test "the steady pay is shown with the month that limits it" {
   expect tab.texts(css(".span")) == ["April 2027 to July 2027, after tax"]
   expect tab.texts(css(".limit mark")) == ["May 2027"]
   expect tab.texts(css(".what-ifs dd")) == ["$1,666.66", "$1,025.00"]
+}
+
+test "a change can be undone and redone, by button or by key" {
+  tab = open_with(small_budget())
+  expect tab.is_disabled("Undo")
+  type_in_cell(tab, 4, 3, "400")
+  type_in_cell(tab, 4, 4, "800")
+  tab.press("ctrl+z")
+  expect steady_pay(tab) == "$2,650.00"
+  tab.click("Undo")
+  expect steady_pay(tab) == "$2,500.00" and tab.is_disabled("Undo")
+  tab.press("ctrl+shift+z")
+  tab.reload()
+  expect steady_pay(tab) == "$2,650.00"
+}
+
+test "two tabs keep each other's changes, and neither can undo the other's" {
+  first = open_with(small_budget())
+  second = open_tab("/")
+  type_in_cell(first, 4, 3, "400")
+  type_in_cell(second, 4, 4, "800")
+  expect steady_pay(first) == "$2,950.00" and steady_pay(second) == "$2,950.00"
+  expect first.is_disabled("Undo") and not second.is_disabled("Undo")
+}
+
+test "a page that's left open rolls into the new month, by her own clock" {
+  // In Honolulu, the test begins an hour before the end of February.
+  var february = small_budget()
+  february.set_received(now, harbor, 0)
+  tab = open_with(february, zone: "Pacific/Honolulu")
+  expect todays_figures(tab) == "$79.75 $79.75 $150.00 $1,000.00 $6,000.00 $7,229.75"
+  expect steady_pay(tab) == "$2,433.33"
+
+  // March's pay is drawn, and February's last 400 becomes late and is no longer counted on.
+  wait(61m)
+  expect todays_figures(tab) == "$1,929.75 $1,929.75 $300.00 $1,000.00 $4,000.00 $7,229.75"
+  expect steady_pay(tab) == "$2,500.00"
 }

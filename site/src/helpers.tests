@@ -45,8 +45,9 @@ pub fn small_budget() -> Budget {
   small
 }
 
-pub fn open_with(saved: Budget) -> BrowserTab {
+pub fn open_with(saved: Budget, zone: Str = "UTC") -> BrowserTab {
   tab = open_blank_tab()
+  tab.set_time_zone(zone)
   tab.store(:local, "budget", json.encode(saved))
   tab.visit("/")
   tab

@@ -2,6 +2,7 @@
 import locale
 import storage
 import time
+import extra/undo { History }
 import widgets/toasts
 import ./rules/budget { Budget, Refusal }
 import ./rules/months { Month }
@@ -10,7 +11,10 @@ import ./rules/sample
 
 var clock_month = month_by_clock()
 
-live store = storage.slot("budget", sample.of(@clock_month))
+pub var history = History<Budget>.new(max_steps: 100)
+
+// After another tab has saved, undoing would erase its work.
+live store = storage.slot("budget", sample.of(@clock_month), on.outside_change: @history.clear())
 
 pub live saved: Budget = @store.value
 
@@ -40,12 +44,29 @@ task follow_clock {
 // Makes a change and saves it. If it's refused, this says why and returns false.
 pub fn change(make_change: pure fn(edit Budget, Month) fails Refusal) -> ignorable Bool {
   this_month = @now
-  @store.change(it => make_change(edit it, this_month)) catch refusal {
+  before = @store.change(it => {
+    unchanged = it
+    make_change(edit it, this_month)
+    unchanged
+  }) catch refusal {
     toasts.show(explain(refusal), kind: :error)
     return false
   }
 
+  if before != @store.value { @history.record(before) }
   true
+}
+
+pub fn undo() {
+  @store.read_again()
+  var restored = copy @store.value
+  if @history.undo(edit restored) { @store.set(restored) }
+}
+
+pub fn redo() {
+  @store.read_again()
+  var restored = copy @store.value
+  if @history.redo(edit restored) { @store.set(restored) }
 }
 
 table explain(refusal: Refusal) -> Str {

@@ -20,7 +20,7 @@ pub fn set_future_pay(edit books: Books, now: Month, pay: Cents) {
 pub fn change_envelopes(edit books: Books, now: Month, change: fn(edit List<Envelope>)) {
   var rules = books.rules
   change(edit rules.envelopes)
-  books.set_rules(now, rules)
+  if rules != books.rules { books.set_rules(now, rules) }
 }
 
 // A new envelope is the least important, until she moves it.

@@ -1,0 +1,26 @@
+// The buttons at the top of the page.
+import icons { Icon }
+import ../state
+
+pub view Toolbar() {
+  <div class="row end tools">
+    <button
+      class="ghost icon"
+      aria-label="Undo"
+      data-tip="Undo"
+      disabled={not state.history.can_undo()}
+      on.click={state.undo()}
+    >
+      <Icon name={icons.undo_2}/>
+    </button>
+    <button
+      class="ghost icon"
+      aria-label="Redo"
+      data-tip="Redo"
+      disabled={not state.history.can_redo()}
+      on.click={state.redo()}
+    >
+      <Icon name={icons.redo_2}/>
+    </button>
+  </div>
+}
