@@ -45,6 +45,9 @@ html, body { background: var(--desk) }
 .tools { --gap: 0.125rem }
 .screen { margin: 0; padding: 0 }
 
+.sample { margin: 0; padding: 0.375rem 1rem; border-radius: 0 0 0.625rem 0.625rem; background: var(--primary); color: var(--primary-foreground); font-size: 0.8125rem; text-align: center }
+.sample button { margin-left: 0.5rem; color: inherit; font: inherit; font-weight: 700; text-decoration: underline }
+
 /* Each part of the page is a sheet of paper on the desk. */
 .sheet {
   padding: 1.5rem 1.75rem;

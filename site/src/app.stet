@@ -12,7 +12,7 @@ import ./views/envelope_rack { EnvelopeRack }
 import ./views/income { Income }
 import ./views/pay_planner { PayPlanner }
 import ./views/today_strip { TodayStrip }
-import ./views/toolbar { Toolbar }
+import ./views/toolbar { SampleNotice, Toolbar }
 
 table Screen | label: Str {
   pay        | "Income and pay"
@@ -40,6 +40,7 @@ view Page() {
   }
 
   <div class="page" on.keydown={hear(event)}>
+    <SampleNotice/>
     <header class="top">
       <h1><Icon name={icons.mail_open}/>"Steady Pay"</h1>
       <tabs.Tabs

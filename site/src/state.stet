@@ -9,7 +9,7 @@ import ./rules/months { Month }
 import ./rules/outlook
 import ./rules/sample
 
-var clock_month = month_by_clock()
+pub var clock_month = month_by_clock()
 
 pub var history = History<Budget>.new(max_steps: 100)
 
@@ -56,6 +56,8 @@ pub fn change(make_change: pure fn(edit Budget, Month) fails Refusal) -> ignorab
   if before != @store.value { @history.record(before) }
   true
 }
+
+pub fn replace_with(other: Budget) { change((budget, _) => budget = other) }
 
 pub fn undo() {
   @store.read_again()

@@ -5,15 +5,19 @@ import ./envelopes { Envelope }
 import ./money { Cents }
 import ./months { Month }
 
-// Draws `pay` in every month after this one. This month's has already been shared out, and a pay
-// that rests on expected income mustn't reach today's envelopes.
+// Draws `pay` in this month and every later one, including any that she had typed over.
+pub fn set_pay(edit books: Books, now: Month, pay: Cents) {
+  books.set_rules(now, Rules { ..books.rules, pay })
+  for month, edit entries in books.entries {
+    if month >= now { entries.pay = none }
+  }
+}
+
+// The same from next month. A pay that rests on expected income mustn't reach today's envelopes.
 pub fn set_future_pay(edit books: Books, now: Month, pay: Cents) {
   this_month = books.sheet(now).pay
-  books.set_rules(now, Rules { ..books.rules, pay })
+  set_pay(edit books, now, pay)
   books.edit_month(now).pay = this_month
-  for month, edit entries in books.entries {
-    if month > now { entries.pay = none }
-  }
 }
 
 // Changes the list of her envelopes, as by reordering it.

@@ -1,12 +1,15 @@
 // The dialog that's open, which any part of the page can ask for.
 import ../rules/budget { Client }
 import ../rules/envelopes { Envelope }
+import ../rules/settings
+import ../state
 import ./client_dialog { ClientDialog }
 import ./envelope_dialog { EnvelopeDialog }
+import ./settings_dialog { SettingsDialog }
 import ./spend_dialog { SpendDialog }
 
 // A client or an envelope that's none is a new one.
-pub type Task = client(Client?) | envelope(Envelope?) | spend(Envelope)
+pub type Task = client(Client?) | envelope(Envelope?) | spend(Envelope) | settings | new_budget
 
 var current: Task? = none
 
@@ -22,6 +25,12 @@ pub view OpenDialog() {
     :envelope(envelope) => <EnvelopeDialog
       key={envelope?.id}
       envelope={envelope}
+      on.close={close()}
+    />
+    :settings | :new_budget => <SettingsDialog
+      key={shown is :new_budget}
+      is_new={shown is :new_budget}
+      current={settings.of(state.saved)}
       on.close={close()}
     />
     :spend(envelope) => <SpendDialog key={envelope.id} envelope={envelope} on.close={close()}/>

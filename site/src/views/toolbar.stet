@@ -1,6 +1,7 @@
 // The buttons at the top of the page.
 import icons { Icon }
 import ../state
+import ./dialogs
 
 pub view Toolbar() {
   <div class="row end tools">
@@ -22,5 +23,17 @@ pub view Toolbar() {
     >
       <Icon name={icons.redo_2}/>
     </button>
+    <button class="ghost" on.click={dialogs.open(:settings)}>
+      <Icon name={icons.settings_2}/>"Settings"
+    </button>
   </div>
+}
+
+pub view SampleNotice() {
+  if state.saved.is_sample {
+    <p class="sample">
+      <span>"This is a sample illustrator's year. Change anything to see what happens."</span>
+      <button class="link" on.click={dialogs.open(:new_budget)}>"Start your own"</button>
+    </p>
+  }
 }

@@ -1,0 +1,57 @@
+// The figures that she sets once, for a new budget or the one that she has.
+import ./books { Books, Rules }
+import ./budget { Budget, Currency, Horizon }
+import ./envelopes { Envelope }
+import ./money { Cents, Percent }
+import ./months { Month }
+import ./planning
+
+pub data Settings {
+  opening_reserve: Cents,
+  opening_tax: Cents,
+  pay: Cents,
+  tax_rate: Percent,
+  cushion: Cents,
+  horizon: Horizon,
+  currency: Currency,
+}
+
+pub fn of(budget: Budget) -> Settings {
+  books = budget.books
+  Settings {
+    opening_reserve: books.opening_reserve,
+    opening_tax: books.opening_tax,
+    pay: books.rules.pay,
+    tax_rate: books.rules.tax_rate,
+    cushion: budget.cushion,
+    horizon: budget.horizon,
+    currency: budget.currency,
+  }
+}
+
+pub fn apply(edit budget: Budget, now: Month, settings: Settings) {
+  budget.cushion = settings.cushion
+  budget.horizon = settings.horizon
+  budget.currency = settings.currency
+
+  edit books = budget.books
+  books.opening_reserve = settings.opening_reserve
+  books.opening_tax = settings.opening_tax
+  if settings.pay != books.rules.pay { planning.set_pay(edit books, now, settings.pay) }
+  if settings.tax_rate != books.rules.tax_rate {
+    books.set_rules(now, Rules { ..books.rules, tax_rate: settings.tax_rate })
+  }
+}
+
+// It has a client and two envelopes, so that there's somewhere to type.
+pub fn new_budget(now: Month, settings: Settings) -> Budget {
+  rules = Rules { pay: 0, tax_rate: 0, envelopes: [] }
+  var fresh = Budget { books: Books { start: now, opening_reserve: 0, rules } }
+  apply(edit fresh, now, settings)
+  fresh.add_client("My first client")
+
+  rent = Envelope { id: 0, name: "Rent", goal: :monthly(0), is_protected: true }
+  food = Envelope { id: 0, name: "Food", goal: :monthly(0) }
+  for envelope in [rent, food] { planning.add_envelope(edit fresh, now, envelope) }
+  fresh
+}
