@@ -46,6 +46,7 @@ html, body { background: var(--desk) }
 .screen { margin: 0; padding: 0 }
 
 .sample { margin: 0; padding: 0.375rem 1rem; border-radius: 0 0 0.625rem 0.625rem; background: var(--primary); color: var(--primary-foreground); font-size: 0.8125rem; text-align: center }
+.sample.unreadable { background: var(--destructive-fill); color: var(--destructive-foreground) }
 .sample button { margin-left: 0.5rem; color: inherit; font: inherit; font-weight: 700; text-decoration: underline }
 
 /* Each part of the page is a sheet of paper on the desk. */

@@ -4,6 +4,7 @@ import storage
 import time
 import extra/undo { History }
 import widgets/toasts
+import ./rules/backup
 import ./rules/budget { Budget, Refusal }
 import ./rules/months { Month }
 import ./rules/outlook
@@ -14,9 +15,15 @@ pub var clock_month = month_by_clock()
 pub var history = History<Budget>.new(max_steps: 100)
 
 // After another tab has saved, undoing would erase its work.
-live store = storage.slot("budget", sample.of(@clock_month), on.outside_change: @history.clear())
+live store = storage.slot(
+  "budget",
+  sample.of(@clock_month),
+  from_text: backup.read,
+  on.outside_change: @history.clear(),
+)
 
 pub live saved: Budget = @store.value
+pub live is_unreadable = @store.is_unreadable
 
 // A clock that's set before the budget began is taken to be wrong.
 pub live now: Month = max(@clock_month, @saved.books.start)

@@ -3,13 +3,22 @@ import ../rules/budget { Client }
 import ../rules/envelopes { Envelope }
 import ../rules/settings
 import ../state
+import ./backup_dialog { BackupDialog }
 import ./client_dialog { ClientDialog }
 import ./envelope_dialog { EnvelopeDialog }
+import ./help_dialog { HelpDialog }
 import ./settings_dialog { SettingsDialog }
 import ./spend_dialog { SpendDialog }
 
 // A client or an envelope that's none is a new one.
-pub type Task = client(Client?) | envelope(Envelope?) | spend(Envelope) | settings | new_budget
+pub type Task =
+  | client(Client?)
+  | envelope(Envelope?)
+  | spend(Envelope)
+  | settings
+  | new_budget
+  | backup
+  | help
 
 var current: Task? = none
 
@@ -33,6 +42,8 @@ pub view OpenDialog() {
       current={settings.of(state.saved)}
       on.close={close()}
     />
+    :backup => <BackupDialog on.close={close()}/>
+    :help => <HelpDialog on.close={close()}/>
     :spend(envelope) => <SpendDialog key={envelope.id} envelope={envelope} on.close={close()}/>
   }
 }

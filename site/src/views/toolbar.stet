@@ -1,5 +1,6 @@
 // The buttons at the top of the page.
 import icons { Icon }
+import widgets/menus
 import ../state
 import ./dialogs
 
@@ -23,16 +24,32 @@ pub view Toolbar() {
     >
       <Icon name={icons.redo_2}/>
     </button>
-    <button class="ghost" on.click={dialogs.open(:settings)}>
-      <Icon name={icons.settings_2}/>"Settings"
+    <button
+      class="ghost icon"
+      aria-label="Settings"
+      data-tip="Settings"
+      on.click={dialogs.open(:settings)}
+    >
+      <Icon name={icons.settings}/>
     </button>
+    <menus.Menu class="ghost icon" aria-label="More">
+      view label() { <Icon name={icons.ellipsis}/> }
+      <menus.MenuItem on.click={dialogs.open(:help)}>"How it works"</menus.MenuItem>
+      <menus.MenuItem on.click={dialogs.open(:backup)}>"Backup…"</menus.MenuItem>
+      <menus.MenuItem on.click={dialogs.open(:new_budget)}>"Start a new budget…"</menus.MenuItem>
+    </menus.Menu>
   </div>
 }
 
 pub view SampleNotice() {
-  if state.saved.is_sample {
+  if state.is_unreadable {
+    <p class="sample unreadable" role="alert">
+      "Your saved budget couldn't be read, so this is the sample. You can restore a backup from the menu."
+    </p>
+  } else if state.saved.is_sample {
     <p class="sample">
       <span>"This is a sample illustrator's year. Change anything to see what happens."</span>
+      <button class="link" on.click={dialogs.open(:help)}>"How it works"</button>
       <button class="link" on.click={dialogs.open(:new_budget)}>"Start your own"</button>
     </p>
   }

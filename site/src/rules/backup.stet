@@ -1,0 +1,36 @@
+// Reads a budget from a backup or the browser's storage, either of which may have been damaged.
+import json
+import ./books { Rules }
+import ./budget { Budget }
+import ./months
+import ./envelopes
+
+// The books are worked out from their first month, so a wild one would take too long.
+const earliest_start = months.of(2000, 1)
+const latest_start = months.of(2999, 12)
+
+pub fn read(text: Str) -> Budget? {
+  found = try json.try_decode<Budget>(text)
+  if is_sound(found) { found } else { none }
+}
+
+fn is_sound(found: Budget) -> Bool {
+  books = found.books
+  earliest_start <= books.start <= latest_start
+    and envelopes.spare.id < found.next_id <= u32.max_value()
+    and are_issued(found.clients.map(client => client.id), found.next_id)
+    and are_sound(books.rules, found.next_id)
+    and books.entries.values()
+      .filter_map(it => it.rules)
+      .all(kept => are_sound(kept, found.next_id))
+}
+
+fn are_sound(rules: Rules, next_id: Int) -> Bool {
+  rules.envelopes.all(it => it.is_her_own())
+    and are_issued(rules.envelopes.map(it => it.id), next_id)
+}
+
+// Each id is used once, and is one that the page could have given out.
+fn are_issued(ids: [Int], next_id: Int) -> Bool {
+  Set.of(ids).size == ids.size and ids.all(id => envelopes.spare.id < id < next_id)
+}
