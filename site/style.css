@@ -37,7 +37,7 @@ html, body { background: var(--desk) }
 .page { max-width: 82rem; margin: 0 auto; padding: 0 1.5rem 3rem }
 .page main, .screen { display: grid; grid-template-columns: minmax(0, 1fr); gap: 1.25rem }
 
-.top { display: flex; flex-wrap: wrap; align-items: center; gap: 0.25rem 2rem; padding: 0.875rem 0 1.125rem }
+.top { display: flex; flex-wrap: wrap; align-items: center; gap: 0.25rem 2rem; padding: 0.875rem 0 1.375rem }
 .top h1 { display: flex; align-items: center; gap: 0.5rem; margin: 0; font-size: 1.5rem }
 .top h1 svg { color: var(--reserve) }
 .page [role="tablist"] { margin: 0; border: 0; box-shadow: none }
@@ -47,7 +47,7 @@ html, body { background: var(--desk) }
 
 .sample { margin: 0; padding: 0.375rem 1rem; border-radius: 0 0 0.625rem 0.625rem; background: var(--primary); color: var(--primary-foreground); font-size: 0.8125rem; text-align: center }
 .sample.unreadable { background: var(--destructive-fill); color: var(--destructive-foreground) }
-.sample button { margin-left: 0.5rem; color: inherit; font: inherit; font-weight: 700; text-decoration: underline }
+.sample button { margin-left: 0.875rem; color: inherit; font: inherit; font-weight: 700; text-decoration: underline }
 
 /* Each part of the page is a sheet of paper on the desk. */
 .sheet {
@@ -68,6 +68,11 @@ html, body { background: var(--desk) }
 @media (max-width: 60rem) {
   .page { padding-inline: 0.75rem }
   .sheet { padding: 1rem }
+}
+
+@media (max-width: 40rem) {
+  .top { column-gap: 1rem }
+  .top [role="tablist"] { order: 1; width: 100% }
 }
 
 dialog h2 { font: 600 1.5rem var(--font-heading) }

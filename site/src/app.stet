@@ -60,7 +60,7 @@ view Page() {
       <tabs.Panel id="screens" class="screen">
         match @screen {
           :pay => {
-            <PayPlanner/>
+            <PayPlanner key={state.saved.is_sample}/>
             <Income/>
           }
           :envelopes => {

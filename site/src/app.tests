@@ -1,5 +1,7 @@
 import test_tabs { css, open_tab, wait }
-import ./helpers { harbor, now, open_with, small_budget, steady_pay, todays_figures, type_in_cell }
+import ./helpers {
+  cell, harbor, now, open_with, small_budget, steady_pay, todays_figures, type_in_cell,
+}
 
 with test_tabs
 
@@ -58,4 +60,14 @@ test "a page that's left open rolls into the new month, by her own clock" {
   wait(61m)
   expect todays_figures(tab) == "$1,929.75 $1,929.75 $300.00 $1,000.00 $4,000.00 $7,229.75"
   expect steady_pay(tab) == "$2,500.00"
+}
+
+test "both screens fit a phone, where the grids scroll and keep their figures whole" {
+  tab = open_tab("/")
+  tab.resize(360, 740)
+  for screen in ["Income and pay", "Envelopes"] {
+    tab.click(screen)
+    expect not tab.overflows_horizontally(css("html"))
+    expect tab.bounding_box(cell(1, 1)).width >= 80.0
+  }
 }

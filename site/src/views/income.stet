@@ -14,7 +14,9 @@ pub view Income() {
     <header>
       <hgroup>
         <h2>"Income"</h2>
-        <p>"Pick a cell and type the amount before tax, or paste from a spreadsheet."</p>
+        <p>
+          "Type or paste amounts before tax. What a client pays counts against what you expected that month."
+        </p>
       </hgroup>
       <button class="small" on.click={dialogs.open(:client(none))}>
         <Icon name={icons.plus}/>"Add a client"

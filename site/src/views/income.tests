@@ -1,4 +1,4 @@
-import test_tabs { css, in_row }
+import test_tabs { css, in_row, open_blank_tab }
 import ../helpers {
   cell, grid_lines, open_with, small_budget, steady_pay, todays_figures, type_in_cell,
 }
@@ -111,4 +111,14 @@ test "a client can be renamed, and removing them keeps what they paid" {
   tab.click("Remove")
   expect grid_lines(tab, 2) == ["Received 4,000 800", "Haven 4,000 800", "Expected - -"]
   expect todays_figures(tab) == before and steady_pay(tab) == "$1,025.00"
+}
+
+test "on a touch screen, one tap opens a cell" {
+  tab = open_blank_tab()
+  tab.add_touch_screen()
+  tab.visit("/")
+  tab.tap(cell(received, 2))
+  tab.type(css(".month-grid input"), "75")
+  tab.press("enter")
+  expect tab.texts(cell(received, 2)) == ["75"]
 }

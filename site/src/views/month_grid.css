@@ -1,10 +1,15 @@
 .month-grid { --row-background: var(--paper); margin: 0; padding: 0; border: 1px solid var(--border); border-radius: 0.5rem; font-size: 0.8125rem }
-.month-grid :global(table) { min-width: 100%; margin: 0; font-size: inherit }
-.month-grid :global(:is(td, th)) { height: 2rem; padding: 0 0.5rem; background-color: var(--row-background) }
+.month-grid :global(table) { width: 100%; min-width: 72rem; margin: 0; font-size: inherit }
+.month-grid :global(:is(td, th)) { height: 2rem; padding: 0 0.5rem; text-overflow: ellipsis; background-color: var(--row-background) }
 /* The months share whatever room is spare. */
 .month-grid :global(:is(col + col, th + th)) { width: auto !important }
 .month-grid :global(td + td) { border-left: 1px solid var(--border) }
-.month-grid :global(td input) { height: 1.75rem; min-height: 0; padding: 0; font-size: inherit; text-align: right }
+.month-grid :global(td input) { height: 1.75rem; min-height: 0; padding: 0; text-align: right }
+
+/* A phone zooms in on a field whose text is small, so there it keeps its usual size. */
+@media (pointer: fine) {
+  .month-grid :global(td input) { font-size: inherit }
+}
 
 .month-grid :global(tr:has(.heading)) { --row-background: var(--desk); font-weight: 600 }
 .month-grid :global(td.this-month) { background-image: linear-gradient(var(--now), var(--now)) }
@@ -14,7 +19,7 @@
 .name { display: block; max-width: 100%; overflow: hidden; font: inherit; text-overflow: ellipsis; white-space: nowrap }
 .name:hover { text-decoration: underline }
 
-.amount { font-variant-numeric: tabular-nums }
+.amount { display: block; min-height: 1.875rem; overflow: hidden; line-height: 1.875rem; text-overflow: ellipsis; font-variant-numeric: tabular-nums }
 .forecast { color: var(--muted-foreground); font-style: italic }
 
 i { font-size: 0.6875rem; font-style: normal }
@@ -28,6 +33,10 @@ i { font-size: 0.6875rem; font-style: normal }
 .key span { font-weight: 400 }
 
 .pager { display: flex; gap: 0.375rem }
+
+@media (max-width: 40rem) {
+  .month-grid :global(:is(col, th):first-child) { width: 7.25rem !important }
+}
 
 /* Taking the focus would scroll a half-hidden grid into view, and a double click would then land on
    another line. */

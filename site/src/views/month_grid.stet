@@ -26,6 +26,11 @@ pub view MonthGrid(label: Str, shown: List<Line>, first: Month) {
     }
   }
 
+  // A finger has no key to start typing with, so one tap opens the cell.
+  fn edit_by_touch(click: PointerEvent) {
+    if click.touch { _ = @cursor.begin() }
+  }
+
   fn save(edits: List<grid.Edit<Row>>) {
     entries = edits.flat_map(it => entries_of(it, shown, first))
     state.change((budget, _) => for entry in entries { lines.enter(edit budget, entry) })
@@ -36,7 +41,11 @@ pub view MonthGrid(label: Str, shown: List<Line>, first: Month) {
     view cell(row, field) {
       line = line_of(shown, row) else return
       if column_of(field) is some(column) {
-        <Figure cell={line.cells[column]} is_forecast={first + column > state.now}/>
+        <Figure
+          cell={line.cells[column]}
+          is_forecast={first + column > state.now}
+          on.click={edit_by_touch(event)}
+        />
       } else if line.subject is :total(_) | :pay {
         <strong class="heading">{line.name}</strong>
       } else if editor_for(line.subject) is some(editor) {
@@ -51,8 +60,9 @@ pub view MonthGrid(label: Str, shown: List<Line>, first: Month) {
 }
 
 // A zero is left out, unless there's something to say about it.
-view Figure(cell: Cell, is_forecast: Bool) {
+view Figure(cell: Cell, is_forecast: Bool, ...span) {
   <span
+    ...
     class="amount"
     class.forecast={is_forecast and not cell.can_edit}
     class.unused={cell.amount is none}

@@ -32,7 +32,7 @@ view Legend() {
   <figcaption>
     <span><i class="received"></i>"Received"</span>
     <span><i class="expected"></i>"Expected"</span>
-    <span><i class="pay-key"></i>"Your pay"</span>
+    <span><i class="pay-key"></i>"Pay"</span>
     <span><i class="reserve-key"></i>"Reserve at month's end"</span>
     if state.saved.cushion > 0 { <span><i class="cushion-key"></i>"Cushion"</span> }
   </figcaption>

@@ -91,7 +91,9 @@ pub view SettingsDialog(is_new: Bool, current: Settings, on.close) {
         <p class="muted">
           "A new pay or tax rate begins with {show.month(state.now)}. Earlier months keep theirs."
         </p>
-      } else if not state.saved.is_sample {
+      } else if state.saved.is_sample {
+        <p class="muted">"This replaces the sample, and any changes that you've made to it."</p>
+      } else {
         <p class="alert warning">"This replaces the budget that you have now."</p>
       }
       <footer>

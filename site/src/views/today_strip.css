@@ -37,6 +37,6 @@ dd { font-variant-numeric: tabular-nums; font-weight: 600 }
 
 @media (max-width: 60rem) {
   .today { grid-template-columns: 1fr; gap: 0.5rem; padding: 0 0.25rem }
-  .sum { display: grid; grid-template-columns: repeat(auto-fill, minmax(9rem, 1fr)); gap: 0.375rem 1rem }
+  .sum { display: grid; grid-template-columns: repeat(auto-fill, minmax(6.5rem, 1fr)); gap: 0.375rem 0.75rem }
   .all { margin: 0; text-align: left }
 }

@@ -25,7 +25,7 @@ pub view TodayStrip() {
         <span class="reserve" style.flex-grow={max(0, today.reserve)}></span>
       </div>
       <dl class="sum">
-        <Part name="everyday" label="Everyday envelopes" amount={today.everyday}/>
+        <Part name="everyday" label="Everyday" amount={today.everyday}/>
         <Part name="bills" label="Yearly bills" amount={today.bills}/>
         <Part name="tax" label="Tax" amount={today.tax}/>
         <Part name="reserve" label="Reserve" amount={today.reserve}/>
