@@ -19,10 +19,10 @@ pub fn tax_on(income: Int, rate: Percent) -> Int {
 // Reads an amount as a person types or pastes it, such as "$1,200.50", "12,50" or "80 + 15 - 5".
 pub fn read(typed: Str) -> Cents? {
   var total = 0
-  for part in without_decoration(typed).split('+') {
+  for part in typed.split('+') {
     var sign = 1
     for term in part.split('-') {
-      total += sign * (try read_term(term))
+      total += sign * (try read_term(without_currency(term)))
       sign = -1
     }
   }
@@ -35,10 +35,12 @@ pub fn write(amount: Cents) -> Text {
   if amount % 100 == 0 { "{amount / 100}" } else { "{amount / 100}.{(amount % 100).zero_pad(2)}" }
 }
 
-fn without_decoration(typed: Str) -> Text {
-  var bare = ""
-  for c in typed.trim().chars {
-    if c is not ('$' | '€' | '£' | ' ' | '\u{a0}' | '\u{202f}') { bare.push_char(c) }
+// Some languages put spaces of their own between thousands, which become plain ones here.
+fn without_currency(term: Str) -> Text {
+  spaced = term.replace("\u{a0}", " ").replace("\u{202f}", " ")
+  bare = spaced.trim()
+  for sign in ["$", "€", "£"] {
+    if (bare.strip_prefix(sign) else bare.strip_suffix(sign)) is some(rest) { return rest.trim() }
   }
 
   bare
@@ -57,8 +59,10 @@ fn read_term(term: Str) -> Cents? {
   Cents.of(units * 100 + (try fraction.pad_end(2, fill: '0').parse_digits(10)))
 }
 
+// Digits may only be grouped in threes, so "80 15" isn't taken for 8,015.
 fn read_grouped(whole: Str, separator: u8) -> Cents? {
-  groups = whole.split(separator).list()
-  if groups[0].is_empty() or groups[1..].any(group => group.size != 3) { return none }
+  groups = whole.split(if whole.has(' ') { ' ' } else { separator }).list()
+  are_thousands = 1 <= groups[0].size <= 3 and groups[1..].all(group => group.size == 3)
+  if groups.size > 1 and not are_thousands { return none }
   Cents.of(try groups.join("").parse_digits(10))
 }

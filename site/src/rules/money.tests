@@ -3,6 +3,7 @@ test "amounts are read as people write them" {
   expect read(" $1,200.5 ") == 1200_50
   expect read("1.200,50 €") == 1200_50
   expect read("12,50") == 12_50
+  expect read("1\u{202f}200,50") == 1200_50
   expect read(".07") == 7
   expect read("99,999,999.99") == max_amount
 }
@@ -17,6 +18,7 @@ test "what isn't clearly an amount is refused" {
     expect read(typed) is none
   }
 
+  for typed in ["80 15", "$80 $15", "1200,500", "$"] { expect read(typed) is none }
   expect read("100000000") is none
   expect read("9".repeat(30)) is none
 }
