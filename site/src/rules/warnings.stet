@@ -8,13 +8,16 @@ pub type Warning =
   | pay_short(missing: Int)
   | pay_too_low(missing: Int)
   | pay_runs_out(month: Month)
+  | pay_uses_cushion(month: Month)
   | bill_short(name: Text, month: Month, missing: Int)
 
-pub fn of(seen: Outlook) -> List<Warning> {
+pub fn of(seen: Outlook, cushion: Int) -> List<Warning> {
   var found = of_today(seen.this_month())
   ahead = seen.coming[..seen.incomes.size]
   if ahead.first_where(it => it.pay < it.sheet.pay) is some(dry) {
     found.push(:pay_runs_out(dry.sheet.month))
+  } else if ahead.first_where(it => it.closing.reserve < cushion) is some(thin) {
+    found.push(:pay_uses_cushion(thin.sheet.month))
   }
 
   found + short_bills(seen.month_end) + ahead.flat_map(short_bills)

@@ -5,7 +5,7 @@ import ../show
 import ../state
 
 pub view Alerts() {
-  live found = warnings.of(state.seen)
+  live found = warnings.of(state.seen, state.saved.cushion)
 
   if not @found.is_empty() {
     <ul class="alerts" aria-label="Warnings">
@@ -26,6 +26,7 @@ fn describe(warning: Warning) -> Text {
     :pay_too_low(missing) => "Your envelopes ask for {show.money(missing)} more than this month's pay, so the last ones go without."
     :pay_runs_out(month) =>
       "At the pay that you've planned, the reserve runs out in {show.month_and_year(month)}."
+    :pay_uses_cushion(month) => "At the pay that you've planned, the reserve is below its cushion in {show.month_and_year(month)}."
     :bill_short(name, month, missing) =>
       "{name} will be {show.money(missing)} short when it's due in {show.month_and_year(month)}."
   }

@@ -49,3 +49,12 @@ test "a cushion that can't be kept gives no pay, and says why" {
     "April 2027 limits it. Even with no pay, your reserve would be below your $6,000.00 cushion then.",
   ]
 }
+
+test "she's told when a job falls through, and the pay that she chose is no longer safe" {
+  tab = open_with(small_budget())
+  tab.click("Draw this from April")
+  expect tab.count(css(".alerts li")) == 0
+  helpers.type_in_cell(tab, 4, 2, "1900")
+  expect tab.texts(css(".alerts li"))
+    == ["At the pay that you've planned, the reserve is below its cushion in May 2027."]
+}

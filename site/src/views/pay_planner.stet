@@ -69,6 +69,12 @@ view Verdict(pay: Int) {
         "The reserve never falls below {show.money(reserves.min() else 0)}."
       </span>
     }
-    <small>"You're drawing {show.money(state.seen.this_month().sheet.pay)} this month."</small>
+    <small>{current_pay()}</small>
   </p>
+}
+
+fn current_pay() -> Text {
+  (now, next) = (state.seen.this_month().sheet, state.seen.coming[0].sheet)
+  if now.pay == next.pay { return "Your pay is {show.money(now.pay)} at the moment." }
+  "Your pay is {show.money(now.pay)} this month, and {show.money(next.pay)} in {show.month(next.month)}."
 }

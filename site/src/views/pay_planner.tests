@@ -67,5 +67,6 @@ test "taking the steady pay is saved, and changes nothing today" {
   tab.click("Draw this from April")
   tab.reload()
   expect tab.is_disabled("This is your pay")
+  expect tab.is_visible("Your pay is $2,000.00 this month, and $2,500.00 in April.")
   expect todays_figures(tab) == before and steady_pay(tab) == "$2,500.00"
 }
