@@ -40,6 +40,11 @@ pub fn settle(opening: Holdings, sheet: Sheet) -> Statement {
       and pot.opening == opening.pots[at].opening
   }
 
+  // Only the last pot is ever charged for spending that isn't its own.
+  claim every at in 0..closing.pots.size - 1 {
+    closing.pots[at].spent <= opening.pots[at].spent + own_spending(closing.pots[at], sheet.spent)
+  }
+
   // The first pot gets the tax on the income, and pay never overdraws the reserve.
   claim result.tax == money.tax_on(sheet.income, sheet.tax_rate)
   claim closing.pots[0].added == opening.pots[0].added + result.tax
@@ -70,11 +75,18 @@ fn share_out(edit pots: List<Pot>, pay: Int, sheet: Sheet) {
   claim total(pots) == total(old pots) + pay
   claim are_same_pots(old pots, pots) and pots[0] == (old pots)[0]
   claim every at, pot in pots { pot.balance >= (old pots)[at].balance }
+  claim every at, pot in pots { pot.spent == (old pots)[at].spent }
+
+  // No pot gets anything until every one above it has all that it asked for.
+  claim every at in 1..pots.size {
+    if pots[at].added > (old pots)[at].added { are_filled(old pots, pots, at) }
+  }
 
   var left = pay
   last = pots.size - 1
   for at in 1..last {
     invariant left >= 0 and total(pots) + left == total(old pots) + pay
+    invariant left == 0 or are_filled(old pots, pots, at)
 
     edit pot = pots[at]
     pot.wanted = sheet.wanted.get(pot.envelope.id) else pot.usual_want(sheet.month)
@@ -86,18 +98,33 @@ fn share_out(edit pots: List<Pot>, pay: Int, sheet: Sheet) {
   pots[last].add(left)
 }
 
+spec fn are_filled(before: [Pot], after: [Pot], end: Int) -> Bool {
+  every at in 1..end { after[at].added == before[at].added + after[at].wanted }
+}
+
 // What was spent from an envelope that has since been removed is charged to the last one.
 fn charge(edit pots: List<Pot>, spent: Map<Int, Cents>) {
   require pots.size >= 1
   claim total(pots) == total(old pots) - spent.values().sum()
   claim are_same_pots(old pots, pots) and pots[0].added == (old pots)[0].added
   claim if spent.is_empty() { pots == old pots }
+  claim every at in 0..pots.size - 1 {
+    pots[at].spent <= (old pots)[at].spent + own_spending(pots[at], spent)
+  }
 
   for id, amount in spent {
+    invariant every at in 0..pots.size - 1 {
+      pots[at].spent
+        <= (old pots)[at].spent
+          + if _rest.has(pots[at].envelope.id) { 0 } else { own_spending(pots[at], spent) }
+    }
+
     at = pots.find_where(pot => pot.envelope.id == id) else (pots.size - 1)
     pots[at].spend(amount)
   }
 }
+
+spec fn own_spending(pot: Pot, spent: Map<Int, Cents>) -> Int { spent.get(pot.envelope.id) else 0 }
 
 spec fn are_same_pots(before: [Pot], after: [Pot]) -> Bool {
   after.size == before.size and every at, pot in after {
@@ -125,9 +152,22 @@ pub fn Holdings.arranged(self, ranked: [Envelope]) -> Holdings {
   claim result.pots.size == ranked.size
   claim every at, pot in result.pots { pot.envelope == ranked[at] }
 
+  // Each envelope keeps what it held, provided that no two have the same id.
+  claim if are_distinct(ranked) and are_distinct(@pots.map(pot => pot.envelope)) {
+    every was in @pots {
+      every pot in result.pots {
+        if pot.envelope.id == was.envelope.id { pot.balance == was.balance }
+      }
+    }
+  }
+
   var unclaimed = @pots, pots = List<Pot>()
-  for envelope in ranked {
+  for done, envelope in ranked {
     invariant total(pots) + total(unclaimed) == total(@pots)
+    invariant every left in unclaimed { @pots.has(left) }
+    invariant every was in @pots {
+      unclaimed.has(was) or any at in 0..done { ranked[at].id == was.envelope.id }
+    }
 
     if unclaimed.find_where(pot => pot.envelope.id == envelope.id) is some(at) {
       pots.push(unclaimed.remove(at).relabeled(envelope))
@@ -137,4 +177,10 @@ pub fn Holdings.arranged(self, ranked: [Envelope]) -> Holdings {
   }
 
   Holdings { reserve: @reserve + unclaimed.sum(pot => pot.balance), pots }
+}
+
+spec fn are_distinct(ranked: [Envelope]) -> Bool {
+  every a in 0..ranked.size {
+    every b in 0..ranked.size { a == b or ranked[a].id != ranked[b].id }
+  }
 }

@@ -1,6 +1,7 @@
 import test_tabs { css }
 import ../helpers {
   food, having_spent, now, open_envelopes, open_with, small_budget, steady_pay, todays_figures,
+  type_in_cell,
 }
 
 with test_tabs
@@ -54,7 +55,7 @@ test "she's told when a job falls through, and the pay that she chose is no long
   tab = open_with(small_budget())
   tab.click("Draw this from April")
   expect tab.count(css(".alerts li")) == 0
-  helpers.type_in_cell(tab, 4, 2, "1900")
+  type_in_cell(tab, 4, 2, "1900")
   expect tab.texts(css(".alerts li"))
     == ["At the pay that you've planned, the reserve is below its cushion in May 2027."]
 }

@@ -63,6 +63,7 @@ pub view MonthGrid(label: Str, shown: List<Line>, first: Month) {
 view Figure(cell: Cell, is_forecast: Bool, ...span) {
   <span
     ...
+    role="presentation"
     class="amount"
     class.forecast={is_forecast and not cell.can_edit}
     class.unused={cell.amount is none}
