@@ -71,3 +71,23 @@ test "both screens fit a phone, where the grids scroll and keep their figures wh
     expect tab.bounding_box(cell(1, 1)).width >= 80.0
   }
 }
+
+test "random clicking and typing never breaks the page" {
+  set_time_limit(120s)
+  tab = open_tab("/")
+  tab.run_random_steps(120)
+}
+
+test "ten years of books still add up, and can be typed in" {
+  set_time_limit(120s)
+  var decade = small_budget()
+  decade.books.start = now - 120
+  for month in now - 120..now - 1 {
+    decade.set_received(month, harbor, 4000_00)
+    decade.books.edit_month(month).spent[helpers.food] = 500_00
+  }
+
+  tab = open_with(decade)
+  type_in_cell(tab, 2, 4, "900")
+  expect tab.texts(css(".all dd")) == ["$424,629.75"]
+}
