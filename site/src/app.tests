@@ -1,6 +1,6 @@
 import test_tabs { css, open_tab, wait }
 import ./helpers {
-  cell, harbor, now, open_with, small_budget, steady_pay, todays_figures, type_in_cell,
+  cell, food, harbor, now, open_with, small_budget, steady_pay, todays_figures, type_in_cell,
 }
 
 with test_tabs
@@ -84,7 +84,7 @@ test "ten years of books still add up, and can be typed in" {
   decade.books.start = now - 120
   for month in now - 120..now - 1 {
     decade.set_received(month, harbor, 4000_00)
-    decade.books.edit_month(month).spent[helpers.food] = 500_00
+    decade.books.edit_month(month).spent[food] = 500_00
   }
 
   tab = open_with(decade)

@@ -46,6 +46,7 @@ pub fn remove_envelope(edit books: Books, now: Month, id: Int) {
 }
 
 pub fn spend(edit books: Books, now: Month, id: Int, amount: Cents) {
+  if books.rules_in(now).ranked().all(it => it.id != id) { fail Refusal.no_such_envelope }
   total = add(spent_from(books, now, id), amount)
   books.edit_month(now).spent[id] = total
 }

@@ -1,4 +1,4 @@
-import test_tabs { css }
+import test_tabs { css, open_tab }
 import ../helpers { cards, food, having_spent, open_envelopes, small_budget, todays_figures }
 
 with test_tabs
@@ -34,4 +34,16 @@ test "nothing is recorded without an amount, or after Escape" {
   tab.type("Amount", "20")
   tab.press("escape")
   expect cards(tab) == before and tab.count(css("dialog")) == 0
+}
+
+test "nothing is recorded if another tab has removed the envelope meanwhile" {
+  tab = open_envelopes(small_budget())
+  tab.click("Spend from Treats")
+  tab.type("Amount", "20")
+
+  other = open_tab("/")
+  for button in ["Envelopes", "Edit Treats", "Remove"] { other.click(button) }
+  tab.click("Record it")
+  expect tab.is_visible("That envelope has been removed, so nothing was recorded.")
+  expect todays_figures(other).ends_with(" $8,029.75")
 }
