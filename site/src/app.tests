@@ -91,3 +91,9 @@ test "ten years of books still add up, and can be typed in" {
   type_in_cell(tab, 2, 4, "900")
   expect tab.texts(css(".all dd")) == ["$424,629.75"]
 }
+
+test "the bar shows each part of her money in proportion" {
+  parts = open_with(small_budget()).bounding_boxes(css(".today .bar span"))
+  whole = parts.sum(part => part.width)
+  expect parts.map(part => (100.0 * part.width / whole).round()) == [24.0, 4.0, 15.0, 57.0]
+}

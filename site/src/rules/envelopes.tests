@@ -32,3 +32,9 @@ test "a forecast expects a bill in its month, less what's been paid" {
   expect pot.still_to_spend(january + 1) == 0
   expect pot.still_to_spend(january + 2) == 65_00
 }
+
+test "an early payment still counts after a change of name, but not of due month" {
+  pot = Pot(insurance, 0, paid_early: 10_00)
+  expect pot.relabeled(Envelope { ..insurance, name: "Cover" }).paid_early == 10_00
+  expect pot.relabeled(Envelope { ..insurance, goal: :yearly(100_00, 9) }).paid_early == 0
+}

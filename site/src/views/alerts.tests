@@ -59,3 +59,11 @@ test "she's told when a job falls through, and the pay that she chose is no long
   expect tab.texts(css(".alerts li"))
     == ["At the pay that you've planned, the reserve is below its cushion in May 2027."]
 }
+
+test "a bill that's due this month is flagged if it hasn't been saved for" {
+  var sudden = small_budget()
+  sudden.books.set_rules(now, sudden.books.rules)
+  sudden.books.rules.envelopes[2].goal = :yearly(900_00, 3)
+  expect open_with(sudden).texts(css(".alerts li")).last()
+    == "Insurance will be $150.00 short when it's due in March 2027."
+}

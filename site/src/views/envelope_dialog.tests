@@ -59,3 +59,13 @@ test "an envelope that has spending this month isn't removed" {
   tab.click("Cancel")
   expect cards(tab).contains("Food $424.75")
 }
+
+test "an envelope can be protected from the start" {
+  tab = open_envelopes(having_spent(food, 5000_00))
+  tab.click("Add an envelope")
+  tab.type("Name", "Vet")
+  tab.type("Each month", "40")
+  tab.click("Protect it from other envelopes' overspending")
+  tab.click("Save")
+  expect cards(tab).ends_with("Treats $0.00 Vet $40.00 Spending money $0.00")
+}

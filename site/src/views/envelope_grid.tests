@@ -96,3 +96,10 @@ test "a removed envelope keeps its past" {
   tab.click("Remove")
   expect grid_lines(tab, 3)[5..] == ["Spending money 350 450 450", "Treats 100 - -"]
 }
+
+test "the forecast marks a bill that won't be met" {
+  tab = open_envelopes(small_budget())
+  type_in_cell(tab, 5, 4, "20")
+  tab.click("Spent")
+  expect grid_lines(tab, 4)[4] == "Insurance - - - ! 470"
+}

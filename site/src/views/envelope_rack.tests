@@ -1,5 +1,5 @@
 import test_tabs { css, wait }
-import ../helpers { cards, food, having_spent, open_envelopes, small_budget, todays_figures }
+import ../helpers { cards, food, having_spent, now, open_envelopes, small_budget, todays_figures }
 
 with test_tabs
 
@@ -43,4 +43,11 @@ test "an envelope that's dragged above an overspent one is spared" {
   expect cards(tab)
     == "Tax $1,200.00 Treats $100.00 Rent $1,000.00 Food $0.00 Insurance $300.00 Spending money $0.00"
   expect todays_figures(tab) == "$1,100.00 $1,100.00 $300.00 $1,200.00 $4,400.00 $7,000.00"
+}
+
+test "an envelope says what was spent from it, or how much it went without" {
+  var lean = having_spent(food, 25_00)
+  lean.books.edit_month(now).pay = 1580_00
+  expect open_envelopes(lean).texts(css(".news"))[1..5]
+    == ["Nothing spent yet", "Spent $25.00", "$150.00 rolled forward", "Got $70.00 too little"]
 }

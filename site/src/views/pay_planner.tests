@@ -70,3 +70,17 @@ test "taking the steady pay is saved, and changes nothing today" {
   expect tab.is_visible("Your pay is $2,000.00 this month, and $2,500.00 in April.")
   expect todays_figures(tab) == before and steady_pay(tab) == "$2,500.00"
 }
+
+test "a month's expected bar stands on its received one, in proportion" {
+  tab = open_with(small_budget())
+  (lower, upper) =
+    (tab.bounding_box(css(".now .received")), tab.bounding_box(css(".now .expected")))
+  expect (upper.y + upper.height - lower.y).abs() < 0.5
+  expect (upper.height - 1.5 * lower.height).abs() < 0.5
+}
+
+test "the chart goes back three months, however old the budget is" {
+  var older = small_budget()
+  older.books.start -= 10
+  expect open_with(older).texts(css(".plot .month"))[..4] == ["Dec", "Jan", "Feb", "Mar"]
+}
