@@ -81,11 +81,7 @@ pub proof fn bears_out(
   claim if pay == found.pay and not found.is_short { holds }
   claim if pay > found.pay { not holds }
 
-  prove every at in 0..sheets.size { tracks(at, pay, start, sheets, statements) } by {
-    tracks_level_pay(at, pay, start, sheets, statements)
-  }
-
-  prove tracks(found.limit, pay, start, sheets, statements)
+  prove every at in 0..sheets.size { tracks(at, pay, start, sheets, statements) }
 }
 
 // As long as the reserve lasts, it goes just as the search for the steady pay supposes.
@@ -98,16 +94,4 @@ spec fn tracks(at: Int, pay: Int, start: Int, sheets: [Sheet], statements: [Stat
   } else {
     true
   }
-}
-
-proof fn tracks_level_pay(at: Int, pay: Int, start: Int, sheets: [Sheet], statements: [Statement]) {
-  require is_forecast(statements, start, sheets) and sheets.all(sheet => sheet.pay == pay)
-  require 0 <= at < sheets.size
-  claim tracks(at, pay, start, sheets, statements)
-
-  if at > 0 { tracks_level_pay(at - 1, pay, start, sheets, statements) }
-  prove pays_from_reserve(at, start, sheets, statements)
-  nets = sheets.map(after_tax)
-  opening = if at == 0 { start } else { steady.reserve_after(at - 1, start, nets, pay) }
-  prove steady.reserve_after(at, start, nets, pay) == opening + after_tax(sheets[at]) - pay
 }

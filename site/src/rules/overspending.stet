@@ -22,22 +22,13 @@ pub fn cover(edit pots: List<Pot>, edit reserve: Int) -> List<Raid> {
 
   var raids = List<Raid>()
   for needy in 0..pots.size {
-    invariant total(pots) + reserve == total(old pots) + old reserve
-    invariant every raid in raids { is_fair(raid, pots) }
-
-    spec before = pots
-    borrowed = borrow(edit pots, needy)
-    prove every raid in raids { is_fair(raid, pots) } by { stays_fair(raid, before, pots) }
-    raids.extend(borrowed)
+    raids.extend(borrow(edit pots, needy))
 
     uncovered = -pots[needy].balance
     if uncovered > 0 {
       raids.push(Raid { to: needy, from: none, amount: uncovered })
-      spec drained = pots
-      prove every raid in raids { is_fair(raid, pots) }
       reserve -= uncovered
       pots[needy].move(uncovered)
-      prove every raid in raids { is_fair(raid, pots) } by { stays_fair(raid, drained, pots) }
     }
   }
 
@@ -56,27 +47,18 @@ fn borrow(edit pots: List<Pot>, needy: Size) -> List<Raid> {
 
   var raids = List<Raid>()
   for lender in reverse needy + 1..pots.size {
-    invariant total(pots) == total(old pots)
-    invariant every raid in raids { is_fair(raid, pots) }
+    // As long as something is missing, the pots that have been passed have nothing more to give.
     invariant pots[needy].balance >= 0 or are_drained(pots, lender)
 
     amount = min(-pots[needy].balance, pots[lender].balance)
     if amount > 0 and pots[lender].envelope.can_be_raided() {
       raids.push(Raid { to: needy, from: lender, amount })
-      spec before = pots
-      prove every raid in raids { is_fair(raid, pots) }
       pots[lender].move(-amount)
       pots[needy].move(amount)
-      prove every raid in raids { is_fair(raid, pots) } by { stays_fair(raid, before, pots) }
     }
   }
 
   raids
-}
-
-proof fn stays_fair(raid: Raid, before: [Pot], after: [Pot]) {
-  require is_fair(raid, before) and are_covered(before, after)
-  claim is_fair(raid, after)
 }
 
 // Only `moved` changes. No pot gets more than it overspent, or gives what it doesn't have, and tax

@@ -20,9 +20,6 @@ pub fn find(reserve: Int, incomes: [Int], cushion: Int) -> Steady {
     invariant every earlier in 0..at { reserve_after(earlier, reserve, incomes, lowest) >= cushion }
     invariant at == 0
       or (limit < at and reserve_after(limit, reserve, incomes, lowest + 1) < cushion)
-    invariant every earlier in 0..limit {
-      reserve_after(earlier, reserve, incomes, lowest + 1) >= cushion
-    }
 
     // The most that could be drawn in each month so far, if only this month mattered.
     spare += income
@@ -57,9 +54,7 @@ pub fn reserves(reserve: Int, incomes: [Int], pay: Int) -> List<Int> {
   claim every at, left in result { left == reserve_after(at, reserve, incomes, pay) }
 
   var left = reserve, ends = List<Int>()
-  for at, income in incomes {
-    invariant left == reserve + incomes[..at].sum() - pay * at
-
+  for income in incomes {
     left += income - pay
     ends.push(left)
   }
