@@ -66,15 +66,12 @@ view Payment(payment: Awaited) {
       }
     </div>
     <span class="row">
-      <button class="small ghost" on.click={if is_first(event) { postpone() }}>
+      <button class="small ghost" on.click={postpone()}>
         "Expect in {show.month(state.now + 1)}"
       </button>
-      <button class="small" on.click={if is_first(event) { receive() }}>
+      <button class="small" on.click={receive()}>
         <Icon name={icons.check}/>"It arrived"
       </button>
     </span>
   </li>
 }
-
-// The second half of a double click would land on the next payment, which has moved up by then.
-fn is_first(click: PointerEvent) -> Bool { click.click_count <= 1 }
