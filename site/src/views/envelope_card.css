@@ -20,6 +20,7 @@
   height: 2.5rem;
   border-radius: 0.4375rem 0.4375rem 0 0;
   background: color-mix(in srgb, var(--color) 34%, var(--paper));
+  font: 600 0.6875rem / 1.25rem var(--font-sans);
   clip-path: polygon(0 0, 100% 0, 100% 15%, 50% 100%, 0 15%);
 }
 

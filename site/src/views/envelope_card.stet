@@ -7,11 +7,13 @@ import ../show
 import ../state
 import ./dialogs
 
-pub view EnvelopeCard(pot: Pot) {
+pub view EnvelopeCard(pot: Pot, rank: Size? = none) {
   envelope = pot.envelope
 
   <article class="envelope {kind_of(envelope)}" aria-label={envelope.name}>
-    <div class="flap"></div>
+    <div class="flap">
+      if rank is some(place) { "{place}" }
+    </div>
     <Seal envelope={envelope}/>
     <h3>{envelope.name}</h3>
     <p class="holds">{show.money(pot.balance)}</p>
@@ -94,6 +96,7 @@ fn percent_full(pot: Pot) -> Int {
 fn purpose(pot: Pot) -> Text {
   match pot.envelope.goal {
     :tax => "{state.saved.books.rules.tax_rate}% of all income"
+    :monthly(0) => "Edit to set an amount"
     :monthly(amount) => "{show.money(amount)} a month"
     :yearly(bill, due) => "{show.money(bill)} due in {locale.month_name(due)}"
     :spare => "What's left of your pay"

@@ -6,14 +6,13 @@
   display: grid;
   grid-template-columns: repeat(auto-fill, minmax(10rem, 1fr));
   gap: 0.875rem;
+  align-content: start;
   align-self: stretch;
   margin: 0;
   padding: 0 0.875rem;
   border-inline: 1px dashed var(--border);
-  counter-reset: rank;
 }
-.ranked > :global(li) { position: relative; display: flex; align-items: stretch; margin: 0; padding: 0; border: 0; background: none; counter-increment: rank }
-.ranked > :global(li)::after { content: counter(rank); position: absolute; top: 0.2rem; left: 50%; translate: -50%; font-size: 0.6875rem; font-weight: 600; line-height: 1.2 }
+.ranked > :global(li) { position: relative; display: flex; align-items: stretch; margin: 0; padding: 0; border: 0; background: none }
 .ranked > :global(li > button) { position: absolute; z-index: 1; top: 1.25rem; left: 0.125rem }
 
 .raids { display: flex; flex-wrap: wrap; justify-content: center; gap: 0.375rem; margin: 1rem 0 0; padding: 0; list-style: none }

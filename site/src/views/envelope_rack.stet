@@ -47,7 +47,9 @@ pub view EnvelopeRack() {
         class="ranked"
         on.move={rank(value)}
       >
-        view row(pot) { <EnvelopeCard pot={pot}/> }
+        view row(pot) {
+          <EnvelopeCard pot={pot} rank={@pots.find_where(it => it.envelope.id == pot.envelope.id)}/>
+        }
       </Sortable>
       <div class="fixed-rank">
         <EnvelopeCard pot={@pots[@pots.size - 1]}/>

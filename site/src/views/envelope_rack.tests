@@ -15,6 +15,7 @@ test "each envelope shows what it holds, with last month's leftovers" {
     "$100.00 a month",
     "What's left of your pay",
   ]
+  expect tab.texts(css(".ranked .flap")) == ["1", "2", "3", "4"]
   expect tab.texts(css(".news"))[2] == "$29.75 rolled forward"
   expect tab.attribute(css("[aria-label=Insurance] .level span"), "style") == "width: 50%;"
 }

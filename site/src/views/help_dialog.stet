@@ -24,7 +24,7 @@ pub view HelpDialog(on.close) {
         </li>
         <li>
           <strong>"Your highest steady pay"</strong>
-          " is the most that you could draw every month without the reserve ending one below its cushion. Keep a cushion for months when you're paid after your bills are due."
+          " is the most that you could draw every month and still end each one with your cushion in the reserve. Keep a cushion for months when you're paid after your bills are due."
         </li>
       </ol>
       <footer><button class="primary">"Got it"</button></footer>

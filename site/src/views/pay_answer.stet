@@ -13,6 +13,11 @@ pub view PayAnswer() {
       "{show.month_and_year(state.now + 1)} to {show.month_and_year(last)}, after tax"
     </p>
     <Limit/>
+    if seen.incomes.all(income => income == 0) {
+      <p class="prompt">
+        "So far this only spreads out your reserve. Type the income that you expect in the grid below."
+      </p>
+    }
     <dl class="what-ifs">
       <div>
         <dt>"If everyone pays a month late"</dt><dd>{show.money(seen.pay_if_late(cushion))}</dd>

@@ -58,15 +58,15 @@ view Verdict(pay: Int) {
   <p class="verdict" role="status">
     if reserves.find_where(left => left < 0) is some(at) {
       <span class="danger">
-        "The reserve runs out in {show.month_and_year(state.now + 1 + at)}."
+        "At this pay, the reserve runs out in {show.month_and_year(state.now + 1 + at)}."
       </span>
     } else if reserves.find_where(left => left < state.saved.cushion) is some(at) {
       <span class="warning">
-        "The reserve dips into its cushion in {show.month_and_year(state.now + 1 + at)}."
+        "At this pay, the reserve dips into its cushion in {show.month_and_year(state.now + 1 + at)}."
       </span>
     } else {
       <span class="success">
-        "The reserve never falls below {show.money(reserves.min() else 0)}."
+        "At this pay, the reserve never falls below {show.money(reserves.min() else 0)}."
       </span>
     }
     <small>{current_pay()}</small>

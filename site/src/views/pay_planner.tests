@@ -51,11 +51,11 @@ test "the chart draws its lines and bars at those amounts" {
 
 test "trying a pay shows what it does to the reserve" {
   tab = open_with(small_budget())
-  expect verdict(tab) == "The reserve never falls below $500.00."
+  expect verdict(tab) == "At this pay, the reserve never falls below $500.00."
   tab.type("Pay to try", "251000")
-  expect verdict(tab) == "The reserve dips into its cushion in May 2027."
+  expect verdict(tab) == "At this pay, the reserve dips into its cushion in May 2027."
   tab.type("Pay to try", "300000")
-  expect verdict(tab) == "The reserve runs out in May 2027."
+  expect verdict(tab) == "At this pay, the reserve runs out in May 2027."
   expect column(tab, 4) == "May 2027: no income, $3,000.00 pay, -$500.00 in reserve"
   tab.click("Back to highest")
   expect tab.is_visible("Try a pay of $2,500.00")

@@ -18,7 +18,9 @@ test "she can leave the sample and start her own budget" {
   expect not tab.is_visible("Start your own")
   expect todays_figures(tab) == "£1,800.00 £1,800.00 £0.00 £500.00 £7,200.00 £9,500.00"
 
+  expect tab.count(css(".prompt")) == 1
   type_in_cell(tab, 4, 3, "3000")
+  expect tab.count(css(".prompt")) == 0
   expect steady_pay(tab) == "£1,600.00"
   expect tab.texts(css(".limit")) == [
     "September 2027 limits it. A cent more, and your reserve would fall below zero then. That's where your plan ends, so nothing is kept for later months.",
