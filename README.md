@@ -26,16 +26,16 @@ The rules are in site/src/rules/, which has no vars or views. These are proved f
 |-|-|
 | In every month so far, the envelopes and the reserve add up to what she began with, plus what she received, less what she spent, to the cent. | books, today |
 | Tax money and protected envelopes never give a cent to cover overspending, and are never charged for another envelope's spending. | envelopes, ledger |
-| Today's figures are worked out from the books alone, which hold no expected income. What's available is never more than her real money, less tax and savings for bills. | outlook, today |
+| Today's figures are worked out from the books alone, which hold no expected income. Nothing is available beyond her real money, less tax and savings for bills. | outlook, today |
 | Overspending is only taken from less important envelopes, and from each only when those below it have nothing to give. The reserve comes last. No envelope ends a month below zero. | overspending |
-| Each envelope starts a month with what it had left, even after it's been moved or renamed, provided that no two have the same id. | ledger |
+| Rolling a month forward leaves each envelope with what it had left. So does moving or renaming it, provided that no two have the same id. | ledger |
 | Pay never overdraws the reserve, and no envelope gets any until those above it have all they asked for. | ledger |
 | If the expected income comes, the steady pay is paid in full and the reserve ends each month at or above its cushion. Any higher pay breaks the cushion in the month that's named. If even no pay would keep the cushion, the pay is zero. | steady, forecast |
-| Changing the envelopes, the pay or the tax rate through `set_rules` leaves every earlier month with the rules that it had. | books |
+| When the envelopes, the usual pay or the tax rate are replaced, every earlier month keeps the ones that it had. | books |
 
 The rest is only tested:
 
-- **Against a plain model** that moves one cent at a time, on generated histories: every balance, the steady pay, that the month named is the first to fail, and that taking a new pay leaves today alone. This covers the code that turns her edits into books, and her expected income into a forecast. The model has no yearly bills.
+- **Against a plain model** that moves one cent at a time, on generated histories: every balance, the steady pay, that the month named is the first to fail, and that taking a new pay leaves today alone. This covers the code that turns her edits into books, joins one month to the next and feeds expected income to the forecast. The model has no yearly bills.
 - **By examples:** saving toward yearly bills, late and part payments, the two "if" figures, the warnings, reading typed amounts, and refusing a damaged backup or one with repeated ids.
 - **By page tests:** the figures, grids and chart that the page shows, and its dialogs, dragging, undo, two open tabs, the turn of a month and a phone's screen.
 
