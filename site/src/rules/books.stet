@@ -17,7 +17,7 @@ pub data Entries {
   spent: Map<Int, Cents> = Map(),
   wanted: Map<Int, Cents> = Map(),
   pay: Cents? = none,
-  // The rules that a past month had, if they've been changed since.
+  // The month's own rules, if others have been set for the months after it.
   rules: Rules? = none,
 }
 
@@ -44,11 +44,27 @@ pub fn Books.set_rules(edit self, now: Month, take rules: Rules) {
   claim @rules == rules
   claim every month in @start..now { @rules_in(month) == (old self).rules_in(month) }
 
-  // A later month only has rules of its own if the device's clock has gone back.
+  @keep_rules_before(now)
   for month, edit entries in @entries {
     if month >= now { entries.rules = none }
   }
 
+  @rules = rules
+}
+
+// The same for the tax rate and the envelopes alone, so a pay that begins next month still waits.
+pub fn Books.set_rules_but_pay(edit self, now: Month, take rules: Rules) {
+  claim every month in @start..now { @rules_in(month) == (old self).rules_in(month) }
+
+  @keep_rules_before(now)
+  for month, edit entries in @entries {
+    if month >= now and entries.rules?.pay is some(pay) { entries.rules = Rules { ..rules, pay } }
+  }
+
+  @rules = Rules { ..rules, pay: @rules.pay }
+}
+
+fn Books.keep_rules_before(edit self, now: Month) {
   for month in @start..now {
     invariant every done in @start..month { @entries.get(done)?.rules == (old self).rules_in(done) }
     invariant every later in month..now { @rules_in(later) == (old self).rules_in(later) }
@@ -56,8 +72,6 @@ pub fn Books.set_rules(edit self, now: Month, take rules: Rules) {
     kept = @rules_in(month)
     @edit_month(month).rules = kept
   }
-
-  @rules = rules
 }
 
 pub fn Books.sheet(self, month: Month) -> Sheet {

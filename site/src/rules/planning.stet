@@ -15,16 +15,14 @@ pub fn set_pay(edit books: Books, now: Month, pay: Cents) {
 
 // The same from next month. A pay that rests on expected income mustn't reach today's envelopes.
 pub fn set_future_pay(edit books: Books, now: Month, pay: Cents) {
-  this_month = books.sheet(now).pay
-  set_pay(edit books, now, pay)
-  books.edit_month(now).pay = this_month
+  set_pay(edit books, now + 1, pay)
 }
 
 // Changes the list of her envelopes, as by reordering it.
 pub fn change_envelopes(edit books: Books, now: Month, change: fn(edit List<Envelope>)) {
   var rules = books.rules
   change(edit rules.envelopes)
-  if rules != books.rules { books.set_rules(now, rules) }
+  if rules != books.rules { books.set_rules_but_pay(now, rules) }
 }
 
 // A new envelope is the least important, until she moves it.

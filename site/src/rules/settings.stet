@@ -39,7 +39,7 @@ pub fn apply(edit budget: Budget, now: Month, settings: Settings) {
   books.opening_tax = settings.opening_tax
   if settings.pay != books.rules.pay { planning.set_pay(edit books, now, settings.pay) }
   if settings.tax_rate != books.rules.tax_rate {
-    books.set_rules(now, Rules { ..books.rules, tax_rate: settings.tax_rate })
+    books.set_rules_but_pay(now, Rules { ..books.rules, tax_rate: settings.tax_rate })
   }
 }
 

@@ -71,6 +71,16 @@ test "taking the steady pay is saved, and changes nothing today" {
   expect todays_figures(tab) == before and steady_pay(tab) == "$2,500.00"
 }
 
+test "taking one pay and then another still changes nothing today" {
+  tab = open_with(small_budget())
+  before = todays_figures(tab)
+  tab.click("Draw this from April")
+  tab.type("Pay to try", "220000")
+  tab.click("Draw this from April")
+  expect tab.is_visible("Your pay is $2,000.00 this month, and $2,200.00 in April.")
+  expect todays_figures(tab) == before
+}
+
 test "a month's expected bar stands on its received one, in proportion" {
   tab = open_with(small_budget())
   (lower, upper) =

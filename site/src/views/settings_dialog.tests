@@ -56,6 +56,16 @@ test "changing the cushion doesn't bring next month's pay forward" {
   expect steady_pay(tab) == "$2,750.00" and todays_figures(tab) == before
 }
 
+test "nor does changing the tax rate" {
+  tab = open_with(small_budget())
+  tab.click("Draw this from April")
+  tab.click("Settings")
+  tab.type("Tax rate", "50")
+  tab.click("Save")
+  tab.click("Envelopes")
+  expect grid_lines(tab, 3)[..2] == ["Tax 1,000 400 -", "Pay 2,000 2,000 2,500"]
+}
+
 test "a tax rate that makes no sense can't be saved" {
   tab = open_with(small_budget())
   tab.click("Settings")
