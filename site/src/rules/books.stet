@@ -39,10 +39,44 @@ pub fn Books.edit_month(edit self, month: Month) -> edit Entries {
 
 pub fn Books.rules_in(self, month: Month) -> Rules { @entries_in(month).rules else @rules }
 
+pub spec fn Books.pay_in(self, month: Month) -> Int {
+  @entries_in(month).pay else @rules_in(month).pay
+}
+
+// Both have the same opening money, and the same amounts in every month, leaving aside the pay.
+pub spec fn Books.has_amounts_of(self, other: Books) -> Bool {
+  @begins_like(other)
+    and every month: Month { @entries_in(month).has_amounts_of(other.entries_in(month)) }
+}
+
+// Nothing that goes into a month before `end` differs between the two.
+pub spec fn Books.agrees_before(self, end: Month, other: Books) -> Bool {
+  @begins_like(other) and every month in @start..end {
+    @entries_in(month).has_amounts_of(other.entries_in(month))
+      and @entries_in(month).pay == other.entries_in(month).pay
+      and @rules_in(month) == other.rules_in(month)
+  }
+}
+
+spec fn Books.begins_like(self, other: Books) -> Bool {
+  @start == other.start
+    and @opening_reserve == other.opening_reserve
+    and @opening_tax == other.opening_tax
+}
+
+spec fn Entries.has_amounts_of(self, other: Entries) -> Bool {
+  identical(self, Entries { ..other, pay: @pay, rules: @rules })
+}
+
 // Changes the rules from the month `now` on.
 pub fn Books.set_rules(edit self, now: Month, take rules: Rules) {
   claim @rules == rules
   claim every month in @start..now { @rules_in(month) == (old self).rules_in(month) }
+  claim every month: Month {
+    if month >= now { @rules_in(month) == rules }
+  }
+
+  claim @differs_only_by_rules(old self)
 
   @keep_rules_before(now)
   for month, edit entries in @entries {
@@ -54,7 +88,15 @@ pub fn Books.set_rules(edit self, now: Month, take rules: Rules) {
 
 // The same for the tax rate and the envelopes alone, so a pay that begins next month still waits.
 pub fn Books.set_rules_but_pay(edit self, now: Month, take rules: Rules) {
+  claim @rules == Rules { ..rules, pay: old @rules.pay }
   claim every month in @start..now { @rules_in(month) == (old self).rules_in(month) }
+  claim every month: Month {
+    if month >= now {
+      @rules_in(month) == Rules { ..rules, pay: (old self).rules_in(month).pay }
+    }
+  }
+
+  claim @differs_only_by_rules(old self)
 
   @keep_rules_before(now)
   for month, edit entries in @entries {
@@ -65,13 +107,23 @@ pub fn Books.set_rules_but_pay(edit self, now: Month, take rules: Rules) {
 }
 
 fn Books.keep_rules_before(edit self, now: Month) {
+  claim every month in @start..now { @entries_in(month).rules is not none }
+  claim every month: Month { @rules_in(month) == (old self).rules_in(month) }
+  claim @rules == old @rules and @differs_only_by_rules(old self)
+
   for month in @start..now {
-    invariant every done in @start..month { @entries.get(done)?.rules == (old self).rules_in(done) }
-    invariant every later in month..now { @rules_in(later) == (old self).rules_in(later) }
+    invariant every done in @start..month { @entries_in(done).rules is not none }
+    invariant every other: Month { @rules_in(other) == (old self).rules_in(other) }
+    invariant @differs_only_by_rules(old self)
 
     kept = @rules_in(month)
     @edit_month(month).rules = kept
   }
+}
+
+pub spec fn Books.differs_only_by_rules(self, other: Books) -> Bool {
+  @has_amounts_of(other)
+    and every month: Month { @entries_in(month).pay == other.entries_in(month).pay }
 }
 
 pub fn Books.sheet(self, month: Month) -> Sheet {

@@ -7,6 +7,8 @@ import ./months { Month }
 
 // Draws `pay` in this month and every later one, including any that she had typed over.
 pub fn set_pay(edit books: Books, now: Month, pay: Cents) {
+  claim books.agrees_before(now, old books) and is_only_new_pay(old books, books, now, pay)
+
   books.set_rules(now, Rules { ..books.rules, pay })
   for month, edit entries in books.entries {
     if month >= now { entries.pay = none }
@@ -15,23 +17,46 @@ pub fn set_pay(edit books: Books, now: Month, pay: Cents) {
 
 // The same from next month. A pay that rests on expected income mustn't reach today's envelopes.
 pub fn set_future_pay(edit books: Books, now: Month, pay: Cents) {
+  claim books.agrees_before(now + 1, old books)
+  claim is_only_new_pay(old books, books, now + 1, pay)
+
   set_pay(edit books, now + 1, pay)
+}
+
+spec fn is_only_new_pay(before: Books, after: Books, from: Month, pay: Cents) -> Bool {
+  after.has_amounts_of(before) and every month: Month {
+    if month >= from {
+      after.pay_in(month) == pay and after.rules_in(month) == Rules { ..before.rules, pay }
+    }
+  }
 }
 
 // Changes the list of her envelopes, as by reordering it.
 pub fn change_envelopes(edit books: Books, now: Month, change: fn(edit List<Envelope>)) {
+  claim keeps_past_and_pay(old books, books, now)
+
   var rules = books.rules
   change(edit rules.envelopes)
   if rules != books.rules { books.set_rules_but_pay(now, rules) }
 }
 
+pub spec fn keeps_past_and_pay(before: Books, after: Books, now: Month) -> Bool {
+  after.agrees_before(now, before) and after.has_amounts_of(before) and every month: Month {
+    if month >= now { after.pay_in(month) == before.pay_in(month) }
+  }
+}
+
 // A new envelope is the least important, until she moves it.
 pub fn add_envelope(edit budget: Budget, now: Month, envelope: Envelope) {
+  claim keeps_past_and_pay(old budget.books, budget.books, now)
+
   id = budget.new_id()
   change_envelopes(edit budget.books, now, ranked => ranked.push(Envelope { ..envelope, id }))
 }
 
 pub fn update_envelope(edit books: Books, now: Month, envelope: Envelope) {
+  claim keeps_past_and_pay(old books, books, now)
+
   change_envelopes(edit books, now, ranked => {
     if ranked.find_where(it => it.id == envelope.id) is some(at) { ranked[at] = envelope }
   })
@@ -39,6 +64,8 @@ pub fn update_envelope(edit books: Books, now: Month, envelope: Envelope) {
 
 // What it held goes back to the reserve. This month's spending would have nothing to come out of.
 pub fn remove_envelope(edit books: Books, now: Month, id: Int) {
+  claim keeps_past_and_pay(old books, books, now)
+
   if spent_from(books, now, id) > 0 { fail Refusal.has_spending }
   change_envelopes(edit books, now, ranked => ranked.retain(it => it.id != id))
 }

@@ -30,6 +30,15 @@ pub fn of(budget: Budget) -> Settings {
 }
 
 pub fn apply(edit budget: Budget, now: Month, settings: Settings) {
+  spec was = old budget.books
+  claim every month in was.start..now {
+    budget.books.rules_in(month) == was.rules_in(month)
+      and budget.books.pay_in(month) == was.pay_in(month)
+  }
+
+  // Saving the other settings never brings forward a pay that she has taken from next month.
+  claim if settings.pay == was.rules.pay { budget.books.pay_in(now) == was.pay_in(now) }
+
   budget.cushion = settings.cushion
   budget.horizon = settings.horizon
   budget.currency = settings.currency
