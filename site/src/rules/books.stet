@@ -159,6 +159,8 @@ pub fn Books.accounts(self, now: Month) -> Accounts {
     statement.closing.worth() == @money(@start + at) and statement.closing.is_covered()
   }
 
+  claim every at, statement in result.statements { @is_kept_in(@start + at, statement) }
+
   var carried = Holdings { reserve: @opening_reserve, pots: [Pot(envelopes.tax, @opening_tax)] }
   var statements = List<Statement>(), opening = carried
   for month in @start..=now {
@@ -171,6 +173,22 @@ pub fn Books.accounts(self, now: Month) -> Accounts {
   }
 
   Accounts { statements, opening }
+}
+
+// The statement has that month's envelopes and amounts, and follows the rules for one month.
+pub spec fn Books.is_kept_in(self, month: Month, statement: Statement) -> Bool {
+  (sheet, pots, own) = (statement.sheet, statement.closing.pots, @rules_in(month).envelopes)
+  pots.size == own.size + 2
+    and pots[0].envelope == envelopes.tax
+    and pots[own.size + 1].envelope == envelopes.spare
+    and (every at, envelope in own { pots[at + 1].envelope == envelope })
+    and sheet.month == month
+    and sheet.income == @entries_in(month).received.values().sum()
+    and sheet.tax_rate == @rules_in(month).tax_rate
+    and sheet.pay == @pay_in(month)
+    and identical(sheet.wanted, @entries_in(month).wanted)
+    and identical(sheet.spent, @entries_in(month).spent)
+    and statement.is_spent_as_recorded()
 }
 
 pub fn Books.holdings(self, now: Month) -> Holdings {

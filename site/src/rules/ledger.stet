@@ -12,6 +12,11 @@ pub spec fn Holdings.worth(self) -> Int { @reserve + total(@pots) }
 
 pub fn Holdings.is_covered(self) -> Bool { @pots.all(pot => pot.balance >= 0) }
 
+// Nothing has gone into or out of any pot yet, as at the start of a month.
+pub spec fn Holdings.is_untouched(self) -> Bool {
+  every pot in @pots { pot.added == 0 and pot.spent == 0 and pot.moved == 0 }
+}
+
 // What goes into a month. `wanted` and `spent` are by envelope id, and `wanted` only has the
 // amounts that she has typed over the usual ones.
 pub data Sheet {
@@ -25,6 +30,14 @@ pub data Sheet {
 
 // What comes out of a month. `pay` is what the reserve could really give.
 pub data Statement { sheet: Sheet, tax: Int, pay: Int, raids: List<Raid>, closing: Holdings }
+
+// Each pot is charged what was recorded for its envelope. The last has the rest, which is its own
+// spending and any from an envelope that's gone.
+pub spec fn Statement.is_spent_as_recorded(self) -> Bool {
+  pots = @closing.pots
+  total_spent(pots) == @sheet.spent.values().sum()
+    and every at in 0..pots.size - 1 { pots[at].spent == own_spending(pots, at, @sheet.spent) }
+}
 
 pub fn settle(opening: Holdings, sheet: Sheet) -> Statement {
   require opening.pots.size >= 2
@@ -42,8 +55,10 @@ pub fn settle(opening: Holdings, sheet: Sheet) -> Statement {
 
   // Only the last pot is ever charged for spending that isn't its own.
   claim every at in 0..closing.pots.size - 1 {
-    closing.pots[at].spent <= opening.pots[at].spent + own_spending(closing.pots[at], sheet.spent)
+    closing.pots[at].spent <= opening.pots[at].spent + recorded(closing.pots[at], sheet.spent)
   }
+
+  claim if opening.is_untouched() { result.is_spent_as_recorded() }
 
   // The first pot gets the tax on the income, and pay never overdraws the reserve.
   claim result.tax == money.tax_on(sheet.income, sheet.tax_rate)
@@ -108,15 +123,16 @@ fn charge(edit pots: List<Pot>, spent: Map<Int, Cents>) {
   claim total(pots) == total(old pots) - spent.values().sum()
   claim are_same_pots(old pots, pots) and pots[0].added == (old pots)[0].added
   claim if spent.is_empty() { pots == old pots }
+  claim total_spent(pots) == total_spent(old pots) + spent.values().sum()
   claim every at in 0..pots.size - 1 {
-    pots[at].spent <= (old pots)[at].spent + own_spending(pots[at], spent)
+    pots[at].spent == (old pots)[at].spent + own_spending(old pots, at, spent)
   }
 
   for id, amount in spent {
     invariant every at in 0..pots.size - 1 {
       pots[at].spent
-        <= (old pots)[at].spent
-          + if _rest.has(pots[at].envelope.id) { 0 } else { own_spending(pots[at], spent) }
+        == (old pots)[at].spent
+          + if _rest.has(pots[at].envelope.id) { 0 } else { own_spending(old pots, at, spent) }
     }
 
     at = pots.find_where(pot => pot.envelope.id == id) else (pots.size - 1)
@@ -124,7 +140,15 @@ fn charge(edit pots: List<Pot>, spent: Map<Int, Cents>) {
   }
 }
 
-spec fn own_spending(pot: Pot, spent: Map<Int, Cents>) -> Int { spent.get(pot.envelope.id) else 0 }
+spec fn recorded(pot: Pot, spent: Map<Int, Cents>) -> Int { spent.get(pot.envelope.id) else 0 }
+
+// If two envelopes had the same id, the spending would be the first one's.
+spec fn own_spending(pots: [Pot], at: Int, spent: Map<Int, Cents>) -> Int {
+  is_first = every above in 0..at { pots[above].envelope.id != pots[at].envelope.id }
+  if is_first { recorded(pots[at], spent) } else { 0 }
+}
+
+spec fn total_spent(pots: [Pot]) -> Int { pots.sum(pot => pot.spent) }
 
 spec fn are_same_pots(before: [Pot], after: [Pot]) -> Bool {
   after.size == before.size and every at, pot in after {
@@ -135,7 +159,7 @@ spec fn are_same_pots(before: [Pot], after: [Pot]) -> Bool {
 // Opens the month after `month`, in which each envelope starts with its leftover.
 pub fn Holdings.rolled_forward(self, month: Month) -> Holdings {
   claim result.reserve == @reserve and result.pots.size == @pots.size
-  claim result.worth() == @worth()
+  claim result.worth() == @worth() and result.is_untouched()
   claim every at, pot in result.pots {
     pot.envelope == @pots[at].envelope
       and pot.opening == @pots[at].balance
@@ -148,7 +172,7 @@ pub fn Holdings.rolled_forward(self, month: Month) -> Holdings {
 // Starts a month with these envelopes, which may have been added to, changed or reordered. What a
 // removed envelope held goes back to the reserve.
 pub fn Holdings.arranged(self, ranked: [Envelope]) -> Holdings {
-  claim result.worth() == @worth()
+  claim result.worth() == @worth() and result.is_untouched()
   claim result.pots.size == ranked.size
   claim every at, pot in result.pots { pot.envelope == ranked[at] }
 

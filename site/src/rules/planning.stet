@@ -1,5 +1,5 @@
 // The changes that she can make to her pay and her envelopes. None of them alters a past month.
-import ./books { Books, Rules }
+import ./books { Books, Entries, Rules }
 import ./budget { Budget, Refusal, add }
 import ./envelopes { Envelope }
 import ./money { Cents }
@@ -71,6 +71,20 @@ pub fn remove_envelope(edit books: Books, now: Month, id: Int) {
 }
 
 pub fn spend(edit books: Books, now: Month, id: Int, amount: Cents) {
+  spec was = (old books).entries_in(now)
+  spec sum = (was.spent.get(id) else 0) + amount
+  spec is_known = id == envelopes.tax.id
+    or id == envelopes.spare.id
+    or any envelope in (old books).rules_in(now).envelopes { envelope.id == id }
+
+  claim succeeds == (is_known and sum <= money.max_amount)
+  claim if fails { identical(books, old books) } else { books.entries_in(now).spent.get(id) == sum }
+  claim books.agrees_before(now, old books)
+  claim identical(books.entries_in(now), Entries { ..was, spent: books.entries_in(now).spent })
+  claim every other: Int {
+    other == id or books.entries_in(now).spent.get(other) == was.spent.get(other)
+  }
+
   if books.rules_in(now).ranked().all(it => it.id != id) { fail Refusal.no_such_envelope }
   total = add(spent_from(books, now, id), amount)
   books.edit_month(now).spent[id] = total
