@@ -188,7 +188,9 @@ pub spec fn Books.is_kept_in(self, month: Month, statement: Statement) -> Bool {
     and sheet.pay == @pay_in(month)
     and identical(sheet.wanted, @entries_in(month).wanted)
     and identical(sheet.spent, @entries_in(month).spent)
+    and statement.is_filled_in_order()
     and statement.is_spent_as_recorded()
+    and statement.is_covered_fairly()
 }
 
 pub fn Books.holdings(self, now: Month) -> Holdings {

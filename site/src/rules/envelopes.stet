@@ -72,8 +72,17 @@ pub spec fn Pot.differs_only_by_moves(self, other: Pot) -> Bool {
   self == Pot { ..other, moved: @moved, balance: @balance }
 }
 
+// What has been paid toward its next bill as `month` ends. The five is written out, so that the
+// constant can't be changed unnoticed.
+pub spec fn Pot.paid_toward_bill(self, month: Month) -> Int {
+  is_near = any ahead in 1..=5 { @envelope.goal.due() == (month + ahead) % 12 + 1 }
+  if is_near { @paid_early + @spent } else { 0 }
+}
+
 // The pot as it starts the month after `month`, with its leftover rolled forward.
 pub fn Pot.rolled_forward(self, month: Month) -> Pot {
+  claim result.paid_early == @paid_toward_bill(month)
+
   is_bill_near =
     @envelope.goal is :yearly(_, due) and 1 <= months.until(month, due) <= early_payment_months
 
@@ -88,12 +97,30 @@ pub fn Pot.relabeled(self, envelope: Envelope) -> Pot {
 
 // What the pot asks of this month's pay, unless she has typed another amount.
 pub fn Pot.usual_want(self, month: Month) -> Int {
-  claim result >= 0
+  claim result >= 0 and @is_usual_want(result, month)
+
+  // A bill that gets what it asks for is met in its month, and is never saved for twice.
+  claim if @envelope.goal is :yearly(bill, due) {
+    (if months.of_year(month) == due { @paid_early + @opening + result >= bill })
+      and (result == 0 or @paid_early + @opening + result <= bill)
+  }
 
   match @envelope.goal {
     :monthly(amount) => amount
     :yearly(amount, due) => instalment(amount - @paid_early - @opening, months.until(month, due))
     :tax | :spare => 0
+  }
+}
+
+// A bill asks for the least that would meet it, if it got as much in each month until it's due.
+pub spec fn Pot.is_usual_want(self, want: Int, month: Month) -> Bool {
+  match @envelope.goal {
+    :monthly(amount) => want == amount
+    :yearly(bill, due) => {
+      (missing, paydays) = (bill - @paid_early - @opening, months.until(month, due) + 1)
+      want >= 0 and want * paydays >= missing and (want == 0 or (want - 1) * paydays < missing)
+    }
+    :tax | :spare => want == 0
   }
 }
 

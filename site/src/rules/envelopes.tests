@@ -22,6 +22,15 @@ test "what's paid early isn't saved for a second time" {
   expect instalments([30_00, 36_67, 33_33, 0]) == [33_34, 33_33, 33_33, 8_34]
 }
 
+test "spending five months before a bill is due counts toward it, and six months before doesn't" {
+  // The bill is due in March, so these are September and October.
+  for (month, counted) in [(january + 8, 0), (january + 9, 40_00)] {
+    var pot = Pot(insurance, 40_00)
+    pot.spend(40_00)
+    expect pot.rolled_forward(month).paid_early == counted
+  }
+}
+
 test "a bill that's paid late doesn't count as next year's" {
   expect instalments([0, 0, 0, 100_00, 0]) == [33_34, 33_33, 33_33, 0, 9_10]
 }

@@ -31,6 +31,39 @@ pub data Sheet {
 // What comes out of a month. `pay` is what the reserve could really give.
 pub data Statement { sheet: Sheet, tax: Int, pay: Int, raids: List<Raid>, closing: Holdings }
 
+// The first pot gets the tax. The others share the pay, of which each of her own gets what it asks
+// for, or all that those above it have left.
+pub spec fn Statement.is_filled_in_order(self) -> Bool {
+  pots = @closing.pots
+  pots[0].added == @tax
+    and 0 <= @tax * 100 - @sheet.income * @sheet.tax_rate < 100
+    and total_added(pots) == @tax + @pay
+    and (every at in 1..pots.size - 1 { asks_rightly(pots[at], @sheet) })
+    and every at in 1..pots.size - 1 {
+      pots[at].added == pots[at].wanted
+        or (pots[at].added < pots[at].wanted
+          and every below in at + 1..pots.size { pots[below].added == 0 })
+    }
+}
+
+spec fn asks_rightly(pot: Pot, sheet: Sheet) -> Bool {
+  match sheet.wanted.get(pot.envelope.id) {
+    some(typed) => pot.wanted == typed
+    none => pot.is_usual_want(pot.wanted, sheet.month)
+  }
+}
+
+spec fn total_added(pots: [Pot]) -> Int { pots.sum(pot => pot.added) }
+
+// Money only moves by the raids that are listed, and only to bring an overspent pot back to zero.
+pub spec fn Statement.is_covered_fairly(self) -> Bool {
+  (every raid in @raids { overspending.is_fair(raid, @closing.pots) })
+    and every at, pot in @closing.pots {
+      unaided = pot.opening + pot.added - pot.spent
+      pot.moved == overspending.net(@raids, at) and 0 <= pot.balance <= max(0, unaided)
+    }
+}
+
 // Each pot is charged what was recorded for its envelope. The last has the rest, which is its own
 // spending and any from an envelope that's gone.
 pub spec fn Statement.is_spent_as_recorded(self) -> Bool {
@@ -51,6 +84,7 @@ pub fn settle(opening: Holdings, sheet: Sheet) -> Statement {
     pot.balance >= 0
       and pot.envelope == opening.pots[at].envelope
       and pot.opening == opening.pots[at].opening
+      and pot.paid_early == opening.pots[at].paid_early
   }
 
   // Only the last pot is ever charged for spending that isn't its own.
@@ -58,7 +92,9 @@ pub fn settle(opening: Holdings, sheet: Sheet) -> Statement {
     closing.pots[at].spent <= opening.pots[at].spent + recorded(closing.pots[at], sheet.spent)
   }
 
+  claim if opening.is_untouched() { result.is_filled_in_order() }
   claim if opening.is_untouched() { result.is_spent_as_recorded() }
+  claim if opening.is_untouched() { result.is_covered_fairly() }
 
   // The first pot gets the tax on the income, and pay never overdraws the reserve.
   claim result.tax == money.tax_on(sheet.income, sheet.tax_rate)
@@ -91,6 +127,10 @@ fn share_out(edit pots: List<Pot>, pay: Int, sheet: Sheet) {
   claim are_same_pots(old pots, pots) and pots[0] == (old pots)[0]
   claim every at, pot in pots { pot.balance >= (old pots)[at].balance }
   claim every at, pot in pots { pot.spent == (old pots)[at].spent }
+  claim total_added(pots) == total_added(old pots) + pay
+  claim every at in 1..pots.size - 1 {
+    asks_rightly(pots[at], sheet) and pots[at].added <= (old pots)[at].added + pots[at].wanted
+  }
 
   // No pot gets anything until every one above it has all that it asked for.
   claim every at in 1..pots.size {
@@ -121,7 +161,11 @@ spec fn are_filled(before: [Pot], after: [Pot], end: Int) -> Bool {
 fn charge(edit pots: List<Pot>, spent: Map<Int, Cents>) {
   require pots.size >= 1
   claim total(pots) == total(old pots) - spent.values().sum()
-  claim are_same_pots(old pots, pots) and pots[0].added == (old pots)[0].added
+  claim are_same_pots(old pots, pots) and total_added(pots) == total_added(old pots)
+  claim every at, pot in pots {
+    pot.added == (old pots)[at].added and pot.wanted == (old pots)[at].wanted
+  }
+
   claim if spent.is_empty() { pots == old pots }
   claim total_spent(pots) == total_spent(old pots) + spent.values().sum()
   claim every at in 0..pots.size - 1 {
@@ -152,7 +196,10 @@ spec fn total_spent(pots: [Pot]) -> Int { pots.sum(pot => pot.spent) }
 
 spec fn are_same_pots(before: [Pot], after: [Pot]) -> Bool {
   after.size == before.size and every at, pot in after {
-    pot.envelope == before[at].envelope and pot.opening == before[at].opening
+    pot.envelope == before[at].envelope
+      and pot.opening == before[at].opening
+      and pot.paid_early == before[at].paid_early
+      and pot.moved == before[at].moved
   }
 }
 
@@ -164,6 +211,7 @@ pub fn Holdings.rolled_forward(self, month: Month) -> Holdings {
     pot.envelope == @pots[at].envelope
       and pot.opening == @pots[at].balance
       and pot.balance == pot.opening
+      and pot.paid_early == @pots[at].paid_toward_bill(month)
   }
 
   Holdings { reserve: @reserve, pots: @pots.map(pot => pot.rolled_forward(month)) }
