@@ -149,6 +149,22 @@ pub spec fn Books.money(self, last: Int) -> Int {
   @money(last - 1) + flow
 }
 
+// Her tax money at the end of `last`. It gains each month's tax, rounded up, and only her own
+// payments of tax ever lower it.
+pub spec fn Books.tax_money(self, last: Int) -> Int {
+  if last < @start { return @opening_tax }
+  flow = match @entries.get(last) {
+    some(entries) => {
+      rate = (entries.rules else @rules).tax_rate
+      (entries.received.values().sum() * rate + 99) / 100
+        - (entries.spent.get(envelopes.tax.id) else 0)
+    }
+    none => 0
+  }
+
+  max(0, @tax_money(last - 1) + flow)
+}
+
 // Every month from the first until now, and what this month opened with.
 pub data Accounts { statements: List<Statement>, opening: Holdings }
 
@@ -160,14 +176,33 @@ pub fn Books.accounts(self, now: Month) -> Accounts {
   }
 
   claim every at, statement in result.statements { @is_kept_in(@start + at, statement) }
+  claim every at in 1..result.statements.size {
+    result.statements[at].follows(result.statements[at - 1])
+  }
+
+  claim every at, statement in result.statements {
+    statement.closing.pots[0].balance == @tax_money(@start + at)
+  }
 
   var carried = Holdings { reserve: @opening_reserve, pots: [Pot(envelopes.tax, @opening_tax)] }
   var statements = List<Statement>(), opening = carried
   for month in @start..=now {
     invariant carried.worth() == @money(month - 1)
+    invariant carried.pots.size > 0
+      and carried.pots[0].envelope == envelopes.tax
+      and carried.pots[0].balance == @tax_money(month - 1)
+    invariant statements.size == month - @start
+    invariant if statements.last() is some(last) {
+      ledger.is_rolled_forward(last.closing.pots, carried.pots, last.sheet.month)
+    }
 
     opening = carried.arranged(@rules_in(month).ranked())
     statement = ledger.settle(opening, @sheet(month))
+    prove if month > @start { statement.follows(statements[statements.size - 1]) } by {
+      ledger.carries_over(statements[statements.size - 1], carried.pots, opening.pots, statement)
+    }
+
+    prove statement.closing.pots[0].balance == @tax_money(month)
     carried = statement.closing.rolled_forward(month)
     statements.push(statement)
   }

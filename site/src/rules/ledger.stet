@@ -205,16 +205,19 @@ spec fn are_same_pots(before: [Pot], after: [Pot]) -> Bool {
 
 // Opens the month after `month`, in which each envelope starts with its leftover.
 pub fn Holdings.rolled_forward(self, month: Month) -> Holdings {
-  claim result.reserve == @reserve and result.pots.size == @pots.size
-  claim result.worth() == @worth() and result.is_untouched()
-  claim every at, pot in result.pots {
-    pot.envelope == @pots[at].envelope
-      and pot.opening == @pots[at].balance
-      and pot.balance == pot.opening
-      and pot.paid_early == @pots[at].paid_toward_bill(month)
-  }
+  claim result.reserve == @reserve and result.worth() == @worth() and result.is_untouched()
+  claim is_rolled_forward(@pots, result.pots, month)
 
   Holdings { reserve: @reserve, pots: @pots.map(pot => pot.rolled_forward(month)) }
+}
+
+pub spec fn is_rolled_forward(before: [Pot], after: [Pot], month: Month) -> Bool {
+  after.size == before.size and every at, pot in after {
+    pot.envelope == before[at].envelope
+      and pot.opening == before[at].balance
+      and pot.balance == pot.opening
+      and pot.paid_early == before[at].paid_toward_bill(month)
+  }
 }
 
 // Starts a month with these envelopes, which may have been added to, changed or reordered. What a
@@ -224,19 +227,23 @@ pub fn Holdings.arranged(self, ranked: [Envelope]) -> Holdings {
   claim result.pots.size == ranked.size
   claim every at, pot in result.pots { pot.envelope == ranked[at] }
 
-  // Each envelope keeps what it held, provided that no two have the same id.
-  claim if are_distinct(ranked) and are_distinct(@pots.map(pot => pot.envelope)) {
-    every was in @pots {
-      every pot in result.pots {
-        if pot.envelope.id == was.envelope.id { pot.balance == was.balance }
-      }
-    }
+  claim is_rearranged(@pots, result.pots)
+  claim if @pots.size > 0 and ranked.size > 0 and @pots[0].envelope.id == ranked[0].id {
+    result.pots[0].opening == @pots[0].balance
   }
 
   var unclaimed = @pots, pots = List<Pot>()
   for done, envelope in ranked {
     invariant total(pots) + total(unclaimed) == total(@pots)
     invariant every left in unclaimed { @pots.has(left) }
+    invariant if done == 0 {
+      unclaimed == @pots
+    } else if @pots.size > 0 and @pots[0].envelope.id == ranked[0].id {
+      pots[0].opening == @pots[0].balance
+    } else {
+      true
+    }
+
     invariant every was in @pots {
       unclaimed.has(was) or any at in 0..done { ranked[at].id == was.envelope.id }
     }
@@ -251,8 +258,63 @@ pub fn Holdings.arranged(self, ranked: [Envelope]) -> Holdings {
   Holdings { reserve: @reserve + unclaimed.sum(pot => pot.balance), pots }
 }
 
-spec fn are_distinct(ranked: [Envelope]) -> Bool {
-  every a in 0..ranked.size {
-    every b in 0..ranked.size { a == b or ranked[a].id != ranked[b].id }
+// Each envelope keeps what it held, provided that no two have the same id. A new one starts empty.
+spec fn is_rearranged(before: [Pot], after: [Pot]) -> Bool {
+  (every pot in after {
+    pot.balance == pot.opening and is_known_or_empty(pot, before)
+  })
+    and if have_distinct_ids(before) and have_distinct_ids(after) {
+      every was in before {
+        every pot in after {
+          if pot.envelope.id == was.envelope.id {
+            pot.balance == was.balance
+              and pot.paid_early == if is_same_bill(was, pot) { was.paid_early } else { 0 }
+          }
+        }
+      }
+    }
+}
+
+spec fn is_known_or_empty(pot: Pot, earlier: [Pot]) -> Bool {
+  (pot.opening == 0 and pot.paid_early == 0)
+    or any was in earlier { was.envelope.id == pot.envelope.id }
+}
+
+spec fn is_same_bill(a: Pot, b: Pot) -> Bool { a.envelope.goal.due() == b.envelope.goal.due() }
+
+// Each envelope opens with what it had left in the month before, and a new one opens empty.
+// Spending only goes on counting toward a bill while that's due in the same month.
+pub spec fn Statement.follows(self, earlier: Statement) -> Bool {
+  (before, after) = (earlier.closing.pots, @closing.pots)
+  if have_distinct_ids(before) and have_distinct_ids(after) {
+    every pot in after {
+      is_known_or_empty(pot, before) and every was in before {
+        if was.envelope.id == pot.envelope.id {
+          pot.opening == was.balance
+            and pot.paid_early
+              == if is_same_bill(was, pot) { was.paid_toward_bill(earlier.sheet.month) } else { 0 }
+        }
+      }
+    }
+  } else {
+    true
+  }
+}
+
+pub proof fn carries_over(earlier: Statement, carried: [Pot], opening: [Pot], later: Statement) {
+  require is_rolled_forward(earlier.closing.pots, carried, earlier.sheet.month)
+  require is_rearranged(carried, opening)
+  require later.closing.pots.size == opening.size and every at, pot in later.closing.pots {
+    pot.envelope == opening[at].envelope
+      and pot.opening == opening[at].opening
+      and pot.paid_early == opening[at].paid_early
+  }
+
+  claim later.follows(earlier)
+}
+
+spec fn have_distinct_ids(pots: [Pot]) -> Bool {
+  every a in 0..pots.size {
+    every b in 0..pots.size { a == b or pots[a].envelope.id != pots[b].envelope.id }
   }
 }
