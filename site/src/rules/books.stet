@@ -184,6 +184,14 @@ pub fn Books.accounts(self, now: Month) -> Accounts {
     statement.closing.pots[0].balance == @tax_money(@start + at)
   }
 
+  // Whatever else she overspends, a protected envelope only loses what she spent from it.
+  claim every at, statement in result.statements {
+    every pot in statement.closing.pots {
+      own = @entries_in(@start + at).spent.get(pot.envelope.id) else 0
+      if pot.envelope.is_protected { pot.balance >= pot.opening + pot.added - own }
+    }
+  }
+
   var carried = Holdings { reserve: @opening_reserve, pots: [Pot(envelopes.tax, @opening_tax)] }
   var statements = List<Statement>(), opening = carried
   for month in @start..=now {
@@ -223,6 +231,7 @@ pub spec fn Books.is_kept_in(self, month: Month, statement: Statement) -> Bool {
     and sheet.pay == @pay_in(month)
     and identical(sheet.wanted, @entries_in(month).wanted)
     and identical(sheet.spent, @entries_in(month).spent)
+    and statement.is_paid_from_reserve()
     and statement.is_filled_in_order()
     and statement.is_spent_as_recorded()
     and statement.is_covered_fairly()

@@ -31,6 +31,14 @@ pub data Sheet {
 // What comes out of a month. `pay` is what the reserve could really give.
 pub data Statement { sheet: Sheet, tax: Int, pay: Int, raids: List<Raid>, closing: Holdings }
 
+// She gets her whole pay, or else all that the reserve has, and pay never overdraws it.
+pub spec fn Statement.is_paid_from_reserve(self) -> Bool {
+  after_pay = @closing.reserve + overspending.from_reserve(@raids)
+  0 <= @pay <= @sheet.pay
+    and (@pay == @sheet.pay or after_pay <= 0)
+    and (@pay == 0 or after_pay >= 0)
+}
+
 // The first pot gets the tax. The others share the pay, of which each of her own gets what it asks
 // for, or all that those above it have left.
 pub spec fn Statement.is_filled_in_order(self) -> Bool {

@@ -13,9 +13,19 @@ pub fn of(books: Books, now: Month) -> Today {
   claim result.reserve + result.tax + result.bills + result.everyday == result.money
   claim result.available == max(0, result.everyday + min(0, result.reserve))
 
+  // Each figure is made up of the right envelopes.
+  spec held = books.accounts(now).statements[now - books.start].closing
+  claim result.reserve == held.reserve
+  claim result.tax == in_tax(held.pots) and result.bills == in_bills(held.pots)
+  claim if books.rules_in(now).envelopes.all(it => it.goal is not :tax) {
+    result.tax == books.tax_money(now)
+  }
+
   // Spending all that's available never touches money that she doesn't have, or has put by.
   claim result.tax >= 0 and result.bills >= 0
   claim result.available == 0 or result.available <= books.money(now) - result.tax - result.bills
+  claim result.available == 0
+    or result.available <= books.money(now) - books.tax_money(now) - in_bills(held.pots)
 
   statements = books.accounts(now).statements
   closing = statements[now - books.start].closing
@@ -30,7 +40,16 @@ pub fn of(books: Books, now: Month) -> Today {
   }
 }
 
+spec fn in_tax(pots: [Pot]) -> Int {
+  pots.sum(pot => if pot.envelope.goal is :tax { pot.balance } else { 0 })
+}
+
+spec fn in_bills(pots: [Pot]) -> Int {
+  pots.sum(pot => if pot.envelope.goal is :yearly(_, _) { pot.balance } else { 0 })
+}
+
 fn add_up(pots: [Pot]) -> (Int, Int, Int) {
+  claim result.0 == in_tax(pots) and result.1 == in_bills(pots)
   claim result.0 + result.1 + result.2 == overspending.total(pots)
   claim if pots.all(pot => pot.balance >= 0) { result.0 >= 0 and result.1 >= 0 }
 
