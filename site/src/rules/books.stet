@@ -192,6 +192,8 @@ pub fn Books.accounts(self, now: Month) -> Accounts {
     }
   }
 
+  claim every at in 0..result.statements.size { @is_worked_out(result.statements, at) }
+
   var carried = Holdings { reserve: @opening_reserve, pots: [Pot(envelopes.tax, @opening_tax)] }
   var statements = List<Statement>(), opening = carried
   for month in @start..=now {
@@ -200,6 +202,8 @@ pub fn Books.accounts(self, now: Month) -> Accounts {
       and carried.pots[0].envelope == envelopes.tax
       and carried.pots[0].balance == @tax_money(month - 1)
     invariant statements.size == month - @start
+    invariant carried == @carried_into(statements, statements.size)
+    invariant every at in 0..statements.size { @is_worked_out(statements, at) }
     invariant if statements.last() is some(last) {
       ledger.is_rolled_forward(last.closing.pots, carried.pots, last.sheet.month)
     }
@@ -210,6 +214,8 @@ pub fn Books.accounts(self, now: Month) -> Accounts {
       ledger.carries_over(statements[statements.size - 1], carried.pots, opening.pots, statement)
     }
 
+    prove @settles_to(month, carried, statement)
+    prove @is_kept_in(month, statement)
     prove statement.closing.pots[0].balance == @tax_money(month)
     carried = statement.closing.rolled_forward(month)
     statements.push(statement)
@@ -235,6 +241,56 @@ pub spec fn Books.is_kept_in(self, month: Month, statement: Statement) -> Bool {
     and statement.is_filled_in_order()
     and statement.is_spent_as_recorded()
     and statement.is_covered_fairly()
+}
+
+// The statement at `at` rests on the one before it and on its own month's entries, and nothing
+// else.
+pub spec fn Books.is_worked_out(self, statements: [Statement], at: Int) -> Bool {
+  @settles_to(@start + at, @carried_into(statements, at), statements[at])
+}
+
+spec fn Books.settles_to(self, month: Month, carried: Holdings, statement: Statement) -> Bool {
+  opaque
+
+  // A proof has to be told that no step overflowed.
+  @sheet(month) returns _
+    and @rules_in(month).ranked() returns _
+    and carried.arranged(@rules_in(month).ranked()) returns _
+    and ledger.settle(carried.arranged(@rules_in(month).ranked()), @sheet(month)) returns _
+    and identical(
+      statement,
+      ledger.settle(carried.arranged(@rules_in(month).ranked()), @sheet(month)),
+    )
+}
+
+spec fn Books.carried_into(self, statements: [Statement], at: Int) -> Holdings {
+  if at > 0 {
+    return statements[at - 1].closing.rolled_forward(@start + at - 1)
+  }
+
+  Holdings { reserve: @opening_reserve, pots: [Pot(envelopes.tax, @opening_tax)] }
+}
+
+// So books that agree up to a month have the same statement for it.
+pub proof fn Books.settles_alike(
+  self,
+  other: Books,
+  end: Month,
+  ours: [Statement],
+  theirs: [Statement],
+  at: Int,
+) {
+  require @agrees_before(end, other)
+    and 0 <= at < end - @start
+    and at < ours.size
+    and at < theirs.size
+  require every done in 0..=at {
+    @is_worked_out(ours, done) and other.is_worked_out(theirs, done)
+  }
+
+  claim identical(ours[at], theirs[at])
+
+  if at > 0 { @settles_alike(other, end, ours, theirs, at - 1) }
 }
 
 pub fn Books.holdings(self, now: Month) -> Holdings {

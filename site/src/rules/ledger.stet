@@ -309,6 +309,7 @@ pub spec fn Statement.follows(self, earlier: Statement) -> Bool {
   }
 }
 
+// Rolling forward and then rearranging is all that happens between two months.
 pub proof fn carries_over(earlier: Statement, carried: [Pot], opening: [Pot], later: Statement) {
   require is_rolled_forward(earlier.closing.pots, carried, earlier.sheet.month)
   require is_rearranged(carried, opening)

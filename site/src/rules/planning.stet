@@ -4,6 +4,7 @@ import ./budget { Budget, Refusal, add }
 import ./envelopes { Envelope }
 import ./money { Cents }
 import ./months { Month }
+import ./today
 
 // Draws `pay` in this month and every later one, including any that she had typed over.
 pub fn set_pay(edit books: Books, now: Month, pay: Cents) {
@@ -19,8 +20,10 @@ pub fn set_pay(edit books: Books, now: Month, pay: Cents) {
 pub fn set_future_pay(edit books: Books, now: Month, pay: Cents) {
   claim books.agrees_before(now + 1, old books)
   claim is_only_new_pay(old books, books, now + 1, pay)
+  claim if books.start <= now { today.of(books, now) == today.of(old books, now) }
 
   set_pay(edit books, now + 1, pay)
+  proof if books.start <= now { today.ignores_later_months(books, old books, now, now + 1) }
 }
 
 spec fn is_only_new_pay(before: Books, after: Books, from: Month, pay: Cents) -> Bool {

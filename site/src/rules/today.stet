@@ -64,3 +64,17 @@ fn add_up(pots: [Pot]) -> (Int, Int, Int) {
 
   (tax, bills, everyday)
 }
+
+// Today rests on nothing that's dated later, such as a pay that's taken from next month.
+pub proof fn ignores_later_months(books: Books, other: Books, now: Month, next: Month) {
+  require books.start <= now and next == now + 1 and books.agrees_before(next, other)
+  claim of(books, now) == of(other, now)
+
+  books.settles_alike(
+    other,
+    next,
+    books.accounts(now).statements,
+    other.accounts(now).statements,
+    now - books.start,
+  )
+}
