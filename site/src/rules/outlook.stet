@@ -30,25 +30,65 @@ pub fn of(budget: Budget, now: Month) -> Outlook {
   claim result.incomes == sheets[..budget.horizon].map(forecast.after_tax)
   claim steady.is_steadiest(result.steady, reserve, result.incomes, budget.cushion)
 
+  // The forecast counts each month's expected income once, and nothing that's late.
+  claim is_planned(budget, now, result.month_end.sheet)
+  claim every ahead, statement in result.coming {
+    is_planned(budget, now + 1 + ahead, statement.sheet)
+  }
+
+  // If the steady pay is what she has planned, the forecast pays it in full and keeps the cushion.
+  spec months_ahead = result.coming[..budget.horizon]
+  claim if not result.steady.is_short
+      and months_ahead.all(it => it.sheet.pay == result.steady.pay) {
+    months_ahead.all(it => it.pay == result.steady.pay and it.closing.reserve >= budget.cushion)
+  }
+
   accounts = budget.books.accounts(now)
   var month_end = ledger.settle(accounts.opening, hopeful_sheet(budget, now))
   forecast.spend_as_planned(edit month_end)
 
   planned = List.filled_by(max_horizon, ahead => coming_sheet(budget, now + 1 + ahead))
   incomes = forecast.incomes(planned[..budget.horizon])
+  coming = forecast.run(month_end.closing, planned)
+  found = steady.find(month_end.closing.reserve, incomes, budget.cushion)
+  proof if planned[..budget.horizon].all(sheet => sheet.pay == found.pay) {
+    forecast.bears_out(
+      found,
+      budget.cushion,
+      found.pay,
+      month_end.closing.reserve,
+      planned[..budget.horizon],
+      coming[..budget.horizon],
+    )
+  }
+
   Outlook {
     now,
     today: today.of(budget.books, now),
     actual: accounts.statements,
-    coming: forecast.run(month_end.closing, planned),
-    steady: steady.find(month_end.closing.reserve, incomes, budget.cushion),
+    coming,
+    steady: found,
     month_end,
     incomes,
   }
 }
 
+spec fn is_planned(budget: Budget, month: Month, sheet: Sheet) -> Bool {
+  received = budget.books.entries_in(month).received
+  to_come = budget.clients.sum(client => {
+    max(0, (budget.expected.get((month, client.id)) else 0) - (received.get(client.id) else 0))
+  })
+
+  sheet.month == month
+    and sheet.income == received.values().sum() + to_come
+    and sheet.tax_rate == budget.books.rules_in(month).tax_rate
+    and sheet.pay == budget.books.pay_in(month)
+}
+
 // A month as it will be if everyone pays. What's late from earlier months isn't counted on.
 fn hopeful_sheet(budget: Budget, month: Month) -> Sheet {
+  claim is_planned(budget, month, result)
+
   sheet = budget.books.sheet(month)
   awaited = budget.clients.sum(client => budget.still_expected(month, client.id))
   Sheet { ..sheet, income: sheet.income + awaited }

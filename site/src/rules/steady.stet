@@ -14,12 +14,20 @@ pub fn find(reserve: Int, incomes: [Int], cushion: Int) -> Steady {
   require not incomes.is_empty()
   claim is_steadiest(result, reserve, incomes, cushion)
 
+  // With a cent more, the month that's named is the first to break the cushion.
+  claim result.is_short or every earlier in 0..result.limit {
+    reserve_after(earlier, reserve, incomes, result.pay + 1) >= cushion
+  }
+
   var spare = reserve - cushion, lowest = 0, limit: Size = 0
   for at, income in incomes {
     invariant spare == reserve - cushion + incomes[..at].sum()
     invariant every earlier in 0..at { reserve_after(earlier, reserve, incomes, lowest) >= cushion }
     invariant at == 0
       or (limit < at and reserve_after(limit, reserve, incomes, lowest + 1) < cushion)
+    invariant every earlier in 0..limit {
+      reserve_after(earlier, reserve, incomes, lowest + 1) >= cushion
+    }
 
     // The most that could be drawn in each month so far, if only this month mattered.
     spare += income
