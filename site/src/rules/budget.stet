@@ -107,7 +107,13 @@ pub fn Budget.awaited(self, now: Month) -> List<Awaited> {
 
 // Moves whatever is still expected from a client in the month `from` to the month `to`.
 pub fn Budget.postpone(edit self, client: Int, from: Month, to: Month) {
+  spec moved = (old self).still_expected(from, client)
   claim identical(@books, old @books)
+  claim if fails { identical(self, old self) }
+  claim if succeeds and from != to {
+    @still_expected(from, client) == 0
+      and @still_expected(to, client) == (old self).still_expected(to, client) + moved
+  }
 
   amount = @still_expected(from, client)
   if amount == 0 or from == to { return }
@@ -118,6 +124,20 @@ pub fn Budget.postpone(edit self, client: Int, from: Month, to: Month) {
 
 // Records that whatever was still expected from a client in the month `from` has now arrived.
 pub fn Budget.receive(edit self, client: Int, from: Month, now: Month) {
+  spec arrived = (old self).still_expected(from, client)
+  claim if fails { identical(self, old self) }
+  claim if succeeds {
+    @received(now, client) == (old self).received(now, client) + arrived
+      and @still_expected(from, client) == 0
+  }
+
+  // A late payment isn't taken for this month's, and doesn't rewrite the month that it was due in.
+  claim if from != now {
+    @still_expected(now, client) == (old self).still_expected(now, client)
+  }
+
+  claim @books.agrees_before(now, old @books)
+
   total = add(@received(now, client), @still_expected(from, client))
   @postpone(client, from, now)
   @set_received(now, client, total)

@@ -64,7 +64,38 @@ pub fn under_total(name: Str, lines: [Line]) -> List<Line> {
 // What she has typed in a cell. It's none if she cleared it.
 pub data Entry { subject: Subject, month: Month, amount: Cents? }
 
+spec fn typed_in(budget: Budget, subject: Subject, month: Month) -> Cents? {
+  entries = budget.books.entries_in(month)
+  match subject {
+    :received(client) => entries.received.get(client)
+    :expected(client) => budget.expected.get((month, client))
+    :pay => entries.pay
+    :wanted(id) => entries.wanted.get(id)
+    :spent(id) => entries.spent.get(id)
+    :total(_) | :left(_) | :reserve => none
+  }
+}
+
 pub fn enter(edit budget: Budget, entry: Entry) {
+  // A pay or an envelope's amount that's cleared goes back to the usual, and any other is zero.
+  claim if entry.subject is :pay | :wanted(_) {
+    typed_in(budget, entry.subject, entry.month) == entry.amount
+  }
+
+  claim if entry.subject is :received(_) | :expected(_) | :spent(_) {
+    typed_in(budget, entry.subject, entry.month) == (entry.amount else 0)
+  }
+
+  // No other cell changes, and expected income never reaches the books.
+  claim every subject: Subject {
+    every other: Month {
+      (subject == entry.subject and other == entry.month)
+        or typed_in(budget, subject, other) == typed_in(old budget, subject, other)
+    }
+  }
+
+  claim if entry.subject is :expected(_) { identical(budget.books, old budget.books) }
+
   (month, amount) = (entry.month, entry.amount else 0)
   match entry.subject {
     :received(client) => budget.set_received(month, client, amount)
