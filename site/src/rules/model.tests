@@ -1,165 +1,375 @@
-// Checks the rules against a slow, plain budget that moves one cent at a time.
+// Checks the rules against a slow, plain budget that has a page for each month, and moves one cent
+// at a time.
+import json
+import ./backup
 import ./books { Books, Rules }
 import ./budget { Budget }
-import ./envelopes { Envelope }
-import ./lines { Entry }
-import ./months
-import ./outlook
+import ./envelopes { Envelope, Goal }
+import ./ledger { Statement }
+import ./lines { Entry, Subject }
+import ./money { Cents }
+import ./months { MonthOfYear }
+import ./outlook { Outlook }
 import ./planning
+import ./settings { Settings }
+import ./today { Today }
+import ./warnings
 
 const start = months.of(2027, 1)
 const client = 2
+const opening_reserve = 600
+const opening_tax = 30
+
+// The plain budget has pages for this many months after the present one.
+const pages_ahead = 6
 
 type Small = Int where 0 <= it <= 200
 type Place = Int where 0 <= it <= 5
 type Rate = Int where 0 <= it <= 100
 
+// Months from now. The last page is never typed on, so a new one can be copied from it.
+type Ago = Int where 0 <= it <= 6
+type Ahead = Int where 0 <= it < pages_ahead
+type Near = Int where -3 <= it < pages_ahead
+
 // What she does. A place counts through the envelopes as they're ranked at the time.
 type Step =
-  | receive(Small)
-  | hope(Place, Small)
+  | receive(Ago, Small)
+  | hope(Ahead, Small)
   | spend(Place, Small)
-  | add(Small, Bool)
+  | type_spent(Ago, Place, Small)
+  | type_wanted(Near, Place, Small?)
+  | type_pay(Near, Small?)
+  | add(Small, MonthOfYear?, Bool)
+  | change_goal(Place, Small, MonthOfYear?)
   | protect(Place)
   | promote(Place)
   | remove(Place)
   | set_pay(Small)
+  | set_future_pay(Small)
   | set_tax(Rate)
   | next_month
+  | wait(Ago)
 
-data Jar { id: Int, wants: Int = 0, is_protected: Bool = false, held: Int = 0, spent: Int = 0 }
-
-// `reserve` and each jar's `held` are as the month began. The jars go from tax to spending money.
-data Model { reserve: Int, jars: List<Jar>, income: Int = 0, pay: Int, rate: Int }
-
-fn Model.closed(self) -> Model {
-  var it = copy self
-  var tax = 0
-  while tax * 100 < it.income * it.rate { tax += 1 }
-  it.jars[0].held += tax
-  it.reserve += it.income - tax
-  it.income = 0
-
-  var given = List.filled(it.jars.size, 0)
-  for _ in 0..it.pay {
-    if it.reserve <= 0 { break }
-    var at = 1
-    while at < it.jars.size - 1 and given[at] == it.jars[at].wants { at += 1 }
-    given[at] += 1
-    it.jars[at].held += 1
-    it.reserve -= 1
-  }
-
-  for edit jar in it.jars { (jar.held, jar.spent) = (jar.held - jar.spent, 0) }
-  for at in 0..it.jars.size {
-    while it.jars[at].held < 0 { it.find_a_cent(at) }
-  }
-
-  it
+// A jar with a `due` month saves `amount` for a yearly bill, and any other wants it every month.
+data Jar {
+  id: Int,
+  amount: Int = 0,
+  due: Int? = none,
+  is_protected: Bool = false,
+  typed: Int? = none,
+  spent: Int = 0,
+  // These are filled in as the month is worked out.
+  asked: Int = 0,
+  given: Int = 0,
+  held: Int = 0,
 }
 
-fn Model.find_a_cent(edit self, needy: Int) {
+// The jars go from tax to spending money.
+data Page {
+  jars: List<Jar>,
+  rate: Int,
+  usual_pay: Int,
+  typed_pay: Int? = none,
+  received: Int = 0,
+  hoped: Int = 0,
+  reserve: Int = 0,
+}
+
+fn Page.jar(self, id: Int) -> Jar? { @jars.first_where(jar => jar.id == id) }
+
+// How many months there are from the page at `at` until a bill is due. The first page is January.
+fn months_left(at: Int, due: Int) -> Int {
+  var left = 0
+  while (at + left) % 12 + 1 != due { left += 1 }
+  left
+}
+
+// What the months that are `done` spent on the jar's next bill, in the five before it's due.
+fn paid_early(done: [Page], jar: Jar) -> Int {
+  due_at = done.size + months_left(done.size, jar.due else return 0)
+  var paid = 0
+  for at in reverse max(0, due_at - 5)..done.size {
+    earlier = done[at].jar(jar.id) else break
+    if earlier.due != jar.due { break }
+    paid += earlier.spent
+  }
+
+  paid
+}
+
+fn asked_by(done: [Page], jar: Jar) -> Int {
+  if jar.typed is some(typed) { return typed }
+  paydays = 1 + months_left(done.size, jar.due else return jar.amount)
+  var each = 0
+  while paid_early(done, jar) + jar.held + each * paydays < jar.amount { each += 1 }
+  each
+}
+
+fn Page.open_after(edit self, done: [Page]) {
+  if done.last() is some(last) {
+    @reserve = last.reserve + last.jars.filter(jar => @jar(jar.id) is none).sum(jar => jar.held)
+    for edit jar in @jars { jar.held = last.jar(jar.id)?.held else 0 }
+  } else {
+    (@reserve, @jars[0].held) = (opening_reserve, opening_tax)
+  }
+
+  for edit jar in @jars { jar.asked = asked_by(done, jar) }
+}
+
+fn Page.close(edit self, income: Int) {
+  var tax = 0
+  while tax * 100 < income * @rate { tax += 1 }
+  @jars[0].held += tax
+  @reserve += income - tax
+
+  for _ in 0..(@typed_pay else @usual_pay) {
+    if @reserve <= 0 { break }
+    var at = 1
+    while at < @jars.size - 1 and @jars[at].given == @jars[at].asked { at += 1 }
+    @jars[at].given += 1
+    @jars[at].held += 1
+    @reserve -= 1
+  }
+
+  for edit jar in @jars { jar.held -= jar.spent }
+  for at in 0..@jars.size {
+    while @jars[at].held < 0 { @find_a_cent(at) }
+  }
+}
+
+fn Page.find_a_cent(edit self, needy: Int) {
   lender = @jars.find_last_where(jar => jar.held > 0 and not jar.is_protected) else 0
   if lender > needy { @jars[lender].held -= 1 } else { @reserve -= 1 }
   @jars[needy].held += 1
 }
 
-data Both { real: Budget, model: Model, now: Int }
+// A forecast spends each month's own money, and a bill in its month, as far as the jar goes.
+fn Page.spend_as_planned(edit self, done: [Page]) {
+  last = @jars.size - 1
+  for at, edit jar in @jars {
+    var planned = if at == last { jar.given } else { jar.asked }
+    if jar.due is some(due) {
+      planned = if months_left(done.size, due) == 0 {
+        jar.amount - paid_early(done, jar)
+      } else {
+        0
+      }
+    }
+
+    while jar.spent < planned and jar.held > 0 {
+      (jar.spent, jar.held) = (jar.spent + 1, jar.held - 1)
+    }
+  }
+}
+
+// Works the pages out. From `first_hoped` on, everyone pays and she spends as planned.
+fn worked_out(pages: [Page], first_hoped: Int) -> List<Page> {
+  var done = List<Page>()
+  for at, blank in pages {
+    var page = copy blank
+    page.open_after(done)
+    page.close(if at < first_hoped { page.received } else { max(page.received, page.hoped) })
+    if at >= first_hoped { page.spend_as_planned(done) }
+    done.push(page)
+  }
+
+  done
+}
+
+// `present` is the position of this month's page.
+data Both { real: Budget, pages: List<Page>, present: Int = 0 }
+
+fn Both.seen(self) -> Outlook { outlook.of(@real, start + @present) }
+
+fn Both.so_far(self) -> List<Page> { worked_out(@pages[..@present + 1], @present + 1) }
+
+fn Both.enter(edit self, subject: Subject, at: Int, amount: Cents?) {
+  lines.enter(edit @real, Entry { subject, month: start + at, amount })
+}
+
+fn Both.change_pages(edit self, first: Int, change: fn(edit Page)) {
+  for at in first..@pages.size { change(edit @pages[at]) }
+}
+
+fn goal_of(amount: Small, due: MonthOfYear?) -> Goal {
+  if due is some(month) { :yearly(amount, month) } else { :monthly(amount) }
+}
 
 fn Both.take_step(edit self, step: Step) {
-  (now, count) = (@now, @model.jars.size)
+  (present, now, count) = (@present, start + @present, @pages[@present].jars.size)
   match step {
-    :receive(amount) => {
-      total = @real.received(now, client) + amount
-      lines.enter(edit @real, Entry { subject: :received(client), month: now, amount: total })
-      @model.income += amount
+    :receive(ago, amount) => {
+      at = max(0, present - ago)
+      @pages[at].received += amount
+      @enter(:received(client), at, @pages[at].received)
     }
-    :hope(ahead, amount) => @real.set_expected(now + ahead, client, amount)
+    :hope(ahead, amount) => {
+      @enter(:expected(client), present + ahead, amount)
+      @pages[present + ahead].hoped = amount
+    }
     :spend(place, amount) => {
-      planning.spend(edit @real.books, now, @model.jars[place % count].id, amount)
-      @model.jars[place % count].spent += amount
+      edit jar = @pages[present].jars[place % count]
+      planning.spend(edit @real.books, now, jar.id, amount)
+      jar.spent += amount
     }
-    :add(wants, is_protected) => {
-      @model.jars.insert(count - 1, Jar { id: @real.next_id, wants, is_protected })
-      planning.add_envelope(edit @real, now, Envelope {
-        id: 0,
-        name: "",
-        goal: :monthly(wants),
-        is_protected,
+    :type_spent(ago, place, amount) => {
+      at = max(0, present - ago)
+      rank = place % @pages[at].jars.size
+      @enter(:spent(@pages[at].jars[rank].id), at, amount)
+      @pages[at].jars[rank].spent = amount
+    }
+    :type_wanted(near, place, amount) => {
+      at = max(0, present + near)
+      if place >= @pages[at].jars.size - 2 { return }
+      @enter(:wanted(@pages[at].jars[place + 1].id), at, amount)
+      @pages[at].jars[place + 1].typed = amount.map(it => Int(it))
+    }
+    :type_pay(near, amount) => {
+      at = max(0, present + near)
+      @enter(:pay, at, amount)
+      @pages[at].typed_pay = amount.map(it => Int(it))
+    }
+    :add(amount, due, is_protected) => {
+      jar = Jar { id: @real.next_id, amount, due: due.map(it => Int(it)), is_protected }
+      @change_pages(present, page => page.jars.insert(count - 1, jar))
+      envelope = Envelope { id: 0, name: "", goal: goal_of(amount, due), is_protected }
+      planning.add_envelope(edit @real, now, envelope)
+    }
+    :change_goal(place, amount, due) => if place < count - 2 {
+      changed = Envelope { ..@real.books.rules.envelopes[place], goal: goal_of(amount, due) }
+      planning.update_envelope(edit @real.books, now, changed)
+      @change_pages(present, page => {
+        page.jars[place + 1] = Jar { ..page.jars[place + 1], amount, due: due.map(it => Int(it)) }
       })
     }
     :protect(place) => if place < count - 2 {
-      was = @real.books.rules.envelopes[place]
-      planning.update_envelope(edit @real.books, now, Envelope {
-        ..was,
-        is_protected: not was.is_protected,
-      })
-
-      @model.jars[place + 1].is_protected = not @model.jars[place + 1].is_protected
+      is_protected = not @pages[present].jars[place + 1].is_protected
+      changed = Envelope { ..@real.books.rules.envelopes[place], is_protected }
+      planning.update_envelope(edit @real.books, now, changed)
+      @change_pages(present, page => page.jars[place + 1].is_protected = is_protected)
     }
     :promote(place) => if 1 <= place < count - 2 {
       planning.change_envelopes(edit @real.books, now, ranked => ranked.swap(place - 1, place))
-      @model.jars.swap(place, place + 1)
+      @change_pages(present, page => page.jars.swap(place, place + 1))
     }
-    :remove(place) => if place < count - 2 and @model.jars[place + 1].spent == 0 {
-      jar = @model.jars.remove(place + 1)
-      @model.reserve += jar.held
-      planning.remove_envelope(edit @real.books, now, jar.id)
+    :remove(place) => if place < count - 2 {
+      jar = @pages[present].jars[place + 1]
+      if jar.spent > 0 {
+        expect planning.remove_envelope(edit @real.books, now, jar.id) fails :has_spending
+      } else {
+        planning.remove_envelope(edit @real.books, now, jar.id)
+        @change_pages(present, page => _ = page.jars.remove(place + 1))
+      }
     }
     :set_pay(pay) => {
       planning.set_pay(edit @real.books, now, pay)
-      @model.pay = pay
+      @change_pages(present, page => (page.usual_pay, page.typed_pay) = (pay, none))
+    }
+    :set_future_pay(pay) => {
+      planning.set_future_pay(edit @real.books, now, pay)
+      @change_pages(present + 1, page => (page.usual_pay, page.typed_pay) = (pay, none))
     }
     :set_tax(rate) => {
-      @real.books.set_rules(now, Rules { ..@real.books.rules, tax_rate: rate })
-      @model.rate = rate
+      chosen = Settings { ..settings.of(@real), tax_rate: rate }
+      settings.apply(edit @real, now, chosen)
+      @change_pages(present, page => page.rate = rate)
     }
-    :next_month => (@model, @now) = (@model.closed(), now + 1)
+    :next_month => {
+      @pages.push(@pages[@pages.size - 1])
+      @present += 1
+    }
+    :wait(month_count) => for _ in 0..month_count { @take_step(:next_month) }
   }
 }
 
 fn after(steps: [Step]) -> Both {
   rules = Rules { pay: 150, tax_rate: 25, envelopes: [] }
-  var real = Budget { books: Books { start, opening_reserve: 600, rules }, horizon: 4, cushion: 20 }
+  var real = Budget {
+    books: Books { start, opening_reserve, opening_tax, rules },
+    horizon: 4,
+    cushion: 20,
+  }
+
   real.add_client("Harbor")
   jars: List<Jar> = [
     Jar { id: envelopes.tax.id, is_protected: true },
     Jar { id: envelopes.spare.id },
   ]
-  var both = Both { real, model: Model { reserve: 600, jars, pay: 150, rate: 25 }, now: start }
-  for step in [Step.add(50, false), :add(40, true), :add(30, false)] { both.take_step(step) }
+  var both = Both {
+    real,
+    pages: List.filled(1 + pages_ahead, Page { jars, rate: 25, usual_pay: 150 }),
+  }
+
+  first_steps = [
+    Step.add(50, none, false), :add(190, 7, false), :add(40, none, true), :add(30, none, false),
+  ]
+  for step in first_steps { both.take_step(step) }
   for step in steps { both.take_step(step) }
   both
 }
 
-test "today's balances are the plain budget's" (steps: List<Step>) {
-  both = after(steps)
-  (real, model) = (outlook.of(both.real, both.now).this_month().closing, both.model.closed())
-  expect real.reserve == model.reserve
-  expect real.pots.map(pot => (pot.envelope.id, pot.balance))
-    == model.jars.map(jar => (jar.id, jar.held))
+// The reserve, and then each envelope's id, what it asked for and what it has left.
+type Figures = (Int, List<(Int, Int, Int)>)
+
+fn real_figures(statement: Statement) -> Figures {
+  closing = statement.closing
+  (closing.reserve, closing.pots.map(pot => (pot.envelope.id, pot.wanted, pot.balance)))
+}
+
+fn plain_figures(page: Page) -> Figures {
+  (page.reserve, page.jars.map(jar => (jar.id, jar.asked, jar.held)))
+}
+
+fn expect_same_books(both: Both) {
+  (seen, so_far) = (both.seen(), both.so_far())
+  expect seen.actual.map(real_figures) == so_far.map(plain_figures)
+
+  page = so_far[both.present]
+  (reserve, tax) = (page.reserve, page.jars[0].held)
+  bills = page.jars.filter(jar => jar.due is not none).sum(jar => jar.held)
+  everyday = page.jars[1..].filter(jar => jar.due is none).sum(jar => jar.held)
+  money =
+    opening_reserve + opening_tax + so_far.sum(it => it.received - it.jars.sum(jar => jar.spent))
+  available = (money - tax - bills).clamp(0, everyday)
+  expect seen.today == Today { reserve, tax, bills, everyday, money, available }
+
+  expect ([seen.month_end] + seen.coming[..pages_ahead]).map(real_figures)
+    == worked_out(both.pages, both.present)[both.present..].map(plain_figures)
+}
+
+test "every month's balances and the forecast are the plain budget's" (steps: List<Step>) {
+  expect_same_books(after(steps))
+}
+
+test "so they are whichever month a bill is due in, and whenever she pays part of it" {
+  for due in 1..=12 {
+    for paid_at in 0..14 {
+      var both = after([:set_pay(100), :change_goal(0, 190, due)])
+      for at in 0..14 {
+        both.take_step(:receive(0, 150))
+        if at == paid_at { both.take_step(:spend(1, 60)) }
+        both.take_step(:next_month)
+      }
+
+      expect_same_books(both)
+    }
+  }
 }
 
 // Whether the plain budget can draw `pay` in each of the next months, if everyone pays.
 fn lasts(both: Both, pay: Int, month_count: Int) -> Bool {
-  var model = copy both.model
-  model.income = max(model.income, both.real.expected_from(both.now, client))
-  model = model.closed()
-  model.pay = pay
-  for ahead in 1..=month_count {
-    model.income = both.real.expected_from(both.now + ahead, client)
-    model = model.closed()
-    if model.reserve < both.real.cushion { return false }
-  }
-
-  true
+  next = both.present + 1
+  var pages = both.pages[..next + month_count].map(page => page)
+  for at in next..pages.size { pages[at].typed_pay = pay }
+  worked_out(pages, both.present)[next..].all(page => page.reserve >= both.real.cushion)
 }
 
 test "the steady pay lasts in the plain budget, and a cent more first fails in the month named" (
   steps: List<Step>,
 ) {
   both = after(steps)
-  steady = outlook.of(both.real, both.now).steady
+  steady = both.seen().steady
   expect lasts(both, steady.pay, both.real.horizon) == not steady.is_short
   expect lasts(both, steady.pay + 1, steady.limit)
     and not lasts(both, steady.pay + 1, steady.limit + 1)
@@ -167,7 +377,51 @@ test "the steady pay lasts in the plain budget, and a cent more first fails in t
 
 test "taking any pay from next month leaves today as it was" (steps: List<Step>, pay: Small) {
   var both = after(steps)
-  before = outlook.of(both.real, both.now).today
-  planning.set_future_pay(edit both.real.books, both.now, pay)
-  expect outlook.of(both.real, both.now).today == before
+  before = both.seen().today
+  both.take_step(:set_future_pay(pay))
+  expect both.seen().today == before
+}
+
+test "taking the steady pay doesn't move it, and only a cent more brings a warning" (
+  steps: List<Step>,
+) {
+  var both = after(steps)
+  steady = both.seen().steady
+  for more in 0..=1 {
+    planning.set_future_pay(edit both.real.books, start + both.present, steady.pay + more)
+    seen = both.seen()
+    expect seen.steady == steady
+    expect warnings.of(seen, both.real.cushion)
+        .any(it => it is :pay_runs_out(_) | :pay_uses_cushion(_))
+      == (steady.is_short or more > 0)
+  }
+}
+
+test "the preview of a purchase shows what it then does to each balance" (
+  steps: List<Step>,
+  place: Place,
+  amount: Small,
+) {
+  var both = after(steps)
+  before = both.so_far()[both.present]
+  id = before.jars[place % before.jars.size].id
+  preview = planning.effects_of_spending(both.real.books, start + both.present, id, amount)
+
+  both.take_step(:spend(place, amount))
+  page = both.so_far()[both.present]
+  var changes = List<(Int?, Int, Int)>()
+  for at, jar in before.jars {
+    if jar.id == id or jar.held != page.jars[at].held {
+      changes.push((jar.id, jar.held, page.jars[at].held))
+    }
+  }
+
+  if page.reserve != before.reserve { changes.push((none, before.reserve, page.reserve)) }
+  expect preview.map(it => (it.id, it.before, it.after)) == changes
+}
+
+// Loading refuses repeated ids, so this also shows that her changes never make any.
+test "whatever she does, the budget that's saved can be loaded again" (steps: List<Step>) {
+  real = after(steps).real
+  expect backup.read(json.encode(real)) == real
 }
