@@ -2,6 +2,7 @@
 import ./books { Books, Entries, Rules }
 import ./budget { Budget, Refusal, add }
 import ./envelopes { Envelope }
+import ./forms { to_save }
 import ./money { Cents }
 import ./months { Month }
 import ./today
@@ -62,6 +63,17 @@ pub fn update_envelope(edit books: Books, now: Month, envelope: Envelope) {
 
   change_envelopes(edit books, now, ranked => {
     if ranked.find_where(it => it.id == envelope.id) is some(at) { ranked[at] = envelope }
+  })
+}
+
+// Saves a form that began as `shown`.
+pub fn save_envelope_form(edit books: Books, now: Month, shown: Envelope, typed: Envelope) {
+  saved = books.rules.envelopes.first_where(it => it.id == shown.id) else return
+  update_envelope(edit books, now, Envelope {
+    id: saved.id,
+    name: to_save(shown.name, typed.name, saved.name),
+    goal: to_save(shown.goal, typed.goal, saved.goal),
+    is_protected: to_save(shown.is_protected, typed.is_protected, saved.is_protected),
   })
 }
 

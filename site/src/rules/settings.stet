@@ -2,6 +2,7 @@
 import ./books { Books, Rules }
 import ./budget { Budget, Currency, Horizon }
 import ./envelopes { Envelope }
+import ./forms { to_save }
 import ./money { Cents, Percent }
 import ./months { Month }
 import ./planning
@@ -27,6 +28,22 @@ pub fn of(budget: Budget) -> Settings {
     horizon: budget.horizon,
     currency: budget.currency,
   }
+}
+
+// Saves a form that began as `shown`.
+pub fn save_form(edit budget: Budget, now: Month, shown: Settings, typed: Settings) {
+  claim if typed.pay == shown.pay { budget.books.pay_in(now) == (old budget).books.pay_in(now) }
+
+  saved = of(budget)
+  apply(edit budget, now, Settings {
+    opening_reserve: to_save(shown.opening_reserve, typed.opening_reserve, saved.opening_reserve),
+    opening_tax: to_save(shown.opening_tax, typed.opening_tax, saved.opening_tax),
+    pay: to_save(shown.pay, typed.pay, saved.pay),
+    tax_rate: to_save(shown.tax_rate, typed.tax_rate, saved.tax_rate),
+    cushion: to_save(shown.cushion, typed.cushion, saved.cushion),
+    horizon: to_save(shown.horizon, typed.horizon, saved.horizon),
+    currency: to_save(shown.currency, typed.currency, saved.currency),
+  })
 }
 
 pub fn apply(edit budget: Budget, now: Month, settings: Settings) {

@@ -39,10 +39,12 @@ pub view EnvelopeDialog(envelope: Envelope?, on.close) {
 
   fn save() {
     changed = @filled_in else return
-    if envelope is none {
-      state.change((budget, now) => planning.add_envelope(edit budget, now, changed))
+    if envelope is some(shown) {
+      state.change(
+        (budget, now) => planning.save_envelope_form(edit budget.books, now, shown, changed)
+      )
     } else {
-      state.change((budget, now) => planning.update_envelope(edit budget.books, now, changed))
+      state.change((budget, now) => planning.add_envelope(edit budget, now, changed))
     }
 
     on.close()

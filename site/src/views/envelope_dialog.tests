@@ -1,4 +1,4 @@
-import test_tabs { css }
+import test_tabs { css, open_tab }
 import ../helpers { cards, food, having_spent, open_envelopes, small_budget, todays_figures }
 
 with test_tabs
@@ -60,6 +60,14 @@ test "an envelope that has spending this month isn't removed" {
   expect cards(tab).contains("Food $424.75")
 }
 
+test "an envelope can be protected from its form" {
+  tab = open_envelopes(having_spent(food, 5000_00))
+  tab.click("Edit Treats")
+  tab.click("Protect it from other envelopes' overspending")
+  tab.click("Save")
+  expect cards(tab).ends_with("Treats $100.00 Spending money $0.00")
+}
+
 test "an envelope can be protected from the start" {
   tab = open_envelopes(having_spent(food, 5000_00))
   tab.click("Add an envelope")
@@ -68,4 +76,17 @@ test "an envelope can be protected from the start" {
   tab.click("Protect it from other envelopes' overspending")
   tab.click("Save")
   expect cards(tab).ends_with("Treats $0.00 Vet $40.00 Spending money $0.00")
+}
+
+test "renaming an envelope keeps the seal and the amount that another tab gave it meanwhile" {
+  tab = open_envelopes(having_spent(food, 5000_00))
+  tab.click("Edit Treats")
+  tab.type("Name", "Sweets")
+
+  other = open_tab("/")
+  for button in ["Envelopes", "Protect Treats", "Edit Treats"] { other.click(button) }
+  other.type("Each month", "120")
+  other.click("Save")
+  tab.click("Save")
+  expect cards(tab).ends_with("Sweets $120.00 Spending money $0.00")
 }

@@ -16,6 +16,7 @@ fn read_or_zero(typed: Str) -> Cents? {
 }
 
 pub view SettingsDialog(is_new: Bool, current: Settings, on.close) {
+  var opened_with = current
   var reserve = starting_text(is_new, current.opening_reserve)
   var tax = starting_text(is_new, current.opening_tax)
   var pay = starting_text(is_new, current.pay)
@@ -41,7 +42,8 @@ pub view SettingsDialog(is_new: Bool, current: Settings, on.close) {
     if is_new {
       state.replace_with(settings.new_budget(state.clock_month, chosen))
     } else {
-      state.change((budget, now) => settings.apply(edit budget, now, chosen))
+      shown = @opened_with
+      state.change((budget, now) => settings.save_form(edit budget, now, shown, chosen))
     }
 
     on.close()

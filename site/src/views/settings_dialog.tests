@@ -36,6 +36,18 @@ test "a budget with nothing in it shows zeros" {
   expect cards(tab) == "Tax $0.00 Rent $0.00 Food $0.00 Spending money $0.00"
 }
 
+test "the starting money, the months to look ahead and the currency can be changed later" {
+  tab = open_with(small_budget())
+  tab.click("Settings")
+  tab.type("Starting reserve", "5,100")
+  tab.type("Starting tax money", "30")
+  tab.type("Look ahead", "1 month")
+  tab.type("Currency", "Pounds")
+  tab.click("Save")
+  expect todays_figures(tab) == "£1,929.75 £1,929.75 £300.00 £1,230.00 £4,700.00 £8,159.75"
+  expect steady_pay(tab) == "£5,100.00"
+}
+
 test "a new tax rate and pay begin this month" {
   tab = open_with(small_budget())
   tab.click("Settings")
@@ -73,4 +85,19 @@ test "a tax rate that makes no sense can't be saved" {
     tab.type("Tax rate", rate)
     expect tab.is_disabled("Save") and tab.is_visible("Type a whole number from 0 to 100.")
   }
+}
+
+test "saving settings keeps a pay that another tab took meanwhile, and leaves today alone" {
+  tab = open_with(small_budget())
+  before = todays_figures(tab)
+  tab.click("Draw this from April")
+  tab.click("Settings")
+  tab.type("Cushion", "100")
+
+  other = open_tab("/")
+  other.type("Pay to try", "220000")
+  other.click("Draw this from April")
+  tab.click("Save")
+  expect todays_figures(tab) == before and steady_pay(tab) == "$2,700.00"
+  expect tab.is_visible("Your pay is $2,000.00 this month, and $2,200.00 in April.")
 }
