@@ -2,16 +2,30 @@
 import json
 import ./books { Rules }
 import ./budget { Budget }
-import ./months
-import ./envelopes
+import ./envelopes { Envelope }
+import ./months { Month }
 
 // The books are worked out from their first month, so a wild one would take too long.
 const earliest_start = months.of(2000, 1)
 const latest_start = months.of(2999, 12)
 
 pub fn read(text: Str) -> Budget? {
+  // The proofs that go by an envelope's id rely on this.
+  claim if result is some(loaded) {
+    every month: Month { are_told_apart(loaded.books.rules_in(month).envelopes) }
+  }
+
   found = try json.try_decode<Budget>(text)
   if is_sound(found) { found } else { none }
+}
+
+spec fn are_told_apart(own: [Envelope]) -> Bool {
+  every at, envelope in own {
+    envelope.goal is :monthly(_) | :yearly(_, _)
+      and envelope.id != envelopes.tax.id
+      and envelope.id != envelopes.spare.id
+      and every above in 0..at { own[above].id != envelope.id }
+  }
 }
 
 fn is_sound(found: Budget) -> Bool {
@@ -26,6 +40,8 @@ fn is_sound(found: Budget) -> Bool {
 }
 
 fn are_sound(rules: Rules, next_id: Int) -> Bool {
+  claim if result { are_told_apart(rules.envelopes) }
+
   rules.envelopes.all(it => it.is_her_own())
     and are_issued(rules.envelopes.map(it => it.id), next_id)
 }

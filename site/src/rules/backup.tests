@@ -1,5 +1,4 @@
 import ./sample
-import ./envelopes
 
 const whole = sample.of(months.of(2027, 3))
 
@@ -21,6 +20,23 @@ test "a damaged backup is refused" (damage: u8) {
   }
 
   expect read(json.encode(damaged)) is none
+}
+
+test "an envelope's id is refused if it's taken, or is one that a new envelope would get" {
+  for id in [envelopes.spare.id, whole.books.rules.envelopes[0].id, whole.next_id] {
+    var damaged = whole
+    damaged.books.rules.envelopes[1].id = id
+    expect read(json.encode(damaged)) is none
+  }
+}
+
+test "a budget may begin in any month from 2000 to 2999" {
+  (first, last) = (months.of(2000, 1), months.of(2999, 12))
+  for start in [first - 1, first, last, last + 1] {
+    var moved = whole
+    moved.books.start = start
+    expect (read(json.encode(moved)) is not none) == (first <= start <= last)
+  }
 }
 
 test "an amount below zero is refused" {

@@ -58,6 +58,11 @@ pub fn Budget.rename_client(edit self, id: Int, name: Str) {
 // Nothing more is expected from them, but what they've paid stays hers.
 pub fn Budget.remove_client(edit self, id: Int) {
   claim identical(@books, old @books)
+  claim every month: Month {
+    every client: Int {
+      @expected_from(month, client) == if client == id { 0 } else { (old self).expected_from(month, client) }
+    }
+  }
 
   if edit @clients.first_where(client => client.id == id) is some(client) {
     client.is_former = true

@@ -23,6 +23,10 @@ test "only the part that hasn't come is awaited" {
   expect waiting(part_paid()) == [(0, 600), (1, 700)]
 }
 
+test "a payment is still awaited a year later" {
+  expect part_paid().awaited(february + 12).map(it => Int(it.amount)) == [600, 700]
+}
+
 test "a late payment arrives once, and isn't taken for this month's" {
   var one = part_paid()
   for _ in 0..2 { one.receive(harbor, january, february) }
