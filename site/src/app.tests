@@ -1,3 +1,4 @@
+import json
 import test_tabs { css, open_tab, wait }
 import ./helpers {
   cell, food, harbor, now, open_with, small_budget, steady_pay, todays_figures, type_in_cell,
@@ -46,6 +47,16 @@ test "two tabs keep each other's changes, and neither can undo the other's" {
   type_in_cell(second, 4, 4, "800")
   expect steady_pay(first) == "$2,950.00" and steady_pay(second) == "$2,950.00"
   expect first.is_disabled("Undo") and not second.is_disabled("Undo")
+}
+
+test "undo doesn't erase a change that this tab hasn't heard of yet" {
+  tab = open_with(small_budget())
+  type_in_cell(tab, 4, 3, "400")
+  var newer = small_budget()
+  newer.cushion = 0
+  tab.store(:local, "budget", json.encode(newer), is_heard: false)
+  tab.click("Undo")
+  expect steady_pay(tab) == "$2,750.00"
 }
 
 test "a page that's left open rolls into the new month, by her own clock" {

@@ -60,7 +60,8 @@ pub fn Budget.remove_client(edit self, id: Int) {
   claim identical(@books, old @books)
   claim every month: Month {
     every client: Int {
-      @expected_from(month, client) == if client == id { 0 } else { (old self).expected_from(month, client) }
+      @expected_from(month, client)
+        == if client == id { 0 } else { (old self).expected_from(month, client) }
     }
   }
 

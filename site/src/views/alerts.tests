@@ -41,6 +41,12 @@ test "a pay that can't fill the envelopes is pointed out" {
     == ["Your envelopes ask for $50.00 more than this month's pay, so the last ones go without."]
 }
 
+test "a pay that just fills them isn't" {
+  var exact = small_budget()
+  exact.books.edit_month(now).pay = 1650_00
+  expect open_with(exact).count(css(".alerts li")) == 0
+}
+
 test "a cushion that can't be kept gives no pay, and says why" {
   var careful = small_budget()
   careful.cushion = 6000_00

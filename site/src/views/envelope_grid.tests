@@ -1,7 +1,8 @@
 import test_tabs { css }
+import ../rules/planning
 import ../helpers {
-  cards, cell, food, grid_lines, having_spent, open_envelopes, small_budget, steady_pay,
-  type_in_cell,
+  cards, cell, food, grid_lines, having_spent, now, open_envelopes, small_budget, steady_pay,
+  treats, type_in_cell,
 }
 
 with test_tabs
@@ -102,4 +103,32 @@ test "the forecast marks a bill that won't be met" {
   type_in_cell(tab, 5, 4, "20")
   tab.click("Spent")
   expect grid_lines(tab, 4)[4] == "Insurance - - - ! 470"
+}
+
+test "a cell that came up short opens with what was asked for, so Enter doesn't lower it" {
+  var thin = small_budget()
+  thin.books.opening_reserve = 0
+  tab = open_envelopes(thin)
+  expect grid_lines(tab, 2)[1] == "Pay 2,000 ! 1,600" and grid_lines(tab, 2)[5] == "Treats 100 ! 50"
+  for (line, asked) in [(2, "2000"), (6, "100")] {
+    tab.double_click(cell(line, 2))
+    expect tab.value(css(".month-grid input")) == asked
+    tab.press("escape")
+  }
+}
+
+test "an overdrawn reserve is marked, and comes off the total" {
+  tab = open_envelopes(having_spent(food, 5929_75))
+  tab.click("Left")
+  expect grid_lines(tab, 2)[..2] == ["All your money 7,229.75 2,100", "Reserve 6,000 ▲ -400"]
+}
+
+test "an envelope that was removed months ago still counts in the months that it had" {
+  var older = small_budget()
+  older.books.start = now - 3
+  planning.remove_envelope(edit older.books, now - 2, treats)
+  tab = open_envelopes(older)
+  tab.click("Left")
+  expect grid_lines(tab, 1)[0] == "All your money 5,000"
+    and grid_lines(tab, 2).last() == "Treats 100 -"
 }

@@ -1,5 +1,7 @@
 import test_tabs { css, wait }
-import ../helpers { cards, food, having_spent, now, open_envelopes, small_budget, todays_figures }
+import ../helpers {
+  cards, food, grid_lines, having_spent, now, open_envelopes, small_budget, todays_figures,
+}
 
 with test_tabs
 
@@ -51,4 +53,20 @@ test "an envelope says what was spent from it, or how much it went without" {
   lean.books.edit_month(now).pay = 1580_00
   expect open_envelopes(lean).texts(css(".news"))[1..5]
     == ["Nothing spent yet", "Spent $25.00", "$150.00 rolled forward", "Got $70.00 too little"]
+}
+
+test "sealing or dragging an envelope doesn't undo last month's raid on it" {
+  var raided = small_budget()
+  raided.books.edit_month(now - 1).spent = Map.of_pairs([(food, 1000_00)])
+  tab = open_envelopes(raided)
+  tab.click("Left")
+  february = grid_lines(tab, 1).sorted()
+  expect february.has("Treats ▼ 0")
+
+  tab.click("Protect Treats")
+  expect grid_lines(tab, 1).sorted() == february
+  tab.click("Undo")
+  tab.drag(css("[aria-label=Treats] h3"), css("[aria-label=Rent] h3"))
+  wait(1s)
+  expect tab.texts(css(".ranked h3"))[0] == "Treats" and grid_lines(tab, 1).sorted() == february
 }

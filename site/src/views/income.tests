@@ -1,6 +1,6 @@
 import test_tabs { css, in_row, open_blank_tab }
 import ../helpers {
-  cell, grid_lines, open_with, small_budget, steady_pay, todays_figures, type_in_cell,
+  cell, grid_lines, harbor, now, open_with, small_budget, steady_pay, todays_figures, type_in_cell,
 }
 
 with test_tabs
@@ -88,6 +88,18 @@ test "a payment that's put off is counted on again, but can't be spent" {
   tab.click(in_row("$400.00 from Harbor", "Expect in April"))
   expect grid_lines(tab, 3)[3] == "Harbor ✓ 4,000 2,000 400"
   expect steady_pay(tab) == "$2,650.00" and todays_figures(tab) == before
+}
+
+test "a payment that's months late arrives in this month, or is put off to the next" {
+  var older = small_budget()
+  older.books.start = now - 3
+  older.set_expected(now - 3, harbor, 70_00)
+  tab = open_with(older)
+  tab.click(in_row("$70.00 from Harbor", "Expect in April"))
+  expect grid_lines(tab, 5)[3] == "Harbor - - ! 4,400 2,000 70"
+  tab.click("Undo")
+  tab.click(in_row("$70.00 from Harbor", "It arrived"))
+  expect grid_lines(tab, 4)[1] == "Harbor - - 4,000 870"
 }
 
 test "a new client needs a name, and gets lines of their own" {

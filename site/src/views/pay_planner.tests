@@ -1,5 +1,6 @@
 import test_tabs { BrowserTab, css }
-import ../helpers { open_with, small_budget, steady_pay, todays_figures }
+import ../rules/money
+import ../helpers { harbor, now, open_with, small_budget, steady_pay, todays_figures }
 
 with test_tabs
 
@@ -79,6 +80,35 @@ test "taking one pay and then another still changes nothing today" {
   tab.click("Draw this from April")
   expect tab.is_visible("Your pay is $2,000.00 this month, and $2,200.00 in April.")
   expect todays_figures(tab) == before
+}
+
+test "a reserve that ends a month at exactly zero hasn't run out" {
+  tab = open_with(small_budget())
+  tab.type("Pay to try", "275000")
+  expect verdict(tab) == "At this pay, the reserve dips into its cushion in May 2027."
+}
+
+test "the steady pay can be taken while any coming month has another" {
+  var uneven = small_budget()
+  uneven.books.edit_month(now + 1).pay = 2500_00
+  expect not open_with(uneven).is_disabled("Draw this from April")
+}
+
+test "a steady pay above the largest amount is shown, and the largest can be taken" {
+  var rich = small_budget()
+  rich.books.rules.tax_rate = 0
+  for month in now..=now + 4 { rich.set_expected(month, harbor, money.max_amount) }
+  tab = open_with(rich)
+  expect steady_pay(tab) == "$125,001,124.98"
+  tab.click("Draw this from April")
+  expect tab.is_visible("Your pay is $2,000.00 this month, and $99,999,999.99 in April.")
+}
+
+test "the chart has the pay that was really drawn in a month that came up short" {
+  var thin = small_budget()
+  thin.books.edit_month(now - 1).pay = 9000_00
+  expect column(open_with(thin), 1)
+    == "February 2027: $4,000.00 received, $8,000.00 pay, $0.00 in reserve"
 }
 
 test "a month's expected bar stands on its received one, in proportion" {

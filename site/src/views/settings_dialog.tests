@@ -1,6 +1,6 @@
 import test_tabs { css, open_tab }
 import ../helpers {
-  cards, grid_lines, open_with, small_budget, steady_pay, todays_figures, type_in_cell,
+  cards, grid_lines, now, open_with, small_budget, steady_pay, todays_figures, type_in_cell,
 }
 
 with test_tabs
@@ -34,6 +34,16 @@ test "a budget with nothing in it shows zeros" {
   expect steady_pay(tab) == "$0.00"
   tab.click("Envelopes")
   expect cards(tab) == "Tax $0.00 Rent $0.00 Food $0.00 Spending money $0.00"
+  expect tab.attribute("Protect Rent", "aria-pressed") == "true"
+}
+
+test "a budget that begins after the clock's month opens in its first, and a new one by the clock" {
+  var early = small_budget()
+  early.books.start = now + 2
+  tab = open_with(early)
+  expect tab.texts(css(".span")) == ["June 2027 to September 2027, after tax"]
+  for button in ["More", "Start a new budget…", "Start"] { tab.click(button) }
+  expect tab.texts(css(".span")) == ["April 2027 to July 2027, after tax"]
 }
 
 test "the starting money, the months to look ahead and the currency can be changed later" {
