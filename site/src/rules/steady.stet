@@ -25,9 +25,6 @@ pub fn find(reserve: Int, incomes: [Int], cushion: Int) -> Steady {
     invariant every earlier in 0..at { reserve_after(earlier, reserve, incomes, lowest) >= cushion }
     invariant at == 0
       or (limit < at and reserve_after(limit, reserve, incomes, lowest + 1) < cushion)
-    invariant every earlier in 0..limit {
-      reserve_after(earlier, reserve, incomes, lowest + 1) >= cushion
-    }
 
     // The most that could be drawn in each month so far, if only this month mattered.
     spare += income

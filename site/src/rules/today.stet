@@ -30,6 +30,12 @@ pub fn of(books: Books, now: Month) -> Today {
   statements = books.accounts(now).statements
   closing = statements[now - books.start].closing
   (tax, bills, everyday) = add_up(closing.pots)
+
+  // Only the first pot holds tax.
+  prove if books.rules_in(now).envelopes.all(it => it.goal is not :tax) {
+    tax == closing.pots[0].balance
+  }
+
   Today {
     reserve: closing.reserve,
     tax,
