@@ -68,6 +68,8 @@ pub fn update_envelope(edit books: Books, now: Month, envelope: Envelope) {
 
 // Saves a form that began as `shown`.
 pub fn save_envelope_form(edit books: Books, now: Month, shown: Envelope, typed: Envelope) {
+  claim keeps_past_and_pay(old books, books, now)
+
   saved = books.rules.envelopes.first_where(it => it.id == shown.id) else return
   update_envelope(edit books, now, Envelope {
     id: saved.id,

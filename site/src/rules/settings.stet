@@ -32,7 +32,9 @@ pub fn of(budget: Budget) -> Settings {
 
 // Saves a form that began as `shown`.
 pub fn save_form(edit budget: Budget, now: Month, shown: Settings, typed: Settings) {
-  claim if typed.pay == shown.pay { budget.books.pay_in(now) == (old budget).books.pay_in(now) }
+  spec was = old budget.books
+  claim every month in was.start..now { budget.books.rules_in(month) == was.rules_in(month) }
+  claim if typed.pay == shown.pay { budget.books.pay_in(now) == was.pay_in(now) }
 
   saved = of(budget)
   apply(edit budget, now, Settings {
