@@ -88,6 +88,16 @@ test "nor does changing the tax rate" {
   expect grid_lines(tab, 3)[..2] == ["Tax 1,000 400 -", "Pay 2,000 2,000 2,500"]
 }
 
+test "Settings has this month's pay, and can start next month's at once" {
+  tab = open_with(small_budget())
+  tab.click("Draw this from April")
+  tab.click("Settings")
+  expect tab.value("Monthly pay") == "2000"
+  tab.type("Monthly pay", "2500")
+  tab.click("Save")
+  expect tab.is_visible("Your pay is $2,500.00 at the moment.")
+}
+
 test "a tax rate that makes no sense can't be saved" {
   tab = open_with(small_budget())
   tab.click("Settings")
