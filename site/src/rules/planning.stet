@@ -30,36 +30,46 @@ pub fn set_future_pay(edit books: Books, now: Month, pay: Cents) {
 spec fn is_only_new_pay(before: Books, after: Books, from: Month, pay: Cents) -> Bool {
   after.has_amounts_of(before) and every month: Month {
     if month >= from {
-      after.pay_in(month) == pay and after.rules_in(month) == Rules { ..before.rules, pay }
+      after.pay_in(month) == pay
+        and after.rules_in(month) == Rules { ..before.rules_in(month), pay }
     }
   }
 }
 
 // Changes the list of her envelopes, as by reordering it.
 pub fn change_envelopes(edit books: Books, now: Month, change: fn(edit List<Envelope>)) {
-  claim keeps_past_and_pay(old books, books, now)
+  claim is_only_new_envelopes(old books, books, now)
 
   var rules = books.rules
   change(edit rules.envelopes)
   if rules != books.rules { books.set_rules_but_pay(now, rules) }
 }
 
-pub spec fn keeps_past_and_pay(before: Books, after: Books, now: Month) -> Bool {
+pub spec fn is_only_new_envelopes(before: Books, after: Books, now: Month) -> Bool {
   after.agrees_before(now, before) and after.has_amounts_of(before) and every month: Month {
-    if month >= now { after.pay_in(month) == before.pay_in(month) }
+    (was, rules) = (before.rules_in(month), after.rules_in(month))
+    after.pay_in(month) == before.pay_in(month)
+      and rules == Rules { ..was, envelopes: rules.envelopes }
   }
 }
 
 // A new envelope is the least important, until she moves it.
 pub fn add_envelope(edit budget: Budget, now: Month, envelope: Envelope) {
-  claim keeps_past_and_pay(old budget.books, budget.books, now)
+  claim is_only_new_envelopes(old budget.books, budget.books, now)
+  claim every month: Month {
+    if month >= now {
+      budget.books.rules_in(month).envelopes
+        == (old budget).books.rules_in(month).envelopes
+          + [Envelope { ..envelope, id: old budget.next_id }]
+    }
+  }
 
   id = budget.new_id()
   change_envelopes(edit budget.books, now, ranked => ranked.push(Envelope { ..envelope, id }))
 }
 
 pub fn update_envelope(edit books: Books, now: Month, envelope: Envelope) {
-  claim keeps_past_and_pay(old books, books, now)
+  claim is_only_new_envelopes(old books, books, now)
 
   change_envelopes(edit books, now, ranked => {
     if ranked.find_where(it => it.id == envelope.id) is some(at) { ranked[at] = envelope }
@@ -68,7 +78,15 @@ pub fn update_envelope(edit books: Books, now: Month, envelope: Envelope) {
 
 // Saves a form that began as `shown`.
 pub fn save_envelope_form(edit books: Books, now: Month, shown: Envelope, typed: Envelope) {
-  claim keeps_past_and_pay(old books, books, now)
+  claim is_only_new_envelopes(old books, books, now)
+  claim every month: Month {
+    (before, after) = ((old books).rules_in(month).envelopes, books.rules_in(month).envelopes)
+    if month >= now {
+      after.size == before.size and every at, was in before {
+        if was.id == shown.id { is_edited(was, after[at], shown, typed) } else { after[at] == was }
+      }
+    }
+  }
 
   saved = books.rules.envelopes.first_where(it => it.id == shown.id) else return
   update_envelope(edit books, now, Envelope {
@@ -79,9 +97,26 @@ pub fn save_envelope_form(edit books: Books, now: Month, shown: Envelope, typed:
   })
 }
 
+// What she edited is saved, and the rest stays as it was.
+spec fn is_edited(before: Envelope, after: Envelope, shown: Envelope, typed: Envelope) -> Bool {
+  after.id == before.id
+    and after.name == (if typed.name == shown.name { before } else { typed }).name
+    and after.is_protected
+      == (if typed.is_protected == shown.is_protected { before } else { typed }).is_protected
+    and (if typed.goal == shown.goal { after.goal == before.goal })
+    and (if before.goal == shown.goal { after.goal == typed.goal })
+}
+
 // What it held goes back to the reserve. This month's spending would have nothing to come out of.
 pub fn remove_envelope(edit books: Books, now: Month, id: Int) {
-  claim keeps_past_and_pay(old books, books, now)
+  claim is_only_new_envelopes(old books, books, now)
+  claim succeeds == (spent_from(old books, now, id) == 0)
+  claim every month: Month {
+    if succeeds and month >= now {
+      books.rules_in(month).envelopes
+        == (old books).rules_in(month).envelopes.filter(it => it.id != id)
+    }
+  }
 
   if spent_from(books, now, id) > 0 { fail Refusal.has_spending }
   change_envelopes(edit books, now, ranked => ranked.retain(it => it.id != id))

@@ -35,6 +35,17 @@ pub fn save_form(edit budget: Budget, now: Month, shown: Settings, typed: Settin
   spec was = old budget.books
   claim every month in was.start..now { budget.books.rules_in(month) == was.rules_in(month) }
   claim if typed.pay == shown.pay { budget.books.pay_in(now) == was.pay_in(now) }
+  claim if typed.pay != shown.pay { budget.books.rules_in(now).pay == typed.pay }
+  claim if typed.tax_rate != shown.tax_rate {
+    budget.books.rules_in(now).tax_rate == typed.tax_rate
+  }
+
+  // Every month keeps its own envelopes, and its own tax rate unless she edited that.
+  claim every month: Month {
+    (before, after) = (was.rules_in(month), budget.books.rules_in(month))
+    after.envelopes == before.envelopes
+      and (after.tax_rate == before.tax_rate or typed.tax_rate != shown.tax_rate)
+  }
 
   saved = of(budget)
   apply(edit budget, now, Settings {
