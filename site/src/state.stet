@@ -27,6 +27,7 @@ pub live is_unreadable = @store.is_unreadable
 
 // A clock that's set before the budget began is taken to be wrong.
 pub live now: Month = max(@clock_month, @saved.books.start)
+pub live rules = @saved.books.rules_in(@now)
 pub live seen = outlook.of(@saved, @now)
 
 // The grids can go back to the budget's first month, and on until they end with the forecast.

@@ -25,6 +25,7 @@ pub data Books {
   start: Month,
   opening_reserve: Cents,
   opening_tax: Cents = 0,
+  // The latest rules, which may not have begun yet. `rules_in` has any one month's.
   rules: Rules,
   entries: Map<Month, Entries> = Map(),
 }
@@ -68,42 +69,31 @@ spec fn Entries.has_amounts_of(self, other: Entries) -> Bool {
   identical(self, Entries { ..other, pay: @pay, rules: @rules })
 }
 
-// Changes the rules from the month `now` on.
-pub fn Books.set_rules(edit self, now: Month, take rules: Rules) {
-  claim @rules == rules
+// Makes one change to the rules of every month from `now` on. Those months may differ, if she has
+// taken a pay from next month or the clock has gone back, and each keeps the rest of its own.
+pub fn Books.change_rules(edit self, now: Month, change: pure fn(Rules) -> Rules) {
   claim every month in @start..now { @rules_in(month) == (old self).rules_in(month) }
   claim every month: Month {
-    if month >= now { @rules_in(month) == rules }
+    if month >= now { @rules_in(month) == change((old self).rules_in(month)) }
   }
 
   claim @differs_only_by_rules(old self)
 
-  @keep_rules_before(now)
+  // A change that does nothing leaves nothing to undo.
+  latest = change(@rules)
+  if latest != @rules { @keep_rules_before(now) }
+  spec kept = self
   for month, edit entries in @entries {
-    if month >= now { entries.rules = none }
-  }
-
-  @rules = rules
-}
-
-// The same for the tax rate and the envelopes alone, so a pay that begins next month still waits.
-pub fn Books.set_rules_but_pay(edit self, now: Month, take rules: Rules) {
-  claim @rules == Rules { ..rules, pay: old @rules.pay }
-  claim every month in @start..now { @rules_in(month) == (old self).rules_in(month) }
-  claim every month: Month {
-    if month >= now {
-      @rules_in(month) == Rules { ..rules, pay: (old self).rules_in(month).pay }
+    invariant every other: Month {
+      was = kept.entries_in(other).rules
+      @entries_in(other).rules
+        == if other < now or _rest.has(other) { was } else { was.map(change) }
     }
+
+    if month >= now and entries.rules is some(own) { entries.rules = change(own) }
   }
 
-  claim @differs_only_by_rules(old self)
-
-  @keep_rules_before(now)
-  for month, edit entries in @entries {
-    if month >= now and entries.rules?.pay is some(pay) { entries.rules = Rules { ..rules, pay } }
-  }
-
-  @rules = Rules { ..rules, pay: @rules.pay }
+  @rules = latest
 }
 
 fn Books.keep_rules_before(edit self, now: Month) {

@@ -25,16 +25,16 @@ test "leftovers roll forward from month to month" {
 
 test "new rules leave past months as they were" {
   var books = two_months()
-  books.set_rules(january + 1, Rules { pay: 600, tax_rate: 50, envelopes: [treats, food] })
-  books.set_rules(january + 2, Rules { pay: 300, tax_rate: 50, envelopes: [food] })
+  books.change_rules(january + 1, _ => Rules { pay: 600, tax_rate: 50, envelopes: [treats, food] })
+  books.change_rules(january + 2, _ => Rules { pay: 300, tax_rate: 50, envelopes: [food] })
   expect figures(books, january + 2)
     == [[1400, 107, 0, 150, 0], [800, 107, 350, 100, 100], [850, 107, 400, 100]]
 }
 
 test "rules that are changed after the clock has gone back still take effect" {
   var books = two_months()
-  books.set_rules(january + 5, Rules { ..books.rules, pay: 1 })
-  books.set_rules(january + 1, Rules { ..books.rules, pay: 2 })
+  books.change_rules(january + 5, rules => Rules { ..rules, pay: 1 })
+  books.change_rules(january + 1, rules => Rules { ..rules, pay: 2 })
   expect books.sheet(january).pay == 500 and books.sheet(january + 1).pay == 2
 }
 

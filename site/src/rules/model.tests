@@ -237,16 +237,17 @@ fn Both.take_step(edit self, step: Step) {
       planning.add_envelope(edit @real, now, envelope)
     }
     :change_goal(place, amount, due) => if place < count - 2 {
-      changed = Envelope { ..@real.books.rules.envelopes[place], goal: goal_of(amount, due) }
-      planning.update_envelope(edit @real.books, now, changed)
+      shown = @real.books.rules_in(now).envelopes[place]
+      changed = Envelope { ..shown, goal: goal_of(amount, due) }
+      planning.update_envelope(edit @real.books, now, shown, changed)
       @change_pages(present, page => {
         page.jars[place + 1] = Jar { ..page.jars[place + 1], amount, due: due.map(it => Int(it)) }
       })
     }
     :protect(place) => if place < count - 2 {
       is_protected = not @pages[present].jars[place + 1].is_protected
-      changed = Envelope { ..@real.books.rules.envelopes[place], is_protected }
-      planning.update_envelope(edit @real.books, now, changed)
+      shown = @real.books.rules_in(now).envelopes[place]
+      planning.update_envelope(edit @real.books, now, shown, Envelope { ..shown, is_protected })
       @change_pages(present, page => page.jars[place + 1].is_protected = is_protected)
     }
     :promote(place) => if 1 <= place < count - 2 {
@@ -271,7 +272,7 @@ fn Both.take_step(edit self, step: Step) {
       @change_pages(present + 1, page => (page.usual_pay, page.typed_pay) = (pay, none))
     }
     :set_tax(rate) => {
-      chosen = Settings { ..settings.of(@real), tax_rate: rate }
+      chosen = Settings { ..settings.of(@real, now), tax_rate: rate }
       settings.apply(edit @real, now, chosen)
       @change_pages(present, page => page.rate = rate)
     }

@@ -11,7 +11,7 @@ import ./today
 pub fn set_pay(edit books: Books, now: Month, pay: Cents) {
   claim books.agrees_before(now, old books) and is_only_new_pay(old books, books, now, pay)
 
-  books.set_rules(now, Rules { ..books.rules, pay })
+  books.change_rules(now, rules => Rules { ..rules, pay })
   for month, edit entries in books.entries {
     if month >= now { entries.pay = none }
   }
@@ -37,12 +37,14 @@ spec fn is_only_new_pay(before: Books, after: Books, from: Month, pay: Cents) ->
 }
 
 // Changes the list of her envelopes, as by reordering it.
-pub fn change_envelopes(edit books: Books, now: Month, change: fn(edit List<Envelope>)) {
+pub fn change_envelopes(edit books: Books, now: Month, change: pure fn(edit List<Envelope>)) {
   claim is_only_new_envelopes(old books, books, now)
 
-  var rules = books.rules
-  change(edit rules.envelopes)
-  if rules != books.rules { books.set_rules_but_pay(now, rules) }
+  books.change_rules(now, rules => {
+    var changed = rules
+    change(edit changed.envelopes)
+    changed
+  })
 }
 
 pub spec fn is_only_new_envelopes(before: Books, after: Books, now: Month) -> Bool {
@@ -68,16 +70,8 @@ pub fn add_envelope(edit budget: Budget, now: Month, envelope: Envelope) {
   change_envelopes(edit budget.books, now, ranked => ranked.push(Envelope { ..envelope, id }))
 }
 
-pub fn update_envelope(edit books: Books, now: Month, envelope: Envelope) {
-  claim is_only_new_envelopes(old books, books, now)
-
-  change_envelopes(edit books, now, ranked => {
-    if ranked.find_where(it => it.id == envelope.id) is some(at) { ranked[at] = envelope }
-  })
-}
-
-// Saves a form that began as `shown`.
-pub fn save_envelope_form(edit books: Books, now: Month, shown: Envelope, typed: Envelope) {
+// Saves what she has edited of an envelope that she saw as `shown`.
+pub fn update_envelope(edit books: Books, now: Month, shown: Envelope, typed: Envelope) {
   claim is_only_new_envelopes(old books, books, now)
   claim every month: Month {
     (before, after) = ((old books).rules_in(month).envelopes, books.rules_in(month).envelopes)
@@ -88,13 +82,18 @@ pub fn save_envelope_form(edit books: Books, now: Month, shown: Envelope, typed:
     }
   }
 
-  saved = books.rules.envelopes.first_where(it => it.id == shown.id) else return
-  update_envelope(edit books, now, Envelope {
+  change_envelopes(edit books, now, ranked => {
+    ranked = ranked.map(it => if it.id == shown.id { edited(it, shown, typed) } else { it })
+  })
+}
+
+fn edited(saved: Envelope, shown: Envelope, typed: Envelope) -> Envelope {
+  Envelope {
     id: saved.id,
     name: to_save(shown.name, typed.name, saved.name),
     goal: to_save(shown.goal, typed.goal, saved.goal),
     is_protected: to_save(shown.is_protected, typed.is_protected, saved.is_protected),
-  })
+  }
 }
 
 // What she edited is saved, and the rest stays as it was.

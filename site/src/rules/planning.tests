@@ -43,14 +43,14 @@ test "clearing this month's pay goes back to its usual one, and not to next mont
 test "a change to an envelope begins this month, and doesn't bring next month's pay forward" {
   var one = paid_500()
   set_future_pay(edit one.books, now, 800)
-  update_envelope(edit one.books, now, Envelope { ..food, goal: :monthly(100) })
+  update_envelope(edit one.books, now, food, Envelope { ..food, goal: :monthly(100) })
   expect pays(one) == [500, 500, 800, 800]
   expect one.books.holdings(now + 1).pots[1].balance == 300 + 100 + 100
 }
 
 test "taking a pay leaves today alone after the clock has gone back" {
   var one = paid_500()
-  update_envelope(edit one.books, now + 1, Envelope { ..food, goal: :yearly(600, 6) })
+  update_envelope(edit one.books, now + 1, food, Envelope { ..food, goal: :yearly(600, 6) })
   before = today.of(one.books, now)
   set_future_pay(edit one.books, now, 800)
   expect today.of(one.books, now) == before
@@ -59,6 +59,6 @@ test "taking a pay leaves today alone after the clock has gone back" {
 test "a change to an envelope moves no pay after the clock has gone back" {
   var one = paid_500()
   set_future_pay(edit one.books, now + 1, 800)
-  update_envelope(edit one.books, now, Envelope { ..food, is_protected: true })
+  update_envelope(edit one.books, now, food, Envelope { ..food, is_protected: true })
   expect pays(one) == [500, 500, 500, 800]
 }

@@ -17,13 +17,13 @@ pub data Settings {
   currency: Currency,
 }
 
-pub fn of(budget: Budget) -> Settings {
-  books = budget.books
+pub fn of(budget: Budget, now: Month) -> Settings {
+  (books, rules) = (budget.books, budget.books.rules_in(now))
   Settings {
     opening_reserve: books.opening_reserve,
     opening_tax: books.opening_tax,
-    pay: books.rules.pay,
-    tax_rate: books.rules.tax_rate,
+    pay: rules.pay,
+    tax_rate: rules.tax_rate,
     cushion: budget.cushion,
     horizon: budget.horizon,
     currency: budget.currency,
@@ -40,14 +40,16 @@ pub fn save_form(edit budget: Budget, now: Month, shown: Settings, typed: Settin
     budget.books.rules_in(now).tax_rate == typed.tax_rate
   }
 
-  // Every month keeps its own envelopes, and its own tax rate unless she edited that.
+  // The later months keep their own envelopes, and their own tax rate unless she edited that.
   claim every month: Month {
     (before, after) = (was.rules_in(month), budget.books.rules_in(month))
-    after.envelopes == before.envelopes
-      and (after.tax_rate == before.tax_rate or typed.tax_rate != shown.tax_rate)
+    if month >= now {
+      after.envelopes == before.envelopes
+        and (after.tax_rate == before.tax_rate or typed.tax_rate != shown.tax_rate)
+    }
   }
 
-  saved = of(budget)
+  saved = of(budget, now)
   apply(edit budget, now, Settings {
     opening_reserve: to_save(shown.opening_reserve, typed.opening_reserve, saved.opening_reserve),
     opening_tax: to_save(shown.opening_tax, typed.opening_tax, saved.opening_tax),
@@ -67,7 +69,7 @@ pub fn apply(edit budget: Budget, now: Month, settings: Settings) {
   }
 
   // Saving the other settings never brings forward a pay that she has taken from next month.
-  claim if settings.pay == was.rules.pay { budget.books.pay_in(now) == was.pay_in(now) }
+  claim if settings.pay == was.rules_in(now).pay { budget.books.pay_in(now) == was.pay_in(now) }
 
   budget.cushion = settings.cushion
   budget.horizon = settings.horizon
@@ -76,9 +78,10 @@ pub fn apply(edit budget: Budget, now: Month, settings: Settings) {
   edit books = budget.books
   books.opening_reserve = settings.opening_reserve
   books.opening_tax = settings.opening_tax
-  if settings.pay != books.rules.pay { planning.set_pay(edit books, now, settings.pay) }
-  if settings.tax_rate != books.rules.tax_rate {
-    books.set_rules_but_pay(now, Rules { ..books.rules, tax_rate: settings.tax_rate })
+  current = books.rules_in(now)
+  if settings.pay != current.pay { planning.set_pay(edit books, now, settings.pay) }
+  if settings.tax_rate != current.tax_rate {
+    books.change_rules(now, rules => Rules { ..rules, tax_rate: settings.tax_rate })
   }
 }
 

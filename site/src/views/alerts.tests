@@ -1,4 +1,6 @@
 import test_tabs { css }
+import ../rules/envelopes { Envelope }
+import ../rules/planning
 import ../helpers {
   food, having_spent, now, open_envelopes, open_with, small_budget, steady_pay, todays_figures,
   type_in_cell,
@@ -68,8 +70,12 @@ test "she's told when a job falls through, and the pay that she chose is no long
 
 test "a bill that's due this month is flagged if it hasn't been saved for" {
   var sudden = small_budget()
-  sudden.books.set_rules(now, sudden.books.rules)
-  sudden.books.rules.envelopes[2].goal = :yearly(900_00, 3)
+  shown = sudden.books.rules.envelopes[2]
+  planning.update_envelope(edit sudden.books, now, shown, Envelope {
+    ..shown,
+    goal: :yearly(900_00, 3),
+  })
+
   expect open_with(sudden).texts(css(".alerts li")).last()
     == "Insurance will be $150.00 short when it's due in March 2027."
 }

@@ -39,7 +39,7 @@ pub view OpenDialog() {
     :settings | :new_budget => <SettingsDialog
       key={shown is :new_budget}
       is_new={shown is :new_budget}
-      current={settings.of(state.saved)}
+      current={settings.of(state.saved, state.now)}
       on.close={close()}
     />
     :backup => <BackupDialog on.close={close()}/>

@@ -44,8 +44,8 @@ pub view EnvelopeCard(pot: Pot, rank: Size? = none) {
 // Her own envelopes are sealed and unsealed here. Tax is always sealed, and spending money never.
 view Seal(envelope: Envelope) {
   fn toggle() {
-    changed = Envelope { ..envelope, is_protected: not envelope.is_protected }
-    state.change((budget, now) => planning.update_envelope(edit budget.books, now, changed))
+    (shown, changed) = (envelope, Envelope { ..envelope, is_protected: not envelope.is_protected })
+    state.change((budget, now) => planning.update_envelope(edit budget.books, now, shown, changed))
   }
 
   match envelope.goal {
@@ -95,7 +95,7 @@ fn percent_full(pot: Pot) -> Int {
 
 fn purpose(pot: Pot) -> Text {
   match pot.envelope.goal {
-    :tax => "{state.saved.books.rules.tax_rate}% of all income"
+    :tax => "{state.rules.tax_rate}% of all income"
     :monthly(0) => "Edit to set an amount"
     :monthly(amount) => "{show.money(amount)} a month"
     :yearly(bill, due) => "{show.money(bill)} due in {locale.month_name(due)}"

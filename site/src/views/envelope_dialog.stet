@@ -41,7 +41,7 @@ pub view EnvelopeDialog(envelope: Envelope?, on.close) {
     changed = @filled_in else return
     if envelope is some(shown) {
       state.change(
-        (budget, now) => planning.save_envelope_form(edit budget.books, now, shown, changed)
+        (budget, now) => planning.update_envelope(edit budget.books, now, shown, changed)
       )
     } else {
       state.change((budget, now) => planning.add_envelope(edit budget, now, changed))

@@ -90,7 +90,7 @@ fn editor_for(subject: Subject) -> dialogs.Task? {
   match subject {
     :received(id) | :expected(id) => :client(try state.saved.clients.first_where(it => it.id == id))
     :wanted(id) | :spent(id) | :left(id) =>
-      :envelope(try state.saved.books.rules.envelopes.first_where(it => it.id == id))
+      :envelope(try state.rules.envelopes.first_where(it => it.id == id))
     :total(_) | :pay | :reserve => none
   }
 }
