@@ -90,3 +90,16 @@ test "renaming an envelope keeps the seal and the amount that another tab gave i
   tab.click("Save")
   expect cards(tab).ends_with("Sweets $120.00 Spending money $0.00")
 }
+
+test "moving a bill's month keeps the amount that another tab gave it meanwhile" {
+  tab = open_envelopes(small_budget())
+  tab.click("Edit Insurance")
+  tab.type("Due in", "June")
+
+  other = open_tab("/")
+  for button in ["Envelopes", "Edit Insurance"] { other.click(button) }
+  other.type("The whole bill", "900")
+  other.click("Save")
+  tab.click("Save")
+  expect tab.texts(css(".purpose"))[3] == "$900.00 due in June"
+}

@@ -1,4 +1,4 @@
-import test_tabs { css, in_row, open_blank_tab }
+import test_tabs { css, in_row, open_blank_tab, open_tab }
 import ../helpers {
   cell, grid_lines, harbor, now, open_with, small_budget, steady_pay, todays_figures, type_in_cell,
 }
@@ -123,6 +123,18 @@ test "a client can be renamed, and removing them keeps what they paid" {
   tab.click("Remove")
   expect grid_lines(tab, 2) == ["Received 4,000 800", "Haven 4,000 800", "Expected - -"]
   expect todays_figures(tab) == before and steady_pay(tab) == "$1,025.00"
+}
+
+test "saving a client's form untouched keeps the name that another tab gave them meanwhile" {
+  tab = open_with(small_budget())
+  tab.click(css("tr[aria-rowindex=\"3\"] .name"))
+
+  other = open_tab("/")
+  other.click(css("tr[aria-rowindex=\"3\"] .name"))
+  other.type("Name", "Haven")
+  other.click("Save")
+  tab.click("Save")
+  expect grid_lines(tab, 1)[1] == "Haven 4,000"
 }
 
 test "on a touch screen, one tap opens a cell" {
