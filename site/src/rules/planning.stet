@@ -104,6 +104,9 @@ spec fn is_edited(before: Envelope, after: Envelope, shown: Envelope, typed: Env
       == (if typed.is_protected == shown.is_protected { before } else { typed }).is_protected
     and (if typed.goal == shown.goal { after.goal == before.goal })
     and (if before.goal == shown.goal { after.goal == typed.goal })
+    and if (before.goal, shown.goal, typed.goal) is (:yearly(bill, due), :yearly(shown_bill, shown_due), :yearly(typed_bill, typed_due)) {
+      after.goal == :yearly(if typed_bill == shown_bill { bill } else { typed_bill }, if typed_due == shown_due { due } else { typed_due })
+    }
 }
 
 // What it held goes back to the reserve. This month's spending would have nothing to come out of.

@@ -1,0 +1,36 @@
+import json
+import test_tabs { css }
+import ../helpers { open_with, small_budget }
+import ../rules/budget { Budget }
+
+with test_tabs
+
+// The small budget, after another tab has changed every field that any form has.
+fn all_changed() -> Budget {
+  var changed = Budget { ..small_budget(), cushion: 1, horizon: 2, currency: :gbp }
+  edit books = changed.books
+  (books.opening_reserve, books.opening_tax) = (3, 4)
+  (books.rules.pay, books.rules.tax_rate) = (5, 6)
+  for edit envelope in books.rules.envelopes {
+    envelope.name.add(" too")
+    envelope.goal = if envelope.goal is :yearly(_, _) { :yearly(7, 8) } else { :monthly(9) }
+    envelope.is_protected = not envelope.is_protected
+  }
+
+  for edit client in changed.clients { client.name.add(" too") }
+  changed
+}
+
+test "no form saves a field that she didn't edit" {
+  opening_clicks: List<Text> = each(
+    ["Settings"],
+    [css("tr[aria-rowindex=\"3\"] .name")],
+    ["Envelopes", "Edit Food"],
+    ["Envelopes", "Edit Insurance"],
+  )
+  tab = open_with(small_budget())
+  for target in opening_clicks { tab.click(target) }
+  tab.store(:local, "budget", json.encode(all_changed()))
+  tab.click("Save")
+  expect json.try_decode<Budget>(tab.stored(:local, "budget") else "") == all_changed()
+}
