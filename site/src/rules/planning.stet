@@ -1,7 +1,7 @@
 // The changes that she can make to her pay and her envelopes. None of them alters a past month.
 import ./books { Books, Entries, Rules }
 import ./budget { Budget, Refusal, add }
-import ./envelopes { Envelope }
+import ./envelopes { Envelope, Goal }
 import ./forms { to_save }
 import ./money { Cents }
 import ./months { Month }
@@ -91,9 +91,19 @@ fn edited(saved: Envelope, shown: Envelope, typed: Envelope) -> Envelope {
   Envelope {
     id: saved.id,
     name: to_save(shown.name, typed.name, saved.name),
-    goal: to_save(shown.goal, typed.goal, saved.goal),
+    goal: edited_goal(saved.goal, shown.goal, typed.goal),
     is_protected: to_save(shown.is_protected, typed.is_protected, saved.is_protected),
   }
+}
+
+// A bill's amount and its month are separate fields. An amount for a month is never mixed with one
+// for a year, so any other goal is saved whole.
+fn edited_goal(saved: Goal, shown: Goal, typed: Goal) -> Goal {
+  whole = to_save(shown, typed, saved)
+  :yearly(bill, due) = saved else return whole
+  :yearly(shown_bill, shown_due) = shown else return whole
+  :yearly(typed_bill, typed_due) = typed else return whole
+  :yearly(to_save(shown_bill, typed_bill, bill), to_save(shown_due, typed_due, due))
 }
 
 // What she edited is saved, and the rest stays as it was.
@@ -104,9 +114,14 @@ spec fn is_edited(before: Envelope, after: Envelope, shown: Envelope, typed: Env
       == (if typed.is_protected == shown.is_protected { before } else { typed }).is_protected
     and (if typed.goal == shown.goal { after.goal == before.goal })
     and (if before.goal == shown.goal { after.goal == typed.goal })
-    and if (before.goal, shown.goal, typed.goal) is (:yearly(bill, due), :yearly(shown_bill, shown_due), :yearly(typed_bill, typed_due)) {
-      after.goal == :yearly(if typed_bill == shown_bill { bill } else { typed_bill }, if typed_due == shown_due { due } else { typed_due })
-    }
+    and if before.goal is :yearly(bill, due)
+        and shown.goal is :yearly(shown_bill, shown_due)
+        and typed.goal is :yearly(typed_bill, typed_due) {
+          after.goal == :yearly(
+            if typed_bill == shown_bill { bill } else { typed_bill },
+            if typed_due == shown_due { due } else { typed_due },
+          )
+        }
 }
 
 // What it held goes back to the reserve. This month's spending would have nothing to come out of.

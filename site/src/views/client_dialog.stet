@@ -10,12 +10,14 @@ pub view ClientDialog(client: Client?, on.close) {
   fn save() {
     typed: Text = unicode.trim(@name)
     if typed.is_empty() { return }
-    id = client?.id
-    state.change((budget, _) => if id is some(known) {
-      budget.rename_client(known, typed)
+    if client is some(shown) {
+      // Another tab may have renamed them meanwhile.
+      if typed != shown.name {
+        state.change((budget, _) => budget.rename_client(shown.id, typed))
+      }
     } else {
-      budget.add_client(typed)
-    })
+      state.change((budget, _) => budget.add_client(typed))
+    }
 
     on.close()
   }
