@@ -132,3 +132,11 @@ test "an envelope that was removed months ago still counts in the months that it
   expect grid_lines(tab, 1)[0] == "All your money 5,000"
     and grid_lines(tab, 2).last() == "Treats 100 -"
 }
+
+test "an overdrawn reserve is copied with its sign" {
+  tab = open_envelopes(having_spent(food, 5929_80))
+  tab.click("Left")
+  tab.click(cell(2, 2))
+  tab.press("ctrl+c")
+  expect (tab.copied() else "").replace("\"", "").trim() == "-400.05"
+}
