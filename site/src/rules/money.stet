@@ -30,9 +30,12 @@ pub fn read(typed: Str) -> Cents? {
   Cents.of(total)
 }
 
-// Writes an amount in the plain form that a field starts with, such as "1200" or "12.50".
-pub fn write(amount: Cents) -> Text {
-  if amount % 100 == 0 { "{amount / 100}" } else { "{amount / 100}.{(amount % 100).zero_pad(2)}" }
+// Writes an amount or a balance in the plain form that a field starts with and a spreadsheet takes,
+// such as "1200" or "-12.50".
+pub fn write(amount: Int) -> Text {
+  (sign, whole, cents) =
+    (if amount < 0 { "-" } else { "" }, (amount / 100).abs(), (amount % 100).abs())
+  if cents == 0 { "{sign}{whole}" } else { "{sign}{whole}.{cents.zero_pad(2)}" }
 }
 
 // Some languages put spaces of their own between thousands, which become plain ones here.

@@ -3,25 +3,37 @@ import fields
 import ../rules/lines { Cell, Line }
 import ../rules/money { Cents }
 
-type Typed = Text where is_amount(it), "must be an amount, such as 1200 or 80 + 15.50"
+// What an edit starts with, and what's copied. It can hold any balance, though only an amount can
+// be typed in.
+pub data Figure { cents: Int? = none }
 
-fn is_amount(typed: Str) -> Bool { typed.is_blank() or money.read(typed) is not none }
+pub Figure is Shown {
+  fn text(self) -> Text { money.write(@cents else return "") }
+}
+
+pub Figure is FromText {
+  misfit = "must be an amount, such as 1200 or 80 + 15.50"
+
+  fn read(typed: Str) -> Figure? {
+    if typed.is_blank() { Figure {} } else { Figure { cents: try money.read(typed) } }
+  }
+}
 
 pub data Row {
   id: Text,
   name: Text = "",
-  m0: Typed,
-  m1: Typed,
-  m2: Typed,
-  m3: Typed,
-  m4: Typed,
-  m5: Typed,
-  m6: Typed,
-  m7: Typed,
-  m8: Typed,
-  m9: Typed,
-  m10: Typed,
-  m11: Typed,
+  m0: Figure = Figure {},
+  m1: Figure = Figure {},
+  m2: Figure = Figure {},
+  m3: Figure = Figure {},
+  m4: Figure = Figure {},
+  m5: Figure = Figure {},
+  m6: Figure = Figure {},
+  m7: Figure = Figure {},
+  m8: Figure = Figure {},
+  m9: Figure = Figure {},
+  m10: Figure = Figure {},
+  m11: Figure = Figure {},
 }
 
 pub Row is fields.Fields
@@ -32,17 +44,14 @@ pub fn field_of(column: Size) -> Text { "m{column}" }
 pub fn column_of(field: Str) -> Size? { Size.of(try (try field.strip_prefix("m")).to_int()) }
 
 pub fn row_of(line: Line) -> Row {
-  var texts = Map<Text, Text>()
-  (texts["id"], texts["name"]) = (line.subject.key(), line.name)
-  for column, cell in line.cells { texts[field_of(column)] = text_of(cell) }
-  fields.read<Row>(texts) else panic("a line doesn't fit a row")
+  [m0, m1, m2, m3, m4, m5, m6, m7, m8, m9, m10, m11] =
+    line.cells.map(figure_of) else panic("a line has twelve cells")
+  Row { id: line.subject.key(), name: line.name, m0, m1, m2, m3, m4, m5, m6, m7, m8, m9, m10, m11 }
 }
 
-// What an edit starts with, and what's copied.
-fn text_of(cell: Cell) -> Text {
-  if cell.entered is some(entered) { return money.write(entered) }
-  amount = Cents.of(cell.amount else 0) else 0
-  if amount == 0 { "" } else { money.write(amount) }
+fn figure_of(cell: Cell) -> Figure {
+  if cell.entered is some(entered) { return Figure { cents: entered } }
+  Figure { cents: if cell.amount == 0 { none } else { cell.amount } }
 }
 
 // Returns none if the cell is blank.

@@ -1,6 +1,6 @@
 import ../rules/lines
 
-type Figure = Decimal(2)
+type Amount = Decimal(2)
 
 test "a row has each cell's figure to copy, whatever its size or sign" (amount: Int, column: u8) {
   at = Int(column) % lines.width
@@ -10,6 +10,6 @@ test "a row has each cell's figure to copy, whatever its size or sign" (amount: 
 
   texts = fields.values(row_of(shown))
     .filter(it => not it.text.is_empty() and column_of(it.name) is not none)
-  expect texts.map(it => (column_of(it.name) else 0, Figure.read(it.text)?.units else 0))
+  expect texts.map(it => (column_of(it.name) else 0, Amount.read(it.text)?.units else 0))
     == if amount == 0 { [] } else { [(at, amount)] }
 }

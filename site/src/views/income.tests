@@ -62,6 +62,16 @@ test "a row can be pasted from a spreadsheet, and Delete clears a cell" {
   expect grid_lines(tab, 5)[3] == "Harbor ! 4,400 2,000 1,500.50 700 -"
 }
 
+test "cells that are copied can be pasted again, blanks included" {
+  tab = open_with(small_budget())
+  tab.click(cell(expected, 1))
+  for key in ["shift+right", "shift+right", "ctrl+c"] { tab.press(key) }
+  expect tab.copied() == "4400\t2000\t\r\n"
+  tab.click(cell(expected, 3))
+  tab.paste(css("[role=grid]"), tab.copied() else "")
+  expect grid_lines(tab, 5)[3] == "Harbor ! 4,400 2,000 4,400 2,000 -"
+}
+
 test "typing goes to the month that's shown after moving to later ones" {
   tab = open_with(small_budget())
   expect tab.is_disabled("Earlier")
