@@ -36,9 +36,11 @@ pub live first_shown: Month = @wanted_first.clamp(@saved.books.start, @now + 1)
 
 pub fn shift_months(count: Int) { @wanted_first = @first_shown + count }
 
+// A wild date mustn't begin a budget, or a sample, that would be refused when it's next loaded.
 fn month_by_clock() -> Month {
   day = locale.local_date(Clock.now()) else time.date(Clock.now())
   months.of(day.year, day.month)
+    .clamp(backup.earliest_start + sample.months_past, backup.latest_start)
 }
 
 // The page may be left open over the end of a month.

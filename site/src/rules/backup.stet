@@ -6,8 +6,8 @@ import ./envelopes { Envelope }
 import ./months { Month }
 
 // The books are worked out from their first month, so a wild one would take too long.
-const earliest_start = months.of(2000, 1)
-const latest_start = months.of(2999, 12)
+pub const earliest_start = months.of(2000, 1)
+pub const latest_start = months.of(2999, 12)
 
 pub fn read(text: Str) -> Budget? {
   // The proofs that go by an envelope's id rely on this.

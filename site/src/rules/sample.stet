@@ -6,7 +6,7 @@ import ./envelopes { Envelope, Goal }
 import ./money { Cents }
 import ./months { Month }
 
-const months_past = 3
+pub const months_past = 3
 
 pub fn of(now: Month) -> Budget {
   rules = Rules { pay: 2700_00, tax_rate: 25, envelopes: [] }
