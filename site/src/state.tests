@@ -1,12 +1,16 @@
 import clock { FakeClock }
-import test_tabs { css, open_tab }
+import test_tabs { css, open_tab, wait }
 import time
-import ./helpers { todays_figures, type_in_cell }
+import ./helpers { cards, having_spent, open_envelopes, rent, todays_figures, type_in_cell }
 
 with test_tabs
 
+fn clock_at(moment: Str) -> FakeClock {
+  FakeClock { ms: (time.parse(moment) else panic("it's a date and a time")).ms() }
+}
+
 test "a budget that's started while the device's date says 1970 is still there after a reload"
-    with Clock = FakeClock { ms: 86_400_000 } {
+    with Clock = clock_at("1970-01-02T12:00:00Z") {
   tab = open_tab("/")
   tab.click("Start your own")
   tab.type("Starting reserve", "9,000")
@@ -16,10 +20,10 @@ test "a budget that's started while the device's date says 1970 is still there a
 }
 
 test "whatever the device's date, what's saved can be loaded again" {
+  set_time_limit(120s)
   date = each("1970-01-02", "2000-01-15", "2000-03-15", "2999-12-15", "3000-01-15", "9999-12-15")
   is_her_own = each(false, true)
-  noon = time.parse("{date}T12:00:00Z") else panic("it's a date")
-  with Clock = FakeClock { ms: noon.ms() } {
+  with Clock = clock_at("{date}T12:00:00Z") {
     tab = open_tab("/")
     if is_her_own {
       for button in ["Start your own", "Start"] { tab.click(button) }
@@ -30,4 +34,18 @@ test "whatever the device's date, what's saved can be loaded again" {
     tab.reload()
     expect todays_figures(tab) == before
   }
+}
+
+// The page looks at the clock once a minute, and not while the device sleeps. So as a laptop wakes
+// it can be in the wrong month, just as it is for 59 seconds after it's opened at this time.
+test "rent that's paid before the page has seen the month turn comes out of the new month"
+    with Clock = clock_at("2027-03-31T23:59:59Z") {
+  tab = open_envelopes(having_spent(rent, 1000_00))
+  wait(2s)
+  tab.click("Spend from Rent")
+  tab.type("Amount", "1000")
+  tab.click("Record it")
+  wait(1m)
+  expect cards(tab)
+    == "Tax $1,200.00 Rent $0.00 Food $829.75 Insurance $450.00 Treats $200.00 Spending money $750.00"
 }
