@@ -1,7 +1,9 @@
 import clock { FakeClock }
-import test_tabs { css, open_tab, wait }
+import test_tabs { css, in_row, open_tab, wait }
 import time
-import ./helpers { cards, having_spent, open_envelopes, rent, todays_figures, type_in_cell }
+import ./helpers {
+  cards, having_spent, open_envelopes, open_with, rent, small_budget, todays_figures, type_in_cell,
+}
 
 with test_tabs
 
@@ -48,4 +50,27 @@ test "rent that's paid before the page has seen the month turn comes out of the 
   wait(1m)
   expect cards(tab)
     == "Tax $1,200.00 Rent $0.00 Food $829.75 Insurance $450.00 Treats $200.00 Spending money $750.00"
+}
+
+// What's saved after these clicks, on a page that was opened two seconds before them.
+fn saved_after(clicks: [Text]) -> Text? {
+  tab = open_with(small_budget())
+  wait(2s)
+  for target in clicks { tab.click(target) }
+  text = tab.stored(:local, "budget")
+  tab.close()
+  text
+}
+
+test "a change is the same whether or not the page has seen the month turn"
+    with Clock = clock_at("2027-03-31T23:59:59Z") {
+  clicks: List<Text> = each(
+    [in_row("$400.00 from Harbor", "It arrived")],
+    [in_row("$400.00 from Harbor", css(".ghost"))],
+    ["Envelopes", "Protect Treats"],
+    ["Envelopes", "Edit Treats", "Remove"],
+    ["More", "Start a new budget…", "Start"],
+  )
+  unaware = saved_after(clicks)
+  expect unaware == saved_after(clicks)
 }
