@@ -43,16 +43,20 @@ fn month_by_clock() -> Month {
     .clamp(backup.earliest_start + sample.months_past, backup.latest_start)
 }
 
+// Timers stand still while a device sleeps, so whatever depends on the month calls this first.
+pub fn read_clock() { @clock_month = month_by_clock() }
+
 // The page may be left open over the end of a month.
 task follow_clock {
   loop {
     await sleep(1m)
-    @clock_month = month_by_clock()
+    read_clock()
   }
 }
 
 // Makes a change and saves it. If it's refused, this says why and returns false.
 pub fn change(make_change: pure fn(edit Budget, Month) fails Refusal) -> ignorable Bool {
+  read_clock()
   this_month = @now
   before = @store.change(it => {
     unchanged = it

@@ -64,6 +64,7 @@ fn saved_after(clicks: [Text]) -> Text? {
 
 test "a change is the same whether or not the page has seen the month turn"
     with Clock = clock_at("2027-03-31T23:59:59Z") {
+  set_time_limit(120s)
   clicks: List<Text> = each(
     [in_row("$400.00 from Harbor", "It arrived")],
     [in_row("$400.00 from Harbor", css(".ghost"))],

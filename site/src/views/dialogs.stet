@@ -22,7 +22,10 @@ pub type Task =
 
 var current: Task? = none
 
-pub fn open(chosen: Task) { @current = chosen }
+pub fn open(chosen: Task) {
+  state.read_clock()
+  @current = chosen
+}
 
 fn close() { @current = none }
 

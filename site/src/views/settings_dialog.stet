@@ -40,6 +40,7 @@ pub view SettingsDialog(is_new: Bool, current: Settings, on.close) {
   fn save() {
     chosen = filled_in() else return
     if is_new {
+      state.read_clock()
       state.replace_with(settings.new_budget(state.clock_month, chosen))
     } else {
       shown = @opened_with
