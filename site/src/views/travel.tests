@@ -1,6 +1,6 @@
 // She changes something early on the first of March, and flies to where it's still February.
 import test_tabs { BrowserTab, css, open_blank_tab }
-import ../helpers { cards, open_envelopes, small_budget }
+import ../helpers { cards, having_spent, insurance, open_envelopes, small_budget }
 
 with test_tabs
 
@@ -50,4 +50,12 @@ test "a new pay in February doesn't take away an envelope that was removed from 
 
   february.click(css(".name", text: "Treats"))
   expect february.value("Each month") == "100"
+}
+
+test "an envelope that has spending in March isn't removed in February" {
+  march = open_envelopes(having_spent(insurance, 30_00))
+  february = open_in_february()
+  for button in ["Edit Insurance", "Remove"] { february.click(button) }
+  expect cards(march).ends_with("Insurance $270.00 Treats $100.00 Spending money $400.00")
+  expect february.is_visible("It has spending in a later month. Is this device's date right?")
 }
