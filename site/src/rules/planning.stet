@@ -127,7 +127,9 @@ spec fn is_edited(before: Envelope, after: Envelope, shown: Envelope, typed: Env
 // What it held goes back to the reserve. This month's spending would have nothing to come out of.
 pub fn remove_envelope(edit books: Books, now: Month, id: Int) {
   claim is_only_new_envelopes(old books, books, now)
-  claim succeeds == (spent_from(old books, now, id) == 0)
+
+  // It goes unless that would leave a purchase, in any month, without its envelope.
+  claim succeeds == every month: Month { month < now or spent_from(old books, month, id) == 0 }
   claim every month: Month {
     if succeeds and month >= now {
       books.rules_in(month).envelopes
