@@ -124,7 +124,8 @@ spec fn is_edited(before: Envelope, after: Envelope, shown: Envelope, typed: Env
         }
 }
 
-// What it held goes back to the reserve. This month's spending would have nothing to come out of.
+// What it held as the month began goes back to the reserve. A later month can only have spending if
+// the clock has gone back.
 pub fn remove_envelope(edit books: Books, now: Month, id: Int) {
   claim is_only_new_envelopes(old books, books, now)
 
@@ -138,6 +139,10 @@ pub fn remove_envelope(edit books: Books, now: Month, id: Int) {
   }
 
   if spent_from(books, now, id) > 0 { fail Refusal.has_spending }
+  if books.entries.any((month, it) => month > now and (it.spent.get(id) else 0) > 0) {
+    fail Refusal.has_later_spending
+  }
+
   change_envelopes(edit books, now, ranked => ranked.retain(it => it.id != id))
 }
 
