@@ -1,4 +1,4 @@
-import test_tabs { BrowserTab, css }
+import test_tabs { BrowserTab, css, role, wait }
 import ../rules/money
 import ../helpers { harbor, now, open_with, small_budget, steady_pay, todays_figures }
 
@@ -22,6 +22,21 @@ test "the chart has each month's income, pay and reserve" {
   ]
   expect tab.texts(css(".limiting .month")) == ["May"]
   expect tab.texts(css(".now .month")) == ["Mar"]
+}
+
+test "the keys reach each month's figures in the chart, which is one stop for Tab" {
+  tab = open_with(small_budget())
+  tab.press_in("Pay to try", "shift+tab")
+  wait(1s)
+  expect tab.texts(role(:tooltip)) == [column(tab, 2)]
+  for (key, number) in [("right", 3), ("end", 6), ("right", 6), ("home", 1)] {
+    tab.press(key)
+    wait(1s)
+    expect tab.texts(role(:tooltip)) == [column(tab, number)]
+  }
+
+  tab.press("tab")
+  expect tab.is_focused("Pay to try")
 }
 
 // Where something is drawn, as hundreds of dollars on an axis that goes up to $12,000.
