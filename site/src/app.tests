@@ -83,6 +83,17 @@ test "both screens fit a phone, where the grids scroll and keep their figures wh
   }
 }
 
+test "whatever has a tooltip can take the focus" {
+  tab = open_tab("/")
+  for screen in ["Income and pay", "Envelopes"] {
+    tab.click(screen)
+
+    // The two fixed envelopes have the same words in a sentence beside them.
+    tips = "[data-tip]:not(.fixed-rank .seal)"
+    expect tab.count(css(tips)) > 3 and tab.count(css("{tips}:not(button, [tabindex])")) == 0
+  }
+}
+
 test "random clicking and typing never breaks the page" {
   set_time_limit(120s)
   tab = open_tab("/")
