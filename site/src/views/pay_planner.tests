@@ -29,12 +29,14 @@ test "the keys reach each month's figures in the chart, which is one stop for Ta
   tab.press_in("Pay to try", "shift+tab")
   wait(1s)
   expect tab.texts(role(:tooltip)) == [column(tab, 2)]
-  for (key, number) in [("right", 3), ("end", 6), ("right", 6), ("home", 1)] {
+  for (key, number) in [("right", 3), ("end", 6), ("home", 1)] {
     tab.press(key)
     wait(1s)
     expect tab.texts(role(:tooltip)) == [column(tab, number)]
   }
 
+  tab.press("left")
+  expect tab.is_focused(css(".plot li:first-child"))
   tab.press("tab")
   expect tab.is_focused("Pay to try")
 }

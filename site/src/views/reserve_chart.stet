@@ -1,11 +1,25 @@
 // Her uneven income as bars, her level pay as a line, and the reserve that lies between them.
+import widgets/list_keys
 import ../rules/chart { Column, Scale }
+import ../rules/months { Month }
 import ../show
 import ../state
 
 pub view ReserveChart(pay: Int) {
   live columns = chart.columns(state.saved, state.seen, pay)
   live scale = chart.scale(@columns, state.saved.cushion)
+
+  // The chart is one stop for Tab, and the arrows go from month to month.
+  var focused: Month? = none
+  live stop = @columns.find_where(it => it.month == @focused)
+    else @columns.count(it => it.month < state.now)
+
+  fn step(key: KeyEvent) {
+    move = list_keys.move_for(key.key, :row) else return
+    next = list_keys.item_after(move, @stop, @columns.size, :stop, _ => true) else return
+    key.prevent_default()
+    Window.focus("chart-{@columns[next].month}")
+  }
 
   <figure>
     <Legend/>
@@ -20,8 +34,16 @@ pub view ReserveChart(pay: Int) {
           <span>{show.rough_money(amount)}</span>
         </div>
       }
-      <ol aria-label="Month by month">
-        for column in @columns { <MonthColumn column={column} scale={@scale}/> }
+      <ol aria-label="Month by month" on.keydown={step(event)}>
+        for at, column in @columns {
+          <MonthColumn
+            column={column}
+            scale={@scale}
+            id="chart-{column.month}"
+            tabindex={if at == @stop { 0 } else { -1 }}
+            on.focus={@focused = column.month}
+          />
+        }
       </ol>
       <Lines columns={@columns} scale={@scale}/>
     </div>
@@ -38,11 +60,12 @@ view Legend() {
   </figcaption>
 }
 
-view MonthColumn(column: Column, scale: Scale) {
+view MonthColumn(column: Column, scale: Scale, ...li) {
   is_limit = column.month == state.seen.limiting_month()
   summary = describe(column)
 
   <li
+    ...
     class.now={column.month == state.now}
     class.limiting={is_limit}
     aria-label={summary}
