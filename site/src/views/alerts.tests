@@ -27,6 +27,19 @@ test "spending more than there is overdraws the reserve, and leaves tax and prot
   ]
 }
 
+test "the warning doesn't promise that income will repay the reserve before this month's pay" {
+  // Rent gets 600 of its 1,000, and the 100 that's spent on food overdraws the reserve.
+  var thin = having_spent(food, 129_75)
+  thin.books.opening_reserve = 0
+  thin.books.edit_month(now - 1).spent[envelopes.spare.id] = 1350_00
+  tab = open_with(thin)
+  type_in_cell(tab, 2, 2, "1200")
+  expect tab.texts(css(".alerts li"))[..2] == [
+    "Your reserve is overdrawn by $100.00. From next month, income repays that before you're paid.",
+    "This month's pay is $1,100.00 short. It's topped up as income arrives.",
+  ]
+}
+
 test "expected income doesn't make up a pay that the reserve can't give today" {
   var thin = small_budget()
   thin.books.opening_reserve = 0

@@ -51,6 +51,19 @@ test "a removed envelope's savings go back to the reserve" {
   expect todays_figures(tab) == "$2,079.75 $2,079.75 $0.00 $1,200.00 $4,750.00 $8,029.75"
 }
 
+test "the form says where a removed envelope's money goes" {
+  tab = open_envelopes(small_budget())
+  tab.click("Edit Food")
+  expect tab.texts(css("dialog .muted")) == [
+    "Changes begin this month. If you remove it, what it began the month with goes back to the reserve, and its share of this month's pay goes to the envelopes below it.",
+  ]
+
+  // Food began March with 29.75, and got 400.
+  tab.click("Remove")
+  expect tab.texts(css(".reserve dd")) == ["$4,629.75"]
+    and cards(tab).ends_with("Spending money $800.00")
+}
+
 test "an envelope that has spending this month isn't removed" {
   tab = open_envelopes(having_spent(food, 5_00))
   tab.click("Edit Food")
