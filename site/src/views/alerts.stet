@@ -20,7 +20,7 @@ pub view Alerts() {
 
 fn describe(warning: Warning) -> Text {
   match warning {
-    :overdrawn(amount) => "Your reserve is overdrawn by {show.money(amount)}. New income repays that before you're paid."
+    :overdrawn(amount) => "Your reserve is overdrawn by {show.money(amount)}. From next month, income repays that before you're paid."
     :pay_short(missing) =>
       "This month's pay is {show.money(missing)} short. It's topped up as income arrives."
     :pay_too_low(missing) => "Your envelopes ask for {show.money(missing)} more than this month's pay, so the last ones go without."

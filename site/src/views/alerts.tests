@@ -16,7 +16,7 @@ test "spending more than there is overdraws the reserve, and leaves tax and prot
   tab = open_envelopes(having_spent(food, 5929_75))
   expect todays_figures(tab) == "$600.00 $1,000.00 $300.00 $1,200.00 -$400.00 $2,100.00"
   expect tab.texts(css(".alerts li")) == [
-    "Your reserve is overdrawn by $400.00. New income repays that before you're paid.",
+    "Your reserve is overdrawn by $400.00. From next month, income repays that before you're paid.",
     "At the pay that you've planned, the reserve runs out in April 2027.",
     "Insurance will be $300.00 short when it's due in May 2027.",
   ]

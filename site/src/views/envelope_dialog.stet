@@ -92,7 +92,7 @@ pub view EnvelopeDialog(envelope: Envelope?, on.close) {
       </label>
       if envelope is not none {
         <p class="muted">
-          "Changes begin this month. If you remove it, what it holds goes back to the reserve."
+          "Changes begin this month. If you remove it, what it began the month with goes back to the reserve, and its share of this month's pay goes to the envelopes below it."
         </p>
       }
       <footer>
