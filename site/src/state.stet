@@ -86,8 +86,8 @@ pub fn redo() {
 }
 
 table explain(refusal: Refusal) -> Str {
-  :too_large        => "That would make the amount too large, so nothing was changed."
-  :no_such_envelope => "That envelope has been removed, so nothing was recorded."
-  :has_spending     => "It has spending this month. Clear that first, or remove it next month."
+  :too_large          => "That would make the amount too large, so nothing was changed."
+  :no_such_envelope   => "That envelope has been removed, so nothing was recorded."
+  :has_spending       => "It has spending this month. Clear that first, or remove it next month."
   :has_later_spending => "It has spending in a later month. Is this device's date right?"
 }

@@ -183,6 +183,7 @@ pub fn Books.accounts(self, now: Month) -> Accounts {
   }
 
   claim every at in 0..result.statements.size { @is_worked_out(result.statements, at) }
+  claim identical(result.statements[now - @start], ledger.settle(result.opening, @sheet(now)))
 
   var carried = Holdings { reserve: @opening_reserve, pots: [Pot(envelopes.tax, @opening_tax)] }
   var statements = List<Statement>(), opening = carried
@@ -194,6 +195,8 @@ pub fn Books.accounts(self, now: Month) -> Accounts {
     invariant statements.size == month - @start
     invariant carried == @carried_into(statements, statements.size)
     invariant every at in 0..statements.size { @is_worked_out(statements, at) }
+    invariant month == @start
+      or identical(statements[month - 1 - @start], ledger.settle(opening, @sheet(month - 1)))
     invariant if statements.last() is some(last) {
       ledger.is_rolled_forward(last.closing.pots, carried.pots, last.sheet.month)
     }

@@ -36,6 +36,14 @@ pub fn of(budget: Budget, now: Month) -> Outlook {
     is_planned(budget, now + 1 + ahead, statement.sheet)
   }
 
+  // This month's forecast differs from today only by the income that's still to come, so it has all
+  // of her overspending. If nothing is awaited, the steady pay starts from today's reserve.
+  spec hoped = result.month_end.sheet
+  spec real = budget.books.sheet(now)
+  claim identical(hoped, Sheet { ..real, income: hoped.income })
+  claim reserve == ledger.settle(budget.books.accounts(now).opening, hoped).closing.reserve
+  claim if hoped.income == real.income { reserve == result.today.reserve }
+
   // If the steady pay is what she has planned, the forecast pays it in full and keeps the cushion.
   spec months_ahead = result.coming[..budget.horizon]
   claim if not result.steady.is_short

@@ -11,8 +11,8 @@ pub view ReserveChart(pay: Int) {
 
   // The chart is one stop for Tab, and the arrows go from month to month.
   var focused: Month? = none
-  live stop = @columns.find_where(it => it.month == @focused)
-    else @columns.count(it => it.month < state.now)
+  live stop =
+    @columns.find_where(it => it.month == @focused) else @columns.count(it => it.month < state.now)
 
   fn step(key: KeyEvent) {
     move = list_keys.move_for(key.key, :row) else return
