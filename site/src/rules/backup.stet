@@ -1,8 +1,8 @@
 // Reads a budget from a backup or the browser's storage, either of which may have been damaged.
 import json
-import ./books { Rules }
+import ./books { Rules, are_told_apart }
 import ./budget { Budget }
-import ./envelopes { Envelope }
+import ./envelopes
 import ./months { Month }
 
 // The books are worked out from their first month, so a wild one would take too long.
@@ -10,22 +10,10 @@ pub const earliest_start = months.of(2000, 1)
 pub const latest_start = months.of(2999, 12)
 
 pub fn read(text: Str) -> Budget? {
-  // The proofs that go by an envelope's id rely on this.
-  claim if result is some(loaded) {
-    every month: Month { are_told_apart(loaded.books.rules_in(month).envelopes) }
-  }
+  claim if result is some(loaded) { loaded.books.has_sound_ids(loaded.next_id) }
 
   found = try json.try_decode<Budget>(text)
   if is_sound(found) { found } else { none }
-}
-
-spec fn are_told_apart(own: [Envelope]) -> Bool {
-  every at, envelope in own {
-    envelope.goal is :monthly(_) | :yearly(_, _)
-      and envelope.id != envelopes.tax.id
-      and envelope.id != envelopes.spare.id
-      and every above in 0..at { own[above].id != envelope.id }
-  }
 }
 
 fn is_sound(found: Budget) -> Bool {
@@ -40,7 +28,7 @@ fn is_sound(found: Budget) -> Bool {
 }
 
 fn are_sound(rules: Rules, next_id: Int) -> Bool {
-  claim if result { are_told_apart(rules.envelopes) }
+  claim if result { are_told_apart(rules.envelopes, next_id) }
 
   rules.envelopes.all(it => it.is_her_own())
     and are_issued(rules.envelopes.map(it => it.id), next_id)

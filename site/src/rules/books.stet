@@ -40,6 +40,20 @@ pub fn Books.edit_month(edit self, month: Month) -> edit Entries {
 
 pub fn Books.rules_in(self, month: Month) -> Rules { @entries_in(month).rules else @rules }
 
+// The proofs that go by an envelope's id rely on this. Loading checks it, and each change keeps it.
+pub spec fn Books.has_sound_ids(self, next_id: Int) -> Bool {
+  next_id > envelopes.spare.id
+    and every month: Month { are_told_apart(@rules_in(month).envelopes, next_id) }
+}
+
+pub spec fn are_told_apart(own: [Envelope], next_id: Int) -> Bool {
+  every at, envelope in own {
+    envelope.goal is :monthly(_) | :yearly(_, _)
+      and envelopes.tax.id < envelopes.spare.id < envelope.id < next_id
+      and every above in 0..at { own[above].id != envelope.id }
+  }
+}
+
 pub spec fn Books.pay_in(self, month: Month) -> Int {
   @entries_in(month).pay else @rules_in(month).pay
 }
@@ -75,6 +89,11 @@ pub fn Books.change_rules(edit self, now: Month, change: pure fn(Rules) -> Rules
   claim every month in @start..now { @rules_in(month) == (old self).rules_in(month) }
   claim every month: Month {
     if month >= now { @rules_in(month) == change((old self).rules_in(month)) }
+  }
+
+  claim every month: Month {
+    was = (old self).rules_in(month)
+    @rules_in(month) == was or @rules_in(month) == change(was)
   }
 
   claim @differs_only_by_rules(old self)

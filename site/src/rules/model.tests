@@ -1,6 +1,7 @@
 // Checks the rules against a slow, plain budget that has a page for each month, and moves one cent
 // at a time.
 import json
+import extra/sortable/moves
 import ./backup
 import ./books { Books, Rules }
 import ./budget { Budget }
@@ -251,7 +252,10 @@ fn Both.take_step(edit self, step: Step) {
       @change_pages(present, page => page.jars[place + 1].is_protected = is_protected)
     }
     :promote(place) => if 1 <= place < count - 2 {
-      planning.change_envelopes(edit @real.books, now, ranked => ranked.swap(place - 1, place))
+      ids = @real.books.rules_in(now).envelopes.map(it => it.id)
+      move = moves.plan([ids], ids[place], moves.Place { list: 0, index: place - 1 })
+        else panic("it's in the list")
+      planning.move_envelope(edit @real.books, now, move)
       @change_pages(present, page => page.jars.swap(place, place + 1))
     }
     :remove(place) => if place < count - 2 {

@@ -1,4 +1,5 @@
 // The changes that she can make to her pay and her envelopes. None of them alters a past month.
+import extra/sortable/moves { Move }
 import ./books { Books, Entries, Rules }
 import ./budget { Budget, Refusal, add }
 import ./envelopes { Envelope, Goal }
@@ -36,8 +37,7 @@ spec fn is_only_new_pay(before: Books, after: Books, from: Month, pay: Cents) ->
   }
 }
 
-// Changes the list of her envelopes, as by reordering it.
-pub fn change_envelopes(edit books: Books, now: Month, change: pure fn(edit List<Envelope>)) {
+fn change_envelopes(edit books: Books, now: Month, change: pure fn(edit List<Envelope>)) {
   claim is_only_new_envelopes(old books, books, now)
 
   books.change_rules(now, rules => {
@@ -55,9 +55,28 @@ pub spec fn is_only_new_envelopes(before: Books, after: Books, now: Month) -> Bo
   }
 }
 
+spec fn keeps_ids_sound(before: Books, after: Books) -> Bool {
+  every next_id: Int {
+    if before.has_sound_ids(next_id) { after.has_sound_ids(next_id) }
+  }
+}
+
+pub fn move_envelope(edit books: Books, now: Month, move: Move<Int>) {
+  claim is_only_new_envelopes(old books, books, now) and keeps_ids_sound(old books, books)
+  claim every month: Month {
+    is_permutation(books.rules_in(month).envelopes, (old books).rules_in(month).envelopes)
+  }
+
+  change_envelopes(edit books, now, ranked => move.apply(edit ranked, it => it.id))
+}
+
 // A new envelope is the least important, until she moves it.
 pub fn add_envelope(edit budget: Budget, now: Month, envelope: Envelope) {
   claim is_only_new_envelopes(old budget.books, budget.books, now)
+  claim if envelope.is_her_own() and (old budget).books.has_sound_ids(old budget.next_id) {
+    budget.books.has_sound_ids(budget.next_id)
+  }
+
   claim every month: Month {
     if month >= now {
       budget.books.rules_in(month).envelopes
@@ -73,6 +92,7 @@ pub fn add_envelope(edit budget: Budget, now: Month, envelope: Envelope) {
 // Saves what she has edited of an envelope that she saw as `shown`.
 pub fn update_envelope(edit books: Books, now: Month, shown: Envelope, typed: Envelope) {
   claim is_only_new_envelopes(old books, books, now)
+  claim if typed.is_her_own() { keeps_ids_sound(old books, books) }
   claim every month: Month {
     (before, after) = ((old books).rules_in(month).envelopes, books.rules_in(month).envelopes)
     if month >= now {
@@ -127,7 +147,7 @@ spec fn is_edited(before: Envelope, after: Envelope, shown: Envelope, typed: Env
 // What it held as the month began goes back to the reserve. A later month can only have spending if
 // the clock has gone back.
 pub fn remove_envelope(edit books: Books, now: Month, id: Int) {
-  claim is_only_new_envelopes(old books, books, now)
+  claim is_only_new_envelopes(old books, books, now) and keeps_ids_sound(old books, books)
 
   // It goes unless that would leave a purchase, in any month, without its envelope.
   claim succeeds == every month: Month { month < now or spent_from(old books, month, id) == 0 }

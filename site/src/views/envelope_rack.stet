@@ -12,13 +12,7 @@ pub view EnvelopeRack() {
   live own = @pots.filter(pot => pot.envelope.is_her_own())
 
   fn rank(move: sortable.Move<Int>) {
-    state.change((budget, now) => {
-      planning.change_envelopes(
-        edit budget.books,
-        now,
-        ranked => move.apply(edit ranked, it => it.id),
-      )
-    })
+    state.change((budget, now) => planning.move_envelope(edit budget.books, now, move))
   }
 
   <section class="sheet">
