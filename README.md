@@ -8,11 +8,26 @@ It's written in Stet, whose pages are experimental. It has only been tried in Ch
     stet test
     stet prove
 
+## Questions for the owner
+
+The spec doesn't settle these. Each says what the page does now, and what it could do instead. The first four can hurt her though every claim holds, so please answer them before a release.
+
+1. **Should a seal reach back into earlier months?** It begins in the month that it's set. If she seals an envelope today and then types a forgotten receipt in last month, it's raided in last month, and the sealed card shows less. A seal could instead cover whatever is typed after it, which means saving when each amount was typed.
+2. **What should happen when she overspends by more than the lower envelopes and the reserve hold?** The reserve goes below zero, with a warning, and tax and protected envelopes keep their figures. So the page can show $1,200 of tax money when she has $100 in all, and more important envelopes that aren't protected are left alone. It could take from those first, or say how much of her tax money is gone.
+3. **Should money that's typed under Received settle what's expected in another month?** It only counts against that month's. A payment that comes early is counted twice in the steady pay until she clears the expected one. A late one that she types in stays in "Waiting for", where **It arrived** adds it again. The page could ask which payment it is.
+4. **Should the steady pay allow for what the envelopes need?** It only looks at the reserve, and the forecast spends no more than an envelope holds. If the pay is too low for rent and food, she isn't warned until that month begins, and living as usual would then empty the reserve early. The page could warn of that beside the pay.
+5. **Is a reserve of exactly zero "empty"?** With no cushion, the steady pay may leave it at zero. It could keep a cent instead.
+6. **Should "Available to spend today" include protected envelopes?** It includes every monthly one, so it has the rent until that's paid.
+7. **If the clock goes back, should the page go back too?** It does, and leaves what she recorded in the later month out of her money until that month comes again. It could stay in the latest month that has entries, but then a date that was once wrongly ahead would hold it there.
+8. **Is the browser's ordinary storage safe enough?** A browser that's killed can lose a minute of changes. Stet has a safer area, but saved budgets would have to be moved to it. A budget that can't be read is kept under "budget.unread" once she changes the sample, and the page has no way to download that.
+9. **Is the "Filled" grid close enough to a spreadsheet?** A cell that came up short is copied as what it asked for, and not what it got. Typing or pasting the figure that a cell already has doesn't fix it at that, since Stet's grid reports no change. So pasting 0, 150, 150 over a bill's 150, 150, 150 gives 0, 225, 225. Mending either takes a copy and paste of the page's own.
+10. **Is any budget in use from before each month kept its own usual pay?** In a month when **Draw this** was pressed then, the old pay is saved as a typed one, so clearing that cell gives the new pay, as far as real money allows. It can't be told from a pay that she typed, so it's left as it is.
+
 ## Using it
 
 The first visit shows a sample year. Change it as you like, or press **Start your own**.
 
-- **Income and pay.** Type or paste what each client has paid and is expected to. A cell takes sums, such as `80 + 15.50`. The steady pay and the chart follow at once. Try another pay with the slider, and press **Draw this** to take it from next month.
+- **Income and pay.** Type or paste what each client has paid and is expected to. A cell takes sums, such as `80 + 15.50`. The steady pay and the chart follow at once, and the pointer or the arrow keys show each month's figures in the chart. Try another pay with the slider, and press **Draw this** to take it from next month.
 - **Envelopes.** Give each a monthly amount or a yearly bill. Drag them into order of importance, and click a seal to protect one. **Spend** shows what a purchase would take from each before you record it. The grid below has what went in, came out and was left in every month.
 - Every change can be undone until you reload. The menu has a backup to download or restore.
 
@@ -25,22 +40,25 @@ The rules are in site/src/rules/, which has no vars or views. These are proved f
 | Rule | Where |
 |-|-|
 | In every month so far, the envelopes and the reserve add up to what she began with, plus what she received, less what she spent, to the cent. | books, today |
-| Tax money and protected envelopes never give a cent to cover overspending. The tax envelope gains each month's tax, and only her own payments of tax lower it. | envelopes, books |
+| Tax money never gives a cent to cover overspending, and nor does an envelope in a month when it's protected. The tax envelope gains each month's tax, and only her own payments of tax lower it. | envelopes, books |
 | Spending comes out of the envelope that it was recorded for. Spending money also takes any from an envelope that the month doesn't have. A purchase is refused only if its envelope is gone or its total would be too large. | ledger, books, planning |
 | Today's figures are worked out from the books alone, and typing, postponing or dropping expected income never changes those. Nothing is available beyond her real money, less the tax envelope and the envelopes for yearly bills. | outlook, today, lines, budget |
 | Overspending is only taken from less important envelopes, and from each only when those below it have nothing to give. The reserve comes last. No envelope ends a month below zero, or takes more than it overspent. | overspending, ledger, books |
 | Each envelope opens a month with what it had left, even if it was moved or changed, and a new one opens empty. | ledger, books |
 | She gets her whole pay or else all that the reserve has. Each envelope asks for its usual amount or the one typed for that month, and none gets any until those above it have all they asked for. | ledger, books |
 | A yearly bill asks for what's missing, spread over the months until it's due. Spending in the five months before then counts toward it, and earlier spending doesn't. | envelopes, ledger, books |
-| The forecast's income for a month is what has come plus what's still expected in it, and nothing that's late. A late payment that arrives or is postponed is counted once. | outlook, budget |
-| If that income comes, the steady pay is paid in full and the reserve ends each month at or above its cushion. A cent more first breaks the cushion in the month that's named, and any higher pay breaks it there too. If even no pay would keep the cushion, the pay is zero. | steady, forecast, outlook |
+| The forecast's income for a month is what has come plus what's still expected in it, and nothing that's late. A late payment that she marks as arrived, or postpones, is counted once. | outlook, budget |
+| The steady pay starts from this month's reserve, worked out as today's is but with the income that's still expected. If nothing is expected this month, that's today's reserve. | outlook, books |
+| If the forecast's income comes, the steady pay is paid in full and the reserve ends each month at or above its cushion. A cent more first breaks the cushion in the month that's named, and any higher pay breaks it there too. If the cushion would break even with no pay, the pay is zero, and the month that's named is one in which it breaks. | steady, forecast, outlook |
 | Taking a pay from next month sets it for every later month, and leaves all of today's figures as they were. Changing an envelope, or saving Settings without editing the pay, doesn't bring it forward. | planning, today, settings |
-| When the envelopes, the usual pay or the tax rate are replaced, every earlier month keeps the ones that it had. An amount that's entered for one month changes no other entry. | books, planning, settings, lines |
+| When the envelopes, the usual pay or the tax rate are changed, every earlier month keeps the ones that it had. An amount that's entered for one month changes no other entry. | books, planning, settings, lines |
+| Adding, editing, moving or removing an envelope changes no other envelope's name, amount or seal, and no pay or tax rate, in any month. An edit saves the fields that she edited and keeps the rest, taking a switch between monthly and yearly as one with its amount. Settings changes no envelope, and no tax rate unless she edited that. | planning, settings |
+| An envelope is removed unless it has spending in this month or a later one. | planning |
 
 Where the proofs stop:
 
-- What's said of an envelope's spending and its leftover supposes that no two envelopes have the same id, and today's tax figure that only one is for tax. It's proved that a budget is refused on loading otherwise. That her own changes keep it so is only tested.
-- The steady pay is proved from the reserve that this month is forecast to end with. Working out that reserve is only tested.
+- What's said of an envelope's spending and its leftover supposes that no two envelopes have the same id, and today's tax figure that only one is for tax. It's proved that a budget is refused on loading otherwise, and that adding, editing, moving or removing an envelope keeps it so. That the sample and a new budget start out so, and that nothing else disturbs it, is only tested.
+- Moving an envelope is proved to lose none. That it lands where she dropped it is only tested.
 - Each change is proved for the month and the amount that it's given. That a control passes the right ones, and that the page shows the figures it's given, is only tested.
 - Nothing is proved about a call that panics. The limits on amounts, rates and months are checked at run time wherever they aren't proved.
 
@@ -48,21 +66,22 @@ The rest is only tested:
 
 - **Against a plain model** that moves one cent at a time, on generated histories with yearly bills, amounts typed for one month and corrections to past months. It compares every month's balances, today's figures, the next six months' forecast, the steady pay and the preview of a purchase. This covers adding, changing, ranking and removing envelopes, and what the forecast expects her to spend. Each history must also load again once it's saved. The model has one client, and never moves a late payment.
 - **By examples:** the list of awaited payments, the two "if" figures, the warnings, reading typed amounts, a clock that has gone back, and refusing other damage to a backup.
-- **By page tests:** the figures, grids and chart that the page shows, and its dialogs, dragging, undo, two open tabs, the turn of a month and a phone's screen.
+- **By page tests:** the figures, grids and chart that the page shows, and its dialogs, dragging, copying, undo, the keys in the chart, two open tabs, the turn of a month, a wrong date and a phone's screen.
 
 ## Where the brief was silent
 
-- **The steady pay begins next month.** It rests on expected income, so taking it mustn't change what's in the envelopes today. This month's pay can be typed in the grid or in Settings, and is only drawn as far as real money allows. Clearing it goes back to this month's usual pay, and not to the new one.
+- **The steady pay begins next month.** It rests on expected income, so taking it mustn't change what's in the envelopes today. This month's pay can be typed in the grid, or in Settings, which shows this month's usual pay and sets every later one with it. It's only drawn as far as real money allows. Clearing it goes back to this month's usual pay, and not to the new one.
 - **"Never empties her reserve"** means that no month ends below a cushion that she chooses, which may be zero. Days within a month aren't modeled, so the cushion has to cover a payment that comes after the rent is due.
 - **It looks 1 to 12 months ahead,** and says so when the last of them is the limit.
 - **What a client pays counts against what was expected from them that month.** Whatever is missing when the month ends is late, and isn't counted on until it arrives or she moves it.
-- **If overspending is more than the lower envelopes and the reserve hold,** the reserve goes below zero. That comes off what's available, and new income repays it before any pay.
-- **Protection guards an envelope from others.** It can still be overspent itself, and if she removes it, its money goes back to the reserve.
+- **If overspending is more than the lower envelopes and the reserve hold,** the reserve goes below zero. That comes off what's available. Income in the same month still tops up a pay that was short, and from the next month it repays the reserve before any pay.
+- **Protection guards an envelope from others.** It can still be overspent itself.
+- **When she removes an envelope,** what it began the month with goes back to the reserve, and its share of this month's pay goes to the envelopes below it.
 - **A yearly bill** asks for what's missing, spread over the months until it's due. Spending in the five months before then counts toward it, and earlier spending is taken to be last year's bill.
 - **Tax** is a whole percentage, rounded up to the cent in each month. The forecast doesn't guess when it's paid.
-- **Settings and an envelope's form save only the fields that she edited,** so they keep what another tab has changed meanwhile.
-- A budget begins in the month that it's started. An amount can be up to 99,999,999.99.
+- **Each form saves only the fields that she edited,** so it keeps what another tab has changed meanwhile.
+- A budget begins in the month that it's started. A device's date before April 2000 or after 2999 is taken as the nearer of those. An amount can be up to 99,999,999.99.
 
 ## Stet's parts
 
-It uses the look, extra/data_table's grid, extra/sortable, extra/undo, uploads, icons, and the dialog, menus, shortcuts, tabs, toasts and tooltips widgets. The grid's own groups aren't used, since they would sort by name and the totals here are worked out with the rules. The chart is drawn by hand, as there's no part for one.
+It uses the look, extra/data_table's grid, extra/sortable, extra/undo, uploads, icons, and the dialog, list_keys, menus, shortcuts, tabs, toasts and tooltips widgets. The grid's own groups aren't used, since they would sort by name and the totals here are worked out with the rules. The chart is drawn by hand, as there's no part for one.
