@@ -18,7 +18,7 @@ The spec doesn't settle these. Each says what the page does now, and what it cou
 4. **Should the steady pay allow for what the envelopes need?** It only looks at the reserve, and the forecast spends no more than an envelope holds. If the pay is too low for rent and food, she isn't warned until that month begins, and living as usual would then empty the reserve early. The page could warn of that beside the pay.
 5. **Is a reserve of exactly zero "empty"?** With no cushion, the steady pay may leave it at zero. It could keep a cent instead.
 6. **Should "Available to spend today" include protected envelopes?** It includes every monthly one, so it has the rent until that's paid.
-7. **If the clock goes back, should the page go back too?** It does, and leaves what she recorded in the later month out of her money until that month comes again. It could stay in the latest month that has entries, but then a date that was once wrongly ahead would hold it there.
+7. **If the clock goes back, should the page go back too?** It does, and leaves what she recorded in the later month out of her money until that month comes again. Changes that she made to its rules wait for it too. It could stay in the latest month that has entries, but then a date that was once wrongly ahead would hold it there.
 8. **Is the browser's ordinary storage safe enough?** A browser that's killed can lose a minute of changes. Stet has a safer area, but saved budgets would have to be moved to it. A budget that can't be read is kept under "budget.unread" once she changes the sample, and the page has no way to download that.
 9. **Is the "Filled" grid close enough to a spreadsheet?** A cell that came up short is copied as what it asked for, and not what it got. Typing or pasting the figure that a cell already has doesn't fix it at that, since Stet's grid reports no change. So pasting 0, 150, 150 over a bill's 150, 150, 150 gives 0, 225, 225. Mending either takes a copy and paste of the page's own.
 10. **Is any budget in use from before each month kept its own usual pay?** In a month when **Draw this** was pressed then, the old pay is saved as a typed one, so clearing that cell gives the new pay, as far as real money allows. It can't be told from a pay that she typed, so it's left as it is.
@@ -48,7 +48,7 @@ The rules are in site/src/rules/, which has no vars or views. These are proved f
 | She gets her whole pay or else all that the reserve has. Each envelope asks for its usual amount or the one typed for that month, and none gets any until those above it have all they asked for. | ledger, books |
 | A yearly bill asks for what's missing, spread over the months until it's due. Spending in the five months before then counts toward it, and earlier spending doesn't. | envelopes, ledger, books |
 | The forecast's income for a month is what has come plus what's still expected in it, and nothing that's late. A late payment that she marks as arrived, or postpones, is counted once. | outlook, budget |
-| The steady pay starts from this month's reserve, worked out as today's is but with the income that's still expected. If nothing is expected this month, that's today's reserve. | outlook, books |
+| The steady pay starts from this month's reserve, worked out as today's is but with the income that's still expected. If nothing more is expected this month, that's today's reserve. | outlook, books |
 | If the forecast's income comes, the steady pay is paid in full and the reserve ends each month at or above its cushion. A cent more first breaks the cushion in the month that's named, and any higher pay breaks it there too. If the cushion would break even with no pay, the pay is zero, and the month that's named is one in which it breaks. | steady, forecast, outlook |
 | Taking a pay from next month sets it for every later month, and leaves all of today's figures as they were. Changing an envelope, or saving Settings without editing the pay, doesn't bring it forward. | planning, today, settings |
 | When the envelopes, the usual pay or the tax rate are changed, every earlier month keeps the ones that it had. An amount that's entered for one month changes no other entry. | books, planning, settings, lines |

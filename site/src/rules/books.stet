@@ -40,7 +40,8 @@ pub fn Books.edit_month(edit self, month: Month) -> edit Entries {
 
 pub fn Books.rules_in(self, month: Month) -> Rules { @entries_in(month).rules else @rules }
 
-// The proofs that go by an envelope's id rely on this. Loading checks it, and each change keeps it.
+// The proofs that go by an envelope's id rely on this. Loading checks it, and each change to the
+// envelopes keeps it.
 pub spec fn Books.has_sound_ids(self, next_id: Int) -> Bool {
   next_id > envelopes.spare.id
     and every month: Month { are_told_apart(@rules_in(month).envelopes, next_id) }

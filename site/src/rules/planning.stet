@@ -132,16 +132,21 @@ spec fn is_edited(before: Envelope, after: Envelope, shown: Envelope, typed: Env
     and after.name == (if typed.name == shown.name { before } else { typed }).name
     and after.is_protected
       == (if typed.is_protected == shown.is_protected { before } else { typed }).is_protected
-    and (if typed.goal == shown.goal { after.goal == before.goal })
-    and (if before.goal == shown.goal { after.goal == typed.goal })
-    and if before.goal is :yearly(bill, due)
-        and shown.goal is :yearly(shown_bill, shown_due)
-        and typed.goal is :yearly(typed_bill, typed_due) {
-          after.goal == :yearly(
-            if typed_bill == shown_bill { bill } else { typed_bill },
-            if typed_due == shown_due { due } else { typed_due },
-          )
-        }
+    and is_edited_goal(before.goal, after.goal, shown.goal, typed.goal)
+}
+
+spec fn is_edited_goal(before: Goal, after: Goal, shown: Goal, typed: Goal) -> Bool {
+  if typed == shown { return after == before }
+  if before is :yearly(bill, due)
+      and shown is :yearly(shown_bill, shown_due)
+      and typed is :yearly(typed_bill, typed_due) {
+    after == :yearly(
+      if typed_bill == shown_bill { bill } else { typed_bill },
+      if typed_due == shown_due { due } else { typed_due },
+    )
+  } else {
+    after == typed
+  }
 }
 
 // What it held as the month began goes back to the reserve. A later month can only have spending if
