@@ -9,6 +9,7 @@ import ./rules/budget { Budget, Refusal }
 import ./rules/months { Month }
 import ./rules/outlook
 import ./rules/sample
+import ./rules/seals
 
 pub var clock_month = month_by_clock()
 
@@ -56,6 +57,17 @@ task follow_clock {
 
 // Makes a change and saves it. If it's refused, this says why and returns false.
 pub fn change(make_change: pure fn(edit Budget, Month) fails Refusal) -> ignorable Bool {
+  save((budget, this_month) => {
+    before = budget.books
+    make_change(edit budget, this_month)
+    seals.keep(edit budget.books, before, this_month)
+  })
+}
+
+// The other budget owes nothing to this one's seals.
+pub fn replace_with(other: Budget) { _ = save((budget, _) => budget = other) }
+
+fn save(make_change: pure fn(edit Budget, Month) fails Refusal) -> Bool {
   read_clock()
   this_month = @now
   before = @store.change(it => {
@@ -70,8 +82,6 @@ pub fn change(make_change: pure fn(edit Budget, Month) fails Refusal) -> ignorab
   if before != @store.value { @history.record(before) }
   true
 }
-
-pub fn replace_with(other: Budget) { change((budget, _) => budget = other) }
 
 pub fn undo() {
   @store.read_again()

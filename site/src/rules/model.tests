@@ -12,6 +12,7 @@ import ./money { Cents }
 import ./months { MonthOfYear }
 import ./outlook { Outlook }
 import ./planning
+import ./seals
 import ./settings { Settings }
 import ./today { Today }
 import ./warnings
@@ -49,6 +50,7 @@ type Step =
   | set_pay(Small)
   | set_future_pay(Small)
   | set_tax(Rate)
+  | set_opening(Small)
   | next_month
   | wait(Ago)
 
@@ -60,10 +62,15 @@ data Jar {
   is_protected: Bool = false,
   typed: Int? = none,
   spent: Int = 0,
+  // The most that it may give to others, on account of a seal that was set in a later month.
+  most: Int? = none,
   // These are filled in as the month is worked out.
   asked: Int = 0,
   given: Int = 0,
   held: Int = 0,
+  // How many cents of overspending came to it to be covered, and how many of those it gave.
+  sought: Int = 0,
+  lost: Int = 0,
 }
 
 // The jars go from tax to spending money.
@@ -74,6 +81,8 @@ data Page {
   typed_pay: Int? = none,
   received: Int = 0,
   hoped: Int = 0,
+  // Only the first page's is used.
+  first_reserve: Int = opening_reserve,
   reserve: Int = 0,
 }
 
@@ -112,7 +121,7 @@ fn Page.open_after(edit self, done: [Page]) {
     @reserve = last.reserve + last.jars.filter(jar => @jar(jar.id) is none).sum(jar => jar.held)
     for edit jar in @jars { jar.held = last.jar(jar.id)?.held else 0 }
   } else {
-    (@reserve, @jars[0].held) = (opening_reserve, opening_tax)
+    (@reserve, @jars[0].held) = (@first_reserve, opening_tax)
   }
 
   for edit jar in @jars { jar.asked = asked_by(done, jar) }
@@ -140,9 +149,17 @@ fn Page.close(edit self, income: Int) {
 }
 
 fn Page.find_a_cent(edit self, needy: Int) {
-  lender = @jars.find_last_where(jar => jar.held > 0 and not jar.is_protected) else 0
-  if lender > needy { @jars[lender].held -= 1 } else { @reserve -= 1 }
   @jars[needy].held += 1
+  for at in reverse needy + 1..@jars.size {
+    edit jar = @jars[at]
+    jar.sought += 1
+    if jar.held > 0 and not jar.is_protected and jar.most != jar.lost {
+      (jar.held, jar.lost) = (jar.held - 1, jar.lost + 1)
+      return
+    }
+  }
+
+  @reserve -= 1
 }
 
 // A forecast spends each month's own money, and a bill in its month, as far as the jar goes.
@@ -198,6 +215,28 @@ fn goal_of(amount: Small, due: MonthOfYear?) -> Goal {
 }
 
 fn Both.take_step(edit self, step: Step) {
+  if step is :next_month | :wait(_) { return @make_change(step) }
+  (books, pages) = (@real.books, @so_far())
+  @make_change(step)
+  seals.keep(edit @real.books, books, start + @present)
+  for at in 0..@present { @hold_back(at, pages[at]) }
+}
+
+// A sealed jar gives no more on an earlier page than it did. One that was spared there, and has
+// since been unsealed, only gives more for overspending that's new.
+fn Both.hold_back(edit self, at: Int, before: Page) {
+  for rank, was in reverse before.jars {
+    @pages[at].jars[rank].most = none
+    if @pages[@present].jar(was.id)?.is_protected == true {
+      @pages[at].jars[rank].most = was.lost
+    } else if was.lost < was.sought and was.held > 0 and not was.is_protected {
+      sought = @so_far()[at].jars[rank].sought
+      @pages[at].jars[rank].most = was.lost + max(0, sought - was.sought)
+    }
+  }
+}
+
+fn Both.make_change(edit self, step: Step) {
   (present, now, count) = (@present, start + @present, @pages[@present].jars.size)
   match step {
     :receive(ago, amount) => {
@@ -280,6 +319,14 @@ fn Both.take_step(edit self, step: Step) {
       settings.apply(edit @real, now, chosen)
       @change_pages(present, page => page.rate = rate)
     }
+    :set_opening(amount) => {
+      settings.apply(edit @real, now, Settings {
+        ..settings.of(@real, now),
+        opening_reserve: amount,
+      })
+
+      @pages[0].first_reserve = amount
+    }
     :next_month => {
       @pages.push(@pages[@pages.size - 1])
       @present += 1
@@ -334,8 +381,9 @@ fn expect_same_books(both: Both) {
   (reserve, tax) = (page.reserve, page.jars[0].held)
   bills = page.jars.filter(jar => jar.due is not none).sum(jar => jar.held)
   everyday = page.jars[1..].filter(jar => jar.due is none).sum(jar => jar.held)
-  money =
-    opening_reserve + opening_tax + so_far.sum(it => it.received - it.jars.sum(jar => jar.spent))
+  money = so_far[0].first_reserve
+    + opening_tax
+    + so_far.sum(it => it.received - it.jars.sum(jar => jar.spent))
   available = (money - tax - bills).clamp(0, everyday)
   expect seen.today == Today { reserve, tax, bills, everyday, money, available }
 
@@ -360,6 +408,57 @@ test "so they are whichever month a bill is due in, and whenever she pays part o
       expect_same_books(both)
     }
   }
+}
+
+// Few of all the steps bear on a seal, so these are drawn by themselves.
+type Correction =
+  | seal(Place)
+  | receipt(Ago, Place, Small)
+  | pay(Ago, Small)
+  | opening(Small)
+  | next_month
+
+fn step_of(correction: Correction) -> Step {
+  match correction {
+    :seal(place) => :protect(place % 4)
+    :receipt(ago, place, amount) => :type_spent(ago % 3, place, amount)
+    :pay(ago, amount) => :type_pay(-(ago % 3), amount)
+    :opening(amount) => :set_opening(amount)
+    :next_month => :next_month
+  }
+}
+
+// What an envelope gave to cover overspending in each month so far.
+fn losses(seen: Outlook, id: Int) -> List<Int> {
+  seen.actual.map(it => it.closing.pots.sum(pot => if pot.envelope.id == id {
+    max(0, -pot.moved)
+  } else {
+    0
+  }))
+}
+
+test "nothing that she types takes another cent from a sealed envelope, and a seal changes no past month" (
+  corrections: List<Correction>,
+) {
+  var both = after([:wait(2), :protect(3)])
+  for correction in corrections {
+    before = both.seen()
+    both.take_step(step_of(correction))
+    seen = both.seen()
+    for envelope in both.real.books.rules_in(before.now).envelopes.filter(it => it.is_protected) {
+      lost = losses(seen, envelope.id)
+      for at, most in losses(before, envelope.id) { expect lost[at] <= most }
+    }
+
+    if correction is :seal(_) {
+      expect seen.actual[..both.present].map(real_figures)
+        == before.actual[..both.present].map(real_figures)
+    }
+
+    expect_same_books(both)
+  }
+
+  expect backup.read(json.encode(both.real)) == both.real
 }
 
 // Whether the plain budget can draw `pay` in each of the next months, if everyone pays.
