@@ -12,7 +12,6 @@ It's written in Stet, whose pages are experimental. It has only been tried in Ch
 
 The spec doesn't settle these. Each says what the page does now, and what it could do instead. The first four can hurt her though every claim holds, so please answer them before a release.
 
-1. **Should a seal reach back into earlier months?** It begins in the month that it's set. If she seals an envelope today and then types a forgotten receipt in last month, it's raided in last month, and the sealed card shows less. A seal could instead cover whatever is typed after it, which means saving when each amount was typed.
 2. **What should happen when she overspends by more than the lower envelopes and the reserve hold?** The reserve goes below zero, with a warning, and tax and protected envelopes keep their figures. So the page can show $1,200 of tax money when she has $100 in all, and more important envelopes that aren't protected are left alone. It could take from those first, or say how much of her tax money is gone.
 3. **Should money that's typed under Received settle what's expected in another month?** It only counts against that month's. A payment that comes early is counted twice in the steady pay until she clears the expected one. A late one that she types in stays in "Waiting for", where **It arrived** adds it again. The page could ask which payment it is.
 4. **Should the steady pay allow for what the envelopes need?** It only looks at the reserve, and the forecast spends no more than an envelope holds. If the pay is too low for rent and food, she isn't warned until that month begins, and living as usual would then empty the reserve early. The page could warn of that beside the pay.
@@ -41,9 +40,10 @@ The rules are in site/src/rules/, which has no vars or views. These are proved f
 |-|-|
 | In every month so far, the envelopes and the reserve add up to what she began with, plus what she received, less what she spent, to the cent. | books, today |
 | Tax money never gives a cent to cover overspending, and nor does an envelope in a month when it's protected. The tax envelope gains each month's tax, and only her own payments of tax lower it. | envelopes, books |
+| While an envelope is sealed, no change makes it give more in any earlier month than it gave there just before. A change that begins this month, such as sealing or unsealing, puts no limit on an earlier one and lifts none. | seals |
 | Spending comes out of the envelope that it was recorded for. Spending money also takes any from an envelope that the month doesn't have. A purchase is refused only if its envelope is gone or its total would be too large. | ledger, books, planning |
 | Today's figures are worked out from the books alone, and typing, postponing or dropping expected income never changes those. Nothing is available beyond her real money, less the tax envelope and the envelopes for yearly bills. | outlook, today, lines, budget |
-| Overspending is only taken from less important envelopes, and from each only when those below it have nothing to give. The reserve comes last. No envelope ends a month below zero, or takes more than it overspent. | overspending, ledger, books |
+| Overspending is only taken from less important envelopes, and from each only when those below it have nothing to give, or have given all that a later seal allows. The reserve comes last. No envelope ends a month below zero, or takes more than it overspent. | overspending, ledger, books |
 | Each envelope opens a month with what it had left, even if it was moved or changed, and a new one opens empty. | ledger, books |
 | She gets her whole pay or else all that the reserve has. Each envelope asks for its usual amount or the one typed for that month, and none gets any until those above it have all they asked for. | ledger, books |
 | A yearly bill asks for what's missing, spread over the months until it's due. Spending in the five months before then counts toward it, and earlier spending doesn't. | envelopes, ledger, books |
@@ -58,6 +58,7 @@ The rules are in site/src/rules/, which has no vars or views. These are proved f
 Where the proofs stop:
 
 - What's said of an envelope's spending and its leftover supposes that no two envelopes have the same id, and today's tax figure that only one is for tax. It's proved that a budget is refused on loading otherwise, and that adding, editing, moving or removing an envelope keeps it so. That the sample and a new budget start out so, and that nothing else disturbs it, is only tested.
+- That every control's change goes through the seals' rule is only tested. So is that an envelope is spared no more than its seal calls for, and what it gives once it's unsealed.
 - Moving an envelope is proved to lose none. That it lands where she dropped it is only tested.
 - Each change is proved for the month and the amount that it's given. That a control passes the right ones, and that the page shows the figures it's given, is only tested.
 - Nothing is proved about a call that panics. The limits on amounts, rates and months are checked at run time wherever they aren't proved.
@@ -76,6 +77,7 @@ The rest is only tested:
 - **What a client pays counts against what was expected from them that month.** Whatever is missing when the month ends is late, and isn't counted on until it arrives or she moves it.
 - **If overspending is more than the lower envelopes and the reserve hold,** the reserve goes below zero. That comes off what's available. Income in the same month still tops up a pay that was short, and from the next month it repays the reserve before any pay.
 - **Protection guards an envelope from others.** It can still be overspent itself.
+- **A seal also holds when she corrects an earlier month,** or the starting money in Settings. The envelope gives no more in any month than it did just before, and the rest comes from the next envelopes and then the reserve. Once it's unsealed it covers new overspending in those months again, but never what it was spared. Undo and a restored backup bring back a budget just as it was, with any raids that it had.
 - **When she removes an envelope,** what it began the month with goes back to the reserve, and its share of this month's pay goes to the envelopes below it.
 - **A yearly bill** asks for what's missing, spread over the months until it's due. Spending in the five months before then counts toward it, and earlier spending is taken to be last year's bill.
 - **Tax** is a whole percentage, rounded up to the cent in each month. The forecast doesn't guess when it's paid.

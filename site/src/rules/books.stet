@@ -5,6 +5,7 @@ import ./envelopes { Envelope, Pot }
 import ./ledger { Holdings, Sheet, Statement }
 import ./money { Cents, Percent }
 import ./months { Month }
+import ./overspending { Limits }
 
 // How a month is run. `envelopes` has her own, from the most important to the least.
 pub data Rules { pay: Cents, tax_rate: Percent, envelopes: List<Envelope> }
@@ -19,6 +20,8 @@ pub data Entries {
   pay: Cents? = none,
   // The month's own rules, if others have been set for the months after it.
   rules: Rules? = none,
+  // She doesn't type these. They keep the raids that a later seal has stopped from happening.
+  limits: Limits = Map(),
 }
 
 pub data Books {
@@ -72,6 +75,37 @@ pub spec fn Books.agrees_before(self, end: Month, other: Books) -> Bool {
       and @entries_in(month).pay == other.entries_in(month).pay
       and @rules_in(month) == other.rules_in(month)
   }
+}
+
+// Whether a change has left alone all that goes into the months before `end`.
+pub fn Books.has_past_of(self, end: Month, other: Books) -> Bool {
+  claim result == @agrees_before(end, other)
+
+  proof maps_go_by_entries()
+  if (@start, @opening_reserve, @opening_tax)
+      != (other.start, other.opening_reserve, other.opening_tax) {
+    return false
+  }
+
+  for month in @start..end {
+    invariant @agrees_before(month, other)
+
+    (ours, theirs) = (@entries_in(month), other.entries_in(month))
+    is_same = are_identical(ours.received, theirs.received)
+      and are_identical(ours.spent, theirs.spent)
+      and are_identical(ours.wanted, theirs.wanted)
+      and are_identical(ours.limits, theirs.limits)
+      and ours.pay == theirs.pay
+      and @rules_in(month) == other.rules_in(month)
+    if not is_same { return false }
+  }
+
+  true
+}
+
+// The proofs tell maps apart by their order too, which `==` ignores.
+fn are_identical<T: Equal + Copy>(a: Map<Int, T>, b: Map<Int, T>) -> Bool {
+  a.keys() == b.keys() and a.values() == b.values()
 }
 
 spec fn Books.begins_like(self, other: Books) -> Bool {
@@ -145,6 +179,7 @@ pub fn Books.sheet(self, month: Month) -> Sheet {
     pay: entries.pay else rules.pay,
     wanted: entries.wanted,
     spent: entries.spent,
+    limits: entries.limits,
   }
 }
 
@@ -173,6 +208,10 @@ pub spec fn Books.tax_money(self, last: Int) -> Int {
   }
 
   max(0, @tax_money(last - 1) + flow)
+}
+
+pub fn Books.first_holdings(self) -> Holdings {
+  Holdings { reserve: @opening_reserve, pots: [Pot(envelopes.tax, @opening_tax)] }
 }
 
 // Every month from the first until now, and what this month opened with.
@@ -205,7 +244,7 @@ pub fn Books.accounts(self, now: Month) -> Accounts {
   claim every at in 0..result.statements.size { @is_worked_out(result.statements, at) }
   claim identical(result.statements[now - @start], ledger.settle(result.opening, @sheet(now)))
 
-  var carried = Holdings { reserve: @opening_reserve, pots: [Pot(envelopes.tax, @opening_tax)] }
+  var carried = @first_holdings()
   var statements = List<Statement>(), opening = carried
   for month in @start..=now {
     invariant carried.worth() == @money(month - 1)
@@ -250,6 +289,7 @@ pub spec fn Books.is_kept_in(self, month: Month, statement: Statement) -> Bool {
     and sheet.pay == @pay_in(month)
     and identical(sheet.wanted, @entries_in(month).wanted)
     and identical(sheet.spent, @entries_in(month).spent)
+    and identical(sheet.limits, @entries_in(month).limits)
     and statement.is_paid_from_reserve()
     and statement.is_filled_in_order()
     and statement.is_spent_as_recorded()
@@ -262,7 +302,7 @@ pub spec fn Books.is_worked_out(self, statements: [Statement], at: Int) -> Bool 
   @settles_to(@start + at, @carried_into(statements, at), statements[at])
 }
 
-spec fn Books.settles_to(self, month: Month, carried: Holdings, statement: Statement) -> Bool {
+pub spec fn Books.settles_to(self, month: Month, carried: Holdings, statement: Statement) -> Bool {
   opaque
 
   // A proof has to be told that no step overflowed.
@@ -276,12 +316,25 @@ spec fn Books.settles_to(self, month: Month, carried: Holdings, statement: State
     )
 }
 
-spec fn Books.carried_into(self, statements: [Statement], at: Int) -> Holdings {
+pub spec fn Books.carried_into(self, statements: [Statement], at: Int) -> Holdings {
   if at > 0 {
     return statements[at - 1].closing.rolled_forward(@start + at - 1)
   }
 
-  Holdings { reserve: @opening_reserve, pots: [Pot(envelopes.tax, @opening_tax)] }
+  @first_holdings()
+}
+
+// A change to a later month leaves a statement as good as it was.
+pub proof fn Books.works_out_alike(
+  self,
+  other: Books,
+  end: Month,
+  statements: [Statement],
+  at: Int,
+) {
+  require @agrees_before(end, other) and 0 <= at < end - @start and at < statements.size
+  require other.is_worked_out(statements, at)
+  claim @is_worked_out(statements, at)
 }
 
 // So books that agree up to a month have the same statement for it.
@@ -304,6 +357,23 @@ pub proof fn Books.settles_alike(
   claim identical(ours[at], theirs[at])
 
   if at > 0 { @settles_alike(other, end, ours, theirs, at - 1) }
+}
+
+// And statements that were worked out for such books, by whatever code, are the ones in the
+// accounts.
+pub proof fn Books.has_statements(self, other: Books, now: Month, statements: [Statement]) {
+  require @agrees_before(now, other) and 0 <= now - @start <= statements.size
+  require every at in 0..now - @start { other.is_worked_out(statements, at) }
+  claim if @accounts(now) returns _ {
+    every at in 0..now - @start { identical(@accounts(now).statements[at], statements[at]) }
+  }
+
+  if @accounts(now) returns _ {
+    ours = @accounts(now).statements
+    prove every at in 0..now - @start { identical(ours[at], statements[at]) } by {
+      @settles_alike(other, now, ours, statements, at)
+    }
+  }
 }
 
 pub fn Books.holdings(self, now: Month) -> Holdings {

@@ -3,7 +3,7 @@
 import ./envelopes { Envelope, Pot }
 import ./money { Cents, Percent }
 import ./months { Month }
-import ./overspending { Raid, total }
+import ./overspending { Limits, Raid, total }
 
 // Where all her money is. The pots are in order of importance, from tax to spending money.
 pub data Holdings { reserve: Int, pots: List<Pot> }
@@ -26,6 +26,7 @@ pub data Sheet {
   pay: Cents,
   wanted: Map<Int, Cents> = Map(),
   spent: Map<Int, Cents> = Map(),
+  limits: Limits = Map(),
 } where income >= 0
 
 // What comes out of a month. `pay` is what the reserve could really give.
@@ -65,7 +66,7 @@ spec fn total_added(pots: [Pot]) -> Int { pots.sum(pot => pot.added) }
 
 // Money only moves by the raids that are listed, and only to bring an overspent pot back to zero.
 pub spec fn Statement.is_covered_fairly(self) -> Bool {
-  (every raid in @raids { overspending.is_fair(raid, @closing.pots) })
+  (every raid in @raids { overspending.is_fair(raid, @closing.pots, @sheet.limits) })
     and every at, pot in @closing.pots {
       unaided = pot.opening + pot.added - pot.spent
       pot.moved == overspending.net(@raids, at) and 0 <= pot.balance <= max(0, unaided)
@@ -109,7 +110,7 @@ pub fn settle(opening: Holdings, sheet: Sheet) -> Statement {
   claim closing.pots[0].added == opening.pots[0].added + result.tax
   claim result.pay == min(sheet.pay, max(0, before_pay))
   claim closing.reserve == before_pay - result.pay - overspending.from_reserve(result.raids)
-  claim every raid in result.raids { overspending.is_fair(raid, closing.pots) }
+  claim every raid in result.raids { overspending.is_fair(raid, closing.pots, sheet.limits) }
   claim if sheet.spent.is_empty() and opening.is_covered() {
     closing.reserve == before_pay - result.pay
   }
@@ -124,7 +125,7 @@ pub fn settle(opening: Holdings, sheet: Sheet) -> Statement {
   share_out(edit pots, pay, sheet)
 
   charge(edit pots, sheet.spent)
-  raids = overspending.cover(edit pots, edit reserve)
+  raids = overspending.cover(edit pots, edit reserve, sheet.limits)
   Statement { sheet, tax, pay, raids, closing: Holdings { reserve, pots } }
 }
 

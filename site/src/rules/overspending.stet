@@ -4,6 +4,9 @@ import ./envelopes { Pot }
 // `to` and `from` are positions in the list of pots. `from` is none if the reserve paid.
 pub data Raid { to: Size, from: Size?, amount: Int }
 
+// The most that some envelopes may give in one month, by id.
+pub type Limits = Map<Int, Size>
+
 pub spec fn total(pots: [Pot]) -> Int { pots.sum(pot => pot.balance) }
 
 pub spec fn from_reserve(raids: [Raid]) -> Int {
@@ -11,18 +14,18 @@ pub spec fn from_reserve(raids: [Raid]) -> Int {
 }
 
 // Brings every overspent pot back to zero, and returns where the money came from.
-pub fn cover(edit pots: List<Pot>, edit reserve: Int) -> List<Raid> {
-  claim are_covered(old pots, pots)
+pub fn cover(edit pots: List<Pot>, edit reserve: Int, limits: Limits = Map()) -> List<Raid> {
+  claim are_covered(old pots, pots, limits)
   claim every pot in pots { pot.balance >= 0 }
   claim total(pots) + reserve == total(old pots) + old reserve
   claim reserve == old reserve - from_reserve(result) and reserve <= old reserve
-  claim every raid in result { is_fair(raid, pots) }
+  claim every raid in result { is_fair(raid, pots, limits) }
   claim every at in 0..pots.size { pots[at].moved == (old pots)[at].moved + net(result, at) }
   claim if (old pots).all(pot => pot.balance >= 0) { result.is_empty() }
 
   var raids = List<Raid>()
   for needy in 0..pots.size {
-    raids.extend(borrow(edit pots, needy))
+    raids.extend(borrow(edit pots, needy, limits))
 
     uncovered = -pots[needy].balance
     if uncovered > 0 {
@@ -36,11 +39,11 @@ pub fn cover(edit pots: List<Pot>, edit reserve: Int) -> List<Raid> {
 }
 
 // Covers as much of one pot's overspending as the pots below it can, starting with the last.
-fn borrow(edit pots: List<Pot>, needy: Size) -> List<Raid> {
+fn borrow(edit pots: List<Pot>, needy: Size, limits: Limits) -> List<Raid> {
   require needy < pots.size
-  claim are_covered(old pots, pots) and total(pots) == total(old pots)
-  claim pots[needy].balance >= 0 or are_drained(pots, needy)
-  claim every raid in result { is_fair(raid, pots) }
+  claim are_covered(old pots, pots, limits) and total(pots) == total(old pots)
+  claim pots[needy].balance >= 0 or are_drained(pots, needy, limits)
+  claim every raid in result { is_fair(raid, pots, limits) }
   claim from_reserve(result) == 0
   claim every at in 0..pots.size { pots[at].moved == (old pots)[at].moved + net(result, at) }
   claim if (old pots)[needy].balance >= 0 { result.is_empty() }
@@ -48,9 +51,9 @@ fn borrow(edit pots: List<Pot>, needy: Size) -> List<Raid> {
   var raids = List<Raid>()
   for lender in reverse needy + 1..pots.size {
     // As long as something is missing, the pots that have been passed have nothing more to give.
-    invariant pots[needy].balance >= 0 or are_drained(pots, lender)
+    invariant pots[needy].balance >= 0 or are_drained(pots, lender, limits)
 
-    amount = min(-pots[needy].balance, pots[lender].balance)
+    amount = min(-pots[needy].balance, at_hand(pots[lender], limits))
     if amount > 0 and pots[lender].envelope.can_be_raided() {
       raids.push(Raid { to: needy, from: lender, amount })
       pots[lender].move(-amount)
@@ -61,29 +64,38 @@ fn borrow(edit pots: List<Pot>, needy: Size) -> List<Raid> {
   raids
 }
 
-// Only `moved` changes. No pot gets more than it overspent, or gives what it doesn't have, and tax
-// and protected pots give nothing.
-pub spec fn are_covered(before: [Pot], after: [Pot]) -> Bool {
+fn at_hand(pot: Pot, limits: Limits) -> Int {
+  most = limits.get(pot.envelope.id) else return pot.balance
+  min(pot.balance, most + pot.moved)
+}
+
+// Only `moved` changes. No pot gets more than it overspent, or gives what it doesn't have or more
+// than its limit, and tax and protected pots give nothing.
+pub spec fn are_covered(before: [Pot], after: [Pot], limits: Limits) -> Bool {
   after.size == before.size and every at in 0..after.size {
     (was, now) = (before[at], after[at])
     now.differs_only_by_moves(was)
       and min(was.balance, 0) <= now.balance <= max(was.balance, 0)
       and (if was.envelope.is_protected or was.envelope.goal is :tax { now.moved >= was.moved })
+      and (if limits.get(was.envelope.id) is some(most) { now.moved >= min(was.moved, -most) })
   }
 }
 
-// Money only comes from a less important pot, and only once those below it have nothing to give.
-// The reserve comes after them all.
-pub spec fn is_fair(raid: Raid, pots: [Pot]) -> Bool {
+// Money only comes from a less important pot, and only once those below it have nothing to give,
+// or have reached their limits. The reserve comes after them all.
+pub spec fn is_fair(raid: Raid, pots: [Pot], limits: Limits) -> Bool {
   raid.amount > 0
     and raid.to < pots.size
     and (if raid.from is some(from) { raid.to < from < pots.size })
-    and are_drained(pots, raid.from else raid.to)
+    and are_drained(pots, raid.from else raid.to, limits)
 }
 
-spec fn are_drained(pots: [Pot], below: Int) -> Bool {
+spec fn are_drained(pots: [Pot], below: Int, limits: Limits) -> Bool {
   every at in 0..pots.size {
-    if at > below and pots[at].envelope.can_be_raided() { pots[at].balance <= 0 }
+    if at > below and pots[at].envelope.can_be_raided() {
+      pots[at].balance <= 0
+        or (limits.get(pots[at].envelope.id) is some(most) and -pots[at].moved >= most)
+    }
   }
 }
 

@@ -1,7 +1,7 @@
-// A seal begins in the month that it's set, but it also has to hold when she corrects an earlier one.
-import ./books { Books }
-import ./envelopes { Envelope }
-import ./ledger { Statement }
+// Keeps a seal when she corrects a month from before it was set.
+import ./books { Books, Entries }
+import ./envelopes { Envelope, Pot }
+import ./ledger { Holdings, Sheet, Statement }
 import ./months { Month }
 
 // Follows each change that she makes, which has turned `before` into `books`.
@@ -13,6 +13,94 @@ pub fn keep(edit books: Books, before: Books, now: Month) {
   claim every at in 0..now - books.start {
     gives_no_more(books.accounts(now).statements[at], before.accounts(now).statements[at], sealed)
   }
+
+  // Sealing, unsealing and whatever else begins this month leave the earlier ones alone.
+  claim if (old books).agrees_before(now, before) { identical(books, old books) }
+  claim differs_only_by_limits(books, old books, now)
+
+  if now <= books.start { return }
+  if books.has_past_of(now, before) {
+    proof if before.accounts(now) returns _ {
+      books.has_statements(before, now, before.accounts(now).statements)
+    }
+
+    return
+  }
+
+  past = before.accounts(now).statements
+  own = books.rules_in(now).envelopes.filter(it => it.is_protected)
+  var carried = books.first_holdings(), statements = List<Statement>()
+  for month in books.start..now {
+    invariant differs_only_by_limits(books, old books, month)
+    invariant statements.size == month - books.start
+    invariant carried == books.carried_into(statements, statements.size)
+    invariant every at in 0..statements.size { books.is_worked_out(statements, at) }
+    invariant every at in 0..statements.size { gives_no_more(statements[at], past[at], own) }
+
+    opening = carried.arranged(books.rules_in(month).ranked())
+    var sheet = books.sheet(month)
+    set_limits(edit sheet, opening, past[month - books.start], own)
+    spec earlier = books
+    books.edit_month(month).limits = sheet.limits
+    prove every at in 0..statements.size { books.is_worked_out(statements, at) } by {
+      books.works_out_alike(earlier, month, statements, at)
+    }
+
+    statement = ledger.settle(opening, books.sheet(month))
+    prove books.settles_to(month, carried, statement)
+    carried = statement.closing.rolled_forward(month)
+    statements.push(statement)
+  }
+
+  proof books.has_statements(books, now, statements)
+}
+
+spec fn differs_only_by_limits(books: Books, other: Books, now: Month) -> Bool {
+  identical(books, Books { ..other, entries: books.entries }) and every month: Month {
+    (entries, was) = (books.entries_in(month), other.entries_in(month))
+    identical(entries, if month < now { Entries { ..was, limits: entries.limits } } else { was })
+  }
+}
+
+// Limits just the envelopes that need it, in a month that had come to `was`. What an envelope is
+// spared falls on those above it, so this goes from the last to the first.
+fn set_limits(edit sheet: Sheet, opening: Holdings, was: Statement, sealed: [Envelope]) {
+  claim identical(sheet, Sheet { ..old sheet, limits: sheet.limits })
+  claim gives_no_more(ledger.settle(opening, sheet), was, sealed)
+
+  sheet.limits = Map()
+  loop {
+    statement = ledger.settle(opening, sheet)
+    pot = statement.closing.pots.last_where(it => -it.moved > allowance(it, statement, was, sealed))
+      else return
+    sheet.limits[pot.envelope.id] = allowance(pot, statement, was, sealed)
+  }
+}
+
+// How much a pot may give. One that has been unsealed covers new overspending again, but never what
+// it was spared.
+fn allowance(pot: Pot, statement: Statement, was: Statement, sealed: [Envelope]) -> Size {
+  claim if sealed.any(it => it.id == pot.envelope.id) and result > 0 {
+    any earlier in was.closing.pots {
+      earlier.envelope.id == pot.envelope.id and -earlier.moved == result
+    }
+  }
+
+  id = pot.envelope.id
+  if sealed.any(it => it.id == id) { return given(was, id) }
+  if not was.sheet.limits.has(id) { return max(0, -pot.moved) }
+  given(was, id) + max(0, sought(statement, id) - sought(was, id))
+}
+
+fn given(statement: Statement, id: Int) -> Size {
+  pot = statement.closing.pots.first_where(it => it.envelope.id == id) else return 0
+  max(0, -pot.moved)
+}
+
+// The overspending that came to an envelope, whether it covered that or passed it on.
+fn sought(statement: Statement, id: Int) -> Int {
+  at = statement.closing.pots.find_where(it => it.envelope.id == id) else return 0
+  statement.raids.filter(raid => raid.to < at and (raid.from else 0) <= at).sum(raid => raid.amount)
 }
 
 spec fn gives_no_more(statement: Statement, was: Statement, sealed: [Envelope]) -> Bool {

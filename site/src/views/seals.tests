@@ -1,10 +1,13 @@
 // She seals Treats in March, and then corrects February.
-import test_tabs { BrowserTab }
-import ../helpers { cards, open_envelopes, small_budget, todays_figures, type_in_cell }
+import test_tabs { BrowserTab, css, open_blank_tab }
+import ../helpers {
+  cards, food, grid_lines, harbor, now, open_envelopes, small_budget, todays_figures, type_in_cell,
+}
 
 with test_tabs
 
 // Lines of the "Spent" grid.
+const rent_line = 3
 const food_line = 4
 const treats_line = 6
 
@@ -43,4 +46,64 @@ test "a sealed envelope gives no more than it gave just before, and may give les
     expect cards(tab).contains("Treats {treats}")
     expect todays_figures(tab).contains(" $1,200.00 {reserve} ")
   }
+}
+
+test "once it's unsealed it covers new overspending, but never what it was spared" {
+  tab = open_with_no_treats_bought()
+  tab.click("Protect Treats")
+  type_in_cell(tab, food_line, 1, "700")
+  tab.click("Protect Treats")
+  type_in_cell(tab, rent_line, 1, "990")
+  expect cards(tab).contains("Treats $200.00")
+  type_in_cell(tab, food_line, 1, "730")
+  expect cards(tab).contains("Treats $170.00")
+  expect todays_figures(tab).ends_with(" $4,350.00 $7,780.00")
+}
+
+test "a lower starting reserve doesn't raid a sealed envelope either" {
+  // February's 50 of spending money just covers Food, until the pay comes up short by that much.
+  var thin = small_budget()
+  thin.books.edit_month(now - 1).spent = Map.of_pairs([(food, 450_00)])
+  thin.books.edit_month(now - 1).pay = 1700_00
+  thin.set_received(now - 1, harbor, 0)
+  tab = open_envelopes(thin)
+  for button in ["Protect Treats", "Settings"] { tab.click(button) }
+  tab.type("Starting reserve", "1650")
+  tab.click("Save")
+  tab.click("Left")
+  expect grid_lines(tab, 1)[1] == "Reserve ▲ -50" and grid_lines(tab, 1)[6] == "Treats 100"
+}
+
+// The first release saved this, with no limits. Treats gave 100 in February, and is sealed from
+// March.
+const raided_before_sealing = `{"books":{"start":24325,"opening_reserve":500000,"opening_tax":0,`
+  + `"rules":{"pay":200000,"tax_rate":25,"envelopes":[`
+  + `{"id":3,"name":"Rent","goal":{"monthly":100000},"is_protected":true},`
+  + `{"id":4,"name":"Food","goal":{"monthly":40000},"is_protected":false},`
+  + `{"id":5,"name":"Insurance","goal":{"yearly":[60000,5]},"is_protected":true},`
+  + `{"id":6,"name":"Treats","goal":{"monthly":10000},"is_protected":true}]},`
+  + `"entries":[[24325,{"received":[[2,400000]],"spent":[[3,100000],[4,70000],[6,0],[1,30000]],`
+  + `"wanted":[],"rules":{"pay":200000,"tax_rate":25,"envelopes":[`
+  + `{"id":3,"name":"Rent","goal":{"monthly":100000},"is_protected":true},`
+  + `{"id":4,"name":"Food","goal":{"monthly":40000},"is_protected":false},`
+  + `{"id":5,"name":"Insurance","goal":{"yearly":[60000,5]},"is_protected":true},`
+  + `{"id":6,"name":"Treats","goal":{"monthly":10000},"is_protected":false}]}}],`
+  + `[24326,{"received":[[2,80000]],"spent":[],"wanted":[]}]]},`
+  + `"clients":[{"id":2,"name":"Harbor","is_former":false}],`
+  + `"expected":[[[24325,2],440000],[[24326,2],200000],[[24329,2],1200000]],`
+  + `"cushion":50000,"horizon":4,"currency":"usd","next_id":7,"is_sample":false}`
+
+test "a budget that was saved with a raid on a sealed envelope opens with the same figures" {
+  tab = open_blank_tab()
+  tab.store(:local, "budget", raided_before_sealing)
+  tab.visit("/")
+  expect todays_figures(tab) == "$1,850.00 $1,850.00 $300.00 $1,200.00 $4,450.00 $7,800.00"
+}
+
+test "and so it does when it's restored over a budget in which that envelope gave nothing" {
+  tab = open_with_no_treats_bought()
+  for button in ["Protect Treats", "More", "Backup…"] { tab.click(button) }
+  tab.add_file("backup.json", "application/json", raided_before_sealing.bytes)
+  tab.type(css("input[type=file]"), "backup.json")
+  expect todays_figures(tab) == "$1,850.00 $1,850.00 $300.00 $1,200.00 $4,450.00 $7,800.00"
 }
