@@ -1,6 +1,11 @@
 // She types a payment under Received that was expected in another month.
 import test_tabs { BrowserTab, css }
-import ../helpers { grid_lines, open_with, small_budget, steady_pay, todays_figures, type_in_cell }
+import ../rules/backup
+import ../rules/budget { Budget }
+import ../rules/money
+import ../helpers {
+  grid_lines, harbor, now, open_with, small_budget, steady_pay, todays_figures, type_in_cell,
+}
 
 with test_tabs
 
@@ -48,4 +53,38 @@ test "a late payment that she types in is no longer waited for" {
 
   type_in_cell(tab, received, 2, "2,400")
   expect offered(tab).is_empty() and waiting(tab).is_empty()
+}
+
+// All that Harbor has paid, and all that they still owe.
+fn paid_and_owed(saved: Budget) -> Int {
+  List
+    .filled_by(14, at => now - 1 + at)
+    .sum(month => saved.received(month, harbor) + saved.still_expected(month, harbor))
+}
+
+test "whichever payment comes, in whichever month, it's counted once and naming it leaves today alone" {
+  set_time_limit(120s)
+  (typed_in, due, name) = each(
+    (now - 1, now, "March"),
+    (now - 1, now + 3, "June"),
+    (now, now - 1, "February"),
+    (now, now + 3, "June"),
+  )
+  small = small_budget()
+  paid = small.still_expected(due, harbor) + each(0, small.still_expected(typed_in, harbor))
+  tab = open_with(small)
+  type_in_cell(
+    tab,
+    received,
+    typed_in - now + 2,
+    money.write(small.received(typed_in, harbor) + paid),
+  )
+  today = todays_figures(tab)
+  if not offered(tab).is_empty() {
+    tab.click(offered(tab).first_where(it => it.starts_with(name)) else name)
+  }
+
+  saved = backup.read(tab.stored(:local, "budget") else "") else panic("it was saved")
+  expect saved.still_expected(due, harbor) == 0 and paid_and_owed(saved) == paid_and_owed(small)
+  expect todays_figures(tab) == today
 }
