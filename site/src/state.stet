@@ -6,8 +6,10 @@ import extra/undo { History }
 import widgets/toasts
 import ./rules/backup
 import ./rules/budget { Budget, Refusal }
+import ./rules/lines { Entry }
 import ./rules/months { Month }
 import ./rules/outlook
+import ./rules/payments { Rise }
 import ./rules/sample
 import ./rules/seals
 
@@ -64,6 +66,22 @@ pub fn change(make_change: pure fn(edit Budget, Month) fails Refusal) -> ignorab
   })
 }
 
+// Saves what she has typed in a grid. If that's one Received cell, and it has gone up, and it may
+// be another month's payment, this returns the rise.
+pub fn enter(entries: [Entry]) -> Rise? {
+  @store.read_again()
+  rise = if entries is [only] { payments.rise_of(@saved, only) } else { none }
+  change((budget, _) => for entry in entries { lines.enter(edit budget, entry) })
+  if payments.months_to_offer(@saved, @now, try rise).is_empty() { none } else { rise }
+}
+
+// This adds no step to the history, so one Undo takes back both the amount and her answer.
+pub fn match_payment(rise: Rise, due: Month) {
+  @store.change(it => payments.match_up(edit it, rise, due)) catch refusal {
+    toasts.show(explain(refusal), kind: :error)
+  }
+}
+
 // The other budget owes nothing to this one's seals.
 pub fn replace_with(other: Budget) { _ = save((budget, _) => budget = other) }
 
@@ -100,4 +118,5 @@ table explain(refusal: Refusal) -> Str {
   :no_such_envelope   => "That envelope has been removed, so nothing was recorded."
   :has_spending       => "It has spending this month. Clear that first, or remove it next month."
   :has_later_spending => "It has spending in a later month. Is this device's date right?"
+  :amount_has_changed => "That amount has been changed in another tab, so no payment was moved."
 }

@@ -37,7 +37,12 @@ pub data Budget {
 pub Budget is Json
 
 // Why a change was turned down.
-pub type Refusal = too_large | has_spending | has_later_spending | no_such_envelope
+pub type Refusal =
+  | too_large
+  | has_spending
+  | has_later_spending
+  | no_such_envelope
+  | amount_has_changed
 
 pub fn add(a: Cents, b: Cents) -> Cents { Cents.of(a + b) else fail Refusal.too_large }
 

@@ -11,6 +11,7 @@ import ./lines { Entry, Subject }
 import ./money { Cents }
 import ./months { MonthOfYear }
 import ./outlook { Outlook }
+import ./payments
 import ./planning
 import ./seals
 import ./settings { Settings }
@@ -37,6 +38,7 @@ type Near = Int where -3 <= it < pages_ahead
 // What she does. A place counts through the envelopes as they're ranked at the time.
 type Step =
   | receive(Ago, Small)
+  | receive_and_name(Ago, Small, Place)
   | hope(Ahead, Small)
   | spend(Place, Small)
   | type_spent(Ago, Place, Small)
@@ -236,6 +238,34 @@ fn Both.hold_back(edit self, at: Int, before: Page) {
   }
 }
 
+// She types more on the page at `at`, and says that it was one of the payments that she's offered.
+fn Both.name_payment(edit self, at: Int, amount: Small, place: Place) {
+  @pages[at].received += amount
+  entry = Entry { subject: :received(client), month: start + at, amount: @pages[at].received }
+  rise = payments.rise_of(@real, entry) else panic("it has gone up")
+  lines.enter(edit @real, entry)
+
+  owing = List
+    .filled_by(@pages.size, it => it)
+    .filter(it => it != at and @pages[it].hoped > @pages[it].received)
+  offered = if @pages[at].received > @pages[at].hoped {
+    owing
+  } else {
+    owing.filter(it => it < @present)
+  }
+
+  expect payments.months_to_offer(@real, start + @present, rise).map(it => it - start) == offered
+  if offered.is_empty() { return }
+
+  due = offered[place % offered.size]
+  payments.match_up(edit @real, rise, start + due)
+  for _ in 0..amount {
+    if @pages[due].hoped == @pages[due].received { break }
+    @pages[due].hoped -= 1
+    @pages[at].hoped += 1
+  }
+}
+
 fn Both.make_change(edit self, step: Step) {
   (present, now, count) = (@present, start + @present, @pages[@present].jars.size)
   match step {
@@ -243,6 +273,9 @@ fn Both.make_change(edit self, step: Step) {
       at = max(0, present - ago)
       @pages[at].received += amount
       @enter(:received(client), at, @pages[at].received)
+    }
+    :receive_and_name(ago, amount, place) => if amount > 0 {
+      @name_payment(max(0, present - ago), amount, place)
     }
     :hope(ahead, amount) => {
       @enter(:expected(client), present + ahead, amount)
@@ -386,6 +419,10 @@ fn expect_same_books(both: Both) {
     + so_far.sum(it => it.received - it.jars.sum(jar => jar.spent))
   available = (money - tax - bills).clamp(0, everyday)
   expect seen.today == Today { reserve, tax, bills, everyday, money, available }
+
+  for at, it in both.pages {
+    expect both.real.expected_from(start + at, client) == it.hoped
+  }
 
   expect ([seen.month_end] + seen.coming[..pages_ahead]).map(real_figures)
     == worked_out(both.pages, both.present)[both.present..].map(plain_figures)

@@ -1,12 +1,14 @@
 // The dialog that's open, which any part of the page can ask for.
 import ../rules/budget { Client }
 import ../rules/envelopes { Envelope }
+import ../rules/payments { Rise }
 import ../rules/settings
 import ../state
 import ./backup_dialog { BackupDialog }
 import ./client_dialog { ClientDialog }
 import ./envelope_dialog { EnvelopeDialog }
 import ./help_dialog { HelpDialog }
+import ./payment_dialog { PaymentDialog }
 import ./settings_dialog { SettingsDialog }
 import ./spend_dialog { SpendDialog }
 
@@ -15,6 +17,7 @@ pub type Task =
   | client(Client?)
   | envelope(Envelope?)
   | spend(Envelope)
+  | payment(Rise)
   | settings
   | new_budget
   | backup
@@ -27,7 +30,7 @@ pub fn open(chosen: Task) {
   @current = chosen
 }
 
-fn close() { @current = none }
+pub fn close() { @current = none }
 
 pub view OpenDialog() {
   shown = @current else return
@@ -45,6 +48,7 @@ pub view OpenDialog() {
       current={settings.of(state.saved, state.now)}
       on.close={close()}
     />
+    :payment(rise) => <PaymentDialog rise={rise} on.close={close()}/>
     :backup => <BackupDialog on.close={close()}/>
     :help => <HelpDialog on.close={close()}/>
     :spend(envelope) => <SpendDialog key={envelope.id} envelope={envelope} on.close={close()}/>

@@ -15,7 +15,7 @@ pub view Income() {
       <hgroup>
         <h2>"Income"</h2>
         <p>
-          "Type or paste amounts before tax. What a client pays counts against what you expected that month."
+          "Type or paste amounts before tax. What a client pays counts against what you expected that month, unless you say it was another month's."
         </p>
       </hgroup>
       <button class="small" on.click={dialogs.open(:client(none))}>

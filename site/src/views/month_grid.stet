@@ -33,11 +33,25 @@ pub view MonthGrid(label: Str, shown: List<Line>, first: Month) {
 
   fn save(edits: List<grid.Edit<Row>>) {
     entries = edits.flat_map(it => entries_of(it, shown, first))
-    state.change((budget, _) => for entry in entries { lines.enter(edit budget, entry) })
+    if state.enter(entries) is some(rise) { dialogs.open(:payment(rise)) }
+  }
+
+  // The grid leaves out a pasted cell that's unchanged, so `save` can take several for one. This
+  // hears the paste just after it.
+  fn ask_nothing_of_several(paste: TextEvent) {
+    block = @cursor.block else return
+    fills_block = block.top < block.bottom or block.left < block.right
+    if fills_block or paste.text.has('\t') or paste.text.lines().size > 1 { dialogs.close() }
   }
 
   <MarkKey shown={shown}/>
-  <grid.Grid table={@table} cursor={@cursor} label={label} class="month-grid pin-first">
+  <grid.Grid
+    table={@table}
+    cursor={@cursor}
+    label={label}
+    class="month-grid pin-first"
+    on.paste={ask_nothing_of_several(event)}
+  >
     view cell(row, field) {
       line = line_of(shown, row) else return
       if column_of(field) is some(column) {

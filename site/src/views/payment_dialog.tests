@@ -1,10 +1,11 @@
 // She types a payment under Received that was expected in another month.
-import test_tabs { BrowserTab, css }
+import json
+import test_tabs { BrowserTab, css, in_row, open_blank_tab, open_tab }
 import ../rules/backup
 import ../rules/budget { Budget }
 import ../rules/money
 import ../helpers {
-  grid_lines, harbor, now, open_with, small_budget, steady_pay, todays_figures, type_in_cell,
+  cell, grid_lines, harbor, now, open_with, small_budget, steady_pay, todays_figures, type_in_cell,
 }
 
 with test_tabs
@@ -87,4 +88,90 @@ test "whichever payment comes, in whichever month, it's counted once and naming 
   saved = backup.read(tab.stored(:local, "budget") else "") else panic("it was saved")
   expect saved.still_expected(due, harbor) == 0 and paid_and_owed(saved) == paid_and_owed(small)
   expect todays_figures(tab) == today
+}
+
+test "pasting several cells asks nothing, even if only one of them changes" {
+  (first, text) = each((1, "4100\t12800"), (1, "4000\t12800"), (2, "12800\t50"))
+  tab = open_with(small_budget())
+  tab.click(cell(received, first))
+  tab.paste(css("[role=grid]"), text)
+  expect offered(tab).is_empty() and tab.texts(cell(received, 2)) == ["12,800"]
+}
+
+test "nor does pasting one amount over several cells" {
+  tab = open_with(small_budget())
+  tab.click(cell(received, 1))
+  tab.press("shift+right")
+  tab.paste(css("[role=grid]"), "4000")
+  expect offered(tab).is_empty() and grid_lines(tab, 2)[0] == "Received 4,000 4,000"
+  expect tab.is_focused(css("[role=grid]"))
+}
+
+test "pasting one cell asks" {
+  tab = open_with(small_budget())
+  tab.click(cell(received, 2))
+  tab.paste(css("[role=grid]"), "12800\r\n")
+  expect offered(tab) == [february, june, "None of these"]
+}
+
+test "the amount is kept and Expected is left alone, if she chooses none or dismisses the question" {
+  way = each("click", "escape", "enter", "reload")
+  tab = open_with(small_budget())
+  type_in_cell(tab, received, 2, "5,800")
+  match way {
+    "click" => tab.click("None of these")
+    "reload" => tab.reload()
+    else => tab.press(way)
+  }
+
+  expect offered(tab).is_empty() and expected(tab) == "Expected 4,400 2,000 - - 12,000"
+  expect steady_pay(tab) == "$3,925.00" and tab.texts(css(".limit mark")) == ["May 2027"]
+}
+
+test "lowering or clearing what was received asks nothing, and nor does raising what's expected" {
+  tab = open_with(small_budget())
+  for (line, month, typed) in [(received, 2, "700"), (received, 1, ""), (4, 2, "9000")] {
+    type_in_cell(tab, line, month, typed)
+    expect offered(tab).is_empty()
+  }
+}
+
+test "she's asked on a touch screen too, where tapping another cell keeps the amount" {
+  tab = open_blank_tab()
+  tab.add_touch_screen()
+  tab.store(:local, "budget", json.encode(small_budget()))
+  tab.visit("/")
+  tab.tap(cell(received, 2))
+  tab.type(css(".month-grid input"), "1200")
+  tab.tap(cell(received, 1))
+  tab.tap(february)
+  expect waiting(tab) == ["$1,200.00"]
+}
+
+test "a payment that another tab has put off meanwhile is offered in its new month" {
+  tab = open_with(small_budget())
+  type_in_cell(tab, received, 2, "2,400")
+  other = open_tab("/")
+  other.click(in_row("$400.00 from Harbor", "Expect in April"))
+  expect offered(tab) == ["April 2027, $400.00 outstanding", june, "None of these"]
+}
+
+test "no payment is moved if another tab has changed the amount meanwhile" {
+  tab = open_with(small_budget())
+  type_in_cell(tab, received, 2, "12,800")
+  tab.store(:local, "budget", json.encode(small_budget()), is_heard: false)
+  tab.click(june)
+  expect tab.is_visible("That amount has been changed in another tab, so no payment was moved.")
+  tab.reload()
+  expect expected(tab) == "Expected 4,400 2,000 - - 12,000"
+}
+
+test "the rise is counted from what's saved, even if this tab hasn't heard of it yet" {
+  tab = open_with(small_budget())
+  var newer = small_budget()
+  newer.set_received(now, harbor, 1100_00)
+  tab.store(:local, "budget", json.encode(newer), is_heard: false)
+  type_in_cell(tab, received, 2, "1,200")
+  tab.click(february)
+  expect waiting(tab) == ["$300.00", "$900.00"]
 }
