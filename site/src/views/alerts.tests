@@ -1,9 +1,9 @@
-import test_tabs { css }
+import test_tabs { BrowserTab, css }
 import ../rules/envelopes { Envelope }
 import ../rules/planning
 import ../helpers {
-  food, having_spent, now, open_envelopes, open_with, small_budget, steady_pay, todays_figures,
-  type_in_cell,
+  cards, food, having_spent, now, open_envelopes, open_with, small_budget, steady_pay,
+  todays_figures, treats, type_in_cell,
 }
 
 with test_tabs
@@ -91,4 +91,46 @@ test "a bill that's due this month is flagged if it hasn't been saved for" {
 
   expect open_with(sudden).texts(css(".alerts li")).last()
     == "Insurance will be $150.00 short when it's due in March 2027."
+}
+
+fn missing_money(tab: BrowserTab, place: Str) -> List<Text> {
+  tab.texts(css(place)).filter(it => it.contains("isn't there"))
+}
+
+test "she's told how much tax and protected money isn't there, before she spends it and after" {
+  (name, amount, warning): (Text, Text, Text?) = each(
+    (
+      "Food",
+      "7,929.75",
+      "$2,400.00 of your tax and protected money isn't there, of which $1,100.00 is tax.",
+    ),
+    ("Treats", "6,000", "$470.25 of your tax and protected money isn't there. None of it is tax."),
+    ("Treats", "5,400", none),
+  )
+  told: List<Text> = if warning is some(text) { [text] } else { [] }
+  tab = open_envelopes(small_budget())
+  tab.click("Spend from {name}")
+  tab.type("Amount", amount)
+  expect missing_money(tab, "dialog p") == told and missing_money(tab, ".alerts li").is_empty()
+
+  tab.click("Record it")
+  for screen in ["Envelopes", "Income and pay"] {
+    tab.click(screen)
+    expect missing_money(tab, ".alerts li") == told
+    expect tab.texts(css(".alerts li")).any(it => it.starts_with("Your reserve is overdrawn by"))
+  }
+}
+
+test "while tax is short, today's figure and its card both say so, and keep their amounts" {
+  tab = open_envelopes(having_spent(food, 7929_75))
+  expect todays_figures(tab) == "$0.00 $1,000.00 $300.00 $1,200.00 -$2,400.00 $100.00"
+  expect cards(tab).starts_with("Tax $1,200.00 Rent $1,000.00 Food $0.00 Insurance $300.00")
+  expect tab.texts(css(".today .part.tax dt")) == ["Tax, of which $1,100.00 isn't there"]
+  expect missing_money(tab, ".news") == ["$1,100.00 isn't there"]
+  expect tab.texts(css(".envelope.tax .alarming")) == ["$1,100.00 isn't there"]
+}
+
+test "neither does while only protected money is short" {
+  tab = open_envelopes(having_spent(treats, 6000_00))
+  expect tab.texts(css(".today .part.tax dt")) == ["Tax"] and missing_money(tab, ".news").is_empty()
 }
