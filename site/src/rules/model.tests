@@ -16,7 +16,7 @@ import ./planning
 import ./seals
 import ./settings { Settings }
 import ./today { Today }
-import ./warnings
+import ./warnings { Shortfall }
 
 const start = months.of(2027, 1)
 const client = 2
@@ -559,6 +559,42 @@ test "the preview of a purchase shows what it then does to each balance" (
 
   if page.reserve != before.reserve { changes.push((none, before.reserve, page.reserve)) }
   expect preview.map(it => (it.id, it.before, it.after)) == changes
+}
+
+// Puts all her money back in the sealed jars, with tax first, and counts what they then lack.
+fn lacking(page: Page) -> Shortfall? {
+  var left = page.reserve + page.jars.sum(jar => jar.held), short = Shortfall { amount: 0, tax: 0 }
+  for jar in page.jars.filter(it => it.is_protected) {
+    for _ in 0..jar.held {
+      left -= 1
+      if left >= 0 { continue }
+      short.amount += 1
+      if jar.id == envelopes.tax.id { short.tax += 1 }
+    }
+  }
+
+  if short.amount > 0 { short } else { none }
+}
+
+fn shortfall_told(both: Both) -> Shortfall? {
+  for warning in warnings.of(both.seen(), both.real.cushion) {
+    if warning is :money_missing(short) { return short }
+  }
+
+  none
+}
+
+test "she's told just how much tax and protected money isn't there" (
+  steps: List<Step>,
+  opening: Small,
+  place: Place,
+  amount: Small,
+) {
+  var both = after([Step.set_opening(opening), :receive(0, 200)] + steps)
+  for _ in 0..3 {
+    both.take_step(:spend(place, amount))
+    expect shortfall_told(both) == lacking(both.so_far()[both.present])
+  }
 }
 
 // Loading refuses repeated ids, so this also shows that her changes never make any.

@@ -1,9 +1,13 @@
 // What she should be told about, today or up to the horizon.
-import ./ledger { Statement }
+import ./ledger { Holdings, Statement }
 import ./months { Month }
 import ./outlook { Outlook }
 
+// How much of her tax and protected money isn't there, and how much of that is tax.
+pub data Shortfall { amount: Int, tax: Int }
+
 pub type Warning =
+  | money_missing(Shortfall)
   | overdrawn(amount: Int)
   | pay_short(missing: Int)
   | pay_too_low(missing: Int)
@@ -12,6 +16,11 @@ pub type Warning =
   | bill_short(name: Text, month: Month, missing: Int)
 
 pub fn of(seen: Outlook, cushion: Int) -> List<Warning> {
+  // Whatever is shown as tax or protected money is really there, or else she's told how much isn't.
+  spec held = seen.this_month().closing
+  claim is_backed(held, Shortfall { amount: 0, tax: 0 })
+    or any warning in result { warning is :money_missing(short) and is_backed(held, short) }
+
   var found = of_today(seen.this_month())
   ahead = seen.coming[..seen.incomes.size]
   if ahead.first_where(it => it.pay < it.sheet.pay) is some(dry) {
@@ -21,6 +30,19 @@ pub fn of(seen: Outlook, cushion: Int) -> List<Warning> {
   }
 
   found + short_bills(seen.month_end) + ahead.flat_map(short_bills)
+}
+
+spec fn is_backed(held: Holdings, short: Shortfall) -> Bool {
+  real = max(0, held.worth())
+  put_by(held) - short.amount <= real and tax_money(held) - short.tax <= real
+}
+
+spec fn put_by(held: Holdings) -> Int {
+  held.pots.sum(pot => if pot.envelope.goal is :tax or pot.envelope.is_protected { pot.balance } else { 0 })
+}
+
+spec fn tax_money(held: Holdings) -> Int {
+  held.pots.sum(pot => if pot.envelope.goal is :tax { pot.balance } else { 0 })
 }
 
 fn of_today(statement: Statement) -> List<Warning> {

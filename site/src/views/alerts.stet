@@ -1,6 +1,6 @@
 // Warnings, which show on both screens.
 import icons { Icon }
-import ../rules/warnings { Warning }
+import ../rules/warnings { Shortfall, Warning }
 import ../show
 import ../state
 
@@ -20,6 +20,7 @@ pub view Alerts() {
 
 fn describe(warning: Warning) -> Text {
   match warning {
+    :money_missing(short) => describe_shortfall(short)
     :overdrawn(amount) => "Your reserve is overdrawn by {show.money(amount)}. From next month, income repays that before you're paid."
     :pay_short(missing) =>
       "This month's pay is {show.money(missing)} short. It's topped up as income arrives."
@@ -30,4 +31,10 @@ fn describe(warning: Warning) -> Text {
     :bill_short(name, month, missing) =>
       "{name} will be {show.money(missing)} short when it's due in {show.month_and_year(month)}."
   }
+}
+
+pub fn describe_shortfall(short: Shortfall) -> Text {
+  missing = "{show.money(short.amount)} of your tax and protected money isn't there"
+  if short.tax == 0 { return "{missing}. None of it is tax." }
+  "{missing}, of which {show.money(short.tax)} is tax."
 }
