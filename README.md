@@ -12,7 +12,6 @@ It's written in Stet, whose pages are experimental. It has only been tried in Ch
 
 The spec doesn't settle these. Each says what the page does now, and what it could do instead. The first four can hurt her though every claim holds, so please answer them before a release.
 
-2. **What should happen when she overspends by more than the lower envelopes and the reserve hold?** The reserve goes below zero, with a warning, and tax and protected envelopes keep their figures. So the page can show $1,200 of tax money when she has $100 in all, and more important envelopes that aren't protected are left alone. It could take from those first, or say how much of her tax money is gone.
 4. **Should the steady pay allow for what the envelopes need?** It only looks at the reserve, and the forecast spends no more than an envelope holds. If the pay is too low for rent and food, she isn't warned until that month begins, and living as usual would then empty the reserve early. The page could warn of that beside the pay.
 5. **Is a reserve of exactly zero "empty"?** With no cushion, the steady pay may leave it at zero. It could keep a cent instead.
 6. **Should "Available to spend today" include protected envelopes?** It includes every monthly one, so it has the rent until that's paid.
@@ -43,6 +42,7 @@ The rules are in site/src/rules/, which has no vars or views. These are proved f
 | Spending comes out of the envelope that it was recorded for. Spending money also takes any from an envelope that the month doesn't have. A purchase is refused only if its envelope is gone or its total would be too large. | ledger, books, planning |
 | Today's figures are worked out from the books alone, and typing, postponing or dropping expected income never changes those. Nothing is available beyond her real money, less the tax envelope and the envelopes for yearly bills. | outlook, today, lines, budget |
 | Overspending is only taken from less important envelopes, and from each only when those below it have nothing to give, or have given all that a later seal allows. The reserve comes last. No envelope ends a month below zero, or takes more than it overspent. | overspending, ledger, books |
+| If her money in all, taken as zero when it's below, is less than the tax and protected envelopes hold, the warnings say by how much, and how much of that is tax. Tax is the last to go. | shortfall, warnings |
 | Each envelope opens a month with what it had left, even if it was moved or changed, and a new one opens empty. | ledger, books |
 | She gets her whole pay or else all that the reserve has. Each envelope asks for its usual amount or the one typed for that month, and none gets any until those above it have all they asked for. | ledger, books |
 | A yearly bill asks for what's missing, spread over the months until it's due. Spending in the five months before then counts toward it, and earlier spending doesn't. | envelopes, ledger, books |
@@ -65,7 +65,7 @@ Where the proofs stop:
 
 The rest is only tested:
 
-- **Against a plain model** that moves one cent at a time, on generated histories with yearly bills, amounts typed for one month and corrections to past months. It compares every month's balances, today's figures, the next six months' forecast, the steady pay and the preview of a purchase. This covers adding, changing, ranking and removing envelopes, and what the forecast expects her to spend. Each history must also load again once it's saved. The model has one client, and only moves a payment when she says which one she typed.
+- **Against a plain model** that moves one cent at a time, on generated histories with yearly bills, amounts typed for one month and corrections to past months. It compares every month's balances, today's figures, the next six months' forecast, the steady pay, the money that's said to be missing and the preview of a purchase. This covers adding, changing, ranking and removing envelopes, and what the forecast expects her to spend. Each history must also load again once it's saved. The model has one client, and only moves a payment when she says which one she typed.
 - **By examples:** the list of awaited payments, the two "if" figures, the warnings, reading typed amounts, a clock that has gone back, and refusing other damage to a backup.
 - **By page tests:** the figures, grids and chart that the page shows, and its dialogs, dragging, copying, undo, the keys in the chart, two open tabs, the turn of a month, a wrong date and a phone's screen.
 
@@ -76,7 +76,7 @@ The rest is only tested:
 - **It looks 1 to 12 months ahead,** and says so when the last of them is the limit.
 - **What a client pays counts against what was expected from them that month,** unless she says that it was another month's payment. Whatever is missing when the month ends is late, and isn't counted on until it arrives or she moves it.
 - **She's asked which payment it was** when she raises one Received cell and it could be another month's. The amount is recorded whatever she answers, and one Undo takes back both. She can name one payment for each rise. **Lowering a cell, or pasting several, asks nothing,** so after those she has to correct Expected herself.
-- **If overspending is more than the lower envelopes and the reserve hold,** the reserve goes below zero. That comes off what's available. Income in the same month still tops up a pay that was short, and from the next month it repays the reserve before any pay.
+- **If overspending is more than the lower envelopes and the reserve hold,** the reserve goes below zero. That comes off what's available. Income in the same month still tops up a pay that was short, and from the next month it repays the reserve before any pay. Tax and protected envelopes keep their figures, so if she has less than they hold, a warning says how much isn't there, and **Spend** gives it beforehand. While tax is short, today's tax figure and its card say so too.
 - **Protection guards an envelope from others.** It can still be overspent itself.
 - **A seal also holds when she corrects an earlier month,** or the starting money in Settings. The envelope gives no more in any month than it did just before, and the rest comes from the next envelopes and then the reserve. Once it's unsealed it covers new overspending in those months again, but never what it was spared. Undo and a restored backup bring back a budget just as it was, with any raids that it had.
 - **When she removes an envelope,** what it began the month with goes back to the reserve, and its share of this month's pay goes to the envelopes below it.

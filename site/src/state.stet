@@ -12,6 +12,7 @@ import ./rules/outlook
 import ./rules/payments { Rise }
 import ./rules/sample
 import ./rules/seals
+import ./rules/shortfall
 
 pub var clock_month = month_by_clock()
 
@@ -32,6 +33,7 @@ pub live is_unreadable = @store.is_unreadable
 pub live now: Month = max(@clock_month, @saved.books.start)
 pub live rules = @saved.books.rules_in(@now)
 pub live seen = outlook.of(@saved, @now)
+pub live missing_tax = shortfall.of(@seen.this_month().closing)?.tax else 0
 
 // The grids can go back to the budget's first month, and on until they end with the forecast.
 var wanted_first: Int = @clock_month - 3

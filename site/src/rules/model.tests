@@ -15,8 +15,9 @@ import ./payments
 import ./planning
 import ./seals
 import ./settings { Settings }
+import ./shortfall { Shortfall }
 import ./today { Today }
-import ./warnings { Shortfall }
+import ./warnings
 
 const start = months.of(2027, 1)
 const client = 2
@@ -592,8 +593,12 @@ test "she's told just how much tax and protected money isn't there" (
 ) {
   var both = after([Step.set_opening(opening), :receive(0, 200)] + steps)
   for _ in 0..3 {
+    jars = both.pages[both.present].jars
+    id = jars[place % jars.size].id
+    preview = planning.shortfall_after_spending(both.real.books, start + both.present, id, amount)
     both.take_step(:spend(place, amount))
     expect shortfall_told(both) == lacking(both.so_far()[both.present])
+    expect preview == shortfall_told(both)
   }
 }
 

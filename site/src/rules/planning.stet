@@ -6,6 +6,7 @@ import ./envelopes { Envelope, Goal }
 import ./forms { to_save }
 import ./money { Cents }
 import ./months { Month }
+import ./shortfall { Shortfall }
 import ./today
 
 // Draws `pay` in this month and every later one, including any that she had typed over.
@@ -222,4 +223,11 @@ pub fn effects_of_spending(books: Books, now: Month, id: Int, amount: Cents) -> 
   }
 
   effects
+}
+
+// It's none too if the spending would be refused.
+pub fn shortfall_after_spending(books: Books, now: Month, id: Int, amount: Cents) -> Shortfall? {
+  var tried = copy books
+  spend(edit tried, now, id, amount) catch _ { return none }
+  shortfall.of(tried.holdings(now))
 }

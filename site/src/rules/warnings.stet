@@ -1,10 +1,8 @@
 // What she should be told about, today or up to the horizon.
-import ./ledger { Holdings, Statement }
+import ./ledger { Statement }
 import ./months { Month }
 import ./outlook { Outlook }
-
-// How much of her tax and protected money isn't there, and how much of that is tax.
-pub data Shortfall { amount: Int, tax: Int }
+import ./shortfall { Shortfall, is_backed }
 
 pub type Warning =
   | money_missing(Shortfall)
@@ -18,8 +16,10 @@ pub type Warning =
 pub fn of(seen: Outlook, cushion: Int) -> List<Warning> {
   // Whatever is shown as tax or protected money is really there, or else she's told how much isn't.
   spec held = seen.this_month().closing
-  claim is_backed(held, Shortfall { amount: 0, tax: 0 })
-    or any warning in result { warning is :money_missing(short) and is_backed(held, short) }
+  claim if held.is_covered() {
+    is_backed(held, Shortfall { amount: 0, tax: 0 })
+      or any warning in result { warning is :money_missing(short) and is_backed(held, short) }
+  }
 
   var found = of_today(seen.this_month())
   ahead = seen.coming[..seen.incomes.size]
@@ -32,22 +32,10 @@ pub fn of(seen: Outlook, cushion: Int) -> List<Warning> {
   found + short_bills(seen.month_end) + ahead.flat_map(short_bills)
 }
 
-spec fn is_backed(held: Holdings, short: Shortfall) -> Bool {
-  real = max(0, held.worth())
-  put_by(held) - short.amount <= real and tax_money(held) - short.tax <= real
-}
-
-spec fn put_by(held: Holdings) -> Int {
-  held.pots.sum(pot => if pot.envelope.goal is :tax or pot.envelope.is_protected { pot.balance } else { 0 })
-}
-
-spec fn tax_money(held: Holdings) -> Int {
-  held.pots.sum(pot => if pot.envelope.goal is :tax { pot.balance } else { 0 })
-}
-
 fn of_today(statement: Statement) -> List<Warning> {
   var found = List<Warning>()
   (reserve, pay) = (statement.closing.reserve, statement.sheet.pay)
+  if shortfall.of(statement.closing) is some(short) { found.push(:money_missing(short)) }
   if reserve < 0 { found.push(:overdrawn(-reserve)) }
   if statement.pay < pay { found.push(:pay_short(pay - statement.pay)) }
 

@@ -1,6 +1,7 @@
 // Warnings, which show on both screens.
 import icons { Icon }
-import ../rules/warnings { Shortfall, Warning }
+import ../rules/shortfall { Shortfall }
+import ../rules/warnings { Warning }
 import ../show
 import ../state
 
@@ -10,7 +11,7 @@ pub view Alerts() {
   if not @found.is_empty() {
     <ul class="alerts" aria-label="Warnings">
       for at, warning in @found key at {
-        <li class.grave={warning is :overdrawn(_)}>
+        <li class.grave={warning is :money_missing(_) | :overdrawn(_)}>
           <Icon name={icons.triangle_alert}/>{describe(warning)}
         </li>
       }

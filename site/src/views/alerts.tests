@@ -16,6 +16,7 @@ test "spending more than there is overdraws the reserve, and leaves tax and prot
   tab = open_envelopes(having_spent(food, 5929_75))
   expect todays_figures(tab) == "$600.00 $1,000.00 $300.00 $1,200.00 -$400.00 $2,100.00"
   expect tab.texts(css(".alerts li")) == [
+    "$400.00 of your tax and protected money isn't there. None of it is tax.",
     "Your reserve is overdrawn by $400.00. From next month, income repays that before you're paid.",
     "At the pay that you've planned, the reserve runs out in April 2027.",
     "Insurance will be $300.00 short when it's due in May 2027.",
@@ -34,7 +35,8 @@ test "the warning doesn't promise that income will repay the reserve before this
   thin.books.edit_month(now - 1).spent[envelopes.spare.id] = 1350_00
   tab = open_with(thin)
   type_in_cell(tab, 2, 2, "1200")
-  expect tab.texts(css(".alerts li"))[..2] == [
+  expect tab.texts(css(".alerts li"))[..3] == [
+    "$100.00 of your tax and protected money isn't there. None of it is tax.",
     "Your reserve is overdrawn by $100.00. From next month, income repays that before you're paid.",
     "This month's pay is $1,100.00 short. It's topped up as income arrives.",
   ]

@@ -19,7 +19,7 @@ pub view EnvelopeCard(pot: Pot, rank: Size? = none) {
     <p class="holds">{show.money(pot.balance)}</p>
     <div class="level" aria-hidden="true"><span style.width="{percent_full(pot)}%"></span></div>
     <p class="purpose">{purpose(pot)}</p>
-    <p class="news" class.alarming={pot.moved != 0 or pot.added < pot.wanted}>{news(pot)}</p>
+    <p class="news" class.alarming={is_short_of_tax(pot) or pot.moved != 0 or pot.added < pot.wanted}>{news(pot)}</p>
     <div class="actions">
       <button
         class="small"
@@ -103,8 +103,11 @@ fn purpose(pot: Pot) -> Text {
   }
 }
 
+fn is_short_of_tax(pot: Pot) -> Bool { pot.envelope.goal is :tax and state.missing_tax > 0 }
+
 // The one thing about this month that she most needs to know.
 fn news(pot: Pot) -> Text {
+  if is_short_of_tax(pot) { return "{show.money(state.missing_tax)} isn't there" }
   if pot.moved > 0 { return "Overspent by {show.money(pot.moved)}" }
   if pot.moved < 0 { return "Gave {show.money(-pot.moved)} to others" }
   if pot.added < pot.wanted { return "Got {show.money(pot.wanted - pot.added)} too little" }

@@ -5,6 +5,7 @@ import ../rules/money { Cents }
 import ../rules/planning
 import ../show
 import ../state
+import ./alerts { describe_shortfall }
 import ./amount_field { AmountField }
 
 pub view SpendDialog(envelope: Envelope, on.close) {
@@ -39,6 +40,11 @@ pub view SpendDialog(envelope: Envelope, on.close) {
           </li>
         }
       </ul>
+      if @amount is some(cents)
+          and planning.shortfall_after_spending(state.saved.books, state.now, envelope.id, cents)
+            is some(short) {
+        <p class="alert danger" role="alert">{describe_shortfall(short)}</p>
+      }
       <footer>
         <button type="button" on.click={on.close()}>"Cancel"</button>
         <button class="primary" disabled={@amount is none}>"Record it"</button>

@@ -2,9 +2,12 @@
 import ../show
 import ../state
 
-view Part(name: Literal, label: Str, amount: Int) {
-  <div class="part {name}" class.overdrawn={amount < 0}>
-    <dt>{label}</dt>
+view Part(name: Literal, label: Str, amount: Int, missing: Int = 0) {
+  <div class="part {name}" class.overdrawn={amount < 0 or missing > 0}>
+    <dt>
+      {label}
+      if missing > 0 { ", of which " <strong class="danger">"{show.money(missing)} isn't there"</strong> }
+    </dt>
     <dd>{show.money(amount)}</dd>
   </div>
 }
@@ -27,7 +30,7 @@ pub view TodayStrip() {
       <dl class="sum">
         <Part name="everyday" label="Everyday" amount={today.everyday}/>
         <Part name="bills" label="Yearly bills" amount={today.bills}/>
-        <Part name="tax" label="Tax" amount={today.tax}/>
+        <Part name="tax" label="Tax" amount={today.tax} missing={state.missing_tax}/>
         <Part name="reserve" label="Reserve" amount={today.reserve}/>
         <Part name="all" label="All your money" amount={today.money}/>
       </dl>
