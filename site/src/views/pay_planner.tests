@@ -1,6 +1,8 @@
 import test_tabs { BrowserTab, css, role, wait }
 import ../rules/money
-import ../helpers { harbor, now, open_with, small_budget, steady_pay, todays_figures }
+import ../helpers {
+  harbor, now, open_envelopes, open_with, small_budget, steady_pay, todays_figures, type_in_cell,
+}
 
 with test_tabs
 
@@ -140,4 +142,41 @@ test "the chart goes back three months, however old the budget is" {
   var older = small_budget()
   older.books.start -= 10
   expect open_with(older).texts(css(".plot .month"))[..4] == ["Dec", "Jan", "Feb", "Mar"]
+}
+
+fn warnings_on_both_screens(tab: BrowserTab) -> List<Text> {
+  tab.click("Envelopes")
+  found = tab.texts(css(".alerts li"))
+  tab.click("Income and pay")
+  expect tab.texts(css(".alerts li")) == found
+  found
+}
+
+test "a steady pay that can't fill her envelopes says so, and she's warned once she has drawn it" {
+  tab = open_with(small_budget())
+  tab.click("Settings")
+  tab.type("Cushion", "2,300")
+  tab.click("Save")
+  note = "In April 2027, your envelopes ask for $50.00 more than this pay."
+  expect steady_pay(tab) == "$1,600.00"
+  expect tab.texts(css(".answer .gap")) == [note] and tab.texts(css(".verdict .gap")) == [note]
+
+  tab.type("Pay to try", "165000")
+  expect tab.count(css(".gap")) == 0
+  tab.type("Pay to try", "164000")
+  expect tab.texts(css(".gap"))
+    == ["In April 2027, your envelopes ask for $10.00 more than this pay."]
+
+  for button in ["Back to highest", "Draw this from April"] { tab.click(button) }
+  expect steady_pay(tab) == "$1,600.00"
+  expect warnings_on_both_screens(tab)
+    == ["In April 2027, your envelopes ask for $50.00 more than your planned pay of $1,600.00."]
+}
+
+test "a later month that asks for more than her planned pay is named, though the steady pay covers it" {
+  tab = open_envelopes(small_budget())
+  type_in_cell(tab, 4, 5, "900")
+  expect warnings_on_both_screens(tab)
+    == ["In June 2027, your envelopes ask for $50.00 more than your planned pay of $2,000.00."]
+  expect steady_pay(tab) == "$2,500.00" and tab.count(css(".gap")) == 0
 }
