@@ -1,6 +1,7 @@
 // Carries the envelopes into the coming months, on the assumption that they're spent as planned.
 import ./ledger { Holdings, Sheet, Statement }
-import ./money
+import ./money { Cents }
+import ./months { Month }
 import ./steady { Steady }
 
 // Spends what each pot is still expected to, as far as it can. A bill that it can't meet is left
@@ -39,6 +40,21 @@ pub fn run(take start: Holdings, sheets: [Sheet]) -> List<Statement> {
 
   statements
 }
+
+// In `month`, her envelopes ask for `missing` more than the `pay` that's planned for it.
+pub data Gap { month: Month, pay: Cents, missing: Int }
+
+pub spec fn is_enough(statement: Statement) -> Bool { asked(statement) <= statement.sheet.pay }
+
+pub spec fn Gap.is_first_in(self, statements: [Statement]) -> Bool {
+  @missing > 0 and any at, statement in statements {
+    (@month, @pay) == (statement.sheet.month, statement.sheet.pay)
+      and @pay + @missing == asked(statement)
+      and every earlier in 0..at { is_enough(statements[earlier]) }
+  }
+}
+
+spec fn asked(statement: Statement) -> Int { statement.closing.pots.sum(pot => pot.wanted) }
 
 // What each month adds to the reserve before pay is drawn.
 pub fn incomes(sheets: [Sheet]) -> List<Int> {

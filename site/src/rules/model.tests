@@ -6,6 +6,7 @@ import ./backup
 import ./books { Books, Rules }
 import ./budget { Budget }
 import ./envelopes { Envelope, Goal }
+import ./forecast { Gap }
 import ./ledger { Statement }
 import ./lines { Entry, Subject }
 import ./money { Cents }
@@ -560,6 +561,36 @@ test "the preview of a purchase shows what it then does to each balance" (
 
   if page.reserve != before.reserve { changes.push((none, before.reserve, page.reserve)) }
   expect preview.map(it => (it.id, it.before, it.after)) == changes
+}
+
+// The first month of her plan in which the jars ask for more than the pay.
+fn plain_gap(both: Both) -> Gap? {
+  pages = worked_out(both.pages, both.present)
+  for at in both.present + 1..=both.present + both.real.horizon {
+    (pay, asked) =
+      (pages[at].typed_pay else pages[at].usual_pay, pages[at].jars.sum(jar => jar.asked))
+    if asked > pay { return Gap { month: start + at, pay, missing: asked - pay } }
+  }
+
+  none
+}
+
+fn gap_told(both: Both) -> Gap? {
+  for warning in warnings.of(both.seen(), both.real.cushion) {
+    if warning is :pay_will_be_too_low(gap) { return gap }
+  }
+
+  none
+}
+
+test "she's told the first month in which a pay can't fill her envelopes" (
+  steps: List<Step>,
+  pay: Small,
+) {
+  var both = after(steps)
+  expect gap_told(both) == plain_gap(both)
+  both.take_step(:set_future_pay(pay))
+  expect gap_told(both) == plain_gap(both)
 }
 
 // Puts all her money back in the sealed jars, with tax first, and counts what they then lack.

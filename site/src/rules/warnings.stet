@@ -1,4 +1,5 @@
 // What she should be told about, today or up to the horizon.
+import ./forecast { Gap }
 import ./ledger { Statement }
 import ./months { Month }
 import ./outlook { Outlook }
@@ -9,6 +10,7 @@ pub type Warning =
   | overdrawn(amount: Int)
   | pay_short(missing: Int)
   | pay_too_low(missing: Int)
+  | pay_will_be_too_low(Gap)
   | pay_runs_out(month: Month)
   | pay_uses_cushion(month: Month)
   | bill_short(name: Text, month: Month, missing: Int)
@@ -20,6 +22,12 @@ pub fn of(seen: Outlook, cushion: Int) -> List<Warning> {
     is_backed(held, Shortfall { amount: 0, tax: 0 })
       or any warning in result { warning is :money_missing(short) and is_backed(held, short) }
   }
+
+  // Her envelopes never ask for more than a planned pay, unless she's warned of that month or an
+  // earlier one.
+  spec planned = seen.coming[..seen.incomes.size]
+  claim planned.all(forecast.is_enough)
+    or any warning in result { warning is :pay_will_be_too_low(gap) and gap.is_first_in(planned) }
 
   var found = of_today(seen.this_month())
   ahead = seen.coming[..seen.incomes.size]

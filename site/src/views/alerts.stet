@@ -26,6 +26,7 @@ fn describe(warning: Warning) -> Text {
     :pay_short(missing) =>
       "This month's pay is {show.money(missing)} short. It's topped up as income arrives."
     :pay_too_low(missing) => "Your envelopes ask for {show.money(missing)} more than this month's pay, so the last ones go without."
+    :pay_will_be_too_low(gap) => "In {show.month_and_year(gap.month)}, your envelopes ask for {show.money(gap.missing)} more than your planned pay of {show.money(gap.pay)}."
     :pay_runs_out(month) =>
       "At the pay that you've planned, the reserve runs out in {show.month_and_year(month)}."
     :pay_uses_cushion(month) => "At the pay that you've planned, the reserve is below its cushion in {show.month_and_year(month)}."
