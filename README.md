@@ -12,7 +12,6 @@ It's written in Stet, whose pages are experimental. It has only been tried in Ch
 
 The spec doesn't settle these. Each says what the page does now, and what it could do instead. The first four can hurt her though every claim holds, so please answer them before a release.
 
-4. **Should the steady pay allow for what the envelopes need?** It only looks at the reserve, and the forecast spends no more than an envelope holds. If the pay is too low for rent and food, she isn't warned until that month begins, and living as usual would then empty the reserve early. The page could warn of that beside the pay.
 5. **Is a reserve of exactly zero "empty"?** With no cushion, the steady pay may leave it at zero. It could keep a cent instead.
 6. **Should "Available to spend today" include protected envelopes?** It includes every monthly one, so it has the rent until that's paid.
 7. **If the clock goes back, should the page go back too?** It does, and leaves what she recorded in the later month out of her money until that month comes again. Changes that she made to its rules wait for it too. It could stay in the latest month that has entries, but then a date that was once wrongly ahead would hold it there.
@@ -50,6 +49,7 @@ The rules are in site/src/rules/, which has no vars or views. These are proved f
 | When she raises a Received cell, she's offered just that client's late payments in other months, or all that they have outstanding in other months if the cell now has more than was expected, oldest first. Choosing one moves the rise, or what's outstanding if that's less, to the typed month's Expected, and changes nothing else. So today's figures stay, and that part doesn't also count against what the typed month was waiting for. | payments |
 | The steady pay starts from this month's reserve, worked out as today's is but with the income that's still expected. If nothing more is expected this month, that's today's reserve. | outlook, books |
 | If the forecast's income comes, the steady pay is paid in full and the reserve ends each month at or above its cushion. A cent more first breaks the cushion in the month that's named, and any higher pay breaks it there too. If the cushion would break even with no pay, the pay is zero, and the month that's named is one in which it breaks. | steady, forecast, outlook |
+| If the forecast's envelopes ask for more than her planned pay in a coming month of her plan, the warnings name the first such month and the amount. | forecast, warnings |
 | Taking a pay from next month sets it for every later month, and leaves all of today's figures as they were. Changing an envelope, or saving Settings without editing the pay, doesn't bring it forward. | planning, today, settings |
 | When the envelopes, the usual pay or the tax rate are changed, every earlier month keeps the ones that it had. An amount that's entered for one month changes no other entry. | books, planning, settings, lines |
 | Adding, editing, moving or removing an envelope changes no other envelope's name, amount or seal, and no pay or tax rate, in any month. An edit saves the fields that she edited and keeps the rest, taking a switch between monthly and yearly as one with its amount. Settings changes no envelope, and no tax rate unless she edited that. | planning, settings |
@@ -65,7 +65,7 @@ Where the proofs stop:
 
 The rest is only tested:
 
-- **Against a plain model** that moves one cent at a time, on generated histories with yearly bills, amounts typed for one month and corrections to past months. It compares every month's balances, today's figures, the next six months' forecast, the steady pay, the money that's said to be missing and the preview of a purchase. This covers adding, changing, ranking and removing envelopes, and what the forecast expects her to spend. Each history must also load again once it's saved. The model has one client, and only moves a payment when she says which one she typed.
+- **Against a plain model** that moves one cent at a time, on generated histories with yearly bills, amounts typed for one month and corrections to past months. It compares every month's balances, today's figures, the next six months' forecast, the steady pay, the first month that a planned or tried pay can't fill, the money that's said to be missing and the preview of a purchase. This covers adding, changing, ranking and removing envelopes, and what the forecast expects her to spend. Each history must also load again once it's saved. The model has one client, and only moves a payment when she says which one she typed.
 - **By examples:** the list of awaited payments, the two "if" figures, the warnings, reading typed amounts, a clock that has gone back, and refusing other damage to a backup.
 - **By page tests:** the figures, grids and chart that the page shows, and its dialogs, dragging, copying, undo, the keys in the chart, two open tabs, the turn of a month, a wrong date and a phone's screen.
 
@@ -73,6 +73,7 @@ The rest is only tested:
 
 - **The steady pay begins next month.** It rests on expected income, so taking it mustn't change what's in the envelopes today. This month's pay can be typed in the grid, or in Settings, which shows this month's usual pay and sets every later one with it. It's only drawn as far as real money allows. Clearing it goes back to this month's usual pay, and not to the new one.
 - **"Never empties her reserve"** means that no month ends below a cushion that she chooses, which may be zero. Days within a month aren't modeled, so the cushion has to cover a payment that comes after the rent is due.
+- **The steady pay only looks at the reserve,** so it may be less than her envelopes ask for. The page then names the first such month of her plan, and the amount. It does so for the steady pay, or the one that she's trying instead, and warns of it on both screens for the pay that she has planned.
 - **It looks 1 to 12 months ahead,** and says so when the last of them is the limit.
 - **What a client pays counts against what was expected from them that month,** unless she says that it was another month's payment. Whatever is missing when the month ends is late, and isn't counted on until it arrives or she moves it.
 - **She's asked which payment it was** when she raises one Received cell and it could be another month's. The amount is recorded whatever she answers, and one Undo takes back both. She can name one payment for each rise. **Lowering a cell, or pasting several, asks nothing,** so after those she has to correct Expected herself.

@@ -44,6 +44,18 @@ pub fn run(take start: Holdings, sheets: [Sheet]) -> List<Statement> {
 // In `month`, her envelopes ask for `missing` more than the `pay` that's planned for it.
 pub data Gap { month: Month, pay: Cents, missing: Int }
 
+pub fn first_gap(statements: [Statement]) -> Gap? {
+  claim if result is some(gap) { gap.is_first_in(statements) } else { statements.all(is_enough) }
+
+  for statement in statements {
+    sheet = statement.sheet
+    missing = statement.closing.pots.sum(pot => pot.wanted) - sheet.pay
+    if missing > 0 { return Gap { month: sheet.month, pay: sheet.pay, missing } }
+  }
+
+  none
+}
+
 pub spec fn is_enough(statement: Statement) -> Bool { asked(statement) <= statement.sheet.pay }
 
 pub spec fn Gap.is_first_in(self, statements: [Statement]) -> Bool {

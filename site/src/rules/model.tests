@@ -589,8 +589,9 @@ test "she's told the first month in which a pay can't fill her envelopes" (
 ) {
   var both = after(steps)
   expect gap_told(both) == plain_gap(both)
+  tried = both.seen().gap_at(pay)
   both.take_step(:set_future_pay(pay))
-  expect gap_told(both) == plain_gap(both)
+  expect gap_told(both) == plain_gap(both) and tried == plain_gap(both)
 }
 
 // Puts all her money back in the sealed jars, with tax first, and counts what they then lack.

@@ -1,7 +1,8 @@
 // Everything that the page shows, worked out from a budget.
 import ./budget { Budget, max_horizon }
-import ./forecast
+import ./forecast { Gap }
 import ./ledger { Sheet, Statement }
+import ./money { Cents }
 import ./months { Month }
 import ./steady { Steady }
 import ./today { Today }
@@ -122,6 +123,13 @@ pub fn Outlook.limiting_month(self) -> Month { @now + 1 + @steady.limit }
 // The reserve at the end of each month up to the horizon, if she drew `pay` in all of them.
 pub fn Outlook.reserves(self, pay: Int) -> List<Int> {
   steady.reserves(@month_end.closing.reserve, @incomes, pay)
+}
+
+// The first month up to the horizon that `pay` wouldn't fill, if she drew it in all of them. What a
+// yearly bill asks for depends on what it has been given, so the forecast is run again.
+pub fn Outlook.gap_at(self, pay: Cents) -> Gap? {
+  sheets = @coming[..@incomes.size].map(it => Sheet { ..it.sheet, pay })
+  forecast.first_gap(forecast.run(@month_end.closing, sheets))
 }
 
 // The steady pay if every expected payment came a month late.

@@ -1,5 +1,6 @@
 import ./books { Books, Rules }
-import ./money { Cents }
+import ./envelopes { Envelope }
+import ./planning
 
 const january = months.of(2027, 1)
 const now = january + 1
@@ -48,4 +49,17 @@ test "no expected income changes today" (hopes: List<(u8, Cents)>) {
   var one = waiting()
   for (ahead, amount) in hopes { one.set_expected(january + ahead % 14, harbor, amount) }
   expect of(one, now).today == of(waiting(), now).today
+}
+
+test "a tried pay is judged by what a bill would ask for at that pay, and only up to the horizon" {
+  var one = waiting()
+  one.books.rules.envelopes = [Envelope { id: 3, name: "Insurance", goal: :yearly(1200, 12) }]
+  one.books.edit_month(now + 5).wanted[3] = 5000
+
+  // At a pay of nothing the bill falls further behind each month, but at 100 it keeps up.
+  planning.set_future_pay(edit one.books, now, 0)
+  seen = of(one, now)
+  expect seen.coming[1].closing.pots[1].wanted > 100 and seen.gap_at(100) is none
+  expect seen.gap_at(99) == Gap { month: now + 1, pay: 99, missing: 1 }
+  expect of(Budget { ..one, horizon: 5 }, now).gap_at(100)?.month == now + 5
 }

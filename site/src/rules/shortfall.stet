@@ -20,14 +20,19 @@ pub fn of(held: Holdings) -> Shortfall? {
   if amount > 0 { Shortfall { amount, tax: max(0, tax) } } else { none }
 }
 
-// She really has all the tax and protected money that's shown, apart from what's said to be missing.
+// She really has all the tax and protected money that's shown, apart from what's said to be
+// missing.
 pub spec fn is_backed(held: Holdings, short: Shortfall) -> Bool {
   real = max(0, held.worth())
   put_by(held) - short.amount <= real and tax_money(held) - short.tax <= real
 }
 
 spec fn put_by(held: Holdings) -> Int {
-  held.pots.sum(pot => if pot.envelope.goal is :tax or pot.envelope.is_protected { pot.balance } else { 0 })
+  held.pots.sum(pot => if pot.envelope.goal is :tax or pot.envelope.is_protected {
+    pot.balance
+  } else {
+    0
+  })
 }
 
 spec fn tax_money(held: Holdings) -> Int {

@@ -26,11 +26,13 @@ pub fn of(seen: Outlook, cushion: Int) -> List<Warning> {
   // Her envelopes never ask for more than a planned pay, unless she's warned of that month or an
   // earlier one.
   spec planned = seen.coming[..seen.incomes.size]
-  claim planned.all(forecast.is_enough)
-    or any warning in result { warning is :pay_will_be_too_low(gap) and gap.is_first_in(planned) }
+  claim planned.all(forecast.is_enough) or any warning in result {
+    warning is :pay_will_be_too_low(gap) and gap.is_first_in(planned)
+  }
 
   var found = of_today(seen.this_month())
   ahead = seen.coming[..seen.incomes.size]
+  if forecast.first_gap(ahead) is some(gap) { found.push(:pay_will_be_too_low(gap)) }
   if ahead.first_where(it => it.pay < it.sheet.pay) is some(dry) {
     found.push(:pay_runs_out(dry.sheet.month))
   } else if ahead.first_where(it => it.closing.reserve < cushion) is some(thin) {

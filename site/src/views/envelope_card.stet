@@ -19,7 +19,12 @@ pub view EnvelopeCard(pot: Pot, rank: Size? = none) {
     <p class="holds">{show.money(pot.balance)}</p>
     <div class="level" aria-hidden="true"><span style.width="{percent_full(pot)}%"></span></div>
     <p class="purpose">{purpose(pot)}</p>
-    <p class="news" class.alarming={is_short_of_tax(pot) or pot.moved != 0 or pot.added < pot.wanted}>{news(pot)}</p>
+    <p
+      class="news"
+      class.alarming={is_short_of_tax(pot) or pot.moved != 0 or pot.added < pot.wanted}
+    >
+      {news(pot)}
+    </p>
     <div class="actions">
       <button
         class="small"

@@ -10,6 +10,7 @@ h2 { font: 600 0.9375rem var(--font-sans); color: var(--primary-text) }
   overflow-wrap: anywhere;
 }
 .span { color: var(--muted-foreground); font-size: 0.8125rem }
+.gap { display: block; font-weight: 600 }
 
 .limit { margin: 0.875rem 0; line-height: 1.55 }
 mark { padding: 0.1em 0.35em; border-radius: 0.25rem; background: var(--limit-soft); color: var(--limit); font-weight: 600 }

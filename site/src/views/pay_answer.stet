@@ -1,8 +1,10 @@
 // The page's main answer: the highest steady pay, and the month that limits it.
+import ../rules/forecast { Gap }
 import ../show
 import ../state
 
-pub view PayAnswer() {
+// `gap` is the steady pay's, and is left out while she tries another.
+pub view PayAnswer(gap: Gap?) {
   (seen, cushion) = (state.seen, state.saved.cushion)
   last = state.now + state.saved.horizon
 
@@ -12,6 +14,7 @@ pub view PayAnswer() {
     <p class="span">
       "{show.month_and_year(state.now + 1)} to {show.month_and_year(last)}, after tax"
     </p>
+    <GapNote gap={gap}/>
     <Limit/>
     if seen.incomes.all(income => income == 0) {
       <p class="prompt">
@@ -27,6 +30,14 @@ pub view PayAnswer() {
       </div>
     </dl>
   </div>
+}
+
+pub view GapNote(gap: Gap?) {
+  if gap is some(first) {
+    <strong class="gap warning">
+      "In {show.month_and_year(first.month)}, your envelopes ask for {show.money(first.missing)} more than this pay."
+    </strong>
+  }
 }
 
 view Limit() {

@@ -1,9 +1,10 @@
 // The steady pay beside its chart, with a slider for trying another pay.
+import ../rules/forecast { Gap }
 import ../rules/money { Cents }
 import ../rules/planning
 import ../show
 import ../state
-import ./pay_answer { PayAnswer }
+import ./pay_answer { GapNote, PayAnswer }
 import ./reserve_chart { ReserveChart }
 
 const slider_step = 10_00
@@ -14,6 +15,7 @@ pub view PayPlanner() {
 
   live highest = min(state.seen.steady.pay, money.max_amount)
   live pay: Cents = @tried else @highest
+  live gap = state.seen.gap_at(@pay)
   live current = state.saved.books.rules.pay
   live is_hers = state.seen.coming.all(statement => statement.sheet.pay == @pay)
   live slider_end = max(@highest * 3 / 2, @current).clamp(1000_00, money.max_amount)
@@ -24,7 +26,7 @@ pub view PayPlanner() {
   }
 
   <section class="sheet planner">
-    <PayAnswer/>
+    <PayAnswer gap={if @pay == state.seen.steady.pay { @gap } else { none }}/>
     <ReserveChart pay={@pay}/>
     <div class="trial">
       <label>
@@ -39,7 +41,7 @@ pub view PayPlanner() {
           on.input={@tried = value}
         />
       </label>
-      <Verdict pay={@pay}/>
+      <Verdict pay={@pay} gap={@gap}/>
       <div class="choices">
         if @pay != @highest {
           <button class="ghost" on.click={@tried = none}>"Back to highest"</button>
@@ -52,7 +54,7 @@ pub view PayPlanner() {
   </section>
 }
 
-view Verdict(pay: Int) {
+view Verdict(pay: Int, gap: Gap?) {
   reserves = state.seen.reserves(pay)
 
   <p class="verdict" role="status">
@@ -69,6 +71,7 @@ view Verdict(pay: Int) {
         "At this pay, the reserve never falls below {show.money(reserves.min() else 0)}."
       </span>
     }
+    <GapNote gap={gap}/>
     <small>{current_pay()}</small>
   </p>
 }

@@ -6,7 +6,9 @@ view Part(name: Literal, label: Str, amount: Int, missing: Int = 0) {
   <div class="part {name}" class.overdrawn={amount < 0 or missing > 0}>
     <dt>
       {label}
-      if missing > 0 { ", of which " <strong class="danger">"{show.money(missing)} isn't there"</strong> }
+      if missing > 0 {
+        ", of which " <strong class="danger">"{show.money(missing)} isn't there"</strong>
+      }
     </dt>
     <dd>{show.money(amount)}</dd>
   </div>
