@@ -19,7 +19,7 @@ pub view PaymentDialog(rise: Rise, on.close) {
       <p>
         "You've recorded {show.money(rise.after - rise.before)} more from {name} in {show.month_and_year(rise.month)}. If you expected it in another month, choose that month, so that it isn't counted twice."
       </p>
-      <div class="stack">
+      <div class="payments">
         for due in payments.months_to_offer(state.saved, state.now, rise) {
           <button type="button" on.click={choose(due)}>
             "{show.month_and_year(due)}, {show.money(state.saved.still_expected(due, rise.client))} outstanding"

@@ -175,3 +175,13 @@ test "the rise is counted from what's saved, even if this tab hasn't heard of it
   tab.click(february)
   expect waiting(tab) == ["$300.00", "$900.00"]
 }
+
+test "she's asked if she leaves the cell by Tab, or by a click on that payment's own button" {
+  is_by_key = each(true, false)
+  tab = open_with(small_budget())
+  tab.double_click(cell(received, 2))
+  tab.type(css(".month-grid input"), "1200")
+  if is_by_key { tab.press("tab") } else { tab.click(in_row("$400.00 from Harbor", "It arrived")) }
+  tab.click(february)
+  expect waiting(tab) == ["$1,200.00"] and todays_figures(tab).ends_with(" $8,429.75")
+}

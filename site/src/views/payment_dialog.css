@@ -1,0 +1,2 @@
+.payments { display: grid; gap: 0.5rem }
+.payments button { justify-self: stretch }
