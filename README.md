@@ -8,22 +8,11 @@ It's written in Stet, whose pages are experimental. It has only been tried in Ch
     stet test
     stet prove
 
-## Questions for the owner
-
-The spec doesn't settle these. Each says what the page does now, and what it could do instead. The first four can hurt her though every claim holds, so please answer them before a release.
-
-5. **Is a reserve of exactly zero "empty"?** With no cushion, the steady pay may leave it at zero. It could keep a cent instead.
-6. **Should "Available to spend today" include protected envelopes?** It includes every monthly one, so it has the rent until that's paid.
-7. **If the clock goes back, should the page go back too?** It does, and leaves what she recorded in the later month out of her money until that month comes again. Changes that she made to its rules wait for it too. It could stay in the latest month that has entries, but then a date that was once wrongly ahead would hold it there.
-8. **Is the browser's ordinary storage safe enough?** A browser that's killed can lose a minute of changes. Stet has a safer area, but saved budgets would have to be moved to it. A budget that can't be read is kept under "budget.unread" once she changes the sample, and the page has no way to download that.
-9. **Is the "Filled" grid close enough to a spreadsheet?** A cell that came up short is copied as what it asked for, and not what it got. Typing or pasting the figure that a cell already has doesn't fix it at that, since Stet's grid reports no change. So pasting 0, 150, 150 over a bill's 150, 150, 150 gives 0, 225, 225. Mending either takes a copy and paste of the page's own.
-10. **Is any budget in use from before each month kept its own usual pay?** In a month when **Draw this** was pressed then, the old pay is saved as a typed one, so clearing that cell gives the new pay, as far as real money allows. It can't be told from a pay that she typed, so it's left as it is.
-
 ## Using it
 
 The first visit shows a sample year. Change it as you like, or press **Start your own**.
 
-- **Income and pay.** Type or paste what each client has paid and is expected to. A cell takes sums, such as `80 + 15.50`. The steady pay and the chart follow at once, and the pointer or the arrow keys show each month's figures in the chart. Try another pay with the slider, and press **Draw this** to take it from next month.
+- **Income and pay.** Type or paste what each client has paid and is expected to. A cell takes sums, such as `80 + 15.50`. If what you type may be a late or an early payment, the page asks which. The steady pay and the chart follow at once, and the pointer or the arrow keys show each month's figures in the chart. Try another pay with the slider, and press **Draw this** to take it from next month.
 - **Envelopes.** Give each a monthly amount or a yearly bill. Drag them into order of importance, and click a seal to protect one. **Spend** shows what a purchase would take from each before you record it. The grid below has what went in, came out and was left in every month.
 - Every change can be undone until you reload. The menu has a backup to download or restore.
 
@@ -37,7 +26,7 @@ The rules are in site/src/rules/, which has no vars or views. These are proved f
 |-|-|
 | In every month so far, the envelopes and the reserve add up to what she began with, plus what she received, less what she spent, to the cent. | books, today |
 | Tax money never gives a cent to cover overspending, and nor does an envelope in a month when it's protected. The tax envelope gains each month's tax, and only her own payments of tax lower it. | envelopes, books |
-| While an envelope is sealed, no change makes it give more in any earlier month than it gave there just before. A change that begins this month, such as sealing or unsealing, puts no limit on an earlier one and lifts none. | seals |
+| While an envelope is sealed, no change makes it give more in any earlier month than it gave there just before. Sealing or unsealing changes no earlier month. | seals |
 | Spending comes out of the envelope that it was recorded for. Spending money also takes any from an envelope that the month doesn't have. A purchase is refused only if its envelope is gone or its total would be too large. | ledger, books, planning |
 | Today's figures are worked out from the books alone, and typing, postponing or dropping expected income never changes those. Nothing is available beyond her real money, less the tax envelope and the envelopes for yearly bills. | outlook, today, lines, budget |
 | Overspending is only taken from less important envelopes, and from each only when those below it have nothing to give, or have given all that a later seal allows. The reserve comes last. No envelope ends a month below zero, or takes more than it overspent. | overspending, ledger, books |
@@ -59,6 +48,8 @@ Where the proofs stop:
 
 - What's said of an envelope's spending and its leftover supposes that no two envelopes have the same id, and today's tax figure that only one is for tax. It's proved that a budget is refused on loading otherwise, and that adding, editing, moving or removing an envelope keeps it so. That the sample and a new budget start out so, and that nothing else disturbs it, is only tested.
 - That every control's change goes through the seals' rule is only tested. So is that an envelope is spared no more than its seal calls for, and what it gives once it's unsealed.
+- Which cell she has raised and by how much, and that one Undo takes back her answer with it, are only tested.
+- That the two warnings above, of missing money and of a pay that's too low, aren't given without cause or for too much is only tested. So are **Spend**'s warning, and the forecast for the steady pay or a tried one, from which the month that it can't fill is named.
 - Moving an envelope is proved to lose none. That it lands where she dropped it is only tested.
 - Each change is proved for the month and the amount that it's given. That a control passes the right ones, and that the page shows the figures it's given, is only tested.
 - Nothing is proved about a call that panics. The limits on amounts, rates and months are checked at run time wherever they aren't proved.
@@ -66,24 +57,32 @@ Where the proofs stop:
 The rest is only tested:
 
 - **Against a plain model** that moves one cent at a time, on generated histories with yearly bills, amounts typed for one month and corrections to past months. It compares every month's balances, today's figures, the next six months' forecast, the steady pay, the first month that a planned or tried pay can't fill, the money that's said to be missing and the preview of a purchase. This covers adding, changing, ranking and removing envelopes, and what the forecast expects her to spend. Each history must also load again once it's saved. The model has one client, and only moves a payment when she says which one she typed.
-- **By examples:** the list of awaited payments, the two "if" figures, the warnings, reading typed amounts, a clock that has gone back, and refusing other damage to a backup.
+- **By examples:** the list of awaited payments, the two "if" figures, the other warnings, reading typed amounts, a clock that has gone back, and refusing other damage to a backup.
 - **By page tests:** the figures, grids and chart that the page shows, and its dialogs, dragging, copying, undo, the keys in the chart, two open tabs, the turn of a month, a wrong date and a phone's screen.
 
-## Where the brief was silent
+## Decisions
 
 - **The steady pay begins next month.** It rests on expected income, so taking it mustn't change what's in the envelopes today. This month's pay can be typed in the grid, or in Settings, which shows this month's usual pay and sets every later one with it. It's only drawn as far as real money allows. Clearing it goes back to this month's usual pay, and not to the new one.
-- **"Never empties her reserve"** means that no month ends below a cushion that she chooses, which may be zero. Days within a month aren't modeled, so the cushion has to cover a payment that comes after the rent is due.
+- **"Never empties her reserve"** means that no month ends below a cushion that she chooses, which may be zero. With no cushion, the steady pay may leave the reserve at exactly zero. Days within a month aren't modeled, so the cushion has to cover a payment that comes after the rent is due.
 - **The steady pay only looks at the reserve,** so it may be less than her envelopes ask for. The page then names the first such month of her plan, and the amount. It does so for the steady pay, or the one that she's trying instead, and warns of it on both screens for the pay that she has planned.
 - **It looks 1 to 12 months ahead,** and says so when the last of them is the limit.
 - **What a client pays counts against what was expected from them that month,** unless she says that it was another month's payment. Whatever is missing when the month ends is late, and isn't counted on until it arrives or she moves it.
-- **She's asked which payment it was** when she raises one Received cell and it could be another month's. The amount is recorded whatever she answers, and one Undo takes back both. She can name one payment for each rise. **Lowering a cell, or pasting several, asks nothing,** so after those she has to correct Expected herself.
+- **She's asked which payment it was** when she raises one Received cell and it could be another month's. The amount is recorded whatever she answers, and one Undo takes back both. She can name one payment for each rise.
 - **If overspending is more than the lower envelopes and the reserve hold,** the reserve goes below zero. That comes off what's available. Income in the same month still tops up a pay that was short, and from the next month it repays the reserve before any pay. Tax and protected envelopes keep their figures, so if she has less than they hold, a warning says how much isn't there, and **Spend** gives it beforehand. While tax is short, today's tax figure and its card say so too.
+- **"Available to spend today" includes every monthly envelope,** even a protected one, so it has the rent until that's paid.
 - **Protection guards an envelope from others.** It can still be overspent itself.
 - **A seal also holds when she corrects an earlier month,** or the starting money in Settings. The envelope gives no more in any month than it did just before, and the rest comes from the next envelopes and then the reserve. Once it's unsealed it covers new overspending in those months again, but never what it was spared. Undo and a restored backup bring back a budget just as it was, with any raids that it had.
 - **When she removes an envelope,** what it began the month with goes back to the reserve, and its share of this month's pay goes to the envelopes below it.
 - **A yearly bill** asks for what's missing, spread over the months until it's due. Spending in the five months before then counts toward it, and earlier spending is taken to be last year's bill.
 - **Tax** is a whole percentage, rounded up to the cent in each month. The forecast doesn't guess when it's paid.
 - **Each form saves only the fields that she edited,** so it keeps what another tab has changed meanwhile.
+- **If the clock goes back, the page goes back too.** What she recorded in the later month is left out of her money until that month comes again. Changes that she made to its rules wait for it too, including a seal.
+
+## Limits
+
+- **Lowering a Received cell, or pasting several, asks nothing.** If that money was another month's payment, she has to correct Expected herself, or it's counted twice.
+- **The budget is in the browser's ordinary storage.** A browser that's killed can lose a minute of changes. A budget that can't be read is kept under "budget.unread" once she changes the sample, and the page has no way to download that.
+- **The "Filled" grid isn't quite a spreadsheet.** A cell that came up short is copied as what it asked for, and not what it got. Typing or pasting the figure that a cell already has doesn't fix it at that, since Stet's grid reports no change. So pasting 0, 150, 150 over a bill's 150, 150, 150 gives 0, 225, 225.
 - A budget begins in the month that it's started. A device's date before April 2000 or after 2999 is taken as the nearer of those. An amount can be up to 99,999,999.99.
 
 ## Stet's parts
