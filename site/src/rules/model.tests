@@ -58,6 +58,9 @@ type Step =
   | next_month
   | wait(Ago)
 
+// Each correction works every page out again, so a longer history would take minutes.
+type Steps = List<Step> where it.size <= 100
+
 // A jar with a `due` month saves `amount` for a yearly bill, and any other wants it every month.
 data Jar {
   id: Int,
@@ -220,10 +223,21 @@ fn goal_of(amount: Small, due: MonthOfYear?) -> Goal {
 
 fn Both.take_step(edit self, step: Step) {
   if step is :next_month | :wait(_) { return @make_change(step) }
-  (books, pages) = (@real.books, @so_far())
+  books = @real.books
+  pages = if reaches_back(step) { @so_far() } else { List<Page>() }
   @make_change(step)
   seals.keep(edit @real.books, books, start + @present)
-  for at in 0..@present { @hold_back(at, pages[at]) }
+  if reaches_back(step) {
+    for at in 0..@present { @hold_back(at, pages[at]) }
+  }
+}
+
+fn reaches_back(step: Step) -> Bool {
+  match step {
+    :receive(ago, _) | :receive_and_name(ago, _, _) | :type_spent(ago, _, _) => ago > 0
+    :type_wanted(near, _, _) | :type_pay(near, _) => near < 0
+    else => step is :set_opening(_)
+  }
 }
 
 // A sealed jar gives no more on an earlier page than it did. One that was spared there, and has
@@ -234,7 +248,7 @@ fn Both.hold_back(edit self, at: Int, before: Page) {
     if @pages[@present].jar(was.id)?.is_protected == true {
       @pages[at].jars[rank].most = was.lost
     } else if was.lost < was.sought and was.held > 0 and not was.is_protected {
-      sought = @so_far()[at].jars[rank].sought
+      sought = worked_out(@pages[..at + 1], at + 1)[at].jars[rank].sought
       @pages[at].jars[rank].most = was.lost + max(0, sought - was.sought)
     }
   }
@@ -430,7 +444,7 @@ fn expect_same_books(both: Both) {
     == worked_out(both.pages, both.present)[both.present..].map(plain_figures)
 }
 
-test "every month's balances and the forecast are the plain budget's" (steps: List<Step>) {
+test "every month's balances and the forecast are the plain budget's" (steps: Steps) {
   expect_same_books(after(steps))
 }
 
@@ -457,6 +471,8 @@ type Correction =
   | opening(Small)
   | next_month
 
+type Corrections = List<Correction> where it.size <= 100
+
 fn step_of(correction: Correction) -> Step {
   match correction {
     :seal(place) => :protect(place % 4)
@@ -477,7 +493,7 @@ fn losses(seen: Outlook, id: Int) -> List<Int> {
 }
 
 test "nothing that she types takes another cent from a sealed envelope, and a seal changes no past month" (
-  corrections: List<Correction>,
+  corrections: Corrections,
 ) {
   var both = after([:wait(2), :protect(3)])
   for correction in corrections {
@@ -509,7 +525,7 @@ fn lasts(both: Both, pay: Int, month_count: Int) -> Bool {
 }
 
 test "the steady pay lasts in the plain budget, and a cent more first fails in the month named" (
-  steps: List<Step>,
+  steps: Steps,
 ) {
   both = after(steps)
   steady = both.seen().steady
@@ -518,16 +534,14 @@ test "the steady pay lasts in the plain budget, and a cent more first fails in t
     and not lasts(both, steady.pay + 1, steady.limit + 1)
 }
 
-test "taking any pay from next month leaves today as it was" (steps: List<Step>, pay: Small) {
+test "taking any pay from next month leaves today as it was" (steps: Steps, pay: Small) {
   var both = after(steps)
   before = both.seen().today
   both.take_step(:set_future_pay(pay))
   expect both.seen().today == before
 }
 
-test "taking the steady pay doesn't move it, and only a cent more brings a warning" (
-  steps: List<Step>,
-) {
+test "taking the steady pay doesn't move it, and only a cent more brings a warning" (steps: Steps) {
   var both = after(steps)
   steady = both.seen().steady
   for more in 0..=1 {
@@ -541,7 +555,7 @@ test "taking the steady pay doesn't move it, and only a cent more brings a warni
 }
 
 test "the preview of a purchase shows what it then does to each balance" (
-  steps: List<Step>,
+  steps: Steps,
   place: Place,
   amount: Small,
 ) {
@@ -584,7 +598,7 @@ fn gap_told(both: Both) -> Gap? {
 }
 
 test "she's told the first month in which a pay can't fill her envelopes" (
-  steps: List<Step>,
+  steps: Steps,
   pay: Small,
 ) {
   var both = after(steps)
@@ -618,7 +632,7 @@ fn shortfall_told(both: Both) -> Shortfall? {
 }
 
 test "she's told just how much tax and protected money isn't there" (
-  steps: List<Step>,
+  steps: Steps,
   opening: Small,
   place: Place,
   amount: Small,
@@ -634,8 +648,21 @@ test "she's told just how much tax and protected money isn't there" (
   }
 }
 
+test "a lower starting reserve leaves a sealed envelope the cent that it had" {
+  expect_same_books(after([:spend(0, 31), :next_month, :protect(0), :set_opening(1)]))
+  expect_same_books(after([
+    :wait(2), :protect(3), :type_spent(0, 0, 31), :next_month, :protect(1), :set_opening(51),
+  ]))
+}
+
+test "two cents that are missing are pointed out, and so is a bill that has fallen behind" {
+  spent = after([:set_opening(0), :receive(0, 200), :spend(0, 64), :spend(0, 64), :spend(0, 64)])
+  expect shortfall_told(spent) == Shortfall { amount: 2, tax: 0 }
+  expect gap_told(after([:next_month])) == Gap { month: start + 5, pay: 150, missing: 11 }
+}
+
 // Loading refuses repeated ids, so this also shows that her changes never make any.
-test "whatever she does, the budget that's saved can be loaded again" (steps: List<Step>) {
+test "whatever she does, the budget that's saved can be loaded again" (steps: Steps) {
   real = after(steps).real
   expect backup.read(json.encode(real)) == real
 }
