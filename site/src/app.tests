@@ -106,7 +106,7 @@ test "ten years of books still add up, and can be typed in" {
   decade.books.start = now - 120
   for month in now - 120..now - 1 {
     decade.set_received(month, harbor, 4000_00)
-    decade.books.edit_month(month).spent[food] = 500_00
+    decade.books.edit_month(month).unitemized[food] = 500_00
   }
 
   tab = open_with(decade)

@@ -40,7 +40,7 @@ pub fn small_budget() -> Budget {
   small.set_expected(now - 1, harbor, 4400_00)
   small.set_expected(now, harbor, 2000_00)
   small.set_expected(now + 3, harbor, 12000_00)
-  small.books.edit_month(now - 1).spent =
+  small.books.edit_month(now - 1).unitemized =
     Map.of_pairs([(rent, 1000_00), (food, 370_25), (treats, 100_00), (envelopes.spare.id, 300_00)])
   small
 }
@@ -89,6 +89,6 @@ pub fn cards(tab: BrowserTab) -> Text { tab.texts(css(".envelope h3, .envelope .
 // The small budget, with this much spent from one envelope in March.
 pub fn having_spent(id: Int, amount: Cents) -> Budget {
   var small = small_budget()
-  small.books.edit_month(now).spent[id] = amount
+  small.books.edit_month(now).unitemized[id] = amount
   small
 }

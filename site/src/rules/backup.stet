@@ -25,6 +25,13 @@ fn is_sound(found: Budget) -> Bool {
     and books.entries.values()
       .filter_map(it => it.rules)
       .all(kept => are_sound(kept, found.next_id))
+    and books.entries.all(
+      (month, it) => it.items.all(item => months.date(month, item.day) is not none)
+    )
+    and are_issued(
+      books.entries.values().flat_map(it => it.items.map(item => item.id)),
+      found.next_id,
+    )
 }
 
 fn are_sound(rules: Rules, next_id: Int) -> Bool {

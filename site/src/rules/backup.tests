@@ -1,3 +1,4 @@
+import ./books { Item }
 import ./sample
 
 const whole = sample.of(months.of(2027, 3))
@@ -41,4 +42,20 @@ test "a budget may begin in any month from 2000 to 2999" {
 
 test "an amount below zero is refused" {
   expect read(json.encode(whole).replace(`"cushion":100000`, `"cushion":-1`)) is none
+}
+
+test "an entry is refused if its id is taken or still to come, or its month has no such day" {
+  (february, id) = (months.of(2027, 2), whole.next_id)
+  for (second_id, day, is_read) in [
+    (id + 1, 28, true),
+    (id, 28, false),
+    (id + 2, 28, false),
+    (id + 1, 29, false),
+  ] {
+    var changed = Budget { ..whole, next_id: id + 2 }
+    first = Item { id, envelope: envelopes.spare.id, day: 1, amount: -5 }
+    changed.books.edit_month(february + 1).items.push(first)
+    changed.books.edit_month(february).items.push(Item { ..first, id: second_id, day })
+    expect (read(json.encode(changed)) == changed) == is_read
+  }
 }

@@ -3,8 +3,8 @@
 import json { Json }
 import ./envelopes { Envelope, Pot }
 import ./ledger { Holdings, Sheet, Statement }
-import ./money { Cents, Percent }
-import ./months { Month }
+import ./money { Cents, Percent, Signed }
+import ./months { Day, Month }
 import ./overspending { Limits }
 
 // How a month is run. `envelopes` has her own, from the most important to the least.
@@ -12,16 +12,47 @@ pub data Rules { pay: Cents, tax_rate: Percent, envelopes: List<Envelope> }
 
 pub fn Rules.ranked(self) -> List<Envelope> { [envelopes.tax] + @envelopes + [envelopes.spare] }
 
+// A purchase, or if its amount is below zero, a refund. One that's recorded later has a higher id.
+pub data Item { id: Int, envelope: Int, day: Day, amount: Signed, note: Text = "" }
+
 // What she has typed for one month. `received` is by client, and the other maps are by envelope.
 pub data Entries {
   received: Map<Int, Cents> = Map(),
-  spent: Map<Int, Cents> = Map(),
+  items: List<Item> = [],
+  // The spending that's "Not itemized", where zero means that there's no such entry.
+  unitemized: Map<Int, Cents> = Map(),
   wanted: Map<Int, Cents> = Map(),
   pay: Cents? = none,
   // The month's own rules, if others have been set for the months after it.
   rules: Rules? = none,
   // She doesn't type these. They keep the raids that a later seal has stopped from happening.
   limits: Limits = Map(),
+}
+
+// All spending was like that once.
+pub Entries is Json { unitemized as "spent" }
+
+// An envelope's purchases less its refunds.
+pub spec fn Entries.spent_from(self, id: Int) -> Int {
+  (@unitemized.get(id) else 0) + @items.sum(it => if it.envelope == id { it.amount } else { 0 })
+}
+
+pub spec fn Entries.all_spent(self) -> Int {
+  @unitemized.values().sum() + @items.sum(it => it.amount)
+}
+
+pub spec fn Entries.add_up_to(self, spent: Map<Int, Int>) -> Bool {
+  spent.values().sum() == @all_spent()
+    and every id: Int { (spent.get(id) else 0) == @spent_from(id) }
+}
+
+pub fn Entries.spent(self) -> Map<Int, Int> {
+  claim @add_up_to(result)
+
+  var totals = Map<Int, Int>()
+  for id, amount in @unitemized { totals[id] = amount }
+  for item in @items { totals.get_or_insert(item.envelope, 0) += item.amount }
+  totals
 }
 
 pub data Books {
@@ -92,7 +123,8 @@ pub fn Books.has_past_of(self, end: Month, other: Books) -> Bool {
 
     (ours, theirs) = (@entries_in(month), other.entries_in(month))
     is_same = are_identical(ours.received, theirs.received)
-      and are_identical(ours.spent, theirs.spent)
+      and ours.items == theirs.items
+      and are_identical(ours.unitemized, theirs.unitemized)
       and are_identical(ours.wanted, theirs.wanted)
       and are_identical(ours.limits, theirs.limits)
       and ours.pay == theirs.pay
@@ -178,7 +210,7 @@ pub fn Books.sheet(self, month: Month) -> Sheet {
     tax_rate: rules.tax_rate,
     pay: entries.pay else rules.pay,
     wanted: entries.wanted,
-    spent: entries.spent,
+    spent: entries.spent(),
     limits: entries.limits,
   }
 }
@@ -187,7 +219,7 @@ pub fn Books.sheet(self, month: Month) -> Sheet {
 pub spec fn Books.money(self, last: Int) -> Int {
   if last < @start { return @opening_reserve + @opening_tax }
   flow = match @entries.get(last) {
-    some(entries) => entries.received.values().sum() - entries.spent.values().sum()
+    some(entries) => entries.received.values().sum() - entries.all_spent()
     none => 0
   }
 
@@ -201,8 +233,7 @@ pub spec fn Books.tax_money(self, last: Int) -> Int {
   flow = match @entries.get(last) {
     some(entries) => {
       rate = (entries.rules else @rules).tax_rate
-      (entries.received.values().sum() * rate + 99) / 100
-        - (entries.spent.get(envelopes.tax.id) else 0)
+      (entries.received.values().sum() * rate + 99) / 100 - entries.spent_from(envelopes.tax.id)
     }
     none => 0
   }
@@ -236,7 +267,7 @@ pub fn Books.accounts(self, now: Month) -> Accounts {
   // Whatever else she overspends, a protected envelope only loses what she spent from it.
   claim every at, statement in result.statements {
     every pot in statement.closing.pots {
-      own = @entries_in(@start + at).spent.get(pot.envelope.id) else 0
+      own = @entries_in(@start + at).spent_from(pot.envelope.id)
       if pot.envelope.is_protected { pot.balance >= pot.opening + pot.added - own }
     }
   }
@@ -288,7 +319,7 @@ pub spec fn Books.is_kept_in(self, month: Month, statement: Statement) -> Bool {
     and sheet.tax_rate == @rules_in(month).tax_rate
     and sheet.pay == @pay_in(month)
     and identical(sheet.wanted, @entries_in(month).wanted)
-    and identical(sheet.spent, @entries_in(month).spent)
+    and @entries_in(month).add_up_to(sheet.spent)
     and identical(sheet.limits, @entries_in(month).limits)
     and statement.is_paid_from_reserve()
     and statement.is_filled_in_order()

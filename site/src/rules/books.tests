@@ -7,8 +7,8 @@ fn two_months() -> Books {
   rules = Rules { pay: 500, tax_rate: 10, envelopes: [food, treats] }
   var books = Books { start: january, opening_reserve: 1000, opening_tax: 7, rules }
   books.edit_month(january).received = Map.of_pairs([(8, 600), (9, 400)])
-  books.edit_month(january).spent[food.id] = 350
-  books.edit_month(january + 1).spent[food.id] = 200
+  books.edit_month(january).unitemized[food.id] = 350
+  books.edit_month(january + 1).unitemized[food.id] = 200
   books
 }
 
@@ -42,4 +42,14 @@ test "income that's dated after this month isn't counted yet" {
   var books = two_months()
   books.edit_month(january + 1).received[8] = 5000
   expect figures(books, january) == figures(two_months(), january)
+}
+
+test "a month's spending is its purchases less its refunds, with what isn't itemized" {
+  var books = two_months()
+  books.edit_month(january).items = [
+    Item { id: 10, envelope: food.id, day: 3, amount: 20 },
+    Item { id: 11, envelope: food.id, day: 9, amount: -75 },
+    Item { id: 12, envelope: treats.id, day: 9, amount: -30 },
+  ]
+  expect figures(books, january) == [[1400, 107, 5, 230, 0]]
 }

@@ -32,14 +32,18 @@ pub type Pot {
   // What it asked of this month's pay, and what it got.
   pub wanted: Int = 0,
   pub readonly added: Int = 0,
+  // Its purchases less its refunds, and how far the refunds exceeded the purchases. Those are kept
+  // apart because a forecast adds to `spent`.
   pub readonly spent: Int = 0,
+  pub readonly refunded: Int = 0,
   // What came in to cover its overspending, or below zero, what was taken to cover another's.
   pub readonly moved: Int = 0,
   pub readonly balance: Int,
   // What had been paid toward its next yearly bill before this month.
   pub readonly paid_early: Int = 0,
 }
-  claim @balance == @opening + @added - @spent + @moved and @added >= 0 and @spent >= 0
+  claim @balance == @opening + @added - @spent + @moved and @added >= 0
+  claim @refunded >= 0 and @spent + @refunded >= 0
   // No code anywhere can raid tax or a protected envelope.
   claim if @envelope.is_protected or @envelope.goal is :tax { @moved >= 0 }
 
@@ -55,9 +59,8 @@ pub fn Pot.add(edit self, amount: Int) {
 }
 
 pub fn Pot.spend(edit self, amount: Int) {
-  proved require amount >= 0
-
   @spent += amount
+  @refunded += max(0, -amount)
   @balance -= amount
 }
 
@@ -76,7 +79,7 @@ pub spec fn Pot.differs_only_by_moves(self, other: Pot) -> Bool {
 // constant can't be changed unnoticed.
 pub spec fn Pot.paid_toward_bill(self, month: Month) -> Int {
   is_near = any ahead in 1..=5 { @envelope.goal.due() == (month + ahead) % 12 + 1 }
-  if is_near { @paid_early + @spent } else { 0 }
+  if is_near { max(0, @paid_early + @spent) } else { 0 }
 }
 
 // The pot as it starts the month after `month`, with its leftover rolled forward.
@@ -86,7 +89,7 @@ pub fn Pot.rolled_forward(self, month: Month) -> Pot {
   is_bill_near =
     @envelope.goal is :yearly(_, due) and 1 <= months.until(month, due) <= early_payment_months
 
-  Pot(@envelope, @balance, paid_early: if is_bill_near { @paid_early + @spent } else { 0 })
+  Pot(@envelope, @balance, paid_early: if is_bill_near { max(0, @paid_early + @spent) } else { 0 })
 }
 
 // The pot at the start of a month, after its envelope's name, goal or protection has changed.
@@ -139,12 +142,21 @@ fn instalment(missing: Int, months_left: Int) -> Int {
 pub fn Pot.still_to_spend(self, month: Month) -> Int {
   claim result >= 0
 
+  // However much has been refunded, she's never expected to spend more than a month's own money,
+  // or than the whole of a bill.
+  claim match @envelope.goal {
+    :monthly(_) => result <= max(0, @wanted)
+    :yearly(bill, _) => result <= bill
+    :tax | :spare => result <= @added
+  }
+
+  paid_early = max(0, @paid_early - @refunded)
   usual = match @envelope.goal {
     :monthly(_) => @wanted
-    :yearly(amount, due) => if months.of_year(month) == due { amount - @paid_early } else { 0 }
+    :yearly(amount, due) => if months.of_year(month) == due { amount - paid_early } else { 0 }
     :spare => @added
     :tax => 0
   }
 
-  max(0, usual - @spent)
+  max(0, usual - (@spent + @refunded))
 }

@@ -2,7 +2,7 @@ const january = months.of(2027, 1)
 const insurance = Envelope { id: 2, name: "Insurance", goal: :yearly(100_00, 3) }
 
 // What the envelope asks for in each month from January, if it always gets that and spends `spent`.
-fn instalments(spent: [Cents]) -> List<Int> {
+fn instalments(spent: [Int]) -> List<Int> {
   var pot = Pot(insurance, 0), asked = List<Int>()
   for index, amount in spent {
     pot.add(pot.usual_want(january + index))
@@ -46,4 +46,26 @@ test "an early payment still counts after a change of name, but not of due month
   pot = Pot(insurance, 0, paid_early: 10_00)
   expect pot.relabeled(Envelope { ..insurance, name: "Cover" }).paid_early == 10_00
   expect pot.relabeled(Envelope { ..insurance, goal: :yearly(100_00, 9) }).paid_early == 0
+}
+
+test "a refund lowers what has been paid toward a bill, but not below zero" {
+  expect instalments([30_00, -30_00, 0]) == [33_34, 33_33, 33_33]
+  expect instalments([10_00, -30_00, 0]) == [33_34, 33_33, 13_33]
+}
+
+test "a forecast doesn't expect a refund to be spent" {
+  var pot = Pot(Envelope { id: 3, name: "Food", goal: :monthly(40_00) }, 0)
+  pot.wanted = 40_00
+  pot.spend(-15_00)
+  expect pot.still_to_spend(january) == 40_00
+}
+
+test "a bill is owed again as far as it's refunded, and is met once that's spent" {
+  for (refund, owed) in [(4_00, 94_00), (25_00, 100_00)] {
+    var pot = Pot(insurance, 90_00, paid_early: 10_00)
+    pot.spend(-refund)
+    expect pot.still_to_spend(january + 2) == owed
+    pot.spend(owed)
+    expect pot.still_to_spend(january + 2) == 0
+  }
 }

@@ -18,14 +18,14 @@ pub spec fn Holdings.is_untouched(self) -> Bool {
 }
 
 // What goes into a month. `wanted` and `spent` are by envelope id, and `wanted` only has the
-// amounts that she has typed over the usual ones.
+// amounts that she has typed over the usual ones. Refunds can take what's `spent` below zero.
 pub data Sheet {
   month: Month,
   income: Int,
   tax_rate: Percent,
   pay: Cents,
   wanted: Map<Int, Cents> = Map(),
-  spent: Map<Int, Cents> = Map(),
+  spent: Map<Int, Int> = Map(),
   limits: Limits = Map(),
 } where income >= 0
 
@@ -167,7 +167,7 @@ spec fn are_filled(before: [Pot], after: [Pot], end: Int) -> Bool {
 }
 
 // What was spent from an envelope that has since been removed is charged to the last one.
-fn charge(edit pots: List<Pot>, spent: Map<Int, Cents>) {
+fn charge(edit pots: List<Pot>, spent: Map<Int, Int>) {
   require pots.size >= 1
   claim total(pots) == total(old pots) - spent.values().sum()
   claim are_same_pots(old pots, pots) and total_added(pots) == total_added(old pots)
@@ -193,10 +193,10 @@ fn charge(edit pots: List<Pot>, spent: Map<Int, Cents>) {
   }
 }
 
-spec fn recorded(pot: Pot, spent: Map<Int, Cents>) -> Int { spent.get(pot.envelope.id) else 0 }
+spec fn recorded(pot: Pot, spent: Map<Int, Int>) -> Int { spent.get(pot.envelope.id) else 0 }
 
 // If two envelopes had the same id, the spending would be the first one's.
-spec fn own_spending(pots: [Pot], at: Int, spent: Map<Int, Cents>) -> Int {
+spec fn own_spending(pots: [Pot], at: Int, spent: Map<Int, Int>) -> Int {
   is_first = every above in 0..at { pots[above].envelope.id != pots[at].envelope.id }
   if is_first { recorded(pots[at], spent) } else { 0 }
 }

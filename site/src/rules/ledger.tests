@@ -6,7 +6,7 @@ fn holding(reserve: Int) -> Holdings {
   Holdings { reserve, pots: [] }.arranged([envelopes.tax, rent, food, envelopes.spare])
 }
 
-fn sheet(income: Int, pay: Cents, spent: List<(Int, Cents)> = []) -> Sheet {
+fn sheet(income: Int, pay: Cents, spent: List<(Int, Int)> = []) -> Sheet {
   Sheet { month: january, income, tax_rate: 25, pay, spent: Map.of_pairs(spent) }
 }
 
@@ -49,4 +49,9 @@ test "balances follow their envelopes, and a removed one's goes to the reserve" 
 test "spending from a removed envelope comes out of spending money" {
   statement = settle(holding(1500), sheet(0, 1500, spent: [(99, 120)]))
   expect figures(statement.closing) == [0, 0, 900, 300, 180]
+}
+
+test "a refund goes to its envelope untaxed, which can then cover a more important one" {
+  statement = settle(holding(1200), sheet(0, 1200, spent: [(food.id, -50), (rent.id, 1230)]))
+  expect figures(statement.closing) == [0, 0, 0, 20, 0]
 }

@@ -71,7 +71,7 @@ spec fn typed_in(budget: Budget, subject: Subject, month: Month) -> Cents? {
     :expected(client) => budget.expected.get((month, client))
     :pay => entries.pay
     :wanted(id) => entries.wanted.get(id)
-    :spent(id) => entries.spent.get(id)
+    :spent(id) => entries.unitemized.get(id)
     :total(_) | :left(_) | :reserve => none
   }
 }
@@ -103,7 +103,7 @@ pub fn enter(edit budget: Budget, entry: Entry) {
     :pay => budget.books.edit_month(month).pay = entry.amount
     :wanted(id) if entry.amount is none => budget.books.edit_month(month).wanted.swap_remove(id)
     :wanted(id) => budget.books.edit_month(month).wanted[id] = amount
-    :spent(id) => budget.books.edit_month(month).spent[id] = amount
+    :spent(id) => budget.books.edit_month(month).unitemized[id] = amount
     :total(_) | :left(_) | :reserve => {}
   }
 }

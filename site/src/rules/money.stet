@@ -5,6 +5,9 @@ pub const max_amount = 99_999_999_99
 // An amount that someone can enter. A balance that's worked out from these is a plain Int.
 pub type Cents = Int where 0 <= it <= max_amount
 
+// One that may be below zero, such as a refund.
+pub type Signed = Int where -max_amount <= it <= max_amount
+
 pub type Percent = Int where 0 <= it <= 100
 
 // Rounds up, so that the tax that's put by is never a cent too little.

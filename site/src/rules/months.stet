@@ -1,4 +1,5 @@
 // Calendar months.
+import time { Date }
 
 // A month is a count from January of the year 0, so months can be added and compared.
 pub type Month = Int where 0 <= it <= 120_000
@@ -6,11 +7,16 @@ pub type Month = Int where 0 <= it <= 120_000
 // January is 1.
 pub type MonthOfYear = Int where 1 <= it <= 12
 
+pub type Day = Int where 1 <= it <= 31
+
 pub fn of(year: Int, month: MonthOfYear) -> Month { year * 12 + month - 1 }
 
 pub fn year(month: Month) -> Int { month / 12 }
 
 pub fn of_year(month: Month) -> MonthOfYear { month % 12 + 1 }
+
+// Returns none if the month has no such day.
+pub fn date(month: Month, day: Day) -> Date? { Date.of(year(month), of_year(month), day) }
 
 // How many months it is until `due` next comes round, which is 0 in that month itself.
 pub fn until(month: Month, due: MonthOfYear) -> Int {

@@ -165,7 +165,7 @@ pub fn remove_envelope(edit books: Books, now: Month, id: Int) {
   }
 
   if spent_from(books, now, id) > 0 { fail Refusal.has_spending }
-  if books.entries.any((month, it) => month > now and (it.spent.get(id) else 0) > 0) {
+  if books.entries.any((month, it) => month > now and (it.unitemized.get(id) else 0) > 0) {
     fail Refusal.has_later_spending
   }
 
@@ -174,26 +174,35 @@ pub fn remove_envelope(edit books: Books, now: Month, id: Int) {
 
 pub fn spend(edit books: Books, now: Month, id: Int, amount: Cents) {
   spec was = (old books).entries_in(now)
-  spec sum = (was.spent.get(id) else 0) + amount
+  spec sum = (was.unitemized.get(id) else 0) + amount
   spec is_known = id == envelopes.tax.id
     or id == envelopes.spare.id
     or any envelope in (old books).rules_in(now).envelopes { envelope.id == id }
 
   claim succeeds == (is_known and sum <= money.max_amount)
-  claim if fails { identical(books, old books) } else { books.entries_in(now).spent.get(id) == sum }
+  claim if fails {
+    identical(books, old books)
+  } else {
+    books.entries_in(now).unitemized.get(id) == sum
+  }
+
   claim books.agrees_before(now, old books)
-  claim identical(books.entries_in(now), Entries { ..was, spent: books.entries_in(now).spent })
+  claim identical(books.entries_in(now), Entries {
+    ..was,
+    unitemized: books.entries_in(now).unitemized,
+  })
+
   claim every other: Int {
-    other == id or books.entries_in(now).spent.get(other) == was.spent.get(other)
+    other == id or books.entries_in(now).unitemized.get(other) == was.unitemized.get(other)
   }
 
   if books.rules_in(now).ranked().all(it => it.id != id) { fail Refusal.no_such_envelope }
   total = add(spent_from(books, now, id), amount)
-  books.edit_month(now).spent[id] = total
+  books.edit_month(now).unitemized[id] = total
 }
 
 fn spent_from(books: Books, month: Month, id: Int) -> Cents {
-  books.entries.get(month)?.spent.get(id) else 0
+  books.entries.get(month)?.unitemized.get(id) else 0
 }
 
 // How a balance would change. `id` is an envelope's, or none for the reserve.

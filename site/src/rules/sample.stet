@@ -90,6 +90,6 @@ fn add_envelope(
 
 fn add_spending(edit sample: Budget, id: Int, spent: [Cents]) {
   for at, amount in spent {
-    sample.books.edit_month(sample.books.start + at).spent[id] = amount
+    sample.books.edit_month(sample.books.start + at).unitemized[id] = amount
   }
 }

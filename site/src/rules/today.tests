@@ -19,7 +19,7 @@ test "tax and savings for bills aren't available to spend" {
 
 test "an overdrawn reserve comes off what's available" {
   var overspent = one_month()
-  overspent.edit_month(january).spent[envelopes.spare.id] = 1650
+  overspent.edit_month(january).unitemized[envelopes.spare.id] = 1650
   expect of(overspent, january)
     == Today { reserve: -250, tax: 500, bills: 200, everyday: 900, money: 1350, available: 650 }
 }

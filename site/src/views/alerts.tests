@@ -32,7 +32,7 @@ test "the warning doesn't promise that income will repay the reserve before this
   // Rent gets 600 of its 1,000, and the 100 that's spent on food overdraws the reserve.
   var thin = having_spent(food, 129_75)
   thin.books.opening_reserve = 0
-  thin.books.edit_month(now - 1).spent[envelopes.spare.id] = 1350_00
+  thin.books.edit_month(now - 1).unitemized[envelopes.spare.id] = 1350_00
   tab = open_with(thin)
   type_in_cell(tab, 2, 2, "1200")
   expect tab.texts(css(".alerts li"))[..3] == [

@@ -126,7 +126,7 @@ test "an overdrawn reserve is marked, and comes off the total" {
 test "an envelope that was removed months ago still counts in the months that it had" {
   var older = small_budget()
   older.books.start = now - 3
-  older.books.edit_month(now - 1).spent[treats] = 0
+  older.books.edit_month(now - 1).unitemized[treats] = 0
   planning.remove_envelope(edit older.books, now - 2, treats)
   tab = open_envelopes(older)
   tab.click("Left")

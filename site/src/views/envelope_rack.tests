@@ -57,7 +57,7 @@ test "an envelope says what was spent from it, or how much it went without" {
 
 test "sealing or dragging an envelope doesn't undo last month's raid on it" {
   var raided = small_budget()
-  raided.books.edit_month(now - 1).spent = Map.of_pairs([(food, 1000_00)])
+  raided.books.edit_month(now - 1).unitemized = Map.of_pairs([(food, 1000_00)])
   tab = open_envelopes(raided)
   tab.click("Left")
   february = grid_lines(tab, 1).sorted()

@@ -63,7 +63,7 @@ test "once it's unsealed it covers new overspending, but never what it was spare
 test "a lower starting reserve doesn't raid a sealed envelope either" {
   // February's 50 of spending money just covers Food, until the pay comes up short by that much.
   var thin = small_budget()
-  thin.books.edit_month(now - 1).spent = Map.of_pairs([(food, 450_00)])
+  thin.books.edit_month(now - 1).unitemized = Map.of_pairs([(food, 450_00)])
   thin.books.edit_month(now - 1).pay = 1700_00
   thin.set_received(now - 1, harbor, 0)
   tab = open_envelopes(thin)
