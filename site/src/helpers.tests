@@ -1,10 +1,10 @@
 // What the page tests share.
 import json
 import test_tabs { BrowserTab, css, open_blank_tab }
-import ./rules/books { Books, Rules }
+import ./rules/books { Books, Item, Rules }
 import ./rules/budget { Budget }
 import ./rules/envelopes { Envelope }
-import ./rules/money { Cents }
+import ./rules/money { Cents, Signed }
 import ./rules/months
 
 // A test's clock starts on the first of March 2027.
@@ -90,5 +90,16 @@ pub fn cards(tab: BrowserTab) -> Text { tab.texts(css(".envelope h3, .envelope .
 pub fn having_spent(id: Int, amount: Cents) -> Budget {
   var small = small_budget()
   small.books.edit_month(now).unitemized[id] = amount
+  small
+}
+
+// The small budget, with these entries for the first of March. Each has its envelope and its note.
+pub fn having_entered(entries: [(Int, Signed, Text)]) -> Budget {
+  var small = small_budget()
+  for (envelope, amount, note) in entries {
+    id = small.new_id()
+    small.books.edit_month(now).items.push(Item { id, envelope, day: 1, amount, note })
+  }
+
   small
 }

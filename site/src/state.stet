@@ -13,6 +13,7 @@ import ./rules/payments { Rise }
 import ./rules/sample
 import ./rules/seals
 import ./rules/shortfall
+import ./show
 
 pub var clock_month = month_by_clock()
 
@@ -115,10 +116,11 @@ pub fn redo() {
   if @history.redo(edit restored) { @store.set(restored) }
 }
 
-table explain(refusal: Refusal) -> Str {
-  :too_large          => "That would make the amount too large, so nothing was changed."
-  :no_such_envelope   => "That envelope has been removed, so nothing was recorded."
-  :has_spending       => "It has spending this month. Clear that first, or remove it next month."
-  :has_later_spending => "It has spending in a later month. Is this device's date right?"
-  :amount_has_changed => "That amount has been changed in another tab, so no payment was moved."
+table explain(refusal: Refusal) -> Text {
+  :too_large                              => "That would make the amount too large, so nothing was changed."
+  :no_such_envelope                       => "That envelope has been removed, so nothing was recorded."
+  :has_spending                           => "It has spending this month. Clear that first, or remove it next month."
+  :has_later_spending                     => "It has spending in a later month. Is this device's date right?"
+  :amount_has_changed                     => "That amount has been changed in another tab, so no payment was moved."
+  :below_entries(envelope, month, others) => "The itemized entries for {envelope} in {show.month_and_year(month)} come to {show.money(others)}, so it can't be less. Nothing was changed."
 }

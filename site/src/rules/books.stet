@@ -12,6 +12,10 @@ pub data Rules { pay: Cents, tax_rate: Percent, envelopes: List<Envelope> }
 
 pub fn Rules.ranked(self) -> List<Envelope> { [envelopes.tax] + @envelopes + [envelopes.spare] }
 
+pub fn Rules.has_envelope(self, id: Int) -> Bool {
+  id == envelopes.tax.id or id == envelopes.spare.id or @envelopes.any(it => it.id == id)
+}
+
 // A purchase, or if its amount is below zero, a refund. One that's recorded later has a higher id.
 pub data Item { id: Int, envelope: Int, day: Day, amount: Signed, note: Text = "" }
 
@@ -50,7 +54,10 @@ pub fn Entries.spent(self) -> Map<Int, Int> {
   claim @add_up_to(result)
 
   var totals = Map<Int, Int>()
-  for id, amount in @unitemized { totals[id] = amount }
+  for id, amount in @unitemized {
+    if amount > 0 { totals[id] = amount }
+  }
+
   for item in @items { totals.get_or_insert(item.envelope, 0) += item.amount }
   totals
 }

@@ -2,7 +2,6 @@
 import ./envelopes { Envelope, Pot }
 import ./ledger { Statement }
 import ./lines { Cell, Line, Mark, Subject, line, under_total }
-import ./money { Cents }
 import ./months { Month }
 import ./outlook { Outlook }
 
@@ -47,7 +46,7 @@ fn filled_cell(pot: Pot, statement: Statement) -> Cell {
   if not pot.envelope.is_her_own() { return Cell { amount: pot.added } }
   var mark = short_if(pot.added < pot.wanted)
   if mark is none and statement.sheet.wanted.has(pot.envelope.id) { mark = :typed }
-  Cell { amount: pot.added, entered: Cents.of(pot.wanted), can_edit: true, mark }
+  Cell { amount: pot.added, entered: pot.wanted, can_edit: true, mark }
 }
 
 fn spent_cell(pot: Pot, statement: Statement, now: Month) -> Cell {
@@ -56,7 +55,14 @@ fn spent_cell(pot: Pot, statement: Statement, now: Month) -> Cell {
     return Cell { amount: pot.spent, mark: short_if(pot.still_to_spend(month) > 0) }
   }
 
-  Cell { amount: pot.spent, can_edit: true, mark: if pot.moved > 0 { :over } else { none } }
+  // Entries that come to zero may include one that's not itemized, which clearing has to reach.
+  has_entries = statement.sheet.spent.has(pot.envelope.id)
+  Cell {
+    amount: pot.spent,
+    entered: if has_entries { pot.spent } else { none },
+    can_edit: true,
+    mark: if pot.moved > 0 { :over } else { none },
+  }
 }
 
 fn left_cell(pot: Pot) -> Cell {

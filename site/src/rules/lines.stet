@@ -1,7 +1,9 @@
 // The lines of the grids, each of which has a cell for every month that's in view.
 import ./budget { Budget }
-import ./money { Cents }
+import ./envelopes
+import ./money { Cents, Signed }
 import ./months { Month }
+import ./spending
 
 pub const width = 12
 
@@ -40,8 +42,9 @@ pub table Mark | sign: Str | meaning: Str {
 pub data Cell {
   // It's none for a month that the line has nothing to do with.
   amount: Int? = none,
-  // What an edit starts from, where that may be more than the amount that's shown.
-  entered: Cents? = none,
+  // What an edit starts from, where that may be more than the amount that's shown, or is a zero
+  // that can be cleared.
+  entered: Int? = none,
   can_edit: Bool = false,
   mark: Mark? = none,
 }
@@ -61,8 +64,9 @@ pub fn under_total(name: Str, lines: [Line]) -> List<Line> {
   [Line { subject: :total(name), name, cells }] + lines
 }
 
-// What she has typed in a cell. It's none if she cleared it.
-pub data Entry { subject: Subject, month: Month, amount: Cents? }
+// What she has typed in a cell. It's none if she cleared it, and only spending can be below zero.
+pub data Entry { subject: Subject, month: Month, amount: Signed? }
+  where subject is :spent(_) or (amount else 0) >= 0
 
 spec fn typed_in(budget: Budget, subject: Subject, month: Month) -> Cents? {
   entries = budget.books.entries_in(month)
@@ -79,11 +83,28 @@ spec fn typed_in(budget: Budget, subject: Subject, month: Month) -> Cents? {
 pub fn enter(edit budget: Budget, entry: Entry) {
   // A pay or an envelope's amount that's cleared goes back to the usual, and any other is zero.
   claim if entry.subject is :pay | :wanted(_) {
-    typed_in(budget, entry.subject, entry.month) == entry.amount
+    typed_in(budget, entry.subject, entry.month) == entry.amount.map(it => Cents(it))
   }
 
-  claim if entry.subject is :received(_) | :expected(_) | :spent(_) {
-    typed_in(budget, entry.subject, entry.month) == (entry.amount else 0)
+  claim if entry.subject is :received(_) | :expected(_) {
+    typed_in(budget, entry.subject, entry.month) == Cents(entry.amount else 0)
+  }
+
+  // A Spent cell gets what she typed by way of "Not itemized", and clearing it removes just that.
+  claim if succeeds and entry.subject is :spent(id) {
+    match entry.amount {
+      some(typed) =>
+        id == envelopes.spare.id or budget.books.entries_in(entry.month).spent_from(id) == typed
+      none => typed_in(budget, entry.subject, entry.month) == 0
+    }
+  }
+
+  claim every month: Month {
+    budget.books.entries_in(month).items == (old budget).books.entries_in(month).items
+  }
+
+  claim if fails {
+    entry.subject is :spent(_) and entry.amount is not none and identical(budget, old budget)
   }
 
   // No other cell changes, and expected income never reaches the books.
@@ -100,10 +121,14 @@ pub fn enter(edit budget: Budget, entry: Entry) {
   match entry.subject {
     :received(client) => budget.set_received(month, client, amount)
     :expected(client) => budget.set_expected(month, client, amount)
-    :pay => budget.books.edit_month(month).pay = entry.amount
+    :pay => budget.books.edit_month(month).pay = entry.amount.map(it => Cents(it))
     :wanted(id) if entry.amount is none => budget.books.edit_month(month).wanted.swap_remove(id)
     :wanted(id) => budget.books.edit_month(month).wanted[id] = amount
-    :spent(id) => budget.books.edit_month(month).unitemized[id] = amount
+    :spent(id) if entry.amount is none => budget.books.edit_month(month).unitemized[id] = 0
+    :spent(id) => {
+      rest = spending.unitemized_for(budget.books, month, id, amount)
+      budget.books.edit_month(month).unitemized[id] = rest
+    }
     :total(_) | :left(_) | :reserve => {}
   }
 }

@@ -20,7 +20,14 @@ pub fn tax_on(income: Int, rate: Percent) -> Int {
 }
 
 // Reads an amount as a person types or pastes it, such as "$1,200.50", "12,50" or "80 + 15 - 5".
-pub fn read(typed: Str) -> Cents? {
+pub fn read(typed: Str) -> Cents? { Cents.of(try read_sum(typed)) }
+
+// The same where it may be below zero, as "-$12.50" and "5 - 6" are.
+pub fn read_signed(typed: Str) -> Signed? {
+  Signed.of(try read_sum(if typed.trim().starts_with("-") { "0{typed}" } else { "{typed}" }))
+}
+
+fn read_sum(typed: Str) -> Int? {
   var total = 0
   for part in typed.split('+') {
     var sign = 1
@@ -30,7 +37,7 @@ pub fn read(typed: Str) -> Cents? {
     }
   }
 
-  Cents.of(total)
+  total
 }
 
 // Writes an amount or a balance in the plain form that a field starts with and a spreadsheet takes,

@@ -25,7 +25,17 @@ test "what isn't clearly an amount is refused" {
 
 test "an amount that's written reads back" (amount: Cents) { expect read(write(amount)) == amount }
 
-test "no text makes the reader panic" (typed: Text) { _ = read(typed) }
+test "so does one that may be below zero" (amount: Signed) {
+  expect read_signed(write(amount)) == amount
+}
+
+test "a minus sign belongs to the first term of a sum" {
+  expect read_signed(" -$1,200.50") == -1200_50 and read_signed("-5 + 1") == -4_00
+  expect read_signed("5 - 6") == -1_00
+  for typed in ["-", "--5", "-100000000"] { expect read_signed(typed) is none }
+}
+
+test "no text makes the reader panic" (typed: Text) { _ = (read(typed), read_signed(typed)) }
 
 expect tax_on(1000_00, 25) == 250_00
 expect tax_on(1, 25) == 1

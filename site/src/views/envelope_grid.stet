@@ -2,11 +2,12 @@
 import widgets/tabs
 import ../rules/envelope_lines
 import ../state
+import ./grid_rows
 import ./month_grid { MonthGrid, Pager }
 
 table Side | label: Str | hint: Str {
   filled   | "Filled"   | "Type over a pay or an amount to change that month alone. Clear it to go back to the usual."
-  spent    | "Spent"    | "Type what you spent. The months to come assume that you spend as planned."
+  spent    | "Spent"    | "Type a month's total, and what your entries don't cover is kept as “Not itemized”. The months to come assume that you spend as planned."
   left     | "Left"     | "What rolls forward from each month. The months to come count on expected income."
 }
 
@@ -38,7 +39,22 @@ pub view EnvelopeGrid() {
     </header>
     <tabs.Panel id="sides" class="screen">
       <div>
-        <MonthGrid key={@side} label={@side.label} shown={@shown} first={state.first_shown}/>
+        if @side is :spent {
+          <MonthGrid
+            label={@side.label}
+            shown={@shown}
+            first={state.first_shown}
+            figure={grid_rows.signed}
+          />
+        } else {
+          <MonthGrid
+            key={@side}
+            label={@side.label}
+            shown={@shown}
+            first={state.first_shown}
+            figure={grid_rows.unsigned}
+          />
+        }
       </div>
     </tabs.Panel>
   </section>

@@ -1,8 +1,8 @@
 import test_tabs { css }
 import ../rules/planning
 import ../helpers {
-  cards, cell, food, grid_lines, having_spent, now, open_envelopes, small_budget, steady_pay,
-  treats, type_in_cell,
+  cards, cell, food, grid_lines, having_entered, having_spent, now, open_envelopes, small_budget,
+  steady_pay, treats, type_in_cell,
 }
 
 with test_tabs
@@ -140,4 +140,48 @@ test "an overdrawn reserve is copied with its sign" {
   tab.click(cell(2, 2))
   tab.press("ctrl+c")
   expect (tab.copied() else "").replace("\"", "").trim() == "-400.05"
+}
+
+test "a Spent cell takes no less than its other entries, and clearing it leaves those" {
+  tab = open_envelopes(having_entered([(food, 42_10, "Market"), (food, 18_00, "Bakery")]))
+  tab.click("Spent")
+  type_in_cell(tab, 4, 2, "100")
+  expect grid_lines(tab, 2)[3] == "Food 370.25 100"
+  for typed in ["50", "0"] {
+    type_in_cell(tab, 4, 2, typed)
+    expect grid_lines(tab, 2)[3] == "Food 370.25 100"
+  }
+
+  expect tab.texts(css(".toast")).any(
+    it => it.starts_with(
+      "The itemized entries for Food in March 2027 come to $60.10, so it can't be less. Nothing was changed."
+    )
+  )
+  tab.click(cell(4, 2))
+  tab.press("delete")
+  expect grid_lines(tab, 2)[3] == "Food 370.25 60.10"
+}
+
+test "one cell that's too low refuses the whole paste" {
+  tab = open_envelopes(having_entered([(food, 60_10, "")]))
+  tab.click("Spent")
+  before = grid_lines(tab, 2)
+  tab.click(cell(3, 1))
+  tab.paste(css("[role=grid]"), "900\t5\n300\t60.09")
+  expect grid_lines(tab, 2) == before and tab.is_disabled("Undo")
+  tab.paste(css("[role=grid]"), "900\t5\n300\t60.10")
+  expect grid_lines(tab, 2)[2..4] == ["Rent 900 5", "Food 300 60.10"]
+}
+
+test "a cell with a refund can be typed below zero, and cleared when it comes to nothing" {
+  tab = open_envelopes(having_entered([(treats, -60_00, "")]))
+  tab.click("Spent")
+  for (typed, shown) in [("-20", "-20"), ("-60.01", "-20"), ("0", "-")] {
+    type_in_cell(tab, 6, 2, typed)
+    expect grid_lines(tab, 2)[5] == "Treats 100 {shown}"
+  }
+
+  tab.click(cell(6, 2))
+  tab.press("delete")
+  expect grid_lines(tab, 2)[5] == "Treats 100 -60"
 }

@@ -5,6 +5,7 @@ import ../rules/income_lines
 import ../show
 import ../state
 import ./dialogs
+import ./grid_rows
 import ./month_grid { MonthGrid, Pager }
 
 pub view Income() {
@@ -23,7 +24,7 @@ pub view Income() {
       </button>
       <Pager/>
     </header>
-    <MonthGrid label="Income" shown={@shown} first={state.first_shown}/>
+    <MonthGrid label="Income" shown={@shown} first={state.first_shown} figure={grid_rows.unsigned}/>
     <AwaitedPayments/>
   </section>
 }

@@ -1,4 +1,5 @@
 // A spreadsheet with a column for each month, which serves for both income and envelopes.
+import fields
 import icons { Icon }
 import extra/data_table
 import extra/data_table/grid
@@ -7,11 +8,22 @@ import ../rules/months { Month }
 import ../show
 import ../state
 import ./dialogs
-import ./grid_rows { Row, column_of, field_of, row_of }
+import ./grid_rows { Row, amount_in, column_of, field_of, row_of }
 
-pub view MonthGrid(label: Str, shown: List<Line>, first: Month) {
+// `figure` makes a cell's value, whose type decides what may be typed there.
+pub view MonthGrid<F: fields.Fields + Owned + Copy>(
+  label: Str,
+  shown: List<Line>,
+  first: Month,
+  figure: fn(Int?) -> F,
+) {
   live columns = columns_from(first)
-  live table = data_table.table(shown.map(row_of), row => row.id, @columns, is_paged: false)
+  live table = data_table.table(
+    shown.map(line => row_of(line, figure)),
+    row => row.id,
+    @columns,
+    is_paged: false,
+  )
   live cursor = grid.cursor(
     @table,
     can_edit: (row, field) => cell_at(shown, row, field).can_edit,
@@ -19,7 +31,7 @@ pub view MonthGrid(label: Str, shown: List<Line>, first: Month) {
     on.open: open(value),
   )
 
-  fn open(row: Row) {
+  fn open(row: Row<F>) {
     line = line_of(shown, row) else return
     if @cursor.cell?.column == 0 and editor_for(line.subject) is some(editor) {
       dialogs.open(editor)
@@ -31,7 +43,7 @@ pub view MonthGrid(label: Str, shown: List<Line>, first: Month) {
     if click.touch { _ = @cursor.begin() }
   }
 
-  fn save(edits: List<grid.Edit<Row>>) {
+  fn save(edits: List<grid.Edit<Row<F>>>) {
     entries = edits.flat_map(it => entries_of(it, shown, first))
     if state.enter(entries) is some(rise) { dialogs.open(:payment(rise)) }
   }
@@ -141,20 +153,24 @@ pub view Pager() {
   </div>
 }
 
-fn line_of(shown: [Line], row: Row) -> read Line? {
+fn line_of<F>(shown: [Line], row: Row<F>) -> read Line? {
   shown.first_where(line => line.subject.key() == row.id)
 }
 
-fn cell_at(shown: [Line], row: Row, field: Str) -> Cell {
+fn cell_at<F>(shown: [Line], row: Row<F>, field: Str) -> Cell {
   line = line_of(shown, row) else return Cell {}
   line.cells[column_of(field) else return Cell {}]
 }
 
-fn entries_of(change: grid.Edit<Row>, shown: [Line], first: Month) -> List<Entry> {
+fn entries_of<F: fields.Fields + Owned>(
+  change: grid.Edit<Row<F>>,
+  shown: [Line],
+  first: Month,
+) -> List<Entry> {
   line = line_of(shown, change.after) else return []
   change.fields.filter_map(field => Entry {
     subject: line.subject,
     month: first + (try column_of(field)),
-    amount: change.after.amount(field),
+    amount: amount_in(change.after, field),
   })
 }

@@ -1,0 +1,92 @@
+// Her purchases and refunds, as she lists and changes them.
+import ./books { Books, Entries, Rules }
+import ./budget { Refusal }
+import ./envelopes
+import ./money { Cents, Signed }
+import ./months { Day, Month }
+
+// One entry, which is a refund if its amount is below zero. "Not itemized" has no id and no day.
+pub data Receipt {
+  id: Int? = none,
+  envelope: Int,
+  month: Month,
+  day: Day?,
+  amount: Signed,
+  note: Text = "",
+}
+
+pub fn receipts(entries: Entries, month: Month) -> List<Receipt> {
+  claim total(result) == entries.all_spent()
+  claim every id: Int {
+    total(result.filter(it => it.envelope == id)) == entries.spent_from(id)
+  }
+
+  var found = List<Receipt>()
+  for it in entries.items {
+    found.push(Receipt {
+      id: it.id,
+      envelope: it.envelope,
+      month,
+      day: it.day,
+      amount: it.amount,
+      note: it.note,
+    })
+  }
+
+  for envelope, amount in entries.unitemized {
+    if amount > 0 { found.push(Receipt { envelope, month, day: none, amount }) }
+  }
+
+  found
+}
+
+pub fn total(some_receipts: [Receipt]) -> Int { some_receipts.sum(it => it.amount) }
+
+// Spending money takes on the spending of an envelope that the month doesn't have.
+pub fn charged_to(rules: Rules, id: Int) -> Int {
+  if rules.has_envelope(id) { id } else { envelopes.spare.id }
+}
+
+// A month's entries, for one envelope or for all.
+pub fn listed(books: Books, month: Month, only: Int? = none) -> List<Receipt> {
+  spec entries = books.entries_in(month)
+  claim if only is none { is_permutation(result, receipts(entries, month)) }
+  claim if only is none { total(result) == entries.all_spent() }
+  claim if only is some(id)
+      and id != envelopes.spare.id
+      and books.rules_in(month).has_envelope(id) {
+    total(result) == entries.spent_from(id)
+  }
+
+  claim every at in 1..result.size { may_precede(result[at - 1], result[at]) }
+
+  rules = books.rules_in(month)
+  receipts(books.entries_in(month), month)
+    .filter(it => only is none or only == charged_to(rules, it.envelope))
+    .sorted_by(it => (-(it.day else 0), -(it.id else 0), it.envelope))
+}
+
+// The latest date comes first, and on a tie the last recorded. "Not itemized" comes after them all.
+spec fn may_precede(first: Receipt, second: Receipt) -> Bool {
+  day = second.day else return true
+  first.day is some(later)
+    and (later > day or (later == day and (first.id else 0) >= (second.id else 0)))
+}
+
+// What to make "Not itemized", so that a Spent cell has `typed`.
+pub fn unitemized_for(books: Books, month: Month, id: Int, typed: Signed) -> Cents {
+  spec entries = books.entries_in(month)
+  spec itemized = entries.spent_from(id) - (entries.unitemized.get(id) else 0)
+  spec is_known = books.rules_in(month).has_envelope(id)
+  claim if id != envelopes.spare.id {
+    succeeds == (is_known and 0 <= typed - itemized <= money.max_amount)
+      and if succeeds { itemized + result == typed }
+  }
+
+  envelope =
+    books.rules_in(month).ranked().first_where(it => it.id == id) else fail Refusal.no_such_envelope
+  others =
+    total(listed(books, month, only: id)) - (books.entries_in(month).unitemized.get(id) else 0)
+  if typed < others { fail Refusal.below_entries(envelope.name, month, others) }
+  Cents.of(typed - others) else fail Refusal.too_large
+}
