@@ -103,3 +103,13 @@ pub fn having_entered(entries: [(Int, Signed, Text)]) -> Budget {
 
   small
 }
+
+// Records an entry with Spend. It's a refund if the amount has a minus sign.
+pub fn record(tab: BrowserTab, envelope: Str, amount: Str, note: Str = "", date: Str? = none) {
+  tab.click("Spend from {envelope}")
+  if amount.starts_with("-") { tab.click("Refund") }
+  tab.type("Amount", amount.replace("-", ""))
+  if not note.is_empty() { tab.type("Note", note) }
+  if date is some(day) { tab.type("Date", day) }
+  tab.click("Record it")
+}

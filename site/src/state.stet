@@ -1,7 +1,7 @@
 // The budget, which is saved in the browser, and what follows from it.
 import locale
 import storage
-import time
+import time { Date }
 import extra/undo { History }
 import widgets/toasts
 import ./rules/backup
@@ -13,9 +13,11 @@ import ./rules/payments { Rise }
 import ./rules/sample
 import ./rules/seals
 import ./rules/shortfall
+import ./rules/spending { Receipt }
 import ./show
 
-pub var clock_month = month_by_clock()
+var clock_date = date_by_clock()
+pub live clock_month = months.of_date(@clock_date)
 
 pub var history = History<Budget>.new(max_steps: 100)
 
@@ -31,7 +33,8 @@ pub live saved: Budget = @store.value
 pub live is_unreadable = @store.is_unreadable
 
 // A clock that's set before the budget began is taken to be wrong.
-pub live now: Month = max(@clock_month, @saved.books.start)
+pub live today = max(@clock_date, months.first_day(@saved.books.start))
+pub live now = months.of_date(@today)
 pub live rules = @saved.books.rules_in(@now)
 pub live seen = outlook.of(@saved, @now)
 pub live missing_tax = shortfall.of(@seen.this_month().closing)?.tax else 0
@@ -43,14 +46,14 @@ pub live first_shown: Month = @wanted_first.clamp(@saved.books.start, @now + 1)
 pub fn shift_months(count: Int) { @wanted_first = @first_shown + count }
 
 // A wild date mustn't begin a budget, or a sample, that would be refused when it's next loaded.
-fn month_by_clock() -> Month {
+fn date_by_clock() -> Date {
   day = locale.local_date(Clock.now()) else time.date(Clock.now())
-  months.of(day.year, day.month)
-    .clamp(backup.earliest_start + sample.months_past, backup.latest_start)
+  month = months.of_date(day).clamp(backup.earliest_start + sample.months_past, backup.latest_start)
+  if month == months.of_date(day) { day } else { months.first_day(month) }
 }
 
-// Timers stand still while a device sleeps, so whatever depends on the month calls this first.
-pub fn read_clock() { @clock_month = month_by_clock() }
+// Timers stand still while a device sleeps, so whatever depends on the date calls this first.
+pub fn read_clock() { @clock_date = date_by_clock() }
 
 // The page may be left open over the end of a month.
 task follow_clock {
@@ -67,6 +70,12 @@ pub fn change(make_change: pure fn(edit Budget, Month) fails Refusal) -> ignorab
     make_change(edit budget, this_month)
     seals.keep(edit budget.books, before, this_month)
   })
+}
+
+pub fn save_entry(typed: Receipt) -> Bool {
+  read_clock()
+  day = @today
+  change((budget, _) => spending.record(edit budget, day, typed))
 }
 
 // Saves what she has typed in a grid. If that's one Received cell, and it has gone up, and it may
@@ -116,11 +125,14 @@ pub fn redo() {
   if @history.redo(edit restored) { @store.set(restored) }
 }
 
-table explain(refusal: Refusal) -> Text {
+pub table explain(refusal: Refusal) -> Text {
   :too_large                              => "That would make the amount too large, so nothing was changed."
   :no_such_envelope                       => "That envelope has been removed, so nothing was recorded."
-  :has_spending                           => "It has spending this month. Clear that first, or remove it next month."
+  :has_spending                           => "It has entries this month. Delete or move those first, or remove it next month."
   :has_later_spending                     => "It has spending in a later month. Is this device's date right?"
   :amount_has_changed                     => "That amount has been changed in another tab, so no payment was moved."
+  :after_today                            => "That date is after today."
+  :before_start(start)                    => "That date is before your budget began, in {show.month_and_year(start)}."
+  :month_lacks_envelope(month)            => "That envelope isn't in your budget for {show.month_and_year(month)}."
   :below_entries(envelope, month, others) => "The itemized entries for {envelope} in {show.month_and_year(month)} come to {show.money(others)}, so it can't be less. Nothing was changed."
 }

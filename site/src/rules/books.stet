@@ -62,6 +62,12 @@ pub fn Entries.spent(self) -> Map<Int, Int> {
   totals
 }
 
+pub fn Entries.has_any_for(self, id: Int) -> Bool {
+  claim if not result { @spent_from(id) == 0 }
+
+  (@unitemized.get(id) else 0) > 0 or @items.any(it => it.envelope == id)
+}
+
 pub data Books {
   start: Month,
   opening_reserve: Cents,

@@ -43,6 +43,9 @@ pub type Refusal =
   | has_later_spending
   | no_such_envelope
   | amount_has_changed
+  | after_today
+  | before_start(Month)
+  | month_lacks_envelope(Month)
   | below_entries(envelope: Text, month: Month, others: Int)
 
 pub fn add(a: Cents, b: Cents) -> Cents { Cents.of(a + b) else fail Refusal.too_large }

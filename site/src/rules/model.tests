@@ -1,6 +1,7 @@
 // Checks the rules against a slow, plain budget that has a page for each month, and moves one cent
 // at a time.
 import json
+import time { Date }
 import extra/sortable/moves
 import ./backup
 import ./books { Books, Rules }
@@ -9,14 +10,15 @@ import ./envelopes { Envelope, Goal }
 import ./forecast { Gap }
 import ./ledger { Statement }
 import ./lines { Entry, Subject }
-import ./money { Cents }
-import ./months { MonthOfYear }
+import ./months { Day, MonthOfYear }
 import ./outlook { Outlook }
 import ./payments
 import ./planning
+import ./preview
 import ./seals
 import ./settings { Settings }
 import ./shortfall { Shortfall }
+import ./spending { Receipt }
 import ./today { Today }
 import ./warnings
 
@@ -29,6 +31,8 @@ const opening_tax = 30
 const pages_ahead = 6
 
 type Small = Int where 0 <= it <= 200
+type Flow = Int where -100 <= it <= 200
+type DayOfAnyMonth = Int where 1 <= it <= 28
 type Place = Int where 0 <= it <= 5
 type Rate = Int where 0 <= it <= 100
 
@@ -43,7 +47,9 @@ type Step =
   | receive_and_name(Ago, Small, Place)
   | hope(Ahead, Small)
   | spend(Place, Small)
-  | type_spent(Ago, Place, Small)
+  | record(Ago, DayOfAnyMonth, Place, Flow)
+  | type_spent(Ago, Place, Flow)
+  | clear_spent(Ago, Place)
   | type_wanted(Near, Place, Small?)
   | type_pay(Near, Small?)
   | add(Small, MonthOfYear?, Bool)
@@ -68,10 +74,10 @@ data Jar {
   due: Int? = none,
   is_protected: Bool = false,
   typed: Int? = none,
-  spent: Int = 0,
   // The most that it may give to others, on account of a seal that was set in a later month.
   most: Int? = none,
   // These are filled in as the month is worked out.
+  spent: Int = 0,
   asked: Int = 0,
   given: Int = 0,
   held: Int = 0,
@@ -80,12 +86,17 @@ data Jar {
   lost: Int = 0,
 }
 
+// A receipt in a month's pile. `number` counts them as they're recorded, and one that isn't
+// itemized has neither that nor a day.
+data Slip { jar: Int, amount: Int, day: Int = 0, number: Int = 0 }
+
 // The jars go from tax to spending money.
 data Page {
   jars: List<Jar>,
   rate: Int,
   usual_pay: Int,
   typed_pay: Int? = none,
+  slips: List<Slip> = [],
   received: Int = 0,
   hoped: Int = 0,
   // Only the first page's is used.
@@ -106,10 +117,9 @@ fn months_left(at: Int, due: Int) -> Int {
 fn paid_early(done: [Page], jar: Jar) -> Int {
   due_at = done.size + months_left(done.size, jar.due else return 0)
   var paid = 0
-  for at in reverse max(0, due_at - 5)..done.size {
-    earlier = done[at].jar(jar.id) else break
-    if earlier.due != jar.due { break }
-    paid += earlier.spent
+  for at in max(0, due_at - 5)..done.size {
+    earlier = done[at].jar(jar.id) else continue
+    paid = if earlier.due == jar.due { max(0, paid + earlier.spent) } else { 0 }
   }
 
   paid
@@ -149,7 +159,11 @@ fn Page.close(edit self, income: Int) {
     @reserve -= 1
   }
 
-  for edit jar in @jars { jar.held -= jar.spent }
+  for edit jar in @jars {
+    jar.spent = @slips.filter(slip => slip.jar == jar.id).sum(slip => slip.amount)
+    jar.held -= jar.spent
+  }
+
   for at in 0..@jars.size {
     while @jars[at].held < 0 { @find_a_cent(at) }
   }
@@ -173,17 +187,17 @@ fn Page.find_a_cent(edit self, needy: Int) {
 fn Page.spend_as_planned(edit self, done: [Page]) {
   last = @jars.size - 1
   for at, edit jar in @jars {
-    var planned = if at == last { jar.given } else { jar.asked }
+    var to_spend = (if at == last { jar.given } else { jar.asked }) - max(0, jar.spent)
     if jar.due is some(due) {
-      planned = if months_left(done.size, due) == 0 {
-        jar.amount - paid_early(done, jar)
+      to_spend = if months_left(done.size, due) == 0 {
+        jar.amount - max(0, paid_early(done, jar) + jar.spent)
       } else {
         0
       }
     }
 
-    while jar.spent < planned and jar.held > 0 {
-      (jar.spent, jar.held) = (jar.spent + 1, jar.held - 1)
+    while to_spend > 0 and jar.held > 0 {
+      (to_spend, jar.spent, jar.held) = (to_spend - 1, jar.spent + 1, jar.held - 1)
     }
   }
 }
@@ -203,13 +217,23 @@ fn worked_out(pages: [Page], first_hoped: Int) -> List<Page> {
 }
 
 // `present` is the position of this month's page.
-data Both { real: Budget, pages: List<Page>, present: Int = 0 }
+data Both { real: Budget, pages: List<Page>, present: Int = 0, recorded: Int = 0 }
 
 fn Both.seen(self) -> Outlook { outlook.of(@real, start + @present) }
 
+fn Both.today(self) -> Date {
+  months.date(start + @present, 28) else panic("every month has one")
+}
+
+fn Both.receipt(self, ago: Ago, day: Day, place: Place, amount: Flow) -> Receipt {
+  at = max(0, @present - ago)
+  jars = @pages[at].jars
+  Receipt { envelope: jars[place % jars.size].id, month: start + at, day, amount }
+}
+
 fn Both.so_far(self) -> List<Page> { worked_out(@pages[..@present + 1], @present + 1) }
 
-fn Both.enter(edit self, subject: Subject, at: Int, amount: Cents?) {
+fn Both.enter(edit self, subject: Subject, at: Int, amount: Int?) {
   lines.enter(edit @real, Entry { subject, month: start + at, amount })
 }
 
@@ -235,6 +259,7 @@ fn Both.take_step(edit self, step: Step) {
 fn reaches_back(step: Step) -> Bool {
   match step {
     :receive(ago, _) | :receive_and_name(ago, _, _) | :type_spent(ago, _, _) => ago > 0
+    :record(ago, _, _, _) | :clear_spent(ago, _) => ago > 0
     :type_wanted(near, _, _) | :type_pay(near, _) => near < 0
     else => step is :set_opening(_)
   }
@@ -282,6 +307,21 @@ fn Both.name_payment(edit self, at: Int, amount: Small, place: Place) {
   }
 }
 
+fn Both.type_spent(edit self, at: Int, place: Place, typed: Int?) {
+  id = @pages[at].jars[place % @pages[at].jars.size].id
+  kept = @pages[at].slips.filter(slip => slip.jar != id or slip.day > 0)
+  others = kept.filter(slip => slip.jar == id).sum(slip => slip.amount)
+  rest = (typed else others) - others
+  if rest < 0 {
+    expect @enter(:spent(id), at, typed) fails :below_entries(_, _, _)
+    return
+  }
+
+  @enter(:spent(id), at, typed)
+  @pages[at].slips = kept
+  if rest > 0 { @pages[at].slips.push(Slip { jar: id, amount: rest }) }
+}
+
 fn Both.make_change(edit self, step: Step) {
   (present, now, count) = (@present, start + @present, @pages[@present].jars.size)
   match step {
@@ -297,17 +337,20 @@ fn Both.make_change(edit self, step: Step) {
       @enter(:expected(client), present + ahead, amount)
       @pages[present + ahead].hoped = amount
     }
-    :spend(place, amount) => {
-      edit jar = @pages[present].jars[place % count]
-      planning.spend(edit @real.books, now, jar.id, amount)
-      jar.spent += amount
+    :spend(place, amount) => @make_change(:record(0, 28, place, amount))
+    :record(ago, day, place, amount) => {
+      typed = @receipt(ago, day, place, amount)
+      spending.record(edit @real, @today(), typed)
+      @recorded += 1
+      @pages[typed.month - start].slips.push(Slip {
+        jar: typed.envelope,
+        amount,
+        day,
+        number: @recorded,
+      })
     }
-    :type_spent(ago, place, amount) => {
-      at = max(0, present - ago)
-      rank = place % @pages[at].jars.size
-      @enter(:spent(@pages[at].jars[rank].id), at, amount)
-      @pages[at].jars[rank].spent = amount
-    }
+    :type_spent(ago, place, amount) => @type_spent(max(0, present - ago), place, amount)
+    :clear_spent(ago, place) => @type_spent(max(0, present - ago), place, none)
     :type_wanted(near, place, amount) => {
       at = max(0, present + near)
       if place >= @pages[at].jars.size - 2 { return }
@@ -348,7 +391,7 @@ fn Both.make_change(edit self, step: Step) {
     }
     :remove(place) => if place < count - 2 {
       jar = @pages[present].jars[place + 1]
-      if jar.spent > 0 {
+      if @pages[present].slips.any(slip => slip.jar == jar.id) {
         expect planning.remove_envelope(edit @real.books, now, jar.id) fails :has_spending
       } else {
         planning.remove_envelope(edit @real.books, now, jar.id)
@@ -422,6 +465,17 @@ fn plain_figures(page: Page) -> Figures {
   (page.reserve, page.jars.map(jar => (jar.id, jar.asked, jar.held)))
 }
 
+// The list has the page's slips in order, and each Spent figure is what its own come to.
+fn expect_same_list(books: Books, statement: Statement, page: Page) {
+  month = statement.sheet.month
+  slips = page.slips.sorted_by(slip => (slip.day, slip.number, -slip.jar)).reversed()
+  expect spending.listed(books, month).map(it => (it.envelope, Int(it.amount), Int(it.day else 0)))
+    == slips.map(slip => (slip.jar, slip.amount, slip.day))
+  for pot in statement.closing.pots {
+    expect pot.spent == spending.total(spending.listed(books, month, only: pot.envelope.id))
+  }
+}
+
 fn expect_same_books(both: Both) {
   (seen, so_far) = (both.seen(), both.so_far())
   expect seen.actual.map(real_figures) == so_far.map(plain_figures)
@@ -440,6 +494,7 @@ fn expect_same_books(both: Both) {
     expect both.real.expected_from(start + at, client) == it.hoped
   }
 
+  for at, statement in seen.actual { expect_same_list(both.real.books, statement, so_far[at]) }
   expect ([seen.month_end] + seen.coming[..pages_ahead]).map(real_figures)
     == worked_out(both.pages, both.present)[both.present..].map(plain_figures)
 }
@@ -467,6 +522,7 @@ test "so they are whichever month a bill is due in, and whenever she pays part o
 type Correction =
   | seal(Place)
   | receipt(Ago, Place, Small)
+  | entry(Ago, Place, Flow)
   | pay(Ago, Small)
   | opening(Small)
   | next_month
@@ -477,6 +533,7 @@ fn step_of(correction: Correction) -> Step {
   match correction {
     :seal(place) => :protect(place % 4)
     :receipt(ago, place, amount) => :type_spent(ago % 3, place, amount)
+    :entry(ago, place, amount) => :record(ago % 3, 1, place, amount)
     :pay(ago, amount) => :type_pay(-(ago % 3), amount)
     :opening(amount) => :set_opening(amount)
     :next_month => :next_month
@@ -554,17 +611,18 @@ test "taking the steady pay doesn't move it, and only a cent more brings a warni
   }
 }
 
-test "the preview of a purchase shows what it then does to each balance" (
+test "the preview of an entry shows what it then does to each balance" (
   steps: Steps,
+  ago: Ago,
   place: Place,
-  amount: Small,
+  amount: Flow,
 ) {
   var both = after(steps)
   before = both.so_far()[both.present]
-  id = before.jars[place % before.jars.size].id
-  preview = planning.effects_of_spending(both.real.books, start + both.present, id, amount)
+  typed = both.receipt(ago, 1, place, amount)
+  (id, promised) = (typed.envelope, preview.of(both.real, both.today(), typed))
 
-  both.take_step(:spend(place, amount))
+  both.take_step(:record(ago, 1, place, amount))
   page = both.so_far()[both.present]
   var changes = List<(Int?, Int, Int)>()
   for at, jar in before.jars {
@@ -574,7 +632,7 @@ test "the preview of a purchase shows what it then does to each balance" (
   }
 
   if page.reserve != before.reserve { changes.push((none, before.reserve, page.reserve)) }
-  expect preview.map(it => (it.id, it.before, it.after)) == changes
+  expect promised.effects.map(it => (it.id, it.before, it.after)) == changes
 }
 
 // The first month of her plan in which the jars ask for more than the pay.
@@ -639,12 +697,10 @@ test "she's told just how much tax and protected money isn't there" (
 ) {
   var both = after([Step.set_opening(opening), :receive(0, 200)] + steps)
   for _ in 0..3 {
-    jars = both.pages[both.present].jars
-    id = jars[place % jars.size].id
-    preview = planning.shortfall_after_spending(both.real.books, start + both.present, id, amount)
+    promised = preview.of(both.real, both.today(), both.receipt(0, 28, place, amount))
     both.take_step(:spend(place, amount))
     expect shortfall_told(both) == lacking(both.so_far()[both.present])
-    expect preview == shortfall_told(both)
+    expect promised.shortfall == shortfall_told(both)
   }
 }
 

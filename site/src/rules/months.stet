@@ -15,8 +15,12 @@ pub fn year(month: Month) -> Int { month / 12 }
 
 pub fn of_year(month: Month) -> MonthOfYear { month % 12 + 1 }
 
+pub fn of_date(day: Date) -> Month { of(day.year, day.month) }
+
 // Returns none if the month has no such day.
 pub fn date(month: Month, day: Day) -> Date? { Date.of(year(month), of_year(month), day) }
+
+pub fn first_day(month: Month) -> Date { date(month, 1) else panic("every month has a first day") }
 
 // How many months it is until `due` next comes round, which is 0 in that month itself.
 pub fn until(month: Month, due: MonthOfYear) -> Int {

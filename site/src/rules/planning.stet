@@ -1,12 +1,11 @@
 // The changes that she can make to her pay and her envelopes. None of them alters a past month.
 import extra/sortable/moves { Move }
-import ./books { Books, Entries, Rules }
-import ./budget { Budget, Refusal, add }
+import ./books { Books, Rules }
+import ./budget { Budget, Refusal }
 import ./envelopes { Envelope, Goal }
 import ./forms { to_save }
 import ./money { Cents }
 import ./months { Month }
-import ./shortfall { Shortfall }
 import ./today
 
 // Draws `pay` in this month and every later one, including any that she had typed over.
@@ -155,8 +154,11 @@ spec fn is_edited_goal(before: Goal, after: Goal, shown: Goal, typed: Goal) -> B
 pub fn remove_envelope(edit books: Books, now: Month, id: Int) {
   claim is_only_new_envelopes(old books, books, now) and keeps_ids_sound(old books, books)
 
-  // It goes unless that would leave a purchase, in any month, without its envelope.
-  claim succeeds == every month: Month { month < now or spent_from(old books, month, id) == 0 }
+  // It goes unless that would leave an entry, in any month, without its envelope.
+  claim succeeds == every month: Month {
+    month < now or not (old books).entries_in(month).has_any_for(id)
+  }
+
   claim every month: Month {
     if succeeds and month >= now {
       books.rules_in(month).envelopes
@@ -164,79 +166,10 @@ pub fn remove_envelope(edit books: Books, now: Month, id: Int) {
     }
   }
 
-  if spent_from(books, now, id) > 0 { fail Refusal.has_spending }
-  if books.entries.any((month, it) => month > now and (it.unitemized.get(id) else 0) > 0) {
+  if books.entries_in(now).has_any_for(id) { fail Refusal.has_spending }
+  if books.entries.any((month, it) => month > now and it.has_any_for(id)) {
     fail Refusal.has_later_spending
   }
 
   change_envelopes(edit books, now, ranked => ranked.retain(it => it.id != id))
-}
-
-pub fn spend(edit books: Books, now: Month, id: Int, amount: Cents) {
-  spec was = (old books).entries_in(now)
-  spec sum = (was.unitemized.get(id) else 0) + amount
-  spec is_known = id == envelopes.tax.id
-    or id == envelopes.spare.id
-    or any envelope in (old books).rules_in(now).envelopes { envelope.id == id }
-
-  claim succeeds == (is_known and sum <= money.max_amount)
-  claim if fails {
-    identical(books, old books)
-  } else {
-    books.entries_in(now).unitemized.get(id) == sum
-  }
-
-  claim books.agrees_before(now, old books)
-  claim identical(books.entries_in(now), Entries {
-    ..was,
-    unitemized: books.entries_in(now).unitemized,
-  })
-
-  claim every other: Int {
-    other == id or books.entries_in(now).unitemized.get(other) == was.unitemized.get(other)
-  }
-
-  if books.rules_in(now).ranked().all(it => it.id != id) { fail Refusal.no_such_envelope }
-  total = add(spent_from(books, now, id), amount)
-  books.edit_month(now).unitemized[id] = total
-}
-
-fn spent_from(books: Books, month: Month, id: Int) -> Cents {
-  books.entries.get(month)?.unitemized.get(id) else 0
-}
-
-// How a balance would change. `id` is an envelope's, or none for the reserve.
-pub data Effect { id: Int?, name: Text, before: Int, after: Int }
-
-// Tries the spending on a copy of the books, so that what's promised is what would happen.
-pub fn effects_of_spending(books: Books, now: Month, id: Int, amount: Cents) -> List<Effect> {
-  var tried = copy books
-  spend(edit tried, now, id, amount) catch _ { return [] }
-  (before, after) = (books.holdings(now), tried.holdings(now))
-
-  var effects = List<Effect>()
-  for at, pot in before.pots {
-    (envelope, left) = (pot.envelope, after.pots[at].balance)
-    if envelope.id == id or left != pot.balance {
-      effects.push(Effect {
-        id: envelope.id,
-        name: envelope.name,
-        before: pot.balance,
-        after: left,
-      })
-    }
-  }
-
-  if after.reserve != before.reserve {
-    effects.push(Effect { id: none, name: "Reserve", before: before.reserve, after: after.reserve })
-  }
-
-  effects
-}
-
-// It's none too if the spending would be refused.
-pub fn shortfall_after_spending(books: Books, now: Month, id: Int, amount: Cents) -> Shortfall? {
-  var tried = copy books
-  spend(edit tried, now, id, amount) catch _ { return none }
-  shortfall.of(tried.holdings(now))
 }

@@ -1,6 +1,7 @@
 // Her purchases and refunds, as she lists and changes them.
-import ./books { Books, Entries, Rules }
-import ./budget { Refusal }
+import time { Date }
+import ./books { Books, Entries, Item, Rules }
+import ./budget { Budget, Refusal }
 import ./envelopes
 import ./money { Cents, Signed }
 import ./months { Day, Month }
@@ -89,4 +90,72 @@ pub fn unitemized_for(books: Books, month: Month, id: Int, typed: Signed) -> Cen
     total(listed(books, month, only: id)) - (books.entries_in(month).unitemized.get(id) else 0)
   if typed < others { fail Refusal.below_entries(envelope.name, month, others) }
   Cents.of(typed - others) else fail Refusal.too_large
+}
+
+// Keeps a new purchase or refund in the month of its date.
+pub fn record(edit budget: Budget, today: Date, typed: Receipt) {
+  require typed.day is not none
+  spec was = old budget.books
+  spec item = Item {
+    id: old budget.next_id,
+    envelope: typed.envelope,
+    day: typed.day else 1,
+    amount: typed.amount,
+    note: typed.note,
+  }
+
+  claim succeeds == (is_due_by(today, typed) and has_place_for(was, typed))
+  claim if fails { identical(budget, old budget) }
+  claim if succeeds {
+    budget.next_id == item.id + 1
+      and identical(budget.books, Books { ..was, entries: budget.books.entries })
+      and every month: Month {
+        (before, after) = (was.entries_in(month), budget.books.entries_in(month))
+        identical(after, Entries { ..before, items: after.items })
+          and after.items == if month == typed.month { before.items + [item] } else { before.items }
+      }
+  }
+
+  check_date(today, typed)
+  check_place(budget.books, today, typed)
+  put(edit budget, Receipt { ..typed, id: none })
+}
+
+spec fn is_due_by(today: Date, receipt: Receipt) -> Bool {
+  now = today.year * 12 + today.month - 1
+  receipt.month < now or (receipt.month == now and (receipt.day else 1) <= today.day)
+}
+
+spec fn has_place_for(books: Books, receipt: Receipt) -> Bool {
+  spent = books.entries_in(receipt.month).spent_from(receipt.envelope)
+  receipt.month >= books.start
+    and books.rules_in(receipt.month).has_envelope(receipt.envelope)
+    and (receipt.amount < 0 or spent + receipt.amount <= money.max_amount)
+}
+
+fn check_date(today: Date, receipt: Receipt) {
+  if (receipt.month, receipt.day else 1) > (months.of_date(today), today.day) {
+    fail Refusal.after_today
+  }
+}
+
+fn check_place(books: Books, today: Date, receipt: Receipt) {
+  claim succeeds == has_place_for(books, receipt)
+
+  (month, id) = (receipt.month, receipt.envelope)
+  if month < books.start { fail Refusal.before_start(books.start) }
+  if not books.rules_in(month).has_envelope(id) {
+    if month == months.of_date(today) { fail Refusal.no_such_envelope }
+    fail Refusal.month_lacks_envelope(month)
+  }
+
+  spent = books.entries_in(month).spent().get(id) else 0
+  if receipt.amount >= 0 and spent + receipt.amount > money.max_amount { fail Refusal.too_large }
+}
+
+fn put(edit budget: Budget, receipt: Receipt) {
+  day = receipt.day else panic("it has a date")
+  id = receipt.id else budget.new_id()
+  item = Item { id, envelope: receipt.envelope, day, amount: receipt.amount, note: receipt.note }
+  budget.books.edit_month(receipt.month).items.push(item)
 }

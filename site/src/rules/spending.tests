@@ -1,5 +1,4 @@
 import ../helpers { food, now, small_budget, treats }
-import ./books { Item }
 
 fn with_items(items: List<Item>) -> Books {
   var books = small_budget().books
@@ -32,4 +31,11 @@ test "spending from an envelope that the month doesn't have is listed where it's
 test "a cell can't be given more than makes an amount" {
   books = with_items([Item { id: 10, envelope: food, day: 1, amount: -1 }])
   expect unitemized_for(books, now - 1, food, money.max_amount) fails :too_large
+}
+
+test "a purchase is refused if it would make its cell too large" {
+  var small = small_budget()
+  typed = Receipt { envelope: food, month: now, day: 1, amount: money.max_amount }
+  record(edit small, months.first_day(now), typed)
+  expect record(edit small, months.first_day(now), Receipt { ..typed, amount: 1 }) fails :too_large
 }

@@ -117,6 +117,7 @@ fn news(pot: Pot) -> Text {
   if pot.moved < 0 { return "Gave {show.money(-pot.moved)} to others" }
   if pot.added < pot.wanted { return "Got {show.money(pot.wanted - pot.added)} too little" }
   if pot.spent > 0 { return "Spent {show.money(pot.spent)}" }
+  if pot.spent < 0 { return "Got {show.money(-pot.spent)} back" }
   if pot.opening > 0 { return "{show.money(pot.opening)} rolled forward" }
   "Nothing spent yet"
 }

@@ -68,7 +68,9 @@ test "an envelope that has spending this month isn't removed" {
   tab = open_envelopes(having_spent(food, 5_00))
   tab.click("Edit Food")
   tab.click("Remove")
-  expect tab.is_visible("It has spending this month. Clear that first, or remove it next month.")
+  expect tab.is_visible(
+    "It has entries this month. Delete or move those first, or remove it next month."
+  )
   tab.click("Cancel")
   expect cards(tab).contains("Food $424.75")
 }
