@@ -7,6 +7,7 @@ import widgets/tooltips
 import ./state
 import ./views/alerts { Alerts }
 import ./views/dialogs { OpenDialog }
+import ./views/entry_list { EntryList }
 import ./views/envelope_grid { EnvelopeGrid }
 import ./views/envelope_rack { EnvelopeRack }
 import ./views/income { Income }
@@ -66,6 +67,7 @@ view Page() {
           :envelopes => {
             <EnvelopeRack/>
             <EnvelopeGrid/>
+            <EntryList/>
           }
         }
       </tabs.Panel>

@@ -60,7 +60,7 @@ pub fn steady_pay(tab: BrowserTab) -> Text { tab.texts(css(".figure strong")).jo
 
 // A cell of the grid that's showing. The first line is 1, and so is the first month.
 pub fn cell(line: Int, month: Int) -> Text {
-  css("tr[aria-rowindex=\"{line + 1}\"] > :nth-child({month + 1})")
+  css(".month-grid tr[aria-rowindex=\"{line + 1}\"] > :nth-child({month + 1})")
 }
 
 pub fn type_in_cell(tab: BrowserTab, line: Int, month: Int, text: Str) {
@@ -112,4 +112,9 @@ pub fn record(tab: BrowserTab, envelope: Str, amount: Str, note: Str = "", date:
   if not note.is_empty() { tab.type("Note", note) }
   if date is some(day) { tab.type("Date", day) }
   tab.click("Record it")
+}
+
+// Each entry that's listed, and then their total.
+pub fn entry_lines(tab: BrowserTab) -> List<Text> {
+  tab.texts(css(".entries tbody tr:has(button)")) + tab.texts(css(".entries .total"))
 }

@@ -128,6 +128,7 @@ pub fn redo() {
 pub table explain(refusal: Refusal) -> Text {
   :too_large                              => "That would make the amount too large, so nothing was changed."
   :no_such_envelope                       => "That envelope has been removed, so nothing was recorded."
+  :no_such_entry => "That entry has been deleted in another tab."
   :has_spending                           => "It has entries this month. Delete or move those first, or remove it next month."
   :has_later_spending                     => "It has spending in a later month. Is this device's date right?"
   :amount_has_changed                     => "That amount has been changed in another tab, so no payment was moved."

@@ -42,6 +42,7 @@ pub type Refusal =
   | has_spending
   | has_later_spending
   | no_such_envelope
+  | no_such_entry
   | amount_has_changed
   | after_today
   | before_start(Month)

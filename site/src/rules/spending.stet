@@ -16,24 +16,19 @@ pub data Receipt {
   note: Text = "",
 }
 
+pub fn Receipt.date(self) -> Date? { months.date(@month, try @day) }
+
+fn receipt_of(item: Item, month: Month) -> Receipt {
+  Receipt { id: item.id, envelope: item.envelope, month, day: item.day, amount: item.amount, note: item.note }
+}
+
 pub fn receipts(entries: Entries, month: Month) -> List<Receipt> {
   claim total(result) == entries.all_spent()
   claim every id: Int {
     total(result.filter(it => it.envelope == id)) == entries.spent_from(id)
   }
 
-  var found = List<Receipt>()
-  for it in entries.items {
-    found.push(Receipt {
-      id: it.id,
-      envelope: it.envelope,
-      month,
-      day: it.day,
-      amount: it.amount,
-      note: it.note,
-    })
-  }
-
+  var found = entries.items.map(item => receipt_of(item, month))
   for envelope, amount in entries.unitemized {
     if amount > 0 { found.push(Receipt { envelope, month, day: none, amount }) }
   }
@@ -158,4 +153,48 @@ fn put(edit budget: Budget, receipt: Receipt) {
   id = receipt.id else budget.new_id()
   item = Item { id, envelope: receipt.envelope, day, amount: receipt.amount, note: receipt.note }
   budget.books.edit_month(receipt.month).items.push(item)
+}
+
+// Takes out an entry that she saw as `shown`, and returns it as it was saved. Another tab may have
+// changed it meanwhile, even to another month.
+pub fn delete(edit books: Books, shown: Receipt) -> ignorable Receipt {
+  claim if fails { identical(books, old books) }
+  claim identical(books, Books { ..old books, entries: books.entries })
+  claim if succeeds {
+    result.id == shown.id and every month: Month {
+      (before, after) = ((old books).entries_in(month), books.entries_in(month))
+      if month == result.month { is_less_by(before, after, result) } else { identical(after, before) }
+    }
+  }
+
+  (month, at) = match shown.id {
+    some(id) => locate(books, id) else fail Refusal.no_such_entry
+    none => return delete_unitemized(edit books, shown.month, shown.envelope)
+  }
+
+  receipt_of(books.edit_month(month).items.remove(at), month)
+}
+
+fn locate(books: Books, id: Int) -> (Month, Size)? {
+  for month, entries in books.entries {
+    if entries.items.find_where(it => it.id == id) is some(at) { return (month, at) }
+  }
+
+  none
+}
+
+fn delete_unitemized(edit books: Books, month: Month, envelope: Int) -> Receipt {
+  amount = books.entries_in(month).unitemized.get(envelope) else 0
+  if amount == 0 { fail Refusal.no_such_entry }
+  books.edit_month(month).unitemized[envelope] = 0
+  Receipt { envelope, month, day: none, amount }
+}
+
+// The month has lost just that entry's amount, from just its envelope.
+spec fn is_less_by(before: Entries, after: Entries, receipt: Receipt) -> Bool {
+  identical(after, Entries { ..before, items: after.items, unitemized: after.unitemized })
+    and after.all_spent() == before.all_spent() - receipt.amount
+    and every id: Int {
+      after.spent_from(id) == before.spent_from(id) - if id == receipt.envelope { receipt.amount } else { 0 }
+    }
 }
