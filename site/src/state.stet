@@ -72,10 +72,11 @@ pub fn change(make_change: pure fn(edit Budget, Month) fails Refusal) -> ignorab
   })
 }
 
-pub fn save_entry(typed: Receipt) -> Bool {
+// `shown` is the entry that she's changing, or none for a new one.
+pub fn save_entry(shown: Receipt?, typed: Receipt) -> Bool {
   read_clock()
   day = @today
-  change((budget, _) => spending.record(edit budget, day, typed))
+  change((budget, _) => spending.save(edit budget, day, shown, typed))
 }
 
 // Saves what she has typed in a grid. If that's one Received cell, and it has gone up, and it may
@@ -132,6 +133,7 @@ pub table explain(refusal: Refusal) -> Text {
   :has_spending                           => "It has entries this month. Delete or move those first, or remove it next month."
   :has_later_spending                     => "It has spending in a later month. Is this device's date right?"
   :amount_has_changed                     => "That amount has been changed in another tab, so no payment was moved."
+  :needs_date => "A note or a refund needs a date."
   :after_today                            => "That date is after today."
   :before_start(start)                    => "That date is before your budget began, in {show.month_and_year(start)}."
   :month_lacks_envelope(month)            => "That envelope isn't in your budget for {show.month_and_year(month)}."

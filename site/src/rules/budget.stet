@@ -44,6 +44,7 @@ pub type Refusal =
   | no_such_envelope
   | no_such_entry
   | amount_has_changed
+  | needs_date
   | after_today
   | before_start(Month)
   | month_lacks_envelope(Month)

@@ -48,6 +48,8 @@ type Step =
   | hope(Ahead, Small)
   | spend(Place, Small)
   | record(Ago, DayOfAnyMonth, Place, Flow)
+  | change_entry(Ago, Small, Ago, DayOfAnyMonth?, Place, Flow)
+  | delete_entry(Ago, Small)
   | type_spent(Ago, Place, Flow)
   | clear_spent(Ago, Place)
   | type_wanted(Near, Place, Small?)
@@ -259,7 +261,8 @@ fn Both.take_step(edit self, step: Step) {
 fn reaches_back(step: Step) -> Bool {
   match step {
     :receive(ago, _) | :receive_and_name(ago, _, _) | :type_spent(ago, _, _) => ago > 0
-    :record(ago, _, _, _) | :clear_spent(ago, _) => ago > 0
+    :record(ago, _, _, _) | :clear_spent(ago, _) | :delete_entry(ago, _) => ago > 0
+    :change_entry(from, _, to, _, _, _) => from > 0 or to > 0
     :type_wanted(near, _, _) | :type_pay(near, _) => near < 0
     else => step is :set_opening(_)
   }
@@ -307,6 +310,48 @@ fn Both.name_payment(edit self, at: Int, amount: Small, place: Place) {
   }
 }
 
+// The latest first, as they're listed.
+fn Page.sorted_slips(self) -> List<Slip> {
+  @slips.sorted_by(slip => (slip.day, slip.number, -slip.jar)).reversed()
+}
+
+// Takes a slip out of a page's pile, and finds the entry that's listed in its place.
+fn Both.take_slip(edit self, at: Int, nth: Small) -> (Receipt, Slip)? {
+  @pages[at].slips = @pages[at].sorted_slips()
+  if @pages[at].slips.is_empty() { return none }
+  line = nth % @pages[at].slips.size
+  (spending.listed(@real.books, start + at)[line], @pages[at].slips.remove(line))
+}
+
+// With no `day`, it keeps its date or goes on having none.
+fn Both.change_entry(
+  edit self,
+  shown: Receipt,
+  take slip: Slip,
+  ago: Ago,
+  day: DayOfAnyMonth?,
+  place: Place,
+  amount: Flow,
+) {
+  var typed = Receipt { ..@receipt(ago, 1, place, amount), id: shown.id, day: shown.day }
+  if day is some(it) { typed.day = it }
+  if typed.day is none { typed.amount = amount.abs() + 1 }
+  spending.save(edit @real, @today(), shown, typed)
+
+  if slip.day == 0 and day is not none {
+    @recorded += 1
+    slip.number = @recorded
+  }
+
+  (slip.jar, slip.day, slip.amount) = (typed.envelope, typed.day else 0, typed.amount)
+  edit pile = @pages[typed.month - start].slips
+  if pile.find_where(it => slip.day == 0 and it.day == 0 and it.jar == slip.jar) is some(twin) {
+    slip.amount += pile.remove(twin).amount
+  }
+
+  pile.push(slip)
+}
+
 fn Both.type_spent(edit self, at: Int, place: Place, typed: Int?) {
   id = @pages[at].jars[place % @pages[at].jars.size].id
   kept = @pages[at].slips.filter(slip => slip.jar != id or slip.day > 0)
@@ -348,6 +393,14 @@ fn Both.make_change(edit self, step: Step) {
         day,
         number: @recorded,
       })
+    }
+    :change_entry(from, nth, to, day, place, amount) => {
+      (shown, slip) = @take_slip(max(0, present - from), nth) else return
+      @change_entry(shown, slip, if day is none { from } else { to }, day, place, amount)
+    }
+    :delete_entry(ago, nth) => {
+      (shown, _) = @take_slip(max(0, present - ago), nth) else return
+      spending.delete(edit @real.books, shown)
     }
     :type_spent(ago, place, amount) => @type_spent(max(0, present - ago), place, amount)
     :clear_spent(ago, place) => @type_spent(max(0, present - ago), place, none)
@@ -468,9 +521,8 @@ fn plain_figures(page: Page) -> Figures {
 // The list has the page's slips in order, and each Spent figure is what its own come to.
 fn expect_same_list(books: Books, statement: Statement, page: Page) {
   month = statement.sheet.month
-  slips = page.slips.sorted_by(slip => (slip.day, slip.number, -slip.jar)).reversed()
   expect spending.listed(books, month).map(it => (it.envelope, Int(it.amount), Int(it.day else 0)))
-    == slips.map(slip => (slip.jar, slip.amount, slip.day))
+    == page.sorted_slips().map(slip => (slip.jar, slip.amount, slip.day))
   for pot in statement.closing.pots {
     expect pot.spent == spending.total(spending.listed(books, month, only: pot.envelope.id))
   }
@@ -523,6 +575,8 @@ type Correction =
   | seal(Place)
   | receipt(Ago, Place, Small)
   | entry(Ago, Place, Flow)
+  | move(Ago, Small, Ago, Place, Flow)
+  | delete(Ago, Small)
   | pay(Ago, Small)
   | opening(Small)
   | next_month
@@ -534,6 +588,8 @@ fn step_of(correction: Correction) -> Step {
     :seal(place) => :protect(place % 4)
     :receipt(ago, place, amount) => :type_spent(ago % 3, place, amount)
     :entry(ago, place, amount) => :record(ago % 3, 1, place, amount)
+    :move(from, nth, to, place, amount) => :change_entry(from % 3, nth, to % 3, 1, place, amount)
+    :delete(ago, nth) => :delete_entry(ago % 3, nth)
     :pay(ago, amount) => :type_pay(-(ago % 3), amount)
     :opening(amount) => :set_opening(amount)
     :next_month => :next_month
@@ -620,7 +676,7 @@ test "the preview of an entry shows what it then does to each balance" (
   var both = after(steps)
   before = both.so_far()[both.present]
   typed = both.receipt(ago, 1, place, amount)
-  (id, promised) = (typed.envelope, preview.of(both.real, both.today(), typed))
+  (id, promised) = (typed.envelope, preview.of(both.real, both.today(), none, typed))
 
   both.take_step(:record(ago, 1, place, amount))
   page = both.so_far()[both.present]
@@ -697,7 +753,7 @@ test "she's told just how much tax and protected money isn't there" (
 ) {
   var both = after([Step.set_opening(opening), :receive(0, 200)] + steps)
   for _ in 0..3 {
-    promised = preview.of(both.real, both.today(), both.receipt(0, 28, place, amount))
+    promised = preview.of(both.real, both.today(), none, both.receipt(0, 28, place, amount))
     both.take_step(:spend(place, amount))
     expect shortfall_told(both) == lacking(both.so_far()[both.present])
     expect promised.shortfall == shortfall_told(both)

@@ -14,10 +14,10 @@ pub data Effect { id: Int?, name: Text, before: Int, after: Int }
 pub data Preview { effects: List<Effect>, shortfall: Shortfall? }
 
 // It fails just as saving the entry would.
-pub fn of(budget: Budget, today: Date, typed: Receipt) -> Preview {
+pub fn of(budget: Budget, today: Date, shown: Receipt?, typed: Receipt) -> Preview {
   now = months.of_date(today)
   var tried = copy budget
-  spending.record(edit tried, today, typed)
+  spending.save(edit tried, today, shown, typed)
   seals.keep(edit tried.books, budget.books, now)
   after = tried.books.holdings(now)
   Preview {

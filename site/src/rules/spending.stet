@@ -1,8 +1,9 @@
 // Her purchases and refunds, as she lists and changes them.
 import time { Date }
 import ./books { Books, Entries, Item, Rules }
-import ./budget { Budget, Refusal }
+import ./budget { Budget, Refusal, add }
 import ./envelopes
+import ./forms { to_save }
 import ./money { Cents, Signed }
 import ./months { Day, Month }
 
@@ -17,6 +18,9 @@ pub data Receipt {
 }
 
 pub fn Receipt.date(self) -> Date? { months.date(@month, try @day) }
+
+// "Not itemized" is only ever an amount that was spent.
+pub fn Receipt.needs_date(self) -> Bool { @day is none and (@amount < 0 or not @note.is_empty()) }
 
 fn receipt_of(item: Item, month: Month) -> Receipt {
   Receipt { id: item.id, envelope: item.envelope, month, day: item.day, amount: item.amount, note: item.note }
@@ -87,6 +91,34 @@ pub fn unitemized_for(books: Books, month: Month, id: Int, typed: Signed) -> Cen
   Cents.of(typed - others) else fail Refusal.too_large
 }
 
+// `shown` is the entry that she's changing, or none for a new one.
+pub fn save(edit budget: Budget, today: Date, shown: Receipt?, typed: Receipt) {
+  if shown is some(was) { change(edit budget, today, was, typed) } else { record(edit budget, today, typed) }
+}
+
+// Saves what she has edited of an entry that she saw as `shown`. If that's refused, the budget is
+// left half changed, and has to be thrown away.
+fn change(edit budget: Budget, today: Date, shown: Receipt, typed: Receipt) {
+  if typed == shown { return }
+  saved = delete(edit budget.books, shown)
+  (month, day) = to_save((shown.month, shown.day), (typed.month, typed.day), (saved.month, saved.day))
+  changed = Receipt {
+    id: saved.id,
+    envelope: to_save(shown.envelope, typed.envelope, saved.envelope),
+    month,
+    day,
+    amount: to_save(shown.amount, typed.amount, saved.amount),
+    note: to_save(shown.note, typed.note, saved.note),
+  }
+
+  if changed.needs_date() { fail Refusal.needs_date }
+
+  // If the clock has gone back, it may keep a date that's now to come.
+  if (month, day) != (saved.month, saved.day) { check_date(today, changed) }
+  check_place(budget.books, today, changed)
+  put(edit budget, changed)
+}
+
 // Keeps a new purchase or refund in the month of its date.
 pub fn record(edit budget: Budget, today: Date, typed: Receipt) {
   require typed.day is not none
@@ -149,7 +181,12 @@ fn check_place(books: Books, today: Date, receipt: Receipt) {
 }
 
 fn put(edit budget: Budget, receipt: Receipt) {
-  day = receipt.day else panic("it has a date")
+  day = receipt.day else {
+    edit rest = budget.books.edit_month(receipt.month).unitemized.get_or_insert(receipt.envelope, 0)
+    rest = add(rest, receipt.amount)
+    return
+  }
+
   id = receipt.id else budget.new_id()
   item = Item { id, envelope: receipt.envelope, day, amount: receipt.amount, note: receipt.note }
   budget.books.edit_month(receipt.month).items.push(item)

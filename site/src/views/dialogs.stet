@@ -3,6 +3,7 @@ import ../rules/budget { Client }
 import ../rules/envelopes { Envelope }
 import ../rules/payments { Rise }
 import ../rules/settings
+import ../rules/spending { Receipt }
 import ../state
 import ./backup_dialog { BackupDialog }
 import ./client_dialog { ClientDialog }
@@ -17,6 +18,7 @@ pub type Task =
   | client(Client?)
   | envelope(Envelope?)
   | spend(Envelope)
+  | entry(Envelope, Receipt)
   | payment(Rise)
   | settings
   | new_budget
@@ -51,6 +53,7 @@ pub view OpenDialog() {
     :payment(rise) => <PaymentDialog rise={rise} on.close={close()}/>
     :backup => <BackupDialog on.close={close()}/>
     :help => <HelpDialog on.close={close()}/>
-    :spend(envelope) => <SpendDialog key={envelope.id} envelope={envelope} on.close={close()}/>
+    :spend(envelope) => <SpendDialog key={envelope.id} envelope={envelope} shown={none} on.close={close()}/>
+    :entry(envelope, receipt) => <SpendDialog key={receipt.id} envelope={envelope} shown={receipt} on.close={close()}/>
   }
 }

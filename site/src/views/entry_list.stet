@@ -4,20 +4,26 @@ import icons { Icon }
 import locale
 import extra/data_table
 import ../rules/books { Rules }
+import ../rules/envelopes { Envelope }
 import ../rules/months { Month }
 import ../rules/spending { Receipt }
 import ../show
 import ../state
+import ./dialogs
 
 data Row { date: Text, note: Text, envelope: Text, amount: Text, receipt: Receipt }
 Row is fields.Fields
 
-fn row_of(receipt: Receipt, rules: Rules) -> Row {
+fn envelope_of(receipt: Receipt, rules: Rules) -> Envelope {
   id = spending.charged_to(rules, receipt.envelope)
+  rules.ranked().first_where(it => it.id == id) else panic("the month has it")
+}
+
+fn row_of(receipt: Receipt, rules: Rules) -> Row {
   Row {
     date: if receipt.date() is some(day) { locale.date(day, style: :month_and_day) } else { "" },
     note: if receipt.day is none { "Not itemized" } else { receipt.note },
-    envelope: rules.ranked().first_where(it => it.id == id)?.name else panic("the month has it"),
+    envelope: envelope_of(receipt, rules).name,
     amount: show.money(receipt.amount),
     receipt,
   }
@@ -91,6 +97,11 @@ view EntryTable(rows: List<Row>) {
 }
 
 view EntryCell(row: Row, field: Str) {
+  fn open() {
+    rules = state.saved.books.rules_in(row.receipt.month)
+    dialogs.open(:entry(envelope_of(row.receipt, rules), row.receipt))
+  }
+
   fn delete() {
     shown = row.receipt
     state.change((budget, _) => spending.delete(edit budget.books, shown))
@@ -109,6 +120,9 @@ view EntryCell(row: Row, field: Str) {
     "envelope" => "{row.envelope}"
     "amount" => "{row.amount}"
     else => <span class="buttons">
+      <button class="small ghost icon" aria-label="Edit {row.name()}" on.click={open()}>
+        <Icon name={icons.pencil}/>
+      </button>
       <button class="small ghost icon" aria-label="Delete {row.name()}" on.click={delete()}>
         <Icon name={icons.trash_2}/>
       </button>

@@ -1,4 +1,4 @@
-import test_tabs { css, open_blank_tab }
+import test_tabs { css, open_blank_tab, open_tab }
 import ../helpers {
   cards, entry_lines, food, grid_lines, having_entered, open_envelopes, record, small_budget,
   todays_figures, treats, type_in_cell,
@@ -72,4 +72,87 @@ test "a long list has pages, and its total is for them all" {
   expect entry_lines(tab).size == 26 and entry_lines(tab).last() == "Total $30.00"
   tab.click("Next page")
   expect entry_lines(tab).size == 6
+}
+
+test "an entry can be moved to another envelope, and one that's deleted comes back with Undo" {
+  tab = open_envelopes(small_budget())
+  record(tab, "Food", "42.10", note: "Market")
+  record(tab, "Food", "18", note: "Bakery")
+  expect cards(tab).contains("Food $369.65")
+
+  tab.click("Edit Market, Food, $42.10, Mar 1")
+  tab.type("Envelope", "Treats")
+  expect tab.texts(css(".effects li")) == ["Food $369.65 → $411.75", "Treats $100.00 → $57.90"]
+  for button in ["Save", "Delete Bakery, Food, $18.00, Mar 1"] { tab.click(button) }
+  expect entry_lines(tab) == ["Market Mar 1 Treats $42.10", "Total $42.10"]
+  tab.click("Undo")
+  tab.reload()
+  tab.click("Envelopes")
+  expect entry_lines(tab)
+    == ["Bakery Mar 1 Food $18.00", "Market Mar 1 Treats $42.10", "Total $60.10"]
+  expect cards(tab).contains("Food $411.75 Insurance $300.00 Treats $57.90")
+}
+
+test "a change of date, amount and note is one Undo, and is warned of as a purchase is" {
+  tab = open_envelopes(having_entered([(food, -5_00, "Jars")]))
+  tab.click("Edit Jars, Food, -$5.00, Mar 1")
+  tab.click("Save")
+  expect tab.is_disabled("Undo")
+
+  for button in ["Edit Jars, Food, -$5.00, Mar 1", "Purchase"] { tab.click(button) }
+  tab.type("Amount", "7,929.75")
+  expect tab.is_visible(
+    "$2,400.00 of your tax and protected money isn't there, of which $1,100.00 is tax."
+  )
+  tab.type("Date", "2027-03-02")
+  expect tab.is_visible("That date is after today.") and tab.is_disabled("Save")
+  for (field, text) in [("Amount", "9"), ("Date", "2027-02-27"), ("Note", "Jam")] {
+    tab.type(field, text)
+  }
+
+  tab.click("Save")
+  expect entry_lines(tab) == ["Total $0.00"]
+  tab.type("Month to list", "February 2027")
+  expect entry_lines(tab)[0] == "Jam Feb 27 Food $9.00"
+  tab.click("Undo")
+  expect cards(tab).contains("Food $434.75") and tab.is_disabled("Undo")
+}
+
+test "what isn't itemized can join another envelope's, or be given a date and a note" {
+  tab = open_envelopes(small_budget())
+  tab.type("Month to list", "February 2027")
+  tab.click("Edit Not itemized, Treats, $100.00")
+  tab.type("Amount", "20")
+  tab.type("Envelope", "Food")
+  for button in ["Save", "Edit Not itemized, Rent, $1,000.00"] { tab.click(button) }
+  tab.type("Note", "Landlord")
+  expect tab.is_visible("A note or a refund needs a date.") and tab.is_disabled("Save")
+  tab.type("Date", "2027-02-01")
+  tab.click("Save")
+  expect entry_lines(tab) == [
+    "Landlord Feb 1 Rent $1,000.00",
+    "Not itemized Spending money $300.00",
+    "Not itemized Food $390.25",
+    "Total $1,690.25",
+  ]
+}
+
+test "a change keeps what another tab has changed of the entry, and doesn't bring back a deleted one" {
+  tab = open_envelopes(having_entered([(food, 5_00, "Jam")]))
+  other = open_tab("/")
+  tab.click("Edit Jam, Food, $5.00, Mar 1")
+  tab.type("Amount", "6")
+  for button in ["Envelopes", "Edit Jam, Food, $5.00, Mar 1"] { other.click(button) }
+  other.type("Date", "2027-02-27")
+  other.click("Save")
+  tab.click("Save")
+  for it in [tab, other] { it.type("Month to list", "February 2027") }
+  expect entry_lines(other)[0] == "Jam Feb 27 Food $6.00"
+
+  tab.click("Edit Jam, Food, $6.00, Feb 27")
+  tab.type("Amount", "7")
+  other.click("Delete Jam, Food, $6.00, Feb 27")
+  tab.click("Save")
+  expect tab.is_visible("That entry has been deleted in another tab.")
+  expect entry_lines(other).last() == "Total $1,770.25"
 }

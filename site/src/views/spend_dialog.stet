@@ -1,11 +1,11 @@
-// Records a purchase or a refund, and first shows what it would do to today's balances.
+// Records or changes a purchase or a refund, and first shows what it would do to today's balances.
 import time { Date }
 import unicode
 import widgets/dialog
 import ../rules/budget { Refusal }
 import ../rules/envelopes { Envelope }
-import ../rules/money
-import ../rules/months
+import ../rules/money { Signed }
+import ../rules/months { Month }
 import ../rules/preview { Preview }
 import ../rules/spending { Receipt }
 import ../show
@@ -15,31 +15,38 @@ import ./amount_field { AmountField }
 
 type Outcome = incomplete | previewed(Preview) | refused(Refusal)
 
-fn outcome_of(typed: Receipt?) -> Outcome {
-  :previewed(preview.of(state.saved, state.today, typed else return :incomplete)) catch refusal {
-    :refused(refusal)
+// Only "Not itemized" may go without a date.
+fn draft_of(shown: Receipt?, envelope: Int, date: Date?, amount: Signed) -> Receipt? {
+  (id, note) = (shown?.id, shown?.note else "")
+  if date is some(it) {
+    return Receipt { id, envelope, month: months.of_date(it), day: it.day, amount, note }
   }
+
+  if shown is some(was) and was.day is none { Receipt { ..was, envelope, amount } } else { none }
 }
 
-pub view SpendDialog(envelope: Envelope, on.close) {
-  var amount = ""
-  var is_refund = false
-  var date: Date? = state.today
-  var note = ""
+fn outcome_of(shown: Receipt?, draft: Receipt?) -> Outcome {
+  typed = draft else return :incomplete
+  :previewed(preview.of(state.saved, state.today, shown, typed)) catch refusal { :refused(refusal) }
+}
+
+// `shown` is the entry that she's changing, or none for a new one.
+pub view SpendDialog(envelope: Envelope, shown: Receipt?, on.close) {
+  var chosen = envelope
+  var amount = if shown is some(it) { money.write(it.amount.abs()) } else { "" }
+  var is_refund = (shown?.amount else 0) < 0
+  var date: Date? = if shown is some(it) { it.date() } else { state.today }
+  var note = shown?.note else ""
 
   live cents = money.read(@amount) else 0
 
-  // The note is left out, so that typing it doesn't work the preview out again.
-  live draft: Receipt? = @date.map(day => Receipt {
-    envelope: envelope.id,
-    month: months.of_date(day),
-    day: day.day,
-    amount: if @is_refund { -@cents } else { @cents },
-  })
-
-  live outcome = outcome_of(@draft)
+  // This leaves the note as it was, so that typing one doesn't work the preview out again.
+  live draft = draft_of(shown, @chosen.id, @date, if @is_refund { -@cents } else { @cents })
+  live typed = @draft.map(it => Receipt { ..it, note: unicode.trim(@note) })
+  live outcome = outcome_of(shown, @draft)
   live date_problem: Text? = match @outcome {
     :incomplete => "Choose a date."
+    _ if @typed?.needs_date() == true => state.explain(:needs_date)
     :refused(why) if why is :after_today | :before_start(_) | :month_lacks_envelope(_) =>
       state.explain(why)
     else => none
@@ -48,15 +55,20 @@ pub view SpendDialog(envelope: Envelope, on.close) {
   live can_save = @cents > 0 and @date_problem is none
 
   fn save() {
-    typed = Receipt { ..(@draft else return), note: unicode.trim(@note) }
-    if @can_save and state.save_entry(typed) { on.close() }
+    if @can_save and state.save_entry(shown, @typed else return) { on.close() }
   }
 
-  <dialog.Dialog aria-label="Spend" on.close={on.close()}>
+  title = if shown is not none {
+    "Edit entry"
+  } else if @is_refund {
+    "Refund to {envelope.name}"
+  } else {
+    "Spend from {envelope.name}"
+  }
+
+  <dialog.Dialog aria-label={if shown is none { "Spend" } else { title }} on.close={on.close()}>
     <form on.submit={save()}>
-      <h2>
-        if @is_refund { "Refund to {envelope.name}" } else { "Spend from {envelope.name}" }
-      </h2>
+      <h2>{title}</h2>
       <div class="segmented" role="group" aria-label="Kind of entry">
         <button type="button" aria-pressed={not @is_refund} on.click={@is_refund = false}>
           "Purchase"
@@ -70,13 +82,18 @@ pub view SpendDialog(envelope: Envelope, on.close) {
         <DateField date={edit @date} problem={@date_problem}/>
       </div>
       <label>"Note" <input autocomplete="off" placeholder="Optional" value={edit @note}/></label>
+      if shown is some(was) {
+        <EnvelopeField chosen={edit @chosen} month={@draft?.month else was.month}/>
+      }
       <Effects
         found={if @outcome is :previewed(found) { found } else { none }}
         is_warned={@cents > 0}
       />
       <footer>
         <button type="button" on.click={on.close()}>"Cancel"</button>
-        <button class="primary" disabled={not @can_save}>"Record it"</button>
+        <button class="primary" disabled={not @can_save}>
+          if shown is none { "Record it" } else { "Save" }
+        </button>
       </footer>
     </form>
   </dialog.Dialog>
@@ -87,6 +104,25 @@ view DateField(edit date: Date?, problem: Text?) {
     "Date"
     <input type="date" aria-label="Date" aria-invalid={problem is not none} value={edit @date}/>
     if problem is some(text) { <small class="field-error" role="alert">{text}</small> }
+  </label>
+}
+
+// Offers the envelopes of the entry's month. One that's chosen stays, even if that month lacks it.
+view EnvelopeField(edit chosen: Envelope, month: Month) {
+  live offered = state.saved.books.rules_in(month).ranked()
+
+  fn choose(id: Int) {
+    @chosen = @offered.first_where(it => it.id == id) else return
+  }
+
+  <label>
+    "Envelope"
+    <select aria-label="Envelope" value={@chosen.id} on.change={choose(value)}>
+      for envelope in @offered { <option value={envelope.id}>{envelope.name}</option> }
+      if @offered.all(it => it.id != @chosen.id) {
+        <option value={@chosen.id}>{@chosen.name}</option>
+      }
+    </select>
   </label>
 }
 
