@@ -134,6 +134,7 @@ pub table explain(refusal: Refusal) -> Text {
   :has_later_spending                     => "It has spending in a later month. Is this device's date right?"
   :amount_has_changed                     => "That amount has been changed in another tab, so no payment was moved."
   :needs_date => "A note or a refund needs a date."
+  :month_not_over => "That month isn't over yet, so it can't be checked."
   :after_today                            => "That date is after today."
   :before_start(start)                    => "That date is before your budget began, in {show.month_and_year(start)}."
   :month_lacks_envelope(month)            => "That envelope isn't in your budget for {show.month_and_year(month)}."

@@ -1,6 +1,7 @@
 // The record of what has really happened. Expected income isn't kept here, so nothing that's worked
 // out from the books can include it.
 import json { Json }
+import ./budget { Refusal }
 import ./envelopes { Envelope, Pot }
 import ./ledger { Holdings, Sheet, Statement }
 import ./money { Cents, Percent, Signed }
@@ -27,6 +28,8 @@ pub data Entries {
   unitemized: Map<Int, Cents> = Map(),
   wanted: Map<Int, Cents> = Map(),
   pay: Cents? = none,
+  // What she had at its end, in all her accounts less card debts.
+  bank: Signed? = none,
   // The month's own rules, if others have been set for the months after it.
   rules: Rules? = none,
   // She doesn't type these. They keep the raids that a later seal has stopped from happening.
@@ -141,6 +144,7 @@ pub fn Books.has_past_of(self, end: Month, other: Books) -> Bool {
       and are_identical(ours.wanted, theirs.wanted)
       and are_identical(ours.limits, theirs.limits)
       and ours.pay == theirs.pay
+      and ours.bank == theirs.bank
       and @rules_in(month) == other.rules_in(month)
     if not is_same { return false }
   }
@@ -228,15 +232,22 @@ pub fn Books.sheet(self, month: Month) -> Sheet {
   }
 }
 
-// Her money at the end of `last`: what she began with, plus all she received, less all she spent.
-pub spec fn Books.money(self, last: Int) -> Int {
+// A balance only counts once its month is over, which it may not be if the clock has gone back.
+pub fn Books.sheet_as_of(self, month: Month, now: Month) -> Sheet {
+  Sheet { ..@sheet(month), bank: if month < now { @entries_in(month).bank } else { none } }
+}
+
+// Her money at the end of `last`: the latest balance that she has given for a finished month, or
+// else what she began with, plus all she has received since, less all she has spent.
+pub spec fn Books.money(self, last: Int, now: Int) -> Int {
   if last < @start { return @opening_reserve + @opening_tax }
+  if last < now and @entries.get(last)?.bank is some(balance) { return balance }
   flow = match @entries.get(last) {
     some(entries) => entries.received.values().sum() - entries.all_spent()
     none => 0
   }
 
-  @money(last - 1) + flow
+  @money(last - 1, now) + flow
 }
 
 // Her tax money at the end of `last`. It gains each month's tax, rounded up, and only her own
@@ -254,6 +265,22 @@ pub spec fn Books.tax_money(self, last: Int) -> Int {
   max(0, @tax_money(last - 1) + flow)
 }
 
+// Sets what the bank had at the end of a finished month, or with none, clears that.
+pub fn Books.set_bank(edit self, now: Month, month: Month, balance: Signed?) {
+  claim succeeds == (@start <= month < now)
+  claim identical(self, Books { ..old self, entries: @entries }) and every other: Month {
+    was = (old self).entries_in(other)
+    identical(
+      @entries_in(other),
+      if succeeds and other == month { Entries { ..was, bank: balance } } else { was },
+    )
+  }
+
+  if month < @start { fail Refusal.before_start(@start) }
+  if month >= now { fail Refusal.month_not_over }
+  @edit_month(month).bank = balance
+}
+
 pub fn Books.first_holdings(self) -> Holdings {
   Holdings { reserve: @opening_reserve, pots: [Pot(envelopes.tax, @opening_tax)] }
 }
@@ -265,7 +292,21 @@ pub fn Books.accounts(self, now: Month) -> Accounts {
   require @start <= now
   claim result.statements.size == now - @start + 1 and result.opening.pots.size >= 2
   claim every at, statement in result.statements {
-    statement.closing.worth() == @money(@start + at) and statement.closing.is_covered()
+    statement.closing.worth() == @money(@start + at, now) and statement.closing.is_covered()
+  }
+
+  // Whatever else the books say, a checked month ends with the bank's balance. What's unexplained
+  // is all that its income and its entries leave out.
+  claim every at, statement in result.statements {
+    entries = @entries_in(@start + at)
+    (if @start + at < now and entries.bank is some(balance) {
+      statement.closing.worth() == balance
+    })
+      and statement.closing.worth()
+        == @money(@start + at - 1, now)
+          + entries.received.values().sum()
+          - entries.all_spent()
+          + statement.unexplained
   }
 
   claim every at, statement in result.statements { @is_kept_in(@start + at, statement) }
@@ -285,32 +326,35 @@ pub fn Books.accounts(self, now: Month) -> Accounts {
     }
   }
 
-  claim every at in 0..result.statements.size { @is_worked_out(result.statements, at) }
+  claim every at in 0..result.statements.size { @is_worked_out(now, result.statements, at) }
   claim identical(result.statements[now - @start], ledger.settle(result.opening, @sheet(now)))
 
   var carried = @first_holdings()
   var statements = List<Statement>(), opening = carried
   for month in @start..=now {
-    invariant carried.worth() == @money(month - 1)
+    invariant carried.worth() == @money(month - 1, now)
     invariant carried.pots.size > 0
       and carried.pots[0].envelope == envelopes.tax
       and carried.pots[0].balance == @tax_money(month - 1)
     invariant statements.size == month - @start
     invariant carried == @carried_into(statements, statements.size)
-    invariant every at in 0..statements.size { @is_worked_out(statements, at) }
+    invariant every at in 0..statements.size { @is_worked_out(now, statements, at) }
     invariant month == @start
-      or identical(statements[month - 1 - @start], ledger.settle(opening, @sheet(month - 1)))
+      or identical(
+        statements[month - 1 - @start],
+        ledger.settle(opening, @sheet_as_of(month - 1, now)),
+      )
     invariant if statements.last() is some(last) {
       ledger.is_rolled_forward(last.closing.pots, carried.pots, last.sheet.month)
     }
 
     opening = carried.arranged(@rules_in(month).ranked())
-    statement = ledger.settle(opening, @sheet(month))
+    statement = ledger.settle(opening, @sheet_as_of(month, now))
     prove if month > @start { statement.follows(statements[statements.size - 1]) } by {
       ledger.carries_over(statements[statements.size - 1], carried.pots, opening.pots, statement)
     }
 
-    prove @settles_to(month, carried, statement)
+    prove @settles_to(month, now, carried, statement)
     prove @is_kept_in(month, statement)
     prove statement.closing.pots[0].balance == @tax_money(month)
     carried = statement.closing.rolled_forward(month)
@@ -338,25 +382,35 @@ pub spec fn Books.is_kept_in(self, month: Month, statement: Statement) -> Bool {
     and statement.is_filled_in_order()
     and statement.is_spent_as_recorded()
     and statement.is_covered_fairly()
+    and statement.is_squared_with_bank()
 }
 
 // The statement at `at` rests on the one before it and on its own month's entries, and nothing
 // else.
-pub spec fn Books.is_worked_out(self, statements: [Statement], at: Int) -> Bool {
-  @settles_to(@start + at, @carried_into(statements, at), statements[at])
+pub spec fn Books.is_worked_out(self, now: Month, statements: [Statement], at: Int) -> Bool {
+  @settles_to(@start + at, now, @carried_into(statements, at), statements[at])
 }
 
-pub spec fn Books.settles_to(self, month: Month, carried: Holdings, statement: Statement) -> Bool {
+pub spec fn Books.settles_to(
+  self,
+  month: Month,
+  now: Month,
+  carried: Holdings,
+  statement: Statement,
+) -> Bool {
   opaque
 
   // A proof has to be told that no step overflowed.
-  @sheet(month) returns _
+  @sheet_as_of(month, now) returns _
     and @rules_in(month).ranked() returns _
     and carried.arranged(@rules_in(month).ranked()) returns _
-    and ledger.settle(carried.arranged(@rules_in(month).ranked()), @sheet(month)) returns _
+    and ledger.settle(
+      carried.arranged(@rules_in(month).ranked()),
+      @sheet_as_of(month, now),
+    ) returns _
     and identical(
       statement,
-      ledger.settle(carried.arranged(@rules_in(month).ranked()), @sheet(month)),
+      ledger.settle(carried.arranged(@rules_in(month).ranked()), @sheet_as_of(month, now)),
     )
 }
 
@@ -373,12 +427,13 @@ pub proof fn Books.works_out_alike(
   self,
   other: Books,
   end: Month,
+  now: Month,
   statements: [Statement],
   at: Int,
 ) {
   require @agrees_before(end, other) and 0 <= at < end - @start and at < statements.size
-  require other.is_worked_out(statements, at)
-  claim @is_worked_out(statements, at)
+  require other.is_worked_out(now, statements, at)
+  claim @is_worked_out(now, statements, at)
 }
 
 // So books that agree up to a month have the same statement for it.
@@ -386,6 +441,7 @@ pub proof fn Books.settles_alike(
   self,
   other: Books,
   end: Month,
+  now: Month,
   ours: [Statement],
   theirs: [Statement],
   at: Int,
@@ -395,19 +451,19 @@ pub proof fn Books.settles_alike(
     and at < ours.size
     and at < theirs.size
   require every done in 0..=at {
-    @is_worked_out(ours, done) and other.is_worked_out(theirs, done)
+    @is_worked_out(now, ours, done) and other.is_worked_out(now, theirs, done)
   }
 
   claim identical(ours[at], theirs[at])
 
-  if at > 0 { @settles_alike(other, end, ours, theirs, at - 1) }
+  if at > 0 { @settles_alike(other, end, now, ours, theirs, at - 1) }
 }
 
 // And statements that were worked out for such books, by whatever code, are the ones in the
 // accounts.
 pub proof fn Books.has_statements(self, other: Books, now: Month, statements: [Statement]) {
   require @agrees_before(now, other) and 0 <= now - @start <= statements.size
-  require every at in 0..now - @start { other.is_worked_out(statements, at) }
+  require every at in 0..now - @start { other.is_worked_out(now, statements, at) }
   claim if @accounts(now) returns _ {
     every at in 0..now - @start { identical(@accounts(now).statements[at], statements[at]) }
   }
@@ -415,7 +471,7 @@ pub proof fn Books.has_statements(self, other: Books, now: Month, statements: [S
   if @accounts(now) returns _ {
     ours = @accounts(now).statements
     prove every at in 0..now - @start { identical(ours[at], statements[at]) } by {
-      @settles_alike(other, now, ours, statements, at)
+      @settles_alike(other, now, now, ours, statements, at)
     }
   }
 }

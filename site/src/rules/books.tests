@@ -53,3 +53,12 @@ test "a month's spending is its purchases less its refunds, with what isn't item
   ]
   expect figures(books, january) == [[1400, 107, 5, 230, 0]]
 }
+
+test "a balance carries into later months, and waits if the clock goes back into its own" {
+  var books = two_months()
+  books.set_bank(january + 1, january, 1600)
+  expect figures(books, january + 1) == [[1343, 107, 0, 150, 0], [843, 107, 100, 350, 0]]
+  expect figures(books, january) == figures(two_months(), january)
+  expect books.set_bank(january + 1, january + 1, 0) fails :month_not_over
+  expect books.set_bank(january + 1, january - 1, 0) fails :before_start(_)
+}

@@ -45,6 +45,7 @@ pub type Refusal =
   | no_such_entry
   | amount_has_changed
   | needs_date
+  | month_not_over
   | after_today
   | before_start(Month)
   | month_lacks_envelope(Month)

@@ -38,14 +38,16 @@ pub type Pot {
   pub readonly refunded: Int = 0,
   // What came in to cover its overspending, or below zero, what was taken to cover another's.
   pub readonly moved: Int = 0,
+  // What it gave for money that the bank didn't have.
+  pub readonly missing: Int = 0,
   pub readonly balance: Int,
   // What had been paid toward its next yearly bill before this month.
   pub readonly paid_early: Int = 0,
 }
-  claim @balance == @opening + @added - @spent + @moved and @added >= 0
+  claim @balance == @opening + @added - @spent + @moved - @missing and @added >= 0
   claim @refunded >= 0 and @spent + @refunded >= 0
   // No code anywhere can raid tax or a protected envelope.
-  claim if @envelope.is_protected or @envelope.goal is :tax { @moved >= 0 }
+  claim if @envelope.is_protected or @envelope.goal is :tax { @moved >= 0 and @missing == 0 }
 
 pub fn Pot.new(envelope: Envelope, opening: Int, paid_early: Int = 0) -> Pot {
   Pot { envelope, opening, balance: opening, paid_early }
@@ -69,6 +71,14 @@ pub fn Pot.move(edit self, amount: Int) {
 
   @moved += amount
   @balance += amount
+}
+
+// Gives what it has toward an amount that's missing from the bank, and returns how much that was.
+pub fn Pot.give_up(edit self, amount: Int) -> Int {
+  given = if @envelope.can_be_raided() { max(0, min(amount, @balance)) } else { 0 }
+  @missing += given
+  @balance -= given
+  given
 }
 
 pub spec fn Pot.differs_only_by_moves(self, other: Pot) -> Bool {

@@ -1,7 +1,7 @@
 // Works out one month. Income goes to tax and the reserve, pay goes from the reserve to the
-// envelopes, and spending comes out of the envelopes.
+// envelopes, and spending comes out of the envelopes. Last, it's checked against the bank.
 import ./envelopes { Envelope, Pot }
-import ./money { Cents, Percent }
+import ./money { Cents, Percent, Signed }
 import ./months { Month }
 import ./overspending { Limits, Raid, total }
 
@@ -27,14 +27,41 @@ pub data Sheet {
   wanted: Map<Int, Cents> = Map(),
   spent: Map<Int, Int> = Map(),
   limits: Limits = Map(),
+  // What she really had at its end, if it's over and she has said.
+  bank: Signed? = none,
 } where income >= 0
 
-// What comes out of a month. `pay` is what the reserve could really give.
-pub data Statement { sheet: Sheet, tax: Int, pay: Int, raids: List<Raid>, closing: Holdings }
+// What comes out of a month. `pay` is what the reserve could really give. `unexplained` is
+// how much more the bank had than the entries account for, which is below zero if money is missing.
+pub data Statement {
+  sheet: Sheet,
+  tax: Int,
+  pay: Int,
+  raids: List<Raid>,
+  unexplained: Int,
+  closing: Holdings,
+}
+
+// The reserve's part of what's unexplained.
+spec fn Statement.reserve_share(self) -> Int {
+  @unexplained + @closing.pots[@closing.pots.size - 1].missing
+}
+
+// What's missing comes from what the last pot had left, and from no other. The rest is the
+// reserve's, as is anything extra.
+pub spec fn Statement.is_squared_with_bank(self) -> Bool {
+  pots = @closing.pots
+  last = pots[pots.size - 1]
+  (if @sheet.bank is some(balance) { @closing.worth() == balance } else { @unexplained == 0 })
+    and (every at in 0..pots.size - 1 { pots[at].missing == 0 })
+    and if last.envelope.can_be_raided() {
+      last.missing == min(max(0, -@unexplained), last.balance + last.missing)
+    }
+}
 
 // She gets her whole pay, or else all that the reserve has, and pay never overdraws it.
 pub spec fn Statement.is_paid_from_reserve(self) -> Bool {
-  after_pay = @closing.reserve + overspending.from_reserve(@raids)
+  after_pay = @closing.reserve + overspending.from_reserve(@raids) - @reserve_share()
   0 <= @pay <= @sheet.pay
     and (@pay == @sheet.pay or after_pay <= 0)
     and (@pay == 0 or after_pay >= 0)
@@ -69,7 +96,8 @@ pub spec fn Statement.is_covered_fairly(self) -> Bool {
   (every raid in @raids { overspending.is_fair(raid, @closing.pots, @sheet.limits) })
     and every at, pot in @closing.pots {
       unaided = pot.opening + pot.added - pot.spent
-      pot.moved == overspending.net(@raids, at) and 0 <= pot.balance <= max(0, unaided)
+      pot.moved == overspending.net(@raids, at)
+        and 0 <= pot.balance <= pot.balance + pot.missing <= max(0, unaided)
     }
 }
 
@@ -87,7 +115,9 @@ pub fn settle(opening: Holdings, sheet: Sheet) -> Statement {
   spec before_pay = opening.reserve + sheet.income - result.tax
 
   claim identical(result.sheet, sheet)
-  claim closing.worth() == opening.worth() + sheet.income - sheet.spent.values().sum()
+  claim closing.worth()
+    == opening.worth() + sheet.income - sheet.spent.values().sum() + result.unexplained
+  claim result.is_squared_with_bank()
   claim closing.pots.size == opening.pots.size
   claim every at, pot in closing.pots {
     pot.balance >= 0
@@ -109,9 +139,10 @@ pub fn settle(opening: Holdings, sheet: Sheet) -> Statement {
   claim result.tax == money.tax_on(sheet.income, sheet.tax_rate)
   claim closing.pots[0].added == opening.pots[0].added + result.tax
   claim result.pay == min(sheet.pay, max(0, before_pay))
-  claim closing.reserve == before_pay - result.pay - overspending.from_reserve(result.raids)
+  claim closing.reserve
+    == before_pay - result.pay - overspending.from_reserve(result.raids) + result.reserve_share()
   claim every raid in result.raids { overspending.is_fair(raid, closing.pots, sheet.limits) }
-  claim if sheet.spent.is_empty() and opening.is_covered() {
+  claim if sheet.spent.is_empty() and sheet.bank is none and opening.is_covered() {
     closing.reserve == before_pay - result.pay
   }
 
@@ -126,7 +157,19 @@ pub fn settle(opening: Holdings, sheet: Sheet) -> Statement {
 
   charge(edit pots, sheet.spent)
   raids = overspending.cover(edit pots, edit reserve, sheet.limits)
-  Statement { sheet, tax, pay, raids, closing: Holdings { reserve, pots } }
+  var held = Holdings { reserve, pots }
+  unexplained = if sheet.bank is some(balance) { held.square_with(balance) } else { 0 }
+  Statement { sheet, tax, pay, raids, unexplained, closing: held }
+}
+
+// Brings her money to the bank's balance, and returns how much that added.
+fn Holdings.square_with(edit self, balance: Signed) -> Int {
+  require @pots.size >= 1
+
+  unexplained = balance - @reserve - @pots.sum(pot => pot.balance)
+  given = @pots[@pots.size - 1].give_up(-unexplained)
+  @reserve += unexplained + given
+  unexplained
 }
 
 // Fills the envelopes in order of importance, and gives the last one whatever is left.

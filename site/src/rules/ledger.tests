@@ -55,3 +55,15 @@ test "a refund goes to its envelope untaxed, which can then cover a more importa
   statement = settle(holding(1200), sheet(0, 1200, spent: [(food.id, -50), (rent.id, 1230)]))
   expect figures(statement.closing) == [0, 0, 0, 20, 0]
 }
+
+test "what the bank lacks comes from spending money once that has covered overspending, then the reserve" {
+  overspent = sheet(0, 1500, spent: [(rent.id, 1000)])
+  for (bank, expected) in [
+    (950, [500, 0, 0, 300, 150]),
+    (-10, [-310, 0, 0, 300, 0]),
+    (1040, [540, 0, 0, 300, 200]),
+  ] {
+    statement = settle(holding(2000), Sheet { ..overspent, bank })
+    expect figures(statement.closing) == expected and statement.unexplained == bank - 1000
+  }
+}

@@ -10,6 +10,7 @@ import ./envelopes { Envelope, Goal }
 import ./forecast { Gap }
 import ./ledger { Statement }
 import ./lines { Entry, Subject }
+import ./money { Signed }
 import ./months { Day, MonthOfYear }
 import ./outlook { Outlook }
 import ./payments
@@ -32,6 +33,7 @@ const pages_ahead = 6
 
 type Small = Int where 0 <= it <= 200
 type Flow = Int where -100 <= it <= 200
+type Balance = Int where -100 <= it <= 1000
 type DayOfAnyMonth = Int where 1 <= it <= 28
 type Place = Int where 0 <= it <= 5
 type Rate = Int where 0 <= it <= 100
@@ -52,6 +54,7 @@ type Step =
   | delete_entry(Ago, Small)
   | type_spent(Ago, Place, Flow)
   | clear_spent(Ago, Place)
+  | check(Ago, Balance?)
   | type_wanted(Near, Place, Small?)
   | type_pay(Near, Small?)
   | add(Small, MonthOfYear?, Bool)
@@ -101,9 +104,11 @@ data Page {
   slips: List<Slip> = [],
   received: Int = 0,
   hoped: Int = 0,
+  bank: Int? = none,
   // Only the first page's is used.
   first_reserve: Int = opening_reserve,
   reserve: Int = 0,
+  unexplained: Int = 0,
 }
 
 fn Page.jar(self, id: Int) -> Jar? { @jars.first_where(jar => jar.id == id) }
@@ -168,6 +173,15 @@ fn Page.close(edit self, income: Int) {
 
   for at in 0..@jars.size {
     while @jars[at].held < 0 { @find_a_cent(at) }
+  }
+
+  // Last of all, she counts her money against the bank's.
+  balance = @bank else return
+  last = @jars.size - 1
+  @unexplained = balance - @reserve - @jars.sum(jar => jar.held)
+  for _ in 0..@unexplained { @reserve += 1 }
+  for _ in @unexplained..0 {
+    if @jars[last].held > 0 { @jars[last].held -= 1 } else { @reserve -= 1 }
   }
 }
 
@@ -262,6 +276,7 @@ fn reaches_back(step: Step) -> Bool {
   match step {
     :receive(ago, _) | :receive_and_name(ago, _, _) | :type_spent(ago, _, _) => ago > 0
     :record(ago, _, _, _) | :clear_spent(ago, _) | :delete_entry(ago, _) => ago > 0
+    :check(ago, _) => ago > 0
     :change_entry(from, _, to, _, _, _) => from > 0 or to > 0
     :type_wanted(near, _, _) | :type_pay(near, _) => near < 0
     else => step is :set_opening(_)
@@ -404,6 +419,16 @@ fn Both.make_change(edit self, step: Step) {
     }
     :type_spent(ago, place, amount) => @type_spent(max(0, present - ago), place, amount)
     :clear_spent(ago, place) => @type_spent(max(0, present - ago), place, none)
+    :check(ago, balance) => {
+      at = max(0, present - ago)
+      given = balance.map(it => Signed(it))
+      if at == present {
+        expect @real.books.set_bank(now, now, given) fails :month_not_over
+      } else {
+        @real.books.set_bank(now, start + at, given)
+        @pages[at].bank = balance.map(it => Int(it))
+      }
+    }
     :type_wanted(near, place, amount) => {
       at = max(0, present + near)
       if place >= @pages[at].jars.size - 2 { return }
@@ -531,6 +556,7 @@ fn expect_same_list(books: Books, statement: Statement, page: Page) {
 fn expect_same_books(both: Both) {
   (seen, so_far) = (both.seen(), both.so_far())
   expect seen.actual.map(real_figures) == so_far.map(plain_figures)
+  expect seen.actual.map(it => it.unexplained) == so_far.map(it => it.unexplained)
 
   page = so_far[both.present]
   (reserve, tax) = (page.reserve, page.jars[0].held)
@@ -538,7 +564,7 @@ fn expect_same_books(both: Both) {
   everyday = page.jars[1..].filter(jar => jar.due is none).sum(jar => jar.held)
   money = so_far[0].first_reserve
     + opening_tax
-    + so_far.sum(it => it.received - it.jars.sum(jar => jar.spent))
+    + so_far.sum(it => it.received - it.jars.sum(jar => jar.spent) + it.unexplained)
   available = (money - tax - bills).clamp(0, everyday)
   expect seen.today == Today { reserve, tax, bills, everyday, money, available }
 
@@ -577,6 +603,7 @@ type Correction =
   | entry(Ago, Place, Flow)
   | move(Ago, Small, Ago, Place, Flow)
   | delete(Ago, Small)
+  | bank(Ago, Balance?)
   | pay(Ago, Small)
   | opening(Small)
   | next_month
@@ -590,6 +617,7 @@ fn step_of(correction: Correction) -> Step {
     :entry(ago, place, amount) => :record(ago % 3, 1, place, amount)
     :move(from, nth, to, place, amount) => :change_entry(from % 3, nth, to % 3, 1, place, amount)
     :delete(ago, nth) => :delete_entry(ago % 3, nth)
+    :bank(ago, balance) => :check(ago % 3, balance)
     :pay(ago, amount) => :type_pay(-(ago % 3), amount)
     :opening(amount) => :set_opening(amount)
     :next_month => :next_month

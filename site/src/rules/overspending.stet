@@ -15,6 +15,7 @@ pub spec fn from_reserve(raids: [Raid]) -> Int {
 
 // Brings every overspent pot back to zero, and returns where the money came from.
 pub fn cover(edit pots: List<Pot>, edit reserve: Int, limits: Limits = Map()) -> List<Raid> {
+  require pots.all(pot => pot.missing == 0)
   claim are_covered(old pots, pots, limits)
   claim every pot in pots { pot.balance >= 0 }
   claim total(pots) + reserve == total(old pots) + old reserve
@@ -41,6 +42,7 @@ pub fn cover(edit pots: List<Pot>, edit reserve: Int, limits: Limits = Map()) ->
 // Covers as much of one pot's overspending as the pots below it can, starting with the last.
 fn borrow(edit pots: List<Pot>, needy: Size, limits: Limits) -> List<Raid> {
   require needy < pots.size
+  proved require pots.all(pot => pot.missing == 0)
   claim are_covered(old pots, pots, limits) and total(pots) == total(old pots)
   claim pots[needy].balance >= 0 or are_drained(pots, needy, limits)
   claim every raid in result { is_fair(raid, pots, limits) }
@@ -93,7 +95,7 @@ pub spec fn is_fair(raid: Raid, pots: [Pot], limits: Limits) -> Bool {
 spec fn are_drained(pots: [Pot], below: Int, limits: Limits) -> Bool {
   every at in 0..pots.size {
     if at > below and pots[at].envelope.can_be_raided() {
-      pots[at].balance <= 0
+      pots[at].balance + pots[at].missing <= 0
         or (limits.get(pots[at].envelope.id) is some(most) and -pots[at].moved >= most)
     }
   }

@@ -34,20 +34,20 @@ pub fn keep(edit books: Books, before: Books, now: Month) {
     invariant differs_only_by_limits(books, old books, month)
     invariant statements.size == month - books.start
     invariant carried == books.carried_into(statements, statements.size)
-    invariant every at in 0..statements.size { books.is_worked_out(statements, at) }
+    invariant every at in 0..statements.size { books.is_worked_out(now, statements, at) }
     invariant every at in 0..statements.size { gives_no_more(statements[at], past[at], own) }
 
     opening = carried.arranged(books.rules_in(month).ranked())
-    var sheet = books.sheet(month)
+    var sheet = books.sheet_as_of(month, now)
     set_limits(edit sheet, opening, past[month - books.start], own)
     spec earlier = books
     books.edit_month(month).limits = sheet.limits
-    prove every at in 0..statements.size { books.is_worked_out(statements, at) } by {
-      books.works_out_alike(earlier, month, statements, at)
+    prove every at in 0..statements.size { books.is_worked_out(now, statements, at) } by {
+      books.works_out_alike(earlier, month, now, statements, at)
     }
 
-    statement = ledger.settle(opening, books.sheet(month))
-    prove books.settles_to(month, carried, statement)
+    statement = ledger.settle(opening, books.sheet_as_of(month, now))
+    prove books.settles_to(month, now, carried, statement)
     carried = statement.closing.rolled_forward(month)
     statements.push(statement)
   }

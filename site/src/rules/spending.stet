@@ -23,7 +23,14 @@ pub fn Receipt.date(self) -> Date? { months.date(@month, try @day) }
 pub fn Receipt.needs_date(self) -> Bool { @day is none and (@amount < 0 or not @note.is_empty()) }
 
 fn receipt_of(item: Item, month: Month) -> Receipt {
-  Receipt { id: item.id, envelope: item.envelope, month, day: item.day, amount: item.amount, note: item.note }
+  Receipt {
+    id: item.id,
+    envelope: item.envelope,
+    month,
+    day: item.day,
+    amount: item.amount,
+    note: item.note,
+  }
 }
 
 pub fn receipts(entries: Entries, month: Month) -> List<Receipt> {
@@ -93,7 +100,11 @@ pub fn unitemized_for(books: Books, month: Month, id: Int, typed: Signed) -> Cen
 
 // `shown` is the entry that she's changing, or none for a new one.
 pub fn save(edit budget: Budget, today: Date, shown: Receipt?, typed: Receipt) {
-  if shown is some(was) { change(edit budget, today, was, typed) } else { record(edit budget, today, typed) }
+  if shown is some(was) {
+    change(edit budget, today, was, typed)
+  } else {
+    record(edit budget, today, typed)
+  }
 }
 
 // Saves what she has edited of an entry that she saw as `shown`. If that's refused, the budget is
@@ -101,7 +112,8 @@ pub fn save(edit budget: Budget, today: Date, shown: Receipt?, typed: Receipt) {
 fn change(edit budget: Budget, today: Date, shown: Receipt, typed: Receipt) {
   if typed == shown { return }
   saved = delete(edit budget.books, shown)
-  (month, day) = to_save((shown.month, shown.day), (typed.month, typed.day), (saved.month, saved.day))
+  (month, day) =
+    to_save((shown.month, shown.day), (typed.month, typed.day), (saved.month, saved.day))
   changed = Receipt {
     id: saved.id,
     envelope: to_save(shown.envelope, typed.envelope, saved.envelope),
@@ -200,7 +212,11 @@ pub fn delete(edit books: Books, shown: Receipt) -> ignorable Receipt {
   claim if succeeds {
     result.id == shown.id and every month: Month {
       (before, after) = ((old books).entries_in(month), books.entries_in(month))
-      if month == result.month { is_less_by(before, after, result) } else { identical(after, before) }
+      if month == result.month {
+        is_less_by(before, after, result)
+      } else {
+        identical(after, before)
+      }
     }
   }
 
@@ -232,6 +248,7 @@ spec fn is_less_by(before: Entries, after: Entries, receipt: Receipt) -> Bool {
   identical(after, Entries { ..before, items: after.items, unitemized: after.unitemized })
     and after.all_spent() == before.all_spent() - receipt.amount
     and every id: Int {
-      after.spent_from(id) == before.spent_from(id) - if id == receipt.envelope { receipt.amount } else { 0 }
+      after.spent_from(id)
+        == before.spent_from(id) - if id == receipt.envelope { receipt.amount } else { 0 }
     }
 }

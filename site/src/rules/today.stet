@@ -9,7 +9,7 @@ pub data Today { reserve: Int, tax: Int, bills: Int, everyday: Int, money: Int, 
 
 pub fn of(books: Books, now: Month) -> Today {
   require books.start <= now
-  claim result.money == books.money(now)
+  claim result.money == books.money(now, now)
   claim result.reserve + result.tax + result.bills + result.everyday == result.money
   claim result.available == max(0, result.everyday + min(0, result.reserve))
 
@@ -23,9 +23,10 @@ pub fn of(books: Books, now: Month) -> Today {
 
   // Spending all that's available never touches money that she doesn't have, or has put by.
   claim result.tax >= 0 and result.bills >= 0
-  claim result.available == 0 or result.available <= books.money(now) - result.tax - result.bills
   claim result.available == 0
-    or result.available <= books.money(now) - books.tax_money(now) - in_bills(held.pots)
+    or result.available <= books.money(now, now) - result.tax - result.bills
+  claim result.available == 0
+    or result.available <= books.money(now, now) - books.tax_money(now) - in_bills(held.pots)
 
   statements = books.accounts(now).statements
   closing = statements[now - books.start].closing
@@ -79,6 +80,7 @@ pub proof fn ignores_later_months(books: Books, other: Books, now: Month, next: 
   books.settles_alike(
     other,
     next,
+    now,
     books.accounts(now).statements,
     other.accounts(now).statements,
     now - books.start,
