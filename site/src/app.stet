@@ -6,6 +6,7 @@ import widgets/toasts
 import widgets/tooltips
 import ./state
 import ./views/alerts { Alerts }
+import ./views/bank_checks { BankChecks }
 import ./views/dialogs { OpenDialog }
 import ./views/entry_list { EntryList }
 import ./views/envelope_grid { EnvelopeGrid }
@@ -68,6 +69,7 @@ view Page() {
             <EnvelopeRack/>
             <EnvelopeGrid/>
             <EntryList/>
+            <BankChecks/>
           }
         }
       </tabs.Panel>

@@ -129,12 +129,12 @@ pub fn redo() {
 pub table explain(refusal: Refusal) -> Text {
   :too_large                              => "That would make the amount too large, so nothing was changed."
   :no_such_envelope                       => "That envelope has been removed, so nothing was recorded."
-  :no_such_entry => "That entry has been deleted in another tab."
+  :no_such_entry                          => "That entry has been deleted in another tab."
   :has_spending                           => "It has entries this month. Delete or move those first, or remove it next month."
   :has_later_spending                     => "It has spending in a later month. Is this device's date right?"
   :amount_has_changed                     => "That amount has been changed in another tab, so no payment was moved."
-  :needs_date => "A note or a refund needs a date."
-  :month_not_over => "That month isn't over yet, so it can't be checked."
+  :needs_date                             => "A note or a refund needs a date."
+  :month_not_over                         => "That month isn't over yet, so it can't be checked."
   :after_today                            => "That date is after today."
   :before_start(start)                    => "That date is before your budget began, in {show.month_and_year(start)}."
   :month_lacks_envelope(month)            => "That envelope isn't in your budget for {show.month_and_year(month)}."

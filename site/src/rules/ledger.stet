@@ -42,6 +42,11 @@ pub data Statement {
   closing: Holdings,
 }
 
+// What she would have ended the month with, but for the bank's balance.
+pub fn Statement.explained(self) -> Int {
+  @closing.reserve + @closing.pots.sum(pot => pot.balance) - @unexplained
+}
+
 // The reserve's part of what's unexplained.
 spec fn Statement.reserve_share(self) -> Int {
   @unexplained + @closing.pots[@closing.pots.size - 1].missing

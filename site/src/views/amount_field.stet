@@ -1,13 +1,25 @@
 // A labeled field for money, which takes whatever a cell of the grids does.
 import ../rules/money
 
-pub view AmountField(label: Str, edit typed: Text, hint: Str = "", ...input) {
-  is_wrong = not @typed.is_blank() and money.read(@typed) is none
+pub view AmountField(
+  label: Str,
+  edit typed: Text,
+  hint: Str = "",
+  is_signed: Bool = false,
+  ...input,
+) {
+  is_read = if is_signed {
+    money.read_signed(@typed) is not none
+  } else {
+    money.read(@typed) is not none
+  }
+  is_wrong = not @typed.is_blank() and not is_read
 
   <label>
     {label}
+    // A phone's keys for a decimal may have no minus sign.
     <input
-      inputmode="decimal"
+      inputmode={if is_signed { "text" } else { "decimal" }}
       autocomplete="off"
       aria-label={label}
       aria-invalid={is_wrong}

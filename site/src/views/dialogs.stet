@@ -1,11 +1,13 @@
 // The dialog that's open, which any part of the page can ask for.
 import ../rules/budget { Client }
 import ../rules/envelopes { Envelope }
+import ../rules/months { Month }
 import ../rules/payments { Rise }
 import ../rules/settings
 import ../rules/spending { Receipt }
 import ../state
 import ./backup_dialog { BackupDialog }
+import ./bank_dialog { BankDialog }
 import ./client_dialog { ClientDialog }
 import ./envelope_dialog { EnvelopeDialog }
 import ./help_dialog { HelpDialog }
@@ -19,6 +21,7 @@ pub type Task =
   | envelope(Envelope?)
   | spend(Envelope)
   | entry(Envelope, Receipt)
+  | bank(Month)
   | payment(Rise)
   | settings
   | new_budget
@@ -51,9 +54,20 @@ pub view OpenDialog() {
       on.close={close()}
     />
     :payment(rise) => <PaymentDialog rise={rise} on.close={close()}/>
+    :bank(month) => <BankDialog key={month} month={month} on.close={close()}/>
     :backup => <BackupDialog on.close={close()}/>
     :help => <HelpDialog on.close={close()}/>
-    :spend(envelope) => <SpendDialog key={envelope.id} envelope={envelope} shown={none} on.close={close()}/>
-    :entry(envelope, receipt) => <SpendDialog key={receipt.id} envelope={envelope} shown={receipt} on.close={close()}/>
+    :spend(envelope) => <SpendDialog
+      key={envelope.id}
+      envelope={envelope}
+      shown={none}
+      on.close={close()}
+    />
+    :entry(envelope, receipt) => <SpendDialog
+      key={receipt.id}
+      envelope={envelope}
+      shown={receipt}
+      on.close={close()}
+    />
   }
 }

@@ -10,6 +10,7 @@ import ../rules/spending { Receipt }
 import ../show
 import ../state
 import ./dialogs
+import ./page_buttons { PageButtons }
 
 data Row { date: Text, note: Text, envelope: Text, amount: Text, receipt: Receipt }
 Row is fields.Fields
@@ -91,9 +92,7 @@ view EntryTable(rows: List<Row>) {
   >
     view cell(row, field) { <EntryCell row={row} field={field}/> }
   </data_table.Table>
-  if @table.page_count > 1 or rows.size > data_table.Query {}.page_size {
-    <data_table.Footer table={@table} label="Pages of entries" class="pages"/>
-  }
+  <PageButtons table={@table} label="Pages of entries"/>
 }
 
 view EntryCell(row: Row, field: Str) {

@@ -89,6 +89,14 @@ pub view SpendDialog(envelope: Envelope, shown: Receipt?, on.close) {
         found={if @outcome is :previewed(found) { found } else { none }}
         is_warned={@cents > 0}
       />
+      if @draft is some(it)
+          and state.seen.actual.any(
+            checked => checked.sheet.month >= it.month and checked.sheet.bank is not none
+          ) {
+        <p class="muted">
+          "You've checked the bank since that date, so this changes what's unexplained, and not your total."
+        </p>
+      }
       <footer>
         <button type="button" on.click={on.close()}>"Cancel"</button>
         <button class="primary" disabled={not @can_save}>
