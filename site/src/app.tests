@@ -1,7 +1,8 @@
 import json
 import test_tabs { css, open_tab, wait }
 import ./helpers {
-  cell, food, harbor, now, open_with, small_budget, steady_pay, todays_figures, type_in_cell,
+  cell, entry_lines, food, harbor, now, open_with, small_budget, steady_pay, todays_figures,
+  type_in_cell,
 }
 
 with test_tabs
@@ -9,6 +10,9 @@ with test_tabs
 test "a first visit shows the sample" {
   tab = open_tab("/")
   expect steady_pay(tab) == "$3,756.07"
+  tab.click("Envelopes")
+  expect entry_lines(tab).size == 7 and entry_lines(tab).last() == "Total $1,997.36"
+  expect tab.texts(css(".checks strong")) == ["Unexplained: $23.40 missing"]
 }
 
 test "today's money adds up, and leaves out what's only expected" {

@@ -1,12 +1,37 @@
 // The budget that a first visit shows. Its months are counted from the month of that visit, and its
-// amounts are written in whole dollars, apart from the groceries.
-import ./books { Books, Rules }
+// amounts are written in whole dollars, apart from the groceries and the entries.
+import ./books { Books, Item, Rules }
 import ./budget { Budget }
 import ./envelopes { Envelope, Goal }
-import ./money { Cents }
-import ./months { Month }
+import ./money { Cents, Signed }
+import ./months { Day, Month }
 
 pub const months_past = 3
+
+// Each has its day, envelope, amount and note.
+type Purchase = (Day, Text, Signed, Text)
+
+const last_months_entries: List<Purchase> = [
+  (1, "Rent", 1150_00, "Studio flat"),
+  (2, "Health cover", 310_00, "Premium"),
+  (4, "Groceries", 168_42, "Supermarket"),
+  (9, "Art supplies", 124_00, "Gouache and paper"),
+  (12, "Art supplies", -36_00, "Returned the wrong paper"),
+  (15, "Tax", 2400_00, "Quarterly payment"),
+  (18, "Groceries", 154_10, "Supermarket"),
+  (21, "Utilities", 172_00, "Power and internet"),
+  (26, "Eating out", 64_00, "Birthday dinner"),
+]
+
+// The visit may be on the first, and no entry is dated after today.
+const this_months_entries: List<Purchase> = [
+  (1, "Rent", 1150_00, "Studio flat"),
+  (1, "Health cover", 310_00, "Premium"),
+  (1, "Groceries", 112_36, "Supermarket"),
+  (1, "Art supplies", 342_00, "Light box"),
+  (1, "Spending money", 45_00, "Museum pass"),
+  (1, "Eating out", 38_00, "Lunch with an editor"),
+]
 
 pub fn of(now: Month) -> Budget {
   rules = Rules { pay: 2700_00, tax_rate: 25, envelopes: [] }
@@ -38,21 +63,9 @@ pub fn of(now: Month) -> Budget {
     [0, 0, 0, 0, 200, 200, 200, 200, 200, 0, 200, 200, 200, 200, 900, 200],
   )
 
-  add_envelope(
-    edit sample,
-    "Rent",
-    :monthly(1150_00),
-    [1150_00, 1150_00, 1150_00, 1150_00],
-    is_protected: true,
-  )
-  add_envelope(
-    edit sample,
-    "Health cover",
-    :monthly(310_00),
-    [310_00, 310_00, 310_00, 310_00],
-    is_protected: true,
-  )
-  add_envelope(edit sample, "Groceries", :monthly(420_00), [398_40, 431_15, 468_72, 112_36])
+  add_envelope(edit sample, "Rent", :monthly(1150_00), [1150_00, 1150_00], is_protected: true)
+  add_envelope(edit sample, "Health cover", :monthly(310_00), [310_00, 310_00], is_protected: true)
+  add_envelope(edit sample, "Groceries", :monthly(420_00), [398_40, 431_15, 146_20])
   add_envelope(
     edit sample,
     "Studio insurance",
@@ -60,12 +73,14 @@ pub fn of(now: Month) -> Budget {
     [],
     is_protected: true,
   )
-  add_envelope(edit sample, "Utilities", :monthly(160_00), [131_00, 149_00, 172_00])
+  add_envelope(edit sample, "Utilities", :monthly(160_00), [131_00, 149_00])
   add_envelope(edit sample, "Software", :yearly(660_00, months.of_year(now + 8)), [])
-  add_envelope(edit sample, "Art supplies", :monthly(120_00), [64_00, 150_00, 88_00, 342_00])
-  add_envelope(edit sample, "Eating out", :monthly(140_00), [122_00, 96_00, 185_00, 38_00])
-  add_spending(edit sample, envelopes.spare.id, [240_00, 215_00, 310_00, 45_00])
-  add_spending(edit sample, envelopes.tax.id, [0, 0, 2400_00])
+  add_envelope(edit sample, "Art supplies", :monthly(120_00), [64_00, 150_00])
+  add_envelope(edit sample, "Eating out", :monthly(140_00), [122_00, 96_00, 121_00])
+  add_spending(edit sample, envelopes.spare.id, [240_00, 215_00, 310_00])
+  add_entries(edit sample, now - 1, last_months_entries)
+  add_entries(edit sample, now, this_months_entries)
+  sample.books.edit_month(now - 1).bank = 14_356_33
   sample
 }
 
@@ -91,5 +106,14 @@ fn add_envelope(
 fn add_spending(edit sample: Budget, id: Int, spent: [Cents]) {
   for at, amount in spent {
     sample.books.edit_month(sample.books.start + at).unitemized[id] = amount
+  }
+}
+
+fn add_entries(edit sample: Budget, month: Month, purchases: [Purchase]) {
+  for (day, name, amount, note) in purchases {
+    envelope = sample.books.rules.ranked().first_where(it => it.name == name)?.id
+      else panic("the sample has it")
+    id = sample.new_id()
+    sample.books.edit_month(month).items.push(Item { id, envelope, day, amount, note })
   }
 }

@@ -23,6 +23,10 @@ pub view HelpDialog(on.close) {
           " and then from the reserve. Tax and protected envelopes are never raided."
         </li>
         <li>
+          <strong>"The bank has the last word."</strong>
+          " Give a finished month its real balance. What's missing comes from spending money and then the reserve, and what's extra goes to the reserve, until you enter what you forgot."
+        </li>
+        <li>
           <strong>"Your highest steady pay"</strong>
           " is the most that you could draw every month and still end each one with your cushion in the reserve. Keep a cushion for months when you're paid after your bills are due."
         </li>
