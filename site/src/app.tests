@@ -1,5 +1,5 @@
 import json
-import test_tabs { css, open_tab, wait }
+import test_tabs { BrowserTab, css, open_blank_tab, open_tab, wait }
 import ./helpers {
   cell, entry_lines, food, harbor, now, open_with, small_budget, steady_pay, todays_figures,
   type_in_cell,
@@ -85,6 +85,27 @@ test "both screens fit a phone, where the grids scroll and keep their figures wh
     expect not tab.overflows_horizontally(css("html"))
     expect tab.bounding_box(cell(1, 1)).width >= 80.0
   }
+}
+
+fn shows_this_month(tab: BrowserTab) -> Bool {
+  (box, names) = (tab.bounding_box(css(".month-grid")), tab.bounding_box(cell(1, 0)))
+  month = tab.bounding_boxes(css("td.this-month"))[0]
+  names.x + names.width - 1.0 <= month.x and month.x + month.width <= box.x + box.width
+}
+
+test "on a phone, each grid opens with this month in view, and so does a new budget's" {
+  set_time_limit(120s)
+  tab = open_blank_tab()
+  tab.resize(each(320, 390), 740)
+  tab.visit("/")
+  expect shows_this_month(tab) and tab.bounding_box(css(".sample")).y == 0.0
+  for button in ["Envelopes", "Spent", "Left", "Start your own"] {
+    tab.click(button)
+    expect shows_this_month(tab)
+  }
+
+  tab.click("Start")
+  expect shows_this_month(tab)
 }
 
 test "whatever has a tooltip can take the focus" {

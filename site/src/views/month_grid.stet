@@ -1,4 +1,5 @@
 // A spreadsheet with a column for each month, which serves for both income and envelopes.
+import browser
 import fields
 import icons { Icon }
 import extra/data_table
@@ -30,6 +31,13 @@ pub view MonthGrid<F: fields.Fields + Owned + Copy>(
     on.edit: save(value),
     on.open: open(value),
   )
+
+  task open_at_this_month {
+    restart on state.now, state.saved.books.start
+
+    await next_draw()
+    scroll_to_this_month()
+  }
 
   fn open(row: Row<F>) {
     line = line_of(shown, row) else return
@@ -83,6 +91,16 @@ pub view MonthGrid<F: fields.Fields + Owned + Copy>(
       }
     }
   </grid.Grid>
+}
+
+// A phone only has room for a month or two. If this one isn't among the first, it's brought beside
+// the names. The page itself stays where it is.
+fn scroll_to_this_month() {
+  box = document.query_selector(".month-grid") else return
+  box.scroll_left = 0.0
+  names = (box.query_selector("th") else return).get_bounding_client_rect()
+  month = (box.query_selector("td.this-month") else return).get_bounding_client_rect()
+  if month.right > box.get_bounding_client_rect().right { box.scroll_left = month.left - names.right }
 }
 
 // A zero is left out, unless there's something to say about it.
