@@ -79,13 +79,20 @@ pub fn save_entry(shown: Receipt?, typed: Receipt) -> Bool {
   change((budget, _) => spending.save(edit budget, day, shown, typed))
 }
 
-// Saves what she has typed in a grid. If that's one Received cell, and it has gone up, and it may
-// be another month's payment, this returns the rise.
-pub fn enter(entries: [Entry]) -> Rise? {
+// It's `raised` if it was one Received cell, and that has gone up, and may be another month's
+// payment.
+pub type Entered = refused | saved | raised(Rise)
+
+// Saves what she has typed in a grid.
+pub fn enter(entries: [Entry]) -> Entered {
   @store.read_again()
   rise = if entries is [only] { payments.rise_of(@saved, only) } else { none }
-  change((budget, _) => for entry in entries { lines.enter(edit budget, entry) })
-  if payments.months_to_offer(@saved, @now, try rise).is_empty() { none } else { rise }
+  if not change((budget, _) => for entry in entries { lines.enter(edit budget, entry) }) {
+    return :refused
+  }
+
+  raised = rise else return :saved
+  if payments.months_to_offer(@saved, @now, raised).is_empty() { :saved } else { :raised(raised) }
 }
 
 // This adds no step to the history, so one Undo takes back both the amount and her answer.

@@ -22,8 +22,8 @@ fn row_of(statement: Statement) -> Row {
 
 fn columns() -> List<data_table.Column> {
   [
-    data_table.column("month", "Month", sortable: false),
-    data_table.column("unexplained", "Check", sortable: false, cell_class: "wrap"),
+    data_table.column("month", "Month", has_data: false),
+    data_table.column("unexplained", "Check", cell_class: "wrap", has_data: false),
     data_table.column("bank", "Bank balance", sortable: false, cell_class: "card-top"),
     data_table.actions_column("Actions", width: 96),
   ]

@@ -4,3 +4,4 @@ select { width: auto; max-width: 100% }
 .buttons { display: inline-flex; gap: 0.125rem }
 .total { margin: 0; text-align: end; color: var(--muted-foreground) }
 .total strong { margin-inline-start: 0.5rem; color: var(--foreground); font-variant-numeric: tabular-nums }
+.badge { margin-inline: 0 0.125rem }

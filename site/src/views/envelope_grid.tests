@@ -169,8 +169,10 @@ test "one cell that's too low refuses the whole paste" {
   tab.click(cell(3, 1))
   tab.paste(css("[role=grid]"), "900\t5\n300\t60.09")
   expect grid_lines(tab, 2) == before and tab.is_disabled("Undo")
+  expect not tab.is_visible("Changed 4 cells")
   tab.paste(css("[role=grid]"), "900\t5\n300\t60.10")
   expect grid_lines(tab, 2)[2..4] == ["Rent 900 5", "Food 300 60.10"]
+  expect tab.is_visible("Changed 3 cells")
 }
 
 test "a cell with a refund can be typed below zero, and cleared when it comes to nothing" {

@@ -41,3 +41,6 @@ i { font-size: 0.6875rem; font-style: normal }
 /* Taking the focus would scroll a half-hidden grid into view, and a double click would then land on
    another line. */
 .month-grid:hover :global(table) { scroll-margin-block: -100vh }
+
+/* The grid says that it has changed the cells of a paste, even if the budget has refused them. */
+.refused + :global(*) { visibility: hidden }

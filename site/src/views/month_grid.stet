@@ -18,6 +18,8 @@ pub view MonthGrid<F: fields.Fields + Owned + Copy>(
   first: Month,
   figure: fn(Int?) -> F,
 ) {
+  var was_refused = false
+
   live columns = columns_from(first)
   live table = data_table.table(
     shown.map(line => row_of(line, figure)),
@@ -53,7 +55,9 @@ pub view MonthGrid<F: fields.Fields + Owned + Copy>(
 
   fn save(edits: List<grid.Edit<Row<F>>>) {
     entries = edits.flat_map(it => entries_of(it, shown, first))
-    if state.enter(entries) is some(rise) { dialogs.open(:payment(rise)) }
+    entered = state.enter(entries)
+    @was_refused = entered is :refused
+    if entered is :raised(rise) { dialogs.open(:payment(rise)) }
   }
 
   // The grid leaves out a pasted cell that's unchanged, so `save` can take several for one. This
@@ -70,6 +74,9 @@ pub view MonthGrid<F: fields.Fields + Owned + Copy>(
     cursor={@cursor}
     label={label}
     class="month-grid pin-first"
+    class.refused={
+      @was_refused and @cursor.editing?.problem is none and @cursor.news.starts_with("Changed")
+    }
     on.paste={ask_nothing_of_several(event)}
   >
     view cell(row, field) {
@@ -100,7 +107,9 @@ fn scroll_to_this_month() {
   box.scroll_left = 0.0
   names = (box.query_selector("th") else return).get_bounding_client_rect()
   month = (box.query_selector("td.this-month") else return).get_bounding_client_rect()
-  if month.right > box.get_bounding_client_rect().right { box.scroll_left = month.left - names.right }
+  if month.right > box.get_bounding_client_rect().right {
+    box.scroll_left = month.left - names.right
+  }
 }
 
 // A zero is left out, unless there's something to say about it.
