@@ -1,8 +1,9 @@
 import json
 import test_tabs { BrowserTab, css, open_blank_tab, open_tab, wait }
+import ./rules/books { Item }
 import ./helpers {
-  cell, entry_lines, food, harbor, now, open_with, small_budget, steady_pay, todays_figures,
-  type_in_cell,
+  cell, entry_lines, food, harbor, now, open_envelopes, open_with, record, small_budget, steady_pay,
+  todays_figures, type_in_cell,
 }
 
 with test_tabs
@@ -137,6 +138,36 @@ test "ten years of books still add up, and can be typed in" {
   tab = open_with(decade)
   type_in_cell(tab, 2, 4, "900")
   expect tab.texts(css(".all dd")) == ["$424,629.75"]
+}
+
+test "ten years of 100 entries a month can be added to, and are still there after a reload" {
+  set_time_limit(120s)
+  var decade = small_budget()
+  decade.books.start = now - 120
+  for month in now - 120..=now {
+    for count in 0..100 {
+      item = Item {
+        id: decade.new_id(),
+        envelope: food,
+        day: 1,
+        amount: 3_00,
+        note: "The market on the corner, {count}",
+      }
+
+      decade.books.edit_month(month).items.push(item)
+    }
+  }
+
+  tab = open_envelopes(decade)
+  record(tab, "Food", "12", date: "2017-03-31")
+  tab.reload()
+  tab.click("Envelopes")
+  tab.type("Month to list", "March 2017")
+  expect entry_lines(tab)[0] == "Purchase Mar 31 Food $12.00"
+    and entry_lines(tab).last() == "Total $312.00"
+
+  // That's 8,029.75, less 121 months of 300, less the 12.
+  expect tab.texts(css(".all dd")) == ["-$28,282.25"]
 }
 
 test "the bar shows each part of her money in proportion" {
