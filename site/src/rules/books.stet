@@ -41,7 +41,11 @@ pub Entries is Json { unitemized as "spent" }
 
 // An envelope's purchases less its refunds.
 pub spec fn Entries.spent_from(self, id: Int) -> Int {
-  (@unitemized.get(id) else 0) + @items.sum(it => if it.envelope == id { it.amount } else { 0 })
+  (@unitemized.get(id) else 0) + itemized(@items, id)
+}
+
+pub spec fn itemized(items: [Item], id: Int) -> Int {
+  items.sum(it => if it.envelope == id { it.amount } else { 0 })
 }
 
 pub spec fn Entries.all_spent(self) -> Int {
@@ -58,10 +62,28 @@ pub fn Entries.spent(self) -> Map<Int, Int> {
 
   var totals = Map<Int, Int>()
   for id, amount in @unitemized {
+    invariant every other: Int {
+      totals.get(other)
+        == if _rest.has(other) or (@unitemized.get(other) else 0) == 0 {
+          none
+        } else {
+          some(Int(@unitemized[other]))
+        }
+    }
+
     if amount > 0 { totals[id] = amount }
   }
 
-  for item in @items { totals.get_or_insert(item.envelope, 0) += item.amount }
+  for at, item in @items {
+    invariant totals.values().sum()
+      == @unitemized.values().sum() + @items[..at].sum(it => it.amount)
+    invariant every id: Int {
+      (totals.get(id) else 0) == (@unitemized.get(id) else 0) + itemized(@items[..at], id)
+    }
+
+    totals.get_or_insert(item.envelope, 0) += item.amount
+  }
+
   totals
 }
 
@@ -322,7 +344,7 @@ pub fn Books.accounts(self, now: Month) -> Accounts {
   claim every at, statement in result.statements {
     every pot in statement.closing.pots {
       own = @entries_in(@start + at).spent_from(pot.envelope.id)
-      if pot.envelope.is_protected { pot.balance >= pot.opening + pot.added - own }
+      if pot.envelope.is_protected { pot.balance >= pot.opening + pot.added - max(0, own) }
     }
   }
 

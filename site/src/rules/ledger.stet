@@ -133,7 +133,7 @@ pub fn settle(opening: Holdings, sheet: Sheet) -> Statement {
 
   // Only the last pot is ever charged for spending that isn't its own.
   claim every at in 0..closing.pots.size - 1 {
-    closing.pots[at].spent <= opening.pots[at].spent + recorded(closing.pots[at], sheet.spent)
+    closing.pots[at].spent == opening.pots[at].spent + own_spending(closing.pots, at, sheet.spent)
   }
 
   claim if opening.is_untouched() { result.is_filled_in_order() }
