@@ -109,6 +109,30 @@ test "on a phone, each grid opens with this month in view, and so does a new bud
   expect shows_this_month(tab)
 }
 
+test "an entry and a balance can be given on a phone, and the grid stays where she has scrolled it" {
+  set_time_limit(120s)
+  tab = open_blank_tab()
+  tab.add_touch_screen()
+  tab.resize(320, 640)
+  tab.visit("/")
+  tab.tap("Envelopes")
+  tab.scroll_by(css(".month-grid"), 200.0, 0.0)
+  left = tab.bounding_box(cell(1, 1)).x
+  record(tab, "Groceries", "-12,345.67", note: "w".repeat(80))
+  expect entry_lines(tab).last() == "Total -$10,348.31" and tab.bounding_box(cell(1, 1)).x == left
+
+  tab.tap("Check January 2027")
+  tab.type("Bank balance", "-1")
+  tab.tap("Save")
+  expect tab.count(css(".checks strong")) == 2
+  for box in ["html", ".entry-table", ".check-table"] {
+    expect not tab.overflows_horizontally(css(box))
+  }
+
+  tab.resize(1024, 768)
+  expect not tab.overflows_horizontally(css(".entry-table"))
+}
+
 test "whatever has a tooltip can take the focus" {
   tab = open_tab("/")
   for screen in ["Income and pay", "Envelopes"] {

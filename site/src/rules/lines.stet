@@ -95,7 +95,7 @@ pub fn enter(edit budget: Budget, entry: Entry) {
     match entry.amount {
       some(typed) =>
         id == envelopes.spare.id or budget.books.entries_in(entry.month).spent_from(id) == typed
-      none => typed_in(budget, entry.subject, entry.month) == 0
+      none => typed_in(budget, entry.subject, entry.month) is none
     }
   }
 
@@ -124,7 +124,7 @@ pub fn enter(edit budget: Budget, entry: Entry) {
     :pay => budget.books.edit_month(month).pay = entry.amount.map(it => Cents(it))
     :wanted(id) if entry.amount is none => budget.books.edit_month(month).wanted.swap_remove(id)
     :wanted(id) => budget.books.edit_month(month).wanted[id] = amount
-    :spent(id) if entry.amount is none => budget.books.edit_month(month).unitemized[id] = 0
+    :spent(id) if entry.amount is none => budget.books.edit_month(month).unitemized.swap_remove(id)
     :spent(id) => {
       rest = spending.unitemized_for(budget.books, month, id, amount)
       budget.books.edit_month(month).unitemized[id] = rest

@@ -25,7 +25,7 @@ fn columns() -> List<data_table.Column> {
     data_table.column("month", "Month", has_data: false),
     data_table.column("unexplained", "Check", cell_class: "wrap", has_data: false),
     data_table.column("bank", "Bank balance", sortable: false, cell_class: "card-top"),
-    data_table.actions_column("Actions", width: 96),
+    data_table.actions_column("Actions", width: 120),
   ]
 }
 

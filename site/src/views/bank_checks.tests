@@ -2,8 +2,8 @@ import clock { FakeClock }
 import test_tabs { BrowserTab, css, open_tab, wait }
 import time
 import ../helpers {
-  cards, food, grid_lines, now, open_envelopes, record, small_budget, steady_pay, todays_figures,
-  type_in_cell,
+  cards, food, grid_lines, having_entered, now, open_envelopes, record, small_budget, steady_pay,
+  todays_figures, type_in_cell,
 }
 
 with test_tabs
@@ -119,4 +119,17 @@ test "saving a balance that she hasn't edited keeps another tab's" {
   check(other, "Change February 2027", "7,229.75")
   tab.click("Save")
   expect differences(tab) == ["Agrees"]
+}
+
+test "she's told that an entry leaves her total alone, but not if it's moving from an unchecked month" {
+  var checked = having_entered([(food, 5_00, "Jam")])
+  checked.books.set_bank(now, now - 1, 7149_75)
+  tab = open_envelopes(checked)
+  for (button, notes) in [("Spend from Food", 1), ("Edit Jam, Food, $5.00, Mar 1", 0)] {
+    tab.click(button)
+    expect tab.count(css("dialog p.muted")) == 0
+    tab.type("Date", "2027-02-12")
+    expect tab.count(css("dialog p.muted")) == notes
+    tab.click("Cancel")
+  }
 }

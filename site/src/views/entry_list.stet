@@ -45,7 +45,7 @@ fn columns() -> List<data_table.Column> {
     data_table.column("date", "Date", sortable: false),
     data_table.column("envelope", "Envelope", sortable: false),
     data_table.column("amount", "Amount", sortable: false, numeric: true, cell_class: "card-top"),
-    data_table.actions_column("Actions", width: 96),
+    data_table.actions_column("Actions", width: 120),
   ]
 }
 

@@ -187,3 +187,10 @@ test "a cell with a refund can be typed below zero, and cleared when it comes to
   tab.press("delete")
   expect grid_lines(tab, 2)[5] == "Treats 100 -60"
 }
+
+test "clearing a cell whose entries are all itemized leaves nothing to undo" {
+  tab = open_envelopes(having_entered([(food, 60_10, "")]))
+  for target in ["Spent", cell(4, 2)] { tab.click(target) }
+  tab.press("delete")
+  expect grid_lines(tab, 2)[3] == "Food 370.25 60.10" and tab.is_disabled("Undo")
+}

@@ -1,4 +1,4 @@
 /* A date needs more than half of a small phone's width. */
 @media (max-width: 23rem) {
-  .pair { grid-auto-flow: row }
+  form > div.pair { grid-auto-flow: row }
 }

@@ -30,6 +30,10 @@ fn outcome_of(shown: Receipt?, draft: Receipt?) -> Outcome {
   :previewed(preview.of(state.saved, state.today, shown, typed)) catch refusal { :refused(refusal) }
 }
 
+fn is_checked_since(month: Month) -> Bool {
+  state.seen.actual.any(it => it.sheet.month >= month and it.sheet.bank is not none)
+}
+
 // `shown` is the entry that she's changing, or none for a new one.
 pub view SpendDialog(envelope: Envelope, shown: Receipt?, on.close) {
   var chosen = envelope
@@ -89,10 +93,9 @@ pub view SpendDialog(envelope: Envelope, shown: Receipt?, on.close) {
         found={if @outcome is :previewed(found) { found } else { none }}
         is_warned={@cents > 0}
       />
-      if @draft is some(it)
-          and state.seen.actual.any(
-            checked => checked.sheet.month >= it.month and checked.sheet.bank is not none
-          ) {
+      if @date_problem is none
+          and @draft is some(it)
+          and is_checked_since(max(it.month, shown?.month else 0)) {
         <p class="muted">
           "You've checked the bank since that date, so this changes what's unexplained, and not your total."
         </p>
