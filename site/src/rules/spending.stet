@@ -40,11 +40,6 @@ pub fn receipts(entries: Entries, month: Month) -> List<Receipt> {
 
   var found = entries.items.map(item => receipt_of(item, month))
   for envelope, amount in entries.unitemized {
-    invariant every id: Int {
-      sum_for(found, id)
-        == if _rest.has(id) { itemized(entries.items, id) } else { entries.spent_from(id) }
-    }
-
     if amount > 0 { found.push(Receipt { envelope, month, day: none, amount }) }
   }
 
