@@ -26,16 +26,20 @@ The rules are in site/src/rules/, which has no vars or views. These are proved f
 
 | Rule | Where |
 |-|-|
-| In every month so far, the envelopes and the reserve add up to what she began with, plus what she received, less what she spent, to the cent. | books, today |
-| Tax money never gives a cent to cover overspending, and nor does an envelope in a month when it's protected. The tax envelope gains each month's tax, and only her own payments of tax lower it. | envelopes, books |
+| At the end of a checked month, the envelopes and the reserve add up to the bank's balance, to the cent, whatever else the budget has. In any other month so far, they add up to the last such balance or else what she began with, plus what she has received since, less her purchases, plus her refunds. | books, today |
+| What's unexplained is the bank's balance less what the month would have ended with. What's missing comes from what Spending money has left after any overspending, and from no other envelope. The rest comes from the reserve, which also gets what's extra. Only a finished month can be given a balance, and that changes nothing else that she has typed. | ledger, books |
+| Each Spent figure so far is exactly what its listed entries come to. A month's list has every entry, with the latest date first, then the last recorded, and "Not itemized" last. | spending, books |
+| Typing in a Spent cell changes only its "Not itemized", so that the cell has what she typed. It's refused if that would be below zero or too large, or the envelope is gone. Clearing the cell removes only that entry. | lines, spending |
+| A new entry is added to the month of its date, and nothing else changes. It's refused just if its date is after today or before the budget, its month lacks the envelope, or a purchase would make its cell too large. Deleting or changing one takes its old amount from its cell, puts any new amount in its own, and changes no other cell, income or bank balance. | spending |
+| Tax money never gives a cent to cover overspending, and nor does an envelope in a month when it's protected. The tax envelope gains each month's tax, which is on income alone, and any refund to it. Only her own payments of tax lower it. | envelopes, books |
 | While an envelope is sealed, no change makes it give more in any earlier month than it gave there just before. Sealing or unsealing changes no earlier month. | seals |
-| Spending comes out of the envelope that it was recorded for. Spending money also takes any from an envelope that the month doesn't have. A purchase is refused only if its envelope is gone or its total would be too large. | ledger, books, planning |
+| Spending comes out of the envelope that it was recorded for. Spending money also takes any from an envelope that the month doesn't have. | ledger, books |
 | Today's figures are worked out from the books alone, and typing, postponing or dropping expected income never changes those. Nothing is available beyond her real money, less the tax envelope and the envelopes for yearly bills. | outlook, today, lines, budget |
 | Overspending is only taken from less important envelopes, and from each only when those below it have nothing to give, or have given all that a later seal allows. The reserve comes last. No envelope ends a month below zero, or takes more than it overspent. | overspending, ledger, books |
 | If her money in all, taken as zero when it's below, is less than the tax and protected envelopes hold, the warnings say by how much, and how much of that is tax. Tax is the last to go. | shortfall, warnings |
 | Each envelope opens a month with what it had left, even if it was moved or changed, and a new one opens empty. | ledger, books |
 | She gets her whole pay or else all that the reserve has. Each envelope asks for its usual amount or the one typed for that month, and none gets any until those above it have all they asked for. | ledger, books |
-| A yearly bill asks for what's missing, spread over the months until it's due. Spending in the five months before then counts toward it, and earlier spending doesn't. | envelopes, ledger, books |
+| A yearly bill asks for what's missing, spread over the months until it's due. Spending in the five months before then counts toward it, and earlier spending doesn't. A refund lowers what has been paid, but not below zero. | envelopes, ledger, books |
 | The forecast's income for a month is what has come plus what's still expected in it, and nothing that's late. A late payment that she marks as arrived, or postpones, is counted once. | outlook, budget |
 | When she raises a Received cell, she's offered just that client's late payments in other months, or all that they have outstanding in other months if the cell now has more than was expected, oldest first. Choosing one moves the rise, or what's outstanding if that's less, to the typed month's Expected, and changes nothing else. So today's figures stay, and that part doesn't also count against what the typed month was waiting for. | payments |
 | The steady pay starts from this month's reserve, worked out as today's is but with the income that's still expected. If nothing more is expected this month, that's today's reserve. | outlook, books |
@@ -44,11 +48,13 @@ The rules are in site/src/rules/, which has no vars or views. These are proved f
 | Taking a pay from next month sets it for every later month, and leaves all of today's figures as they were. Changing an envelope, or saving Settings without editing the pay, doesn't bring it forward. | planning, today, settings |
 | When the envelopes, the usual pay or the tax rate are changed, every earlier month keeps the ones that it had. An amount that's entered for one month changes no other entry. | books, planning, settings, lines |
 | Adding, editing, moving or removing an envelope changes no other envelope's name, amount or seal, and no pay or tax rate, in any month. An edit saves the fields that she edited and keeps the rest, taking a switch between monthly and yearly as one with its amount. Settings changes no envelope, and no tax rate unless she edited that. | planning, settings |
-| An envelope is removed unless it has spending in this month or a later one. | planning |
+| An envelope is removed unless it has an entry in this month or a later one. | planning |
 
 Where the proofs stop:
 
 - What's said of an envelope's spending and its leftover supposes that no two envelopes have the same id, and today's tax figure that only one is for tax. It's proved that a budget is refused on loading otherwise, and that adding, editing, moving or removing an envelope keeps it so. That the sample and a new budget start out so, and that nothing else disturbs it, is only tested.
+- For Spending money, what typing in its Spent cell comes to, and when that's refused, are only tested. So are finding the entry that she's changing, which of its fields are saved, and that a change isn't refused without cause.
+- The forecast is proved to expect no more than a month's own money or a whole bill, however much is refunded. Just what it expects is only tested.
 - That every control's change goes through the seals' rule is only tested. So is that an envelope is spared no more than its seal calls for, and what it gives once it's unsealed.
 - Which cell she has raised and by how much, and that one Undo takes back her answer with it, are only tested.
 - That the two warnings above, of missing money and of a pay that's too low, aren't given without cause or for too much is only tested. So are **Spend**'s warning, and the forecast for the steady pay or a tried one, from which the month that it can't fill is named.
@@ -58,9 +64,9 @@ Where the proofs stop:
 
 The rest is only tested:
 
-- **Against a plain model** that moves one cent at a time, on generated histories with yearly bills, amounts typed for one month and corrections to past months. It compares every month's balances, today's figures, the next six months' forecast, the steady pay, the first month that a planned or tried pay can't fill, the money that's said to be missing and the preview of a purchase. This covers adding, changing, ranking and removing envelopes, and what the forecast expects her to spend. Each history must also load again once it's saved. The model has one client, and only moves a payment when she says which one she typed.
+- **Against a plain model** that moves one cent at a time, on generated histories with yearly bills, amounts typed for one month, purchases and refunds that are recorded, changed and deleted, bank balances and corrections to past months. It compares every month's balances, list of entries and unexplained money, today's figures, the next six months' forecast, the steady pay, the first month that a planned or tried pay can't fill, the money that's said to be missing and the preview of a new entry. This covers adding, changing, ranking and removing envelopes, and what the forecast expects her to spend. Each history must also load again once it's saved. The model has one client, and only moves a payment when she says which one she typed.
 - **By examples:** the list of awaited payments, the two "if" figures, the other warnings, reading typed amounts, a clock that has gone back, and refusing other damage to a backup.
-- **By page tests:** the figures, grids and chart that the page shows, and its dialogs, dragging, copying, undo, the keys in the chart, two open tabs, the turn of a month, a wrong date and a phone's screen.
+- **By page tests:** the figures, grids, lists and chart that the page shows, the preview of a changed entry, a refused paste, a budget that was saved before there were entries, ten years of 100 entries a month, and its dialogs, dragging, copying, undo, the keys in the chart, two open tabs, the turn of a month, a wrong date and a phone's screen.
 
 ## Decisions
 
@@ -79,7 +85,7 @@ The rest is only tested:
 - **An entry counts in the month of its date,** which can't be after today, before the budget began, or in a month without its envelope. The latest date is listed first, and on a tie the last recorded. Changing an entry doesn't count as recording it again. An envelope with an entry this month or later can't be removed, even if its entries come to nothing.
 - **"Not itemized" is never below zero,** so a Spent cell refuses less than its other entries come to, along with the rest of a paste. Clearing the cell removes only that entry, while typing 0 asks for a total of 0. In the list it can be changed like any other. Moved to another envelope, it joins that one's "Not itemized". It needs a date to have a note or be a refund, and is then an ordinary entry.
 - **A refund** isn't income and isn't taxed. It lowers its month's spending, even below zero, and what has been paid toward a yearly bill, but not below zero. The forecast doesn't expect her to spend what a month's refunds exceed its purchases by. The exception is an early payment of a bill that's refunded in the month when the bill is due, since she then owes that part again.
-- **The bank's balance stands,** and the difference is worked out afresh after every change. So a correction to a checked month, or to an earlier one, changes what's unexplained and not how much she has today. Unexplained money is in no Spent cell.
+- **The bank's balance stands,** and the difference is worked out afresh after every change. So a correction to a checked month, or to an earlier one or the starting money, changes what's unexplained and not how much she has today. Unexplained money is in no Spent cell.
 - **Tax** is a whole percentage, rounded up to the cent in each month. The forecast doesn't guess when it's paid.
 - **Each form saves only the fields that she edited,** so it keeps what another tab has changed meanwhile.
 - **If the clock goes back, the page goes back too.** What she recorded in the later month is left out of her money until that month comes again. Changes that she made to its rules wait for it too, including a seal. A bank balance waits until its month is over again.
@@ -88,9 +94,10 @@ The rest is only tested:
 
 - **Lowering a Received cell, or pasting several, asks nothing.** If that money was another month's payment, she has to correct Expected herself, or it's counted twice.
 - **The budget is in the browser's ordinary storage.** A browser that's killed can lose a minute of changes. A budget that can't be read is kept under "budget.unread" once she changes the sample, and the page has no way to download that.
+- **The browser gives it about 5 MB.** Ten years of 100 entries a month, with notes of 30 letters, take 1.2 MB. A build from before there were entries would drop them, and the bank's balances.
 - **The "Filled" grid isn't quite a spreadsheet.** A cell that came up short is copied as what it asked for, and not what it got. Typing or pasting the figure that a cell already has doesn't fix it at that, since Stet's grid reports no change. So pasting 0, 150, 150 over a bill's 150, 150, 150 gives 0, 225, 225.
 - A budget begins in the month that it's started. A device's date before April 2000 or after 2999 is taken as the nearer of those. An amount can be up to 99,999,999.99.
 
 ## Stet's parts
 
-It uses the look, extra/data_table's grid, extra/sortable, extra/undo, uploads, icons, and the dialog, list_keys, menus, shortcuts, tabs, toasts and tooltips widgets. The grid's own groups aren't used, since they would sort by name and the totals here are worked out with the rules. The chart is drawn by hand, as there's no part for one.
+It uses the look, extra/data_table and its grid, extra/sortable, extra/undo, uploads, icons, and the dialog, list_keys, menus, shortcuts, tabs, toasts and tooltips widgets. The grid's own groups aren't used, since they would sort by name and the totals here are worked out with the rules. Nor are the table's sorting and filters, since the entries' order and total are proved there. The chart is drawn by hand, as there's no part for one.
