@@ -30,7 +30,7 @@ The rules are in site/src/rules/, which has no vars or views. These are proved f
 | What's unexplained is the bank's balance less what the month would have ended with. What's missing comes from what Spending money has left after any overspending, and from no other envelope. The rest comes from the reserve, which also gets what's extra. Only a finished month can be given a balance, and that changes nothing else that she has typed. | ledger, books |
 | Each Spent figure so far is exactly what its listed entries come to. A month's list has every entry, with the latest date first, then the last recorded, and "Not itemized" last. | spending, books |
 | Typing in a Spent cell changes only its "Not itemized", so that the cell has what she typed. It's refused if that would be below zero or too large, or the envelope is gone. Clearing the cell removes only that entry. | lines, spending |
-| A new entry is added to the month of its date, and nothing else changes. It's refused just if its date is after today or before the budget, its month lacks the envelope, or a purchase would make its cell too large. Deleting or changing one takes its old amount from its cell, puts any new amount in its own, and changes no other cell, income or bank balance. | spending |
+| A new entry is added to the month of its date, and nothing else in the books changes. It's refused just if its date is after today or before the budget, its month lacks the envelope, or a purchase would make its cell too large. Deleting or changing one takes its old amount from its cell, puts any new amount in its own, and changes no other cell, income or bank balance. | spending |
 | Tax money never gives a cent to cover overspending, and nor does an envelope in a month when it's protected. The tax envelope gains each month's tax, which is on income alone, and any refund to it. Only her own payments of tax lower it. | envelopes, books |
 | While an envelope is sealed, no change makes it give more in any earlier month than it gave there just before. Sealing or unsealing changes no earlier month. | seals |
 | Spending comes out of the envelope that it was recorded for. Spending money also takes any from an envelope that the month doesn't have. | ledger, books |

@@ -35,6 +35,15 @@ fn receipt_of(item: Item, month: Month) -> Receipt {
 }
 
 pub fn receipts(entries: Entries, month: Month) -> List<Receipt> {
+  claim result.size >= entries.items.size and every at, item in entries.items {
+    it = result[at]
+    it.id == item.id
+      and it.month == month
+      and it.day == item.day
+      and (it.envelope, it.amount) == (item.envelope, item.amount)
+      and it.note == item.note
+  }
+
   claim sum_of(result) == entries.all_spent()
   claim every id: Int { sum_for(result, id) == entries.spent_from(id) }
 
