@@ -14,11 +14,12 @@ The first visit shows a sample year. Change it as you like, or press **Start you
 
 - **Income and pay.** Type or paste what each client has paid and is expected to. A cell takes sums, such as `80 + 15.50`. If what you type may be a late or an early payment, the page asks which. The steady pay and the chart follow at once, and the pointer or the arrow keys show each month's figures in the chart. Try another pay with the slider, and press **Draw this** to take it from next month.
 - **Envelopes.** Give each a monthly amount or a yearly bill. Drag them into order of importance, and click a seal to protect one. **Spend** records a purchase or a refund, with a date and a note, and first shows what it would do to today's balances. The grid below has what went in, came out and was left in every month.
+- **Move money** takes an amount from an envelope or the reserve to another, and first shows what it would do to today's balances. This month's moves are listed under the envelopes, where you can delete one.
 - **Entries.** Each month's purchases and refunds are listed under the grid, where you can change or delete them. A Spent cell is what its entries come to, and typing in it sets one undated entry, "Not itemized", to make up the rest.
 - **The bank.** Give any finished month what you really had at its end. The budget then ends that month with just that, and shows the difference as "Unexplained" until you enter what you forgot.
 - Every change can be undone until you reload. The menu has a backup to download or restore.
 
-In each month, tax comes off the income and the rest goes to the reserve. Pay goes from the reserve to the envelopes in order, and what's left of it is spending money. Leftovers roll forward. Overspending comes from less important envelopes, starting with the last, and then from the reserve. Last of all, in a month that's checked against the bank, what's missing comes from what Spending money has left and then from the reserve, and what's extra goes to the reserve untaxed.
+In each month, tax comes off the income and the rest goes to the reserve. Pay goes from the reserve to the envelopes in order, and what's left of it is spending money. Then the month's moves count. Leftovers roll forward. Overspending comes from less important envelopes, starting with the last, and then from the reserve. Last of all, in a month that's checked against the bank, what's missing comes from what Spending money has left and then from the reserve, and what's extra goes to the reserve untaxed.
 
 ## The rules that it keeps
 
@@ -85,6 +86,10 @@ The rest is only tested:
 - **An entry counts in the month of its date,** which can't be after today, before the budget began, or in a month without its envelope. The latest date is listed first, and on a tie the last recorded. Changing an entry doesn't count as recording it again. An envelope with an entry this month or later can't be removed, even if its entries come to nothing.
 - **"Not itemized" is never below zero,** so a Spent cell refuses less than its other entries come to, along with the rest of a paste. Clearing the cell removes only that entry, while typing 0 asks for a total of 0. In the list it can be changed like any other. Moved to another envelope, it joins that one's "Not itemized". It needs a date to have a note or be a refund, and is then an ordinary entry.
 - **A refund** isn't income and isn't taxed. It lowers its month's spending, even below zero, and what has been paid toward a yearly bill, but not below zero. The forecast doesn't expect her to spend what a month's refunds exceed its purchases by. The exception is an early payment of a bill that's refunded in the month when the bill is due, since she then owes that part again.
+- **A move** belongs to the month that it's made in, and isn't income, pay or spending. It's refused if it's for nothing, names one place twice, or is more than its source holds today. If a correction or a deleted move leaves the source with less, the move stands, and an envelope is then overspent or the reserve goes below zero. The forecast expects the same spending, as far as each envelope's money goes. An envelope with a move this month or later can't be removed. Once the month is over a move can't be deleted, though Undo still takes back her last changes.
+- **Money can be moved into Tax, but not out of it.** The ticket for moves allows any envelope, but the rule that only her payments of tax lower it comes first.
+- **Money can be moved out of a protected envelope, unless it would cover overspending,** which such an envelope never does. So the move is refused if any of it would go to an overspent envelope, directly or through another, or to an overdrawn reserve. She can unseal it first. Once it's moved the money is the other envelope's, and sealing the source doesn't bring it back.
+- **A move is only made as it was previewed.** If another tab or the turn of the month has changed those figures unseen, nothing is moved, and she's shown the new ones.
 - **The bank's balance stands,** and the difference is worked out afresh after every change. So a correction to a checked month, or to an earlier one or the starting money, changes what's unexplained and not how much she has today. Unexplained money is in no Spent cell.
 - **Tax** is a whole percentage, rounded up to the cent in each month. The forecast doesn't guess when it's paid.
 - **Each form saves only the fields that she edited,** so it keeps what another tab has changed meanwhile.
