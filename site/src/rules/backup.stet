@@ -3,6 +3,7 @@ import json
 import ./books { Rules, are_told_apart }
 import ./budget { Budget }
 import ./envelopes
+import ./ledger { Transfer }
 import ./months { Month }
 
 // The books are worked out from their first month, so a wild one would take too long.
@@ -29,9 +30,15 @@ fn is_sound(found: Budget) -> Bool {
       (month, it) => it.items.all(item => months.date(month, item.day) is not none)
     )
     and are_issued(
-      books.entries.values().flat_map(it => it.items.map(item => item.id)),
+      books.entries.values()
+        .flat_map(it => it.items.map(item => item.id) + it.transfers.map(move => move.id)),
       found.next_id,
     )
+    and books.entries.values().all(it => are_placed(it.transfers, it.rules else books.rules))
+}
+
+fn are_placed(transfers: [Transfer], rules: Rules) -> Bool {
+  transfers.all(it => rules.has_place(it.from) and rules.has_place(it.to))
 }
 
 fn are_sound(rules: Rules, next_id: Int) -> Bool {

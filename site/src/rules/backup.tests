@@ -59,3 +59,29 @@ test "an entry is refused if its id is taken or still to come, or its month has 
     expect (read(json.encode(changed)) == changed) == is_read
   }
 }
+
+fn written(id: Int, from: Int, to: Int, amount: Int) -> Text {
+  "\"id\":{id},\"from\":{from},\"to\":{to},\"amount\":{amount}"
+}
+
+test "a move is refused if it's from Tax, for nothing, to its own source or to no envelope, or its id is wrong" {
+  (id, rent) = (whole.next_id, whole.books.rules.envelopes[0].id)
+  var moved = Budget { ..whole, next_id: id + 1 }
+  moved.books.edit_month(whole.books.start).transfers = [
+    Transfer { id, from: rent, to: 1, amount: 5 },
+  ]
+  (text, sound) = (json.encode(moved), written(id, rent, 1, 5))
+  expect read(text) == moved and text.contains(sound)
+
+  for (its_id, from, to, amount) in [
+    (id, 0, 1, 5),
+    (id, rent, 1, 0),
+    (id, 1, 1, 5),
+    (id, id, 1, 5),
+    (id, rent, id, 5),
+    (id + 1, rent, 1, 5),
+    (id - 1, rent, 1, 5),
+  ] {
+    expect read(text.replace(sound, written(its_id, from, to, amount))) is none
+  }
+}

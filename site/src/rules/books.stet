@@ -3,7 +3,7 @@
 import json { Json }
 import ./budget { Refusal }
 import ./envelopes { Envelope, Pot }
-import ./ledger { Holdings, Sheet, Statement }
+import ./ledger { Holdings, Place, Sheet, Statement, Transfer }
 import ./money { Cents, Percent, Signed }
 import ./months { Day, Month }
 import ./overspending { Limits }
@@ -17,6 +17,8 @@ pub fn Rules.has_envelope(self, id: Int) -> Bool {
   id == envelopes.tax.id or id == envelopes.spare.id or @envelopes.any(it => it.id == id)
 }
 
+pub fn Rules.has_place(self, place: Place) -> Bool { @has_envelope(place else return true) }
+
 // A purchase, or if its amount is below zero, a refund. One that's recorded later has a higher id.
 pub data Item { id: Int, envelope: Int, day: Day, amount: Signed, note: Text = "" }
 
@@ -28,6 +30,8 @@ pub data Entries {
   unitemized: Map<Int, Cents> = Map(),
   wanted: Map<Int, Cents> = Map(),
   pay: Cents? = none,
+  // Her moves, in the order that she made them.
+  transfers: List<Transfer> = [],
   // What she had at its end, in all her accounts less card debts.
   bank: Signed? = none,
   // The month's own rules, if others have been set for the months after it.
@@ -166,6 +170,7 @@ pub fn Books.has_past_of(self, end: Month, other: Books) -> Bool {
       and are_identical(ours.wanted, theirs.wanted)
       and are_identical(ours.limits, theirs.limits)
       and ours.pay == theirs.pay
+      and ours.transfers == theirs.transfers
       and ours.bank == theirs.bank
       and @rules_in(month) == other.rules_in(month)
     if not is_same { return false }
@@ -249,6 +254,7 @@ pub fn Books.sheet(self, month: Month) -> Sheet {
     tax_rate: rules.tax_rate,
     pay: entries.pay else rules.pay,
     wanted: entries.wanted,
+    transfers: entries.transfers,
     spent: entries.spent(),
     limits: entries.limits,
   }
@@ -272,14 +278,16 @@ pub spec fn Books.money(self, last: Int, now: Int) -> Int {
   @money(last - 1, now) + flow
 }
 
-// Her tax money at the end of `last`. It gains each month's tax, rounded up, and only her own
-// payments of tax ever lower it.
+// Her tax money at the end of `last`. It gains each month's tax, rounded up, and what she moves
+// into it. Only her own payments of tax ever lower it.
 pub spec fn Books.tax_money(self, last: Int) -> Int {
   if last < @start { return @opening_tax }
   flow = match @entries.get(last) {
     some(entries) => {
       rate = (entries.rules else @rules).tax_rate
-      (entries.received.values().sum() * rate + 99) / 100 - entries.spent_from(envelopes.tax.id)
+      (entries.received.values().sum() * rate + 99) / 100
+        + entries.transfers.sum(it => if it.to == envelopes.tax.id { it.amount } else { 0 })
+        - entries.spent_from(envelopes.tax.id)
     }
     none => 0
   }
@@ -340,11 +348,13 @@ pub fn Books.accounts(self, now: Month) -> Accounts {
     statement.closing.pots[0].balance == @tax_money(@start + at)
   }
 
-  // Whatever else she overspends, a protected envelope only loses what she spent from it.
+  // Whatever else she overspends, a protected envelope only loses what she spent or moved from it.
   claim every at, statement in result.statements {
     every pot in statement.closing.pots {
       own = @entries_in(@start + at).spent_from(pot.envelope.id)
-      if pot.envelope.is_protected { pot.balance >= pot.opening + pot.added - max(0, own) }
+      if pot.envelope.is_protected {
+        pot.balance >= pot.opening + pot.added + pot.transferred - max(0, own)
+      }
     }
   }
 
@@ -398,10 +408,12 @@ pub spec fn Books.is_kept_in(self, month: Month, statement: Statement) -> Bool {
     and sheet.tax_rate == @rules_in(month).tax_rate
     and sheet.pay == @pay_in(month)
     and identical(sheet.wanted, @entries_in(month).wanted)
+    and sheet.transfers == @entries_in(month).transfers
     and @entries_in(month).add_up_to(sheet.spent)
     and identical(sheet.limits, @entries_in(month).limits)
     and statement.is_paid_from_reserve()
     and statement.is_filled_in_order()
+    and statement.is_transferred_as_recorded()
     and statement.is_spent_as_recorded()
     and statement.is_covered_fairly()
     and statement.is_squared_with_bank()

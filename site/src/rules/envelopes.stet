@@ -32,6 +32,8 @@ pub type Pot {
   // What it asked of this month's pay, and what it got.
   pub wanted: Int = 0,
   pub readonly added: Int = 0,
+  // What she moved into it herself, less what she moved out.
+  pub readonly transferred: Int = 0,
   // Its purchases less its refunds, and how far the refunds exceeded the purchases. Those are kept
   // apart because a forecast adds to `spent`.
   pub readonly spent: Int = 0,
@@ -44,7 +46,7 @@ pub type Pot {
   // What had been paid toward its next yearly bill before this month.
   pub readonly paid_early: Int = 0,
 }
-  claim @balance == @opening + @added - @spent + @moved - @missing and @added >= 0
+  claim @balance == @opening + @added + @transferred - @spent + @moved - @missing and @added >= 0
   claim @refunded >= 0 and @spent + @refunded >= 0
   // No code anywhere can raid tax or a protected envelope.
   claim if @envelope.is_protected or @envelope.goal is :tax { @moved >= 0 and @missing == 0 }
@@ -57,6 +59,11 @@ pub fn Pot.add(edit self, amount: Int) {
   proved require amount >= 0
 
   @added += amount
+  @balance += amount
+}
+
+pub fn Pot.transfer(edit self, amount: Int) {
+  @transferred += amount
   @balance += amount
 }
 

@@ -21,7 +21,12 @@ pub fn spend_as_planned(edit statement: Statement) {
 // Works out the months in `sheets`, which come after the one that closed with `start`.
 pub fn run(take start: Holdings, sheets: [Sheet]) -> List<Statement> {
   require start.pots.size >= 2 and start.is_covered()
-  require sheets.all(sheet => sheet.spent.is_empty() and sheet.bank is none and sheet.month > 0)
+  require sheets.all(
+    sheet => sheet.spent.is_empty()
+      and sheet.transfers.is_empty()
+      and sheet.bank is none
+      and sheet.month > 0
+  )
   claim is_forecast(result, start.reserve, sheets)
   claim every at, statement in result { identical(statement.sheet, sheets[at]) }
 

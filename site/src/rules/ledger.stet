@@ -1,5 +1,6 @@
 // Works out one month. Income goes to tax and the reserve, pay goes from the reserve to the
-// envelopes, and spending comes out of the envelopes. Last, it's checked against the bank.
+// envelopes, her moves are made, and spending comes out of the envelopes. Last, it's checked
+// against the bank.
 import ./envelopes { Envelope, Pot }
 import ./money { Cents, Percent, Signed }
 import ./months { Month }
@@ -14,7 +15,28 @@ pub fn Holdings.is_covered(self) -> Bool { @pots.all(pot => pot.balance >= 0) }
 
 // Nothing has gone into or out of any pot yet, as at the start of a month.
 pub spec fn Holdings.is_untouched(self) -> Bool {
-  every pot in @pots { pot.added == 0 and pot.spent == 0 and pot.moved == 0 }
+  every pot in @pots {
+    pot.added == 0 and pot.transferred == 0 and pot.spent == 0 and pot.moved == 0
+  }
+}
+
+// An envelope's id, or none for the reserve.
+pub type Place = Int?
+
+// What the page calls a move. In these rules, a pot's `moved` is about overspending.
+// Only her payments of tax ever lower the tax envelope, so no move can come from it.
+pub data Transfer { key id: Int, from: Place, to: Place, amount: Cents }
+  where amount > 0 and from != to and from != envelopes.tax.id
+
+// What her moves bring to a place, less what they take from it.
+pub spec fn net_to(place: Place, transfers: [Transfer]) -> Int {
+  transfers.sum(it => if it.to == place {
+    it.amount
+  } else if it.from == place {
+    -it.amount
+  } else {
+    0
+  })
 }
 
 // What goes into a month. `wanted` and `spent` are by envelope id, and `wanted` only has the
@@ -25,6 +47,7 @@ pub data Sheet {
   tax_rate: Percent,
   pay: Cents,
   wanted: Map<Int, Cents> = Map(),
+  transfers: List<Transfer> = [],
   spent: Map<Int, Int> = Map(),
   limits: Limits = Map(),
   // What she really had at its end, if it's over and she has said.
@@ -66,7 +89,10 @@ pub spec fn Statement.is_squared_with_bank(self) -> Bool {
 
 // She gets her whole pay, or else all that the reserve has, and pay never overdraws it.
 pub spec fn Statement.is_paid_from_reserve(self) -> Bool {
-  after_pay = @closing.reserve + overspending.from_reserve(@raids) - @reserve_share()
+  after_pay = @closing.reserve
+    + overspending.from_reserve(@raids)
+    - @reserve_share()
+    - net_to(none, @sheet.transfers)
   0 <= @pay <= @sheet.pay
     and (@pay == @sheet.pay or after_pay <= 0)
     and (@pay == 0 or after_pay >= 0)
@@ -96,11 +122,12 @@ spec fn asks_rightly(pot: Pot, sheet: Sheet) -> Bool {
 
 spec fn total_added(pots: [Pot]) -> Int { pots.sum(pot => pot.added) }
 
-// Money only moves by the raids that are listed, and only to bring an overspent pot back to zero.
+// Once her own moves are made, money only moves by the raids that are listed, and only to bring an
+// overspent pot back to zero.
 pub spec fn Statement.is_covered_fairly(self) -> Bool {
   (every raid in @raids { overspending.is_fair(raid, @closing.pots, @sheet.limits) })
     and every at, pot in @closing.pots {
-      unaided = pot.opening + pot.added - pot.spent
+      unaided = pot.opening + pot.added + pot.transferred - pot.spent
       pot.moved == overspending.net(@raids, at)
         and 0 <= pot.balance <= pot.balance + pot.missing <= max(0, unaided)
     }
@@ -112,6 +139,15 @@ pub spec fn Statement.is_spent_as_recorded(self) -> Bool {
   pots = @closing.pots
   total_spent(pots) == @sheet.spent.values().sum()
     and every at in 0..pots.size - 1 { pots[at].spent == own_spending(pots, at, @sheet.spent) }
+}
+
+// Each pot gains or loses what her moves say of its envelope. The last has whatever the others and
+// the reserve don't.
+pub spec fn Statement.is_transferred_as_recorded(self) -> Bool {
+  pots = @closing.pots
+  total_transferred(pots) + net_to(none, @sheet.transfers) == 0 and every at in 0..pots.size - 1 {
+    pots[at].transferred == own_transfers(pots, at, @sheet.transfers)
+  }
 }
 
 pub fn settle(opening: Holdings, sheet: Sheet) -> Statement {
@@ -137,6 +173,7 @@ pub fn settle(opening: Holdings, sheet: Sheet) -> Statement {
   }
 
   claim if opening.is_untouched() { result.is_filled_in_order() }
+  claim if opening.is_untouched() { result.is_transferred_as_recorded() }
   claim if opening.is_untouched() { result.is_spent_as_recorded() }
   claim if opening.is_untouched() { result.is_covered_fairly() }
 
@@ -145,9 +182,16 @@ pub fn settle(opening: Holdings, sheet: Sheet) -> Statement {
   claim closing.pots[0].added == opening.pots[0].added + result.tax
   claim result.pay == min(sheet.pay, max(0, before_pay))
   claim closing.reserve
-    == before_pay - result.pay - overspending.from_reserve(result.raids) + result.reserve_share()
+    == before_pay
+      - result.pay
+      + net_to(none, sheet.transfers)
+      - overspending.from_reserve(result.raids)
+      + result.reserve_share()
   claim every raid in result.raids { overspending.is_fair(raid, closing.pots, sheet.limits) }
-  claim if sheet.spent.is_empty() and sheet.bank is none and opening.is_covered() {
+  claim if sheet.spent.is_empty()
+      and sheet.transfers.is_empty()
+      and sheet.bank is none
+      and opening.is_covered() {
     closing.reserve == before_pay - result.pay
   }
 
@@ -159,6 +203,7 @@ pub fn settle(opening: Holdings, sheet: Sheet) -> Statement {
   pay = reserve.clamp(0, sheet.pay)
   reserve -= pay
   share_out(edit pots, pay, sheet)
+  transfer(edit pots, edit reserve, sheet.transfers)
 
   charge(edit pots, sheet.spent)
   raids = overspending.cover(edit pots, edit reserve, sheet.limits)
@@ -183,7 +228,10 @@ fn share_out(edit pots: List<Pot>, pay: Int, sheet: Sheet) {
   claim total(pots) == total(old pots) + pay
   claim are_same_pots(old pots, pots) and pots[0] == (old pots)[0]
   claim every at, pot in pots { pot.balance >= (old pots)[at].balance }
-  claim every at, pot in pots { pot.spent == (old pots)[at].spent }
+  claim every at, pot in pots {
+    pot.spent == (old pots)[at].spent and pot.transferred == (old pots)[at].transferred
+  }
+
   claim total_added(pots) == total_added(old pots) + pay
   claim every at in 1..pots.size - 1 {
     asks_rightly(pots[at], sheet) and pots[at].added <= (old pots)[at].added + pots[at].wanted
@@ -214,13 +262,45 @@ spec fn are_filled(before: [Pot], after: [Pot], end: Int) -> Bool {
   every at in 1..end { after[at].added == before[at].added + after[at].wanted }
 }
 
+// A move stands even if its source no longer has that much.
+fn transfer(edit pots: List<Pot>, edit reserve: Int, transfers: [Transfer]) {
+  require pots.size >= 1
+
+  for it in transfers {
+    if it.from is some(id) {
+      pots[position(pots, id)].transfer(-it.amount)
+    } else {
+      reserve -= it.amount
+    }
+
+    if it.to is some(id) {
+      pots[position(pots, id)].transfer(it.amount)
+    } else {
+      reserve += it.amount
+    }
+  }
+}
+
+// The last pot stands in for an envelope that the month doesn't have.
+fn position(pots: [Pot], id: Int) -> Int {
+  pots.find_where(pot => pot.envelope.id == id) else (pots.size - 1)
+}
+
+spec fn own_transfers(pots: [Pot], at: Int, transfers: [Transfer]) -> Int {
+  if is_first(pots, at) { net_to(pots[at].envelope.id, transfers) } else { 0 }
+}
+
+spec fn total_transferred(pots: [Pot]) -> Int { pots.sum(pot => pot.transferred) }
+
 // What was spent from an envelope that has since been removed is charged to the last one.
 fn charge(edit pots: List<Pot>, spent: Map<Int, Int>) {
   require pots.size >= 1
   claim total(pots) == total(old pots) - spent.values().sum()
   claim are_same_pots(old pots, pots) and total_added(pots) == total_added(old pots)
   claim every at, pot in pots {
-    pot.added == (old pots)[at].added and pot.wanted == (old pots)[at].wanted
+    pot.added == (old pots)[at].added
+      and pot.wanted == (old pots)[at].wanted
+      and pot.transferred == (old pots)[at].transferred
   }
 
   claim if spent.is_empty() { pots == old pots }
@@ -236,8 +316,7 @@ fn charge(edit pots: List<Pot>, spent: Map<Int, Int>) {
           + if _rest.has(pots[at].envelope.id) { 0 } else { own_spending(old pots, at, spent) }
     }
 
-    at = pots.find_where(pot => pot.envelope.id == id) else (pots.size - 1)
-    pots[at].spend(amount)
+    pots[position(pots, id)].spend(amount)
   }
 }
 
@@ -245,8 +324,11 @@ spec fn recorded(pot: Pot, spent: Map<Int, Int>) -> Int { spent.get(pot.envelope
 
 // If two envelopes had the same id, the spending would be the first one's.
 spec fn own_spending(pots: [Pot], at: Int, spent: Map<Int, Int>) -> Int {
-  is_first = every above in 0..at { pots[above].envelope.id != pots[at].envelope.id }
-  if is_first { recorded(pots[at], spent) } else { 0 }
+  if is_first(pots, at) { recorded(pots[at], spent) } else { 0 }
+}
+
+spec fn is_first(pots: [Pot], at: Int) -> Bool {
+  every above in 0..at { pots[above].envelope.id != pots[at].envelope.id }
 }
 
 spec fn total_spent(pots: [Pot]) -> Int { pots.sum(pot => pot.spent) }

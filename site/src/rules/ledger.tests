@@ -67,3 +67,23 @@ test "what the bank lacks comes from spending money once that has covered oversp
     expect figures(statement.closing) == expected and statement.unexplained == bank - 1000
   }
 }
+
+fn moving(from: Place, to: Place, amount: Cents, month: Sheet) -> Sheet {
+  Sheet { ..month, transfers: [Transfer { id: 9, from, to, amount }] }
+}
+
+test "a move counts after the pay is shared out, so it neither tops that up nor cuts it short" {
+  given_back = settle(holding(1000), moving(rent.id, none, 400, sheet(0, 1500)))
+  expect given_back.pay == 1000 and figures(given_back.closing) == [400, 0, 500, 100, 0]
+
+  overdrawn = settle(holding(1500), moving(none, food.id, 400, sheet(0, 1500)))
+  expect overdrawn.pay == 1500 and figures(overdrawn.closing) == [-400, 0, 900, 700, 300]
+}
+
+test "a move counts before overspending is covered, and can itself overspend its source" {
+  overspent = sheet(0, 1500, spent: [(rent.id, 1000)])
+  expect figures(settle(holding(1500), moving(food.id, rent.id, 70, overspent)).closing)
+    == [0, 0, 0, 230, 270]
+  expect figures(settle(holding(1500), moving(food.id, rent.id, 350, sheet(0, 1500))).closing)
+    == [0, 0, 1250, 0, 250]
+}
