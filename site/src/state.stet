@@ -139,6 +139,8 @@ pub table explain(refusal: Refusal) -> Text {
   :no_such_entry                          => "That entry has been deleted in another tab."
   :has_spending                           => "It has entries this month. Delete or move those first, or remove it next month."
   :has_later_spending                     => "It has spending in a later month. Is this device's date right?"
+  :has_move                               => "It has a move this month. Delete that first, or remove it next month."
+  :has_later_move                         => "It has a move in a later month. Is this device's date right?"
   :amount_has_changed                     => "That amount has been changed in another tab, so no payment was moved."
   :needs_date                             => "A note or a refund needs a date."
   :month_not_over                         => "That month isn't over yet, so it can't be checked."
@@ -146,4 +148,10 @@ pub table explain(refusal: Refusal) -> Text {
   :before_start(start)                    => "That date is before your budget began, in {show.month_and_year(start)}."
   :month_lacks_envelope(month)            => "That envelope isn't in your budget for {show.month_and_year(month)}."
   :below_entries(envelope, month, others) => "The itemized entries for {envelope} in {show.month_and_year(month)} come to {show.money(others)}, so it can't be less. Nothing was changed."
+  :nothing_to_move                        => "The amount has to be more than zero."
+  :same_place                             => "Choose two different places."
+  :out_of_tax                             => "Money can't be moved out of Tax, which is only for paying tax."
+  :more_than_held(envelope, held)         => "That's more than {envelope else "the reserve"} holds today, which is {show.money(held)}."
+  :protected_source(envelope)             => "{envelope} is protected, and this would use it to cover overspending. Click its seal first if you want that."
+  :no_such_move                           => "That move's month is over, or it has been deleted in another tab."
 }

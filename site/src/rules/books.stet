@@ -97,6 +97,10 @@ pub fn Entries.has_any_for(self, id: Int) -> Bool {
   (@unitemized.get(id) else 0) > 0 or @items.any(it => it.envelope == id)
 }
 
+pub fn Entries.has_transfer_for(self, id: Int) -> Bool {
+  @transfers.any(it => it.from == id or it.to == id)
+}
+
 pub data Books {
   start: Month,
   opening_reserve: Cents,

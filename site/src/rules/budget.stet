@@ -41,6 +41,8 @@ pub type Refusal =
   | too_large
   | has_spending
   | has_later_spending
+  | has_move
+  | has_later_move
   | no_such_envelope
   | no_such_entry
   | amount_has_changed
@@ -50,6 +52,12 @@ pub type Refusal =
   | before_start(Month)
   | month_lacks_envelope(Month)
   | below_entries(envelope: Text, month: Month, others: Int)
+  | nothing_to_move
+  | same_place
+  | out_of_tax
+  | more_than_held(envelope: Text?, held: Int)
+  | protected_source(envelope: Text)
+  | no_such_move
 
 pub fn add(a: Cents, b: Cents) -> Cents { Cents.of(a + b) else fail Refusal.too_large }
 

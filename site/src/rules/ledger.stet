@@ -13,6 +13,16 @@ pub spec fn Holdings.worth(self) -> Int { @reserve + total(@pots) }
 
 pub fn Holdings.is_covered(self) -> Bool { @pots.all(pot => pot.balance >= 0) }
 
+// These two return none for an envelope that she doesn't have.
+pub fn Holdings.held_in(self, place: Place) -> Int? {
+  id = place else return @reserve
+  @pots.first_where(pot => pot.envelope.id == id)?.balance
+}
+
+pub fn Holdings.envelope_at(self, place: Place) -> Envelope? {
+  @pots.first_where(pot => place == pot.envelope.id)?.envelope
+}
+
 // Nothing has gone into or out of any pot yet, as at the start of a month.
 pub spec fn Holdings.is_untouched(self) -> Bool {
   every pot in @pots {

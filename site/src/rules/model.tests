@@ -12,6 +12,7 @@ import ./ledger { Statement }
 import ./lines { Entry, Subject }
 import ./money { Signed }
 import ./months { Day, MonthOfYear }
+import ./moving { Request }
 import ./outlook { Outlook }
 import ./payments
 import ./planning
@@ -43,7 +44,8 @@ type Ago = Int where 0 <= it <= 6
 type Ahead = Int where 0 <= it < pages_ahead
 type Near = Int where -3 <= it < pages_ahead
 
-// What she does. A place counts through the envelopes as they're ranked at the time.
+// What she does. A place counts through the envelopes as they're ranked at the time, and
+// where it may be none, that's the reserve.
 type Step =
   | receive(Ago, Small)
   | receive_and_name(Ago, Small, Place)
@@ -54,6 +56,8 @@ type Step =
   | delete_entry(Ago, Small)
   | type_spent(Ago, Place, Flow)
   | clear_spent(Ago, Place)
+  | carry(from: Place?, to: Place?, amount: Small)
+  | take_back(Small)
   | check(Ago, Balance?)
   | type_wanted(Near, Place, Small?)
   | type_pay(Near, Small?)
@@ -95,6 +99,9 @@ data Jar {
 // itemized has neither that nor a day.
 data Slip { jar: Int, amount: Int, day: Int = 0, number: Int = 0 }
 
+// Money that she carried from one jar to another by hand. None is the reserve.
+data Errand { from: Int?, to: Int?, amount: Int }
+
 // The jars go from tax to spending money.
 data Page {
   jars: List<Jar>,
@@ -102,12 +109,15 @@ data Page {
   usual_pay: Int,
   typed_pay: Int? = none,
   slips: List<Slip> = [],
+  errands: List<Errand> = [],
   received: Int = 0,
   hoped: Int = 0,
   bank: Int? = none,
   // Only the first page's is used.
   first_reserve: Int = opening_reserve,
   reserve: Int = 0,
+  // How many cents of overspending it covered.
+  from_reserve: Int = 0,
   unexplained: Int = 0,
 }
 
@@ -166,6 +176,13 @@ fn Page.close(edit self, income: Int) {
     @reserve -= 1
   }
 
+  for errand in copy @errands {
+    for _ in 0..errand.amount {
+      @drop_in(errand.from, -1)
+      @drop_in(errand.to, 1)
+    }
+  }
+
   for edit jar in @jars {
     jar.spent = @slips.filter(slip => slip.jar == jar.id).sum(slip => slip.amount)
     jar.held -= jar.spent
@@ -185,6 +202,13 @@ fn Page.close(edit self, income: Int) {
   }
 }
 
+fn Page.drop_in(edit self, id: Int?, cents: Int) {
+  if id is none { @reserve += cents }
+  for edit jar in @jars {
+    if id == jar.id { jar.held += cents }
+  }
+}
+
 fn Page.find_a_cent(edit self, needy: Int) {
   @jars[needy].held += 1
   for at in reverse needy + 1..@jars.size {
@@ -196,7 +220,7 @@ fn Page.find_a_cent(edit self, needy: Int) {
     }
   }
 
-  @reserve -= 1
+  (@reserve, @from_reserve) = (@reserve - 1, @from_reserve + 1)
 }
 
 // A forecast spends each month's own money, and a bill in its month, as far as the jar goes.
@@ -382,6 +406,40 @@ fn Both.type_spent(edit self, at: Int, place: Place, typed: Int?) {
   if rest > 0 { @pages[at].slips.push(Slip { jar: id, amount: rest }) }
 }
 
+fn Both.request(self, from: Place?, to: Place?, amount: Small) -> Request {
+  ids = @pages[@present].jars.map(jar => jar.id)
+  Request { from: from.map(it => ids[it % ids.size]), to: to.map(it => ids[it % ids.size]), amount }
+}
+
+// Returns false if it's refused.
+fn Both.carry(edit self, request: Request) -> Bool {
+  (now, before) = (start + @present, @so_far()[@present])
+  source = before.jars.first_where(jar => request.from == jar.id)
+  @pages[@present].errands.push(Errand {
+    from: request.from,
+    to: request.to,
+    amount: request.amount,
+  })
+
+  // It covers overspending if anyone else then has to give less, or the reserve was in debt.
+  tried = @so_far()[@present]
+  is_cover = (request.to is none and before.reserve < 0)
+    or tried.from_reserve < before.from_reserve
+    or before.jars.any(jar => (tried.jar(jar.id)?.lost else 0) < jar.lost)
+  is_allowed = 0 < request.amount <= (source?.held else before.reserve)
+    and request.from != request.to
+    and request.from != envelopes.tax.id
+    and not (source?.is_protected == true and is_cover)
+  if is_allowed {
+    moving.make(edit @real, now, request)
+  } else {
+    _ = @pages[@present].errands.pop()
+    expect moving.make(edit @real, now, request) fails _
+  }
+
+  is_allowed
+}
+
 fn Both.make_change(edit self, step: Step) {
   (present, now, count) = (@present, start + @present, @pages[@present].jars.size)
   match step {
@@ -419,6 +477,12 @@ fn Both.make_change(edit self, step: Step) {
     }
     :type_spent(ago, place, amount) => @type_spent(max(0, present - ago), place, amount)
     :clear_spent(ago, place) => @type_spent(max(0, present - ago), place, none)
+    :carry(from, to, amount) => _ = @carry(@request(from, to, amount))
+    :take_back(nth) => if not @pages[present].errands.is_empty() {
+      line = nth % @pages[present].errands.size
+      moving.delete(edit @real.books, now, @real.books.entries_in(now).transfers[line].id)
+      _ = @pages[present].errands.remove(line)
+    }
     :check(ago, balance) => {
       at = max(0, present - ago)
       given = balance.map(it => Signed(it))
@@ -471,6 +535,8 @@ fn Both.make_change(edit self, step: Step) {
       jar = @pages[present].jars[place + 1]
       if @pages[present].slips.any(slip => slip.jar == jar.id) {
         expect planning.remove_envelope(edit @real.books, now, jar.id) fails :has_spending
+      } else if @pages[present].errands.any(it => it.from == jar.id or it.to == jar.id) {
+        expect planning.remove_envelope(edit @real.books, now, jar.id) fails :has_move
       } else {
         planning.remove_envelope(edit @real.books, now, jar.id)
         @change_pages(present, page => _ = page.jars.remove(place + 1))
@@ -603,6 +669,8 @@ type Correction =
   | entry(Ago, Place, Flow)
   | move(Ago, Small, Ago, Place, Flow)
   | delete(Ago, Small)
+  | carry(Place?, Place?, Small)
+  | take_back(Small)
   | bank(Ago, Balance?)
   | pay(Ago, Small)
   | opening(Small)
@@ -617,6 +685,8 @@ fn step_of(correction: Correction) -> Step {
     :entry(ago, place, amount) => :record(ago % 3, 1, place, amount)
     :move(from, nth, to, place, amount) => :change_entry(from % 3, nth, to % 3, 1, place, amount)
     :delete(ago, nth) => :delete_entry(ago % 3, nth)
+    :carry(from, to, amount) => :carry(from, to, amount % 60)
+    :take_back(nth) => :take_back(nth)
     :bank(ago, balance) => :check(ago % 3, balance)
     :pay(ago, amount) => :type_pay(-(ago % 3), amount)
     :opening(amount) => :set_opening(amount)

@@ -149,14 +149,17 @@ spec fn is_edited_goal(before: Goal, after: Goal, shown: Goal, typed: Goal) -> B
   }
 }
 
-// What it held as the month began goes back to the reserve. A later month can only have spending if
-// the clock has gone back.
+// What it held as the month began goes back to the reserve. A later month can only have spending or
+// a move if the clock has gone back.
 pub fn remove_envelope(edit books: Books, now: Month, id: Int) {
   claim is_only_new_envelopes(old books, books, now) and keeps_ids_sound(old books, books)
 
-  // It goes unless that would leave an entry, in any month, without its envelope.
+  // It goes unless that would leave an entry or a move, in any month, without its envelope.
   claim succeeds == every month: Month {
-    month < now or not (old books).entries_in(month).has_any_for(id)
+    entries = (old books).entries_in(month)
+    month < now
+      or (not entries.has_any_for(id)
+        and entries.transfers.all(it => it.from != id and it.to != id))
   }
 
   claim every month: Month {
@@ -169,6 +172,11 @@ pub fn remove_envelope(edit books: Books, now: Month, id: Int) {
   if books.entries_in(now).has_any_for(id) { fail Refusal.has_spending }
   if books.entries.any((month, it) => month > now and it.has_any_for(id)) {
     fail Refusal.has_later_spending
+  }
+
+  if books.entries_in(now).has_transfer_for(id) { fail Refusal.has_move }
+  if books.entries.any((month, it) => month > now and it.has_transfer_for(id)) {
+    fail Refusal.has_later_move
   }
 
   change_envelopes(edit books, now, ranked => ranked.retain(it => it.id != id))
