@@ -114,6 +114,17 @@ pub fn record(tab: BrowserTab, envelope: Str, amount: Str, note: Str = "", date:
   tab.click("Record it")
 }
 
+// Opens Move money and fills it in, which leaves its preview showing.
+pub fn propose_move(tab: BrowserTab, amount: Str, from: Str, to: Str) {
+  tab.click("Move money")
+  for (field, text) in [("Amount", amount), ("From", from), ("To", to)] { tab.type(field, text) }
+}
+
+pub fn move_money(tab: BrowserTab, amount: Str, from: Str, to: Str) {
+  propose_move(tab, amount, from, to)
+  tab.click("Move it")
+}
+
 // Each entry that's listed, and then their total.
 pub fn entry_lines(tab: BrowserTab) -> List<Text> {
   tab.texts(css(".entries tbody tr:has(button)")) + tab.texts(css(".entries .total"))

@@ -57,6 +57,7 @@ pub type Refusal =
   | out_of_tax
   | more_than_held(envelope: Text?, held: Int)
   | protected_source(envelope: Text)
+  | preview_has_changed
   | no_such_move
 
 pub fn add(a: Cents, b: Cents) -> Cents { Cents.of(a + b) else fail Refusal.too_large }

@@ -777,16 +777,60 @@ test "the preview of an entry shows what it then does to each balance" (
   (id, promised) = (typed.envelope, preview.of(both.real, both.today(), none, typed))
 
   both.take_step(:record(ago, 1, place, amount))
-  page = both.so_far()[both.present]
+  expect promised.effects.map(it => (it.id, it.before, it.after))
+    == changes_between(before, both.so_far()[both.present], [id])
+}
+
+fn changes_between(before: Page, page: Page, named: [Int?]) -> List<(Int?, Int, Int)> {
   var changes = List<(Int?, Int, Int)>()
   for at, jar in before.jars {
-    if jar.id == id or jar.held != page.jars[at].held {
+    if named.has(jar.id) or jar.held != page.jars[at].held {
       changes.push((jar.id, jar.held, page.jars[at].held))
     }
   }
 
-  if page.reserve != before.reserve { changes.push((none, before.reserve, page.reserve)) }
-  expect promised.effects.map(it => (it.id, it.before, it.after)) == changes
+  if named.has(none) or page.reserve != before.reserve {
+    changes.push((none, before.reserve, page.reserve))
+  }
+
+  changes
+}
+
+// What no move may change: the earlier months, her money in all, and this month's pay, filling and
+// spending.
+fn expect_only_moved(before: Outlook, seen: Outlook) {
+  (was, it) = (before.this_month(), seen.this_month())
+  expect seen.actual[..seen.actual.size - 1] == before.actual[..before.actual.size - 1]
+  expect seen.today.money == before.today.money and (it.pay, it.tax) == (was.pay, was.tax)
+  expect it.closing.pots.map(pot => (pot.added, pot.spent))
+    == was.closing.pots.map(pot => (pot.added, pot.spent))
+}
+
+test "a move between any two places does what its preview showed, and nothing else" (
+  corrections: Corrections,
+  place: Place,
+  spent: Small,
+  amount: Small,
+) {
+  base = after([Step.wait(2)] + corrections.map(step_of) + [Step.spend(place, spent)])
+  (now, before, seen) = (start + base.present, base.so_far()[base.present], base.seen())
+  places: List<Place?> = [none, 0, 1, 2, 3, 4, 5]
+  for from in places {
+    for to in places {
+      var both = copy base
+      request = both.request(from, to, amount % 60)
+      if not both.carry(request) {
+        expect preview.of_move(base.real, now, request) fails _
+        continue
+      }
+
+      (promised, page) = (preview.of_move(base.real, now, request), both.so_far()[both.present])
+      expect promised.effects.map(it => (it.id, it.before, it.after))
+        == changes_between(before, page, [request.from, request.to])
+      expect promised.shortfall == lacking(page)
+      expect_only_moved(seen, both.seen())
+    }
+  }
 }
 
 // The first month of her plan in which the jars ask for more than the pay.

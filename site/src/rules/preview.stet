@@ -1,9 +1,10 @@
-// What an entry would do to today's balances. It's tried on a copy of the budget, seals and all, so
-// that what's promised is what would happen.
+// What an entry or a move would do to today's balances. It's tried on a copy of the budget, so that
+// what's promised is what would happen.
 import time { Date }
-import ./budget { Budget }
-import ./ledger { Holdings }
-import ./months
+import ./budget { Budget, Refusal }
+import ./ledger { Holdings, Place }
+import ./months { Month }
+import ./moving { Request }
 import ./seals
 import ./shortfall { Shortfall }
 import ./spending { Receipt }
@@ -21,22 +22,40 @@ pub fn of(budget: Budget, today: Date, shown: Receipt?, typed: Receipt) -> Previ
   seals.keep(edit tried.books, budget.books, now)
   after = tried.books.holdings(now)
   Preview {
-    effects: effects(budget.books.holdings(now), after, typed.envelope),
+    effects: effects(budget.books.holdings(now), after, [typed.envelope]),
     shortfall: shortfall.of(after),
   }
 }
 
-// Whatever changes, and the envelope `id` in any case.
-fn effects(before: Holdings, after: Holdings, id: Int) -> List<Effect> {
+// It fails just as making the move would. No seal needs keeping, since no earlier month changes.
+pub fn of_move(budget: Budget, now: Month, request: Request) -> Preview {
+  var tried = copy budget
+  moving.make(edit tried, now, request)
+  after = tried.books.holdings(now)
+  Preview {
+    effects: effects(budget.books.holdings(now), after, [request.from, request.to]),
+    shortfall: shortfall.of(after),
+  }
+}
+
+// Makes a move of which she was `promised` this. Another tab or the turn of the month may have
+// changed her balances since that was drawn.
+pub fn move_as_promised(edit budget: Budget, now: Month, request: Request, promised: Preview) {
+  if of_move(budget, now, request) != promised { fail Refusal.preview_has_changed }
+  moving.make(edit budget, now, request)
+}
+
+// Whatever changes, and the places that are `named` in any case.
+fn effects(before: Holdings, after: Holdings, named: [Place]) -> List<Effect> {
   var found = List<Effect>()
   for at, pot in before.pots {
     (envelope, left) = (pot.envelope, after.pots[at].balance)
-    if envelope.id == id or left != pot.balance {
+    if named.has(envelope.id) or left != pot.balance {
       found.push(Effect { id: envelope.id, name: envelope.name, before: pot.balance, after: left })
     }
   }
 
-  if after.reserve != before.reserve {
+  if named.has(none) or after.reserve != before.reserve {
     found.push(Effect { id: none, name: "Reserve", before: before.reserve, after: after.reserve })
   }
 

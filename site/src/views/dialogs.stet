@@ -11,6 +11,7 @@ import ./bank_dialog { BankDialog }
 import ./client_dialog { ClientDialog }
 import ./envelope_dialog { EnvelopeDialog }
 import ./help_dialog { HelpDialog }
+import ./move_dialog { MoveDialog }
 import ./payment_dialog { PaymentDialog }
 import ./settings_dialog { SettingsDialog }
 import ./spend_dialog { SpendDialog }
@@ -21,6 +22,7 @@ pub type Task =
   | envelope(Envelope?)
   | spend(Envelope)
   | entry(Envelope, Receipt)
+  | move
   | bank(Month)
   | payment(Rise)
   | settings
@@ -54,6 +56,7 @@ pub view OpenDialog() {
       on.close={close()}
     />
     :payment(rise) => <PaymentDialog rise={rise} on.close={close()}/>
+    :move => <MoveDialog on.close={close()}/>
     :bank(month) => <BankDialog key={month} month={month} on.close={close()}/>
     :backup => <BackupDialog on.close={close()}/>
     :help => <HelpDialog on.close={close()}/>

@@ -92,7 +92,7 @@ fn percent_full(pot: Pot) -> Int {
   full = if pot.envelope.goal is :yearly(bill, _) {
     bill - pot.paid_early
   } else {
-    pot.opening + pot.added
+    pot.opening + pot.added + max(0, pot.transferred)
   }
 
   if full <= 0 { 0 } else { min(100, 100 * pot.balance / full) }

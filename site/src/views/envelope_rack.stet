@@ -23,6 +23,9 @@ pub view EnvelopeRack() {
           "Drag them into order of importance. Pay fills the first ones first, and overspending is taken from the last."
         </p>
       </hgroup>
+      <button class="small" on.click={dialogs.open(:move)}>
+        <Icon name={icons.arrow_right_left}/>"Move money"
+      </button>
       <button class="small" on.click={dialogs.open(:envelope(none))}>
         <Icon name={icons.plus}/>"Add an envelope"
       </button>

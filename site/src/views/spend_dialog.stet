@@ -10,8 +10,8 @@ import ../rules/preview { Preview }
 import ../rules/spending { Receipt }
 import ../show
 import ../state
-import ./alerts { describe_shortfall }
 import ./amount_field { AmountField }
+import ./effects { Effects }
 
 type Outcome = incomplete | previewed(Preview) | refused(Refusal)
 
@@ -135,20 +135,4 @@ view EnvelopeField(edit chosen: Envelope, month: Month) {
       }
     </select>
   </label>
-}
-
-view Effects(found: Preview?, is_warned: Bool) {
-  <ul class="list effects" aria-label="Today's balances" aria-live="polite">
-    for effect in found?.effects else [] key effect.id {
-      <li>
-        <div>{effect.name}</div>
-        <span class="number">
-          "{show.money(effect.before)} → " <strong>{show.money(effect.after)}</strong>
-        </span>
-      </li>
-    }
-  </ul>
-  if is_warned and found?.shortfall is some(short) {
-    <p class="alert danger" role="alert">{describe_shortfall(short)}</p>
-  }
 }
