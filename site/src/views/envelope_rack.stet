@@ -6,6 +6,7 @@ import ../show
 import ../state
 import ./dialogs
 import ./envelope_card { EnvelopeCard }
+import ./move_list { MoveList }
 
 pub view EnvelopeRack() {
   live pots = state.seen.this_month().closing.pots
@@ -54,6 +55,7 @@ pub view EnvelopeRack() {
       </div>
     </div>
     <Raids/>
+    <MoveList/>
   </section>
 }
 

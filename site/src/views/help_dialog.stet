@@ -19,6 +19,10 @@ pub view HelpDialog(on.close) {
           " and a yearly bill is saved for a little at a time."
         </li>
         <li>
+          <strong>"You can move money"</strong>
+          " between envelopes and the reserve, though not out of Tax. Move some into an overspent envelope to choose who pays for it."
+        </li>
+        <li>
           <strong>"Overspending is taken from less important envelopes,"</strong>
           " and then from the reserve. Tax and protected envelopes are never raided."
         </li>
