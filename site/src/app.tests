@@ -1,9 +1,10 @@
 import json
 import test_tabs { BrowserTab, css, open_blank_tab, open_tab, wait }
 import ./rules/books { Item }
+import ./rules/ledger { Transfer }
 import ./helpers {
-  cell, entry_lines, food, harbor, now, open_envelopes, open_with, record, small_budget, steady_pay,
-  todays_figures, type_in_cell,
+  cards, cell, entry_lines, food, harbor, move_money, now, open_envelopes, open_with, record,
+  small_budget, steady_pay, todays_figures, type_in_cell,
 }
 
 with test_tabs
@@ -192,6 +193,25 @@ test "ten years of 100 entries a month can be added to, and are still there afte
 
   // That's 8,029.75, less 121 months of 300, less the 12.
   expect tab.texts(css(".all dd")) == ["-$28,282.25"]
+}
+
+test "ten years of 30 moves a month can be added to" {
+  set_time_limit(120s)
+  var decade = small_budget()
+  decade.books.start = now - 120
+  for month in now - 120..=now {
+    if month < now - 1 { decade.set_received(month, harbor, 4000_00) }
+    for _ in 0..30 {
+      move = Transfer { id: decade.new_id(), from: food, to: none, amount: 1_00 }
+      decade.books.edit_month(month).transfers.push(move)
+    }
+  }
+
+  tab = open_envelopes(decade)
+  move_money(tab, "12", "Rent", "Food")
+
+  // That's 429.75, and 119 more months of 400, less 121 of 30, and the 12.
+  expect cards(tab).contains("Food $44,411.75") and tab.count(css(".moves li")) == 31
 }
 
 test "the bar shows each part of her money in proportion" {
