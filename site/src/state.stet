@@ -84,7 +84,9 @@ pub fn save_entry(shown: Receipt?, typed: Receipt) -> Bool {
 pub fn move_money(request: Request, promised: Preview) -> Bool {
   // If it's refused, she has to see the balances that it was refused on.
   @store.read_again()
-  change((budget, this_month) => preview.move_as_promised(edit budget, this_month, request, promised))
+  change(
+    (budget, this_month) => preview.move_as_promised(edit budget, this_month, request, promised)
+  )
 }
 
 // It's `raised` if it was one Received cell, and that has gone up, and may be another month's
@@ -161,6 +163,6 @@ pub table explain(refusal: Refusal) -> Text {
   :out_of_tax                             => "Money can't be moved out of Tax, which is only for paying tax."
   :more_than_held(envelope, held)         => "That's more than {envelope else "the reserve"} holds today, which is {show.money(held)}."
   :protected_source(envelope)             => "{envelope} is protected, and this would use it to cover overspending. Click its seal first if you want that."
-  :preview_has_changed => "Your balances have just changed, so nothing was moved. Look at the preview again."
+  :preview_has_changed                    => "Your balances have just changed, so nothing was moved. Look at the preview again."
   :no_such_move                           => "That move's month is over, or it has been deleted in another tab."
 }

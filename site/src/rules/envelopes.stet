@@ -92,6 +92,10 @@ pub spec fn Pot.differs_only_by_moves(self, other: Pot) -> Bool {
   self == Pot { ..other, moved: @moved, balance: @balance }
 }
 
+pub spec fn Pot.differs_only_by_transfers(self, other: Pot) -> Bool {
+  self == Pot { ..other, transferred: @transferred, balance: @balance }
+}
+
 // What has been paid toward its next bill as `month` ends. The five is written out, so that the
 // constant can't be changed unnoticed.
 pub spec fn Pot.paid_toward_bill(self, month: Month) -> Int {

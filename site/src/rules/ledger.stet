@@ -15,11 +15,22 @@ pub fn Holdings.is_covered(self) -> Bool { @pots.all(pot => pot.balance >= 0) }
 
 // These two return none for an envelope that she doesn't have.
 pub fn Holdings.held_in(self, place: Place) -> Int? {
+  claim if place is none { result == @reserve }
+  claim if place is some(wanted) {
+    (result is none) == @pots.all(pot => pot.envelope.id != wanted)
+      and (result is none or @pots.any(pot => pot.envelope.id == wanted and result == pot.balance))
+  }
+
   id = place else return @reserve
   @pots.first_where(pot => pot.envelope.id == id)?.balance
 }
 
 pub fn Holdings.envelope_at(self, place: Place) -> Envelope? {
+  claim (result is none) == @pots.all(pot => place != pot.envelope.id)
+  claim if result is some(found) {
+    place == found.id and @pots.any(pot => pot.envelope == found)
+  }
+
   @pots.first_where(pot => place == pot.envelope.id)?.envelope
 }
 
@@ -151,6 +162,24 @@ pub spec fn Statement.is_spent_as_recorded(self) -> Bool {
     and every at in 0..pots.size - 1 { pots[at].spent == own_spending(pots, at, @sheet.spent) }
 }
 
+// So the same entries charge the same envelopes alike, whatever else differs.
+pub proof fn spends_alike(one: Statement, other: Statement) {
+  spec ours = one.closing.pots
+  spec theirs = other.closing.pots
+
+  require one.is_spent_as_recorded() and other.is_spent_as_recorded()
+  require identical(one.sheet.spent, other.sheet.spent)
+  require ours.size == theirs.size
+    and ours.size > 0
+    and every at, pot in ours { pot.envelope == theirs[at].envelope }
+
+  claim every at, pot in ours { pot.spent == theirs[at].spent }
+
+  last = ours.size - 1
+  prove every at in 0..last { ours[at].spent == theirs[at].spent }
+  prove total_spent(ours[..last]) == total_spent(theirs[..last])
+}
+
 // Each pot gains or loses what her moves say of its envelope. The last has whatever the others and
 // the reserve don't.
 pub spec fn Statement.is_transferred_as_recorded(self) -> Bool {
@@ -177,9 +206,11 @@ pub fn settle(opening: Holdings, sheet: Sheet) -> Statement {
       and pot.paid_early == opening.pots[at].paid_early
   }
 
-  // Only the last pot is ever charged for spending that isn't its own.
+  // Only the last pot is ever charged for spending or a move that isn't its own.
   claim every at in 0..closing.pots.size - 1 {
     closing.pots[at].spent == opening.pots[at].spent + own_spending(closing.pots, at, sheet.spent)
+      and closing.pots[at].transferred
+        == opening.pots[at].transferred + own_transfers(closing.pots, at, sheet.transfers)
   }
 
   claim if opening.is_untouched() { result.is_filled_in_order() }
@@ -275,8 +306,23 @@ spec fn are_filled(before: [Pot], after: [Pot], end: Int) -> Bool {
 // A move stands even if its source no longer has that much.
 fn transfer(edit pots: List<Pot>, edit reserve: Int, transfers: [Transfer]) {
   require pots.size >= 1
+  claim reserve == old reserve + net_to(none, transfers)
+  claim total(pots) + reserve == total(old pots) + old reserve
+  claim total_transferred(pots) + reserve == total_transferred(old pots) + old reserve
+  claim pots.size == (old pots).size
+    and every at, pot in pots { pot.differs_only_by_transfers((old pots)[at]) }
+  claim every at in 0..pots.size - 1 {
+    pots[at].transferred == (old pots)[at].transferred + own_transfers(old pots, at, transfers)
+  }
 
-  for it in transfers {
+  claim if transfers.is_empty() { pots == old pots }
+
+  for done, it in transfers {
+    invariant every at in 0..pots.size - 1 {
+      pots[at].transferred
+        == (old pots)[at].transferred + own_transfers(old pots, at, transfers[..done])
+    }
+
     if it.from is some(id) {
       pots[position(pots, id)].transfer(-it.amount)
     } else {

@@ -5,6 +5,7 @@ import ./envelopes { Envelope }
 import ./ledger { Holdings, Place, Transfer }
 import ./money { Cents }
 import ./months { Month }
+import ./today
 
 // A move that she asks for, which may not be possible.
 pub data Request { from: Place, to: Place, amount: Cents }
@@ -12,6 +13,36 @@ pub data Request { from: Place, to: Place, amount: Cents }
 // Keeps a move in this month.
 pub fn make(edit budget: Budget, now: Month, request: Request) {
   require budget.books.start <= now
+  spec was = old budget.books
+  spec held = was.holdings(now)
+  claim if fails { identical(budget, old budget) }
+  claim if succeeds {
+    identical(budget, Budget { ..old budget, books: budget.books, next_id: old budget.next_id + 1 })
+      and is_only_new_moves(was, budget.books, now)
+      and budget.books.entries_in(now).transfers
+        == was.entries_in(now).transfers + [
+          Transfer {
+            id: old budget.next_id,
+            from: request.from,
+            to: request.to,
+            amount: request.amount,
+          },
+        ]
+  }
+
+  // Any move that's possible is made, unless a protected envelope would cover overspending.
+  spec is_from_protected = held.envelope_at(request.from)?.is_protected == true
+  claim if succeeds {
+    is_possible(request, held)
+  } else {
+    is_from_protected or not is_possible(request, held)
+  }
+
+  claim if succeeds and is_from_protected {
+    held.held_in(request.to) is some(had)
+      and had >= 0
+      and budget.books.holdings(now).held_in(request.to) == had + request.amount
+  }
 
   (from, to, amount) = (request.from, request.to, request.amount)
   if from == to { fail Refusal.same_place }
@@ -37,6 +68,14 @@ pub fn make(edit budget: Budget, now: Month, request: Request) {
   budget.next_id += 1
 }
 
+spec fn is_possible(request: Request, held: Holdings) -> Bool {
+  request.from != request.to
+    and request.from != envelopes.tax.id
+    and held.held_in(request.to) is not none
+    and held.held_in(request.from) is some(most)
+    and 0 < request.amount <= most
+}
+
 // Whatever doesn't stay where it's sent has gone to cover overspending, and so has what fills a
 // hole in the reserve.
 fn covers_overspending(request: Request, before: Holdings, after: Holdings) -> Bool {
@@ -46,6 +85,53 @@ fn covers_overspending(request: Request, before: Holdings, after: Holdings) -> B
 
 // Takes out one of this month's moves. Those of a month that's over stay.
 pub fn delete(edit books: Books, now: Month, id: Int) {
+  spec before = (old books).entries_in(now).transfers
+  claim succeeds == before.any(it => it.id == id)
+  claim if fails { identical(books, old books) }
+  claim is_only_new_moves(old books, books, now)
+  claim if succeeds {
+    any gone, it in before {
+      it.id == id and books.entries_in(now).transfers == before[..gone] + before[gone + 1..]
+    }
+  }
+
   at = books.entries_in(now).transfers.find_where(it => it.id == id) else fail Refusal.no_such_move
   _ = books.edit_month(now).transfers.remove(at)
+}
+
+// Nothing differs but this month's moves.
+pub spec fn is_only_new_moves(before: Books, after: Books, now: Month) -> Bool {
+  identical(after, Books { ..before, entries: after.entries }) and every month: Month {
+    (was, entries) = (before.entries_in(month), after.entries_in(month))
+    identical(
+      entries,
+      if month == now { Entries { ..was, transfers: entries.transfers } } else { was },
+    )
+  }
+}
+
+// Making or deleting a move never changes an earlier month, her money in all, or what this month
+// has taxed, paid and spent.
+pub proof fn does_no_harm(before: Books, after: Books, now: Month) {
+  require before.start <= now and is_only_new_moves(before, after, now)
+
+  spec was = before.accounts(now).statements
+  spec statements = after.accounts(now).statements
+  spec last = now - before.start
+  claim every at in 0..last { identical(statements[at], was[at]) }
+  claim today.of(after, now).money == today.of(before, now).money
+  claim (statements[last].tax, statements[last].pay) == (was[last].tax, was[last].pay)
+  claim statements[last].closing.pots.size == was[last].closing.pots.size
+  claim every at, pot in statements[last].closing.pots {
+    pot.envelope == was[last].closing.pots[at].envelope
+      and pot.spent == was[last].closing.pots[at].spent
+  }
+
+  if before.accounts(now) returns _ and after.accounts(now) returns _ {
+    (ours, theirs, at) =
+      (after.accounts(now).statements, before.accounts(now).statements, now - before.start)
+    after.has_statements(before, now, theirs)
+    prove after.is_kept_in(now, ours[at]) and before.is_kept_in(now, theirs[at])
+    ledger.spends_alike(ours[at], theirs[at])
+  }
 }

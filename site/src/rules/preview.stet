@@ -2,6 +2,7 @@
 // what's promised is what would happen.
 import time { Date }
 import ./budget { Budget, Refusal }
+import ./envelopes { Pot }
 import ./ledger { Holdings, Place }
 import ./months { Month }
 import ./moving { Request }
@@ -41,12 +42,40 @@ pub fn of_move(budget: Budget, now: Month, request: Request) -> Preview {
 // Makes a move of which she was `promised` this. Another tab or the turn of the month may have
 // changed her balances since that was drawn.
 pub fn move_as_promised(edit budget: Budget, now: Month, request: Request, promised: Preview) {
+  claim if fails { identical(budget, old budget) }
+  claim if succeeds {
+    moving.is_only_new_moves(old budget.books, budget.books, now)
+      and tells_all(promised.effects, (old budget).books.holdings(now), budget.books.holdings(now))
+      and promised.shortfall == shortfall.of(budget.books.holdings(now))
+  }
+
   if of_move(budget, now, request) != promised { fail Refusal.preview_has_changed }
   moving.make(edit budget, now, request)
 }
 
+// Each effect is true of its balance, and no balance changes without one.
+spec fn tells_all(told: [Effect], before: Holdings, after: Holdings) -> Bool {
+  reserve = Effect { id: none, name: "Reserve", before: before.reserve, after: after.reserve }
+  (every effect in told {
+    effect == reserve or any at, pot in before.pots { is_effect_on(effect, pot, after.pots[at]) }
+  })
+    and (after.reserve == before.reserve or told.has(reserve))
+    and every at, pot in before.pots {
+      after.pots[at].balance == pot.balance
+        or any effect in told { is_effect_on(effect, pot, after.pots[at]) }
+    }
+}
+
+spec fn is_effect_on(effect: Effect, was: Pot, pot: Pot) -> Bool {
+  effect.id == was.envelope.id
+    and effect.name == was.envelope.name
+    and (effect.before, effect.after) == (was.balance, pot.balance)
+}
+
 // Whatever changes, and the places that are `named` in any case.
 fn effects(before: Holdings, after: Holdings, named: [Place]) -> List<Effect> {
+  claim tells_all(result, before, after)
+
   var found = List<Effect>()
   for at, pot in before.pots {
     (envelope, left) = (pot.envelope, after.pots[at].balance)
