@@ -392,6 +392,11 @@ pub fn Books.accounts(self, now: Month) -> Accounts {
 
     prove @settles_to(month, now, carried, statement)
     prove @is_kept_in(month, statement)
+    prove every pot in statement.closing.pots {
+      pot.envelope == envelopes.spare
+        or pot.spent <= max(0, @entries_in(month).spent_from(pot.envelope.id))
+    }
+
     prove statement.closing.pots[0].balance == @tax_money(month)
     carried = statement.closing.rolled_forward(month)
     statements.push(statement)

@@ -177,7 +177,6 @@ pub proof fn spends_alike(one: Statement, other: Statement) {
 
   last = ours.size - 1
   prove every at in 0..last { ours[at].spent == theirs[at].spent }
-  prove total_spent(ours[..last]) == total_spent(theirs[..last])
 }
 
 // Each pot gains or loses what her moves say of its envelope. The last has whatever the others and
