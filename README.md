@@ -32,7 +32,11 @@ The rules are in site/src/rules/, which has no vars or views. These are proved f
 | Each Spent figure so far is exactly what its listed entries come to. A month's list has every entry, with the latest date first, then the last recorded, and "Not itemized" last. | spending, books |
 | Typing in a Spent cell changes only its "Not itemized", so that the cell has what she typed. It's refused if that would be below zero or too large, or the envelope is gone. Clearing the cell removes only that entry. | lines, spending |
 | A new entry is added to the month of its date, and nothing else in the books changes. It's refused just if its date is after today or before the budget, its month lacks the envelope, or a purchase would make its cell too large. Deleting or changing one takes its old amount from its cell, puts any new amount in its own, and changes no other cell, income or bank balance. | spending |
-| Tax money never gives a cent to cover overspending, and nor does an envelope in a month when it's protected. The tax envelope gains each month's tax, which is on income alone, and any refund to it. Only her own payments of tax lower it. | envelopes, books |
+| Tax money is never raided to cover overspending, and nor is an envelope in a month when it's protected, which only loses what she spends or moves from it. The tax envelope gains each month's tax, which is on income alone, and any refund or move to it. Only her own payments of tax lower it. | envelopes, books |
+| Making or deleting a move changes only this month's list of moves. So it never changes an earlier month, her money in all, this month's tax or pay, or what any envelope has spent. | moving |
+| A move is refused if it's for nothing, names one place twice or an envelope that's gone, comes from Tax, or is more than its source holds today. Any other is made, unless its source is protected. Then all of it has to stay where it's sent, which can't be an overdrawn reserve, and that's checked on every call. | moving |
+| Each envelope and the reserve gain or lose just what the month's moves say, after the pay is shared out and before overspending is covered. | ledger, books |
+| When a move is made, each figure of its preview is true, and no balance changes that the preview left out. That's checked on every call, by working the preview out again. | preview |
 | While an envelope is sealed, no change makes it give more in any earlier month than it gave there just before. Sealing or unsealing changes no earlier month. | seals |
 | Spending comes out of the envelope that it was recorded for. Spending money also takes any from an envelope that the month doesn't have. | ledger, books |
 | Today's figures are worked out from the books alone, and typing, postponing or dropping expected income never changes those. Nothing is available beyond her real money, less the tax envelope and the envelopes for yearly bills. | outlook, today, lines, budget |
@@ -49,12 +53,13 @@ The rules are in site/src/rules/, which has no vars or views. These are proved f
 | Taking a pay from next month sets it for every later month, and leaves all of today's figures as they were. Changing an envelope, or saving Settings without editing the pay, doesn't bring it forward. | planning, today, settings |
 | When the envelopes, the usual pay or the tax rate are changed, every earlier month keeps the ones that it had. An amount that's entered for one month changes no other entry. | books, planning, settings, lines |
 | Adding, editing, moving or removing an envelope changes no other envelope's name, amount or seal, and no pay or tax rate, in any month. An edit saves the fields that she edited and keeps the rest, taking a switch between monthly and yearly as one with its amount. Settings changes no envelope, and no tax rate unless she edited that. | planning, settings |
-| An envelope is removed unless it has an entry in this month or a later one. | planning |
+| An envelope is removed unless it has an entry or a move in this month or a later one. | planning |
 
 Where the proofs stop:
 
-- What's said of an envelope's spending and its leftover supposes that no two envelopes have the same id, and today's tax figure that only one is for tax. It's proved that a budget is refused on loading otherwise, and that adding, editing, moving or removing an envelope keeps it so. That the sample and a new budget start out so, and that nothing else disturbs it, is only tested.
+- What's said of an envelope's spending, its moves and its leftover supposes that no two envelopes have the same id, and today's tax figure that only one is for tax. It's proved that a budget is refused on loading otherwise, and that adding, editing, moving or removing an envelope keeps it so. That the sample and a new budget start out so, and that nothing else disturbs it, is only tested.
 - For Spending money, what typing in its Spent cell comes to, and when that's refused, are only tested. So are finding the entry that she's changing, which of its fields are saved, and that a change isn't refused without cause.
+- That a move leaves what each envelope was filled with is only tested. So is that one from a protected envelope isn't refused without cause, and that a preview is only found out of date when it is.
 - The forecast is proved to expect no more than a month's own money or a whole bill, however much is refunded. Just what it expects is only tested.
 - That every control's change goes through the seals' rule is only tested. So is that an envelope is spared no more than its seal calls for, and what it gives once it's unsealed.
 - Which cell she has raised and by how much, and that one Undo takes back her answer with it, are only tested.
@@ -65,9 +70,9 @@ Where the proofs stop:
 
 The rest is only tested:
 
-- **Against a plain model** that moves one cent at a time, on generated histories with yearly bills, amounts typed for one month, purchases and refunds that are recorded, changed and deleted, bank balances and corrections to past months. It compares every month's balances, list of entries and unexplained money, today's figures, the next six months' forecast, the steady pay, the first month that a planned or tried pay can't fill, the money that's said to be missing and the preview of a new entry. This covers adding, changing, ranking and removing envelopes, and what the forecast expects her to spend. Each history must also load again once it's saved. The model has one client, and only moves a payment when she says which one she typed.
+- **Against a plain model** that moves one cent at a time, on generated histories with yearly bills, amounts typed for one month, purchases and refunds that are recorded, changed and deleted, moves that are made, refused and deleted, bank balances and corrections to past months. It compares every month's balances, list of entries and unexplained money, today's figures, the next six months' forecast, the steady pay, the first month that a planned or tried pay can't fill, the money that's said to be missing and the preview of a new entry or a move. This covers adding, changing, ranking and removing envelopes, and what the forecast expects her to spend. Each history must also load again once it's saved. The model has one client, and only moves a payment when she says which one she typed.
 - **By examples:** the list of awaited payments, the two "if" figures, the other warnings, reading typed amounts, a clock that has gone back, and refusing other damage to a backup.
-- **By page tests:** the figures, grids, lists and chart that the page shows, the preview of a changed entry, a refused paste, a budget that was saved before there were entries, ten years of 100 entries a month, and its dialogs, dragging, copying, undo, the keys in the chart, two open tabs, the turn of a month, a wrong date and a phone's screen.
+- **By page tests:** the figures, grids, lists and chart that the page shows, the preview of a changed entry, a refused paste, a budget that was saved before there were entries, ten years of 100 entries or 30 moves a month, and its dialogs, dragging, copying, undo, the keys in the chart, two open tabs, the turn of a month, a wrong date and a phone's screen.
 
 ## Decisions
 
@@ -88,7 +93,7 @@ The rest is only tested:
 - **A refund** isn't income and isn't taxed. It lowers its month's spending, even below zero, and what has been paid toward a yearly bill, but not below zero. The forecast doesn't expect her to spend what a month's refunds exceed its purchases by. The exception is an early payment of a bill that's refunded in the month when the bill is due, since she then owes that part again.
 - **A move** belongs to the month that it's made in, and isn't income, pay or spending. It's refused if it's for nothing, names one place twice, or is more than its source holds today. If a correction or a deleted move leaves the source with less, the move stands, and an envelope is then overspent or the reserve goes below zero. The forecast expects the same spending, as far as each envelope's money goes. An envelope with a move this month or later can't be removed. Once the month is over a move can't be deleted, though Undo still takes back her last changes.
 - **Money can be moved into Tax, but not out of it.** The ticket for moves allows any envelope, but the rule that only her payments of tax lower it comes first.
-- **Money can be moved out of a protected envelope, unless it would cover overspending,** which such an envelope never does. So the move is refused if any of it would go to an overspent envelope, directly or through another, or to an overdrawn reserve. She can unseal it first. Once it's moved the money is the other envelope's, and sealing the source doesn't bring it back.
+- **Money can be moved out of a protected envelope, unless it would cover overspending,** which such an envelope never does. So the move is refused if any of it would go to an overspent envelope, directly or through another, or to an overdrawn reserve. She can unseal it first. Once it's moved the money is the other envelope's, so later overspending can reach it there, and sealing the source doesn't bring it back.
 - **A move is only made as it was previewed.** If another tab or the turn of the month has changed those figures unseen, nothing is moved, and she's shown the new ones.
 - **The bank's balance stands,** and the difference is worked out afresh after every change. So a correction to a checked month, or to an earlier one or the starting money, changes what's unexplained and not how much she has today. Unexplained money is in no Spent cell.
 - **Tax** is a whole percentage, rounded up to the cent in each month. The forecast doesn't guess when it's paid.
@@ -99,10 +104,10 @@ The rest is only tested:
 
 - **Lowering a Received cell, or pasting several, asks nothing.** If that money was another month's payment, she has to correct Expected herself, or it's counted twice.
 - **The budget is in the browser's ordinary storage.** A browser that's killed can lose a minute of changes. A budget that can't be read is kept under "budget.unread" once she changes the sample, and the page has no way to download that.
-- **The browser gives it about 5 MB.** Ten years of 100 entries a month, with notes of 30 letters, take 1.2 MB. A build from before there were entries would drop them, and the bank's balances.
+- **The browser gives it about 5 MB.** Ten years of 100 entries a month, with notes of 30 letters, take 1.2 MB. A build from before there were entries would drop them, and the bank's balances. One from before there were moves would drop those.
 - **The "Filled" grid isn't quite a spreadsheet.** A cell that came up short is copied as what it asked for, and not what it got. Typing or pasting the figure that a cell already has doesn't fix it at that, since Stet's grid reports no change. So pasting 0, 150, 150 over a bill's 150, 150, 150 gives 0, 225, 225.
 - A budget begins in the month that it's started. A device's date before April 2000 or after 2999 is taken as the nearer of those. An amount can be up to 99,999,999.99.
 
 ## Stet's parts
 
-It uses the look, extra/data_table and its grid, extra/sortable, extra/undo, uploads, icons, and the dialog, list_keys, menus, shortcuts, tabs, toasts and tooltips widgets. The grid's own groups aren't used, since they would sort by name and the totals here are worked out with the rules. Nor are the table's sorting and filters, since the entries' order and total are proved there. The chart is drawn by hand, as there's no part for one.
+It uses the look, extra/data_table and its grid, extra/sortable, extra/undo, uploads, icons, and the dialog, list_keys, menus, shortcuts, tabs, toasts and tooltips widgets. The grid's own groups aren't used, since they would sort by name and the totals here are worked out with the rules. Nor are the table's sorting and filters, since the entries' order and total are proved there. The month's moves are a plain list and not a table, since each is one sentence. The chart is drawn by hand, as there's no part for one.
