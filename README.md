@@ -17,55 +17,59 @@ The first visit shows a sample year. Change it as you like, or press **Start you
 - **Move money** takes an amount from an envelope or the reserve to another, and first shows what it would do to today's balances. This month's moves are listed under the envelopes, where you can delete one.
 - **Entries.** Each month's purchases and refunds are listed under the grid, where you can change or delete them. A Spent cell is what its entries come to, and typing in it sets one undated entry, "Not itemized", to make up the rest.
 - **The bank.** Give any finished month what you really had at its end. The budget then ends that month with just that, and shows the difference as "Unexplained" until you enter what you forgot.
-- Every change can be undone until you reload. The menu has a backup to download or restore.
+- Your last 100 changes can be undone, until you reload or change the budget in another tab. The menu has a backup to download or restore.
 
 In each month, tax comes off the income and the rest goes to the reserve. Pay goes from the reserve to the envelopes in order, and what's left of it is spending money. Then the month's moves count. Leftovers roll forward. Overspending comes from less important envelopes, starting with the last, and then from the reserve. Last of all, in a month that's checked against the bank, what's missing comes from what Spending money has left and then from the reserve, and what's extra goes to the reserve untaxed.
 
 ## The rules that it keeps
 
-The rules are in site/src/rules/, which has no vars or views. These are proved for every budget whose sums fit in 64 bits.
+The rules are in site/src/rules/, which has no vars or views. These are proved for every budget whose sums fit in 64 bits. "The books" are all that she has recorded, apart from expected income. A "checked" month is one that she has given a bank balance, and a "sealed" envelope is a protected one.
 
 | Rule | Where |
 |-|-|
-| At the end of a checked month, the envelopes and the reserve add up to the bank's balance, to the cent, whatever else the budget has. In any other month so far, they add up to the last such balance or else what she began with, plus what she has received since, less her purchases, plus her refunds. | books, today |
+| At the end of a checked month, the envelopes and the reserve add up to the bank's balance, to the cent. In any other month so far, they add up to the last such balance, plus her income and refunds since, less her purchases. Before the first check, that starts from what she began with. | books, today |
 | What's unexplained is the bank's balance less what the month would have ended with. What's missing comes from what Spending money has left after any overspending, and from no other envelope. The rest comes from the reserve, which also gets what's extra. Only a finished month can be given a balance, and that changes nothing else that she has typed. | ledger, books |
 | Each Spent figure so far is exactly what its listed entries come to. A month's list has every entry, with the latest date first, then the last recorded, and "Not itemized" last. | spending, books |
 | Typing in a Spent cell changes only its "Not itemized", so that the cell has what she typed. It's refused if that would be below zero or too large, or the envelope is gone. Clearing the cell removes only that entry. | lines, spending |
-| A new entry is added to the month of its date, and nothing else in the books changes. It's refused just if its date is after today or before the budget, its month lacks the envelope, or a purchase would make its cell too large. Deleting or changing one takes its old amount from its cell, puts any new amount in its own, and changes no other cell, income or bank balance. | spending |
-| Tax money is never raided to cover overspending, and nor is an envelope in a month when it's protected, which only loses what she spends or moves from it. The tax envelope gains each month's tax, which is on income alone, and any refund or move to it. Only her own payments of tax lower it. | envelopes, books |
-| Making or deleting a move changes only this month's list of moves. So it never changes an earlier month, her money in all, this month's tax or pay, or what any envelope has spent. | moving |
-| A move is refused if it's for nothing, names one place twice or an envelope that's gone, comes from Tax, or is more than its source holds today. Any other is made, unless its source is protected. Then all of it has to stay where it's sent, which can't be an overdrawn reserve, and that's checked on every call. | moving |
+| A new entry is added to the month of its date, and nothing else in the books changes. It's refused if its date is after today or before the budget, its month lacks the envelope, or a purchase would make its cell too large, and for no other reason. Deleting or changing one takes its old amount from its cell, puts any new amount in its own, and changes no other cell, income or bank balance. | spending |
+| Tax is never raided to cover overspending. Nor is an envelope in a month when it's protected: it only loses what she spends or moves from it. | envelopes, books |
+| Tax holds what it began with, plus the tax on her income and any refund or move to it, less her payments of tax. It never goes below zero. | books |
+| Making or deleting a move changes only this month's list of moves. So it never changes an earlier month, her money in all, this month's pay, the tax on its income, or what any envelope has spent. | moving |
+| A move is refused if it's for nothing, names one place twice or an envelope that's gone, comes from Tax, or is more than its source holds today. Any other is allowed, unless its source is protected. | moving |
+| A move from a protected envelope covers no overspending and no overdrawn reserve at the moment that it's made. That's checked on every call. Afterward the money isn't protected, so it can cover either. | moving |
 | Each envelope and the reserve gain or lose just what the month's moves say, after the pay is shared out and before overspending is covered. | ledger, books |
 | When a move is made, each figure of its preview is true, and no balance changes that the preview left out. That's checked on every call, by working the preview out again. | preview |
-| While an envelope is sealed, no change makes it give more in any earlier month than it gave there just before. Sealing or unsealing changes no earlier month. | seals |
+| While an envelope is sealed, no change makes it give more in any earlier month than it gave there just before. Undo, Redo and restoring a backup aren't held to this. Sealing or unsealing changes no earlier month. | seals |
 | Spending comes out of the envelope that it was recorded for. Spending money also takes any from an envelope that the month doesn't have. | ledger, books |
-| Today's figures are worked out from the books alone, and typing, postponing or dropping expected income never changes those. Nothing is available beyond her real money, less the tax envelope and the envelopes for yearly bills. | outlook, today, lines, budget |
+| Today's figures are worked out from the books alone, and typing, postponing or dropping expected income never changes those. What's available is never more than her money in all, less Tax and the envelopes for yearly bills, and is zero if those come to more. | outlook, today, lines, budget |
 | Overspending is only taken from less important envelopes, and from each only when those below it have nothing to give, or have given all that a later seal allows. The reserve comes last. No envelope ends a month below zero, or takes more than it overspent. | overspending, ledger, books |
-| If her money in all, taken as zero when it's below, is less than the tax and protected envelopes hold, the warnings say by how much, and how much of that is tax. Tax is the last to go. | shortfall, warnings |
-| Each envelope opens a month with what it had left, even if it was moved or changed, and a new one opens empty. | ledger, books |
-| She gets her whole pay or else all that the reserve has. Each envelope asks for its usual amount or the one typed for that month, and none gets any until those above it have all they asked for. | ledger, books |
+| If she has less money than Tax and the protected envelopes show, a warning says how much of it isn't there, and how much of that is tax. Tax is the last to go. | shortfall, warnings |
+| Each envelope opens a month with what it had left, even if it was reordered or edited, and a new one opens empty. | ledger, books |
+| She gets her whole pay, or else all that the reserve has before the month's moves and overspending. Each envelope asks for its usual amount or the one typed for that month, and none gets any until those above it have all they asked for. | ledger, books |
 | A yearly bill asks for what's missing, spread over the months until it's due. Spending in the five months before then counts toward it, and earlier spending doesn't. A refund lowers what has been paid, but not below zero. | envelopes, ledger, books |
 | The forecast's income for a month is what has come plus what's still expected in it, and nothing that's late. A late payment that she marks as arrived, or postpones, is counted once. | outlook, budget |
-| When she raises a Received cell, she's offered just that client's late payments in other months, or all that they have outstanding in other months if the cell now has more than was expected, oldest first. Choosing one moves the rise, or what's outstanding if that's less, to the typed month's Expected, and changes nothing else. So today's figures stay, and that part doesn't also count against what the typed month was waiting for. | payments |
+| When she raises a Received cell, she's offered that client's late payments from other months, oldest first. If the cell now has more than was expected, she's also offered those that aren't late yet. | payments |
+| Choosing a payment moves it to Expected in the month that she typed in, up to the amount that she added, so it's counted once. Nothing else changes, including today's figures. | payments |
 | The steady pay starts from this month's reserve, worked out as today's is but with the income that's still expected. If nothing more is expected this month, that's today's reserve. | outlook, books |
-| If the forecast's income comes, the steady pay is paid in full and the reserve ends each month at or above its cushion. A cent more first breaks the cushion in the month that's named, and any higher pay breaks it there too. If the cushion would break even with no pay, the pay is zero, and the month that's named is one in which it breaks. | steady, forecast, outlook |
+| If the expected income comes and nothing more is taken from the reserve, the steady pay is paid in full from next month to the end of her plan. Each of those months ends with the reserve at or above its cushion, though this month may not. A cent more first breaks the cushion in the month that's named, and any higher pay breaks it there too. If the cushion would break even with no pay, the pay is zero, and the month that's named is one in which it breaks. | steady, forecast, outlook |
 | If the forecast's envelopes ask for more than her planned pay in a coming month of her plan, the warnings name the first such month and the amount. | forecast, warnings |
 | Taking a pay from next month sets it for every later month, and leaves all of today's figures as they were. Changing an envelope, or saving Settings without editing the pay, doesn't bring it forward. | planning, today, settings |
 | When the envelopes, the usual pay or the tax rate are changed, every earlier month keeps the ones that it had. An amount that's entered for one month changes no other entry. | books, planning, settings, lines |
-| Adding, editing, moving or removing an envelope changes no other envelope's name, amount or seal, and no pay or tax rate, in any month. An edit saves the fields that she edited and keeps the rest, taking a switch between monthly and yearly as one with its amount. Settings changes no envelope, and no tax rate unless she edited that. | planning, settings |
-| An envelope is removed unless it has an entry or a move in this month or a later one. | planning |
+| Adding, editing, reordering or removing an envelope changes no other envelope's name, amount or seal, and no pay or tax rate, in any month. An edit saves the fields that she edited and keeps the rest, except that a switch between monthly and yearly saves the amount too. Settings changes no envelope, and no tax rate unless she edited that. | planning, settings |
+| An envelope can be removed unless it has an entry or a move in this month or a later one. | planning |
 
 Where the proofs stop:
 
-- What's said of an envelope's spending, its moves and its leftover supposes that no two envelopes have the same id, and today's tax figure that only one is for tax. It's proved that a budget is refused on loading otherwise, and that adding, editing, moving or removing an envelope keeps it so. That the sample and a new budget start out so, and that nothing else disturbs it, is only tested.
+- The rules are about the books as they stand. Correcting income, lowering the tax rate or deleting a move works the balances out again, and can lower Tax or a protected envelope.
+- The rules for an envelope's spending, moves and leftover suppose that no two envelopes have the same id. Today's tax figure supposes that only one is for tax. It's proved that any other budget is refused on loading, and that adding, editing, reordering or removing an envelope keeps both true. That the sample and a new budget start out so, and that nothing else disturbs it, is only tested.
 - For Spending money, what typing in its Spent cell comes to, and when that's refused, are only tested. So are finding the entry that she's changing, which of its fields are saved, and that a change isn't refused without cause.
 - That a move leaves what each envelope was filled with is only tested. So is that one from a protected envelope isn't refused without cause, and that a preview is only found out of date when it is.
 - The forecast is proved to expect no more than a month's own money or a whole bill, however much is refunded. Just what it expects is only tested.
 - That every control's change goes through the seals' rule is only tested. So is that an envelope is spared no more than its seal calls for, and what it gives once it's unsealed.
 - Which cell she has raised and by how much, and that one Undo takes back her answer with it, are only tested.
 - That the two warnings above, of missing money and of a pay that's too low, aren't given without cause or for too much is only tested. So are **Spend**'s warning, and the forecast for the steady pay or a tried one, from which the month that it can't fill is named.
-- Moving an envelope is proved to lose none. That it lands where she dropped it is only tested.
-- Each change is proved for the month and the amount that it's given. That a control passes the right ones, and that the page shows the figures it's given, is only tested.
+- Reordering the envelopes is proved to lose none. That it lands where she dropped it is only tested.
+- Each change is proved for the month and the amount that it's given. That a control passes the right ones, and that the page shows the figures it's given, is only tested. No proved rule stops an amount from being typed under Received or Spent for a month that hasn't begun, and REVIEWS.md has a case where the grid does save one there.
 - Nothing is proved about a call that panics. The limits on amounts, rates and months are checked at run time wherever they aren't proved.
 
 The rest is only tested:
@@ -76,7 +80,7 @@ The rest is only tested:
 
 ## Decisions
 
-- **The steady pay begins next month.** It rests on expected income, so taking it mustn't change what's in the envelopes today. This month's pay can be typed in the grid, or in Settings, which shows this month's usual pay and sets every later one with it. It's only drawn as far as real money allows. Clearing it goes back to this month's usual pay, and not to the new one.
+- **The steady pay begins next month.** It rests on expected income, so taking it mustn't change what's in the envelopes today. This month's pay can be typed in the grid, or in Settings, which shows this month's usual pay and sets every later one with it. It's only drawn as far as real money allows, but it's drawn before the month's moves, so raising it after a move out of the reserve can overdraw that. Clearing it goes back to this month's usual pay, and not to the new one.
 - **"Never empties her reserve"** means that no month ends below a cushion that she chooses, which may be zero. With no cushion, the steady pay may leave the reserve at exactly zero. Days within a month aren't modeled, so the cushion has to cover a payment that comes after the rent is due.
 - **The steady pay only looks at the reserve,** so it may be less than her envelopes ask for. The page then names the first such month of her plan, and the amount. It does so for the steady pay, or the one that she's trying instead, and warns of it on both screens for the pay that she has planned.
 - **It looks 1 to 12 months ahead,** and says so when the last of them is the limit.
