@@ -53,6 +53,15 @@ pub fn open_with(saved: Budget, zone: Str = "UTC") -> BrowserTab {
   tab
 }
 
+pub fn open_on_phone(saved: Budget) -> BrowserTab {
+  tab = open_blank_tab()
+  tab.add_touch_screen()
+  tab.resize(390, 800)
+  tab.store(:local, "budget", json.encode(saved))
+  tab.visit("/")
+  tab
+}
+
 // What's available, and then everyday envelopes, yearly bills, tax, the reserve and their total.
 pub fn todays_figures(tab: BrowserTab) -> Text { tab.texts(css(".today dd")).join(" ") }
 
