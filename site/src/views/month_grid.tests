@@ -1,10 +1,17 @@
 // Unless she cancels it, what she gives in a cell is saved there, or she's told that it wasn't.
-import test_tabs { BrowserTab, css }
-import ../helpers { cards, cell, open_on_phone, small_budget, steady_pay, todays_figures }
+import test_tabs { BrowserTab, css, wait }
+import ../rules/backup
+import ../rules/budget { Budget }
+import ../rules/lines { Entry, Subject }
+import ../rules/money { Cents }
+import ../helpers {
+  cards, cell, food, harbor, now, open_on_phone, small_budget, steady_pay, todays_figures,
+}
 
 with test_tabs
 
 const field = css(".month-grid input")
+const heading = css(".sheet:has(.month-grid) h2")
 
 fn open_spent_on_phone() -> BrowserTab {
   tab = open_on_phone(small_budget())
@@ -65,4 +72,66 @@ test "a tap that opens another cell says that a mistyped amount wasn't kept" {
   tap_and_type(tab, cell(2, 2), "5.000")
   tab.tap(cell(2, 1))
   expect tab.screen().contains("“5.000” wasn't kept.") and tab.is_disabled("Undo")
+}
+
+// Each kind of line that can be typed in, with the tabs that lead to it.
+table Sheet | screen: Str      | side: Str? | line: Int | subject: Subject {
+  received  | "Income and pay" | none       | 2         | :received(harbor)
+  expected  | "Income and pay" | none       | 4         | :expected(harbor)
+  filled    | "Envelopes"      | "Filled"   | 4         | :wanted(food)
+  spent     | "Envelopes"      | "Spent"    | 4         | :spent(food)
+}
+
+fn show_sheet(tab: BrowserTab, sheet: Sheet) {
+  tab.click(sheet.screen)
+  if sheet.side is some(side) { tab.click(side) }
+}
+
+fn stored(tab: BrowserTab) -> Budget {
+  backup.read(tab.stored(:local, "budget") else "") else panic("it was saved")
+}
+
+// The small budget, with this amount in the sheet's cell for March and nothing else changed.
+fn having_typed(sheet: Sheet, amount: Cents) -> Budget {
+  var small = small_budget()
+  lines.enter(edit small, Entry { subject: sheet.subject, month: now, amount })
+  small
+}
+
+test "wherever a finger goes next, an amount is saved in its own cell and no other" {
+  set_time_limit(120s)
+  (sheet, is_scrolling) = (each(Sheet.all), each(false, true))
+  tab = open_on_phone(small_budget())
+  show_sheet(tab, sheet)
+
+  // The amount goes down each time, so that she isn't asked about a payment.
+  var amount = 399_00
+  for line in 0..=tab.count(css(".month-grid tbody tr[aria-rowindex]")) {
+    for column in [0, 2] {
+      amount -= 1_00
+      tap_and_type(tab, cell(sheet.line, 2), money.write(amount))
+      if is_scrolling { scroll_from(tab, cell(line, column)) } else { tab.tap(cell(line, column)) }
+      if is_scrolling or (line, column) == (sheet.line, 2) { tab.tap(heading) }
+      expect stored(tab) == having_typed(sheet, amount)
+      if tab.count(css("dialog")) > 0 { tab.press("escape") }
+    }
+  }
+}
+
+test "however she goes on to another cell, she's told that a mistyped amount wasn't kept" {
+  set_time_limit(120s)
+  way = each("tap", "click", "double click")
+  tab = open_on_phone(small_budget())
+  for line in 1..=4 {
+    typed = "{line}.000"
+    tap_and_type(tab, cell(2, 2), typed)
+    match way {
+      "tap" => tab.tap(cell(line, 1))
+      "click" => tab.click(cell(line, 1))
+      else => tab.double_click(cell(line, 1))
+    }
+
+    expect tab.screen().contains("“{typed}” wasn't kept.") and stored(tab) == small_budget()
+    wait(10s)
+  }
 }
