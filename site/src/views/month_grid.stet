@@ -4,6 +4,7 @@ import fields
 import icons { Icon }
 import extra/data_table
 import extra/data_table/grid
+import widgets/toasts
 import ../rules/lines { Cell, Entry, Line, Mark, Subject }
 import ../rules/months { Month }
 import ../show
@@ -41,6 +42,13 @@ pub view MonthGrid<F: fields.Fields + Owned + Copy>(
     scroll_to_this_month()
   }
 
+  // The grid says this in a line that's wiped as soon as another cell opens, as one does at a tap.
+  task repeat_what_was_not_kept {
+    restart on @cursor.news
+
+    if @cursor.news.ends_with("wasn't kept.") { toasts.show(@cursor.news, kind: :warning) }
+  }
+
   fn open(row: Row<F>) {
     line = line_of(shown, row) else return
     if @cursor.cell?.column == 0 and editor_for(line.subject) is some(editor) {
@@ -51,6 +59,12 @@ pub view MonthGrid<F: fields.Fields + Owned + Copy>(
   // A finger has no key to start typing with, so one tap opens the cell.
   fn edit_by_touch(click: PointerEvent) {
     if click.touch { _ = @cursor.begin() }
+  }
+
+  // A tap's mousedown comes after its pointerup, so the grid begins a drag that it never ends. The
+  // next touch would carry that on to another cell, which drops what has been typed.
+  fn stop_dragging_if_open() {
+    if @cursor.editing is not none { @cursor.end_drag() }
   }
 
   fn save(edits: List<grid.Edit<Row<F>>>) {
@@ -77,6 +91,7 @@ pub view MonthGrid<F: fields.Fields + Owned + Copy>(
     class.refused={
       @was_refused and @cursor.editing?.problem is none and @cursor.news.starts_with("Changed")
     }
+    on.pointerover={stop_dragging_if_open()}
     on.paste={ask_nothing_of_several(event)}
   >
     view cell(row, field) {

@@ -67,6 +67,16 @@ test "an amount outlasts scrolling with a finger" {
   expect cards(tab).contains("Food $309.75")
 }
 
+test "so does one that's typed on a keyboard, after a tap that a question has interrupted" {
+  tab = open_on_phone(small_budget())
+  tap_and_type(tab, cell(2, 2), "1200")
+  for target in [cell(4, 2), "None of these"] { tab.tap(target) }
+  tab.press_in(css("[role=grid]"), "5")
+  scroll_from(tab, cell(2, 2))
+  tab.tap(heading)
+  expect tab.texts(cell(3, 2)) == ["5"]
+}
+
 test "a tap that opens another cell says that a mistyped amount wasn't kept" {
   tab = open_on_phone(small_budget())
   tap_and_type(tab, cell(2, 2), "5.000")
