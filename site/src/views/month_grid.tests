@@ -5,7 +5,8 @@ import ../rules/budget { Budget }
 import ../rules/lines { Entry, Subject }
 import ../rules/money { Cents }
 import ../helpers {
-  cards, cell, food, harbor, now, open_on_phone, small_budget, steady_pay, todays_figures,
+  cards, cell, food, grid_lines, harbor, now, open_on_phone, open_with, small_budget, steady_pay,
+  todays_figures,
 }
 
 with test_tabs
@@ -144,4 +145,48 @@ test "however she goes on to another cell, she's told that a mistyped amount was
     expect tab.screen().contains("“{typed}” wasn't kept.") and stored(tab) == small_budget()
     wait(10s)
   }
+}
+
+fn with_fern() -> Budget {
+  var small = small_budget()
+  small.add_client("Fern")
+  small
+}
+
+// With Fern, this is Harbor's April cell under Expected.
+const april = cell(5, 3)
+
+test "a column that's pasted into an open cell goes down the grid, and one Undo takes it back" {
+  tab = open_on_phone(with_fern())
+  if each(true, false) { tab.tap(april) } else { tab.double_click(april) }
+  tab.paste(field, "450\r\n900\r\n")
+  expect tab.count(field) == 0
+  expect grid_lines(tab, 3)[4..] == ["Harbor ! 4,400 2,000 450", "Fern - - 900"]
+  expect steady_pay(tab) == "$3,006.25"
+  tab.press("ctrl+z")
+  expect stored(tab) == with_fern() and tab.is_disabled("Undo")
+}
+
+test "a row goes across it" {
+  tab = open_with(with_fern())
+  tab.double_click(april)
+  tab.paste(field, "450\t900")
+  expect grid_lines(tab, 4)[4..] == ["Harbor ! 4,400 2,000 450 900", "Fern - - - -"]
+}
+
+test "an amount with a line break after it is one amount" {
+  tab = open_with(with_fern())
+  tab.double_click(april)
+  tab.paste(field, "450\r\n")
+  tab.press("enter")
+  expect grid_lines(tab, 3)[4..] == ["Harbor ! 4,400 2,000 450", "Fern - - -"]
+  expect steady_pay(tab) == "$2,668.75"
+}
+
+test "so is one with a space between its thousands, whether it's typed or pasted" {
+  tab = open_with(small_budget())
+  tab.double_click(cell(4, 3))
+  if each(true, false) { tab.type(field, "1 200") } else { tab.paste(field, "1 200") }
+  tab.press("enter")
+  expect tab.texts(cell(4, 3)) == ["1,200"] and steady_pay(tab) == "$2,950.00"
 }
