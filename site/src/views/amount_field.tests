@@ -1,5 +1,5 @@
 import test_tabs { css }
-import ../helpers { open_envelopes, small_budget }
+import ../helpers { open_envelopes, several_cells, small_budget }
 
 with test_tabs
 
@@ -19,4 +19,33 @@ test "so does a bank balance" {
   tab.click("Check February 2027")
   tab.paste("Bank balance", "7\r\n229.75\r\n")
   expect tab.value("Bank balance") == "" and tab.texts(css(".field-error")) == [refusal]
+}
+
+test "no form's field for an amount takes several cells, and each takes one" {
+  set_time_limit(120s)
+  (button, label) = each(
+    ("Spend from Food", "Amount"),
+    ("Move money", "Amount"),
+    ("Check February 2027", "Bank balance"),
+    ("Edit Food", "Each month"),
+    ("Edit Insurance", "The whole bill"),
+    ("Settings", "Starting reserve"),
+    ("Settings", "Starting tax money"),
+    ("Settings", "Monthly pay"),
+    ("Settings", "Cushion"),
+  )
+  tab = open_envelopes(small_budget())
+  tab.click(button)
+  for text in several_cells {
+    tab.type(label, "5")
+    expect tab.count(css(".field-error")) == 0
+    tab.paste(label, text)
+    expect tab.value(label) == "5" and tab.texts(css(".field-error")) == [refusal]
+  }
+
+  for text in ["1 200", "1 200\n", "1 200\r\n"] {
+    tab.press("ctrl+a")
+    tab.paste(label, text)
+    expect tab.value(label) == "1 200" and tab.count(css(".field-error")) == 0
+  }
 }

@@ -5,8 +5,8 @@ import ../rules/budget { Budget }
 import ../rules/lines { Entry, Subject }
 import ../rules/money { Cents }
 import ../helpers {
-  cards, cell, food, grid_lines, harbor, now, open_on_phone, open_with, small_budget, steady_pay,
-  todays_figures,
+  cards, cell, food, grid_lines, harbor, now, open_on_phone, open_with, several_cells, small_budget,
+  steady_pay, todays_figures,
 }
 
 with test_tabs
@@ -189,4 +189,29 @@ test "so is one with a space between its thousands, whether it's typed or pasted
   if each(true, false) { tab.type(field, "1 200") } else { tab.paste(field, "1 200") }
   tab.press("enter")
   expect tab.texts(cell(4, 3)) == ["1,200"] and steady_pay(tab) == "$2,950.00"
+}
+
+// What's saved, what the grid says, and whether anything is left open.
+fn outcome(tab: BrowserTab) -> (Budget, List<Text>, Int) {
+  (stored(tab), tab.texts(css(".month-grid + *")), tab.count(css("dialog, .month-grid input")))
+}
+
+test "any row, column or block does the same in an open cell as in a closed one" {
+  set_time_limit(120s)
+  sheet = each(Sheet.all)
+  tab = open_with(with_fern())
+  show_sheet(tab, sheet)
+  target = cell(if sheet is :expected { 5 } else { sheet.line }, 1)
+  for text in several_cells {
+    tab.click(target)
+    tab.paste(css("[role=grid]"), text)
+    when_closed = outcome(tab)
+    if tab.is_enabled("Undo") { tab.click("Undo") }
+
+    // The cell is opened at the far corner of a block, and she has begun to type.
+    for key in ["right", "shift+left", "7"] { tab.press_in(css("[role=grid]"), key) }
+    tab.paste(field, text)
+    expect outcome(tab) == when_closed
+    if tab.is_enabled("Undo") { tab.click("Undo") }
+  }
 }
