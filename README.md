@@ -86,6 +86,7 @@ The rest is only tested:
 - **It looks 1 to 12 months ahead,** and says so when the last of them is the limit.
 - **What a client pays counts against what was expected from them that month,** unless she says that it was another month's payment. Whatever is missing when the month ends is late, and isn't counted on until it arrives or she moves it.
 - **Leaving a cell keeps its amount,** by a key, a click or a tap, and scrolling leaves the cell open. Escape cancels it. Text that isn't an amount is dropped when she goes to another cell, and the page says that it wasn't kept.
+- **A row or a column that's pasted into an open cell** closes it and goes into the grid from there, in place of anything that she had typed. A form's field refuses one, and keeps what it had. Text counts as several cells if it has a tab, or a line break that isn't its very last, so one amount beside or above a blank is two.
 - **She's asked which payment it was** when she raises one Received cell and it could be another month's. The amount is recorded whatever she answers, and one Undo takes back both. She can name one payment for each rise.
 - **If overspending is more than the lower envelopes and the reserve hold,** the reserve goes below zero. That comes off what's available. Income in the same month still tops up a pay that was short, and from the next month it repays the reserve before any pay. Tax and protected envelopes keep their figures, so if she has less than they hold, a warning says how much isn't there, and **Spend** gives it beforehand. While tax is short, today's tax figure and its card say so too.
 - **"Available to spend today" includes every monthly envelope,** even a protected one, so it has the rent until that's paid.

@@ -8,6 +8,13 @@ pub view AmountField(
   is_signed: Bool = false,
   ...input,
 ) {
+  var has_refused_paste = false
+
+  fn refuse_several(given: TextEvent) {
+    @has_refused_paste = money.is_several_cells(given.text)
+    if @has_refused_paste { given.prevent_default() }
+  }
+
   is_read = if is_signed {
     money.read_signed(@typed) is not none
   } else {
@@ -24,9 +31,16 @@ pub view AmountField(
       aria-label={label}
       aria-invalid={is_wrong}
       value={edit @typed}
+      on.paste={refuse_several(event)}
+      // Text can also be dropped here, or come from a phone keyboard's own clipboard.
+      on.beforeinput={refuse_several(event)}
       ...
     />
-    if is_wrong {
+    if @has_refused_paste {
+      <small class="field-error" role="alert">
+        "That's a row or a column, so it wasn't pasted. This takes one amount."
+      </small>
+    } else if is_wrong {
       <small class="field-error">"Type an amount, such as 1200 or 80 + 15.50."</small>
     } else if not hint.is_empty() {
       <small>{hint}</small>

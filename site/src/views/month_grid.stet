@@ -6,6 +6,7 @@ import extra/data_table
 import extra/data_table/grid
 import widgets/toasts
 import ../rules/lines { Cell, Entry, Line, Mark, Subject }
+import ../rules/money
 import ../rules/months { Month }
 import ../show
 import ../state
@@ -74,12 +75,22 @@ pub view MonthGrid<F: fields.Fields + Owned + Copy>(
     if entered is :raised(rise) { dialogs.open(:payment(rise)) }
   }
 
+  // An open cell would run several together, so it's closed and the grid is given them.
+  fn spread_if_several(given: TextEvent) {
+    if not money.is_several_cells(given.text) { return }
+    given.prevent_default()
+    @cursor.cancel()
+    @cursor.go_to(@cursor.cell else return)
+    @cursor.paste(TextEvent { ..given, in_text_field: false })
+    ask_nothing_of_several(given)
+  }
+
   // The grid leaves out a pasted cell that's unchanged, so `save` can take several for one. This
   // hears the paste just after it.
   fn ask_nothing_of_several(paste: TextEvent) {
     block = @cursor.block else return
     fills_block = block.top < block.bottom or block.left < block.right
-    if fills_block or paste.text.has('\t') or paste.text.lines().size > 1 { dialogs.close() }
+    if fills_block or money.is_several_cells(paste.text) { dialogs.close() }
   }
 
   <MarkKey shown={shown}/>
@@ -92,7 +103,11 @@ pub view MonthGrid<F: fields.Fields + Owned + Copy>(
       @was_refused and @cursor.editing?.problem is none and @cursor.news.starts_with("Changed")
     }
     on.pointerover={stop_dragging_if_open()}
-    on.paste={ask_nothing_of_several(event)}
+    on.paste={
+      if @cursor.editing is none { ask_nothing_of_several(event) } else { spread_if_several(event) }
+    }
+    // Text can also be dropped in a cell, or come from a phone keyboard's own clipboard.
+    on.beforeinput={spread_if_several(event)}
   >
     view cell(row, field) {
       line = line_of(shown, row) else return
