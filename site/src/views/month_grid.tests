@@ -215,3 +215,44 @@ test "any row, column or block does the same in an open cell as in a closed one"
     if tab.is_enabled("Undo") { tab.click("Undo") }
   }
 }
+
+fn open_and_type(tab: BrowserTab, target: Str, text: Str) {
+  tab.double_click(target)
+  tab.type(field, text)
+}
+
+fn expect_dropped(tab: BrowserTab, typed: Str) {
+  expect tab.count(field) == 0 and tab.screen().contains("“{typed}” wasn't kept.")
+  expect stored(tab) == small_budget() and tab.is_disabled("Undo")
+}
+
+test "Later closes a Received cell that was refused, and says that it wasn't kept" {
+  tab = open_with(small_budget())
+  open_and_type(tab, cell(2, 2), "5.000")
+  tab.press("enter")
+  tab.click("Later")
+  expect_dropped(tab, "5.000")
+}
+
+test "Later closes a Spent cell with half a sum" {
+  tab = open_with(small_budget())
+  show_sheet(tab, :spent)
+  open_and_type(tab, cell(4, 2), "120 +")
+  tab.click("Later")
+  expect_dropped(tab, "120 +")
+}
+
+test "Earlier closes a mistyped Expected cell" {
+  tab = open_with(small_budget())
+  tab.click("Later")
+  open_and_type(tab, cell(4, 1), "9.000")
+  tab.click("Earlier")
+  expect_dropped(tab, "9.000")
+}
+
+test "Later saves a good amount in the month that she opened" {
+  tab = open_with(small_budget())
+  open_and_type(tab, cell(2, 2), "5000")
+  for button in ["Later", "None of these"] { tab.click(button) }
+  expect todays_figures(tab).ends_with(" $12,229.75") and steady_pay(tab) == "$3,625.00"
+}
