@@ -1,6 +1,8 @@
 // What the page tests share.
+import clock { FakeClock }
 import json
 import test_tabs { BrowserTab, css, open_blank_tab }
+import time
 import ./rules/books { Books, Item, Rules }
 import ./rules/budget { Budget }
 import ./rules/envelopes { Envelope }
@@ -43,6 +45,10 @@ pub fn small_budget() -> Budget {
   small.books.edit_month(now - 1).unitemized =
     Map.of_pairs([(rent, 1000_00), (food, 370_25), (treats, 100_00), (envelopes.spare.id, 300_00)])
   small
+}
+
+pub fn clock_at(moment: Str) -> FakeClock {
+  FakeClock { ms: (time.parse(moment) else panic("it's a date and a time")).ms() }
 }
 
 pub fn open_with(saved: Budget, zone: Str = "UTC") -> BrowserTab {

@@ -1,15 +1,10 @@
-import clock { FakeClock }
 import test_tabs { css, in_row, open_tab, wait }
-import time
 import ./helpers {
-  cards, having_spent, open_envelopes, open_with, rent, small_budget, todays_figures, type_in_cell,
+  cards, clock_at, having_spent, open_envelopes, open_with, rent, small_budget, todays_figures,
+  type_in_cell,
 }
 
 with test_tabs
-
-fn clock_at(moment: Str) -> FakeClock {
-  FakeClock { ms: (time.parse(moment) else panic("it's a date and a time")).ms() }
-}
 
 test "a budget that's started while the device's date says 1970 is still there after a reload"
     with Clock = clock_at("1970-01-02T12:00:00Z") {

@@ -1,12 +1,13 @@
 // Unless she cancels it, what she gives in a cell is saved there, or she's told that it wasn't.
-import test_tabs { BrowserTab, css, wait }
+import json
+import test_tabs { BrowserTab, becomes_true, css, wait }
 import ../rules/backup
 import ../rules/budget { Budget }
 import ../rules/lines { Entry, Subject }
 import ../rules/money { Cents }
 import ../helpers {
-  cards, cell, food, grid_lines, harbor, now, open_on_phone, open_with, several_cells, small_budget,
-  steady_pay, todays_figures,
+  cards, cell, clock_at, food, grid_lines, harbor, now, open_on_phone, open_with, several_cells,
+  small_budget, steady_pay, todays_figures,
 }
 
 with test_tabs
@@ -255,4 +256,55 @@ test "Later saves a good amount in the month that she opened" {
   open_and_type(tab, cell(2, 2), "5000")
   for button in ["Later", "None of these"] { tab.click(button) }
   expect todays_figures(tab).ends_with(" $12,229.75") and steady_pay(tab) == "$3,625.00"
+}
+
+// The small budget, begun so long ago that the grids can go both ways. They open at December.
+fn older_budget() -> Budget {
+  var older = small_budget()
+  older.books.start = now - 6
+  older
+}
+
+test "whichever button moves or hides the grid, an amount is saved in its own cell, and a slip is dropped aloud" {
+  set_time_limit(120s)
+  sheet = each(Sheet.all)
+  tab = open_on_phone(older_budget())
+  away: List<Text> = if sheet.side is none { ["Envelopes"] } else { ["Income and pay", "Left"] }
+  for button in away + ["Earlier", "Later"] {
+    for typed in ["3.000", "300"] {
+      tab.store(:local, "budget", json.encode(older_budget()))
+      tab.reload()
+      show_sheet(tab, sheet)
+      tap_and_type(tab, cell(sheet.line, 4), typed)
+      tab.tap(button)
+
+      var expected = older_budget()
+      amount = money.read(typed)
+      if amount is some(it) {
+        lines.enter(edit expected, Entry { subject: sheet.subject, month: now, amount: it })
+      }
+
+      expect tab.count(field) == 0 and stored(tab) == expected
+      expect tab.screen().contains("“{typed}” wasn't kept.") == (amount is none)
+    }
+  }
+}
+
+test "if the months move or the line goes without her asking, she's told that the cell wasn't kept"
+    with Clock = clock_at("2027-03-31T23:50:00Z") {
+  set_time_limit(120s)
+  (cause, typed) = (each("new month", "other budget", "client removed"), each("3.000", "300"))
+  var saved = small_budget()
+  tab = open_with(saved)
+  if cause == "new month" { tab.click("Later") }
+  open_and_type(tab, cell(4, 2), typed)
+  match cause {
+    "new month" => expect becomes_true(11m, () => tab.texts(cell(0, 1)) == ["May ’27"])
+    "other budget" => saved = older_budget()
+    else => saved.remove_client(harbor)
+  }
+
+  tab.store(:local, "budget", json.encode(saved))
+  expect tab.count(field) == 0 and tab.screen().contains("“{typed}” wasn't kept.")
+  expect stored(tab) == saved
 }
