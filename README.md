@@ -69,7 +69,7 @@ Where the proofs stop:
 - Which cell she has raised and by how much, and that one Undo takes back her answer with it, are only tested.
 - That the two warnings above, of missing money and of a pay that's too low, aren't given without cause or for too much is only tested. So are **Spend**'s warning, and the forecast for the steady pay or a tried one, from which the month that it can't fill is named.
 - Reordering the envelopes is proved to lose none. That it lands where she dropped it is only tested.
-- Each change is proved for the month and the amount that it's given. That a control passes the right ones, and that the page shows the figures it's given, is only tested. No proved rule stops an amount from being typed under Received or Spent for a month that hasn't begun, and REVIEWS.md has a case where the grid does save one there.
+- Each change is proved for the month and the amount that it's given. That a control passes the right ones, and that the page shows the figures it's given, is only tested. No proved rule stops an amount from being typed under Received or Spent for a month that hasn't begun. That the grid never saves one there is only tested.
 - Nothing is proved about a call that panics. The limits on amounts, rates and months are checked at run time wherever they aren't proved.
 
 The rest is only tested:
@@ -85,7 +85,7 @@ The rest is only tested:
 - **The steady pay only looks at the reserve,** so it may be less than her envelopes ask for. The page then names the first such month of her plan, and the amount. It does so for the steady pay, or the one that she's trying instead, and warns of it on both screens for the pay that she has planned.
 - **It looks 1 to 12 months ahead,** and says so when the last of them is the limit.
 - **What a client pays counts against what was expected from them that month,** unless she says that it was another month's payment. Whatever is missing when the month ends is late, and isn't counted on until it arrives or she moves it.
-- **Leaving a cell keeps its amount,** by a key, a click or a tap, and scrolling leaves the cell open. Escape cancels it. Text that isn't an amount is dropped when she goes to another cell, and the page says that it wasn't kept.
+- **Leaving a cell keeps its amount,** by a key, a click or a tap, and scrolling leaves the cell open. Escape cancels it. Text that isn't an amount is dropped when she goes to another cell, other months, another grid or the other screen, and the page says that it wasn't kept. So is anything in an open cell if the months move by themselves, as they may when the month turns or another tab replaces the budget.
 - **A row or a column that's pasted into an open cell** closes it and goes into the grid from there, in place of anything that she had typed. A form's field refuses one, and keeps what it had. Text counts as several cells if it has a tab, or a line break that isn't its very last, so one amount beside or above a blank is two.
 - **She's asked which payment it was** when she raises one Received cell and it could be another month's. The amount is recorded whatever she answers, and one Undo takes back both. She can name one payment for each rise.
 - **If overspending is more than the lower envelopes and the reserve hold,** the reserve goes below zero. That comes off what's available. Income in the same month still tops up a pay that was short, and from the next month it repays the reserve before any pay. Tax and protected envelopes keep their figures, so if she has less than they hold, a warning says how much isn't there, and **Spend** gives it beforehand. While tax is short, today's tax figure and its card say so too.

@@ -43,6 +43,19 @@ pub view MonthGrid<F: fields.Fields + Owned + Copy>(
     scroll_to_this_month()
   }
 
+  // An open cell goes by its column, so it's dropped when the months move, as it is when the grid
+  // goes. A press on Earlier, Later or a tab has left the cell by then, which saves any amount.
+  task drop_open_cell_with_its_months {
+    restart on first
+
+    if @cursor.editing is not none { @cursor.cancel() }
+    on_exit(() => if @cursor.editing is some(dropped) {
+      toasts.show("“{dropped.text}” wasn't kept.", kind: :warning)
+    })
+
+    await until false
+  }
+
   // The grid says this in a line that's wiped as soon as another cell opens, as one does at a tap.
   task repeat_what_was_not_kept {
     restart on @cursor.news
