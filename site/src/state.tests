@@ -1,7 +1,8 @@
-import test_tabs { css, in_row, open_tab, wait }
+import test_tabs { BrowserTab, css, in_row, open_tab, wait }
+import ./rules/backup
 import ./helpers {
-  cards, clock_at, having_spent, open_envelopes, open_with, rent, small_budget, todays_figures,
-  type_in_cell,
+  cards, clock_at, food, having_spent, now, open_envelopes, open_with, record, rent, small_budget,
+  todays_figures, type_in_cell,
 }
 
 with test_tabs
@@ -69,4 +70,35 @@ test "a change is the same whether or not the page has seen the month turn"
   )
   unaware = saved_after(clicks)
   expect unaware == saved_after(clicks)
+}
+
+const unsaved = css(".unsaved")
+
+fn dismiss_all(tab: BrowserTab) {
+  while tab.count("Dismiss") > 0 { tab.click("Dismiss") }
+}
+
+test "both screens warn for as long as a change isn't saved, and a backup has it" {
+  tab = open_envelopes(small_budget())
+  tab.set_storage_full(true)
+  record(tab, "Food", "10")
+  dismiss_all(tab)
+  record(tab, "Food", "20")
+  for screen in ["Income and pay", "Envelopes"] {
+    tab.click(screen)
+    expect tab.texts(unsaved) == [
+      "Your changes aren't saved on this device, and will be lost if you close or reload the page. Download a backup",
+    ]
+  }
+
+  tab.click("Download a backup")
+  copy_of = backup.read(tab.downloads()[0].text()) else panic("it's a backup")
+  expect copy_of.books.holdings(now).held_in(food) == 399_75
+
+  tab.set_storage_full(false)
+  record(tab, "Food", "5")
+  expect tab.count(unsaved) == 0
+  tab.reload()
+  tab.click("Envelopes")
+  expect cards(tab).contains("Food $394.75")
 }
