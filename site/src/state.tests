@@ -1,9 +1,11 @@
+import json
 import test_tabs { BrowserTab, css, in_row, open_tab, wait }
 import ./rules/backup
 import ./helpers {
   cards, clock_at, food, having_spent, now, open_envelopes, open_with, record, rent, small_budget,
   todays_figures, type_in_cell,
 }
+import ./rules/money
 
 with test_tabs
 
@@ -101,4 +103,59 @@ test "both screens warn for as long as a change isn't saved, and a backup has it
   tab.reload()
   tab.click("Envelopes")
   expect cards(tab).contains("Food $394.75")
+}
+
+// The last three change nothing, and each of the others changes what Food holds.
+type Doing = spend | type_in_grid | move | edit_envelope | undo | redo | refused | untouched | wait
+
+fn carry_out(tab: BrowserTab, doing: Doing, amount: Int) {
+  match doing {
+    :spend => record(tab, "Food", "{amount}")
+    :type_in_grid => type_in_cell(tab, 4, 2, "{400 + amount}")
+    :move => helpers.move_money(tab, "{amount}", "Food", "Rent")
+    :edit_envelope => {
+      tab.click("Edit Food")
+      tab.type("Each month", "{400 + amount}")
+      tab.click("Save")
+    }
+    :undo => tab.click("Undo")
+    :redo => tab.click("Redo")
+    :refused => for button in ["Edit Food", "Remove", "Cancel"] { tab.click(button) }
+    :untouched => for button in ["Settings", "Save"] { tab.click(button) }
+    :wait => wait(2m)
+  }
+}
+
+fn shows_what_is_stored(tab: BrowserTab) -> Bool {
+  kept = backup.read(tab.stored(:local, "budget") else "") else panic("it was saved")
+  cards(tab).contains("Food ${money.write(kept.books.holdings(now).held_in(food) else 0)}")
+}
+
+test "whatever she does, the page has a warning just when it shows something that isn't stored" {
+  set_time_limit(120s)
+  doing = each(Doing.all)
+  tab = open_envelopes(small_budget())
+  for (is_full, amount) in [(true, 10), (false, 20)] {
+    tab.set_storage_full(is_full)
+    carry_out(tab, :spend, 1)
+    if doing is :redo { tab.click("Undo") }
+    dismiss_all(tab)
+    carry_out(tab, doing, amount)
+    dismiss_all(tab)
+    expect tab.is_visible(unsaved) == not shows_what_is_stored(tab)
+  }
+}
+
+test "a tab whose change wasn't saved goes on warning, and never erases what another has saved since" {
+  set_time_limit(120s)
+  doing = each(Doing.spend, Doing.undo, Doing.untouched)
+  tab = open_envelopes(small_budget())
+  tab.set_storage_full(true)
+  for amount in ["10", "20"] { record(tab, "Food", amount) }
+  tab.set_storage_full(false)
+
+  others = json.encode(having_spent(rent, 7_00))
+  tab.store(:local, "budget", others)
+  carry_out(tab, doing, 5)
+  expect tab.stored(:local, "budget") == others and tab.is_visible(unsaved)
 }
