@@ -103,6 +103,7 @@ The rest is only tested:
 - **A move is only made as it was previewed.** If another tab or the turn of the month has changed those figures unseen, nothing is moved, and she's shown the new ones.
 - **The bank's balance stands,** and the difference is worked out afresh after every change. So a correction to a checked month, or to an earlier one or the starting money, changes what's unexplained and not how much she has today. Unexplained money is in no Spent cell.
 - **Tax** is a whole percentage, rounded up to the cent in each month. The forecast doesn't guess when it's paid.
+- **While a change isn't saved,** as when the browser's storage is full, a warning stays at the top of both screens. The page and its backup still have the change, and the next save that works includes it. If another tab has saved meanwhile, this one never saves over that, so the warning stays until she reloads, and only a backup keeps her changes.
 - **Each form saves only the fields that she edited,** so it keeps what another tab has changed meanwhile.
 - **If the clock goes back, the page goes back too.** What she recorded in the later month is left out of her money until that month comes again. Changes that she made to its rules wait for it too, including a seal. A bank balance waits until its month is over again.
 

@@ -5,7 +5,7 @@ import widgets/tabs
 import widgets/toasts
 import widgets/tooltips
 import ./state
-import ./views/alerts { Alerts }
+import ./views/alerts { Alerts, UnsavedWarning }
 import ./views/bank_checks { BankChecks }
 import ./views/dialogs { OpenDialog }
 import ./views/entry_list { EntryList }
@@ -42,6 +42,7 @@ view Page() {
   }
 
   <div class="page" on.keydown={hear(event)}>
+    <UnsavedWarning/>
     <SampleNotice/>
     <header class="top">
       <h1><Icon name={icons.mail_open}/>"Steady Pay"</h1>

@@ -28,11 +28,15 @@ live store = storage.slot(
   "budget",
   sample.of(@clock_month),
   from_text: backup.read,
+  shows_notice: false,
   on.outside_change: @history.clear(),
 )
 
 pub live saved: Budget = @store.value
 pub live is_unreadable = @store.is_unreadable
+
+// While this is true, `saved` has changes that only this tab holds.
+pub live is_unsaved = @store.has_failed
 
 // A clock that's set before the budget began is taken to be wrong.
 pub live today = max(@clock_date, months.first_day(@saved.books.start))
@@ -134,14 +138,17 @@ fn save(make_change: pure fn(edit Budget, Month) fails Refusal) -> Bool {
 pub fn undo() {
   @store.read_again()
   var restored = copy @store.value
-  if @history.undo(edit restored) { @store.set(restored) }
+  if @history.undo(edit restored) { restore(restored) }
 }
 
 pub fn redo() {
   @store.read_again()
   var restored = copy @store.value
-  if @history.redo(edit restored) { @store.set(restored) }
+  if @history.redo(edit restored) { restore(restored) }
 }
+
+// After a failed save the slot stops taking another tab's changes, which `set` would then erase.
+fn restore(earlier: Budget) { @store.change(it => it = earlier) }
 
 pub table explain(refusal: Refusal) -> Text {
   :too_large                              => "That would make the amount too large, so nothing was changed."

@@ -4,6 +4,7 @@ import ../rules/shortfall { Shortfall }
 import ../rules/warnings { Warning }
 import ../show
 import ../state
+import ./backup_dialog
 
 pub view Alerts() {
   live found = warnings.of(state.seen, state.saved.cushion)
@@ -16,6 +17,15 @@ pub view Alerts() {
         </li>
       }
     </ul>
+  }
+}
+
+pub view UnsavedWarning() {
+  if state.is_unsaved {
+    <p class="unsaved" role="alert">
+      <span>"Your changes aren't saved on this device, and will be lost if you close or reload the page. "</span>
+      <button class="link" on.click={backup_dialog.download()}>"Download a backup"</button>
+    </p>
   }
 }
 

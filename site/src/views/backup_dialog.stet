@@ -9,13 +9,13 @@ import ../rules/backup
 import ../rules/months
 import ../state
 
+pub fn download() {
+  name = "steady-pay-{months.year(state.now)}-{months.of_year(state.now).zero_pad(2)}.json"
+  Files.download(File([json.encode(state.saved)], name))
+}
+
 pub view BackupDialog(on.close) {
   var has_failed = false
-
-  fn download() {
-    name = "steady-pay-{months.year(state.now)}-{months.of_year(state.now).zero_pad(2)}.json"
-    Files.download(File([json.encode(state.saved)], name))
-  }
 
   action restore(file: File) {
     queue if running
