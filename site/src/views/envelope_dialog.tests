@@ -1,5 +1,8 @@
-import test_tabs { css, open_tab }
-import ../helpers { cards, food, having_spent, open_envelopes, small_budget, todays_figures }
+import test_tabs { BrowserTab, css, open_tab, wait }
+import ../helpers {
+  cards, clock_at, food, grid_lines, having_spent, open_envelopes, record, small_budget,
+  todays_figures,
+}
 
 with test_tabs
 
@@ -117,4 +120,43 @@ test "moving a bill's month keeps the amount that another tab gave it meanwhile"
   other.click("Save")
   tab.click("Save")
   expect tab.texts(css(".purpose"))[3] == "$900.00 due in June"
+}
+
+fn change_month(tab: BrowserTab, month: Str) {
+  tab.click("Edit Insurance")
+  tab.type("Due in", month)
+  tab.click("Save")
+}
+
+test "a bill that's paid stays paid when its month is corrected" {
+  tab = open_envelopes(small_budget())
+  record(tab, "Insurance", "600", date: "2027-02-10")
+  change_month(tab, "April")
+  expect grid_lines(tab, 4)[4] == "Insurance 150 - - 50"
+  expect cards(tab).ends_with("Spending money $500.00")
+  expect todays_figures(tab).starts_with("$2,029.75 ")
+  tab.click("Spent")
+  expect grid_lines(tab, 3)[4] == "Insurance ▲ 600 - -"
+}
+
+test "it does if the new month is five after the payment, but not six" {
+  tab = open_envelopes(small_budget())
+  record(tab, "Insurance", "600", date: "2027-02-10")
+  change_month(tab, "July")
+  expect grid_lines(tab, 7)[4] == "Insurance 150 - - - - - 50"
+  change_month(tab, "August")
+  expect grid_lines(tab, 7)[4] == "Insurance 150 100 100 100 100 100 100"
+  expect todays_figures(tab).starts_with("$1,929.75 ")
+}
+
+test "a payment that was too early to count does once the bill is brought forward"
+    with Clock = clock_at("2027-03-31T23:58:00Z") {
+  tab = open_envelopes(small_budget())
+  change_month(tab, "December")
+  record(tab, "Insurance", "600", date: "2027-03-01")
+  wait(3m)
+  expect grid_lines(tab, 3)[4] == "Insurance 150 45 66.67"
+  change_month(tab, "May")
+  expect grid_lines(tab, 5)[4] == "Insurance 150 45 - - 50"
+  expect todays_figures(tab).starts_with("$3,629.75 ")
 }
