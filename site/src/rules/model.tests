@@ -130,13 +130,14 @@ fn months_left(at: Int, due: Int) -> Int {
   left
 }
 
-// What the months that are `done` spent on the jar's next bill, in the five before it's due.
+// What the months that are `done` spent on the jar's next bill, in the five before it's due. That
+// goes by the month that it has now, and leaves out any when it was a monthly jar.
 fn paid_early(done: [Page], jar: Jar) -> Int {
   due_at = done.size + months_left(done.size, jar.due else return 0)
   var paid = 0
   for at in max(0, due_at - 5)..done.size {
     earlier = done[at].jar(jar.id) else continue
-    paid = if earlier.due == jar.due { max(0, paid + earlier.spent) } else { 0 }
+    if earlier.due is not none { paid = max(0, paid + earlier.spent) }
   }
 
   paid
@@ -658,6 +659,45 @@ test "so they are whichever month a bill is due in, and whenever she pays part o
       }
 
       expect_same_books(both)
+    }
+  }
+}
+
+// Each month she may give one envelope another month or none, and spend from it or get a refund.
+type Year = List<(MonthOfYear?, Flow)> where it.size <= 14
+
+test "so they are however a bill's month changes, and a change leaves the earlier months alone" (
+  year: Year,
+) {
+  var both = after([:set_pay(100)])
+  for (due, spent) in year {
+    before = both.seen().actual[..both.present].map(real_figures)
+    both.take_step(:change_goal(0, 190, due))
+    expect both.seen().actual[..both.present].map(real_figures) == before
+    for step in [Step.receive(0, 150), :record(0, 1, 1, spent)] { both.take_step(step) }
+    expect_same_books(both)
+    both.take_step(:next_month)
+  }
+}
+
+test "a bill that's paid in full takes nothing more until its month is over, whichever it had before" {
+  for was_due in 1..=12 {
+    for months_early in 1..=5 {
+      for wait in 1..=months_early {
+        // She pays in January, and corrects the month `wait` months later.
+        seen = after([
+          :change_goal(0, 190, was_due),
+          :spend(1, 190),
+          :wait(wait),
+          :change_goal(0, 190, 1 + months_early),
+        ]).seen()
+        for statement in [seen.month_end] + seen.coming[..months_early - wait] {
+          pot = statement.closing.pots[1]
+          expect (pot.wanted, pot.added, pot.spent) == (0, 0, 0)
+        }
+
+        expect seen.coming[months_early - wait].closing.pots[1].wanted > 0
+      }
     }
   }
 }
