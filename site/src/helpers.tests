@@ -148,6 +148,17 @@ pub fn entry_lines(tab: BrowserTab) -> List<Text> {
 // What a spreadsheet may put on the clipboard for more than one cell. Some have a blank, a word or
 // more rows than a grid does.
 pub const several_cells: List<Text> = [
-  "450\r\n900\r\n", "450\n900", "450\r900", "450\t900", "450\t900\r\n", "5000\t2\n3\t4\n", "450\t", "\t900",
-  "450\r\n\r\n", "\n900", "450\nlots", "80 +\n15", "100\n".repeat(9),
+  "450\r\n900\r\n",
+  "450\n900",
+  "450\r900",
+  "450\t900",
+  "450\t900\r\n",
+  "5000\t2\n3\t4\n",
+  "450\t",
+  "\t900",
+  "450\r\n\r\n",
+  "\n900",
+  "450\nlots",
+  "80 +\n15",
+  "100\n".repeat(9),
 ]

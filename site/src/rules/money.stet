@@ -27,8 +27,8 @@ pub fn read_signed(typed: Str) -> Signed? {
   Signed.of(try read_sum(if typed.trim().starts_with("-") { "0{typed}" } else { "{typed}" }))
 }
 
-// Whether text from a spreadsheet is more than one cell. Ask before it goes into a field, which turns
-// a line break into a space, so that 450 above 900 would be read as 450,900.
+// Whether text from a spreadsheet is more than one cell. Ask before it goes into a field, which
+// turns a line break into a space, so that 450 above 900 would be read as 450,900.
 pub fn is_several_cells(pasted: Str) -> Bool {
   cells = pasted.strip_suffix("\n") else pasted
   (cells.strip_suffix("\r") else cells).bytes.any(it => it is '\t' | '\n' | '\r')

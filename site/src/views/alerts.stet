@@ -23,7 +23,9 @@ pub view Alerts() {
 pub view UnsavedWarning() {
   if state.is_unsaved {
     <p class="unsaved" role="alert">
-      <span>"Your changes aren't saved on this device, and will be lost if you close or reload the page. "</span>
+      <span>
+        "Your changes aren't saved on this device, and will be lost if you close or reload the page. "
+      </span>
       <button class="link" on.click={backup_dialog.download()}>"Download a backup"</button>
     </p>
   }
