@@ -46,7 +46,8 @@ The rules are in site/src/rules/, which has no vars or views. These are proved f
 | If she has less money than Tax and the protected envelopes show, a warning says how much of it isn't there, and how much of that is tax. Tax is the last to go. | shortfall, warnings |
 | Each envelope opens a month with what it had left, even if it was reordered or edited, and a new one opens empty. | ledger, books |
 | She gets her whole pay, or else all that the reserve has before the month's moves and overspending. Each envelope asks for its usual amount or the one typed for that month, and none gets any until those above it have all they asked for. | ledger, books |
-| A yearly bill asks for what's missing, spread over the months until it's due. Spending in the five months before then counts toward it, and earlier spending doesn't. A refund lowers what has been paid, but not below zero. | envelopes, ledger, books |
+| In each month so far, a yearly bill asks for what's missing, spread over the months until it's due. What she spent from it in the five months before then counts toward it, whichever month it was due in at the time. Earlier spending doesn't, and nor does spending from when it was a monthly envelope. A refund lowers what has been paid, but not below zero. | bills, envelopes, ledger, books |
+| Once a bill is paid in full in those five months, it asks for nothing and takes none of her pay, from the next month until its own is over. The exceptions are a month for which she has typed an amount, and the months after a refund. | bills |
 | The forecast's income for a month is what has come plus what's still expected in it, and nothing that's late. A late payment that she marks as arrived, or postpones, is counted once. | outlook, budget |
 | When she raises a Received cell, she's offered that client's late payments from other months, oldest first. If the cell now has more than was expected, she's also offered those that aren't late yet. | payments |
 | Choosing a payment moves it to Expected in the month that she typed in, up to the amount that she added, so it's counted once. Nothing else changes, including today's figures. | payments |
@@ -64,7 +65,7 @@ Where the proofs stop:
 - The rules for an envelope's spending, moves and leftover suppose that no two envelopes have the same id. Today's tax figure supposes that only one is for tax. It's proved that any other budget is refused on loading, and that adding, editing, reordering or removing an envelope keeps both true. That the sample and a new budget start out so, and that nothing else disturbs it, is only tested.
 - For Spending money, what typing in its Spent cell comes to, and when that's refused, are only tested. So are finding the entry that she's changing, which of its fields are saved, and that a change isn't refused without cause.
 - That a move leaves what each envelope was filled with is only tested. So is that one from a protected envelope isn't refused without cause, and that a preview is only found out of date when it is.
-- The forecast is proved to expect no more than a month's own money or a whole bill, however much is refunded. Just what it expects is only tested.
+- The forecast is proved to expect no more than a month's own money or a whole bill, however much is refunded. Just what it expects is only tested, and so is that a paid bill asks for nothing and isn't paid again in the months to come.
 - That every control's change goes through the seals' rule is only tested. So is that an envelope is spared no more than its seal calls for, and what it gives once it's unsealed.
 - Which cell she has raised and by how much, and that one Undo takes back her answer with it, are only tested.
 - That the two warnings above, of missing money and of a pay that's too low, aren't given without cause or for too much is only tested. So are **Spend**'s warning, and the forecast for the steady pay or a tried one, from which the month that it can't fill is named.
@@ -93,7 +94,7 @@ The rest is only tested:
 - **Protection guards an envelope from others.** It can still be overspent itself.
 - **A seal also holds when she corrects an earlier month,** or the starting money in Settings. The envelope gives no more in any month than it did just before, and the rest comes from the next envelopes and then the reserve. Once it's unsealed it covers new overspending in those months again, but never what it was spared. Undo and a restored backup bring back a budget just as it was, with any raids that it had.
 - **When she removes an envelope,** what it began the month with goes back to the reserve, and its share of this month's pay goes to the envelopes below it.
-- **A yearly bill** asks for what's missing, spread over the months until it's due. Spending in the five months before then counts toward it, and earlier spending is taken to be last year's bill.
+- **A yearly bill** asks for what's missing, spread over the months until it's due. Spending in the five months before then counts toward it, and earlier spending is taken to be last year's bill. That goes by the month that it has now, so moving a bill that she has just paid on time to one of the next five months counts it as paid for that one. A payment lowers what it asks for from the month after. A change to an envelope holds for the whole of this month, so this month's spending counts if she makes a monthly envelope a bill.
 - **An entry counts in the month of its date,** which can't be after today, before the budget began, or in a month without its envelope. The latest date is listed first, and on a tie the last recorded. Changing an entry doesn't count as recording it again. An envelope with an entry this month or later can't be removed, even if its entries come to nothing.
 - **"Not itemized" is never below zero,** so a Spent cell refuses less than its other entries come to, along with the rest of a paste. Clearing the cell removes only that entry, while typing 0 asks for a total of 0. In the list it can be changed like any other. Moved to another envelope, it joins that one's "Not itemized". It needs a date to have a note or be a refund, and is then an ordinary entry.
 - **A refund** isn't income and isn't taxed. It lowers its month's spending, even below zero, and what has been paid toward a yearly bill, but not below zero. The forecast doesn't expect her to spend what a month's refunds exceed its purchases by. The exception is an early payment of a bill that's refunded in the month when the bill is due, since she then owes that part again.

@@ -344,6 +344,8 @@ pub fn Books.accounts(self, now: Month) -> Accounts {
   }
 
   claim every at, statement in result.statements { @is_kept_in(@start + at, statement) }
+  claim every statement in result.statements { statement.closing.pots.all(pot => pot.opening >= 0) }
+  claim result.statements[0].closing.has_paid_nothing()
   claim every at in 1..result.statements.size {
     result.statements[at].follows(result.statements[at - 1])
   }
@@ -372,7 +374,8 @@ pub fn Books.accounts(self, now: Month) -> Accounts {
     invariant carried.pots.size > 0
       and carried.pots[0].envelope == envelopes.tax
       and carried.pots[0].balance == @tax_money(month - 1)
-    invariant statements.size == month - @start
+    invariant statements.size == month - @start and carried.is_covered()
+    invariant (if month == @start { carried } else { statements[0].closing }).has_paid_nothing()
     invariant carried == @carried_into(statements, statements.size)
     invariant every at in 0..statements.size { @is_worked_out(now, statements, at) }
     invariant month == @start
@@ -381,7 +384,7 @@ pub fn Books.accounts(self, now: Month) -> Accounts {
         ledger.settle(opening, @sheet_as_of(month - 1, now)),
       )
     invariant if statements.last() is some(last) {
-      ledger.is_rolled_forward(last.closing.pots, carried.pots, last.sheet.month)
+      ledger.is_rolled_forward(last.closing.pots, carried.pots)
     }
 
     opening = carried.arranged(@rules_in(month).ranked())
@@ -398,7 +401,7 @@ pub fn Books.accounts(self, now: Month) -> Accounts {
     }
 
     prove statement.closing.pots[0].balance == @tax_money(month)
-    carried = statement.closing.rolled_forward(month)
+    carried = statement.closing.rolled_forward()
     statements.push(statement)
   }
 
@@ -458,9 +461,7 @@ pub spec fn Books.settles_to(
 }
 
 pub spec fn Books.carried_into(self, statements: [Statement], at: Int) -> Holdings {
-  if at > 0 {
-    return statements[at - 1].closing.rolled_forward(@start + at - 1)
-  }
+  if at > 0 { return statements[at - 1].closing.rolled_forward() }
 
   @first_holdings()
 }

@@ -25,6 +25,11 @@ pub fn Envelope.can_be_raided(self) -> Bool { not @is_protected and @goal is not
 // earlier is taken to be last year's, paid late.
 const early_payment_months = 5
 
+// What was paid in the last so many months, for each number of them from none to five.
+pub type Payments = [Int; early_payment_months + 1]
+
+pub const nothing_paid: Payments = [0; early_payment_months + 1]
+
 // One envelope's figures for one month.
 pub type Pot {
   pub readonly envelope: Envelope,
@@ -43,16 +48,17 @@ pub type Pot {
   // What it gave for money that the bank didn't have.
   pub readonly missing: Int = 0,
   pub readonly balance: Int,
-  // What had been paid toward its next yearly bill before this month.
-  pub readonly paid_early: Int = 0,
+  // What it paid as a bill before this month. Any of these may come to count, since she can change
+  // the month that it's due in.
+  pub readonly paid_in_last: Payments = nothing_paid,
 }
   claim @balance == @opening + @added + @transferred - @spent + @moved - @missing and @added >= 0
   claim @refunded >= 0 and @spent + @refunded >= 0
   // No code anywhere can raid tax or a protected envelope.
   claim if @envelope.is_protected or @envelope.goal is :tax { @moved >= 0 and @missing == 0 }
 
-pub fn Pot.new(envelope: Envelope, opening: Int, paid_early: Int = 0) -> Pot {
-  Pot { envelope, opening, balance: opening, paid_early }
+pub fn Pot.new(envelope: Envelope, opening: Int, paid_in_last: Payments = nothing_paid) -> Pot {
+  Pot { envelope, opening, balance: opening, paid_in_last }
 }
 
 pub fn Pot.add(edit self, amount: Int) {
@@ -96,27 +102,37 @@ pub spec fn Pot.differs_only_by_transfers(self, other: Pot) -> Bool {
   self == Pot { ..other, transferred: @transferred, balance: @balance }
 }
 
-// What has been paid toward its next bill as `month` ends. The five is written out, so that the
-// constant can't be changed unnoticed.
-pub spec fn Pot.paid_toward_bill(self, month: Month) -> Int {
-  is_near = any ahead in 1..=5 { @envelope.goal.due() == (month + ahead) % 12 + 1 }
-  if is_near { max(0, @paid_early + @spent) } else { 0 }
+// Only what it spends as a bill counts, and a refund doesn't take what has been paid below zero.
+pub spec fn Pot.is_paid_as_after(self, earlier: Pot) -> Bool {
+  payment = if earlier.envelope.goal is :yearly(_, _) { earlier.spent } else { 0 }
+  @paid_in_last[0] == 0 and every count in 1..=early_payment_months {
+    @paid_in_last[count] == max(0, earlier.paid_in_last[count - 1] + payment)
+  }
 }
 
-// The pot as it starts the month after `month`, with its leftover rolled forward.
-pub fn Pot.rolled_forward(self, month: Month) -> Pot {
-  claim result.paid_early == @paid_toward_bill(month)
+// The pot as it starts the next month, with its leftover rolled forward.
+pub fn Pot.rolled_forward(self) -> Pot {
+  claim result.is_paid_as_after(self)
 
-  is_bill_near =
-    @envelope.goal is :yearly(_, due) and 1 <= months.until(month, due) <= early_payment_months
+  payment = if @envelope.goal is :yearly(_, _) { @spent } else { 0 }
+  Pot(@envelope, @balance, paid_in_last: a_month_on(@paid_in_last, payment))
+}
 
-  Pot(@envelope, @balance, paid_early: if is_bill_near { max(0, @paid_early + @spent) } else { 0 })
+fn a_month_on(paid_in_last: Payments, payment: Int) -> Payments {
+  var next = nothing_paid
+  for count in 1..=early_payment_months { next[count] = max(0, paid_in_last[count - 1] + payment) }
+  next
 }
 
 // The pot at the start of a month, after its envelope's name, goal or protection has changed.
 pub fn Pot.relabeled(self, envelope: Envelope) -> Pot {
-  is_same_bill = envelope.goal.due() == @envelope.goal.due()
-  Pot(envelope, @balance, paid_early: if is_same_bill { @paid_early } else { 0 })
+  Pot(envelope, @balance, paid_in_last: @paid_in_last)
+}
+
+// What had been paid toward its next yearly bill before this month.
+pub fn Pot.paid_early(self, month: Month) -> Int {
+  due = @envelope.goal.due() else return 0
+  @paid_in_last[max(0, early_payment_months - months.until(month, due))]
 }
 
 // What the pot asks of this month's pay, unless she has typed another amount.
@@ -125,13 +141,14 @@ pub fn Pot.usual_want(self, month: Month) -> Int {
 
   // A bill that gets what it asks for is met in its month, and is never saved for twice.
   claim if @envelope.goal is :yearly(bill, due) {
-    (if months.of_year(month) == due { @paid_early + @opening + result >= bill })
-      and (result == 0 or @paid_early + @opening + result <= bill)
+    (if months.of_year(month) == due { @paid_early(month) + @opening + result >= bill })
+      and (result == 0 or @paid_early(month) + @opening + result <= bill)
   }
 
   match @envelope.goal {
     :monthly(amount) => amount
-    :yearly(amount, due) => instalment(amount - @paid_early - @opening, months.until(month, due))
+    :yearly(amount, due) =>
+      instalment(amount - @paid_early(month) - @opening, months.until(month, due))
     :tax | :spare => 0
   }
 }
@@ -141,7 +158,8 @@ pub spec fn Pot.is_usual_want(self, want: Int, month: Month) -> Bool {
   match @envelope.goal {
     :monthly(amount) => want == amount
     :yearly(bill, due) => {
-      (missing, paydays) = (bill - @paid_early - @opening, months.until(month, due) + 1)
+      paydays = months.until(month, due) + 1
+      missing = bill - @paid_in_last[max(0, 6 - paydays)] - @opening
       want >= 0 and want * paydays >= missing and (want == 0 or (want - 1) * paydays < missing)
     }
     :tax | :spare => want == 0
@@ -171,10 +189,10 @@ pub fn Pot.still_to_spend(self, month: Month) -> Int {
     :tax | :spare => result <= @added
   }
 
-  paid_early = max(0, @paid_early - @refunded)
+  paid = max(0, @paid_early(month) - @refunded)
   usual = match @envelope.goal {
     :monthly(_) => @wanted
-    :yearly(amount, due) => if months.of_year(month) == due { amount - paid_early } else { 0 }
+    :yearly(amount, due) => if months.of_year(month) == due { amount - paid } else { 0 }
     :spare => @added
     :tax => 0
   }

@@ -22,10 +22,7 @@ pub fn spend_as_planned(edit statement: Statement) {
 pub fn run(take start: Holdings, sheets: [Sheet]) -> List<Statement> {
   require start.pots.size >= 2 and start.is_covered()
   require sheets.all(
-    sheet => sheet.spent.is_empty()
-      and sheet.transfers.is_empty()
-      and sheet.bank is none
-      and sheet.month > 0
+    sheet => sheet.spent.is_empty() and sheet.transfers.is_empty() and sheet.bank is none
   )
   claim is_forecast(result, start.reserve, sheets)
   claim every at, statement in result { identical(statement.sheet, sheets[at]) }
@@ -37,7 +34,7 @@ pub fn run(take start: Holdings, sheets: [Sheet]) -> List<Statement> {
     invariant closing.reserve == opening_reserve(done, reserve, statements)
     invariant every at in 0..done { pays_from_reserve(at, reserve, sheets, statements) }
 
-    var statement = ledger.settle(closing.rolled_forward(sheet.month - 1), sheet)
+    var statement = ledger.settle(closing.rolled_forward(), sheet)
     spend_as_planned(edit statement)
     closing = statement.closing
     statements.push(statement)

@@ -41,6 +41,11 @@ pub spec fn Holdings.is_untouched(self) -> Bool {
   }
 }
 
+// No bill had been paid before this month, as in a budget's first.
+pub spec fn Holdings.has_paid_nothing(self) -> Bool {
+  every pot in @pots { pot.paid_in_last == envelopes.nothing_paid }
+}
+
 // An envelope's id, or none for the reserve.
 pub type Place = Int?
 
@@ -202,7 +207,7 @@ pub fn settle(opening: Holdings, sheet: Sheet) -> Statement {
     pot.balance >= 0
       and pot.envelope == opening.pots[at].envelope
       and pot.opening == opening.pots[at].opening
-      and pot.paid_early == opening.pots[at].paid_early
+      and pot.paid_in_last == opening.pots[at].paid_in_last
   }
 
   // Only the last pot is ever charged for spending or a move that isn't its own.
@@ -392,25 +397,25 @@ spec fn are_same_pots(before: [Pot], after: [Pot]) -> Bool {
   after.size == before.size and every at, pot in after {
     pot.envelope == before[at].envelope
       and pot.opening == before[at].opening
-      and pot.paid_early == before[at].paid_early
+      and pot.paid_in_last == before[at].paid_in_last
       and pot.moved == before[at].moved
   }
 }
 
-// Opens the month after `month`, in which each envelope starts with its leftover.
-pub fn Holdings.rolled_forward(self, month: Month) -> Holdings {
+// Opens the next month, in which each envelope starts with its leftover.
+pub fn Holdings.rolled_forward(self) -> Holdings {
   claim result.reserve == @reserve and result.worth() == @worth() and result.is_untouched()
-  claim is_rolled_forward(@pots, result.pots, month)
+  claim is_rolled_forward(@pots, result.pots)
 
-  Holdings { reserve: @reserve, pots: @pots.map(pot => pot.rolled_forward(month)) }
+  Holdings { reserve: @reserve, pots: @pots.map(pot => pot.rolled_forward()) }
 }
 
-pub spec fn is_rolled_forward(before: [Pot], after: [Pot], month: Month) -> Bool {
+pub spec fn is_rolled_forward(before: [Pot], after: [Pot]) -> Bool {
   after.size == before.size and every at, pot in after {
     pot.envelope == before[at].envelope
       and pot.opening == before[at].balance
       and pot.balance == pot.opening
-      and pot.paid_early == before[at].paid_toward_bill(month)
+      and pot.is_paid_as_after(before[at])
   }
 }
 
@@ -422,6 +427,8 @@ pub fn Holdings.arranged(self, ranked: [Envelope]) -> Holdings {
   claim every at, pot in result.pots { pot.envelope == ranked[at] }
 
   claim is_rearranged(@pots, result.pots)
+  claim if @is_covered() { result.is_covered() }
+  claim if @has_paid_nothing() { result.has_paid_nothing() }
   claim if @pots.size > 0 and ranked.size > 0 and @pots[0].envelope.id == ranked[0].id {
     result.pots[0].opening == @pots[0].balance
   }
@@ -461,8 +468,7 @@ spec fn is_rearranged(before: [Pot], after: [Pot]) -> Bool {
       every was in before {
         every pot in after {
           if pot.envelope.id == was.envelope.id {
-            pot.balance == was.balance
-              and pot.paid_early == if is_same_bill(was, pot) { was.paid_early } else { 0 }
+            pot.balance == was.balance and pot.paid_in_last == was.paid_in_last
           }
         }
       }
@@ -470,23 +476,19 @@ spec fn is_rearranged(before: [Pot], after: [Pot]) -> Bool {
 }
 
 spec fn is_known_or_empty(pot: Pot, earlier: [Pot]) -> Bool {
-  (pot.opening == 0 and pot.paid_early == 0)
+  (pot.opening == 0 and pot.paid_in_last == envelopes.nothing_paid)
     or any was in earlier { was.envelope.id == pot.envelope.id }
 }
 
-spec fn is_same_bill(a: Pot, b: Pot) -> Bool { a.envelope.goal.due() == b.envelope.goal.due() }
-
 // Each envelope opens with what it had left in the month before, and a new one opens empty.
-// Spending only goes on counting toward a bill while that's due in the same month.
+// What it has paid as a bill goes with it, whatever its goal has become.
 pub spec fn Statement.follows(self, earlier: Statement) -> Bool {
   (before, after) = (earlier.closing.pots, @closing.pots)
   if have_distinct_ids(before) and have_distinct_ids(after) {
     every pot in after {
       is_known_or_empty(pot, before) and every was in before {
         if was.envelope.id == pot.envelope.id {
-          pot.opening == was.balance
-            and pot.paid_early
-              == if is_same_bill(was, pot) { was.paid_toward_bill(earlier.sheet.month) } else { 0 }
+          pot.opening == was.balance and pot.is_paid_as_after(was)
         }
       }
     }
@@ -497,18 +499,18 @@ pub spec fn Statement.follows(self, earlier: Statement) -> Bool {
 
 // Rolling forward and then rearranging is all that happens between two months.
 pub proof fn carries_over(earlier: Statement, carried: [Pot], opening: [Pot], later: Statement) {
-  require is_rolled_forward(earlier.closing.pots, carried, earlier.sheet.month)
+  require is_rolled_forward(earlier.closing.pots, carried)
   require is_rearranged(carried, opening)
   require later.closing.pots.size == opening.size and every at, pot in later.closing.pots {
     pot.envelope == opening[at].envelope
       and pot.opening == opening[at].opening
-      and pot.paid_early == opening[at].paid_early
+      and pot.paid_in_last == opening[at].paid_in_last
   }
 
   claim later.follows(earlier)
 }
 
-spec fn have_distinct_ids(pots: [Pot]) -> Bool {
+pub spec fn have_distinct_ids(pots: [Pot]) -> Bool {
   every a in 0..pots.size {
     every b in 0..pots.size { a == b or pots[a].envelope.id != pots[b].envelope.id }
   }

@@ -34,7 +34,7 @@ test "a tax bill that's more than was put by overdraws the reserve, and leaves t
   statement = settle(holding(1200), sheet(400, 1500, spent: [(envelopes.tax.id, 1000)]))
   expect figures(statement.closing) == [-300, 0, 900, 0, 0]
 
-  next = settle(statement.closing.rolled_forward(january), sheet(800, 1500))
+  next = settle(statement.closing.rolled_forward(), sheet(800, 1500))
   expect next.pay == 300
   expect figures(next.closing) == [0, 200, 1200, 0, 0]
 }
@@ -42,7 +42,7 @@ test "a tax bill that's more than was put by overdraws the reserve, and leaves t
 test "balances follow their envelopes, and a removed one's goes to the reserve" {
   closing = settle(holding(2000), sheet(0, 1600)).closing
   books = Envelope { id: 4, name: "Books", goal: :monthly(10) }
-  next = closing.rolled_forward(january).arranged([envelopes.tax, books, food, envelopes.spare])
+  next = closing.rolled_forward().arranged([envelopes.tax, books, food, envelopes.spare])
   expect figures(next) == [1300, 0, 0, 300, 400]
 }
 

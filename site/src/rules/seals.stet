@@ -48,7 +48,7 @@ pub fn keep(edit books: Books, before: Books, now: Month) {
 
     statement = ledger.settle(opening, books.sheet_as_of(month, now))
     prove books.settles_to(month, now, carried, statement)
-    carried = statement.closing.rolled_forward(month)
+    carried = statement.closing.rolled_forward()
     statements.push(statement)
   }
 

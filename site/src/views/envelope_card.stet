@@ -90,7 +90,7 @@ fn kind_of(envelope: Envelope) -> Literal {
 // A yearly envelope fills toward its bill, and any other empties as the month goes on.
 fn percent_full(pot: Pot) -> Int {
   full = if pot.envelope.goal is :yearly(bill, _) {
-    bill - pot.paid_early
+    bill - pot.paid_early(state.now)
   } else {
     pot.opening + pot.added + max(0, pot.transferred)
   }
