@@ -110,9 +110,7 @@ proof fn matches_books(books: Books, next_id: Int, month: Month, statement: Stat
   require books.has_sound_ids(next_id) and books.is_kept_in(month, statement)
   claim are_as_booked(books, month, statement.closing.pots)
 
-  (pots, own) = (statement.closing.pots, books.rules_in(month).envelopes)
-  prove every at in 1..pots.size - 1 { pots[at].envelope == own[at - 1] }
-  prove ledger.have_distinct_ids(pots)
+  prove ledger.have_distinct_ids(statement.closing.pots)
 }
 
 proof fn carries_on(books: Books, month: Month, before: [Pot], pot: Pot) {
