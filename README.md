@@ -47,7 +47,7 @@ The rules are in site/src/rules/, which has no vars or views. These are proved f
 | Each envelope opens a month with what it had left, even if it was reordered or edited, and a new one opens empty. | ledger, books |
 | She gets her whole pay, or else all that the reserve has before the month's moves and overspending. Each envelope asks for its usual amount or the one typed for that month, and none gets any until those above it have all they asked for. | ledger, books |
 | In each month so far, a yearly bill asks for what's missing, spread over the months until it's due. What she spent from it in the five months before then counts toward it, whichever month it was due in at the time. Earlier spending doesn't, and nor does spending from when it was a monthly envelope. A refund lowers what has been paid, but not below zero. | bills, envelopes, ledger, books |
-| Once a bill is paid in full in those five months, it asks for nothing and takes none of her pay, from the next month until its own is over. The exceptions are a month for which she has typed an amount, and the months after a refund. | bills |
+| If what she had paid in those five months before a month so far began, less refunds, comes to the whole bill, it asks for nothing in that month and takes none of her pay, unless she has typed an amount for it. | bills |
 | The forecast's income for a month is what has come plus what's still expected in it, and nothing that's late. A late payment that she marks as arrived, or postpones, is counted once. | outlook, budget |
 | When she raises a Received cell, she's offered that client's late payments from other months, oldest first. If the cell now has more than was expected, she's also offered those that aren't late yet. | payments |
 | Choosing a payment moves it to Expected in the month that she typed in, up to the amount that she added, so it's counted once. Nothing else changes, including today's figures. | payments |
@@ -62,7 +62,7 @@ The rules are in site/src/rules/, which has no vars or views. These are proved f
 Where the proofs stop:
 
 - The rules are about the books as they stand. Correcting income, lowering the tax rate or deleting a move works the balances out again, and can lower Tax or a protected envelope.
-- The rules for an envelope's spending, moves and leftover suppose that no two envelopes have the same id. Today's tax figure supposes that only one is for tax. It's proved that any other budget is refused on loading, and that adding, editing, reordering or removing an envelope keeps both true. That the sample and a new budget start out so, and that nothing else disturbs it, is only tested.
+- The rules for an envelope's spending, moves, leftover and bill suppose that no two envelopes have the same id. Today's tax figure supposes that only one is for tax. It's proved that any other budget is refused on loading, and that adding, editing, reordering or removing an envelope keeps both true. That the sample and a new budget start out so, and that nothing else disturbs it, is only tested.
 - For Spending money, what typing in its Spent cell comes to, and when that's refused, are only tested. So are finding the entry that she's changing, which of its fields are saved, and that a change isn't refused without cause.
 - That a move leaves what each envelope was filled with is only tested. So is that one from a protected envelope isn't refused without cause, and that a preview is only found out of date when it is.
 - The forecast is proved to expect no more than a month's own money or a whole bill, however much is refunded. Just what it expects is only tested, and so is that a paid bill asks for nothing and isn't paid again in the months to come.
@@ -75,14 +75,15 @@ Where the proofs stop:
 
 The rest is only tested:
 
-- **Against a plain model** that moves one cent at a time, on generated histories with yearly bills, amounts typed for one month, purchases and refunds that are recorded, changed and deleted, moves that are made, refused and deleted, bank balances and corrections to past months. It compares every month's balances, list of entries and unexplained money, today's figures, the next six months' forecast, the steady pay, the first month that a planned or tried pay can't fill, the money that's said to be missing and the preview of a new entry or a move. This covers adding, changing, ranking and removing envelopes, and what the forecast expects her to spend. Each history must also load again once it's saved. The model has one client, and only moves a payment when she says which one she typed.
+- **Against a plain model** that moves one cent at a time, on generated histories with yearly bills whose months change, amounts typed for one month, purchases and refunds that are recorded, changed and deleted, moves that are made, refused and deleted, bank balances and corrections to past months. It compares every month's balances, list of entries and unexplained money, today's figures, the next six months' forecast, the steady pay, the first month that a planned or tried pay can't fill, the money that's said to be missing and the preview of a new entry or a move. This covers adding, changing, ranking and removing envelopes, and what the forecast expects her to spend. Each history must also load again once it's saved. The model has one client, and only moves a payment when she says which one she typed.
 - **By examples:** the list of awaited payments, the two "if" figures, the other warnings, reading typed amounts, a clock that has gone back, and refusing other damage to a backup.
-- **By page tests:** the figures, grids, lists and chart that the page shows, the preview of a changed entry, a refused paste, a budget that was saved before there were entries, ten years of 100 entries or 30 moves a month, and its dialogs, dragging, copying, undo, the keys in the chart, two open tabs, the turn of a month, a wrong date and a phone's screen.
+- **By page tests:** the figures, grids, lists and chart that the page shows, the preview of a changed entry, a refused paste, a budget that was saved before there were entries, ten years of 100 entries or 30 moves a month, and its dialogs, dragging, copying, undo, the keys in the chart, two open tabs, the turn of a month, a wrong date and a phone's screen. That an amount is saved in the cell that she gave it for, or she's told that it wasn't, is only tested in this way. Those tests tap and scroll on every line of each grid, paste rows and columns into open cells and into every form, move or hide the grid under an open cell, and make changes while storage is full.
+- **By hand, once:** several cells that are dropped into a field, or put there as a phone's keyboard does. The phone in every test is Chromium's emulation.
 
 ## Decisions
 
-- **The steady pay begins next month.** It rests on expected income, so taking it mustn't change what's in the envelopes today. This month's pay can be typed in the grid, or in Settings, which shows this month's usual pay and sets every later one with it. It's only drawn as far as real money allows, but it's drawn before the month's moves, so raising it after a move out of the reserve can overdraw that. Clearing it goes back to this month's usual pay, and not to the new one.
-- **"Never empties her reserve"** means that no month ends below a cushion that she chooses, which may be zero. With no cushion, the steady pay may leave the reserve at exactly zero. Days within a month aren't modeled, so the cushion has to cover a payment that comes after the rent is due.
+- **The steady pay begins next month.** It rests on expected income, so taking it mustn't change what's in the envelopes today. This month's pay can be typed in the grid, or in Settings, which shows this month's usual pay and sets every later one with it. It's only drawn as far as real money allows, but it's drawn before the month's moves, so raising it after a move out of the reserve can overdraw that, and a move into the reserve doesn't top up a pay that's short. Clearing it goes back to this month's usual pay, and not to the new one.
+- **"Never empties her reserve"** means that no month from the next one on ends below a cushion that she chooses, which may be zero. This month may end below it with no warning, even while the page says that the reserve never falls that low. With no cushion, the steady pay may leave the reserve at exactly zero. Days within a month aren't modeled, so the cushion has to cover a payment that comes after the rent is due.
 - **The steady pay only looks at the reserve,** so it may be less than her envelopes ask for. The page then names the first such month of her plan, and the amount. It does so for the steady pay, or the one that she's trying instead, and warns of it on both screens for the pay that she has planned.
 - **It looks 1 to 12 months ahead,** and says so when the last of them is the limit.
 - **What a client pays counts against what was expected from them that month,** unless she says that it was another month's payment. Whatever is missing when the month ends is late, and isn't counted on until it arrives or she moves it.
@@ -99,19 +100,25 @@ The rest is only tested:
 - **"Not itemized" is never below zero,** so a Spent cell refuses less than its other entries come to, along with the rest of a paste. Clearing the cell removes only that entry, while typing 0 asks for a total of 0. In the list it can be changed like any other. Moved to another envelope, it joins that one's "Not itemized". It needs a date to have a note or be a refund, and is then an ordinary entry.
 - **A refund** isn't income and isn't taxed. It lowers its month's spending, even below zero, and what has been paid toward a yearly bill, but not below zero. The forecast doesn't expect her to spend what a month's refunds exceed its purchases by. The exception is an early payment of a bill that's refunded in the month when the bill is due, since she then owes that part again.
 - **A move** belongs to the month that it's made in, and isn't income, pay or spending. It's refused if it's for nothing, names one place twice, or is more than its source holds today. If a correction or a deleted move leaves the source with less, the move stands, and an envelope is then overspent or the reserve goes below zero. The forecast expects the same spending, as far as each envelope's money goes. An envelope with a move this month or later can't be removed. Once the month is over a move can't be deleted, though Undo still takes back her last changes.
-- **Money can be moved into Tax, but not out of it.** The ticket for moves allows any envelope, but the rule that only her payments of tax lower it comes first.
-- **Money can be moved out of a protected envelope, unless it would cover overspending,** which such an envelope never does. So the move is refused if any of it would go to an overspent envelope, directly or through another, or to an overdrawn reserve. She can unseal it first. Once it's moved the money is the other envelope's, so later overspending can reach it there, and sealing the source doesn't bring it back.
+- **Money can be moved into Tax, but not out of it.** The ticket for moves allows any envelope, but the rule that only her payments of tax lower it comes first. So once its month is over, a mistaken move into Tax can't be deleted or moved back.
+- **Money can be moved out of a protected envelope, unless it would cover overspending,** which such an envelope never does. So the move is refused if any of it would go to an overspent envelope, directly or through another, or to an overdrawn reserve. She can unseal it first. Once it's moved the money is the other envelope's, so later overspending can reach it there, and sealing the source doesn't bring it back. A second move can also take it on from there to an envelope that's already overspent.
 - **A move is only made as it was previewed.** If another tab or the turn of the month has changed those figures unseen, nothing is moved, and she's shown the new ones.
 - **The bank's balance stands,** and the difference is worked out afresh after every change. So a correction to a checked month, or to an earlier one or the starting money, changes what's unexplained and not how much she has today. Unexplained money is in no Spent cell.
 - **Tax** is a whole percentage, rounded up to the cent in each month. The forecast doesn't guess when it's paid.
 - **While a change isn't saved,** as when the browser's storage is full, a warning stays at the top of both screens. The page and its backup still have the change, and the next save that works includes it. If another tab has saved meanwhile, this one never saves over that, so the warning stays until she reloads, and only a backup keeps her changes.
 - **Each form saves only the fields that she edited,** so it keeps what another tab has changed meanwhile.
-- **If the clock goes back, the page goes back too.** What she recorded in the later month is left out of her money until that month comes again. Changes that she made to its rules wait for it too, including a seal. A bank balance waits until its month is over again.
+- **If the clock goes back, the page goes back too.** What she recorded in the later month is left out of her money and her lists until that month comes again, and nothing says so. Changes that she made to its rules wait for it too, including a seal. A bank balance waits until its month is over again.
 
 ## Limits
 
-- **Lowering a Received cell, or pasting several, asks nothing.** If that money was another month's payment, she has to correct Expected herself, or it's counted twice.
-- **The budget is in the browser's ordinary storage.** A browser that's killed can lose a minute of changes. A budget that can't be read is kept under "budget.unread" once she changes the sample, and the page has no way to download that.
+- **Lowering a Received cell, or pasting several, asks nothing.** If that money was another month's payment, she has to correct Expected herself, or it's counted twice. Nor does putting a Received cell back return a payment that she had named to its own month, so the steady pay counts on it too soon until she corrects Expected.
+- **Two payments that come as one can be counted twice.** She can only name one, so the other is still waited for, and **It arrived** would add it again. She has to correct Expected instead.
+- **Itemizing a total counts it twice.** A new entry adds to its month's "Not itemized" spending, and **Spend** doesn't mention that. She has to type the total in its Spent cell again.
+- **Clearing an earlier month's cell and typing it again can change her balances.** If a sealed envelope had covered that spending, it gets its money back when the cell is cleared, and the seal then spares it. Undo puts things back as they were.
+- **A pasted date is read as a sum,** so `2027-03-01` in a cell is 2,023.
+- **A cell opens with the caret after its figure,** so one amount that's typed or pasted there is added to those digits unless she deletes them first.
+- **Undo is all that brings back a budget that she has replaced,** unless she has a backup, and any change in another tab empties it.
+- **The budget is in the browser's ordinary storage.** A browser that's killed can lose a minute of changes. A budget that can't be read is kept under "budget.unread" once she changes the sample, and the page has no way to download that. The notice that it couldn't be read goes at that first change too.
 - **The browser gives it about 5 MB.** Ten years of 100 entries a month, with notes of 30 letters, take 1.2 MB. A build from before there were entries would drop them, and the bank's balances. One from before there were moves would drop those.
 - **The "Filled" grid isn't quite a spreadsheet.** A cell that came up short is copied as what it asked for, and not what it got. Typing or pasting the figure that a cell already has doesn't fix it at that, since Stet's grid reports no change. So pasting 0, 150, 150 over a bill's 150, 150, 150 gives 0, 225, 225.
 - A budget begins in the month that it's started. A device's date before April 2000 or after 2999 is taken as the nearer of those. An amount can be up to 99,999,999.99.

@@ -154,6 +154,7 @@ pub fn Pot.usual_want(self, month: Month) -> Int {
 }
 
 // A bill asks for the least that would meet it, if it got as much in each month until it's due.
+// Those months and the ones whose payments count are six in all, counting its own.
 pub spec fn Pot.is_usual_want(self, want: Int, month: Month) -> Bool {
   match @envelope.goal {
     :monthly(amount) => want == amount
