@@ -117,6 +117,7 @@ The rest is only tested:
 - **Clearing an earlier month's cell and typing it again can change her balances.** If a sealed envelope had covered that spending, it gets its money back when the cell is cleared, and the seal then spares it. Undo puts things back as they were.
 - **A pasted date is read as a sum,** so `2027-03-01` in a cell is 2,023.
 - **A cell opens with the caret after its figure,** so one amount that's typed or pasted there is added to those digits unless she deletes them first.
+- **In a grid that's far taller than the screen,** a tap may scroll it and only choose the cell, so that it takes a second tap to open. Any amount that she was typing is kept.
 - **Undo is all that brings back a budget that she has replaced,** unless she has a backup, and any change in another tab empties it.
 - **The budget is in the browser's ordinary storage.** A browser that's killed can lose a minute of changes. A budget that can't be read is kept under "budget.unread" once she changes the sample, and the page has no way to download that. The notice that it couldn't be read goes at that first change too.
 - **The browser gives it about 5 MB.** Ten years of 100 entries a month, with notes of 30 letters, take 1.2 MB. A build from before there were entries would drop them, and the bank's balances. One from before there were moves would drop those.
