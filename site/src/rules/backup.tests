@@ -5,6 +5,24 @@ const whole = sample.of(months.of(2027, 3))
 
 test "a backup reads back as it was" { expect read(json.encode(whole)) == whole }
 
+// This has every field that's saved. Budgets that are in use are written with these names.
+const with_every_field = `{"books":{"start":24325,"opening_reserve":500000,"opening_tax":7000,`
+  + `"rules":{"pay":200000,"tax_rate":25,"envelopes":[`
+  + `{"id":3,"name":"Food","goal":{"monthly":40000},"is_protected":false},`
+  + `{"id":4,"name":"Insurance","goal":{"yearly":[60000,5]},"is_protected":true}]},`
+  + `"entries":[[24325,{"received":[[2,400000]],`
+  + `"items":[{"id":5,"envelope":3,"day":9,"amount":-1250,"note":"Jars"}],`
+  + `"spent":[[3,37025]],"wanted":[[3,45000]],"pay":190000,`
+  + `"transfers":[{"id":6,"from":3,"to":1,"amount":500},{"id":7,"to":3,"amount":900}],`
+  + `"bank":860000,"rules":{"pay":180000,"tax_rate":20,"envelopes":[`
+  + `{"id":3,"name":"Food","goal":{"monthly":35000},"is_protected":false}]},"limits":[[3,0]]}]]},`
+  + `"clients":[{"id":2,"name":"Harbor","is_former":false}],"expected":[[[24325,2],440000]],`
+  + `"cushion":50000,"horizon":4,"currency":"eur","next_id":8,"is_sample":false}`
+
+test "every field of a saved budget is read, and is written back just as it was" {
+  expect read(with_every_field).map(it => json.encode(it)) == with_every_field
+}
+
 test "a damaged backup is refused" (damage: u8) {
   var damaged = whole
   match damage % 6 {
