@@ -46,6 +46,16 @@ test "a change can be undone and redone, by button or by key" {
   expect steady_pay(tab) == "$2,650.00"
 }
 
+test "Ctrl+Y brings back a change that Ctrl+Z has undone" {
+  tab = open_with(small_budget())
+  type_in_cell(tab, 4, 3, "400")
+  expect steady_pay(tab) == "$2,650.00"
+  tab.press("ctrl+z")
+  expect steady_pay(tab) == "$2,500.00"
+  tab.press("ctrl+y")
+  expect steady_pay(tab) == "$2,650.00"
+}
+
 test "two tabs keep each other's changes, and neither can undo the other's" {
   first = open_with(small_budget())
   second = open_tab("/")

@@ -73,6 +73,17 @@ test "a balance may be below zero, is saved, and is one Undo" {
   expect tab.is_disabled("Save")
 }
 
+test "a blank balance can't be saved at first, and later clears the one that she gave" {
+  tab = open_envelopes(small_budget())
+  tab.click("Check February 2027")
+  expect tab.value("Bank balance") == "" and tab.is_disabled("Save")
+  tab.type("Bank balance", "7,149.75")
+  tab.click("Save")
+  expect todays_figures(tab).ends_with(" $7,949.75")
+  check(tab, "Change February 2027", "")
+  expect differences(tab) == ["Not checked"] and todays_figures(tab).ends_with(" $8,029.75")
+}
+
 test "each balance stands whatever else she changes, and a month can't have one until it's over"
     with Clock = FakeClock {
       ms: (time.parse("2027-03-31T23:00:00Z") else panic("it's a time")).ms(),

@@ -194,3 +194,12 @@ test "clearing a cell whose entries are all itemized leaves nothing to undo" {
   tab.press("delete")
   expect grid_lines(tab, 2)[3] == "Food 370.25 60.10" and tab.is_disabled("Undo")
 }
+
+test "Enter on an envelope's name opens its form, and on Tax's it opens nothing" {
+  tab = open_envelopes(small_budget())
+  tab.click(cell(1, 1))
+  for key in ["left", "enter"] { tab.press(key) }
+  expect tab.count(css("dialog")) == 0
+  for key in ["down", "down", "down", "enter"] { tab.press(key) }
+  expect tab.texts(css("dialog h2")) == ["Edit envelope"] and tab.value("Name") == "Food"
+}

@@ -1,6 +1,6 @@
 import test_tabs { css, wait }
 import ../helpers {
-  cards, food, grid_lines, having_spent, now, open_envelopes, small_budget, todays_figures,
+  cards, food, grid_lines, having_spent, now, open_envelopes, record, small_budget, todays_figures,
 }
 
 with test_tabs
@@ -69,4 +69,12 @@ test "sealing or dragging an envelope doesn't undo last month's raid on it" {
   tab.drag(css("[aria-label=Treats] h3"), css("[aria-label=Rent] h3"))
   wait(1s)
   expect tab.texts(css(".ranked h3"))[0] == "Treats" and grid_lines(tab, 1).sorted() == february
+}
+
+test "a bill that's partly paid fills toward what's still to pay" {
+  tab = open_envelopes(small_budget())
+  record(tab, "Insurance", "100", date: "2027-02-10")
+  expect cards(tab).contains("Insurance $200.00")
+  expect tab.attribute(css("[aria-label=Insurance] .level span"), "style") == "width: 40%;"
+  expect grid_lines(tab, 5)[4] == "Insurance 150 150 150 150 50"
 }

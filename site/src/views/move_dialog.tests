@@ -151,3 +151,27 @@ test "nothing is moved on a preview that's out of date, and she's shown the new 
   tab.click("Move it")
   expect cards(tab).ends_with("Treats $40.00 Spending money $389.75")
 }
+
+test "a move into Tax says that it can't be moved back, and lowers the steady pay" {
+  tab = open_envelopes(small_budget())
+  propose_move(tab, "80", "Reserve", "Tax")
+  expect tab.texts(css(".effects li"))
+    == ["Tax $1,200.00 → $1,280.00", "Reserve $4,600.00 → $4,520.00"]
+  expect tab.is_visible(
+    "Money can't be moved back out of Tax, but you can delete this move until the month ends."
+  )
+  for button in ["Move it", "Income and pay"] { tab.click(button) }
+  expect steady_pay(tab) == "$2,460.00"
+  expect tab.texts(css(".what-ifs dd")) == ["$1,640.00", "$1,005.00"]
+}
+
+test "a move's preview warns of protected money that isn't there, and still allows the move" {
+  tab = open_envelopes(small_budget())
+  record(tab, "Food", "5,929.75")
+  propose_move(tab, "100", "Rent", "Insurance")
+  expect tab.texts(css(".effects li"))
+    == ["Rent $1,000.00 → $900.00", "Insurance $300.00 → $400.00"]
+  expect tab.texts(css("dialog .alert"))
+    == ["$400.00 of your tax and protected money isn't there. None of it is tax."]
+  expect tab.is_enabled("Move it")
+}

@@ -114,6 +114,15 @@ test "pasting one cell asks" {
   expect offered(tab) == [february, june, "None of these"]
 }
 
+test "pasting one amount into an open cell asks which payment it was, once she presses Enter" {
+  tab = open_with(small_budget())
+  tab.double_click(cell(received, 2))
+  tab.press("ctrl+a")
+  tab.paste(css(".month-grid input"), "12800\r\n")
+  tab.press("enter")
+  expect offered(tab) == [february, june, "None of these"]
+}
+
 test "the amount is kept and Expected is left alone, if she chooses none or dismisses the question" {
   way = each("click", "escape", "enter", "reload")
   tab = open_with(small_budget())
