@@ -1,7 +1,7 @@
 import json
 import test_tabs { BrowserTab, css, open_blank_tab, open_tab, wait }
 import ./rules/books { Item }
-import ./rules/ledger { Transfer }
+import ./rules/ledger { Move }
 import ./helpers {
   cards, cell, entry_lines, food, harbor, move_money, now, open_envelopes, open_with, record,
   small_budget, steady_pay, todays_figures, type_in_cell,
@@ -212,8 +212,8 @@ test "ten years of 30 moves a month can be added to" {
   for month in now - 120..=now {
     if month < now - 1 { decade.set_received(month, harbor, 4000_00) }
     for _ in 0..30 {
-      move = Transfer { id: decade.new_id(), from: food, to: none, amount: 1_00 }
-      decade.books.edit_month(month).transfers.push(move)
+      move = Move { id: decade.new_id(), from: food, to: none, amount: 1_00 }
+      decade.books.edit_month(month).moves.push(move)
     }
   }
 

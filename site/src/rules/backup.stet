@@ -3,7 +3,7 @@ import json
 import ./books { Rules, are_told_apart }
 import ./budget { Budget }
 import ./envelopes
-import ./ledger { Transfer }
+import ./ledger { Move }
 import ./months { Month }
 
 // The books are worked out from their first month, so a wild one would take too long.
@@ -31,14 +31,14 @@ fn is_sound(found: Budget) -> Bool {
     )
     and are_issued(
       books.entries.values()
-        .flat_map(it => it.items.map(item => item.id) + it.transfers.map(move => move.id)),
+        .flat_map(it => it.items.map(item => item.id) + it.moves.map(move => move.id)),
       found.next_id,
     )
-    and books.entries.values().all(it => are_placed(it.transfers, it.rules else books.rules))
+    and books.entries.values().all(it => are_placed(it.moves, it.rules else books.rules))
 }
 
-fn are_placed(transfers: [Transfer], rules: Rules) -> Bool {
-  transfers.all(it => rules.has_place(it.from) and rules.has_place(it.to))
+fn are_placed(moves: [Move], rules: Rules) -> Bool {
+  moves.all(it => rules.has_place(it.from) and rules.has_place(it.to))
 }
 
 fn are_sound(rules: Rules, next_id: Int) -> Bool {

@@ -52,9 +52,9 @@ test "an envelope's id is refused if it's taken, or is one that a new envelope w
 test "a budget may begin in any month from 2000 to 2999" {
   (first, last) = (months.of(2000, 1), months.of(2999, 12))
   for start in [first - 1, first, last, last + 1] {
-    var moved = whole
-    moved.books.start = start
-    expect (read(json.encode(moved)) is not none) == (first <= start <= last)
+    var changed = whole
+    changed.books.start = start
+    expect (read(json.encode(changed)) is not none) == (first <= start <= last)
   }
 }
 
@@ -85,9 +85,7 @@ fn written(id: Int, from: Int, to: Int, amount: Int) -> Text {
 test "a move is refused if it's from Tax, for nothing, to its own source or to no envelope, or its id is wrong" {
   (id, rent) = (whole.next_id, whole.books.rules.envelopes[0].id)
   var moved = Budget { ..whole, next_id: id + 1 }
-  moved.books.edit_month(whole.books.start).transfers = [
-    Transfer { id, from: rent, to: 1, amount: 5 },
-  ]
+  moved.books.edit_month(whole.books.start).moves = [Move { id, from: rent, to: 1, amount: 5 }]
   (text, sound) = (json.encode(moved), written(id, rent, 1, 5))
   expect read(text) == moved and text.contains(sound)
 

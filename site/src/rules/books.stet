@@ -3,7 +3,7 @@
 import json { Json }
 import ./budget { Refusal }
 import ./envelopes { Envelope, Pot }
-import ./ledger { Holdings, Place, Sheet, Statement, Transfer }
+import ./ledger { Holdings, Place, Sheet, Statement, Move }
 import ./money { Cents, Percent, Signed }
 import ./months { Day, Month }
 import ./overspending { Limits }
@@ -31,7 +31,7 @@ pub data Entries {
   wanted: Map<Int, Cents> = Map(),
   pay: Cents? = none,
   // Her moves, in the order that she made them.
-  transfers: List<Transfer> = [],
+  moves: List<Move> = [],
   // What she had at its end, in all her accounts less card debts.
   bank: Signed? = none,
   // The month's own rules, if others have been set for the months after it.
@@ -41,7 +41,10 @@ pub data Entries {
 }
 
 // All spending was like that once.
-pub Entries is Json { unitemized as "spent" }
+pub Entries is Json {
+  unitemized as "spent"
+  moves as "transfers"
+}
 
 // An envelope's purchases less its refunds.
 pub spec fn Entries.spent_from(self, id: Int) -> Int {
@@ -97,8 +100,8 @@ pub fn Entries.has_any_for(self, id: Int) -> Bool {
   (@unitemized.get(id) else 0) > 0 or @items.any(it => it.envelope == id)
 }
 
-pub fn Entries.has_transfer_for(self, id: Int) -> Bool {
-  @transfers.any(it => it.from == id or it.to == id)
+pub fn Entries.has_move_for(self, id: Int) -> Bool {
+  @moves.any(it => it.from == id or it.to == id)
 }
 
 pub data Books {
@@ -174,7 +177,7 @@ pub fn Books.has_past_of(self, end: Month, other: Books) -> Bool {
       and are_identical(ours.wanted, theirs.wanted)
       and are_identical(ours.limits, theirs.limits)
       and ours.pay == theirs.pay
-      and ours.transfers == theirs.transfers
+      and ours.moves == theirs.moves
       and ours.bank == theirs.bank
       and @rules_in(month) == other.rules_in(month)
     if not is_same { return false }
@@ -258,7 +261,7 @@ pub fn Books.sheet(self, month: Month) -> Sheet {
     tax_rate: rules.tax_rate,
     pay: entries.pay else rules.pay,
     wanted: entries.wanted,
-    transfers: entries.transfers,
+    moves: entries.moves,
     spent: entries.spent(),
     limits: entries.limits,
   }
@@ -290,7 +293,7 @@ pub spec fn Books.tax_money(self, last: Int) -> Int {
     some(entries) => {
       rate = (entries.rules else @rules).tax_rate
       (entries.received.values().sum() * rate + 99) / 100
-        + entries.transfers.sum(it => if it.to == envelopes.tax.id { it.amount } else { 0 })
+        + entries.moves.sum(it => if it.to == envelopes.tax.id { it.amount } else { 0 })
         - entries.spent_from(envelopes.tax.id)
     }
     none => 0
@@ -359,7 +362,7 @@ pub fn Books.accounts(self, now: Month) -> Accounts {
     every pot in statement.closing.pots {
       own = @entries_in(@start + at).spent_from(pot.envelope.id)
       if pot.envelope.is_protected {
-        pot.balance >= pot.opening + pot.added + pot.transferred - max(0, own)
+        pot.balance >= pot.opening + pot.added + pot.net_moves - max(0, own)
       }
     }
   }
@@ -420,12 +423,12 @@ pub spec fn Books.is_kept_in(self, month: Month, statement: Statement) -> Bool {
     and sheet.tax_rate == @rules_in(month).tax_rate
     and sheet.pay == @pay_in(month)
     and identical(sheet.wanted, @entries_in(month).wanted)
-    and sheet.transfers == @entries_in(month).transfers
+    and sheet.moves == @entries_in(month).moves
     and @entries_in(month).add_up_to(sheet.spent)
     and identical(sheet.limits, @entries_in(month).limits)
     and statement.is_paid_from_reserve()
     and statement.is_filled_in_order()
-    and statement.is_transferred_as_recorded()
+    and statement.is_moved_as_recorded()
     and statement.is_spent_as_recorded()
     and statement.is_covered_fairly()
     and statement.is_squared_with_bank()

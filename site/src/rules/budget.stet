@@ -132,14 +132,14 @@ pub fn Budget.awaited(self, now: Month) -> List<Awaited> {
   found
 }
 
-// Moves whatever is still expected from a client in the month `from` to the month `to`.
+// Puts off whatever is still expected from a client in the month `from` to the month `to`.
 pub fn Budget.postpone(edit self, client: Int, from: Month, to: Month) {
-  spec moved = (old self).still_expected(from, client)
+  spec postponed = (old self).still_expected(from, client)
   claim identical(@books, old @books)
   claim if fails { identical(self, old self) }
   claim if succeeds and from != to {
     @still_expected(from, client) == 0
-      and @still_expected(to, client) == (old self).still_expected(to, client) + moved
+      and @still_expected(to, client) == (old self).still_expected(to, client) + postponed
   }
 
   amount = @still_expected(from, client)

@@ -61,12 +61,12 @@ fn spent_cell(pot: Pot, statement: Statement, now: Month) -> Cell {
     amount: pot.spent,
     entered: if has_entries { pot.spent } else { none },
     can_edit: true,
-    mark: if pot.moved > 0 { :over } else { none },
+    mark: if pot.net_raids > 0 { :over } else { none },
   }
 }
 
 fn left_cell(pot: Pot) -> Cell {
-  Cell { amount: pot.balance, mark: if pot.moved < 0 { :raided } else { none } }
+  Cell { amount: pot.balance, mark: if pot.net_raids < 0 { :raided } else { none } }
 }
 
 fn short_if(is_short: Bool) -> Mark? {

@@ -38,13 +38,13 @@ pub type Pot {
   pub wanted: Int = 0,
   pub readonly added: Int = 0,
   // What she moved into it herself, less what she moved out.
-  pub readonly transferred: Int = 0,
+  pub readonly net_moves: Int = 0,
   // Its purchases less its refunds, and how far the refunds exceeded the purchases. Those are kept
   // apart because a forecast adds to `spent`.
   pub readonly spent: Int = 0,
   pub readonly refunded: Int = 0,
   // What came in to cover its overspending, or below zero, what was taken to cover another's.
-  pub readonly moved: Int = 0,
+  pub readonly net_raids: Int = 0,
   // What it gave for money that the bank didn't have.
   pub readonly missing: Int = 0,
   pub readonly balance: Int,
@@ -52,10 +52,10 @@ pub type Pot {
   // the month that it's due in.
   pub readonly paid_in_last: Payments = nothing_paid,
 }
-  claim @balance == @opening + @added + @transferred - @spent + @moved - @missing and @added >= 0
+  claim @balance == @opening + @added + @net_moves - @spent + @net_raids - @missing and @added >= 0
   claim @refunded >= 0 and @spent + @refunded >= 0
   // No code anywhere can raid tax or a protected envelope.
-  claim if @envelope.is_protected or @envelope.goal is :tax { @moved >= 0 and @missing == 0 }
+  claim if @envelope.is_protected or @envelope.goal is :tax { @net_raids >= 0 and @missing == 0 }
 
 pub fn Pot.new(envelope: Envelope, opening: Int, paid_in_last: Payments = nothing_paid) -> Pot {
   Pot { envelope, opening, balance: opening, paid_in_last }
@@ -68,8 +68,8 @@ pub fn Pot.add(edit self, amount: Int) {
   @balance += amount
 }
 
-pub fn Pot.transfer(edit self, amount: Int) {
-  @transferred += amount
+pub fn Pot.add_move(edit self, amount: Int) {
+  @net_moves += amount
   @balance += amount
 }
 
@@ -79,10 +79,10 @@ pub fn Pot.spend(edit self, amount: Int) {
   @balance -= amount
 }
 
-pub fn Pot.move(edit self, amount: Int) {
+pub fn Pot.add_raid(edit self, amount: Int) {
   proved require amount >= 0 or @envelope.can_be_raided()
 
-  @moved += amount
+  @net_raids += amount
   @balance += amount
 }
 
@@ -94,12 +94,12 @@ pub fn Pot.give_up(edit self, amount: Int) -> Int {
   given
 }
 
-pub spec fn Pot.differs_only_by_moves(self, other: Pot) -> Bool {
-  self == Pot { ..other, moved: @moved, balance: @balance }
+pub spec fn Pot.differs_only_by_raids(self, other: Pot) -> Bool {
+  self == Pot { ..other, net_raids: @net_raids, balance: @balance }
 }
 
-pub spec fn Pot.differs_only_by_transfers(self, other: Pot) -> Bool {
-  self == Pot { ..other, transferred: @transferred, balance: @balance }
+pub spec fn Pot.differs_only_by_moves(self, other: Pot) -> Bool {
+  self == Pot { ..other, net_moves: @net_moves, balance: @balance }
 }
 
 // Only what it spends as a bill counts, and a refund doesn't take what has been paid below zero.

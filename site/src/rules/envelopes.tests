@@ -53,8 +53,8 @@ test "January's payment counts after a change of name, or to a month up to five 
   pot = having_paid(10_00, 0)
   expect pot.relabeled(Envelope { ..insurance, name: "Cover" }).paid_early(january + 1) == 10_00
   for due in 1..=12 {
-    moved = pot.relabeled(Envelope { ..insurance, goal: :yearly(100_00, due) })
-    expect moved.paid_early(january + 1) == if 2 <= due <= 6 { 10_00 } else { 0 }
+    changed = pot.relabeled(Envelope { ..insurance, goal: :yearly(100_00, due) })
+    expect changed.paid_early(january + 1) == if 2 <= due <= 6 { 10_00 } else { 0 }
   }
 }
 

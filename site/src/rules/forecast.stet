@@ -22,7 +22,7 @@ pub fn spend_as_planned(edit statement: Statement) {
 pub fn run(take start: Holdings, sheets: [Sheet]) -> List<Statement> {
   require start.pots.size >= 2 and start.is_covered()
   require sheets.all(
-    sheet => sheet.spent.is_empty() and sheet.transfers.is_empty() and sheet.bank is none
+    sheet => sheet.spent.is_empty() and sheet.moves.is_empty() and sheet.bank is none
   )
   claim is_forecast(result, start.reserve, sheets)
   claim every at, statement in result { identical(statement.sheet, sheets[at]) }

@@ -37,7 +37,7 @@ pub fn Holdings.envelope_at(self, place: Place) -> Envelope? {
 // Nothing has gone into or out of any pot yet, as at the start of a month.
 pub spec fn Holdings.is_untouched(self) -> Bool {
   every pot in @pots {
-    pot.added == 0 and pot.transferred == 0 and pot.spent == 0 and pot.moved == 0
+    pot.added == 0 and pot.net_moves == 0 and pot.spent == 0 and pot.net_raids == 0
   }
 }
 
@@ -49,14 +49,14 @@ pub spec fn Holdings.has_paid_nothing(self) -> Bool {
 // An envelope's id, or none for the reserve.
 pub type Place = Int?
 
-// What the page calls a move. In these rules, a pot's `moved` is about overspending.
+// Money that she herself takes from one place to another. What covers overspending is a `Raid`.
 // Only her payments of tax ever lower the tax envelope, so no move can come from it.
-pub data Transfer { key id: Int, from: Place, to: Place, amount: Cents }
+pub data Move { key id: Int, from: Place, to: Place, amount: Cents }
   where amount > 0 and from != to and from != envelopes.tax.id
 
 // What her moves bring to a place, less what they take from it.
-pub spec fn net_to(place: Place, transfers: [Transfer]) -> Int {
-  transfers.sum(it => if it.to == place {
+pub spec fn net_to(place: Place, moves: [Move]) -> Int {
+  moves.sum(it => if it.to == place {
     it.amount
   } else if it.from == place {
     -it.amount
@@ -73,7 +73,7 @@ pub data Sheet {
   tax_rate: Percent,
   pay: Cents,
   wanted: Map<Int, Cents> = Map(),
-  transfers: List<Transfer> = [],
+  moves: List<Move> = [],
   spent: Map<Int, Int> = Map(),
   limits: Limits = Map(),
   // What she really had at its end, if it's over and she has said.
@@ -118,7 +118,7 @@ pub spec fn Statement.is_paid_from_reserve(self) -> Bool {
   after_pay = @closing.reserve
     + overspending.from_reserve(@raids)
     - @reserve_share()
-    - net_to(none, @sheet.transfers)
+    - net_to(none, @sheet.moves)
   0 <= @pay <= @sheet.pay
     and (@pay == @sheet.pay or after_pay <= 0)
     and (@pay == 0 or after_pay >= 0)
@@ -148,13 +148,13 @@ spec fn asks_rightly(pot: Pot, sheet: Sheet) -> Bool {
 
 spec fn total_added(pots: [Pot]) -> Int { pots.sum(pot => pot.added) }
 
-// Once her own moves are made, money only moves by the raids that are listed, and only to bring an
-// overspent pot back to zero.
+// Once her own moves are made, money only changes pots by the raids that are listed, and only to
+// bring an overspent pot back to zero.
 pub spec fn Statement.is_covered_fairly(self) -> Bool {
   (every raid in @raids { overspending.is_fair(raid, @closing.pots, @sheet.limits) })
     and every at, pot in @closing.pots {
-      unaided = pot.opening + pot.added + pot.transferred - pot.spent
-      pot.moved == overspending.net(@raids, at)
+      unaided = pot.opening + pot.added + pot.net_moves - pot.spent
+      pot.net_raids == overspending.net(@raids, at)
         and 0 <= pot.balance <= pot.balance + pot.missing <= max(0, unaided)
     }
 }
@@ -186,11 +186,10 @@ pub proof fn spends_alike(one: Statement, other: Statement) {
 
 // Each pot gains or loses what her moves say of its envelope. The last has whatever the others and
 // the reserve don't.
-pub spec fn Statement.is_transferred_as_recorded(self) -> Bool {
+pub spec fn Statement.is_moved_as_recorded(self) -> Bool {
   pots = @closing.pots
-  total_transferred(pots) + net_to(none, @sheet.transfers) == 0 and every at in 0..pots.size - 1 {
-    pots[at].transferred == own_transfers(pots, at, @sheet.transfers)
-  }
+  total_net_moves(pots) + net_to(none, @sheet.moves) == 0
+    and every at in 0..pots.size - 1 { pots[at].net_moves == own_moves(pots, at, @sheet.moves) }
 }
 
 pub fn settle(opening: Holdings, sheet: Sheet) -> Statement {
@@ -213,12 +212,12 @@ pub fn settle(opening: Holdings, sheet: Sheet) -> Statement {
   // Only the last pot is ever charged for spending or a move that isn't its own.
   claim every at in 0..closing.pots.size - 1 {
     closing.pots[at].spent == opening.pots[at].spent + own_spending(closing.pots, at, sheet.spent)
-      and closing.pots[at].transferred
-        == opening.pots[at].transferred + own_transfers(closing.pots, at, sheet.transfers)
+      and closing.pots[at].net_moves
+        == opening.pots[at].net_moves + own_moves(closing.pots, at, sheet.moves)
   }
 
   claim if opening.is_untouched() { result.is_filled_in_order() }
-  claim if opening.is_untouched() { result.is_transferred_as_recorded() }
+  claim if opening.is_untouched() { result.is_moved_as_recorded() }
   claim if opening.is_untouched() { result.is_spent_as_recorded() }
   claim if opening.is_untouched() { result.is_covered_fairly() }
 
@@ -229,12 +228,12 @@ pub fn settle(opening: Holdings, sheet: Sheet) -> Statement {
   claim closing.reserve
     == before_pay
       - result.pay
-      + net_to(none, sheet.transfers)
+      + net_to(none, sheet.moves)
       - overspending.from_reserve(result.raids)
       + result.reserve_share()
   claim every raid in result.raids { overspending.is_fair(raid, closing.pots, sheet.limits) }
   claim if sheet.spent.is_empty()
-      and sheet.transfers.is_empty()
+      and sheet.moves.is_empty()
       and sheet.bank is none
       and opening.is_covered() {
     closing.reserve == before_pay - result.pay
@@ -248,7 +247,7 @@ pub fn settle(opening: Holdings, sheet: Sheet) -> Statement {
   pay = reserve.clamp(0, sheet.pay)
   reserve -= pay
   share_out(edit pots, pay, sheet)
-  transfer(edit pots, edit reserve, sheet.transfers)
+  make_moves(edit pots, edit reserve, sheet.moves)
 
   charge(edit pots, sheet.spent)
   raids = overspending.cover(edit pots, edit reserve, sheet.limits)
@@ -274,7 +273,7 @@ fn share_out(edit pots: List<Pot>, pay: Int, sheet: Sheet) {
   claim are_same_pots(old pots, pots) and pots[0] == (old pots)[0]
   claim every at, pot in pots { pot.balance >= (old pots)[at].balance }
   claim every at, pot in pots {
-    pot.spent == (old pots)[at].spent and pot.transferred == (old pots)[at].transferred
+    pot.spent == (old pots)[at].spent and pot.net_moves == (old pots)[at].net_moves
   }
 
   claim total_added(pots) == total_added(old pots) + pay
@@ -308,33 +307,32 @@ spec fn are_filled(before: [Pot], after: [Pot], end: Int) -> Bool {
 }
 
 // A move stands even if its source no longer has that much.
-fn transfer(edit pots: List<Pot>, edit reserve: Int, transfers: [Transfer]) {
+fn make_moves(edit pots: List<Pot>, edit reserve: Int, moves: [Move]) {
   require pots.size >= 1
-  claim reserve == old reserve + net_to(none, transfers)
+  claim reserve == old reserve + net_to(none, moves)
   claim total(pots) + reserve == total(old pots) + old reserve
-  claim total_transferred(pots) + reserve == total_transferred(old pots) + old reserve
+  claim total_net_moves(pots) + reserve == total_net_moves(old pots) + old reserve
   claim pots.size == (old pots).size
-    and every at, pot in pots { pot.differs_only_by_transfers((old pots)[at]) }
+    and every at, pot in pots { pot.differs_only_by_moves((old pots)[at]) }
   claim every at in 0..pots.size - 1 {
-    pots[at].transferred == (old pots)[at].transferred + own_transfers(old pots, at, transfers)
+    pots[at].net_moves == (old pots)[at].net_moves + own_moves(old pots, at, moves)
   }
 
-  claim if transfers.is_empty() { pots == old pots }
+  claim if moves.is_empty() { pots == old pots }
 
-  for done, it in transfers {
+  for done, it in moves {
     invariant every at in 0..pots.size - 1 {
-      pots[at].transferred
-        == (old pots)[at].transferred + own_transfers(old pots, at, transfers[..done])
+      pots[at].net_moves == (old pots)[at].net_moves + own_moves(old pots, at, moves[..done])
     }
 
     if it.from is some(id) {
-      pots[position(pots, id)].transfer(-it.amount)
+      pots[position(pots, id)].add_move(-it.amount)
     } else {
       reserve -= it.amount
     }
 
     if it.to is some(id) {
-      pots[position(pots, id)].transfer(it.amount)
+      pots[position(pots, id)].add_move(it.amount)
     } else {
       reserve += it.amount
     }
@@ -346,11 +344,11 @@ fn position(pots: [Pot], id: Int) -> Int {
   pots.find_where(pot => pot.envelope.id == id) else (pots.size - 1)
 }
 
-spec fn own_transfers(pots: [Pot], at: Int, transfers: [Transfer]) -> Int {
-  if is_first(pots, at) { net_to(pots[at].envelope.id, transfers) } else { 0 }
+spec fn own_moves(pots: [Pot], at: Int, moves: [Move]) -> Int {
+  if is_first(pots, at) { net_to(pots[at].envelope.id, moves) } else { 0 }
 }
 
-spec fn total_transferred(pots: [Pot]) -> Int { pots.sum(pot => pot.transferred) }
+spec fn total_net_moves(pots: [Pot]) -> Int { pots.sum(pot => pot.net_moves) }
 
 // What was spent from an envelope that has since been removed is charged to the last one.
 fn charge(edit pots: List<Pot>, spent: Map<Int, Int>) {
@@ -360,7 +358,7 @@ fn charge(edit pots: List<Pot>, spent: Map<Int, Int>) {
   claim every at, pot in pots {
     pot.added == (old pots)[at].added
       and pot.wanted == (old pots)[at].wanted
-      and pot.transferred == (old pots)[at].transferred
+      and pot.net_moves == (old pots)[at].net_moves
   }
 
   claim if spent.is_empty() { pots == old pots }
@@ -398,7 +396,7 @@ spec fn are_same_pots(before: [Pot], after: [Pot]) -> Bool {
     pot.envelope == before[at].envelope
       and pot.opening == before[at].opening
       and pot.paid_in_last == before[at].paid_in_last
-      and pot.moved == before[at].moved
+      and pot.net_raids == before[at].net_raids
   }
 }
 

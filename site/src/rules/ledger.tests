@@ -69,7 +69,7 @@ test "what the bank lacks comes from spending money once that has covered oversp
 }
 
 fn moving(from: Place, to: Place, amount: Cents, month: Sheet) -> Sheet {
-  Sheet { ..month, transfers: [Transfer { id: 9, from, to, amount }] }
+  Sheet { ..month, moves: [Move { id: 9, from, to, amount }] }
 }
 
 test "a move counts after the pay is shared out, so it neither tops that up nor cuts it short" {

@@ -2,7 +2,7 @@
 // at a time.
 import json
 import time { Date }
-import extra/sortable/moves
+import extra/sortable/moves as sortable
 import ./backup
 import ./books { Books, Rules }
 import ./budget { Budget }
@@ -481,7 +481,7 @@ fn Both.make_change(edit self, step: Step) {
     :carry(from, to, amount) => _ = @carry(@request(from, to, amount))
     :take_back(nth) => if not @pages[present].errands.is_empty() {
       line = nth % @pages[present].errands.size
-      moving.delete(edit @real.books, now, @real.books.entries_in(now).transfers[line].id)
+      moving.delete(edit @real.books, now, @real.books.entries_in(now).moves[line].id)
       _ = @pages[present].errands.remove(line)
     }
     :check(ago, balance) => {
@@ -527,9 +527,9 @@ fn Both.make_change(edit self, step: Step) {
     }
     :promote(place) => if 1 <= place < count - 2 {
       ids = @real.books.rules_in(now).envelopes.map(it => it.id)
-      move = moves.plan([ids], ids[place], moves.Place { list: 0, index: place - 1 })
+      drag = sortable.plan([ids], ids[place], sortable.Place { list: 0, index: place - 1 })
         else panic("it's in the list")
-      planning.move_envelope(edit @real.books, now, move)
+      planning.reorder_envelope(edit @real.books, now, drag)
       @change_pages(present, page => page.jars.swap(place, place + 1))
     }
     :remove(place) => if place < count - 2 {
@@ -707,7 +707,7 @@ type Correction =
   | seal(Place)
   | receipt(Ago, Place, Small)
   | entry(Ago, Place, Flow)
-  | move(Ago, Small, Ago, Place, Flow)
+  | change_entry(Ago, Small, Ago, Place, Flow)
   | delete(Ago, Small)
   | carry(Place?, Place?, Small)
   | take_back(Small)
@@ -723,7 +723,8 @@ fn step_of(correction: Correction) -> Step {
     :seal(place) => :protect(place % 4)
     :receipt(ago, place, amount) => :type_spent(ago % 3, place, amount)
     :entry(ago, place, amount) => :record(ago % 3, 1, place, amount)
-    :move(from, nth, to, place, amount) => :change_entry(from % 3, nth, to % 3, 1, place, amount)
+    :change_entry(from, nth, to, place, amount) =>
+      :change_entry(from % 3, nth, to % 3, 1, place, amount)
     :delete(ago, nth) => :delete_entry(ago % 3, nth)
     :carry(from, to, amount) => :carry(from, to, amount % 60)
     :take_back(nth) => :take_back(nth)
@@ -737,7 +738,7 @@ fn step_of(correction: Correction) -> Step {
 // What an envelope gave to cover overspending in each month so far.
 fn losses(seen: Outlook, id: Int) -> List<Int> {
   seen.actual.map(it => it.closing.pots.sum(pot => if pot.envelope.id == id {
-    max(0, -pot.moved)
+    max(0, -pot.net_raids)
   } else {
     0
   }))

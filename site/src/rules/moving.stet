@@ -2,7 +2,7 @@
 import ./books { Books, Entries }
 import ./budget { Budget, Refusal }
 import ./envelopes { Envelope }
-import ./ledger { Holdings, Place, Transfer }
+import ./ledger { Holdings, Place, Move }
 import ./money { Cents }
 import ./months { Month }
 import ./today
@@ -19,9 +19,9 @@ pub fn make(edit budget: Budget, now: Month, request: Request) {
   claim if succeeds {
     identical(budget, Budget { ..old budget, books: budget.books, next_id: old budget.next_id + 1 })
       and is_only_new_moves(was, budget.books, now)
-      and budget.books.entries_in(now).transfers
-        == was.entries_in(now).transfers + [
-          Transfer {
+      and budget.books.entries_in(now).moves
+        == was.entries_in(now).moves + [
+          Move {
             id: old budget.next_id,
             from: request.from,
             to: request.to,
@@ -57,7 +57,7 @@ pub fn make(edit budget: Budget, now: Month, request: Request) {
   }
 
   var books = budget.books
-  books.edit_month(now).transfers.push(Transfer { id: budget.next_id, from, to, amount })
+  books.edit_month(now).moves.push(Move { id: budget.next_id, from, to, amount })
   if before.envelope_at(from) is some(source)
       and source.is_protected
       and covers_overspending(request, before, books.holdings(now)) {
@@ -85,28 +85,25 @@ fn covers_overspending(request: Request, before: Holdings, after: Holdings) -> B
 
 // Takes out one of this month's moves. Those of a month that's over stay.
 pub fn delete(edit books: Books, now: Month, id: Int) {
-  spec before = (old books).entries_in(now).transfers
+  spec before = (old books).entries_in(now).moves
   claim succeeds == before.any(it => it.id == id)
   claim if fails { identical(books, old books) }
   claim is_only_new_moves(old books, books, now)
   claim if succeeds {
     any gone, it in before {
-      it.id == id and books.entries_in(now).transfers == before[..gone] + before[gone + 1..]
+      it.id == id and books.entries_in(now).moves == before[..gone] + before[gone + 1..]
     }
   }
 
-  at = books.entries_in(now).transfers.find_where(it => it.id == id) else fail Refusal.no_such_move
-  _ = books.edit_month(now).transfers.remove(at)
+  at = books.entries_in(now).moves.find_where(it => it.id == id) else fail Refusal.no_such_move
+  _ = books.edit_month(now).moves.remove(at)
 }
 
 // Nothing differs but this month's moves.
 pub spec fn is_only_new_moves(before: Books, after: Books, now: Month) -> Bool {
   identical(after, Books { ..before, entries: after.entries }) and every month: Month {
     (was, entries) = (before.entries_in(month), after.entries_in(month))
-    identical(
-      entries,
-      if month == now { Entries { ..was, transfers: entries.transfers } } else { was },
-    )
+    identical(entries, if month == now { Entries { ..was, moves: entries.moves } } else { was })
   }
 }
 

@@ -104,7 +104,7 @@ fn hopeful_sheet(budget: Budget, month: Month) -> Sheet {
 }
 
 fn coming_sheet(budget: Budget, month: Month) -> Sheet {
-  Sheet { ..hopeful_sheet(budget, month), transfers: [], spent: Map() }
+  Sheet { ..hopeful_sheet(budget, month), moves: [], spent: Map() }
 }
 
 pub fn Outlook.this_month(self) -> read Statement { @actual[@actual.size - 1] }

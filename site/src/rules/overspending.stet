@@ -21,7 +21,10 @@ pub fn cover(edit pots: List<Pot>, edit reserve: Int, limits: Limits = Map()) ->
   claim total(pots) + reserve == total(old pots) + old reserve
   claim reserve == old reserve - from_reserve(result) and reserve <= old reserve
   claim every raid in result { is_fair(raid, pots, limits) }
-  claim every at in 0..pots.size { pots[at].moved == (old pots)[at].moved + net(result, at) }
+  claim every at in 0..pots.size {
+    pots[at].net_raids == (old pots)[at].net_raids + net(result, at)
+  }
+
   claim if (old pots).all(pot => pot.balance >= 0) { result.is_empty() }
 
   var raids = List<Raid>()
@@ -32,7 +35,7 @@ pub fn cover(edit pots: List<Pot>, edit reserve: Int, limits: Limits = Map()) ->
     if uncovered > 0 {
       raids.push(Raid { to: needy, from: none, amount: uncovered })
       reserve -= uncovered
-      pots[needy].move(uncovered)
+      pots[needy].add_raid(uncovered)
     }
   }
 
@@ -47,7 +50,10 @@ fn borrow(edit pots: List<Pot>, needy: Size, limits: Limits) -> List<Raid> {
   claim pots[needy].balance >= 0 or are_drained(pots, needy, limits)
   claim every raid in result { is_fair(raid, pots, limits) }
   claim from_reserve(result) == 0
-  claim every at in 0..pots.size { pots[at].moved == (old pots)[at].moved + net(result, at) }
+  claim every at in 0..pots.size {
+    pots[at].net_raids == (old pots)[at].net_raids + net(result, at)
+  }
+
   claim if (old pots)[needy].balance >= 0 { result.is_empty() }
 
   var raids = List<Raid>()
@@ -58,8 +64,8 @@ fn borrow(edit pots: List<Pot>, needy: Size, limits: Limits) -> List<Raid> {
     amount = min(-pots[needy].balance, at_hand(pots[lender], limits))
     if amount > 0 and pots[lender].envelope.can_be_raided() {
       raids.push(Raid { to: needy, from: lender, amount })
-      pots[lender].move(-amount)
-      pots[needy].move(amount)
+      pots[lender].add_raid(-amount)
+      pots[needy].add_raid(amount)
     }
   }
 
@@ -68,18 +74,22 @@ fn borrow(edit pots: List<Pot>, needy: Size, limits: Limits) -> List<Raid> {
 
 fn at_hand(pot: Pot, limits: Limits) -> Int {
   most = limits.get(pot.envelope.id) else return pot.balance
-  min(pot.balance, most + pot.moved)
+  min(pot.balance, most + pot.net_raids)
 }
 
-// Only `moved` changes. No pot gets more than it overspent, or gives what it doesn't have or more
-// than its limit, and tax and protected pots give nothing.
+// Only `net_raids` changes. No pot gets more than it overspent, or gives what it doesn't have or
+// more than its limit, and tax and protected pots give nothing.
 pub spec fn are_covered(before: [Pot], after: [Pot], limits: Limits) -> Bool {
   after.size == before.size and every at in 0..after.size {
     (was, now) = (before[at], after[at])
-    now.differs_only_by_moves(was)
+    now.differs_only_by_raids(was)
       and min(was.balance, 0) <= now.balance <= max(was.balance, 0)
-      and (if was.envelope.is_protected or was.envelope.goal is :tax { now.moved >= was.moved })
-      and (if limits.get(was.envelope.id) is some(most) { now.moved >= min(was.moved, -most) })
+      and (if was.envelope.is_protected or was.envelope.goal is :tax {
+        now.net_raids >= was.net_raids
+      })
+      and (if limits.get(was.envelope.id) is some(most) {
+        now.net_raids >= min(was.net_raids, -most)
+      })
   }
 }
 
@@ -96,7 +106,7 @@ spec fn are_drained(pots: [Pot], below: Int, limits: Limits) -> Bool {
   every at in 0..pots.size {
     if at > below and pots[at].envelope.can_be_raided() {
       pots[at].balance + pots[at].missing <= 0
-        or (limits.get(pots[at].envelope.id) is some(most) and -pots[at].moved >= most)
+        or (limits.get(pots[at].envelope.id) is some(most) and -pots[at].net_raids >= most)
     }
   }
 }

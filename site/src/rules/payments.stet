@@ -44,18 +44,18 @@ pub fn match_up(edit budget: Budget, rise: Rise, due: Month) {
   spec was = old budget
   spec client = rise.client
   spec typed_in = rise.month
-  spec moved = min(rise.after - rise.before, was.still_expected(due, client))
+  spec matched = min(rise.after - rise.before, was.still_expected(due, client))
 
   // Today's figures rest on the books alone.
   claim identical(budget, Budget { ..was, expected: budget.expected })
   claim if fails { identical(budget, was) }
   claim succeeds
     == (was.received(typed_in, client) == rise.after
-      and was.expected_from(typed_in, client) + moved <= money.max_amount)
+      and was.expected_from(typed_in, client) + matched <= money.max_amount)
 
   claim every month: Month {
     every other: Int {
-      gain = if month == typed_in { moved } else if month == due { -moved } else { 0 }
+      gain = if month == typed_in { matched } else if month == due { -matched } else { 0 }
       budget.expected_from(month, other)
         == was.expected_from(month, other) + if succeeds and other == client { gain } else { 0 }
     }
@@ -64,9 +64,9 @@ pub fn match_up(edit budget: Budget, rise: Rise, due: Month) {
   // Each cent of the rise settles one debt at most: that payment, or else the typed month's own.
   spec waited_for = max(0, was.expected_from(typed_in, client) - rise.before)
   claim if succeeds {
-    budget.still_expected(due, client) == was.still_expected(due, client) - moved
+    budget.still_expected(due, client) == was.still_expected(due, client) - matched
       and budget.still_expected(typed_in, client)
-        == max(0, waited_for - (rise.after - rise.before - moved))
+        == max(0, waited_for - (rise.after - rise.before - matched))
   }
 
   if budget.received(rise.month, rise.client) != rise.after { fail Refusal.amount_has_changed }

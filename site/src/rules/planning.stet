@@ -1,5 +1,5 @@
 // The changes that she can make to her pay and her envelopes. None of them alters a past month.
-import extra/sortable/moves { Move }
+import extra/sortable/moves as sortable
 import ./books { Books, Rules }
 import ./budget { Budget, Refusal }
 import ./envelopes { Envelope, Goal }
@@ -61,16 +61,16 @@ spec fn keeps_ids_sound(before: Books, after: Books) -> Bool {
   }
 }
 
-pub fn move_envelope(edit books: Books, now: Month, move: Move<Int>) {
+pub fn reorder_envelope(edit books: Books, now: Month, drag: sortable.Move<Int>) {
   claim is_only_new_envelopes(old books, books, now) and keeps_ids_sound(old books, books)
   claim every month: Month {
     is_permutation(books.rules_in(month).envelopes, (old books).rules_in(month).envelopes)
   }
 
-  change_envelopes(edit books, now, ranked => move.apply(edit ranked, it => it.id))
+  change_envelopes(edit books, now, ranked => drag.apply(edit ranked, it => it.id))
 }
 
-// A new envelope is the least important, until she moves it.
+// A new envelope is the least important, until she reorders it.
 pub fn add_envelope(edit budget: Budget, now: Month, envelope: Envelope) {
   claim is_only_new_envelopes(old budget.books, budget.books, now)
   claim if envelope.is_her_own() and (old budget).books.has_sound_ids(old budget.next_id) {
@@ -158,8 +158,7 @@ pub fn remove_envelope(edit books: Books, now: Month, id: Int) {
   claim succeeds == every month: Month {
     entries = (old books).entries_in(month)
     month < now
-      or (not entries.has_any_for(id)
-        and entries.transfers.all(it => it.from != id and it.to != id))
+      or (not entries.has_any_for(id) and entries.moves.all(it => it.from != id and it.to != id))
   }
 
   claim every month: Month {
@@ -174,8 +173,8 @@ pub fn remove_envelope(edit books: Books, now: Month, id: Int) {
     fail Refusal.has_later_spending
   }
 
-  if books.entries_in(now).has_transfer_for(id) { fail Refusal.has_move }
-  if books.entries.any((month, it) => month > now and it.has_transfer_for(id)) {
+  if books.entries_in(now).has_move_for(id) { fail Refusal.has_move }
+  if books.entries.any((month, it) => month > now and it.has_move_for(id)) {
     fail Refusal.has_later_move
   }
 

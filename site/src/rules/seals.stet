@@ -71,8 +71,9 @@ fn set_limits(edit sheet: Sheet, opening: Holdings, was: Statement, sealed: [Env
   sheet.limits = Map()
   loop {
     statement = ledger.settle(opening, sheet)
-    pot = statement.closing.pots.last_where(it => -it.moved > allowance(it, statement, was, sealed))
-      else return
+    pot = statement.closing.pots.last_where(
+      it => -it.net_raids > allowance(it, statement, was, sealed)
+    ) else return
     sheet.limits[pot.envelope.id] = allowance(pot, statement, was, sealed)
   }
 }
@@ -82,19 +83,19 @@ fn set_limits(edit sheet: Sheet, opening: Holdings, was: Statement, sealed: [Env
 fn allowance(pot: Pot, statement: Statement, was: Statement, sealed: [Envelope]) -> Size {
   claim if sealed.any(it => it.id == pot.envelope.id) and result > 0 {
     any earlier in was.closing.pots {
-      earlier.envelope.id == pot.envelope.id and -earlier.moved == result
+      earlier.envelope.id == pot.envelope.id and -earlier.net_raids == result
     }
   }
 
   id = pot.envelope.id
   if sealed.any(it => it.id == id) { return given(was, id) }
-  if not was.sheet.limits.has(id) { return max(0, -pot.moved) }
+  if not was.sheet.limits.has(id) { return max(0, -pot.net_raids) }
   given(was, id) + max(0, sought(statement, id) - sought(was, id))
 }
 
 fn given(statement: Statement, id: Int) -> Size {
   pot = statement.closing.pots.first_where(it => it.envelope.id == id) else return 0
-  max(0, -pot.moved)
+  max(0, -pot.net_raids)
 }
 
 // The overspending that came to an envelope, whether it covered that or passed it on.
@@ -106,8 +107,8 @@ fn sought(statement: Statement, id: Int) -> Int {
 spec fn gives_no_more(statement: Statement, was: Statement, sealed: [Envelope]) -> Bool {
   every pot in statement.closing.pots {
     if sealed.any(it => it.id == pot.envelope.id) {
-      pot.moved >= 0 or any earlier in was.closing.pots {
-        earlier.envelope.id == pot.envelope.id and pot.moved >= earlier.moved
+      pot.net_raids >= 0 or any earlier in was.closing.pots {
+        earlier.envelope.id == pot.envelope.id and pot.net_raids >= earlier.net_raids
       }
     }
   }

@@ -21,7 +21,7 @@ pub view EnvelopeCard(pot: Pot, rank: Size? = none) {
     <p class="purpose">{purpose(pot)}</p>
     <p
       class="news"
-      class.alarming={is_short_of_tax(pot) or pot.moved != 0 or pot.added < pot.wanted}
+      class.alarming={is_short_of_tax(pot) or pot.net_raids != 0 or pot.added < pot.wanted}
     >
       {news(pot)}
     </p>
@@ -92,7 +92,7 @@ fn percent_full(pot: Pot) -> Int {
   full = if pot.envelope.goal is :yearly(bill, _) {
     bill - pot.paid_early(state.now)
   } else {
-    pot.opening + pot.added + max(0, pot.transferred)
+    pot.opening + pot.added + max(0, pot.net_moves)
   }
 
   if full <= 0 { 0 } else { min(100, 100 * pot.balance / full) }
@@ -113,8 +113,8 @@ fn is_short_of_tax(pot: Pot) -> Bool { pot.envelope.goal is :tax and state.missi
 // The one thing about this month that she most needs to know.
 fn news(pot: Pot) -> Text {
   if is_short_of_tax(pot) { return "{show.money(state.missing_tax)} isn't there" }
-  if pot.moved > 0 { return "Overspent by {show.money(pot.moved)}" }
-  if pot.moved < 0 { return "Gave {show.money(-pot.moved)} to others" }
+  if pot.net_raids > 0 { return "Overspent by {show.money(pot.net_raids)}" }
+  if pot.net_raids < 0 { return "Gave {show.money(-pot.net_raids)} to others" }
   if pot.added < pot.wanted { return "Got {show.money(pot.wanted - pot.added)} too little" }
   if pot.spent > 0 { return "Spent {show.money(pot.spent)}" }
   if pot.spent < 0 { return "Got {show.money(-pot.spent)} back" }

@@ -12,8 +12,8 @@ pub view EnvelopeRack() {
   live pots = state.seen.this_month().closing.pots
   live own = @pots.filter(pot => pot.envelope.is_her_own())
 
-  fn rank(move: sortable.Move<Int>) {
-    state.change((budget, now) => planning.move_envelope(edit budget.books, now, move))
+  fn rank(drag: sortable.Move<Int>) {
+    state.change((budget, now) => planning.reorder_envelope(edit budget.books, now, drag))
   }
 
   <section class="sheet">

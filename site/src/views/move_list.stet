@@ -1,6 +1,6 @@
 // This month's moves, with the latest first.
 import icons { Icon }
-import ../rules/ledger { Place, Transfer }
+import ../rules/ledger { Place, Move }
 import ../rules/moving
 import ../show
 import ../state
@@ -9,12 +9,12 @@ fn name_of(place: Place) -> Text {
   state.seen.this_month().closing.envelope_at(place)?.name else "the reserve"
 }
 
-fn describe(move: Transfer) -> Text {
+fn describe(move: Move) -> Text {
   "{show.money(move.amount)} from {name_of(move.from)} to {name_of(move.to)}"
 }
 
 pub view MoveList() {
-  live moves = state.seen.this_month().sheet.transfers.reversed()
+  live moves = state.seen.this_month().sheet.moves.reversed()
 
   fn delete(id: Int) {
     state.change((budget, now) => moving.delete(edit budget.books, now, id))
