@@ -6,7 +6,7 @@ import extra/undo { History }
 import widgets/toasts
 import ./rules/backup
 import ./rules/budget { Budget, Refusal }
-import ./rules/lines { Entry }
+import ./rules/lines { TypedCell }
 import ./rules/months { Month }
 import ./rules/moving { Request }
 import ./rules/outlook
@@ -95,13 +95,13 @@ pub fn move_money(request: Request, promised: Preview) -> Bool {
 
 // It's `raised` if it was one Received cell, and that has gone up, and may be another month's
 // payment.
-pub type Entered = refused | saved | raised(Rise)
+pub type CellsOutcome = refused | saved | raised(Rise)
 
 // Saves what she has typed in a grid.
-pub fn enter(entries: [Entry]) -> Entered {
+pub fn save_cells(cells: [TypedCell]) -> CellsOutcome {
   @store.read_again()
-  rise = if entries is [only] { payments.rise_of(@saved, only) } else { none }
-  if not change((budget, _) => for entry in entries { lines.enter(edit budget, entry) }) {
+  rise = if cells is [only] { payments.rise_of(@saved, only) } else { none }
+  if not change((budget, _) => for typed in cells { lines.save_cell(edit budget, typed) }) {
     return :refused
   }
 

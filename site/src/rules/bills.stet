@@ -50,7 +50,7 @@ pub proof fn counts_what_is_paid(books: Books, next_id: Int, now: Month, month: 
 
   statements = books.accounts(now).statements
   always_carries(books, next_id, statements, month)
-  prove books.is_kept_in(month, statement) and carries_payments(books, month, pot)
+  prove books.is_kept_in(month, statement) and carries_what_is_paid(books, month, pot)
   if pot.envelope.goal is :yearly(_, due) {
     left = months.until(month, due)
     prove 1 <= rank < statement.closing.pots.size - 1
@@ -65,7 +65,7 @@ pub proof fn counts_what_is_paid(books: Books, next_id: Int, now: Month, month: 
 }
 
 // One of her envelopes carries what the books say it has paid in each of the last few months.
-spec fn carries_payments(books: Books, month: Month, pot: Pot) -> Bool {
+spec fn carries_what_is_paid(books: Books, month: Month, pot: Pot) -> Bool {
   if pot.envelope.is_her_own() {
     every count in 0..=5 {
       pot.paid_in_last[count] == paid(books, pot.envelope.id, month - count, month)
@@ -81,13 +81,13 @@ proof fn always_carries(books: Books, next_id: Int, statements: [Statement], mon
   require every done in 1..statements.size { statements[done].follows(statements[done - 1]) }
   require statements[0].closing.has_paid_nothing()
 
-  claim every pot in statements[at].closing.pots { carries_payments(books, month, pot) }
+  claim every pot in statements[at].closing.pots { carries_what_is_paid(books, month, pot) }
 
   if at > 0 {
     always_carries(books, next_id, statements, month - 1)
     matches_books(books, next_id, month - 1, statements[at - 1])
     matches_books(books, next_id, month, statements[at])
-    prove every pot in statements[at].closing.pots { carries_payments(books, month, pot) } by {
+    prove every pot in statements[at].closing.pots { carries_what_is_paid(books, month, pot) } by {
       carries_on(books, month - 1, statements[at - 1].closing.pots, pot)
     }
   }
@@ -116,7 +116,7 @@ proof fn matches_books(books: Books, next_id: Int, month: Month, statement: Stat
 proof fn carries_on(books: Books, month: Month, before: [Pot], pot: Pot) {
   require books.start <= month and Month.of(month + 1) is not none
   require are_as_booked(books, month, before)
-    and before.all(was => carries_payments(books, month, was))
+    and before.all(was => carries_what_is_paid(books, month, was))
   require pot.envelope.is_her_own() == (pot.envelope.id > envelopes.spare.id)
   require pot.paid_in_last == envelopes.nothing_paid
     or before.any(was => was.envelope.id == pot.envelope.id)
@@ -124,5 +124,5 @@ proof fn carries_on(books: Books, month: Month, before: [Pot], pot: Pot) {
     if was.envelope.id == pot.envelope.id { pot.is_paid_as_after(was) }
   }
 
-  claim carries_payments(books, month + 1, pot)
+  claim carries_what_is_paid(books, month + 1, pot)
 }

@@ -36,7 +36,7 @@ fn pay_cell(statement: Statement) -> Cell {
   sheet = statement.sheet
   Cell {
     amount: statement.pay,
-    entered: sheet.pay,
+    opens_with: sheet.pay,
     can_edit: true,
     mark: short_if(statement.pay < sheet.pay),
   }
@@ -46,7 +46,7 @@ fn filled_cell(pot: Pot, statement: Statement) -> Cell {
   if not pot.envelope.is_her_own() { return Cell { amount: pot.added } }
   var mark = short_if(pot.added < pot.wanted)
   if mark is none and statement.sheet.wanted.has(pot.envelope.id) { mark = :typed }
-  Cell { amount: pot.added, entered: pot.wanted, can_edit: true, mark }
+  Cell { amount: pot.added, opens_with: pot.wanted, can_edit: true, mark }
 }
 
 fn spent_cell(pot: Pot, statement: Statement, now: Month) -> Cell {
@@ -59,7 +59,7 @@ fn spent_cell(pot: Pot, statement: Statement, now: Month) -> Cell {
   has_entries = statement.sheet.spent.has(pot.envelope.id)
   Cell {
     amount: pot.spent,
-    entered: if has_entries { pot.spent } else { none },
+    opens_with: if has_entries { pot.spent } else { none },
     can_edit: true,
     mark: if pot.net_raids > 0 { :over } else { none },
   }

@@ -21,14 +21,14 @@ pub fn Envelope.is_her_own(self) -> Bool { @goal is :monthly(_) | :yearly(_, _) 
 
 pub fn Envelope.can_be_raided(self) -> Bool { not @is_protected and @goal is not :tax }
 
-// A payment in the last few months before a yearly bill is due counts toward that bill. One that's
+// Spending in the last few months before a yearly bill is due counts toward that bill. Any that's
 // earlier is taken to be last year's, paid late.
-const early_payment_months = 5
+const early_months = 5
 
-// What was paid in the last so many months, for each number of them from none to five.
-pub type Payments = [Int; early_payment_months + 1]
+// What was paid toward a bill in the last so many months, for each number from none to five.
+pub type PaidTowardBill = [Int; early_months + 1]
 
-pub const nothing_paid: Payments = [0; early_payment_months + 1]
+pub const nothing_paid: PaidTowardBill = [0; early_months + 1]
 
 // One envelope's figures for one month.
 pub type Pot {
@@ -50,14 +50,18 @@ pub type Pot {
   pub readonly balance: Int,
   // What it paid as a bill before this month. Any of these may come to count, since she can change
   // the month that it's due in.
-  pub readonly paid_in_last: Payments = nothing_paid,
+  pub readonly paid_in_last: PaidTowardBill = nothing_paid,
 }
   claim @balance == @opening + @added + @net_moves - @spent + @net_raids - @missing and @added >= 0
   claim @refunded >= 0 and @spent + @refunded >= 0
   // No code anywhere can raid tax or a protected envelope.
   claim if @envelope.is_protected or @envelope.goal is :tax { @net_raids >= 0 and @missing == 0 }
 
-pub fn Pot.new(envelope: Envelope, opening: Int, paid_in_last: Payments = nothing_paid) -> Pot {
+pub fn Pot.new(
+  envelope: Envelope,
+  opening: Int,
+  paid_in_last: PaidTowardBill = nothing_paid,
+) -> Pot {
   Pot { envelope, opening, balance: opening, paid_in_last }
 }
 
@@ -104,9 +108,9 @@ pub spec fn Pot.differs_only_by_moves(self, other: Pot) -> Bool {
 
 // Only what it spends as a bill counts, and a refund doesn't take what has been paid below zero.
 pub spec fn Pot.is_paid_as_after(self, earlier: Pot) -> Bool {
-  payment = if earlier.envelope.goal is :yearly(_, _) { earlier.spent } else { 0 }
-  @paid_in_last[0] == 0 and every count in 1..=early_payment_months {
-    @paid_in_last[count] == max(0, earlier.paid_in_last[count - 1] + payment)
+  paid = if earlier.envelope.goal is :yearly(_, _) { earlier.spent } else { 0 }
+  @paid_in_last[0] == 0 and every count in 1..=early_months {
+    @paid_in_last[count] == max(0, earlier.paid_in_last[count - 1] + paid)
   }
 }
 
@@ -114,13 +118,13 @@ pub spec fn Pot.is_paid_as_after(self, earlier: Pot) -> Bool {
 pub fn Pot.rolled_forward(self) -> Pot {
   claim result.is_paid_as_after(self)
 
-  payment = if @envelope.goal is :yearly(_, _) { @spent } else { 0 }
-  Pot(@envelope, @balance, paid_in_last: a_month_on(@paid_in_last, payment))
+  paid = if @envelope.goal is :yearly(_, _) { @spent } else { 0 }
+  Pot(@envelope, @balance, paid_in_last: a_month_on(@paid_in_last, paid))
 }
 
-fn a_month_on(paid_in_last: Payments, payment: Int) -> Payments {
+fn a_month_on(paid_in_last: PaidTowardBill, paid: Int) -> PaidTowardBill {
   var next = nothing_paid
-  for count in 1..=early_payment_months { next[count] = max(0, paid_in_last[count - 1] + payment) }
+  for count in 1..=early_months { next[count] = max(0, paid_in_last[count - 1] + paid) }
   next
 }
 
@@ -132,7 +136,7 @@ pub fn Pot.relabeled(self, envelope: Envelope) -> Pot {
 // What had been paid toward its next yearly bill before this month.
 pub fn Pot.paid_early(self, month: Month) -> Int {
   due = @envelope.goal.due() else return 0
-  @paid_in_last[max(0, early_payment_months - months.until(month, due))]
+  @paid_in_last[max(0, early_months - months.until(month, due))]
 }
 
 // What the pot asks of this month's pay, unless she has typed another amount.
@@ -154,7 +158,7 @@ pub fn Pot.usual_want(self, month: Month) -> Int {
 }
 
 // A bill asks for the least that would meet it, if it got as much in each month until it's due.
-// Those months and the ones whose payments count are six in all, counting its own.
+// Those months and the ones whose spending counts are six in all, counting its own.
 pub spec fn Pot.is_usual_want(self, want: Int, month: Month) -> Bool {
   match @envelope.goal {
     :monthly(amount) => want == amount

@@ -44,7 +44,7 @@ pub data Cell {
   amount: Int? = none,
   // What an edit starts from, where that may be more than the amount that's shown, or is a zero
   // that can be cleared.
-  entered: Int? = none,
+  opens_with: Int? = none,
   can_edit: Bool = false,
   mark: Mark? = none,
 }
@@ -65,7 +65,7 @@ pub fn under_total(name: Str, lines: [Line]) -> List<Line> {
 }
 
 // What she has typed in a cell. It's none if she cleared it, and only spending can be below zero.
-pub data Entry { subject: Subject, month: Month, amount: Signed? }
+pub data TypedCell { subject: Subject, month: Month, amount: Signed? }
   where subject is :spent(_) or (amount else 0) >= 0
 
 spec fn typed_in(budget: Budget, subject: Subject, month: Month) -> Cents? {
@@ -80,22 +80,22 @@ spec fn typed_in(budget: Budget, subject: Subject, month: Month) -> Cents? {
   }
 }
 
-pub fn enter(edit budget: Budget, entry: Entry) {
+pub fn save_cell(edit budget: Budget, typed: TypedCell) {
   // A pay or an envelope's amount that's cleared goes back to the usual, and any other is zero.
-  claim if entry.subject is :pay | :wanted(_) {
-    typed_in(budget, entry.subject, entry.month) == entry.amount.map(it => Cents(it))
+  claim if typed.subject is :pay | :wanted(_) {
+    typed_in(budget, typed.subject, typed.month) == typed.amount.map(it => Cents(it))
   }
 
-  claim if entry.subject is :received(_) | :expected(_) {
-    typed_in(budget, entry.subject, entry.month) == Cents(entry.amount else 0)
+  claim if typed.subject is :received(_) | :expected(_) {
+    typed_in(budget, typed.subject, typed.month) == Cents(typed.amount else 0)
   }
 
   // A Spent cell gets what she typed by way of "Not itemized", and clearing it removes just that.
-  claim if succeeds and entry.subject is :spent(id) {
-    match entry.amount {
-      some(typed) =>
-        id == envelopes.spare.id or budget.books.entries_in(entry.month).spent_from(id) == typed
-      none => typed_in(budget, entry.subject, entry.month) is none
+  claim if succeeds and typed.subject is :spent(id) {
+    match typed.amount {
+      some(total) =>
+        id == envelopes.spare.id or budget.books.entries_in(typed.month).spent_from(id) == total
+      none => typed_in(budget, typed.subject, typed.month) is none
     }
   }
 
@@ -104,27 +104,27 @@ pub fn enter(edit budget: Budget, entry: Entry) {
   }
 
   claim if fails {
-    entry.subject is :spent(_) and entry.amount is not none and identical(budget, old budget)
+    typed.subject is :spent(_) and typed.amount is not none and identical(budget, old budget)
   }
 
   // No other cell changes, and expected income never reaches the books.
   claim every subject: Subject {
     every other: Month {
-      (subject == entry.subject and other == entry.month)
+      (subject == typed.subject and other == typed.month)
         or typed_in(budget, subject, other) == typed_in(old budget, subject, other)
     }
   }
 
-  claim if entry.subject is :expected(_) { identical(budget.books, old budget.books) }
+  claim if typed.subject is :expected(_) { identical(budget.books, old budget.books) }
 
-  (month, amount) = (entry.month, entry.amount else 0)
-  match entry.subject {
+  (month, amount) = (typed.month, typed.amount else 0)
+  match typed.subject {
     :received(client) => budget.set_received(month, client, amount)
     :expected(client) => budget.set_expected(month, client, amount)
-    :pay => budget.books.edit_month(month).pay = entry.amount.map(it => Cents(it))
-    :wanted(id) if entry.amount is none => budget.books.edit_month(month).wanted.swap_remove(id)
+    :pay => budget.books.edit_month(month).pay = typed.amount.map(it => Cents(it))
+    :wanted(id) if typed.amount is none => budget.books.edit_month(month).wanted.swap_remove(id)
     :wanted(id) => budget.books.edit_month(month).wanted[id] = amount
-    :spent(id) if entry.amount is none => budget.books.edit_month(month).unitemized.swap_remove(id)
+    :spent(id) if typed.amount is none => budget.books.edit_month(month).unitemized.swap_remove(id)
     :spent(id) => {
       rest = spending.unitemized_for(budget.books, month, id, amount)
       budget.books.edit_month(month).unitemized[id] = rest

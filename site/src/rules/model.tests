@@ -9,7 +9,7 @@ import ./budget { Budget }
 import ./envelopes { Envelope, Goal }
 import ./forecast { Gap }
 import ./ledger { Statement }
-import ./lines { Entry, Subject }
+import ./lines { TypedCell, Subject }
 import ./money { Signed }
 import ./months { Day, MonthOfYear }
 import ./moving { Request }
@@ -274,8 +274,8 @@ fn Both.receipt(self, ago: Ago, day: Day, place: Place, amount: Flow) -> Receipt
 
 fn Both.so_far(self) -> List<Page> { worked_out(@pages[..@present + 1], @present + 1) }
 
-fn Both.enter(edit self, subject: Subject, at: Int, amount: Int?) {
-  lines.enter(edit @real, Entry { subject, month: start + at, amount })
+fn Both.save_cell(edit self, subject: Subject, at: Int, amount: Int?) {
+  lines.save_cell(edit @real, TypedCell { subject, month: start + at, amount })
 }
 
 fn Both.change_pages(edit self, first: Int, change: fn(edit Page)) {
@@ -325,9 +325,9 @@ fn Both.hold_back(edit self, at: Int, before: Page) {
 // She types more on the page at `at`, and says that it was one of the payments that she's offered.
 fn Both.name_payment(edit self, at: Int, amount: Small, place: Place) {
   @pages[at].received += amount
-  entry = Entry { subject: :received(client), month: start + at, amount: @pages[at].received }
-  rise = payments.rise_of(@real, entry) else panic("it has gone up")
-  lines.enter(edit @real, entry)
+  typed = TypedCell { subject: :received(client), month: start + at, amount: @pages[at].received }
+  rise = payments.rise_of(@real, typed) else panic("it has gone up")
+  lines.save_cell(edit @real, typed)
 
   owing = List
     .filled_by(@pages.size, it => it)
@@ -398,11 +398,11 @@ fn Both.type_spent(edit self, at: Int, place: Place, typed: Int?) {
   others = kept.filter(slip => slip.jar == id).sum(slip => slip.amount)
   rest = (typed else others) - others
   if rest < 0 {
-    expect @enter(:spent(id), at, typed) fails :below_entries(_, _, _)
+    expect @save_cell(:spent(id), at, typed) fails :below_entries(_, _, _)
     return
   }
 
-  @enter(:spent(id), at, typed)
+  @save_cell(:spent(id), at, typed)
   @pages[at].slips = kept
   if rest > 0 { @pages[at].slips.push(Slip { jar: id, amount: rest }) }
 }
@@ -447,13 +447,13 @@ fn Both.make_change(edit self, step: Step) {
     :receive(ago, amount) => {
       at = max(0, present - ago)
       @pages[at].received += amount
-      @enter(:received(client), at, @pages[at].received)
+      @save_cell(:received(client), at, @pages[at].received)
     }
     :receive_and_name(ago, amount, place) => if amount > 0 {
       @name_payment(max(0, present - ago), amount, place)
     }
     :hope(ahead, amount) => {
-      @enter(:expected(client), present + ahead, amount)
+      @save_cell(:expected(client), present + ahead, amount)
       @pages[present + ahead].hoped = amount
     }
     :spend(place, amount) => @make_change(:record(0, 28, place, amount))
@@ -497,12 +497,12 @@ fn Both.make_change(edit self, step: Step) {
     :type_wanted(near, place, amount) => {
       at = max(0, present + near)
       if place >= @pages[at].jars.size - 2 { return }
-      @enter(:wanted(@pages[at].jars[place + 1].id), at, amount)
+      @save_cell(:wanted(@pages[at].jars[place + 1].id), at, amount)
       @pages[at].jars[place + 1].typed = amount.map(it => Int(it))
     }
     :type_pay(near, amount) => {
       at = max(0, present + near)
-      @enter(:pay, at, amount)
+      @save_cell(:pay, at, amount)
       @pages[at].typed_pay = amount.map(it => Int(it))
     }
     :add(amount, due, is_protected) => {

@@ -1,17 +1,17 @@
 // Money that she types under Received may be a payment that was expected in another month.
 import ./budget { Budget, Refusal, add }
-import ./lines { Entry }
+import ./lines { TypedCell }
 import ./money { Cents }
 import ./months { Month }
 
 // She has raised what a client paid in `month`, from `before` to `after`.
 pub data Rise { client: Int, month: Month, before: Cents, after: Cents } where before < after
 
-// What typing `entry` into this budget would raise, if anything.
-pub fn rise_of(budget: Budget, entry: Entry) -> Rise? {
-  :received(client) = entry.subject else return none
-  (before, after) = (budget.received(entry.month, client), try entry.amount)
-  if before < after { Rise { client, month: entry.month, before, after } } else { none }
+// What saving this cell in the budget would raise, if anything.
+pub fn rise_of(budget: Budget, typed: TypedCell) -> Rise? {
+  :received(client) = typed.subject else return none
+  (before, after) = (budget.received(typed.month, client), try typed.amount)
+  if before < after { Rise { client, month: typed.month, before, after } } else { none }
 }
 
 // The months whose payment the rise may be, with the oldest first. It may always be a late one, but

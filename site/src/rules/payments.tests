@@ -2,9 +2,9 @@ import ../helpers { harbor, now, small_budget }
 
 // Types `amount` as what Harbor paid in `month`.
 fn raise(edit small: Budget, month: Month, amount: Cents) -> Rise {
-  entry = Entry { subject: :received(harbor), month, amount }
-  rise = rise_of(small, entry) else panic("it's more than was there")
-  lines.enter(edit small, entry)
+  typed = TypedCell { subject: :received(harbor), month, amount }
+  rise = rise_of(small, typed) else panic("it's more than was there")
+  lines.save_cell(edit small, typed)
   rise
 }
 

@@ -1,4 +1,4 @@
-import ./lines { Entry }
+import ./lines { TypedCell }
 import ./today
 
 const january = months.of(2027, 1)
@@ -16,7 +16,7 @@ fn pays(budget: Budget) -> List<Int> {
 }
 
 fn type_pay(edit budget: Budget, month: Month, amount: Cents?) {
-  lines.enter(edit budget, Entry { subject: :pay, month, amount })
+  lines.save_cell(edit budget, TypedCell { subject: :pay, month, amount })
 }
 
 test "taking a second pay from next month doesn't bring the first one forward" {

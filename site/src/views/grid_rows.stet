@@ -73,7 +73,7 @@ pub fn row_of<F: Owned + Copy>(line: Line, figure: fn(Int?) -> F) -> Row<F> {
 }
 
 fn cents_in(cell: Cell) -> Int? {
-  if cell.entered is some(entered) { return entered }
+  if cell.opens_with is some(cents) { return cents }
   if cell.amount == 0 { none } else { cell.amount }
 }
 

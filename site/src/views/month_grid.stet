@@ -5,7 +5,7 @@ import icons { Icon }
 import extra/data_table
 import extra/data_table/grid
 import widgets/toasts
-import ../rules/lines { Cell, Entry, Line, Mark, Subject }
+import ../rules/lines { Cell, TypedCell, Line, Mark, Subject }
 import ../rules/money
 import ../rules/months { Month }
 import ../show
@@ -82,10 +82,10 @@ pub view MonthGrid<F: fields.Fields + Owned + Copy>(
   }
 
   fn save(edits: List<grid.Edit<Row<F>>>) {
-    entries = edits.flat_map(it => entries_of(it, shown, first))
-    entered = state.enter(entries)
-    @was_refused = entered is :refused
-    if entered is :raised(rise) { dialogs.open(:payment(rise)) }
+    cells = edits.flat_map(it => typed_cells_of(it, shown, first))
+    outcome = state.save_cells(cells)
+    @was_refused = outcome is :refused
+    if outcome is :raised(rise) { dialogs.open(:payment(rise)) }
   }
 
   // An open cell would run several together, so it's closed and the grid is given them.
@@ -232,13 +232,13 @@ fn cell_at<F>(shown: [Line], row: Row<F>, field: Str) -> Cell {
   line.cells[column_of(field) else return Cell {}]
 }
 
-fn entries_of<F: fields.Fields + Owned>(
+fn typed_cells_of<F: fields.Fields + Owned>(
   change: grid.Edit<Row<F>>,
   shown: [Line],
   first: Month,
-) -> List<Entry> {
+) -> List<TypedCell> {
   line = line_of(shown, change.after) else return []
-  change.fields.filter_map(field => Entry {
+  change.fields.filter_map(field => TypedCell {
     subject: line.subject,
     month: first + (try column_of(field)),
     amount: amount_in(change.after, field),

@@ -3,7 +3,7 @@ import json
 import test_tabs { BrowserTab, becomes_true, css, wait }
 import ../rules/backup
 import ../rules/budget { Budget }
-import ../rules/lines { Entry, Subject }
+import ../rules/lines { TypedCell, Subject }
 import ../rules/money { Cents }
 import ../helpers {
   cards, cell, clock_at, food, grid_lines, harbor, now, open_on_phone, open_with, several_cells,
@@ -106,7 +106,7 @@ fn stored(tab: BrowserTab) -> Budget {
 // The small budget, with this amount in the sheet's cell for March and nothing else changed.
 fn having_typed(sheet: Sheet, amount: Cents) -> Budget {
   var small = small_budget()
-  lines.enter(edit small, Entry { subject: sheet.subject, month: now, amount })
+  lines.save_cell(edit small, TypedCell { subject: sheet.subject, month: now, amount })
   small
 }
 
@@ -281,7 +281,7 @@ test "whichever button moves or hides the grid, an amount is saved in its own ce
       var expected = older_budget()
       amount = money.read(typed)
       if amount is some(it) {
-        lines.enter(edit expected, Entry { subject: sheet.subject, month: now, amount: it })
+        lines.save_cell(edit expected, TypedCell { subject: sheet.subject, month: now, amount: it })
       }
 
       expect tab.count(field) == 0 and stored(tab) == expected
