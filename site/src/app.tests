@@ -1,6 +1,6 @@
 import json
 import test_tabs { BrowserTab, css, open_blank_tab, open_tab, wait }
-import ./rules/books { Item }
+import ./rules/books { ItemizedEntry }
 import ./rules/ledger { Move }
 import ./helpers {
   cards, cell, entry_lines, food, harbor, move_money, now, open_envelopes, open_with, record,
@@ -181,7 +181,7 @@ test "ten years of 100 entries a month can be added to, and are still there afte
   decade.books.start = now - 120
   for month in now - 120..=now {
     for count in 0..100 {
-      item = Item {
+      entry = ItemizedEntry {
         id: decade.new_id(),
         envelope: food,
         day: 1,
@@ -189,7 +189,7 @@ test "ten years of 100 entries a month can be added to, and are still there afte
         note: "The market on the corner, {count}",
       }
 
-      decade.books.edit_month(month).items.push(item)
+      decade.books.edit_month(month).itemized.push(entry)
     }
   }
 

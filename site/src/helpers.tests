@@ -3,7 +3,7 @@ import clock { FakeClock }
 import json
 import test_tabs { BrowserTab, css, open_blank_tab }
 import time
-import ./rules/books { Books, Item, Rules }
+import ./rules/books { Books, ItemizedEntry, Rules }
 import ./rules/budget { Budget }
 import ./rules/envelopes { Envelope }
 import ./rules/money { Cents, Signed }
@@ -113,7 +113,7 @@ pub fn having_entered(entries: [(Int, Signed, Text)]) -> Budget {
   var small = small_budget()
   for (envelope, amount, note) in entries {
     id = small.new_id()
-    small.books.edit_month(now).items.push(Item { id, envelope, day: 1, amount, note })
+    small.books.edit_month(now).itemized.push(ItemizedEntry { id, envelope, day: 1, amount, note })
   }
 
   small

@@ -15,7 +15,7 @@ import ./rules/preview { Preview }
 import ./rules/sample
 import ./rules/seals
 import ./rules/shortfall
-import ./rules/spending { Receipt }
+import ./rules/spending { Entry }
 import ./show
 
 var clock_date = date_by_clock()
@@ -79,7 +79,7 @@ pub fn change(make_change: pure fn(edit Budget, Month) fails Refusal) -> ignorab
 }
 
 // `shown` is the entry that she's changing, or none for a new one.
-pub fn save_entry(shown: Receipt?, typed: Receipt) -> Bool {
+pub fn save_entry(shown: Entry?, typed: Entry) -> Bool {
   read_clock()
   day = @today
   change((budget, _) => spending.save(edit budget, day, shown, typed))

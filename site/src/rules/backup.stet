@@ -23,18 +23,18 @@ fn is_sound(found: Budget) -> Bool {
     and envelopes.spare.id < found.next_id <= u32.max_value()
     and are_issued(found.clients.map(client => client.id), found.next_id)
     and are_sound(books.rules, found.next_id)
-    and books.entries.values()
+    and books.by_month.values()
       .filter_map(it => it.rules)
       .all(kept => are_sound(kept, found.next_id))
-    and books.entries.all(
-      (month, it) => it.items.all(item => months.date(month, item.day) is not none)
+    and books.by_month.all(
+      (month, it) => it.itemized.all(entry => months.date(month, entry.day) is not none)
     )
     and are_issued(
-      books.entries.values()
-        .flat_map(it => it.items.map(item => item.id) + it.moves.map(move => move.id)),
+      books.by_month.values()
+        .flat_map(it => it.itemized.map(entry => entry.id) + it.moves.map(move => move.id)),
       found.next_id,
     )
-    and books.entries.values().all(it => are_placed(it.moves, it.rules else books.rules))
+    and books.by_month.values().all(it => are_placed(it.moves, it.rules else books.rules))
 }
 
 fn are_placed(moves: [Move], rules: Rules) -> Bool {

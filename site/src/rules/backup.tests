@@ -1,4 +1,4 @@
-import ./books { Item }
+import ./books { ItemizedEntry }
 import ./sample
 
 const whole = sample.of(months.of(2027, 3))
@@ -71,9 +71,9 @@ test "an entry is refused if its id is taken or still to come, or its month has 
     (id + 1, 29, false),
   ] {
     var changed = Budget { ..whole, next_id: id + 2 }
-    first = Item { id, envelope: envelopes.spare.id, day: 1, amount: -5 }
-    changed.books.edit_month(february + 1).items.push(first)
-    changed.books.edit_month(february).items.push(Item { ..first, id: second_id, day })
+    first = ItemizedEntry { id, envelope: envelopes.spare.id, day: 1, amount: -5 }
+    changed.books.edit_month(february + 1).itemized.push(first)
+    changed.books.edit_month(february).itemized.push(ItemizedEntry { ..first, id: second_id, day })
     expect (read(json.encode(changed)) == changed) == is_read
   }
 }

@@ -17,7 +17,7 @@ pub spec fn paid(books: Books, id: Int, first: Int, end: Int) -> Int {
   was_bill = own.any(it => it.id == id and it.goal is :yearly(_, _))
   max(
     0,
-    paid(books, id, first, last) + if was_bill { books.entries_in(last).spent_from(id) } else { 0 },
+    paid(books, id, first, last) + if was_bill { books.in_month(last).spent_from(id) } else { 0 },
   )
 }
 
@@ -101,7 +101,7 @@ spec fn are_as_booked(books: Books, month: Month, pots: [Pot]) -> Bool {
     and every pot in pots {
       pot.envelope.is_her_own() == (pot.envelope.id > envelopes.spare.id)
         and if pot.envelope.is_her_own() {
-          own.has(pot.envelope) and pot.spent == books.entries_in(month).spent_from(pot.envelope.id)
+          own.has(pot.envelope) and pot.spent == books.in_month(month).spent_from(pot.envelope.id)
         }
     }
 }

@@ -19,13 +19,14 @@ pub fn Rules.has_envelope(self, id: Int) -> Bool {
 
 pub fn Rules.has_place(self, place: Place) -> Bool { @has_envelope(place else return true) }
 
-// A purchase, or if its amount is below zero, a refund. One that's recorded later has a higher id.
-pub data Item { id: Int, envelope: Int, day: Day, amount: Signed, note: Text = "" }
+// An entry that has a date, as it's saved. It's a purchase, or if its amount is below zero, a
+// refund. One that's recorded later has a higher id.
+pub data ItemizedEntry { id: Int, envelope: Int, day: Day, amount: Signed, note: Text = "" }
 
 // What she has typed for one month. `received` is by client, and the other maps are by envelope.
-pub data Entries {
+pub data MonthRecord {
   received: Map<Int, Cents> = Map(),
-  items: List<Item> = [],
+  itemized: List<ItemizedEntry> = [],
   // The spending that's "Not itemized", where zero means that there's no such entry.
   unitemized: Map<Int, Cents> = Map(),
   wanted: Map<Int, Cents> = Map(),
@@ -40,31 +41,34 @@ pub data Entries {
   limits: Limits = Map(),
 }
 
-// All spending was like that once.
-pub Entries is Json {
+// Budgets and backups that are already saved have these names, and would lose their spending and
+// moves if one changed. The oldest have no itemized entries, and keep all their spending in
+// "spent".
+pub MonthRecord is Json {
   unitemized as "spent"
   moves as "transfers"
+  itemized as "items"
 }
 
 // An envelope's purchases less its refunds.
-pub spec fn Entries.spent_from(self, id: Int) -> Int {
-  (@unitemized.get(id) else 0) + itemized(@items, id)
+pub spec fn MonthRecord.spent_from(self, id: Int) -> Int {
+  (@unitemized.get(id) else 0) + itemized_for(@itemized, id)
 }
 
-pub spec fn itemized(items: [Item], id: Int) -> Int {
-  items.sum(it => if it.envelope == id { it.amount } else { 0 })
+pub spec fn itemized_for(entries: [ItemizedEntry], id: Int) -> Int {
+  entries.sum(it => if it.envelope == id { it.amount } else { 0 })
 }
 
-pub spec fn Entries.all_spent(self) -> Int {
-  @unitemized.values().sum() + @items.sum(it => it.amount)
+pub spec fn MonthRecord.all_spent(self) -> Int {
+  @unitemized.values().sum() + @itemized.sum(it => it.amount)
 }
 
-pub spec fn Entries.add_up_to(self, spent: Map<Int, Int>) -> Bool {
+pub spec fn MonthRecord.add_up_to(self, spent: Map<Int, Int>) -> Bool {
   spent.values().sum() == @all_spent()
     and every id: Int { (spent.get(id) else 0) == @spent_from(id) }
 }
 
-pub fn Entries.spent(self) -> Map<Int, Int> {
+pub fn MonthRecord.spent(self) -> Map<Int, Int> {
   claim @add_up_to(result)
 
   var totals = Map<Int, Int>()
@@ -81,26 +85,26 @@ pub fn Entries.spent(self) -> Map<Int, Int> {
     if amount > 0 { totals[id] = amount }
   }
 
-  for at, item in @items {
+  for at, entry in @itemized {
     invariant totals.values().sum()
-      == @unitemized.values().sum() + @items[..at].sum(it => it.amount)
+      == @unitemized.values().sum() + @itemized[..at].sum(it => it.amount)
     invariant every id: Int {
-      (totals.get(id) else 0) == (@unitemized.get(id) else 0) + itemized(@items[..at], id)
+      (totals.get(id) else 0) == (@unitemized.get(id) else 0) + itemized_for(@itemized[..at], id)
     }
 
-    totals.get_or_insert(item.envelope, 0) += item.amount
+    totals.get_or_insert(entry.envelope, 0) += entry.amount
   }
 
   totals
 }
 
-pub fn Entries.has_any_for(self, id: Int) -> Bool {
+pub fn MonthRecord.has_entry_for(self, id: Int) -> Bool {
   claim if not result { @spent_from(id) == 0 }
 
-  (@unitemized.get(id) else 0) > 0 or @items.any(it => it.envelope == id)
+  (@unitemized.get(id) else 0) > 0 or @itemized.any(it => it.envelope == id)
 }
 
-pub fn Entries.has_move_for(self, id: Int) -> Bool {
+pub fn MonthRecord.has_move_for(self, id: Int) -> Bool {
   @moves.any(it => it.from == id or it.to == id)
 }
 
@@ -110,18 +114,21 @@ pub data Books {
   opening_tax: Cents = 0,
   // The latest rules, which may not have begun yet. `rules_in` has any one month's.
   rules: Rules,
-  entries: Map<Month, Entries> = Map(),
+  by_month: Map<Month, MonthRecord> = Map(),
 }
 
-pub Books is Json
+// This name is in saved budgets too.
+pub Books is Json { by_month as "entries" }
 
-pub fn Books.entries_in(self, month: Month) -> Entries { @entries.get(month) else Entries {} }
-
-pub fn Books.edit_month(edit self, month: Month) -> edit Entries {
-  @entries.get_or_insert(month, Entries {})
+pub fn Books.in_month(self, month: Month) -> MonthRecord {
+  @by_month.get(month) else MonthRecord {}
 }
 
-pub fn Books.rules_in(self, month: Month) -> Rules { @entries_in(month).rules else @rules }
+pub fn Books.edit_month(edit self, month: Month) -> edit MonthRecord {
+  @by_month.get_or_insert(month, MonthRecord {})
+}
+
+pub fn Books.rules_in(self, month: Month) -> Rules { @in_month(month).rules else @rules }
 
 // The proofs that go by an envelope's id rely on this. Loading checks it, and each change to the
 // envelopes keeps it.
@@ -139,20 +146,20 @@ pub spec fn are_told_apart(own: [Envelope], next_id: Int) -> Bool {
 }
 
 pub spec fn Books.pay_in(self, month: Month) -> Int {
-  @entries_in(month).pay else @rules_in(month).pay
+  @in_month(month).pay else @rules_in(month).pay
 }
 
 // Both have the same opening money, and the same amounts in every month, leaving aside the pay.
 pub spec fn Books.has_amounts_of(self, other: Books) -> Bool {
   @begins_like(other)
-    and every month: Month { @entries_in(month).has_amounts_of(other.entries_in(month)) }
+    and every month: Month { @in_month(month).has_amounts_of(other.in_month(month)) }
 }
 
 // Nothing that goes into a month before `end` differs between the two.
 pub spec fn Books.agrees_before(self, end: Month, other: Books) -> Bool {
   @begins_like(other) and every month in @start..end {
-    @entries_in(month).has_amounts_of(other.entries_in(month))
-      and @entries_in(month).pay == other.entries_in(month).pay
+    @in_month(month).has_amounts_of(other.in_month(month))
+      and @in_month(month).pay == other.in_month(month).pay
       and @rules_in(month) == other.rules_in(month)
   }
 }
@@ -170,9 +177,9 @@ pub fn Books.has_past_of(self, end: Month, other: Books) -> Bool {
   for month in @start..end {
     invariant @agrees_before(month, other)
 
-    (ours, theirs) = (@entries_in(month), other.entries_in(month))
+    (ours, theirs) = (@in_month(month), other.in_month(month))
     is_same = are_identical(ours.received, theirs.received)
-      and ours.items == theirs.items
+      and ours.itemized == theirs.itemized
       and are_identical(ours.unitemized, theirs.unitemized)
       and are_identical(ours.wanted, theirs.wanted)
       and are_identical(ours.limits, theirs.limits)
@@ -197,8 +204,8 @@ spec fn Books.begins_like(self, other: Books) -> Bool {
     and @opening_tax == other.opening_tax
 }
 
-spec fn Entries.has_amounts_of(self, other: Entries) -> Bool {
-  identical(self, Entries { ..other, pay: @pay, rules: @rules })
+spec fn MonthRecord.has_amounts_of(self, other: MonthRecord) -> Bool {
+  identical(self, MonthRecord { ..other, pay: @pay, rules: @rules })
 }
 
 // Makes one change to the rules of every month from `now` on. Those months may differ, if she has
@@ -220,26 +227,25 @@ pub fn Books.change_rules(edit self, now: Month, change: pure fn(Rules) -> Rules
   latest = change(@rules)
   if latest != @rules { @keep_rules_before(now) }
   spec kept = self
-  for month, edit entries in @entries {
+  for month, edit record in @by_month {
     invariant every other: Month {
-      was = kept.entries_in(other).rules
-      @entries_in(other).rules
-        == if other < now or _rest.has(other) { was } else { was.map(change) }
+      was = kept.in_month(other).rules
+      @in_month(other).rules == if other < now or _rest.has(other) { was } else { was.map(change) }
     }
 
-    if month >= now and entries.rules is some(own) { entries.rules = change(own) }
+    if month >= now and record.rules is some(own) { record.rules = change(own) }
   }
 
   @rules = latest
 }
 
 fn Books.keep_rules_before(edit self, now: Month) {
-  claim every month in @start..now { @entries_in(month).rules is not none }
+  claim every month in @start..now { @in_month(month).rules is not none }
   claim every month: Month { @rules_in(month) == (old self).rules_in(month) }
   claim @rules == old @rules and @differs_only_by_rules(old self)
 
   for month in @start..now {
-    invariant every done in @start..month { @entries_in(done).rules is not none }
+    invariant every done in @start..month { @in_month(done).rules is not none }
     invariant every other: Month { @rules_in(other) == (old self).rules_in(other) }
     invariant @differs_only_by_rules(old self)
 
@@ -250,35 +256,35 @@ fn Books.keep_rules_before(edit self, now: Month) {
 
 pub spec fn Books.differs_only_by_rules(self, other: Books) -> Bool {
   @has_amounts_of(other)
-    and every month: Month { @entries_in(month).pay == other.entries_in(month).pay }
+    and every month: Month { @in_month(month).pay == other.in_month(month).pay }
 }
 
 pub fn Books.sheet(self, month: Month) -> Sheet {
-  (entries, rules) = (@entries_in(month), @rules_in(month))
+  (record, rules) = (@in_month(month), @rules_in(month))
   Sheet {
     month,
-    income: entries.received.values().sum(amount => amount),
+    income: record.received.values().sum(amount => amount),
     tax_rate: rules.tax_rate,
-    pay: entries.pay else rules.pay,
-    wanted: entries.wanted,
-    moves: entries.moves,
-    spent: entries.spent(),
-    limits: entries.limits,
+    pay: record.pay else rules.pay,
+    wanted: record.wanted,
+    moves: record.moves,
+    spent: record.spent(),
+    limits: record.limits,
   }
 }
 
 // A balance only counts once its month is over, which it may not be if the clock has gone back.
 pub fn Books.sheet_as_of(self, month: Month, now: Month) -> Sheet {
-  Sheet { ..@sheet(month), bank: if month < now { @entries_in(month).bank } else { none } }
+  Sheet { ..@sheet(month), bank: if month < now { @in_month(month).bank } else { none } }
 }
 
 // Her money at the end of `last`: the latest balance that she has given for a finished month, or
 // else what she began with, plus all she has received since, less all she has spent.
 pub spec fn Books.money(self, last: Int, now: Int) -> Int {
   if last < @start { return @opening_reserve + @opening_tax }
-  if last < now and @entries.get(last)?.bank is some(balance) { return balance }
-  flow = match @entries.get(last) {
-    some(entries) => entries.received.values().sum() - entries.all_spent()
+  if last < now and @by_month.get(last)?.bank is some(balance) { return balance }
+  flow = match @by_month.get(last) {
+    some(record) => record.received.values().sum() - record.all_spent()
     none => 0
   }
 
@@ -289,12 +295,12 @@ pub spec fn Books.money(self, last: Int, now: Int) -> Int {
 // into it. Only her own payments of tax ever lower it.
 pub spec fn Books.tax_money(self, last: Int) -> Int {
   if last < @start { return @opening_tax }
-  flow = match @entries.get(last) {
-    some(entries) => {
-      rate = (entries.rules else @rules).tax_rate
-      (entries.received.values().sum() * rate + 99) / 100
-        + entries.moves.sum(it => if it.to == envelopes.tax.id { it.amount } else { 0 })
-        - entries.spent_from(envelopes.tax.id)
+  flow = match @by_month.get(last) {
+    some(record) => {
+      rate = (record.rules else @rules).tax_rate
+      (record.received.values().sum() * rate + 99) / 100
+        + record.moves.sum(it => if it.to == envelopes.tax.id { it.amount } else { 0 })
+        - record.spent_from(envelopes.tax.id)
     }
     none => 0
   }
@@ -305,11 +311,11 @@ pub spec fn Books.tax_money(self, last: Int) -> Int {
 // Sets what the bank had at the end of a finished month, or with none, clears that.
 pub fn Books.set_bank(edit self, now: Month, month: Month, balance: Signed?) {
   claim succeeds == (@start <= month < now)
-  claim identical(self, Books { ..old self, entries: @entries }) and every other: Month {
-    was = (old self).entries_in(other)
+  claim identical(self, Books { ..old self, by_month: @by_month }) and every other: Month {
+    was = (old self).in_month(other)
     identical(
-      @entries_in(other),
-      if succeeds and other == month { Entries { ..was, bank: balance } } else { was },
+      @in_month(other),
+      if succeeds and other == month { MonthRecord { ..was, bank: balance } } else { was },
     )
   }
 
@@ -335,14 +341,12 @@ pub fn Books.accounts(self, now: Month) -> Accounts {
   // Whatever else the books say, a checked month ends with the bank's balance. What's unexplained
   // is all that its income and its entries leave out.
   claim every at, statement in result.statements {
-    entries = @entries_in(@start + at)
-    (if @start + at < now and entries.bank is some(balance) {
-      statement.closing.worth() == balance
-    })
+    record = @in_month(@start + at)
+    (if @start + at < now and record.bank is some(balance) { statement.closing.worth() == balance })
       and statement.closing.worth()
         == @money(@start + at - 1, now)
-          + entries.received.values().sum()
-          - entries.all_spent()
+          + record.received.values().sum()
+          - record.all_spent()
           + statement.unexplained
   }
 
@@ -360,7 +364,7 @@ pub fn Books.accounts(self, now: Month) -> Accounts {
   // Whatever else she overspends, a protected envelope only loses what she spent or moved from it.
   claim every at, statement in result.statements {
     every pot in statement.closing.pots {
-      own = @entries_in(@start + at).spent_from(pot.envelope.id)
+      own = @in_month(@start + at).spent_from(pot.envelope.id)
       if pot.envelope.is_protected {
         pot.balance >= pot.opening + pot.added + pot.net_moves - max(0, own)
       }
@@ -400,7 +404,7 @@ pub fn Books.accounts(self, now: Month) -> Accounts {
     prove @is_kept_in(month, statement)
     prove every pot in statement.closing.pots {
       pot.envelope == envelopes.spare
-        or pot.spent <= max(0, @entries_in(month).spent_from(pot.envelope.id))
+        or pot.spent <= max(0, @in_month(month).spent_from(pot.envelope.id))
     }
 
     prove statement.closing.pots[0].balance == @tax_money(month)
@@ -419,13 +423,13 @@ pub spec fn Books.is_kept_in(self, month: Month, statement: Statement) -> Bool {
     and pots[own.size + 1].envelope == envelopes.spare
     and (every at, envelope in own { pots[at + 1].envelope == envelope })
     and sheet.month == month
-    and sheet.income == @entries_in(month).received.values().sum()
+    and sheet.income == @in_month(month).received.values().sum()
     and sheet.tax_rate == @rules_in(month).tax_rate
     and sheet.pay == @pay_in(month)
-    and identical(sheet.wanted, @entries_in(month).wanted)
-    and sheet.moves == @entries_in(month).moves
-    and @entries_in(month).add_up_to(sheet.spent)
-    and identical(sheet.limits, @entries_in(month).limits)
+    and identical(sheet.wanted, @in_month(month).wanted)
+    and sheet.moves == @in_month(month).moves
+    and @in_month(month).add_up_to(sheet.spent)
+    and identical(sheet.limits, @in_month(month).limits)
     and statement.is_paid_from_reserve()
     and statement.is_filled_in_order()
     and statement.is_moved_as_recorded()

@@ -46,10 +46,10 @@ test "income that's dated after this month isn't counted yet" {
 
 test "a month's spending is its purchases less its refunds, with what isn't itemized" {
   var books = two_months()
-  books.edit_month(january).items = [
-    Item { id: 10, envelope: food.id, day: 3, amount: 20 },
-    Item { id: 11, envelope: food.id, day: 9, amount: -75 },
-    Item { id: 12, envelope: treats.id, day: 9, amount: -30 },
+  books.edit_month(january).itemized = [
+    ItemizedEntry { id: 10, envelope: food.id, day: 3, amount: 20 },
+    ItemizedEntry { id: 11, envelope: food.id, day: 9, amount: -75 },
+    ItemizedEntry { id: 12, envelope: treats.id, day: 9, amount: -30 },
   ]
   expect figures(books, january) == [[1400, 107, 5, 230, 0]]
 }

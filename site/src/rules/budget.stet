@@ -94,7 +94,7 @@ pub fn Budget.remove_client(edit self, id: Int) {
 }
 
 pub fn Budget.received(self, month: Month, client: Int) -> Cents {
-  @books.entries.get(month)?.received.get(client) else 0
+  @books.by_month.get(month)?.received.get(client) else 0
 }
 
 pub fn Budget.set_received(edit self, month: Month, client: Int, amount: Cents) {

@@ -69,13 +69,13 @@ pub data TypedCell { subject: Subject, month: Month, amount: Signed? }
   where subject is :spent(_) or (amount else 0) >= 0
 
 spec fn typed_in(budget: Budget, subject: Subject, month: Month) -> Cents? {
-  entries = budget.books.entries_in(month)
+  record = budget.books.in_month(month)
   match subject {
-    :received(client) => entries.received.get(client)
+    :received(client) => record.received.get(client)
     :expected(client) => budget.expected.get((month, client))
-    :pay => entries.pay
-    :wanted(id) => entries.wanted.get(id)
-    :spent(id) => entries.unitemized.get(id)
+    :pay => record.pay
+    :wanted(id) => record.wanted.get(id)
+    :spent(id) => record.unitemized.get(id)
     :total(_) | :left(_) | :reserve => none
   }
 }
@@ -94,13 +94,13 @@ pub fn save_cell(edit budget: Budget, typed: TypedCell) {
   claim if succeeds and typed.subject is :spent(id) {
     match typed.amount {
       some(total) =>
-        id == envelopes.spare.id or budget.books.entries_in(typed.month).spent_from(id) == total
+        id == envelopes.spare.id or budget.books.in_month(typed.month).spent_from(id) == total
       none => typed_in(budget, typed.subject, typed.month) is none
     }
   }
 
   claim every month: Month {
-    budget.books.entries_in(month).items == (old budget).books.entries_in(month).items
+    budget.books.in_month(month).itemized == (old budget).books.in_month(month).itemized
   }
 
   claim if fails {

@@ -20,7 +20,7 @@ import ./preview
 import ./seals
 import ./settings { Settings }
 import ./shortfall { Shortfall }
-import ./spending { Receipt }
+import ./spending { Entry }
 import ./today { Today }
 import ./warnings
 
@@ -266,10 +266,10 @@ fn Both.today(self) -> Date {
   months.date(start + @present, 28) else panic("every month has one")
 }
 
-fn Both.receipt(self, ago: Ago, day: Day, place: Place, amount: Flow) -> Receipt {
+fn Both.entry(self, ago: Ago, day: Day, place: Place, amount: Flow) -> Entry {
   at = max(0, @present - ago)
   jars = @pages[at].jars
-  Receipt { envelope: jars[place % jars.size].id, month: start + at, day, amount }
+  Entry { envelope: jars[place % jars.size].id, month: start + at, day, amount }
 }
 
 fn Both.so_far(self) -> List<Page> { worked_out(@pages[..@present + 1], @present + 1) }
@@ -356,7 +356,7 @@ fn Page.sorted_slips(self) -> List<Slip> {
 }
 
 // Takes a slip out of a page's pile, and finds the entry that's listed in its place.
-fn Both.take_slip(edit self, at: Int, nth: Small) -> (Receipt, Slip)? {
+fn Both.take_slip(edit self, at: Int, nth: Small) -> (Entry, Slip)? {
   @pages[at].slips = @pages[at].sorted_slips()
   if @pages[at].slips.is_empty() { return none }
   line = nth % @pages[at].slips.size
@@ -366,14 +366,14 @@ fn Both.take_slip(edit self, at: Int, nth: Small) -> (Receipt, Slip)? {
 // With no `day`, it keeps its date or goes on having none.
 fn Both.change_entry(
   edit self,
-  shown: Receipt,
+  shown: Entry,
   take slip: Slip,
   ago: Ago,
   day: DayOfAnyMonth?,
   place: Place,
   amount: Flow,
 ) {
-  var typed = Receipt { ..@receipt(ago, 1, place, amount), id: shown.id, day: shown.day }
+  var typed = Entry { ..@entry(ago, 1, place, amount), id: shown.id, day: shown.day }
   if day is some(it) { typed.day = it }
   if typed.day is none { typed.amount = amount.abs() + 1 }
   spending.save(edit @real, @today(), shown, typed)
@@ -458,8 +458,8 @@ fn Both.make_change(edit self, step: Step) {
     }
     :spend(place, amount) => @make_change(:record(0, 28, place, amount))
     :record(ago, day, place, amount) => {
-      typed = @receipt(ago, day, place, amount)
-      spending.record(edit @real, @today(), typed)
+      typed = @entry(ago, day, place, amount)
+      spending.add_new(edit @real, @today(), typed)
       @recorded += 1
       @pages[typed.month - start].slips.push(Slip {
         jar: typed.envelope,
@@ -481,7 +481,7 @@ fn Both.make_change(edit self, step: Step) {
     :carry(from, to, amount) => _ = @carry(@request(from, to, amount))
     :take_back(nth) => if not @pages[present].errands.is_empty() {
       line = nth % @pages[present].errands.size
-      moving.delete(edit @real.books, now, @real.books.entries_in(now).moves[line].id)
+      moving.delete(edit @real.books, now, @real.books.in_month(now).moves[line].id)
       _ = @pages[present].errands.remove(line)
     }
     :check(ago, balance) => {
@@ -705,7 +705,7 @@ test "a bill that's paid in full takes nothing more until its month is over, whi
 // Few of all the steps bear on a seal, so these are drawn by themselves.
 type Correction =
   | seal(Place)
-  | receipt(Ago, Place, Small)
+  | type_spent(Ago, Place, Small)
   | entry(Ago, Place, Flow)
   | change_entry(Ago, Small, Ago, Place, Flow)
   | delete(Ago, Small)
@@ -721,7 +721,7 @@ type Corrections = List<Correction> where it.size <= 100
 fn step_of(correction: Correction) -> Step {
   match correction {
     :seal(place) => :protect(place % 4)
-    :receipt(ago, place, amount) => :type_spent(ago % 3, place, amount)
+    :type_spent(ago, place, amount) => :type_spent(ago % 3, place, amount)
     :entry(ago, place, amount) => :record(ago % 3, 1, place, amount)
     :change_entry(from, nth, to, place, amount) =>
       :change_entry(from % 3, nth, to % 3, 1, place, amount)
@@ -814,7 +814,7 @@ test "the preview of an entry shows what it then does to each balance" (
 ) {
   var both = after(steps)
   before = both.so_far()[both.present]
-  typed = both.receipt(ago, 1, place, amount)
+  typed = both.entry(ago, 1, place, amount)
   (id, promised) = (typed.envelope, preview.of(both.real, both.today(), none, typed))
 
   both.take_step(:record(ago, 1, place, amount))
@@ -936,7 +936,7 @@ test "she's told just how much tax and protected money isn't there" (
 ) {
   var both = after([Step.set_opening(opening), :receive(0, 200)] + steps)
   for _ in 0..3 {
-    promised = preview.of(both.real, both.today(), none, both.receipt(0, 28, place, amount))
+    promised = preview.of(both.real, both.today(), none, both.entry(0, 28, place, amount))
     both.take_step(:spend(place, amount))
     expect shortfall_told(both) == lacking(both.so_far()[both.present])
     expect promised.shortfall == shortfall_told(both)

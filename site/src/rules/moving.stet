@@ -1,5 +1,5 @@
 // Moving money between her envelopes and the reserve.
-import ./books { Books, Entries }
+import ./books { Books, MonthRecord }
 import ./budget { Budget, Refusal }
 import ./envelopes { Envelope }
 import ./ledger { Holdings, Place, Move }
@@ -19,8 +19,8 @@ pub fn make(edit budget: Budget, now: Month, request: Request) {
   claim if succeeds {
     identical(budget, Budget { ..old budget, books: budget.books, next_id: old budget.next_id + 1 })
       and is_only_new_moves(was, budget.books, now)
-      and budget.books.entries_in(now).moves
-        == was.entries_in(now).moves + [
+      and budget.books.in_month(now).moves
+        == was.in_month(now).moves + [
           Move {
             id: old budget.next_id,
             from: request.from,
@@ -85,25 +85,25 @@ fn covers_overspending(request: Request, before: Holdings, after: Holdings) -> B
 
 // Takes out one of this month's moves. Those of a month that's over stay.
 pub fn delete(edit books: Books, now: Month, id: Int) {
-  spec before = (old books).entries_in(now).moves
+  spec before = (old books).in_month(now).moves
   claim succeeds == before.any(it => it.id == id)
   claim if fails { identical(books, old books) }
   claim is_only_new_moves(old books, books, now)
   claim if succeeds {
     any gone, it in before {
-      it.id == id and books.entries_in(now).moves == before[..gone] + before[gone + 1..]
+      it.id == id and books.in_month(now).moves == before[..gone] + before[gone + 1..]
     }
   }
 
-  at = books.entries_in(now).moves.find_where(it => it.id == id) else fail Refusal.no_such_move
+  at = books.in_month(now).moves.find_where(it => it.id == id) else fail Refusal.no_such_move
   _ = books.edit_month(now).moves.remove(at)
 }
 
 // Nothing differs but this month's moves.
 pub spec fn is_only_new_moves(before: Books, after: Books, now: Month) -> Bool {
-  identical(after, Books { ..before, entries: after.entries }) and every month: Month {
-    (was, entries) = (before.entries_in(month), after.entries_in(month))
-    identical(entries, if month == now { Entries { ..was, moves: entries.moves } } else { was })
+  identical(after, Books { ..before, by_month: after.by_month }) and every month: Month {
+    (was, record) = (before.in_month(month), after.in_month(month))
+    identical(record, if month == now { MonthRecord { ..was, moves: record.moves } } else { was })
   }
 }
 

@@ -83,7 +83,7 @@ pub fn of(budget: Budget, now: Month) -> Outlook {
 }
 
 spec fn is_planned(budget: Budget, month: Month, sheet: Sheet) -> Bool {
-  received = budget.books.entries_in(month).received
+  received = budget.books.in_month(month).received
   to_come = budget.clients.sum(client => {
     max(0, (budget.expected.get((month, client.id)) else 0) - (received.get(client.id) else 0))
   })

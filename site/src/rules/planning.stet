@@ -13,8 +13,8 @@ pub fn set_pay(edit books: Books, now: Month, pay: Cents) {
   claim books.agrees_before(now, old books) and is_only_new_pay(old books, books, now, pay)
 
   books.change_rules(now, rules => Rules { ..rules, pay })
-  for month, edit entries in books.entries {
-    if month >= now { entries.pay = none }
+  for month, edit record in books.by_month {
+    if month >= now { record.pay = none }
   }
 }
 
@@ -156,9 +156,9 @@ pub fn remove_envelope(edit books: Books, now: Month, id: Int) {
 
   // It goes unless that would leave an entry or a move, in any month, without its envelope.
   claim succeeds == every month: Month {
-    entries = (old books).entries_in(month)
+    record = (old books).in_month(month)
     month < now
-      or (not entries.has_any_for(id) and entries.moves.all(it => it.from != id and it.to != id))
+      or (not record.has_entry_for(id) and record.moves.all(it => it.from != id and it.to != id))
   }
 
   claim every month: Month {
@@ -168,13 +168,13 @@ pub fn remove_envelope(edit books: Books, now: Month, id: Int) {
     }
   }
 
-  if books.entries_in(now).has_any_for(id) { fail Refusal.has_spending }
-  if books.entries.any((month, it) => month > now and it.has_any_for(id)) {
+  if books.in_month(now).has_entry_for(id) { fail Refusal.has_spending }
+  if books.by_month.any((month, it) => month > now and it.has_entry_for(id)) {
     fail Refusal.has_later_spending
   }
 
-  if books.entries_in(now).has_move_for(id) { fail Refusal.has_move }
-  if books.entries.any((month, it) => month > now and it.has_move_for(id)) {
+  if books.in_month(now).has_move_for(id) { fail Refusal.has_move }
+  if books.by_month.any((month, it) => month > now and it.has_move_for(id)) {
     fail Refusal.has_later_move
   }
 

@@ -8,7 +8,7 @@ import ./months { Month }
 import ./moving { Request }
 import ./seals
 import ./shortfall { Shortfall }
-import ./spending { Receipt }
+import ./spending { Entry }
 
 // How a balance would change. `id` is an envelope's, or none for the reserve.
 pub data Effect { id: Int?, name: Text, before: Int, after: Int }
@@ -16,7 +16,7 @@ pub data Effect { id: Int?, name: Text, before: Int, after: Int }
 pub data Preview { effects: List<Effect>, shortfall: Shortfall? }
 
 // It fails just as saving the entry would.
-pub fn of(budget: Budget, today: Date, shown: Receipt?, typed: Receipt) -> Preview {
+pub fn of(budget: Budget, today: Date, shown: Entry?, typed: Entry) -> Preview {
   now = months.of_date(today)
   var tried = copy budget
   spending.save(edit tried, today, shown, typed)

@@ -1,6 +1,6 @@
 // The budget that a first visit shows. Its months are counted from the month of that visit, and its
 // amounts are written in whole dollars, apart from the groceries and the entries.
-import ./books { Books, Item, Rules }
+import ./books { Books, ItemizedEntry, Rules }
 import ./budget { Budget }
 import ./envelopes { Envelope, Goal }
 import ./money { Cents, Signed }
@@ -114,6 +114,6 @@ fn add_entries(edit sample: Budget, month: Month, purchases: [Purchase]) {
     envelope = sample.books.rules.ranked().first_where(it => it.name == name)?.id
       else panic("the sample has it")
     id = sample.new_id()
-    sample.books.edit_month(month).items.push(Item { id, envelope, day, amount, note })
+    sample.books.edit_month(month).itemized.push(ItemizedEntry { id, envelope, day, amount, note })
   }
 }

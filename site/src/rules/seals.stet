@@ -1,5 +1,5 @@
 // Keeps a seal when she corrects a month from before it was set.
-import ./books { Books, Entries }
+import ./books { Books, MonthRecord }
 import ./envelopes { Envelope, Pot }
 import ./ledger { Holdings, Sheet, Statement }
 import ./months { Month }
@@ -56,9 +56,9 @@ pub fn keep(edit books: Books, before: Books, now: Month) {
 }
 
 spec fn differs_only_by_limits(books: Books, other: Books, now: Month) -> Bool {
-  identical(books, Books { ..other, entries: books.entries }) and every month: Month {
-    (entries, was) = (books.entries_in(month), other.entries_in(month))
-    identical(entries, if month < now { Entries { ..was, limits: entries.limits } } else { was })
+  identical(books, Books { ..other, by_month: books.by_month }) and every month: Month {
+    (record, was) = (books.in_month(month), other.in_month(month))
+    identical(record, if month < now { MonthRecord { ..was, limits: record.limits } } else { was })
   }
 }
 

@@ -1,6 +1,6 @@
 // Her purchases and refunds, as she lists and changes them.
 import time { Date }
-import ./books { Books, Entries, Item, Rules, are_told_apart, itemized }
+import ./books { Books, MonthRecord, ItemizedEntry, Rules, are_told_apart, itemized_for }
 import ./budget { Budget, Refusal, add }
 import ./envelopes { Pot }
 import ./forms { to_save }
@@ -8,8 +8,9 @@ import ./ledger { Statement }
 import ./money { Cents, Signed }
 import ./months { Day, Month }
 
-// One entry, which is a refund if its amount is below zero. "Not itemized" has no id and no day.
-pub data Receipt {
+// One entry as she sees it, which is a refund if its amount is below zero. "Not itemized" has no id
+// and no day, and any other is saved as an `ItemizedEntry`.
+pub data Entry {
   id: Int? = none,
   envelope: Int,
   month: Month,
@@ -18,50 +19,50 @@ pub data Receipt {
   note: Text = "",
 }
 
-pub fn Receipt.date(self) -> Date? { months.date(@month, try @day) }
+pub fn Entry.date(self) -> Date? { months.date(@month, try @day) }
 
 // "Not itemized" is only ever an amount that was spent.
-pub fn Receipt.needs_date(self) -> Bool { @day is none and (@amount < 0 or not @note.is_empty()) }
+pub fn Entry.needs_date(self) -> Bool { @day is none and (@amount < 0 or not @note.is_empty()) }
 
-fn receipt_of(item: Item, month: Month) -> Receipt {
-  Receipt {
-    id: item.id,
-    envelope: item.envelope,
+fn entry_of(entry: ItemizedEntry, month: Month) -> Entry {
+  Entry {
+    id: entry.id,
+    envelope: entry.envelope,
     month,
-    day: item.day,
-    amount: item.amount,
-    note: item.note,
+    day: entry.day,
+    amount: entry.amount,
+    note: entry.note,
   }
 }
 
-pub fn receipts(entries: Entries, month: Month) -> List<Receipt> {
-  claim result.size >= entries.items.size and every at, item in entries.items {
+pub fn entries_of(record: MonthRecord, month: Month) -> List<Entry> {
+  claim result.size >= record.itemized.size and every at, entry in record.itemized {
     it = result[at]
-    it.id == item.id
+    it.id == entry.id
       and it.month == month
-      and it.day == item.day
-      and (it.envelope, it.amount) == (item.envelope, item.amount)
-      and it.note == item.note
+      and it.day == entry.day
+      and (it.envelope, it.amount) == (entry.envelope, entry.amount)
+      and it.note == entry.note
   }
 
-  claim sum_of(result) == entries.all_spent()
-  claim every id: Int { sum_for(result, id) == entries.spent_from(id) }
+  claim sum_of(result) == record.all_spent()
+  claim every id: Int { sum_for(result, id) == record.spent_from(id) }
 
-  var found = entries.items.map(item => receipt_of(item, month))
-  for envelope, amount in entries.unitemized {
-    if amount > 0 { found.push(Receipt { envelope, month, day: none, amount }) }
+  var found = record.itemized.map(entry => entry_of(entry, month))
+  for envelope, amount in record.unitemized {
+    if amount > 0 { found.push(Entry { envelope, month, day: none, amount }) }
   }
 
   found
 }
 
-spec fn sum_of(list: [Receipt]) -> Int { list.sum(it => it.amount) }
+spec fn sum_of(list: [Entry]) -> Int { list.sum(it => it.amount) }
 
-spec fn sum_for(list: [Receipt], id: Int) -> Int {
+spec fn sum_for(list: [Entry], id: Int) -> Int {
   list.sum(it => if it.envelope == id { it.amount } else { 0 })
 }
 
-pub fn total(list: [Receipt]) -> Int {
+pub fn total(list: [Entry]) -> Int {
   claim result == sum_of(list)
 
   list.sum(it => it.amount)
@@ -73,26 +74,26 @@ pub fn charged_to(rules: Rules, id: Int) -> Int {
 }
 
 // A month's entries, for one envelope or for all.
-pub fn listed(books: Books, month: Month, only: Int? = none) -> List<Receipt> {
-  spec entries = books.entries_in(month)
-  claim if only is none { is_permutation(result, receipts(entries, month)) }
-  claim if only is none { sum_of(result) == entries.all_spent() }
+pub fn listed(books: Books, month: Month, only: Int? = none) -> List<Entry> {
+  spec record = books.in_month(month)
+  claim if only is none { is_permutation(result, entries_of(record, month)) }
+  claim if only is none { sum_of(result) == record.all_spent() }
   claim if only is some(id)
       and id != envelopes.spare.id
       and books.rules_in(month).has_envelope(id) {
-    sum_of(result) == entries.spent_from(id)
+    sum_of(result) == record.spent_from(id)
   }
 
   claim if only is some(id) {
     sum_of(result)
-      == receipts(entries, month)
+      == entries_of(record, month)
         .sum(it => if charged_to(books.rules_in(month), it.envelope) == id { it.amount } else { 0 })
   }
 
   claim every at in 1..result.size { may_precede(result[at - 1], result[at]) }
 
   rules = books.rules_in(month)
-  receipts(books.entries_in(month), month)
+  entries_of(books.in_month(month), month)
     .filter(it => only is none or only == charged_to(rules, it.envelope))
     .sorted_by(it => (-(it.day else 0), -(it.id else 0), it.envelope))
 }
@@ -106,16 +107,16 @@ pub proof fn adds_up(books: Books, next_id: Int, month: Month, statement: Statem
   spec pot = statement.closing.pots[at]
   claim pot.spent == sum_of(listed(books, month, only: pot.envelope.id))
 
-  (pots, rules, entries) = (statement.closing.pots, books.rules_in(month), books.entries_in(month))
-  (last, all) = (pots.size - 1, receipts(entries, month))
+  (pots, rules, record) = (statement.closing.pots, books.rules_in(month), books.in_month(month))
+  (last, all) = (pots.size - 1, entries_of(record, month))
   prove are_told_apart(rules.envelopes, next_id)
-  prove every place in 1..last { pots[place].envelope == rules.envelopes[place - 1] }
-  prove every place in 0..last {
-    every above in 0..place { pots[above].envelope.id != pots[place].envelope.id }
+  prove every rank in 1..last { pots[rank].envelope == rules.envelopes[rank - 1] }
+  prove every rank in 0..last {
+    every above in 0..rank { pots[above].envelope.id != pots[rank].envelope.id }
   }
 
-  prove every place in 0..last {
-    pots[place].spent == entries.spent_from(pots[place].envelope.id)
+  prove every rank in 0..last {
+    pots[rank].spent == record.spent_from(pots[rank].envelope.id)
   }
 
   prove every id: Int {
@@ -127,7 +128,7 @@ pub proof fn adds_up(books: Books, next_id: Int, month: Month, statement: Statem
 }
 
 // Spending money is charged whatever the other pots aren't, so theirs has to be added up.
-proof fn adds_up_apart(list: [Receipt], pots: [Pot]) {
+proof fn adds_up_apart(list: [Entry], pots: [Pot]) {
   require every at, pot in pots {
     pot.spent == sum_for(list, pot.envelope.id)
       and every above in 0..at { pots[above].envelope.id != pot.envelope.id }
@@ -140,7 +141,7 @@ proof fn adds_up_apart(list: [Receipt], pots: [Pot]) {
 }
 
 // The latest date comes first, and on a tie the last recorded. "Not itemized" comes after them all.
-spec fn may_precede(first: Receipt, second: Receipt) -> Bool {
+spec fn may_precede(first: Entry, second: Entry) -> Bool {
   day = second.day else return true
   first.day is some(later)
     and (later > day or (later == day and (first.id else 0) >= (second.id else 0)))
@@ -148,8 +149,8 @@ spec fn may_precede(first: Receipt, second: Receipt) -> Bool {
 
 // What to make "Not itemized", so that a Spent cell has `typed`.
 pub fn unitemized_for(books: Books, month: Month, id: Int, typed: Signed) -> Cents {
-  spec entries = books.entries_in(month)
-  spec itemized = entries.spent_from(id) - (entries.unitemized.get(id) else 0)
+  spec record = books.in_month(month)
+  spec itemized = record.spent_from(id) - (record.unitemized.get(id) else 0)
   spec is_known = books.rules_in(month).has_envelope(id)
   claim if id != envelopes.spare.id {
     succeeds == (is_known and 0 <= typed - itemized <= money.max_amount)
@@ -158,24 +159,23 @@ pub fn unitemized_for(books: Books, month: Month, id: Int, typed: Signed) -> Cen
 
   envelope =
     books.rules_in(month).ranked().first_where(it => it.id == id) else fail Refusal.no_such_envelope
-  others =
-    total(listed(books, month, only: id)) - (books.entries_in(month).unitemized.get(id) else 0)
+  others = total(listed(books, month, only: id)) - (books.in_month(month).unitemized.get(id) else 0)
   if typed < others { fail Refusal.below_entries(envelope.name, month, others) }
   Cents.of(typed - others) else fail Refusal.too_large
 }
 
 // `shown` is the entry that she's changing, or none for a new one.
-pub fn save(edit budget: Budget, today: Date, shown: Receipt?, typed: Receipt) {
+pub fn save(edit budget: Budget, today: Date, shown: Entry?, typed: Entry) {
   if shown is some(was) {
     change(edit budget, today, was, typed)
   } else {
-    record(edit budget, today, typed)
+    add_new(edit budget, today, typed)
   }
 }
 
 // Saves what she has edited of an entry that she saw as `shown`. If that's refused, the budget is
 // left half changed, and has to be thrown away.
-fn change(edit budget: Budget, today: Date, shown: Receipt, typed: Receipt) {
+fn change(edit budget: Budget, today: Date, shown: Entry, typed: Entry) {
   spec was = old budget.books
   claim if succeeds { is_only_new_spending(was, budget.books) }
 
@@ -192,14 +192,14 @@ fn change(edit budget: Budget, today: Date, shown: Receipt, typed: Receipt) {
 
   // If the clock has gone back, it may keep a date that's now to come.
   if (changed.month, changed.day) != (saved.month, saved.day) { check_date(today, changed) }
-  check_place(budget.books, today, changed)
+  check_room(budget.books, today, changed)
   put(edit budget, changed)
 }
 
-fn edited(saved: Receipt, shown: Receipt, typed: Receipt) -> Receipt {
+fn edited(saved: Entry, shown: Entry, typed: Entry) -> Entry {
   (month, day) =
     to_save((shown.month, shown.day), (typed.month, typed.day), (saved.month, saved.day))
-  Receipt {
+  Entry {
     id: saved.id,
     envelope: to_save(shown.envelope, typed.envelope, saved.envelope),
     month,
@@ -209,31 +209,23 @@ fn edited(saved: Receipt, shown: Receipt, typed: Receipt) -> Receipt {
   }
 }
 
-spec fn is_replaced(
-  was: Books,
-  books: Books,
-  today: Date,
-  before: Receipt,
-  after: Receipt,
-) -> Bool {
+spec fn is_replaced(was: Books, books: Books, today: Date, before: Entry, after: Entry) -> Bool {
   after.month >= was.start
     and was.rules_in(after.month).has_envelope(after.envelope)
     and (is_due_by(today, after) or (after.month, after.day) == (before.month, before.day))
     and every month: Month {
       every id: Int {
-        books.entries_in(month).spent_from(id)
-          == was.entries_in(month).spent_from(id)
-            - share(before, month, id)
-            + share(after, month, id)
+        books.in_month(month).spent_from(id)
+          == was.in_month(month).spent_from(id) - share(before, month, id) + share(after, month, id)
       }
     }
 }
 
 // Keeps a new purchase or refund in the month of its date.
-pub fn record(edit budget: Budget, today: Date, typed: Receipt) {
+pub fn add_new(edit budget: Budget, today: Date, typed: Entry) {
   require typed.day is not none
   spec was = old budget.books
-  spec item = Item {
+  spec added = ItemizedEntry {
     id: old budget.next_id,
     envelope: typed.envelope,
     day: typed.day else 1,
@@ -241,94 +233,104 @@ pub fn record(edit budget: Budget, today: Date, typed: Receipt) {
     note: typed.note,
   }
 
-  claim succeeds == (is_due_by(today, typed) and has_place_for(was, typed))
+  claim succeeds == (is_due_by(today, typed) and has_room_for(was, typed))
   claim if fails { identical(budget, old budget) }
   claim if succeeds {
-    budget.next_id == item.id + 1
-      and identical(budget.books, Books { ..was, entries: budget.books.entries })
+    budget.next_id == added.id + 1
+      and identical(budget.books, Books { ..was, by_month: budget.books.by_month })
       and every month: Month {
-        (before, after) = (was.entries_in(month), budget.books.entries_in(month))
-        identical(after, Entries { ..before, items: after.items })
-          and after.items == if month == typed.month { before.items + [item] } else { before.items }
+        (before, after) = (was.in_month(month), budget.books.in_month(month))
+        identical(after, MonthRecord { ..before, itemized: after.itemized })
+          and after.itemized
+            == if month == typed.month { before.itemized + [added] } else { before.itemized }
       }
   }
 
   check_date(today, typed)
-  check_place(budget.books, today, typed)
-  put(edit budget, Receipt { ..typed, id: none })
+  check_room(budget.books, today, typed)
+  put(edit budget, Entry { ..typed, id: none })
 }
 
-spec fn is_due_by(today: Date, receipt: Receipt) -> Bool {
+spec fn is_due_by(today: Date, entry: Entry) -> Bool {
   now = today.year * 12 + today.month - 1
-  receipt.month < now or (receipt.month == now and (receipt.day else 1) <= today.day)
+  entry.month < now or (entry.month == now and (entry.day else 1) <= today.day)
 }
 
-spec fn has_place_for(books: Books, receipt: Receipt) -> Bool {
-  spent = books.entries_in(receipt.month).spent_from(receipt.envelope)
-  receipt.month >= books.start
-    and books.rules_in(receipt.month).has_envelope(receipt.envelope)
-    and (receipt.amount < 0 or spent + receipt.amount <= money.max_amount)
+spec fn has_room_for(books: Books, entry: Entry) -> Bool {
+  spent = books.in_month(entry.month).spent_from(entry.envelope)
+  entry.month >= books.start
+    and books.rules_in(entry.month).has_envelope(entry.envelope)
+    and (entry.amount < 0 or spent + entry.amount <= money.max_amount)
 }
 
-fn check_date(today: Date, receipt: Receipt) {
-  if (receipt.month, receipt.day else 1) > (months.of_date(today), today.day) {
+fn check_date(today: Date, entry: Entry) {
+  if (entry.month, entry.day else 1) > (months.of_date(today), today.day) {
     fail Refusal.after_today
   }
 }
 
-fn check_place(books: Books, today: Date, receipt: Receipt) {
-  claim succeeds == has_place_for(books, receipt)
+fn check_room(books: Books, today: Date, entry: Entry) {
+  claim succeeds == has_room_for(books, entry)
 
-  (month, id) = (receipt.month, receipt.envelope)
+  (month, id) = (entry.month, entry.envelope)
   if month < books.start { fail Refusal.before_start(books.start) }
   if not books.rules_in(month).has_envelope(id) {
     if month == months.of_date(today) { fail Refusal.no_such_envelope }
     fail Refusal.month_lacks_envelope(month)
   }
 
-  spent = books.entries_in(month).spent().get(id) else 0
-  if receipt.amount >= 0 and spent + receipt.amount > money.max_amount { fail Refusal.too_large }
+  spent = books.in_month(month).spent().get(id) else 0
+  if entry.amount >= 0 and spent + entry.amount > money.max_amount { fail Refusal.too_large }
 }
 
-fn put(edit budget: Budget, receipt: Receipt) {
+fn put(edit budget: Budget, entry: Entry) {
   claim if succeeds {
     every month: Month {
       every id: Int {
-        budget.books.entries_in(month).spent_from(id)
-          == (old budget).books.entries_in(month).spent_from(id) + share(receipt, month, id)
+        budget.books.in_month(month).spent_from(id)
+          == (old budget).books.in_month(month).spent_from(id) + share(entry, month, id)
       }
     }
   }
 
-  day = receipt.day else {
-    edit rest = budget.books.edit_month(receipt.month).unitemized.get_or_insert(receipt.envelope, 0)
-    rest = add(rest, receipt.amount)
+  day = entry.day else {
+    edit rest = budget.books.edit_month(entry.month).unitemized.get_or_insert(entry.envelope, 0)
+    rest = add(rest, entry.amount)
     return
   }
 
-  id = receipt.id else budget.new_id()
-  item = Item { id, envelope: receipt.envelope, day, amount: receipt.amount, note: receipt.note }
-  budget.books.edit_month(receipt.month).items.push(item)
+  id = entry.id else budget.new_id()
+  itemized = ItemizedEntry {
+    id,
+    envelope: entry.envelope,
+    day,
+    amount: entry.amount,
+    note: entry.note,
+  }
+
+  budget.books.edit_month(entry.month).itemized.push(itemized)
 }
 
 // An entry that she saw as `shown`, as it's saved now. Another tab may have changed it meanwhile,
 // even to another month.
-fn find(books: Books, shown: Receipt) -> Receipt? {
+fn find(books: Books, shown: Entry) -> Entry? {
   id = shown.id else {
-    amount = books.entries_in(shown.month).unitemized.get(shown.envelope) else 0
+    amount = books.in_month(shown.month).unitemized.get(shown.envelope) else 0
     if amount == 0 { return none }
-    return Receipt { envelope: shown.envelope, month: shown.month, day: none, amount }
+    return Entry { envelope: shown.envelope, month: shown.month, day: none, amount }
   }
 
-  for month, entries in books.entries {
-    if entries.items.first_where(it => it.id == id) is some(item) { return receipt_of(item, month) }
+  for month, record in books.by_month {
+    if record.itemized.first_where(it => it.id == id) is some(entry) {
+      return entry_of(entry, month)
+    }
   }
 
   none
 }
 
 // Takes out an entry, and returns it as it was saved.
-pub fn delete(edit books: Books, shown: Receipt) -> ignorable Receipt {
+pub fn delete(edit books: Books, shown: Entry) -> ignorable Entry {
   claim if fails {
     identical(books, old books) and find(old books, shown) is none
   }
@@ -339,34 +341,38 @@ pub fn delete(edit books: Books, shown: Receipt) -> ignorable Receipt {
       and is_only_new_spending(old books, books)
       and every month: Month {
         every id: Int {
-          books.entries_in(month).spent_from(id)
-            == (old books).entries_in(month).spent_from(id) - share(result, month, id)
+          books.in_month(month).spent_from(id)
+            == (old books).in_month(month).spent_from(id) - share(result, month, id)
         }
       }
   }
 
   saved = find(books, shown) else fail Refusal.no_such_entry
-  edit entries = books.edit_month(saved.month)
+  edit record = books.edit_month(saved.month)
   if saved.id is some(id) {
-    _ = entries.items.remove(
-      entries.items.find_where(it => it.id == id) else panic("it was found there")
+    _ = record.itemized.remove(
+      record.itemized.find_where(it => it.id == id) else panic("it was found there")
     )
   } else {
-    entries.unitemized[saved.envelope] = 0
+    record.unitemized[saved.envelope] = 0
   }
 
   saved
 }
 
 // What an entry adds to one Spent cell.
-spec fn share(receipt: Receipt, month: Month, id: Int) -> Int {
-  if receipt.month == month and receipt.envelope == id { receipt.amount } else { 0 }
+spec fn share(entry: Entry, month: Month, id: Int) -> Int {
+  if entry.month == month and entry.envelope == id { entry.amount } else { 0 }
 }
 
 // No income, rule or bank balance differs.
 spec fn is_only_new_spending(before: Books, after: Books) -> Bool {
-  identical(after, Books { ..before, entries: after.entries }) and every month: Month {
-    (was, entries) = (before.entries_in(month), after.entries_in(month))
-    identical(entries, Entries { ..was, items: entries.items, unitemized: entries.unitemized })
+  identical(after, Books { ..before, by_month: after.by_month }) and every month: Month {
+    (was, record) = (before.in_month(month), after.in_month(month))
+    identical(record, MonthRecord {
+      ..was,
+      itemized: record.itemized,
+      unitemized: record.unitemized,
+    })
   }
 }

@@ -7,7 +7,7 @@ import ../state
 import ./amount_field { AmountField }
 
 fn saved_text(month: Month) -> Text {
-  money.write(state.saved.books.entries_in(month).bank else return "")
+  money.write(state.saved.books.in_month(month).bank else return "")
 }
 
 pub view BankDialog(month: Month, on.close) {

@@ -4,7 +4,7 @@ import ../rules/envelopes { Envelope }
 import ../rules/months { Month }
 import ../rules/payments { Rise }
 import ../rules/settings
-import ../rules/spending { Receipt }
+import ../rules/spending { Entry }
 import ../state
 import ./backup_dialog { BackupDialog }
 import ./bank_dialog { BankDialog }
@@ -21,7 +21,7 @@ pub type Task =
   | client(Client?)
   | envelope(Envelope?)
   | spend(Envelope)
-  | entry(Envelope, Receipt)
+  | entry(Envelope, Entry)
   | move
   | bank(Month)
   | payment(Rise)
@@ -66,10 +66,10 @@ pub view OpenDialog() {
       shown={none}
       on.close={close()}
     />
-    :entry(envelope, receipt) => <SpendDialog
-      key={receipt.id}
+    :entry(envelope, entry) => <SpendDialog
+      key={entry.id}
       envelope={envelope}
-      shown={receipt}
+      shown={entry}
       on.close={close()}
     />
   }

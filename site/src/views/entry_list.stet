@@ -6,32 +6,32 @@ import extra/data_table
 import ../rules/books { Rules }
 import ../rules/envelopes { Envelope }
 import ../rules/months { Month }
-import ../rules/spending { Receipt }
+import ../rules/spending { Entry }
 import ../show
 import ../state
 import ./dialogs
 import ./page_buttons { PageButtons }
 
-data Row { date: Text, note: Text, envelope: Text, amount: Text, receipt: Receipt }
+data Row { date: Text, note: Text, envelope: Text, amount: Text, entry: Entry }
 Row is fields.Fields
 
-fn envelope_of(receipt: Receipt, rules: Rules) -> Envelope {
-  id = spending.charged_to(rules, receipt.envelope)
+fn envelope_of(entry: Entry, rules: Rules) -> Envelope {
+  id = spending.charged_to(rules, entry.envelope)
   rules.ranked().first_where(it => it.id == id) else panic("the month has it")
 }
 
-fn row_of(receipt: Receipt, rules: Rules) -> Row {
+fn row_of(entry: Entry, rules: Rules) -> Row {
   Row {
-    date: if receipt.date() is some(day) { locale.date(day, style: :month_and_day) } else { "" },
-    note: if receipt.day is none { "Not itemized" } else { receipt.note },
-    envelope: envelope_of(receipt, rules).name,
-    amount: show.money(receipt.amount),
-    receipt,
+    date: if entry.date() is some(day) { locale.date(day, style: :month_and_day) } else { "" },
+    note: if entry.day is none { "Not itemized" } else { entry.note },
+    envelope: envelope_of(entry, rules).name,
+    amount: show.money(entry.amount),
+    entry,
   }
 }
 
 fn Row.key(self) -> Text {
-  if @receipt.id is some(id) { "{id}" } else { "{@receipt.month} {@receipt.envelope}" }
+  if @entry.id is some(id) { "{id}" } else { "{@entry.month} {@entry.envelope}" }
 }
 
 // Tells its buttons from those of other rows.
@@ -57,7 +57,7 @@ pub view EntryList() {
   live month: Month = (@chosen_month else state.now).clamp(state.saved.books.start, state.now)
   live rules = state.saved.books.rules_in(@month)
   live only: Int? = if @chosen_envelope is some(id) and @rules.has_envelope(id) { id } else { none }
-  live receipts = spending.listed(state.saved.books, @month, only: @only)
+  live entries = spending.listed(state.saved.books, @month, only: @only)
 
   <section class="sheet entries" tabindex="-1">
     <header>
@@ -75,9 +75,9 @@ pub view EntryList() {
         for envelope in @rules.ranked() { <option value={envelope.id}>{envelope.name}</option> }
       </select>
     </header>
-    <p class="total">"Total " <strong>{show.money(spending.total(@receipts))}</strong></p>
+    <p class="total">"Total " <strong>{show.money(spending.total(@entries))}</strong></p>
     // Another month or envelope begins at its first page.
-    <EntryTable key={(@month, @only)} rows={@receipts.map(it => row_of(it, @rules))}/>
+    <EntryTable key={(@month, @only)} rows={@entries.map(it => row_of(it, @rules))}/>
   </section>
 }
 
@@ -97,21 +97,21 @@ view EntryTable(rows: List<Row>) {
 
 view EntryCell(row: Row, field: Str) {
   fn open() {
-    rules = state.saved.books.rules_in(row.receipt.month)
-    dialogs.open(:entry(envelope_of(row.receipt, rules), row.receipt))
+    rules = state.saved.books.rules_in(row.entry.month)
+    dialogs.open(:entry(envelope_of(row.entry, rules), row.entry))
   }
 
   fn delete() {
-    shown = row.receipt
+    shown = row.entry
     state.change((budget, _) => spending.delete(edit budget.books, shown))
   }
 
   match field {
     "note" => {
-      if row.receipt.amount < 0 { <span class="badge success">"Refund"</span> " " }
+      if row.entry.amount < 0 { <span class="badge success">"Refund"</span> " " }
       if not row.note.is_empty() {
-        <span class.muted={row.receipt.day is none}>{row.note}</span>
-      } else if row.receipt.amount >= 0 {
+        <span class.muted={row.entry.day is none}>{row.note}</span>
+      } else if row.entry.amount >= 0 {
         <span class="muted">"Purchase"</span>
       }
     }

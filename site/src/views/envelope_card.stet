@@ -12,7 +12,7 @@ pub view EnvelopeCard(pot: Pot, rank: Size? = none) {
 
   <article class="envelope {kind_of(envelope)}" aria-label={envelope.name}>
     <div class="flap">
-      if rank is some(place) { "{place}" }
+      if rank is some(number) { "{number}" }
     </div>
     <Seal envelope={envelope}/>
     <h3>{envelope.name}</h3>

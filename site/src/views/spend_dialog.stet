@@ -7,7 +7,7 @@ import ../rules/envelopes { Envelope }
 import ../rules/money { Signed }
 import ../rules/months { Month }
 import ../rules/preview { Preview }
-import ../rules/spending { Receipt }
+import ../rules/spending { Entry }
 import ../show
 import ../state
 import ./amount_field { AmountField }
@@ -16,16 +16,16 @@ import ./effects { Effects }
 type Outcome = incomplete | previewed(Preview) | refused(Refusal)
 
 // Only "Not itemized" may go without a date.
-fn draft_of(shown: Receipt?, envelope: Int, date: Date?, amount: Signed) -> Receipt? {
+fn draft_of(shown: Entry?, envelope: Int, date: Date?, amount: Signed) -> Entry? {
   (id, note) = (shown?.id, shown?.note else "")
   if date is some(it) {
-    return Receipt { id, envelope, month: months.of_date(it), day: it.day, amount, note }
+    return Entry { id, envelope, month: months.of_date(it), day: it.day, amount, note }
   }
 
-  if shown is some(was) and was.day is none { Receipt { ..was, envelope, amount } } else { none }
+  if shown is some(was) and was.day is none { Entry { ..was, envelope, amount } } else { none }
 }
 
-fn outcome_of(shown: Receipt?, draft: Receipt?) -> Outcome {
+fn outcome_of(shown: Entry?, draft: Entry?) -> Outcome {
   typed = draft else return :incomplete
   :previewed(preview.of(state.saved, state.today, shown, typed)) catch refusal { :refused(refusal) }
 }
@@ -35,7 +35,7 @@ fn is_checked_since(month: Month) -> Bool {
 }
 
 // `shown` is the entry that she's changing, or none for a new one.
-pub view SpendDialog(envelope: Envelope, shown: Receipt?, on.close) {
+pub view SpendDialog(envelope: Envelope, shown: Entry?, on.close) {
   var chosen = envelope
   var amount = if shown is some(it) { money.write(it.amount.abs()) } else { "" }
   var is_refund = (shown?.amount else 0) < 0
@@ -46,7 +46,7 @@ pub view SpendDialog(envelope: Envelope, shown: Receipt?, on.close) {
 
   // This leaves the note as it was, so that typing one doesn't work the preview out again.
   live draft = draft_of(shown, @chosen.id, @date, if @is_refund { -@cents } else { @cents })
-  live typed = @draft.map(it => Receipt { ..it, note: unicode.trim(@note) })
+  live typed = @draft.map(it => Entry { ..it, note: unicode.trim(@note) })
   live outcome = outcome_of(shown, @draft)
   live date_problem: Text? = match @outcome {
     :incomplete => "Choose a date."
