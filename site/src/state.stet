@@ -5,13 +5,14 @@ import time { Date }
 import extra/undo { History }
 import widgets/toasts
 import ./rules/backup
-import ./rules/budget { Budget, Refusal }
+import ./rules/budget { Budget }
 import ./rules/lines { TypedCell }
 import ./rules/months { Month }
 import ./rules/moving { Request }
 import ./rules/outlook
 import ./rules/payments { Rise }
 import ./rules/preview { Preview }
+import ./rules/refusals { Refusal }
 import ./rules/sample
 import ./rules/seals
 import ./rules/shortfall

@@ -1,12 +1,12 @@
 // The record of what has really happened. Expected income isn't kept here, so nothing that's worked
 // out from the books can include it.
 import json { Json }
-import ./budget { Refusal }
 import ./envelopes { Envelope, Pot }
-import ./ledger { Holdings, Place, Sheet, Statement, Move }
+import ./ledger { Holdings, Move, Place, Sheet, Statement }
 import ./money { Cents, Percent, Signed }
 import ./months { Day, Month }
 import ./overspending { Limits }
+import ./refusals { Refusal }
 
 // How a month is run. `envelopes` has her own, from the most important to the least.
 pub data Rules { pay: Cents, tax_rate: Percent, envelopes: List<Envelope> }

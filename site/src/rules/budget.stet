@@ -4,6 +4,7 @@ import ./books { Books }
 import ./envelopes { Envelope }
 import ./money { Cents }
 import ./months { Month }
+import ./refusals { Refusal }
 
 pub table Currency | code: Str | label: Str {
   usd              | "USD"     | "US dollars"
@@ -35,30 +36,6 @@ pub data Budget {
 }
 
 pub Budget is Json
-
-// Why a change was turned down.
-pub type Refusal =
-  | too_large
-  | has_spending
-  | has_later_spending
-  | has_move
-  | has_later_move
-  | no_such_envelope
-  | no_such_entry
-  | amount_has_changed
-  | needs_date
-  | month_not_over
-  | after_today
-  | before_start(Month)
-  | month_lacks_envelope(Month)
-  | below_entries(envelope: Text, month: Month, others: Int)
-  | nothing_to_move
-  | same_place
-  | out_of_tax
-  | more_than_held(envelope: Text?, held: Int)
-  | protected_source(envelope: Text)
-  | preview_has_changed
-  | no_such_move
 
 pub fn add(a: Cents, b: Cents) -> Cents { Cents.of(a + b) else fail Refusal.too_large }
 

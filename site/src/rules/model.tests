@@ -9,7 +9,7 @@ import ./budget { Budget }
 import ./envelopes { Envelope, Goal }
 import ./forecast { Gap }
 import ./ledger { Statement }
-import ./lines { TypedCell, Subject }
+import ./lines { Subject, TypedCell }
 import ./money { Signed }
 import ./months { Day, MonthOfYear }
 import ./moving { Request }

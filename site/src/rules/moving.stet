@@ -1,10 +1,11 @@
 // Moving money between her envelopes and the reserve.
 import ./books { Books, MonthRecord }
-import ./budget { Budget, Refusal }
+import ./budget { Budget }
 import ./envelopes { Envelope }
-import ./ledger { Holdings, Place, Move }
+import ./ledger { Holdings, Move, Place }
 import ./money { Cents }
 import ./months { Month }
+import ./refusals { Refusal }
 import ./today
 
 // A move that she asks for, which may not be possible.

@@ -1,8 +1,9 @@
 // Money that she types under Received may be a payment that was expected in another month.
-import ./budget { Budget, Refusal, add }
+import ./budget { Budget, add }
 import ./lines { TypedCell }
 import ./money { Cents }
 import ./months { Month }
+import ./refusals { Refusal }
 
 // She has raised what a client paid in `month`, from `before` to `after`.
 pub data Rise { client: Int, month: Month, before: Cents, after: Cents } where before < after

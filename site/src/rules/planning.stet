@@ -1,11 +1,12 @@
 // The changes that she can make to her pay and her envelopes. None of them alters a past month.
 import extra/sortable/moves as sortable
 import ./books { Books, Rules }
-import ./budget { Budget, Refusal }
+import ./budget { Budget }
 import ./envelopes { Envelope, Goal }
 import ./forms { to_save }
 import ./money { Cents }
 import ./months { Month }
+import ./refusals { Refusal }
 import ./today
 
 // Draws `pay` in this month and every later one, including any that she had typed over.

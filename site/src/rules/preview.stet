@@ -1,11 +1,12 @@
 // What an entry or a move would do to today's balances. It's tried on a copy of the budget, so that
 // what's promised is what would happen.
 import time { Date }
-import ./budget { Budget, Refusal }
+import ./budget { Budget }
 import ./envelopes { Pot }
 import ./ledger { Holdings, Place }
 import ./months { Month }
 import ./moving { Request }
+import ./refusals { Refusal }
 import ./seals
 import ./shortfall { Shortfall }
 import ./spending { Entry }

@@ -1,12 +1,13 @@
 // Her purchases and refunds, as she lists and changes them.
 import time { Date }
-import ./books { Books, MonthRecord, ItemizedEntry, Rules, are_told_apart, itemized_for }
-import ./budget { Budget, Refusal, add }
+import ./books { Books, ItemizedEntry, MonthRecord, Rules, are_told_apart, itemized_for }
+import ./budget { Budget, add }
 import ./envelopes { Pot }
 import ./forms { to_save }
 import ./ledger { Statement }
 import ./money { Cents, Signed }
 import ./months { Day, Month }
+import ./refusals { Refusal }
 
 // One entry as she sees it, which is a refund if its amount is below zero. "Not itemized" has no id
 // and no day, and any other is saved as an `ItemizedEntry`.

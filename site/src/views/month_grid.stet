@@ -5,7 +5,7 @@ import icons { Icon }
 import extra/data_table
 import extra/data_table/grid
 import widgets/toasts
-import ../rules/lines { Cell, TypedCell, Line, Mark, Subject }
+import ../rules/lines { Cell, Line, Mark, Subject, TypedCell }
 import ../rules/money
 import ../rules/months { Month }
 import ../show

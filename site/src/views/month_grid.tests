@@ -3,7 +3,7 @@ import json
 import test_tabs { BrowserTab, becomes_true, css, wait }
 import ../rules/backup
 import ../rules/budget { Budget }
-import ../rules/lines { TypedCell, Subject }
+import ../rules/lines { Subject, TypedCell }
 import ../rules/money { Cents }
 import ../helpers {
   cards, cell, clock_at, food, grid_lines, harbor, now, open_on_phone, open_with, several_cells,

@@ -1,7 +1,6 @@
 // Moves money between envelopes and the reserve, and first shows what that would do to today's
 // balances.
 import widgets/dialog
-import ../rules/budget { Refusal }
 import ../rules/ledger { Place }
 import ../rules/moving { Request }
 import ../rules/preview { Preview }
@@ -11,6 +10,7 @@ import ./amount_field { AmountField }
 import ./effects { Effects }
 import ../rules/envelopes
 import ../rules/money
+import ../rules/refusals { Refusal }
 
 type Outcome = previewed(Preview) | refused(Refusal)
 

@@ -1,6 +1,6 @@
 // This month's moves, with the latest first.
 import icons { Icon }
-import ../rules/ledger { Place, Move }
+import ../rules/ledger { Move, Place }
 import ../rules/moving
 import ../show
 import ../state

@@ -2,11 +2,11 @@
 import time { Date }
 import unicode
 import widgets/dialog
-import ../rules/budget { Refusal }
 import ../rules/envelopes { Envelope }
 import ../rules/money { Signed }
 import ../rules/months { Month }
 import ../rules/preview { Preview }
+import ../rules/refusals { Refusal }
 import ../rules/spending { Entry }
 import ../show
 import ../state
