@@ -1,5 +1,6 @@
 import json
 import test_tabs { BrowserTab, css, in_row, open_tab, wait }
+import ./rules/accounts
 import ./rules/backup
 import ./helpers {
   cards, clock_at, food, having_spent, now, open_envelopes, open_with, record, rent, small_budget,
@@ -95,7 +96,7 @@ test "both screens warn for as long as a change isn't saved, and a backup has it
 
   tab.click("Download a backup")
   copy_of = backup.read(tab.downloads()[0].text()) else panic("it's a backup")
-  expect copy_of.books.holdings(now).held_in(food) == 399_75
+  expect accounts.holdings(copy_of.books, now).held_in(food) == 399_75
 
   tab.set_storage_full(false)
   record(tab, "Food", "5")
@@ -128,7 +129,8 @@ fn carry_out(tab: BrowserTab, doing: Doing, amount: Int) {
 
 fn shows_what_is_stored(tab: BrowserTab) -> Bool {
   kept = backup.read(tab.stored(:local, "budget") else "") else panic("it was saved")
-  cards(tab).contains("Food ${money.write(kept.books.holdings(now).held_in(food) else 0)}")
+  cards(tab)
+    .contains("Food ${money.write(accounts.holdings(kept.books, now).held_in(food) else 0)}")
 }
 
 test "whatever she does, the page has a warning just when it shows something that isn't stored" {

@@ -1,4 +1,5 @@
 // What the books say has been paid toward a yearly bill, and the proof that each month goes by it.
+import ./accounts
 import ./books { Books }
 import ./envelopes { Pot }
 import ./ledger { Statement }
@@ -24,9 +25,9 @@ pub spec fn paid(books: Books, id: Int, first: Int, end: Int) -> Int {
 // In any month so far, a bill goes by what she has paid in the five months before it's next due.
 pub proof fn counts_what_is_paid(books: Books, next_id: Int, now: Month, month: Month, rank: Int) {
   require books.has_sound_ids(next_id) and books.start <= month <= now
-  require books.accounts(now) returns _
+  require accounts.of(books, now) returns _
 
-  spec statement = books.accounts(now).statements[month - books.start]
+  spec statement = accounts.of(books, now).statements[month - books.start]
 
   require 0 <= rank < statement.closing.pots.size
 
@@ -48,9 +49,9 @@ pub proof fn counts_what_is_paid(books: Books, next_id: Int, now: Month, month: 
     pot.wanted == 0 and pot.added == 0
   }
 
-  statements = books.accounts(now).statements
+  statements = accounts.of(books, now).statements
   always_carries(books, next_id, statements, month)
-  prove books.is_kept_in(month, statement) and carries_what_is_paid(books, month, pot)
+  prove accounts.is_kept_in(books, month, statement) and carries_what_is_paid(books, month, pot)
   if pot.envelope.goal is :yearly(_, due) {
     left = months.until(month, due)
     prove 1 <= rank < statement.closing.pots.size - 1
@@ -77,7 +78,10 @@ proof fn always_carries(books: Books, next_id: Int, statements: [Statement], mon
   spec at = month - books.start
 
   require books.has_sound_ids(next_id) and 0 <= at < statements.size
-  require every done, statement in statements { books.is_kept_in(books.start + done, statement) }
+  require every done, statement in statements {
+    accounts.is_kept_in(books, books.start + done, statement)
+  }
+
   require every done in 1..statements.size { statements[done].follows(statements[done - 1]) }
   require statements[0].closing.has_paid_nothing()
 
@@ -107,7 +111,7 @@ spec fn are_as_booked(books: Books, month: Month, pots: [Pot]) -> Bool {
 }
 
 proof fn matches_books(books: Books, next_id: Int, month: Month, statement: Statement) {
-  require books.has_sound_ids(next_id) and books.is_kept_in(month, statement)
+  require books.has_sound_ids(next_id) and accounts.is_kept_in(books, month, statement)
   claim are_as_booked(books, month, statement.closing.pots)
 
   prove ledger.have_distinct_ids(statement.closing.pots)

@@ -1,6 +1,7 @@
 // Everything that's saved: the books, and beside them the income that she's only hoping for.
 import json { Json }
 import ./books { Books }
+import ./comparing { agree_before }
 import ./envelopes { Envelope }
 import ./money { Cents }
 import ./months { Month }
@@ -140,7 +141,7 @@ pub fn Budget.receive(edit self, client: Int, from: Month, now: Month) {
     @still_expected(now, client) == (old self).still_expected(now, client)
   }
 
-  claim @books.agrees_before(now, old @books)
+  claim agree_before(@books, old @books, now)
 
   total = add(@received(now, client), @still_expected(from, client))
   @postpone(client, from, now)

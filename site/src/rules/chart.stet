@@ -1,4 +1,5 @@
 // What the chart plots, and where. Positions are percentages from its top left corner.
+import ./accounts
 import ./budget { Budget }
 import ./ledger { Statement }
 import ./months { Month }
@@ -23,7 +24,7 @@ pub fn columns(budget: Budget, seen: Outlook, pay: Int) -> List<Column> {
 
 fn column(budget: Budget, statement: Statement) -> Column {
   month = statement.sheet.month
-  received = budget.books.sheet(month).income
+  received = accounts.sheet(budget.books, month).income
   expected = statement.sheet.income - received
   Column { month, received, expected, pay: statement.pay, reserve: statement.closing.reserve }
 }

@@ -4,6 +4,7 @@ import json
 import time { Date }
 import extra/sortable/moves as sortable
 import ./backup
+import ./bank
 import ./books { Books, Rules }
 import ./budget { Budget }
 import ./envelopes { Envelope, Goal }
@@ -488,9 +489,9 @@ fn Both.make_change(edit self, step: Step) {
       at = max(0, present - ago)
       given = balance.map(it => Signed(it))
       if at == present {
-        expect @real.books.set_bank(now, now, given) fails :month_not_over
+        expect bank.set_balance(edit @real.books, now, now, given) fails :month_not_over
       } else {
-        @real.books.set_bank(now, start + at, given)
+        bank.set_balance(edit @real.books, now, start + at, given)
         @pages[at].bank = balance.map(it => Int(it))
       }
     }

@@ -1,4 +1,6 @@
 // Moving money between her envelopes and the reserve.
+import ./account_lemmas
+import ./accounts
 import ./books { Books, MonthRecord }
 import ./budget { Budget }
 import ./envelopes { Envelope }
@@ -15,7 +17,7 @@ pub data Request { from: Place, to: Place, amount: Cents }
 pub fn make(edit budget: Budget, now: Month, request: Request) {
   require budget.books.start <= now
   spec was = old budget.books
-  spec held = was.holdings(now)
+  spec held = accounts.holdings(was, now)
   claim if fails { identical(budget, old budget) }
   claim if succeeds {
     identical(budget, Budget { ..old budget, books: budget.books, next_id: old budget.next_id + 1 })
@@ -42,14 +44,14 @@ pub fn make(edit budget: Budget, now: Month, request: Request) {
   claim if succeeds and is_from_protected {
     held.held_in(request.to) is some(had)
       and had >= 0
-      and budget.books.holdings(now).held_in(request.to) == had + request.amount
+      and accounts.holdings(budget.books, now).held_in(request.to) == had + request.amount
   }
 
   (from, to, amount) = (request.from, request.to, request.amount)
   if from == to { fail Refusal.same_place }
   if from == envelopes.tax.id { fail Refusal.out_of_tax }
 
-  before = budget.books.holdings(now)
+  before = accounts.holdings(budget.books, now)
   at_hand = before.held_in(from) else fail Refusal.no_such_envelope
   if before.held_in(to) is none { fail Refusal.no_such_envelope }
   if amount == 0 { fail Refusal.nothing_to_move }
@@ -61,7 +63,7 @@ pub fn make(edit budget: Budget, now: Month, request: Request) {
   books.edit_month(now).moves.push(Move { id: budget.next_id, from, to, amount })
   if before.envelope_at(from) is some(source)
       and source.is_protected
-      and covers_overspending(request, before, books.holdings(now)) {
+      and covers_overspending(request, before, accounts.holdings(books, now)) {
     fail Refusal.protected_source(source.name)
   }
 
@@ -113,8 +115,8 @@ pub spec fn is_only_new_moves(before: Books, after: Books, now: Month) -> Bool {
 pub proof fn does_no_harm(before: Books, after: Books, now: Month) {
   require before.start <= now and is_only_new_moves(before, after, now)
 
-  spec was = before.accounts(now).statements
-  spec statements = after.accounts(now).statements
+  spec was = accounts.of(before, now).statements
+  spec statements = accounts.of(after, now).statements
   spec last = now - before.start
   claim every at in 0..last { identical(statements[at], was[at]) }
   claim today.of(after, now).money == today.of(before, now).money
@@ -125,11 +127,11 @@ pub proof fn does_no_harm(before: Books, after: Books, now: Month) {
       and pot.spent == was[last].closing.pots[at].spent
   }
 
-  if before.accounts(now) returns _ and after.accounts(now) returns _ {
+  if accounts.of(before, now) returns _ and accounts.of(after, now) returns _ {
     (ours, theirs, at) =
-      (after.accounts(now).statements, before.accounts(now).statements, now - before.start)
-    after.has_statements(before, now, theirs)
-    prove after.is_kept_in(now, ours[at]) and before.is_kept_in(now, theirs[at])
+      (accounts.of(after, now).statements, accounts.of(before, now).statements, now - before.start)
+    account_lemmas.has_statements(after, before, now, theirs)
+    prove accounts.is_kept_in(after, now, ours[at]) and accounts.is_kept_in(before, now, theirs[at])
     ledger.spends_alike(ours[at], theirs[at])
   }
 }

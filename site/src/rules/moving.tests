@@ -1,4 +1,5 @@
 import ../helpers { food, having_spent, insurance, now, rent, small_budget, treats }
+import ./accounts
 import ./outlook
 import ./planning
 
@@ -10,7 +11,9 @@ fn moved(take budget: Budget, from: Place, to: Place, amount: Cents) -> Budget {
   budget
 }
 
-fn held(budget: Budget, place: Place) -> Int? { budget.books.holdings(now).held_in(place) }
+fn held(budget: Budget, place: Place) -> Int? {
+  accounts.holdings(budget.books, now).held_in(place)
+}
 
 test "money can be moved into Tax, where it undoes overspending, but never out" {
   overpaid = moved(having_spent(tax, 1250_00), none, tax, 80_00)

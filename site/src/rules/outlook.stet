@@ -1,4 +1,5 @@
 // Everything that the page shows, worked out from a budget.
+import ./accounts
 import ./budget { Budget, max_horizon }
 import ./forecast { Gap }
 import ./ledger { Sheet, Statement }
@@ -23,7 +24,7 @@ pub data Outlook {
 pub fn of(budget: Budget, now: Month) -> Outlook {
   require budget.books.start <= now
   claim result.now == now and result.today == today.of(budget.books, now)
-  claim identical(result.actual, budget.books.accounts(now).statements)
+  claim identical(result.actual, accounts.of(budget.books, now).statements)
 
   spec reserve = result.month_end.closing.reserve
   spec sheets = result.coming.map(statement => statement.sheet)
@@ -40,9 +41,9 @@ pub fn of(budget: Budget, now: Month) -> Outlook {
   // This month's forecast differs from today only by the income that's still to come, so it has all
   // of her overspending. If nothing is awaited, the steady pay starts from today's reserve.
   spec hoped = result.month_end.sheet
-  spec real = budget.books.sheet(now)
+  spec real = accounts.sheet(budget.books, now)
   claim identical(hoped, Sheet { ..real, income: hoped.income })
-  claim reserve == ledger.settle(budget.books.accounts(now).opening, hoped).closing.reserve
+  claim reserve == ledger.settle(accounts.of(budget.books, now).opening, hoped).closing.reserve
   claim if hoped.income == real.income { reserve == result.today.reserve }
 
   // If the steady pay is what she has planned, the forecast pays it in full and keeps the cushion.
@@ -52,8 +53,8 @@ pub fn of(budget: Budget, now: Month) -> Outlook {
     months_ahead.all(it => it.pay == result.steady.pay and it.closing.reserve >= budget.cushion)
   }
 
-  accounts = budget.books.accounts(now)
-  var month_end = ledger.settle(accounts.opening, hopeful_sheet(budget, now))
+  so_far = accounts.of(budget.books, now)
+  var month_end = ledger.settle(so_far.opening, hopeful_sheet(budget, now))
   forecast.spend_as_planned(edit month_end)
 
   planned = List.filled_by(max_horizon, ahead => coming_sheet(budget, now + 1 + ahead))
@@ -74,7 +75,7 @@ pub fn of(budget: Budget, now: Month) -> Outlook {
   Outlook {
     now,
     today: today.of(budget.books, now),
-    actual: accounts.statements,
+    actual: so_far.statements,
     coming,
     steady: found,
     month_end,
@@ -98,7 +99,7 @@ spec fn is_planned(budget: Budget, month: Month, sheet: Sheet) -> Bool {
 fn hopeful_sheet(budget: Budget, month: Month) -> Sheet {
   claim is_planned(budget, month, result)
 
-  sheet = budget.books.sheet(month)
+  sheet = accounts.sheet(budget.books, month)
   awaited = budget.clients.sum(client => budget.still_expected(month, client.id))
   Sheet { ..sheet, income: sheet.income + awaited }
 }

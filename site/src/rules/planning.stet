@@ -2,18 +2,20 @@
 import extra/sortable/moves as sortable
 import ./books { Books, Rules }
 import ./budget { Budget }
+import ./comparing { agree_before, have_same_amounts }
 import ./envelopes { Envelope, Goal }
 import ./forms { to_save }
 import ./money { Cents }
 import ./months { Month }
 import ./refusals { Refusal }
+import ./rule_changes
 import ./today
 
 // Draws `pay` in this month and every later one, including any that she had typed over.
 pub fn set_pay(edit books: Books, now: Month, pay: Cents) {
-  claim books.agrees_before(now, old books) and is_only_new_pay(old books, books, now, pay)
+  claim agree_before(books, old books, now) and is_only_new_pay(old books, books, now, pay)
 
-  books.change_rules(now, rules => Rules { ..rules, pay })
+  rule_changes.apply(edit books, now, rules => Rules { ..rules, pay })
   for month, edit record in books.by_month {
     if month >= now { record.pay = none }
   }
@@ -21,7 +23,7 @@ pub fn set_pay(edit books: Books, now: Month, pay: Cents) {
 
 // The same from next month. A pay that rests on expected income mustn't reach today's envelopes.
 pub fn set_future_pay(edit books: Books, now: Month, pay: Cents) {
-  claim books.agrees_before(now + 1, old books)
+  claim agree_before(books, old books, now + 1)
   claim is_only_new_pay(old books, books, now + 1, pay)
   claim if books.start <= now { today.of(books, now) == today.of(old books, now) }
 
@@ -30,7 +32,7 @@ pub fn set_future_pay(edit books: Books, now: Month, pay: Cents) {
 }
 
 spec fn is_only_new_pay(before: Books, after: Books, from: Month, pay: Cents) -> Bool {
-  after.has_amounts_of(before) and every month: Month {
+  have_same_amounts(after, before) and every month: Month {
     if month >= from {
       after.pay_in(month) == pay
         and after.rules_in(month) == Rules { ..before.rules_in(month), pay }
@@ -41,7 +43,7 @@ spec fn is_only_new_pay(before: Books, after: Books, from: Month, pay: Cents) ->
 fn change_envelopes(edit books: Books, now: Month, change: pure fn(edit List<Envelope>)) {
   claim is_only_new_envelopes(old books, books, now)
 
-  books.change_rules(now, rules => {
+  rule_changes.apply(edit books, now, rules => {
     var changed = rules
     change(edit changed.envelopes)
     changed
@@ -49,7 +51,7 @@ fn change_envelopes(edit books: Books, now: Month, change: pure fn(edit List<Env
 }
 
 pub spec fn is_only_new_envelopes(before: Books, after: Books, now: Month) -> Bool {
-  after.agrees_before(now, before) and after.has_amounts_of(before) and every month: Month {
+  agree_before(after, before, now) and have_same_amounts(after, before) and every month: Month {
     (was, rules) = (before.rules_in(month), after.rules_in(month))
     after.pay_in(month) == before.pay_in(month)
       and rules == Rules { ..was, envelopes: rules.envelopes }

@@ -1,3 +1,4 @@
+import ./accounts
 import ./lines { TypedCell }
 import ./today
 
@@ -12,7 +13,7 @@ fn paid_500() -> Budget {
 
 // The pay in each month from January to April.
 fn pays(budget: Budget) -> List<Int> {
-  List.filled_by(4, at => Int(budget.books.sheet(january + at).pay))
+  List.filled_by(4, at => Int(accounts.sheet(budget.books, january + at).pay))
 }
 
 fn type_pay(edit budget: Budget, month: Month, amount: Cents?) {
@@ -45,7 +46,7 @@ test "a change to an envelope begins this month, and doesn't bring next month's 
   set_future_pay(edit one.books, now, 800)
   update_envelope(edit one.books, now, food, Envelope { ..food, goal: :monthly(100) })
   expect pays(one) == [500, 500, 800, 800]
-  expect one.books.holdings(now + 1).pots[1].balance == 300 + 100 + 100
+  expect accounts.holdings(one.books, now + 1).pots[1].balance == 300 + 100 + 100
 }
 
 test "taking a pay leaves today alone after the clock has gone back" {

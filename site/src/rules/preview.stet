@@ -1,6 +1,7 @@
 // What an entry or a move would do to today's balances. It's tried on a copy of the budget, so that
 // what's promised is what would happen.
 import time { Date }
+import ./accounts
 import ./budget { Budget }
 import ./envelopes { Pot }
 import ./ledger { Holdings, Place }
@@ -22,9 +23,9 @@ pub fn of(budget: Budget, today: Date, shown: Entry?, typed: Entry) -> Preview {
   var tried = copy budget
   spending.save(edit tried, today, shown, typed)
   seals.keep(edit tried.books, budget.books, now)
-  after = tried.books.holdings(now)
+  after = accounts.holdings(tried.books, now)
   Preview {
-    effects: effects(budget.books.holdings(now), after, [typed.envelope]),
+    effects: effects(accounts.holdings(budget.books, now), after, [typed.envelope]),
     shortfall: shortfall.of(after),
   }
 }
@@ -33,9 +34,9 @@ pub fn of(budget: Budget, today: Date, shown: Entry?, typed: Entry) -> Preview {
 pub fn of_move(budget: Budget, now: Month, request: Request) -> Preview {
   var tried = copy budget
   moving.make(edit tried, now, request)
-  after = tried.books.holdings(now)
+  after = accounts.holdings(tried.books, now)
   Preview {
-    effects: effects(budget.books.holdings(now), after, [request.from, request.to]),
+    effects: effects(accounts.holdings(budget.books, now), after, [request.from, request.to]),
     shortfall: shortfall.of(after),
   }
 }
@@ -46,8 +47,12 @@ pub fn move_as_promised(edit budget: Budget, now: Month, request: Request, promi
   claim if fails { identical(budget, old budget) }
   claim if succeeds {
     moving.is_only_new_moves(old budget.books, budget.books, now)
-      and tells_all(promised.effects, (old budget).books.holdings(now), budget.books.holdings(now))
-      and promised.shortfall == shortfall.of(budget.books.holdings(now))
+      and tells_all(
+        promised.effects,
+        accounts.holdings((old budget).books, now),
+        accounts.holdings(budget.books, now),
+      )
+      and promised.shortfall == shortfall.of(accounts.holdings(budget.books, now))
   }
 
   if of_move(budget, now, request) != promised { fail Refusal.preview_has_changed }

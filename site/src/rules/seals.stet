@@ -1,5 +1,8 @@
 // Keeps a seal when she corrects a month from before it was set.
+import ./account_lemmas
+import ./accounts
 import ./books { Books, MonthRecord }
+import ./comparing { agree_before, have_same_past }
 import ./envelopes { Envelope, Pot }
 import ./ledger { Holdings, Sheet, Statement }
 import ./months { Month }
@@ -11,48 +14,52 @@ pub fn keep(edit books: Books, before: Books, now: Month) {
   // In no month does an envelope that's sealed now give more than it did before the change.
   spec sealed = (old books).rules_in(now).envelopes.filter(it => it.is_protected)
   claim every at in 0..now - books.start {
-    gives_no_more(books.accounts(now).statements[at], before.accounts(now).statements[at], sealed)
+    gives_no_more(
+      accounts.of(books, now).statements[at],
+      accounts.of(before, now).statements[at],
+      sealed,
+    )
   }
 
   // Sealing, unsealing and whatever else begins this month leave the earlier ones alone.
-  claim if (old books).agrees_before(now, before) { identical(books, old books) }
+  claim if agree_before(old books, before, now) { identical(books, old books) }
   claim differs_only_by_limits(books, old books, now)
 
   if now <= books.start { return }
-  if books.has_past_of(now, before) {
-    proof if before.accounts(now) returns _ {
-      books.has_statements(before, now, before.accounts(now).statements)
+  if have_same_past(books, before, now) {
+    proof if accounts.of(before, now) returns _ {
+      account_lemmas.has_statements(books, before, now, accounts.of(before, now).statements)
     }
 
     return
   }
 
-  past = before.accounts(now).statements
+  past = accounts.of(before, now).statements
   own = books.rules_in(now).envelopes.filter(it => it.is_protected)
-  var carried = books.first_holdings(), statements = List<Statement>()
+  var carried = accounts.first_holdings(books), statements = List<Statement>()
   for month in books.start..now {
     invariant differs_only_by_limits(books, old books, month)
     invariant statements.size == month - books.start
-    invariant carried == books.carried_into(statements, statements.size)
-    invariant every at in 0..statements.size { books.is_worked_out(now, statements, at) }
+    invariant carried == accounts.carried_into(books, statements, statements.size)
+    invariant every at in 0..statements.size { accounts.is_worked_out(books, now, statements, at) }
     invariant every at in 0..statements.size { gives_no_more(statements[at], past[at], own) }
 
     opening = carried.arranged(books.rules_in(month).ranked())
-    var sheet = books.sheet_as_of(month, now)
+    var sheet = accounts.sheet_as_of(books, month, now)
     set_limits(edit sheet, opening, past[month - books.start], own)
     spec earlier = books
     books.edit_month(month).limits = sheet.limits
-    prove every at in 0..statements.size { books.is_worked_out(now, statements, at) } by {
-      books.works_out_alike(earlier, month, now, statements, at)
+    prove every at in 0..statements.size { accounts.is_worked_out(books, now, statements, at) } by {
+      account_lemmas.works_out_alike(books, earlier, month, now, statements, at)
     }
 
-    statement = ledger.settle(opening, books.sheet_as_of(month, now))
-    prove books.settles_to(month, now, carried, statement)
+    statement = ledger.settle(opening, accounts.sheet_as_of(books, month, now))
+    prove accounts.settles_to(books, month, now, carried, statement)
     carried = statement.closing.rolled_forward()
     statements.push(statement)
   }
 
-  proof books.has_statements(books, now, statements)
+  proof account_lemmas.has_statements(books, books, now, statements)
 }
 
 spec fn differs_only_by_limits(books: Books, other: Books, now: Month) -> Bool {

@@ -6,6 +6,7 @@ import ./forms { to_save }
 import ./money { Cents, Percent }
 import ./months { Month }
 import ./planning
+import ./rule_changes
 
 pub data Settings {
   opening_reserve: Cents,
@@ -81,7 +82,7 @@ pub fn apply(edit budget: Budget, now: Month, settings: Settings) {
   current = books.rules_in(now)
   if settings.pay != current.pay { planning.set_pay(edit books, now, settings.pay) }
   if settings.tax_rate != current.tax_rate {
-    books.change_rules(now, rules => Rules { ..rules, tax_rate: settings.tax_rate })
+    rule_changes.apply(edit books, now, rules => Rules { ..rules, tax_rate: settings.tax_rate })
   }
 }
 

@@ -1,5 +1,6 @@
 // Her purchases and refunds, as she lists and changes them.
 import time { Date }
+import ./accounts
 import ./books { Books, ItemizedEntry, MonthRecord, Rules, are_told_apart, itemized_for }
 import ./budget { Budget, add }
 import ./envelopes { Pot }
@@ -99,10 +100,10 @@ pub fn listed(books: Books, month: Month, only: Int? = none) -> List<Entry> {
     .sorted_by(it => (-(it.day else 0), -(it.id else 0), it.envelope))
 }
 
-// Each Spent figure so far is exactly what its listed entries come to. `Books.accounts` claims
+// Each Spent figure so far is exactly what its listed entries come to. `accounts.of` claims
 // `is_kept_in` of every month's statement.
 pub proof fn adds_up(books: Books, next_id: Int, month: Month, statement: Statement, at: Int) {
-  require books.has_sound_ids(next_id) and books.is_kept_in(month, statement)
+  require books.has_sound_ids(next_id) and accounts.is_kept_in(books, month, statement)
   require 0 <= at < statement.closing.pots.size
 
   spec pot = statement.closing.pots[at]

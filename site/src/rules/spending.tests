@@ -1,4 +1,5 @@
 import ../helpers { food, now, small_budget, treats }
+import ./accounts
 
 fn with_entries(entries: List<ItemizedEntry>) -> Books {
   var books = small_budget().books
@@ -23,7 +24,7 @@ test "spending from an envelope that the month doesn't have is listed where it's
   var books = small_budget().books
   books.edit_month(now - 1).unitemized[99] = 20_00
   expect total(listed(books, now - 1, only: envelopes.spare.id)) == 320_00
-  expect books.holdings(now - 1).pots.last()?.spent == 320_00
+  expect accounts.holdings(books, now - 1).pots.last()?.spent == 320_00
   expect unitemized_for(books, now - 1, envelopes.spare.id, 50_00) == 30_00
   expect unitemized_for(books, now - 1, 99, 50_00) fails :no_such_envelope
 }

@@ -1,5 +1,8 @@
 // Where her money is today. This only reads the books, which have no expected income in them.
+import ./account_lemmas
+import ./accounts
 import ./books { Books }
+import ./comparing { agree_before }
 import ./envelopes { Pot }
 import ./months { Month }
 import ./overspending
@@ -9,26 +12,27 @@ pub data Today { reserve: Int, tax: Int, bills: Int, everyday: Int, money: Int, 
 
 pub fn of(books: Books, now: Month) -> Today {
   require books.start <= now
-  claim result.money == books.money(now, now)
+  claim result.money == accounts.money(books, now, now)
   claim result.reserve + result.tax + result.bills + result.everyday == result.money
   claim result.available == max(0, result.everyday + min(0, result.reserve))
 
   // Each figure is made up of the right envelopes.
-  spec held = books.accounts(now).statements[now - books.start].closing
+  spec held = accounts.of(books, now).statements[now - books.start].closing
   claim result.reserve == held.reserve
   claim result.tax == in_tax(held.pots) and result.bills == in_bills(held.pots)
   claim if books.rules_in(now).envelopes.all(it => it.goal is not :tax) {
-    result.tax == books.tax_money(now)
+    result.tax == accounts.tax_money(books, now)
   }
 
   // Spending all that's available never touches money that she doesn't have, or has put by.
   claim result.tax >= 0 and result.bills >= 0
   claim result.available == 0
-    or result.available <= books.money(now, now) - result.tax - result.bills
+    or result.available <= accounts.money(books, now, now) - result.tax - result.bills
   claim result.available == 0
-    or result.available <= books.money(now, now) - books.tax_money(now) - in_bills(held.pots)
+    or result.available
+      <= accounts.money(books, now, now) - accounts.tax_money(books, now) - in_bills(held.pots)
 
-  statements = books.accounts(now).statements
+  statements = accounts.of(books, now).statements
   closing = statements[now - books.start].closing
   (tax, bills, everyday) = add_up(closing.pots)
 
@@ -74,15 +78,16 @@ fn add_up(pots: [Pot]) -> (Int, Int, Int) {
 
 // Today rests on nothing that's dated later, such as a pay that's taken from next month.
 pub proof fn ignores_later_months(books: Books, other: Books, now: Month, next: Month) {
-  require books.start <= now and next == now + 1 and books.agrees_before(next, other)
+  require books.start <= now and next == now + 1 and agree_before(books, other, next)
   claim of(books, now) == of(other, now)
 
-  books.settles_alike(
+  account_lemmas.settles_alike(
+    books,
     other,
     next,
     now,
-    books.accounts(now).statements,
-    other.accounts(now).statements,
+    accounts.of(books, now).statements,
+    accounts.of(other, now).statements,
     now - books.start,
   )
 }

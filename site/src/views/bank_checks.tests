@@ -5,6 +5,7 @@ import ../helpers {
   cards, food, grid_lines, having_entered, now, open_envelopes, record, small_budget, steady_pay,
   todays_figures, type_in_cell,
 }
+import ../rules/bank
 
 with test_tabs
 
@@ -134,7 +135,7 @@ test "saving a balance that she hasn't edited keeps another tab's" {
 
 test "she's told that an entry leaves her total alone, but not if it's moving from an unchecked month" {
   var checked = having_entered([(food, 5_00, "Jam")])
-  checked.books.set_bank(now, now - 1, 7149_75)
+  bank.set_balance(edit checked.books, now, now - 1, 7149_75)
   tab = open_envelopes(checked)
   for (button, notes) in [("Spend from Food", 1), ("Edit Jam, Food, $5.00, Mar 1", 0)] {
     tab.click(button)

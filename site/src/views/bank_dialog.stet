@@ -1,5 +1,6 @@
 // Sets, changes or clears what the bank had at the end of a month.
 import widgets/dialog
+import ../rules/bank
 import ../rules/money { Signed }
 import ../rules/months { Month }
 import ../show
@@ -19,7 +20,9 @@ pub view BankDialog(month: Month, on.close) {
 
   fn set_to(balance: Signed?) {
     checked = month
-    if state.change((budget, now) => budget.books.set_bank(now, checked, balance)) { on.close() }
+    if state.change((budget, now) => bank.set_balance(edit budget.books, now, checked, balance)) {
+      on.close()
+    }
   }
 
   fn save() {
