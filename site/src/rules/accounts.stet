@@ -9,92 +9,43 @@ pub data Accounts { statements: List<Statement>, opening: Holdings }
 
 pub fn of(books: Books, now: Month) -> Accounts {
   require books.start <= now
-  claim result.statements.size == now - books.start + 1 and result.opening.pots.size >= 2
-  claim every at, statement in result.statements {
-    statement.closing.worth() == money(books, books.start + at, now)
-      and statement.closing.is_covered()
-  }
+  spec start = books.start
+  spec all = result.statements
 
-  // Whatever else the books say, a checked month ends with the bank's balance. What's unexplained
-  // is all that its income and its entries leave out.
-  claim every at, statement in result.statements {
-    record = books.in_month(books.start + at)
-    (if books.start + at < now and record.bank is some(balance) {
-      statement.closing.worth() == balance
-    })
-      and statement.closing.worth()
-        == money(books, books.start + at - 1, now)
-          + record.received.values().sum()
-          - record.all_spent()
-          + statement.unexplained
-  }
+  // Each month has a statement, which rests on the one before it and on its own record.
+  claim all.size == now - start + 1 and result.opening.pots.size >= 2
+  claim every at in 0..all.size { is_worked_out(books, now, all, at) }
+  claim identical(all[now - start], ledger.settle(result.opening, sheet(books, now)))
 
-  claim every at, statement in result.statements { is_kept_in(books, books.start + at, statement) }
-  claim every statement in result.statements { statement.closing.pots.all(pot => pot.opening >= 0) }
-  claim result.statements[0].closing.has_paid_nothing()
-  claim every at in 1..result.statements.size {
-    result.statements[at].follows(result.statements[at - 1])
-  }
+  // The envelopes and the reserve add up to her money, to the cent.
+  claim every at, it in all { adds_up_to_her_money(books, start + at, now, it) }
+  claim every at, it in all { agrees_with_bank(books, start + at, now, it) }
 
-  claim every at, statement in result.statements {
-    statement.closing.pots[0].balance == tax_money(books, books.start + at)
-  }
+  // Tax money and protected envelopes are never raided.
+  claim every at, it in all { it.closing.pots[0].balance == tax_money(books, start + at) }
+  claim every at, it in all { spares_protected(books, start + at, it) }
 
-  // Whatever else she overspends, a protected envelope only loses what she spent or moved from it.
-  claim every at, statement in result.statements {
-    every pot in statement.closing.pots {
-      own = books.in_month(books.start + at).spent_from(pot.envelope.id)
-      if pot.envelope.is_protected {
-        pot.balance >= pot.opening + pot.added + pot.net_moves - max(0, own)
-      }
-    }
-  }
+  // Pay, moves, spending and overspending go by the rules for one month.
+  claim every at, it in all { is_kept_in(books, start + at, it) }
 
-  claim every at in 0..result.statements.size { is_worked_out(books, now, result.statements, at) }
-  claim identical(
-    result.statements[now - books.start],
-    ledger.settle(result.opening, sheet(books, now)),
-  )
+  // Leftovers roll forward, and so does what has been paid toward a bill, which begins as nothing.
+  claim every at in 1..all.size { all[at].follows(all[at - 1]) }
+  claim every it in all { it.closing.pots.all(pot => pot.opening >= 0) }
+  claim all[0].closing.has_paid_nothing()
 
   var carried = first_holdings(books)
   var statements = List<Statement>(), opening = carried
   for month in books.start..=now {
-    invariant carried.worth() == money(books, month - 1, now)
-    invariant carried.pots.size > 0
-      and carried.pots[0].envelope == envelopes.tax
-      and carried.pots[0].balance == tax_money(books, month - 1)
-    invariant statements.size == month - books.start and carried.is_covered()
-    invariant (if month == books.start {
-      carried
-    } else {
-      statements[0].closing
-    }).has_paid_nothing()
-
-    invariant carried == carried_into(books, statements, statements.size)
-    invariant every at in 0..statements.size { is_worked_out(books, now, statements, at) }
-    invariant month == books.start
-      or identical(
-        statements[month - 1 - books.start],
-        ledger.settle(opening, sheet_as_of(books, month - 1, now)),
-      )
-    invariant if statements.last() is some(last) {
-      ledger.is_rolled_forward(last.closing.pots, carried.pots)
-    }
+    invariant are_settled_before(books, month, now, statements, opening)
+    invariant is_ready_for(books, month, now, carried) and continues(books, statements, carried)
 
     opening = carried.arranged(books.rules_in(month).ranked())
     statement = ledger.settle(opening, sheet_as_of(books, month, now))
-    prove if month > books.start { statement.follows(statements[statements.size - 1]) } by {
-      ledger.carries_over(statements[statements.size - 1], carried.pots, opening.pots, statement)
+    proof keeps_the_rules(books, month, now, carried, statement)
+    proof if statements.last() is some(last) {
+      ledger.carries_over(last, carried.pots, opening.pots, statement)
     }
 
-    prove settles_to(books, month, now, carried, statement)
-    prove is_kept_in(books, month, statement)
-    prove every pot in statement.closing.pots {
-      pot.envelope == envelopes.spare
-        or pot.spent <= max(0, books.in_month(month).spent_from(pot.envelope.id))
-    }
-
-    prove statement.closing.pots[0].balance == tax_money(books, month)
     carried = statement.closing.rolled_forward()
     statements.push(statement)
   }
@@ -127,6 +78,30 @@ pub fn sheet(books: Books, month: Month) -> Sheet {
 // A balance only counts once its month is over, which it may not be if the clock has gone back.
 pub fn sheet_as_of(books: Books, month: Month, now: Month) -> Sheet {
   Sheet { ..sheet(books, month), bank: if month < now { books.in_month(month).bank } else { none } }
+}
+
+// No envelope ends the month below zero, and with the reserve they hold all that she has.
+pub spec fn adds_up_to_her_money(books: Books, month: Month, now: Month, it: Statement) -> Bool {
+  it.closing.worth() == money(books, month, now) and it.closing.is_covered()
+}
+
+// Whatever else the books say, a checked month ends with the bank's balance. What's unexplained is
+// all that its income and its entries leave out.
+pub spec fn agrees_with_bank(books: Books, month: Month, now: Month, it: Statement) -> Bool {
+  record = books.in_month(month)
+  flow = record.received.values().sum() - record.all_spent()
+  (if month < now and record.bank is some(balance) { it.closing.worth() == balance })
+    and it.closing.worth() == money(books, month - 1, now) + flow + it.unexplained
+}
+
+// Whatever else she overspends, a protected envelope only loses what she spent or moved from it.
+pub spec fn spares_protected(books: Books, month: Month, it: Statement) -> Bool {
+  every pot in it.closing.pots {
+    own = books.in_month(month).spent_from(pot.envelope.id)
+    if pot.envelope.is_protected {
+      pot.balance >= pot.opening + pot.added + pot.net_moves - max(0, own)
+    }
+  }
 }
 
 // Her money at the end of `last`: the latest balance that she has given for a finished month, or
@@ -182,7 +157,7 @@ pub spec fn is_kept_in(books: Books, month: Month, statement: Statement) -> Bool
     and statement.is_squared_with_bank()
 }
 
-// The statement at `at` rests on the one before it and on its own month's entries, and nothing
+// The statement at `at` rests on the one before it and on its own month's record, and nothing
 // else.
 pub spec fn is_worked_out(books: Books, now: Month, statements: [Statement], at: Int) -> Bool {
   settles_to(books, books.start + at, now, carried_into(books, statements, at), statements[at])
@@ -218,4 +193,62 @@ pub spec fn carried_into(books: Books, statements: [Statement], at: Int) -> Hold
   if at > 0 { return statements[at - 1].closing.rolled_forward() }
 
   first_holdings(books)
+}
+
+// The rest of this file only serves to prove `of`.
+
+// There's a statement for each month before this one, and the last began with `opening`.
+spec fn are_settled_before(
+  books: Books,
+  month: Int,
+  now: Month,
+  statements: [Statement],
+  opening: Holdings,
+) -> Bool {
+  statements.size == month - books.start
+    and (every at in 0..statements.size { is_worked_out(books, now, statements, at) })
+    and if statements.last() is some(last) {
+      identical(last, ledger.settle(opening, sheet_as_of(books, month - 1, now)))
+    }
+}
+
+// What's carried into a month is all her money, with the tax in its first pot.
+spec fn is_ready_for(books: Books, month: Int, now: Month, carried: Holdings) -> Bool {
+  carried.worth() == money(books, month - 1, now)
+    and carried.is_covered()
+    and carried.pots.size > 0
+    and carried.pots[0].envelope == envelopes.tax
+    and carried.pots[0].balance == tax_money(books, month - 1)
+}
+
+// It's what the last of these statements left, or else what she began with.
+spec fn continues(books: Books, statements: [Statement], carried: Holdings) -> Bool {
+  carried == carried_into(books, statements, statements.size)
+    and if statements.last() is some(last) {
+      statements[0].closing.has_paid_nothing()
+        and ledger.is_rolled_forward(last.closing.pots, carried.pots)
+    } else {
+      carried.has_paid_nothing()
+    }
+}
+
+proof fn keeps_the_rules(
+  books: Books,
+  month: Month,
+  now: Month,
+  carried: Holdings,
+  statement: Statement,
+) {
+  require books.start <= month and is_ready_for(books, month, now, carried)
+  require settles_to(books, month, now, carried, statement)
+  claim is_kept_in(books, month, statement) and spares_protected(books, month, statement)
+  claim adds_up_to_her_money(books, month, now, statement)
+  claim agrees_with_bank(books, month, now, statement)
+  claim statement.closing.pots[0].balance == tax_money(books, month)
+
+  prove is_kept_in(books, month, statement)
+  prove every pot in statement.closing.pots {
+    pot.envelope == envelopes.spare
+      or pot.spent <= max(0, books.in_month(month).spent_from(pot.envelope.id))
+  }
 }

@@ -34,6 +34,7 @@ pub fn keep(edit books: Books, before: Books, now: Month) {
     return
   }
 
+  // This loop can't be left to `accounts.of`, since each month's limits rest on the months before.
   past = accounts.of(before, now).statements
   own = books.rules_in(now).envelopes.filter(it => it.is_protected)
   var carried = accounts.first_holdings(books), statements = List<Statement>()
