@@ -816,7 +816,7 @@ test "the preview of an entry shows what it then does to each balance" (
   var both = after(steps)
   before = both.so_far()[both.present]
   typed = both.entry(ago, 1, place, amount)
-  (id, promised) = (typed.envelope, preview.of(both.real, both.today(), none, typed))
+  (id, promised) = (typed.envelope, preview.of_entry(both.real, both.today(), none, typed))
 
   both.take_step(:record(ago, 1, place, amount))
   expect promised.effects.map(it => (it.id, it.before, it.after))
@@ -937,7 +937,7 @@ test "she's told just how much tax and protected money isn't there" (
 ) {
   var both = after([Step.set_opening(opening), :receive(0, 200)] + steps)
   for _ in 0..3 {
-    promised = preview.of(both.real, both.today(), none, both.entry(0, 28, place, amount))
+    promised = preview.of_entry(both.real, both.today(), none, both.entry(0, 28, place, amount))
     both.take_step(:spend(place, amount))
     expect shortfall_told(both) == lacking(both.so_far()[both.present])
     expect promised.shortfall == shortfall_told(both)

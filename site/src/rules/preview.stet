@@ -18,27 +18,35 @@ pub data Effect { id: Int?, name: Text, before: Int, after: Int }
 pub data Preview { effects: List<Effect>, shortfall: Shortfall? }
 
 // It fails just as saving the entry would.
-pub fn of(budget: Budget, today: Date, shown: Entry?, typed: Entry) -> Preview {
+pub fn of_entry(budget: Budget, today: Date, shown: Entry?, typed: Entry) -> Preview {
   now = months.of_date(today)
   var tried = copy budget
   spending.save(edit tried, today, shown, typed)
   seals.keep(edit tried.books, budget.books, now)
-  after = accounts.holdings(tried.books, now)
-  Preview {
-    effects: effects(accounts.holdings(budget.books, now), after, [typed.envelope]),
-    shortfall: shortfall.of(after),
-  }
+  of_change(budget, tried, now, [typed.envelope])
 }
 
 // It fails just as making the move would. No seal needs keeping, since no earlier month changes.
 pub fn of_move(budget: Budget, now: Month, request: Request) -> Preview {
   var tried = copy budget
   moving.make(edit tried, now, request)
-  after = accounts.holdings(tried.books, now)
-  Preview {
-    effects: effects(accounts.holdings(budget.books, now), after, [request.from, request.to]),
-    shortfall: shortfall.of(after),
-  }
+  of_change(budget, tried, now, [request.from, request.to])
+}
+
+fn of_change(budget: Budget, tried: Budget, now: Month, named: [Place]) -> Preview {
+  (before, after) = (accounts.holdings(budget.books, now), accounts.holdings(tried.books, now))
+  Preview { effects: effects(before, after, named), shortfall: shortfall.of(after) }
+}
+
+// A form shows a refusal as she types, so it keeps that as a value.
+pub type Outcome = previewed(Preview) | refused(Refusal)
+
+pub fn outcome_of(work_out: fn() -> Preview fails Refusal) -> Outcome {
+  :previewed(work_out()) catch refusal { :refused(refusal) }
+}
+
+pub fn Outcome.preview(self) -> Preview? {
+  if self is :previewed(found) { found } else { none }
 }
 
 // Makes a move of which she was `promised` this. Another tab or the turn of the month may have

@@ -1,22 +1,15 @@
 // Moves money between envelopes and the reserve, and first shows what that would do to today's
 // balances.
 import widgets/dialog
+import ../rules/envelopes
 import ../rules/ledger { Place }
+import ../rules/money
 import ../rules/moving { Request }
-import ../rules/preview { Preview }
+import ../rules/preview
 import ../show
 import ../state
 import ./amount_field { AmountField }
 import ./effects { Effects }
-import ../rules/envelopes
-import ../rules/money
-import ../rules/refusals { Refusal }
-
-type Outcome = previewed(Preview) | refused(Refusal)
-
-fn outcome_of(request: Request) -> Outcome {
-  :previewed(preview.of_move(state.saved, state.now, request)) catch refusal { :refused(refusal) }
-}
 
 pub view MoveDialog(on.close) {
   var amount = ""
@@ -25,8 +18,8 @@ pub view MoveDialog(on.close) {
 
   live cents = money.read(@amount)
   live request = Request { from: @from, to: @to, amount: @cents else 0 }
-  live outcome = outcome_of(@request)
-  live promised: Preview? = if @outcome is :previewed(found) { found } else { none }
+  live outcome = preview.outcome_of(() => preview.of_move(state.saved, state.now, @request))
+  live promised = @outcome.preview()
   live problem: Text? = match @outcome {
     :refused(:nothing_to_move) if @cents is none => none
     :refused(why) => state.explain(why)

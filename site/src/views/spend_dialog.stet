@@ -5,15 +5,12 @@ import widgets/dialog
 import ../rules/envelopes { Envelope }
 import ../rules/money { Signed }
 import ../rules/months { Month }
-import ../rules/preview { Preview }
-import ../rules/refusals { Refusal }
+import ../rules/preview
 import ../rules/spending { Entry }
 import ../show
 import ../state
 import ./amount_field { AmountField }
 import ./effects { Effects }
-
-type Outcome = incomplete | previewed(Preview) | refused(Refusal)
 
 // Only "Not itemized" may go without a date.
 fn draft_of(shown: Entry?, envelope: Int, date: Date?, amount: Signed) -> Entry? {
@@ -23,11 +20,6 @@ fn draft_of(shown: Entry?, envelope: Int, date: Date?, amount: Signed) -> Entry?
   }
 
   if shown is some(was) and was.day is none { Entry { ..was, envelope, amount } } else { none }
-}
-
-fn outcome_of(shown: Entry?, draft: Entry?) -> Outcome {
-  typed = draft else return :incomplete
-  :previewed(preview.of(state.saved, state.today, shown, typed)) catch refusal { :refused(refusal) }
 }
 
 fn is_checked_since(month: Month) -> Bool {
@@ -47,11 +39,14 @@ pub view SpendDialog(envelope: Envelope, shown: Entry?, on.close) {
   // This leaves the note as it was, so that typing one doesn't work the preview out again.
   live draft = draft_of(shown, @chosen.id, @date, if @is_refund { -@cents } else { @cents })
   live typed = @draft.map(it => Entry { ..it, note: unicode.trim(@note) })
-  live outcome = outcome_of(shown, @draft)
+  live outcome = @draft.map(it => {
+    preview.outcome_of(() => preview.of_entry(state.saved, state.today, shown, it))
+  })
+
   live date_problem: Text? = match @outcome {
-    :incomplete => "Choose a date."
+    none => "Choose a date."
     _ if @typed?.needs_date() == true => state.explain(:needs_date)
-    :refused(why) if why is :after_today | :before_start(_) | :month_lacks_envelope(_) =>
+    some(:refused(why)) if why is :after_today | :before_start(_) | :month_lacks_envelope(_) =>
       state.explain(why)
     else => none
   }
@@ -89,10 +84,7 @@ pub view SpendDialog(envelope: Envelope, shown: Entry?, on.close) {
       if shown is some(was) {
         <EnvelopeField chosen={edit @chosen} month={@draft?.month else was.month}/>
       }
-      <Effects
-        found={if @outcome is :previewed(found) { found } else { none }}
-        is_warned={@cents > 0}
-      />
+      <Effects found={@outcome?.preview()} is_warned={@cents > 0}/>
       if @date_problem is none
           and @draft is some(it)
           and is_checked_since(max(it.month, shown?.month else 0)) {
