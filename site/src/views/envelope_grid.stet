@@ -2,7 +2,6 @@
 import widgets/tabs
 import ../rules/envelope_lines
 import ../state
-import ./grid_rows
 import ./month_grid { MonthGrid, Pager }
 
 table Side | label: Str | hint: Str {
@@ -39,22 +38,13 @@ pub view EnvelopeGrid() {
     </header>
     <tabs.Panel id="sides" class="screen">
       <div>
-        if @side is :spent {
-          <MonthGrid
-            label={@side.label}
-            shown={@shown}
-            first={state.first_shown}
-            figure={grid_rows.signed}
-          />
-        } else {
-          <MonthGrid
-            key={@side}
-            label={@side.label}
-            shown={@shown}
-            first={state.first_shown}
-            figure={grid_rows.unsigned}
-          />
-        }
+        <MonthGrid
+          key={@side}
+          label={@side.label}
+          shown={@shown}
+          first={state.first_shown}
+          is_signed={@side is :spent}
+        />
       </div>
     </tabs.Panel>
   </section>

@@ -3,44 +3,38 @@ import fields
 import ../rules/lines { Cell, Line }
 import ../rules/money { Signed }
 
+// Whether an amount that's typed in a grid may be below zero, as refunds can make it under Spent.
+// The grid goes by a cell's type alone to read what's typed, so this has to be a type.
+pub trait Sign { const may_be_negative: Bool }
+
+pub data NoMinus {}
+pub NoMinus is Sign { may_be_negative = false }
+
+pub data WithMinus {}
+pub WithMinus is Sign { may_be_negative = true }
+
 // What an edit starts with, and what's copied. It can hold any balance, though only an amount can
 // be typed in.
-pub data Figure { cents: Int? = none }
+pub data Figure<S> { cents: Int? = none }
 
-pub Figure is Shown {
+pub Figure<S> is Shown {
   fn text(self) -> Text { money.write(@cents else return "") }
 }
 
-pub Figure is FromText {
+pub Figure<S: Sign + Owned> is FromText {
   misfit = "must be an amount, such as 1200 or 80 + 15.50"
 
-  fn read(typed: Str) -> Figure? {
-    if typed.is_blank() { Figure {} } else { Figure { cents: try money.read(typed) } }
-  }
-}
-
-// The same in the Spent grid, where refunds can make an amount negative.
-pub data SignedFigure { cents: Int? = none }
-
-pub SignedFigure is Shown {
-  fn text(self) -> Text { money.write(@cents else return "") }
-}
-
-pub SignedFigure is FromText {
-  misfit = "must be an amount, such as 1200 or 80 + 15.50"
-
-  fn read(typed: Str) -> SignedFigure? {
-    if typed.is_blank() {
-      SignedFigure {}
+  fn read(typed: Str) -> Figure<S>? {
+    if typed.is_blank() { return Figure {} }
+    cents: Int = if S.may_be_negative {
+      try money.read_signed(typed)
     } else {
-      SignedFigure { cents: try money.read_signed(typed) }
+      try money.read(typed)
     }
+
+    Figure { cents }
   }
 }
-
-pub fn unsigned(cents: Int?) -> Figure { Figure { cents } }
-
-pub fn signed(cents: Int?) -> SignedFigure { SignedFigure { cents } }
 
 pub data Row<F> {
   id: Text,
@@ -66,9 +60,11 @@ pub fn field_of(column: Size) -> Text { "m{column}" }
 // Returns none for a field that isn't a month's.
 pub fn column_of(field: Str) -> Size? { Size.of(try (try field.strip_prefix("m")).to_int()) }
 
-pub fn row_of<F: Owned + Copy>(line: Line, figure: fn(Int?) -> F) -> Row<F> {
-  [m0, m1, m2, m3, m4, m5, m6, m7, m8, m9, m10, m11] =
-    line.cells.map(cell => figure(cents_in(cell))) else panic("a line has twelve cells")
+pub fn row_of<S: Owned + Copy>(line: Line) -> Row<Figure<S>> {
+  [m0, m1, m2, m3, m4, m5, m6, m7, m8, m9, m10, m11] = line.cells.map(cell => Figure<S> {
+    cents: cents_in(cell),
+  }) else panic("a line has twelve cells")
+
   Row { id: line.subject.key(), name: line.name, m0, m1, m2, m3, m4, m5, m6, m7, m8, m9, m10, m11 }
 }
 

@@ -5,7 +5,6 @@ import ../rules/income_lines
 import ../show
 import ../state
 import ./dialogs
-import ./grid_rows
 import ./month_grid { MonthGrid, Pager }
 
 pub view Income() {
@@ -24,7 +23,7 @@ pub view Income() {
       </button>
       <Pager/>
     </header>
-    <MonthGrid label="Income" shown={@shown} first={state.first_shown} figure={grid_rows.unsigned}/>
+    <MonthGrid label="Income" shown={@shown} first={state.first_shown}/>
     <AwaitedPayments/>
   </section>
 }

@@ -11,24 +11,23 @@ import ../rules/months { Month }
 import ../show
 import ../state
 import ./dialogs
-import ./grid_rows { Row, amount_in, column_of, field_of, row_of }
+import ./grid_rows { Figure, NoMinus, Row, Sign, WithMinus, amount_in, column_of, field_of, row_of }
 
-// `figure` makes a cell's value, whose type decides what may be typed there.
-pub view MonthGrid<F: fields.Fields + Owned + Copy>(
-  label: Str,
-  shown: List<Line>,
-  first: Month,
-  figure: fn(Int?) -> F,
-) {
+pub view MonthGrid(label: Str, shown: List<Line>, first: Month, is_signed: Bool = false) {
+  // These differ in a type, which can't be chosen any other way.
+  if is_signed {
+    <TypedGrid sign={WithMinus {}} label={label} shown={shown} first={first}/>
+  } else {
+    <TypedGrid sign={NoMinus {}} label={label} shown={shown} first={first}/>
+  }
+}
+
+view TypedGrid<S: Sign + Owned + Copy>(sign: S, label: Str, shown: List<Line>, first: Month) {
   var was_refused = false
 
   live columns = columns_from(first)
-  live table = data_table.table(
-    shown.map(line => row_of(line, figure)),
-    row => row.id,
-    @columns,
-    is_paged: false,
-  )
+  live table =
+    data_table.table(shown.map(line => row_of<S>(line)), row => row.id, @columns, is_paged: false)
   live cursor = grid.cursor(
     @table,
     can_edit: (row, field) => cell_at(shown, row, field).can_edit,
@@ -63,7 +62,7 @@ pub view MonthGrid<F: fields.Fields + Owned + Copy>(
     if @cursor.news.ends_with("wasn't kept.") { toasts.show(@cursor.news, kind: :warning) }
   }
 
-  fn open(row: Row<F>) {
+  fn open(row: Row<Figure<S>>) {
     line = line_of(shown, row) else return
     if @cursor.cell?.column == 0 and editor_for(line.subject) is some(editor) {
       dialogs.open(editor)
@@ -81,7 +80,7 @@ pub view MonthGrid<F: fields.Fields + Owned + Copy>(
     if @cursor.editing is not none { @cursor.end_drag() }
   }
 
-  fn save(edits: List<grid.Edit<Row<F>>>) {
+  fn save(edits: List<grid.Edit<Row<Figure<S>>>>) {
     cells = edits.flat_map(it => typed_cells_of(it, shown, first))
     outcome = state.save_cells(cells)
     @was_refused = outcome is :refused
@@ -125,7 +124,7 @@ pub view MonthGrid<F: fields.Fields + Owned + Copy>(
     view cell(row, field) {
       line = line_of(shown, row) else return
       if column_of(field) is some(column) {
-        <Figure
+        <CellAmount
           cell={line.cells[column]}
           is_forecast={first + column > state.now}
           on.click={edit_by_touch(event)}
@@ -156,7 +155,7 @@ fn scroll_to_this_month() {
 }
 
 // A zero is left out, unless there's something to say about it.
-view Figure(cell: Cell, is_forecast: Bool, ...span) {
+view CellAmount(cell: Cell, is_forecast: Bool, ...span) {
   <span
     ...
     role="presentation"
