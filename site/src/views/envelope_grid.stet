@@ -2,7 +2,8 @@
 import widgets/tabs
 import ../rules/envelope_lines
 import ../state
-import ./month_grid { MonthGrid, Pager }
+import ./grid_months { Pager }
+import ./month_grid { MonthGrid }
 
 table Side | label: Str | hint: Str {
   filled   | "Filled"   | "Type over a pay or an amount to change that month alone. Clear it to go back to the usual."

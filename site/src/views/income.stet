@@ -5,7 +5,8 @@ import ../rules/income_lines
 import ../show
 import ../state
 import ./dialogs
-import ./month_grid { MonthGrid, Pager }
+import ./grid_months { Pager }
+import ./month_grid { MonthGrid }
 
 pub view Income() {
   live shown = income_lines.of(state.saved, state.now, state.first_shown)

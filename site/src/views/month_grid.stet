@@ -1,17 +1,16 @@
 // A spreadsheet with a column for each month, which serves for both income and envelopes.
-import browser
 import fields
-import icons { Icon }
 import extra/data_table
 import extra/data_table/grid
 import widgets/toasts
-import ../rules/lines { Cell, Line, Mark, Subject, TypedCell }
+import ../rules/lines { Cell, Line, TypedCell }
 import ../rules/money
 import ../rules/months { Month }
-import ../show
 import ../state
 import ./dialogs
-import ./grid_rows { Figure, NoMinus, Row, Sign, WithMinus, amount_in, column_of, field_of, row_of }
+import ./grid_cells { CellAmount, LineName, MarkKey, editor_for }
+import ./grid_months { columns_from, scroll_to_this_month }
+import ./grid_rows { Figure, NoMinus, Row, Sign, WithMinus, amount_in, column_of, row_of }
 
 pub view MonthGrid(label: Str, shown: List<Line>, first: Month, is_signed: Bool = false) {
   // These differ in a type, which can't be chosen any other way.
@@ -129,97 +128,11 @@ view TypedGrid<S: Sign + Owned + Copy>(sign: S, label: Str, shown: List<Line>, f
           is_forecast={first + column > state.now}
           on.click={edit_by_touch(event)}
         />
-      } else if line.subject is :total(_) | :pay {
-        <strong class="heading">{line.name}</strong>
-      } else if editor_for(line.subject) is some(editor) {
-        <button class="plain name" tabindex="-1" on.click={dialogs.open(editor)}>
-          {line.name}
-        </button>
       } else {
-        {line.name}
+        <LineName line={line}/>
       }
     }
   </grid.Grid>
-}
-
-// A phone only has room for a month or two. If this one isn't among the first, it's brought beside
-// the names. The page itself stays where it is.
-fn scroll_to_this_month() {
-  box = document.query_selector(".month-grid") else return
-  box.scroll_left = 0.0
-  names = (box.query_selector("th") else return).get_bounding_client_rect()
-  month = (box.query_selector("td.this-month") else return).get_bounding_client_rect()
-  if month.right > box.get_bounding_client_rect().right {
-    box.scroll_left = month.left - names.right
-  }
-}
-
-// A zero is left out, unless there's something to say about it.
-view CellAmount(cell: Cell, is_forecast: Bool, ...span) {
-  <span
-    ...
-    role="presentation"
-    class="amount"
-    class.forecast={is_forecast and not cell.can_edit}
-    class.unused={cell.amount is none}
-    data-mark={cell.mark?.name}
-  >
-    if cell.mark is some(mark) { <i role="img" aria-label={mark.meaning}>"{mark.sign} "</i> }
-    if cell.amount is some(amount) and (amount != 0 or cell.mark is not none) {
-      {show.figure(amount)}
-    }
-  </span>
-}
-
-// Explains the marks that are in view.
-view MarkKey(shown: List<Line>) {
-  <p class="key">
-    for mark in Mark.all.filter(it => shown.any(line => line.cells.any(cell => cell.mark == it))) {
-      <span data-mark={mark.name}><i>"{mark.sign} "</i>{mark.meaning}</span>
-    }
-  </p>
-}
-
-// The dialog that a line's name opens.
-fn editor_for(subject: Subject) -> dialogs.Task? {
-  match subject {
-    :received(id) | :expected(id) => :client(try state.saved.clients.first_where(it => it.id == id))
-    :wanted(id) | :spent(id) | :left(id) =>
-      :envelope(try state.rules.envelopes.first_where(it => it.id == id))
-    :total(_) | :pay | :reserve => none
-  }
-}
-
-fn columns_from(first: Month) -> List<data_table.Column> {
-  names = data_table.column("name", "", sortable: false, width: 150)
-  [names] + List.filled_by(lines.width, column => month_column(column, first + column))
-}
-
-fn month_column(column: Size, month: Month) -> data_table.Column {
-  data_table.column(
-    field_of(column),
-    "{show.short_month(month)} ’{(months.year(month) % 100).zero_pad(2)}",
-    sortable: false,
-    width: 84,
-    numeric: true,
-    cell_class: if month == state.now { "this-month" } else { none },
-  )
-}
-
-// Moves the grids through the months.
-pub view Pager() {
-  <div class="pager">
-    <button
-      class="small"
-      disabled={state.first_shown == state.saved.books.start}
-      on.click={state.shift_months(-3)}
-    >
-      <Icon name={icons.chevron_left}/>"Earlier"
-    </button>
-    <button class="small" disabled={state.first_shown > state.now} on.click={state.shift_months(3)}>
-      "Later"<Icon name={icons.chevron_right}/>
-    </button>
-  </div>
 }
 
 fn line_of<F>(shown: [Line], row: Row<F>) -> read Line? {

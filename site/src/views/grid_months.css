@@ -1,0 +1,1 @@
+.pager { display: flex; gap: 0.375rem }
