@@ -37,7 +37,7 @@ pub fn open(chosen: Task) {
   @current = chosen
 }
 
-pub fn close() { @current = none }
+fn close() { @current = none }
 
 pub view OpenDialog() {
   shown = @current else return

@@ -19,10 +19,3 @@
 @media (max-width: 40rem) {
   .month-grid :global(:is(col, th):first-child) { width: 7.25rem !important }
 }
-
-/* Taking the focus would scroll a half-hidden grid into view, and a double click would then land on
-   another line. */
-.month-grid:hover :global(table) { scroll-margin-block: -100vh }
-
-/* The grid says that it has changed the cells of a paste, even if the budget has refused them. */
-.refused + :global(*) { visibility: hidden }

@@ -1,37 +1,39 @@
-// A spreadsheet with a column for each month, which serves for both income and envelopes.
+// A spreadsheet with a column for each month, which serves for both income and envelopes. These are
+// our rules for it. What works around Stet's grid is in grid_workarounds.stet.
 import fields
 import extra/data_table
 import extra/data_table/grid
 import widgets/toasts
 import ../rules/lines { Cell, Line, TypedCell }
-import ../rules/money
 import ../rules/months { Month }
 import ../state
 import ./dialogs
 import ./grid_cells { CellAmount, LineName, MarkKey, editor_for }
 import ./grid_months { columns_from, scroll_to_this_month }
 import ./grid_rows { Figure, NoMinus, Row, Sign, WithMinus, amount_in, column_of, row_of }
+import ./grid_workarounds { MendedGrid }
+import ./payment_question
 
 pub view MonthGrid(label: Str, shown: List<Line>, first: Month, is_signed: Bool = false) {
-  // These differ in a type, which can't be chosen any other way.
+  // The two signs are different types, so one tag can't take either.
   if is_signed {
-    <TypedGrid sign={WithMinus {}} label={label} shown={shown} first={first}/>
+    <Spreadsheet sign={WithMinus {}} label={label} shown={shown} first={first}/>
   } else {
-    <TypedGrid sign={NoMinus {}} label={label} shown={shown} first={first}/>
+    <Spreadsheet sign={NoMinus {}} label={label} shown={shown} first={first}/>
   }
 }
 
-view TypedGrid<S: Sign + Owned + Copy>(sign: S, label: Str, shown: List<Line>, first: Month) {
+view Spreadsheet<S: Sign + Owned + Copy>(sign: S, label: Str, shown: List<Line>, first: Month) {
   var was_refused = false
 
   live columns = columns_from(first)
-  live table =
-    data_table.table(shown.map(line => row_of<S>(line)), row => row.id, @columns, is_paged: false)
+  live rows = shown.map(line => row_of<S>(line))
+  live table = data_table.table(@rows, row => row.id, @columns, is_paged: false)
   live cursor = grid.cursor(
     @table,
     can_edit: (row, field) => cell_at(shown, row, field).can_edit,
     on.edit: save(value),
-    on.open: open(value),
+    on.open: open_editor(value),
   )
 
   task open_at_this_month {
@@ -54,14 +56,14 @@ view TypedGrid<S: Sign + Owned + Copy>(sign: S, label: Str, shown: List<Line>, f
     await until false
   }
 
-  // The grid says this in a line that's wiped as soon as another cell opens, as one does at a tap.
-  task repeat_what_was_not_kept {
-    restart on @cursor.news
-
-    if @cursor.news.ends_with("wasn't kept.") { toasts.show(@cursor.news, kind: :warning) }
+  fn save(edits: List<grid.Edit<Row<Figure<S>>>>) {
+    outcome = state.save_cells(edits.flat_map(it => typed_cells_of(it, shown, first)))
+    @was_refused = outcome is :refused
+    if outcome is :raised(rise) { payment_question.ask_about(rise) }
   }
 
-  fn open(row: Row<Figure<S>>) {
+  // Enter on a name does what a click on it does.
+  fn open_editor(row: Row<Figure<S>>) {
     line = line_of(shown, row) else return
     if @cursor.cell?.column == 0 and editor_for(line.subject) is some(editor) {
       dialogs.open(editor)
@@ -73,52 +75,14 @@ view TypedGrid<S: Sign + Owned + Copy>(sign: S, label: Str, shown: List<Line>, f
     if click.touch { _ = @cursor.begin() }
   }
 
-  // A tap's mousedown comes after its pointerup, so the grid begins a drag that it never ends. The
-  // next touch would carry that on to another cell, which drops what has been typed.
-  fn stop_dragging_if_open() {
-    if @cursor.editing is not none { @cursor.end_drag() }
-  }
-
-  fn save(edits: List<grid.Edit<Row<Figure<S>>>>) {
-    cells = edits.flat_map(it => typed_cells_of(it, shown, first))
-    outcome = state.save_cells(cells)
-    @was_refused = outcome is :refused
-    if outcome is :raised(rise) { dialogs.open(:payment(rise)) }
-  }
-
-  // An open cell would run several together, so it's closed and the grid is given them.
-  fn spread_if_several(given: TextEvent) {
-    if not money.is_several_cells(given.text) { return }
-    given.prevent_default()
-    @cursor.cancel()
-    @cursor.go_to(@cursor.cell else return)
-    @cursor.paste(TextEvent { ..given, in_text_field: false })
-    ask_nothing_of_several(given)
-  }
-
-  // The grid leaves out a pasted cell that's unchanged, so `save` can take several for one. This
-  // hears the paste just after it.
-  fn ask_nothing_of_several(paste: TextEvent) {
-    block = @cursor.block else return
-    fills_block = block.top < block.bottom or block.left < block.right
-    if fills_block or money.is_several_cells(paste.text) { dialogs.close() }
-  }
-
   <MarkKey shown={shown}/>
-  <grid.Grid
+  <MendedGrid
     table={@table}
     cursor={@cursor}
     label={label}
+    was_refused={@was_refused}
     class="month-grid pin-first"
-    class.refused={
-      @was_refused and @cursor.editing?.problem is none and @cursor.news.starts_with("Changed")
-    }
-    on.pointerover={stop_dragging_if_open()}
-    on.paste={
-      if @cursor.editing is none { ask_nothing_of_several(event) } else { spread_if_several(event) }
-    }
-    // Text can also be dropped in a cell, or come from a phone keyboard's own clipboard.
-    on.beforeinput={spread_if_several(event)}
+    on.paste_several={payment_question.ask_nothing()}
   >
     view cell(row, field) {
       line = line_of(shown, row) else return
@@ -132,7 +96,7 @@ view TypedGrid<S: Sign + Owned + Copy>(sign: S, label: Str, shown: List<Line>, f
         <LineName line={line}/>
       }
     }
-  </grid.Grid>
+  </MendedGrid>
 }
 
 fn line_of<F>(shown: [Line], row: Row<F>) -> read Line? {
