@@ -1,10 +1,9 @@
-import json
 import test_tabs { BrowserTab, css, open_blank_tab, open_tab, wait }
 import ./rules/books { ItemizedEntry }
 import ./rules/ledger { Move }
 import ./helpers {
-  cards, cell, entry_lines, food, harbor, move_money, now, open_envelopes, open_with, record,
-  small_budget, steady_pay, todays_figures, type_in_cell,
+  cards, cell, entry_lines, food, harbor, move_money, now, open_envelopes, open_on_touch_screen,
+  open_with, record, small_budget, small_phone, steady_pay, store, todays_figures, type_in_cell,
 }
 
 with test_tabs
@@ -70,7 +69,7 @@ test "undo doesn't erase a change that this tab hasn't heard of yet" {
   type_in_cell(tab, 4, 3, "400")
   var newer = small_budget()
   newer.cushion = 0
-  tab.store(:local, "budget", json.encode(newer), is_heard: false)
+  store(tab, newer, is_heard: false)
   tab.click("Undo")
   expect steady_pay(tab) == "$2,750.00"
 }
@@ -122,10 +121,7 @@ test "on a phone, each grid opens with this month in view, and so does a new bud
 
 test "an entry and a balance can be given on a phone, and the grid stays where she has scrolled it" {
   set_time_limit(120s)
-  tab = open_blank_tab()
-  tab.add_touch_screen()
-  tab.resize(320, 640)
-  tab.visit("/")
+  tab = open_on_touch_screen(size: small_phone)
   tab.tap("Envelopes")
   tab.scroll_by(css(".month-grid"), 200.0, 0.0)
   left = tab.bounding_box(cell(1, 1)).x

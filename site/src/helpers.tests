@@ -3,6 +3,7 @@ import clock { FakeClock }
 import json
 import test_tabs { BrowserTab, css, open_blank_tab }
 import time
+import ./rules/backup
 import ./rules/books { Books, ItemizedEntry, Rules }
 import ./rules/budget { Budget }
 import ./rules/envelopes { Envelope }
@@ -51,21 +52,53 @@ pub fn clock_at(moment: Str) -> FakeClock {
   FakeClock { ms: (time.parse(moment) else panic("it's a date and a time")).ms() }
 }
 
+// Saves a budget from outside the page, as another tab does. It may not have heard of that yet.
+pub fn store(tab: BrowserTab, saved: Budget, is_heard: Bool = true) {
+  tab.store(:local, "budget", json.encode(saved), is_heard: is_heard)
+}
+
+pub fn stored(tab: BrowserTab) -> Budget {
+  backup.read(tab.stored(:local, "budget") else "") else panic("it was saved")
+}
+
 pub fn open_with(saved: Budget, zone: Str = "UTC") -> BrowserTab {
+  open_with_json(json.encode(saved), zone: zone)
+}
+
+// For a budget that an earlier build has saved.
+pub fn open_with_json(saved: Str, zone: Str = "UTC") -> BrowserTab {
   tab = open_blank_tab()
   tab.set_time_zone(zone)
-  tab.store(:local, "budget", json.encode(saved))
+  tab.store(:local, "budget", saved)
   tab.visit("/")
   tab
 }
 
-pub fn open_on_phone(saved: Budget) -> BrowserTab {
+// With no budget it shows the sample, and with no size it's as large as any other tab.
+pub fn open_on_touch_screen(saved: Budget? = none, size: (Int, Int)? = none) -> BrowserTab {
   tab = open_blank_tab()
   tab.add_touch_screen()
-  tab.resize(390, 800)
-  tab.store(:local, "budget", json.encode(saved))
+  if size is some((width, height)) { tab.resize(width, height) }
+  if saved is some(budget) { store(tab, budget) }
   tab.visit("/")
   tab
+}
+
+pub const small_phone = (320, 640)
+
+pub fn open_on_phone(saved: Budget) -> BrowserTab {
+  open_on_touch_screen(saved: saved, size: (390, 800))
+}
+
+pub fn download_backup(tab: BrowserTab) -> List<u8> {
+  for button in ["More", "Backup…", "Download a copy"] { tab.click(button) }
+  tab.downloads()[0].body
+}
+
+pub fn restore_backup(tab: BrowserTab, contents: [u8]) {
+  for button in ["More", "Backup…"] { tab.click(button) }
+  tab.add_file("backup.json", "application/json", contents)
+  tab.type(css("input[type=file]"), "backup.json")
 }
 
 // What's available, and then everyday envelopes, yearly bills, tax, the reserve and their total.

@@ -4,7 +4,7 @@ import ./rules/accounts
 import ./rules/backup
 import ./helpers {
   cards, clock_at, food, having_spent, now, open_envelopes, open_with, record, rent, small_budget,
-  todays_figures, type_in_cell,
+  stored, todays_figures, type_in_cell,
 }
 import ./rules/money
 
@@ -128,7 +128,7 @@ fn carry_out(tab: BrowserTab, doing: Doing, amount: Int) {
 }
 
 fn shows_what_is_stored(tab: BrowserTab) -> Bool {
-  kept = backup.read(tab.stored(:local, "budget") else "") else panic("it was saved")
+  kept = stored(tab)
   cards(tab)
     .contains("Food ${money.write(accounts.holdings(kept.books, now).held_in(food) else 0)}")
 }

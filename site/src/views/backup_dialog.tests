@@ -1,27 +1,17 @@
-import test_tabs { BrowserTab, css, open_tab }
-import ../helpers { open_with, small_budget, steady_pay, todays_figures }
+import test_tabs { css, open_tab }
+import ../helpers {
+  download_backup, open_with, restore_backup, small_budget, steady_pay, todays_figures,
+}
 
 with test_tabs
 
-fn open_backup(tab: BrowserTab) {
-  tab.click("More")
-  tab.click("Backup…")
-}
-
-fn restore(tab: BrowserTab, contents: [u8]) {
-  open_backup(tab)
-  tab.add_file("backup.json", "application/json", contents)
-  tab.type(css("input[type=file]"), "backup.json")
-}
-
 test "a backup moves the budget to another browser, where restoring it can be undone" {
   desk = open_with(small_budget())
-  open_backup(desk)
-  desk.click("Download a copy")
+  contents = download_backup(desk)
   expect desk.downloads().map(file => file.name) == ["steady-pay-2027-03.json"]
 
   phone = open_tab("/", browser: "phone")
-  restore(phone, desk.downloads()[0].body)
+  restore_backup(phone, contents)
   expect todays_figures(phone) == "$1,929.75 $1,929.75 $300.00 $1,200.00 $4,600.00 $8,029.75"
   phone.click("Undo")
   expect steady_pay(phone) == "$3,756.07"
@@ -29,7 +19,7 @@ test "a backup moves the budget to another browser, where restoring it can be un
 
 test "a file that isn't a backup changes nothing" {
   tab = open_with(small_budget())
-  restore(tab, `{"books": 3}`.bytes)
+  restore_backup(tab, `{"books": 3}`.bytes)
   expect tab.is_visible("That isn't a Steady Pay backup, so nothing was changed.")
   tab.click("Close")
   expect steady_pay(tab) == "$2,500.00"

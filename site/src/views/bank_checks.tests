@@ -1,9 +1,7 @@
-import clock { FakeClock }
 import test_tabs { BrowserTab, css, open_tab, wait }
-import time
 import ../helpers {
-  cards, food, grid_lines, having_entered, now, open_envelopes, record, small_budget, steady_pay,
-  todays_figures, type_in_cell,
+  cards, clock_at, food, grid_lines, having_entered, now, open_envelopes, record, small_budget,
+  steady_pay, todays_figures, type_in_cell,
 }
 import ../rules/bank
 
@@ -86,9 +84,7 @@ test "a blank balance can't be saved at first, and later clears the one that she
 }
 
 test "each balance stands whatever else she changes, and a month can't have one until it's over"
-    with Clock = FakeClock {
-      ms: (time.parse("2027-03-31T23:00:00Z") else panic("it's a time")).ms(),
-    } {
+    with Clock = clock_at("2027-03-31T23:00:00Z") {
   set_time_limit(120s)
   tab = open_envelopes(small_budget())
   check(tab, "Check February 2027", "7,149.75")

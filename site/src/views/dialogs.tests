@@ -1,6 +1,5 @@
-import json
 import test_tabs { css }
-import ../helpers { open_with, small_budget }
+import ../helpers { open_with, small_budget, store, stored }
 import ../rules/budget { Budget }
 
 with test_tabs
@@ -30,7 +29,7 @@ test "no form saves a field that she didn't edit" {
   )
   tab = open_with(small_budget())
   for target in opening_clicks { tab.click(target) }
-  tab.store(:local, "budget", json.encode(all_changed()))
+  store(tab, all_changed())
   tab.click("Save")
-  expect json.try_decode<Budget>(tab.stored(:local, "budget") else "") == all_changed()
+  expect stored(tab) == all_changed()
 }

@@ -1,7 +1,7 @@
-import test_tabs { css, open_blank_tab, open_tab }
+import test_tabs { css, open_tab }
 import ../helpers {
-  cards, entry_lines, food, grid_lines, having_entered, open_envelopes, record, small_budget,
-  todays_figures, treats, type_in_cell,
+  cards, entry_lines, food, grid_lines, having_entered, open_envelopes, open_with_json, record,
+  small_budget, todays_figures, treats, type_in_cell,
 }
 
 with test_tabs
@@ -20,9 +20,7 @@ const saved_with_totals = `{"books":{"start":24325,"opening_reserve":500000,"ope
   + `"cushion":50000,"horizon":4,"currency":"usd","next_id":7,"is_sample":false}`
 
 test "a budget that was saved with totals opens with the same figures, and lists them as not itemized" {
-  tab = open_blank_tab()
-  tab.store(:local, "budget", saved_with_totals)
-  tab.visit("/")
+  tab = open_with_json(saved_with_totals)
   tab.click("Envelopes")
   expect todays_figures(tab) == "$1,929.75 $1,929.75 $300.00 $1,200.00 $4,600.00 $8,029.75"
   expect entry_lines(tab) == ["Total $0.00"] and tab.is_visible("There are no entries here.")

@@ -7,7 +7,8 @@ import widgets/toasts
 import ../rules/money
 
 // The grid has no event for these, and only tells of them in its line of news. So this is the one
-// place that goes by its wording, and month_grid.tests and envelope_grid.tests fail if that changes.
+// place that goes by its wording, and month_grid.tests and envelope_grid.tests fail if that
+// changes.
 type News = changed_cells | dropped_text | other
 
 fn kind_of(news: Str) -> News {

@@ -1,6 +1,7 @@
-import test_tabs { css, in_row, open_blank_tab, open_tab }
+import test_tabs { css, in_row, open_tab }
 import ../helpers {
-  cell, grid_lines, harbor, now, open_with, small_budget, steady_pay, todays_figures, type_in_cell,
+  cell, grid_lines, harbor, now, open_on_touch_screen, open_with, small_budget, steady_pay,
+  todays_figures, type_in_cell,
 }
 
 with test_tabs
@@ -148,9 +149,7 @@ test "saving a client's form untouched keeps the name that another tab gave them
 }
 
 test "on a touch screen, one tap opens a cell" {
-  tab = open_blank_tab()
-  tab.add_touch_screen()
-  tab.visit("/")
+  tab = open_on_touch_screen()
   tab.tap(cell(received, 2))
   tab.type(css(".month-grid input"), "75")
   tab.press("enter")

@@ -1,13 +1,11 @@
 // Unless she cancels it, what she gives in a cell is saved there, or she's told that it wasn't.
-import json
 import test_tabs { BrowserTab, becomes_true, css, wait }
-import ../rules/backup
 import ../rules/budget { Budget }
 import ../rules/lines { Subject, TypedCell }
 import ../rules/money { Cents }
 import ../helpers {
   cards, cell, clock_at, food, grid_lines, harbor, now, open_on_phone, open_with, several_cells,
-  small_budget, steady_pay, todays_figures,
+  small_budget, steady_pay, store, stored, todays_figures,
 }
 
 with test_tabs
@@ -97,10 +95,6 @@ table Sheet | screen: Str      | side: Str? | line: Int | subject: Subject {
 fn show_sheet(tab: BrowserTab, sheet: Sheet) {
   tab.click(sheet.screen)
   if sheet.side is some(side) { tab.click(side) }
-}
-
-fn stored(tab: BrowserTab) -> Budget {
-  backup.read(tab.stored(:local, "budget") else "") else panic("it was saved")
 }
 
 // The small budget, with this amount in the sheet's cell for March and nothing else changed.
@@ -272,7 +266,7 @@ test "whichever button moves or hides the grid, an amount is saved in its own ce
   away: List<Text> = if sheet.side is none { ["Envelopes"] } else { ["Income and pay", "Left"] }
   for button in away + ["Earlier", "Later"] {
     for typed in ["3.000", "300"] {
-      tab.store(:local, "budget", json.encode(older_budget()))
+      store(tab, older_budget())
       tab.reload()
       show_sheet(tab, sheet)
       tap_and_type(tab, cell(sheet.line, 4), typed)
@@ -304,7 +298,7 @@ test "if the months move or the line goes without her asking, she's told that th
     else => saved.remove_client(harbor)
   }
 
-  tab.store(:local, "budget", json.encode(saved))
+  store(tab, saved)
   expect tab.count(field) == 0 and tab.screen().contains("“{typed}” wasn't kept.")
   expect stored(tab) == saved
 }

@@ -1,8 +1,7 @@
-import json
 import test_tabs { css, open_tab }
 import ../helpers {
   cards, food, grid_lines, having_spent, move_money, open_envelopes, propose_move, record,
-  small_budget, steady_pay, todays_figures, type_in_cell,
+  small_budget, steady_pay, store, todays_figures, type_in_cell,
 }
 
 with test_tabs
@@ -141,7 +140,7 @@ test "the preview follows another tab, which may even remove the envelope" {
 test "nothing is moved on a preview that's out of date, and she's shown the new one" {
   tab = open_envelopes(small_budget())
   propose_move(tab, "60", "Treats", "Food")
-  tab.store(:local, "budget", json.encode(having_spent(food, 500_00)), is_heard: false)
+  store(tab, having_spent(food, 500_00), is_heard: false)
   tab.click("Move it")
   expect tab.is_visible(
     "Your balances have just changed, so nothing was moved. Look at the preview again."

@@ -1,9 +1,8 @@
-import clock { FakeClock }
-import test_tabs { BrowserTab, css, open_blank_tab, open_tab, wait }
-import time
+import test_tabs { BrowserTab, css, open_tab, wait }
 import ../rules/moving { Request }
 import ../helpers {
-  cards, food, move_money, now, open_envelopes, propose_move, small_budget, treats,
+  cards, clock_at, download_backup, food, move_money, now, open_envelopes, open_on_touch_screen,
+  propose_move, restore_backup, small_budget, small_phone, treats,
 }
 
 with test_tabs
@@ -16,10 +15,6 @@ fn open_with_sixty_moved() -> BrowserTab {
   var small = small_budget()
   moving.make(edit small, now, Request { from: treats, to: food, amount: 60_00 })
   open_envelopes(small)
-}
-
-fn last_second_of_march() -> FakeClock {
-  FakeClock { ms: (time.parse("2027-03-31T23:59:59Z") else panic("it's a moment")).ms() }
 }
 
 test "a move is still listed after a reload, and deleting it is one Undo" {
@@ -54,17 +49,14 @@ test "an envelope that a move has emptied can't be removed until that's deleted"
 
 test "a move is in the backup" {
   tab = open_with_sixty_moved()
-  for button in ["More", "Backup…", "Download a copy"] { tab.click(button) }
-
   other = open_tab("/", browser: "another")
-  for button in ["Envelopes", "More", "Backup…"] { other.click(button) }
-  other.add_file("backup.json", "application/json", tab.downloads()[0].body)
-  other.type(css("input[type=file]"), "backup.json")
+  other.click("Envelopes")
+  restore_backup(other, download_backup(tab))
   expect moves(other) == ["$60.00 from Treats to Food"] and cards(other) == cards(tab)
 }
 
 test "next month a move isn't listed, its money has rolled forward, and the bank agrees"
-    with Clock = last_second_of_march() {
+    with Clock = clock_at("2027-03-31T23:59:59Z") {
   tab = open_envelopes(small_budget())
   move_money(tab, "60", "Treats", "Food")
   expect moves(tab).size == 1
@@ -77,7 +69,7 @@ test "next month a move isn't listed, its money has rolled forward, and the bank
 }
 
 test "a move stays if its month ends before the page has seen that"
-    with Clock = last_second_of_march() {
+    with Clock = clock_at("2027-03-31T23:59:59Z") {
   tab = open_with_sixty_moved()
   wait(2s)
   tab.click(delete_sixty)
@@ -86,7 +78,7 @@ test "a move stays if its month ends before the page has seen that"
 }
 
 test "a move that was previewed in March isn't made in April until it's previewed again"
-    with Clock = last_second_of_march() {
+    with Clock = clock_at("2027-03-31T23:59:59Z") {
   tab = open_envelopes(small_budget())
   propose_move(tab, "60", "Treats", "Food")
   wait(2s)
@@ -99,10 +91,7 @@ test "a move that was previewed in March isn't made in April until it's previewe
 
 test "a move can be made and deleted on a phone" {
   set_time_limit(120s)
-  tab = open_blank_tab()
-  tab.add_touch_screen()
-  tab.resize(320, 640)
-  tab.visit("/")
+  tab = open_on_touch_screen(size: small_phone)
   for button in ["Envelopes", "Move money"] { tab.tap(button) }
   for (field, text) in [("Amount", "1,234.56"), ("To", "Studio insurance")] {
     tab.type(field, text)

@@ -1,11 +1,10 @@
 // She types a payment under Received that was expected in another month.
-import json
-import test_tabs { BrowserTab, css, in_row, open_blank_tab, open_tab }
-import ../rules/backup
+import test_tabs { BrowserTab, css, in_row, open_tab }
 import ../rules/budget { Budget }
 import ../rules/money
 import ../helpers {
-  cell, grid_lines, harbor, now, open_with, small_budget, steady_pay, todays_figures, type_in_cell,
+  cell, grid_lines, harbor, now, open_on_touch_screen, open_with, small_budget, steady_pay, store,
+  stored, todays_figures, type_in_cell,
 }
 
 with test_tabs
@@ -85,7 +84,7 @@ test "whichever payment comes, in whichever month, it's counted once and naming 
     tab.click(offered(tab).first_where(it => it.starts_with(name)) else name)
   }
 
-  saved = backup.read(tab.stored(:local, "budget") else "") else panic("it was saved")
+  saved = stored(tab)
   expect saved.still_expected(due, harbor) == 0 and paid_and_owed(saved) == paid_and_owed(small)
   expect todays_figures(tab) == today
 }
@@ -146,10 +145,7 @@ test "lowering or clearing what was received asks nothing, and nor does raising 
 }
 
 test "she's asked on a touch screen too, where tapping another cell keeps the amount" {
-  tab = open_blank_tab()
-  tab.add_touch_screen()
-  tab.store(:local, "budget", json.encode(small_budget()))
-  tab.visit("/")
+  tab = open_on_touch_screen(saved: small_budget())
   tab.tap(cell(received, 2))
   tab.type(css(".month-grid input"), "1200")
   tab.tap(cell(received, 1))
@@ -168,7 +164,7 @@ test "a payment that another tab has put off meanwhile is offered in its new mon
 test "no payment is moved if another tab has changed the amount meanwhile" {
   tab = open_with(small_budget())
   type_in_cell(tab, received, 2, "12,800")
-  tab.store(:local, "budget", json.encode(small_budget()), is_heard: false)
+  store(tab, small_budget(), is_heard: false)
   tab.click(june)
   expect tab.is_visible("That amount has been changed in another tab, so no payment was moved.")
   tab.reload()
@@ -179,7 +175,7 @@ test "the rise is counted from what's saved, even if this tab hasn't heard of it
   tab = open_with(small_budget())
   var newer = small_budget()
   newer.set_received(now, harbor, 1100_00)
-  tab.store(:local, "budget", json.encode(newer), is_heard: false)
+  store(tab, newer, is_heard: false)
   type_in_cell(tab, received, 2, "1,200")
   tab.click(february)
   expect waiting(tab) == ["$300.00", "$900.00"]

@@ -1,7 +1,8 @@
 // She seals Treats in March, and then corrects February.
-import test_tabs { BrowserTab, css, open_blank_tab }
+import test_tabs { BrowserTab }
 import ../helpers {
-  cards, food, grid_lines, harbor, now, open_envelopes, small_budget, todays_figures, type_in_cell,
+  cards, food, grid_lines, harbor, now, open_envelopes, open_with_json, restore_backup,
+  small_budget, todays_figures, type_in_cell,
 }
 
 with test_tabs
@@ -94,16 +95,13 @@ const raided_before_sealing = `{"books":{"start":24325,"opening_reserve":500000,
   + `"cushion":50000,"horizon":4,"currency":"usd","next_id":7,"is_sample":false}`
 
 test "a budget that was saved with a raid on a sealed envelope opens with the same figures" {
-  tab = open_blank_tab()
-  tab.store(:local, "budget", raided_before_sealing)
-  tab.visit("/")
+  tab = open_with_json(raided_before_sealing)
   expect todays_figures(tab) == "$1,850.00 $1,850.00 $300.00 $1,200.00 $4,450.00 $7,800.00"
 }
 
 test "and so it does when it's restored over a budget in which that envelope gave nothing" {
   tab = open_with_no_treats_bought()
-  for button in ["Protect Treats", "More", "Backup…"] { tab.click(button) }
-  tab.add_file("backup.json", "application/json", raided_before_sealing.bytes)
-  tab.type(css("input[type=file]"), "backup.json")
+  tab.click("Protect Treats")
+  restore_backup(tab, raided_before_sealing.bytes)
   expect todays_figures(tab) == "$1,850.00 $1,850.00 $300.00 $1,200.00 $4,450.00 $7,800.00"
 }
