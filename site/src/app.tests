@@ -2,7 +2,7 @@ import test_tabs { BrowserTab, css, open_blank_tab, open_tab, wait }
 import ./rules/books { ItemizedEntry }
 import ./rules/ledger { Move }
 import ./helpers {
-  cards, cell, entry_lines, food, harbor, move_money, now, open_envelopes, open_on_touch_screen,
+  cards, entry_lines, food, harbor, move_money, now, nth_cell, open_envelopes, open_on_touch_screen,
   open_with, record, small_budget, small_phone, steady_pay, store, todays_figures, type_in_cell,
 }
 
@@ -34,8 +34,8 @@ test "the steady pay is shown with the month that limits it" {
 test "a change can be undone and redone, by button or by key" {
   tab = open_with(small_budget())
   expect tab.is_disabled("Undo")
-  type_in_cell(tab, 4, 3, "400")
-  type_in_cell(tab, 4, 4, "800")
+  type_in_cell(tab, "Expected: Harbor", "Apr", "400")
+  type_in_cell(tab, "Expected: Harbor", "May", "800")
   tab.press("ctrl+z")
   expect steady_pay(tab) == "$2,650.00"
   tab.click("Undo")
@@ -47,7 +47,7 @@ test "a change can be undone and redone, by button or by key" {
 
 test "Ctrl+Y brings back a change that Ctrl+Z has undone" {
   tab = open_with(small_budget())
-  type_in_cell(tab, 4, 3, "400")
+  type_in_cell(tab, "Expected: Harbor", "Apr", "400")
   expect steady_pay(tab) == "$2,650.00"
   tab.press("ctrl+z")
   expect steady_pay(tab) == "$2,500.00"
@@ -58,15 +58,15 @@ test "Ctrl+Y brings back a change that Ctrl+Z has undone" {
 test "two tabs keep each other's changes, and neither can undo the other's" {
   first = open_with(small_budget())
   second = open_tab("/")
-  type_in_cell(first, 4, 3, "400")
-  type_in_cell(second, 4, 4, "800")
+  type_in_cell(first, "Expected: Harbor", "Apr", "400")
+  type_in_cell(second, "Expected: Harbor", "May", "800")
   expect steady_pay(first) == "$2,950.00" and steady_pay(second) == "$2,950.00"
   expect first.is_disabled("Undo") and not second.is_disabled("Undo")
 }
 
 test "undo doesn't erase a change that this tab hasn't heard of yet" {
   tab = open_with(small_budget())
-  type_in_cell(tab, 4, 3, "400")
+  type_in_cell(tab, "Expected: Harbor", "Apr", "400")
   var newer = small_budget()
   newer.cushion = 0
   store(tab, newer, is_heard: false)
@@ -94,12 +94,12 @@ test "both screens fit a phone, where the grids scroll and keep their figures wh
   for screen in ["Income and pay", "Envelopes"] {
     tab.click(screen)
     expect not tab.overflows_horizontally(css("html"))
-    expect tab.bounding_box(cell(1, 1)).width >= 80.0
+    expect tab.bounding_box(nth_cell(1, 1)).width >= 80.0
   }
 }
 
 fn shows_this_month(tab: BrowserTab) -> Bool {
-  (box, names) = (tab.bounding_box(css(".month-grid")), tab.bounding_box(cell(1, 0)))
+  (box, names) = (tab.bounding_box(css(".month-grid")), tab.bounding_box(nth_cell(1, 0)))
   month = tab.bounding_boxes(css("td.this-month"))[0]
   names.x + names.width - 1.0 <= month.x and month.x + month.width <= box.x + box.width
 }
@@ -124,9 +124,10 @@ test "an entry and a balance can be given on a phone, and the grid stays where s
   tab = open_on_touch_screen(size: small_phone)
   tab.tap("Envelopes")
   tab.scroll_by(css(".month-grid"), 200.0, 0.0)
-  left = tab.bounding_box(cell(1, 1)).x
+  left = tab.bounding_box(nth_cell(1, 1)).x
   record(tab, "Groceries", "-12,345.67", note: "w".repeat(80))
-  expect entry_lines(tab).last() == "Total -$10,348.31" and tab.bounding_box(cell(1, 1)).x == left
+  expect entry_lines(tab).last() == "Total -$10,348.31"
+    and tab.bounding_box(nth_cell(1, 1)).x == left
 
   tab.tap("Check January 2027")
   tab.type("Bank balance", "-1")
@@ -167,7 +168,7 @@ test "ten years of books still add up, and can be typed in" {
   }
 
   tab = open_with(decade)
-  type_in_cell(tab, 2, 4, "900")
+  type_in_cell(tab, "Received: Harbor", "Mar", "900")
   expect tab.texts(css(".all dd")) == ["$424,629.75"]
 }
 

@@ -106,21 +106,52 @@ pub fn todays_figures(tab: BrowserTab) -> Text { tab.texts(css(".today dd")).joi
 
 pub fn steady_pay(tab: BrowserTab) -> Text { tab.texts(css(".figure strong")).join(" ") }
 
-// A cell of the grid that's showing. The first line is 1, and so is the first month.
-pub fn cell(line: Int, month: Int) -> Text {
-  css(".month-grid tr[aria-rowindex=\"{line + 1}\"] > :nth-child({month + 1})")
+pub const cell_field = css(".month-grid input")
+
+// A cell of the grid that's showing, found by what she reads beside it and above it, as in "Food"
+// and "Mar". A client has two lines, which are "Received: Harbor" and "Expected: Harbor".
+pub fn cell(tab: BrowserTab, line: Str, month: Str) -> Text {
+  column = tab.texts(css(".month-grid th:not(:first-child)"))
+      .find_where(it => it.starts_with(month))
+    else panic("the grid doesn't show {month}")
+  nth_cell(line_number(tab, line), column + 1)
 }
 
-pub fn type_in_cell(tab: BrowserTab, line: Int, month: Int, text: Str) {
-  tab.double_click(cell(line, month))
-  tab.type(css(".month-grid input"), text)
+fn line_number(tab: BrowserTab, line: Str) -> Int {
+  names = tab.texts(css(".month-grid tbody tr[aria-rowindex] > :first-child"))
+  var number = 0
+  for name in line.split_text(": ") {
+    number += 1 + (names[number..].find_where(it => it == name) else panic("no line is {line}"))
+  }
+
+  number
+}
+
+// For a test that goes by position. The headings are line 0, and the names are column 0.
+pub fn nth_cell(line: Int, column: Int) -> Text {
+  css(".month-grid tr[aria-rowindex=\"{line + 1}\"] > :nth-child({column + 1})")
+}
+
+// Leaves the cell open.
+pub fn open_and_type(tab: BrowserTab, target: Str, text: Str) {
+  tab.double_click(target)
+  tab.type(cell_field, text)
+}
+
+pub fn type_in_cell(tab: BrowserTab, line: Str, month: Str, text: Str) {
+  open_and_type(tab, cell(tab, line, month), text)
   tab.press("enter")
+}
+
+// A line's name, which opens the form for its client or its envelope.
+pub fn name_button(tab: BrowserTab, line: Str) -> Text {
+  css(".month-grid tr[aria-rowindex=\"{line_number(tab, line) + 1}\"] .name")
 }
 
 // Each line of the grid as its name and its first few months, with a dash for an empty cell.
 pub fn grid_lines(tab: BrowserTab, month_count: Int) -> List<Text> {
   List.filled_by(tab.count(css(".month-grid tbody tr[aria-rowindex]")), line => {
-    texts = List.filled_by(month_count + 1, month => tab.texts(cell(line + 1, month)).join(""))
+    texts = List.filled_by(month_count + 1, month => tab.texts(nth_cell(line + 1, month)).join(""))
     texts.map(text => if text.is_empty() { "-" } else { text }).join(" ")
   })
 }

@@ -3,8 +3,8 @@ import test_tabs { BrowserTab, css, in_row, open_tab, wait }
 import ./rules/accounts
 import ./rules/backup
 import ./helpers {
-  cards, clock_at, food, having_spent, now, open_envelopes, open_with, record, rent, small_budget,
-  stored, todays_figures, type_in_cell,
+  cards, clock_at, food, having_spent, now, nth_cell, open_and_type, open_envelopes, open_with,
+  record, rent, small_budget, stored, todays_figures, type_in_cell,
 }
 import ./rules/money
 
@@ -30,7 +30,9 @@ test "whatever the device's date, what's saved can be loaded again" {
       for button in ["Start your own", "Start"] { tab.click(button) }
     }
 
-    type_in_cell(tab, 2, 1, "75")
+    // The first client and the first month differ with the budget and the date.
+    open_and_type(tab, nth_cell(2, 1), "75")
+    tab.press("enter")
     before = todays_figures(tab)
     tab.reload()
     expect todays_figures(tab) == before
@@ -112,7 +114,7 @@ type Doing = spend | type_in_grid | move | edit_envelope | undo | redo | refused
 fn carry_out(tab: BrowserTab, doing: Doing, amount: Int) {
   match doing {
     :spend => record(tab, "Food", "{amount}")
-    :type_in_grid => type_in_cell(tab, 4, 2, "{400 + amount}")
+    :type_in_grid => type_in_cell(tab, "Food", "Mar", "{400 + amount}")
     :move => helpers.move_money(tab, "{amount}", "Food", "Rent")
     :edit_envelope => {
       tab.click("Edit Food")

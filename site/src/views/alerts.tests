@@ -34,7 +34,7 @@ test "the warning doesn't promise that income will repay the reserve before this
   thin.books.opening_reserve = 0
   thin.books.edit_month(now - 1).unitemized[envelopes.spare.id] = 1350_00
   tab = open_with(thin)
-  type_in_cell(tab, 2, 2, "1200")
+  type_in_cell(tab, "Received: Harbor", "Mar", "1200")
   expect tab.texts(css(".alerts li"))[..3] == [
     "$100.00 of your tax and protected money isn't there. None of it is tax.",
     "Your reserve is overdrawn by $100.00. From next month, income repays that before you're paid.",
@@ -78,7 +78,7 @@ test "she's told when a job falls through, and the pay that she chose is no long
   tab = open_with(small_budget())
   tab.click("Draw this from April")
   expect tab.count(css(".alerts li")) == 0
-  type_in_cell(tab, 4, 2, "1900")
+  type_in_cell(tab, "Expected: Harbor", "Mar", "1900")
   expect tab.texts(css(".alerts li"))
     == ["At the pay that you've planned, the reserve is below its cushion in May 2027."]
 }

@@ -49,7 +49,7 @@ test "extra money goes to the reserve untaxed, until she records the income that
   expect todays_figures(tab) == "$1,929.75 $1,929.75 $300.00 $1,200.00 $5,000.00 $8,429.75"
 
   tab.click("Income and pay")
-  type_in_cell(tab, 2, 1, "4,400")
+  type_in_cell(tab, "Received: Harbor", "Feb", "4,400")
   tab.click("Envelopes")
   expect differences(tab) == ["Agrees"]
   expect todays_figures(tab).ends_with(" $1,300.00 $4,900.00 $8,429.75")

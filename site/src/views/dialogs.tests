@@ -1,5 +1,5 @@
-import test_tabs { css }
-import ../helpers { open_with, small_budget, store, stored }
+import test_tabs
+import ../helpers { name_button, open_with, small_budget, store, stored }
 import ../rules/budget { Budget }
 
 with test_tabs
@@ -21,13 +21,13 @@ fn all_changed() -> Budget {
 }
 
 test "no form saves a field that she didn't edit" {
+  tab = open_with(small_budget())
   opening_clicks: List<Text> = each(
     ["Settings"],
-    [css("tr[aria-rowindex=\"3\"] .name")],
+    [name_button(tab, "Received: Harbor")],
     ["Envelopes", "Edit Food"],
     ["Envelopes", "Edit Insurance"],
   )
-  tab = open_with(small_budget())
   for target in opening_clicks { tab.click(target) }
   store(tab, all_changed())
   tab.click("Save")

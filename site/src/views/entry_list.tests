@@ -40,9 +40,9 @@ test "typing in a Spent cell sets one entry, which is listed last and can be del
   record(tab, "Food", "18", note: " Bakery ")
   itemized: List<Text> = ["Bakery Mar 1 Food $18.00", "Market Mar 1 Food $42.10"]
   tab.click("Spent")
-  for typed in ["70", "100", "50"] { type_in_cell(tab, 4, 2, typed) }
+  for typed in ["70", "100", "50"] { type_in_cell(tab, "Food", "Mar", typed) }
   expect entry_lines(tab) == itemized + ["Not itemized Food $39.90", "Total $100.00"]
-  type_in_cell(tab, 4, 2, "")
+  type_in_cell(tab, "Food", "Mar", "")
   expect entry_lines(tab) == itemized + ["Total $60.10"]
 
   for button in ["Undo", "Delete Not itemized, Food, $39.90"] { tab.click(button) }

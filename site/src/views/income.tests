@@ -1,13 +1,10 @@
 import test_tabs { css, in_row, open_tab }
 import ../helpers {
-  cell, grid_lines, harbor, now, open_on_touch_screen, open_with, small_budget, steady_pay,
-  todays_figures, type_in_cell,
+  cell, cell_field, grid_lines, harbor, name_button, now, nth_cell, open_on_touch_screen, open_with,
+  small_budget, steady_pay, todays_figures, type_in_cell,
 }
 
 with test_tabs
-
-const received = 2
-const expected = 4
 
 test "the grid shows what's received and expected, and marks what's late" {
   tab = open_with(small_budget())
@@ -23,15 +20,15 @@ test "the grid shows what's received and expected, and marks what's late" {
 test "expected income raises the steady pay, and changes nothing today" {
   tab = open_with(small_budget())
   before = todays_figures(tab)
-  type_in_cell(tab, expected, 2, "$2,400")
-  type_in_cell(tab, expected, 3, "1000 + 200")
+  type_in_cell(tab, "Expected: Harbor", "Mar", "$2,400")
+  type_in_cell(tab, "Expected: Harbor", "Apr", "1000 + 200")
   expect steady_pay(tab) == "$3,100.00"
   expect todays_figures(tab) == before
 }
 
 test "income that arrives goes to tax and the reserve, and isn't counted twice" {
   tab = open_with(small_budget())
-  type_in_cell(tab, received, 2, "2000")
+  type_in_cell(tab, "Received: Harbor", "Mar", "2000")
   tab.reload()
   expect todays_figures(tab) == "$1,929.75 $1,929.75 $300.00 $1,500.00 $5,500.00 $9,229.75"
   expect steady_pay(tab) == "$2,500.00"
@@ -40,15 +37,15 @@ test "income that arrives goes to tax and the reserve, and isn't counted twice" 
 
 test "nothing can be received in a month that hasn't begun" {
   tab = open_with(small_budget())
-  tab.double_click(cell(received, 3))
-  expect tab.count(css(".month-grid input")) == 0
+  tab.double_click(cell(tab, "Received: Harbor", "Apr"))
+  expect tab.count(cell_field) == 0
   tab.paste(css("[role=grid]"), "900")
   expect grid_lines(tab, 3)[1] == "Harbor 4,000 800 -"
 }
 
 test "text that isn't an amount is refused with a reason, and Escape leaves the cell as it was" {
   tab = open_with(small_budget())
-  type_in_cell(tab, received, 2, "-50")
+  type_in_cell(tab, "Received: Harbor", "Mar", "-50")
   expect tab.is_visible("Mar ’27: must be an amount, such as 1200 or 80 + 15.50")
   tab.press("escape")
   expect grid_lines(tab, 2)[1] == "Harbor 4,000 800"
@@ -56,19 +53,19 @@ test "text that isn't an amount is refused with a reason, and Escape leaves the 
 
 test "a row can be pasted from a spreadsheet, and Delete clears a cell" {
   tab = open_with(small_budget())
-  tab.click(cell(expected, 3))
+  tab.click(cell(tab, "Expected: Harbor", "Apr"))
   tab.paste(css("[role=grid]"), "1,500.50\t700")
-  tab.click(cell(expected, 5))
+  tab.click(cell(tab, "Expected: Harbor", "Jun"))
   tab.press("delete")
   expect grid_lines(tab, 5)[3] == "Harbor ! 4,400 2,000 1,500.50 700 -"
 }
 
 test "cells that are copied can be pasted again, blanks included" {
   tab = open_with(small_budget())
-  tab.click(cell(expected, 1))
+  tab.click(cell(tab, "Expected: Harbor", "Feb"))
   for key in ["shift+right", "shift+right", "ctrl+c"] { tab.press(key) }
   expect tab.copied() == "4400\t2000\t\r\n"
-  tab.click(cell(expected, 3))
+  tab.click(cell(tab, "Expected: Harbor", "Apr"))
   tab.paste(css("[role=grid]"), tab.copied() else "")
   expect grid_lines(tab, 5)[3] == "Harbor ! 4,400 2,000 4,400 2,000 -"
 }
@@ -77,8 +74,8 @@ test "typing goes to the month that's shown after moving to later ones" {
   tab = open_with(small_budget())
   expect tab.is_disabled("Earlier")
   tab.click("Later")
-  expect tab.is_disabled("Later") and tab.texts(cell(0, 12)) == ["Mar ’28"]
-  type_in_cell(tab, expected, 1, "75")
+  expect tab.is_disabled("Later") and tab.texts(nth_cell(0, 12)) == ["Mar ’28"]
+  type_in_cell(tab, "Expected: Harbor", "Apr", "75")
   tab.click("Earlier")
   expect grid_lines(tab, 3)[3] == "Harbor ! 4,400 2,000 75"
 }
@@ -120,17 +117,17 @@ test "a new client needs a name, and gets lines of their own" {
   expect tab.is_disabled("Save")
   tab.type("Name", " Finch ")
   tab.click("Save")
-  type_in_cell(tab, 3, 2, "50")
+  type_in_cell(tab, "Received: Finch", "Mar", "50")
   expect grid_lines(tab, 2)[..3] == ["Received 4,000 850", "Harbor 4,000 800", "Finch - 50"]
 }
 
 test "a client can be renamed, and removing them keeps what they paid" {
   tab = open_with(small_budget())
   before = todays_figures(tab)
-  tab.click(css("tr[aria-rowindex=\"3\"] .name"))
+  tab.click(name_button(tab, "Received: Harbor"))
   tab.type("Name", "Haven")
   tab.click("Save")
-  tab.click(css("tr[aria-rowindex=\"3\"] .name"))
+  tab.click(name_button(tab, "Received: Haven"))
   tab.click("Remove")
   expect grid_lines(tab, 2) == ["Received 4,000 800", "Haven 4,000 800", "Expected - -"]
   expect todays_figures(tab) == before and steady_pay(tab) == "$1,025.00"
@@ -138,10 +135,10 @@ test "a client can be renamed, and removing them keeps what they paid" {
 
 test "saving a client's form untouched keeps the name that another tab gave them meanwhile" {
   tab = open_with(small_budget())
-  tab.click(css("tr[aria-rowindex=\"3\"] .name"))
+  tab.click(name_button(tab, "Received: Harbor"))
 
   other = open_tab("/")
-  other.click(css("tr[aria-rowindex=\"3\"] .name"))
+  other.click(name_button(other, "Received: Harbor"))
   other.type("Name", "Haven")
   other.click("Save")
   tab.click("Save")
@@ -150,8 +147,9 @@ test "saving a client's form untouched keeps the name that another tab gave them
 
 test "on a touch screen, one tap opens a cell" {
   tab = open_on_touch_screen()
-  tab.tap(cell(received, 2))
-  tab.type(css(".month-grid input"), "75")
+  january = cell(tab, "Received: Harbor Books", "Jan")
+  tab.tap(january)
+  tab.type(cell_field, "75")
   tab.press("enter")
-  expect tab.texts(cell(received, 2)) == ["75"]
+  expect tab.texts(january) == ["75"]
 }

@@ -4,13 +4,12 @@ import ../rules/budget { Budget }
 import ../rules/lines { Subject, TypedCell }
 import ../rules/money { Cents }
 import ../helpers {
-  cards, cell, clock_at, food, grid_lines, harbor, now, open_on_phone, open_with, several_cells,
-  small_budget, steady_pay, store, stored, todays_figures,
+  cards, cell, cell_field, clock_at, food, grid_lines, harbor, now, nth_cell, open_and_type,
+  open_on_phone, open_with, several_cells, small_budget, steady_pay, store, stored, todays_figures,
 }
 
 with test_tabs
 
-const field = css(".month-grid input")
 const heading = css(".sheet:has(.month-grid) h2")
 
 fn open_spent_on_phone() -> BrowserTab {
@@ -21,7 +20,7 @@ fn open_spent_on_phone() -> BrowserTab {
 
 fn tap_and_type(tab: BrowserTab, target: Str, text: Str) {
   tab.tap(target)
-  tab.type(field, text)
+  tab.type(cell_field, text)
 }
 
 fn scroll_from(tab: BrowserTab, target: Str) {
@@ -32,12 +31,12 @@ fn scroll_from(tab: BrowserTab, target: Str) {
 
 test "on a phone, a column can be filled in by tapping each cell in turn" {
   tab = open_spent_on_phone()
-  for (line, typed) in [(3, "1000"), (4, "120"), (6, "40")] {
-    tap_and_type(tab, cell(line, 2), typed)
+  for (line, typed) in [("Rent", "1000"), ("Food", "120"), ("Treats", "40")] {
+    tap_and_type(tab, cell(tab, line, "Mar"), typed)
   }
 
   tab.press("enter")
-  expect tab.texts(cell(1, 2)) == ["1,160"]
+  expect tab.texts(cell(tab, "All spending", "Mar")) == ["1,160"]
 
   figures = "$769.75 $769.75 $300.00 $1,200.00 $4,600.00 $6,869.75"
   expect todays_figures(tab) == figures
@@ -47,49 +46,49 @@ test "on a phone, a column can be filled in by tapping each cell in turn" {
 
 test "what's expected is kept when she taps what's received" {
   tab = open_on_phone(small_budget())
-  tap_and_type(tab, cell(4, 2), "800")
-  tab.tap(cell(2, 2))
+  tap_and_type(tab, cell(tab, "Expected: Harbor", "Mar"), "800")
+  tab.tap(cell(tab, "Received: Harbor", "Mar"))
   expect steady_pay(tab) == "$2,050.00"
 }
 
 test "an amount is kept when she taps a total" {
   tab = open_spent_on_phone()
-  tap_and_type(tab, cell(4, 2), "120")
-  tab.tap(cell(1, 2))
+  tap_and_type(tab, cell(tab, "Food", "Mar"), "120")
+  tab.tap(cell(tab, "All spending", "Mar"))
   expect cards(tab).contains("Food $309.75")
 }
 
 test "an amount outlasts scrolling with a finger" {
   tab = open_spent_on_phone()
-  tap_and_type(tab, cell(4, 2), "120")
-  scroll_from(tab, cell(6, 2))
+  tap_and_type(tab, cell(tab, "Food", "Mar"), "120")
+  scroll_from(tab, cell(tab, "Treats", "Mar"))
   tab.tap(css("h1"))
   expect cards(tab).contains("Food $309.75")
 }
 
 test "so does one that's typed on a keyboard, after a tap that a question has interrupted" {
   tab = open_on_phone(small_budget())
-  tap_and_type(tab, cell(2, 2), "1200")
-  for target in [cell(4, 2), "None of these"] { tab.tap(target) }
+  tap_and_type(tab, cell(tab, "Received: Harbor", "Mar"), "1200")
+  for target in [cell(tab, "Expected: Harbor", "Mar"), "None of these"] { tab.tap(target) }
   tab.press_in(css("[role=grid]"), "5")
-  scroll_from(tab, cell(2, 2))
+  scroll_from(tab, cell(tab, "Received: Harbor", "Mar"))
   tab.tap(heading)
-  expect tab.texts(cell(3, 2)) == ["5"]
+  expect tab.texts(cell(tab, "Expected", "Mar")) == ["5"]
 }
 
 test "a tap that opens another cell says that a mistyped amount wasn't kept" {
   tab = open_on_phone(small_budget())
-  tap_and_type(tab, cell(2, 2), "5.000")
-  tab.tap(cell(2, 1))
+  tap_and_type(tab, cell(tab, "Received: Harbor", "Mar"), "5.000")
+  tab.tap(cell(tab, "Received: Harbor", "Feb"))
   expect tab.screen().contains("“5.000” wasn't kept.") and tab.is_disabled("Undo")
 }
 
 // Each kind of line that can be typed in, with the tabs that lead to it.
-table Sheet | screen: Str      | side: Str? | line: Int | subject: Subject {
-  received  | "Income and pay" | none       | 2         | :received(harbor)
-  expected  | "Income and pay" | none       | 4         | :expected(harbor)
-  filled    | "Envelopes"      | "Filled"   | 4         | :wanted(food)
-  spent     | "Envelopes"      | "Spent"    | 4         | :spent(food)
+table Sheet | screen: Str      | side: Str? | line: Str          | subject: Subject {
+  received  | "Income and pay" | none       | "Received: Harbor" | :received(harbor)
+  expected  | "Income and pay" | none       | "Expected: Harbor" | :expected(harbor)
+  filled    | "Envelopes"      | "Filled"   | "Food"             | :wanted(food)
+  spent     | "Envelopes"      | "Spent"    | "Food"             | :spent(food)
 }
 
 fn show_sheet(tab: BrowserTab, sheet: Sheet) {
@@ -112,12 +111,14 @@ test "wherever a finger goes next, an amount is saved in its own cell and no oth
 
   // The amount goes down each time, so that she isn't asked about a payment.
   var amount = 399_00
+  own = cell(tab, sheet.line, "Mar")
   for line in 0..=tab.count(css(".month-grid tbody tr[aria-rowindex]")) {
     for column in [0, 2] {
       amount -= 1_00
-      tap_and_type(tab, cell(sheet.line, 2), money.write(amount))
-      if is_scrolling { scroll_from(tab, cell(line, column)) } else { tab.tap(cell(line, column)) }
-      if is_scrolling or (line, column) == (sheet.line, 2) { tab.tap(heading) }
+      next = nth_cell(line, column)
+      tap_and_type(tab, own, money.write(amount))
+      if is_scrolling { scroll_from(tab, next) } else { tab.tap(next) }
+      if is_scrolling or next == own { tab.tap(heading) }
       expect stored(tab) == having_typed(sheet, amount)
       if tab.count(css("dialog")) > 0 { tab.press("escape") }
     }
@@ -130,11 +131,11 @@ test "however she goes on to another cell, she's told that a mistyped amount was
   tab = open_on_phone(small_budget())
   for line in 1..=4 {
     typed = "{line}.000"
-    tap_and_type(tab, cell(2, 2), typed)
+    tap_and_type(tab, cell(tab, "Received: Harbor", "Mar"), typed)
     match way {
-      "tap" => tab.tap(cell(line, 1))
-      "click" => tab.click(cell(line, 1))
-      else => tab.double_click(cell(line, 1))
+      "tap" => tab.tap(nth_cell(line, 1))
+      "click" => tab.click(nth_cell(line, 1))
+      else => tab.double_click(nth_cell(line, 1))
     }
 
     expect tab.screen().contains("“{typed}” wasn't kept.") and stored(tab) == small_budget()
@@ -148,14 +149,12 @@ fn with_fern() -> Budget {
   small
 }
 
-// With Fern, this is Harbor's April cell under Expected.
-const april = cell(5, 3)
-
 test "a column that's pasted into an open cell goes down the grid, and one Undo takes it back" {
   tab = open_on_phone(with_fern())
+  april = cell(tab, "Expected: Harbor", "Apr")
   if each(true, false) { tab.tap(april) } else { tab.double_click(april) }
-  tab.paste(field, "450\r\n900\r\n")
-  expect tab.count(field) == 0
+  tab.paste(cell_field, "450\r\n900\r\n")
+  expect tab.count(cell_field) == 0
   expect grid_lines(tab, 3)[4..] == ["Harbor ! 4,400 2,000 450", "Fern - - 900"]
   expect steady_pay(tab) == "$3,006.25"
   tab.press("ctrl+z")
@@ -164,15 +163,15 @@ test "a column that's pasted into an open cell goes down the grid, and one Undo 
 
 test "a row goes across it" {
   tab = open_with(with_fern())
-  tab.double_click(april)
-  tab.paste(field, "450\t900")
+  tab.double_click(cell(tab, "Expected: Harbor", "Apr"))
+  tab.paste(cell_field, "450\t900")
   expect grid_lines(tab, 4)[4..] == ["Harbor ! 4,400 2,000 450 900", "Fern - - - -"]
 }
 
 test "an amount with a line break after it is one amount" {
   tab = open_with(with_fern())
-  tab.double_click(april)
-  tab.paste(field, "450\r\n")
+  tab.double_click(cell(tab, "Expected: Harbor", "Apr"))
+  tab.paste(cell_field, "450\r\n")
   tab.press("enter")
   expect grid_lines(tab, 3)[4..] == ["Harbor ! 4,400 2,000 450", "Fern - - -"]
   expect steady_pay(tab) == "$2,668.75"
@@ -180,10 +179,11 @@ test "an amount with a line break after it is one amount" {
 
 test "so is one with a space between its thousands, whether it's typed or pasted" {
   tab = open_with(small_budget())
-  tab.double_click(cell(4, 3))
-  if each(true, false) { tab.type(field, "1 200") } else { tab.paste(field, "1 200") }
+  tab.double_click(cell(tab, "Expected: Harbor", "Apr"))
+  if each(true, false) { tab.type(cell_field, "1 200") } else { tab.paste(cell_field, "1 200") }
   tab.press("enter")
-  expect tab.texts(cell(4, 3)) == ["1,200"] and steady_pay(tab) == "$2,950.00"
+  expect tab.texts(cell(tab, "Expected: Harbor", "Apr")) == ["1,200"]
+    and steady_pay(tab) == "$2,950.00"
 }
 
 // What's saved, what the grid says, and whether anything is left open.
@@ -196,7 +196,7 @@ test "any row, column or block does the same in an open cell as in a closed one"
   sheet = each(Sheet.all)
   tab = open_with(with_fern())
   show_sheet(tab, sheet)
-  target = cell(if sheet is :expected { 5 } else { sheet.line }, 1)
+  target = cell(tab, sheet.line, "Feb")
   for text in several_cells {
     tab.click(target)
     tab.paste(css("[role=grid]"), text)
@@ -205,25 +205,20 @@ test "any row, column or block does the same in an open cell as in a closed one"
 
     // The cell is opened at the far corner of a block, and she has begun to type.
     for key in ["right", "shift+left", "7"] { tab.press_in(css("[role=grid]"), key) }
-    tab.paste(field, text)
+    tab.paste(cell_field, text)
     expect outcome(tab) == when_closed
     if tab.is_enabled("Undo") { tab.click("Undo") }
   }
 }
 
-fn open_and_type(tab: BrowserTab, target: Str, text: Str) {
-  tab.double_click(target)
-  tab.type(field, text)
-}
-
 fn expect_dropped(tab: BrowserTab, typed: Str) {
-  expect tab.count(field) == 0 and tab.screen().contains("“{typed}” wasn't kept.")
+  expect tab.count(cell_field) == 0 and tab.screen().contains("“{typed}” wasn't kept.")
   expect stored(tab) == small_budget() and tab.is_disabled("Undo")
 }
 
 test "Later closes a Received cell that was refused, and says that it wasn't kept" {
   tab = open_with(small_budget())
-  open_and_type(tab, cell(2, 2), "5.000")
+  open_and_type(tab, cell(tab, "Received: Harbor", "Mar"), "5.000")
   tab.press("enter")
   tab.click("Later")
   expect_dropped(tab, "5.000")
@@ -232,7 +227,7 @@ test "Later closes a Received cell that was refused, and says that it wasn't kep
 test "Later closes a Spent cell with half a sum" {
   tab = open_with(small_budget())
   show_sheet(tab, :spent)
-  open_and_type(tab, cell(4, 2), "120 +")
+  open_and_type(tab, cell(tab, "Food", "Mar"), "120 +")
   tab.click("Later")
   expect_dropped(tab, "120 +")
 }
@@ -240,14 +235,14 @@ test "Later closes a Spent cell with half a sum" {
 test "Earlier closes a mistyped Expected cell" {
   tab = open_with(small_budget())
   tab.click("Later")
-  open_and_type(tab, cell(4, 1), "9.000")
+  open_and_type(tab, cell(tab, "Expected: Harbor", "Apr"), "9.000")
   tab.click("Earlier")
   expect_dropped(tab, "9.000")
 }
 
 test "Later saves a good amount in the month that she opened" {
   tab = open_with(small_budget())
-  open_and_type(tab, cell(2, 2), "5000")
+  open_and_type(tab, cell(tab, "Received: Harbor", "Mar"), "5000")
   for button in ["Later", "None of these"] { tab.click(button) }
   expect todays_figures(tab).ends_with(" $12,229.75") and steady_pay(tab) == "$3,625.00"
 }
@@ -269,7 +264,7 @@ test "whichever button moves or hides the grid, an amount is saved in its own ce
       store(tab, older_budget())
       tab.reload()
       show_sheet(tab, sheet)
-      tap_and_type(tab, cell(sheet.line, 4), typed)
+      tap_and_type(tab, cell(tab, sheet.line, "Mar"), typed)
       tab.tap(button)
 
       var expected = older_budget()
@@ -278,7 +273,7 @@ test "whichever button moves or hides the grid, an amount is saved in its own ce
         lines.save_cell(edit expected, TypedCell { subject: sheet.subject, month: now, amount: it })
       }
 
-      expect tab.count(field) == 0 and stored(tab) == expected
+      expect tab.count(cell_field) == 0 and stored(tab) == expected
       expect tab.screen().contains("“{typed}” wasn't kept.") == (amount is none)
     }
   }
@@ -291,14 +286,18 @@ test "if the months move or the line goes without her asking, she's told that th
   var saved = small_budget()
   tab = open_with(saved)
   if cause == "new month" { tab.click("Later") }
-  open_and_type(tab, cell(4, 2), typed)
+  open_and_type(
+    tab,
+    cell(tab, "Expected: Harbor", if cause == "new month" { "May" } else { "Mar" }),
+    typed,
+  )
   match cause {
-    "new month" => expect becomes_true(11m, () => tab.texts(cell(0, 1)) == ["May ’27"])
+    "new month" => expect becomes_true(11m, () => tab.texts(nth_cell(0, 1)) == ["May ’27"])
     "other budget" => saved = older_budget()
     else => saved.remove_client(harbor)
   }
 
   store(tab, saved)
-  expect tab.count(field) == 0 and tab.screen().contains("“{typed}” wasn't kept.")
+  expect tab.count(cell_field) == 0 and tab.screen().contains("“{typed}” wasn't kept.")
   expect stored(tab) == saved
 }

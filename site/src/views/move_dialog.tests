@@ -119,7 +119,7 @@ test "a move stands when a correction leaves the reserve with less, which goes b
   tab = open_envelopes(small_budget())
   move_money(tab, "4,600", "Reserve", "Food")
   tab.click("Income and pay")
-  type_in_cell(tab, 2, 2, "")
+  type_in_cell(tab, "Received: Harbor", "Mar", "")
   expect todays_figures(tab) == "$5,929.75 $6,529.75 $300.00 $1,000.00 -$600.00 $7,229.75"
   tab.click("Envelopes")
   expect cards(tab).contains("Food $5,029.75")

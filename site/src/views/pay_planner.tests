@@ -175,7 +175,7 @@ test "a steady pay that can't fill her envelopes says so, and she's warned once 
 
 test "a later month that asks for more than her planned pay is named, though the steady pay covers it" {
   tab = open_envelopes(small_budget())
-  type_in_cell(tab, 4, 5, "900")
+  type_in_cell(tab, "Food", "Jun", "900")
   expect warnings_on_both_screens(tab)
     == ["In June 2027, your envelopes ask for $50.00 more than your planned pay of $2,000.00."]
   expect steady_pay(tab) == "$2,500.00" and tab.count(css(".gap")) == 0

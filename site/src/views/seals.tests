@@ -7,22 +7,17 @@ import ../helpers {
 
 with test_tabs
 
-// Lines of the "Spent" grid.
-const rent_line = 3
-const food_line = 4
-const treats_line = 6
-
 fn open_with_no_treats_bought() -> BrowserTab {
   tab = open_envelopes(small_budget())
   tab.click("Spent")
-  type_in_cell(tab, treats_line, 1, "0")
+  type_in_cell(tab, "Treats", "Feb", "0")
   tab
 }
 
 test "a receipt that's typed in last month doesn't raid a sealed envelope, and nor does unsealing" {
   tab = open_with_no_treats_bought()
   tab.click("Protect Treats")
-  type_in_cell(tab, food_line, 1, "700")
+  type_in_cell(tab, "Food", "Feb", "700")
   spared = "Tax $1,200.00 Rent $1,000.00 Food $400.00 Insurance $300.00 Treats $200.00 Spending money $350.00"
   expect cards(tab) == spared and todays_figures(tab).ends_with(" $4,350.00 $7,800.00")
 
@@ -35,7 +30,7 @@ test "a receipt that's typed in last month doesn't raid a sealed envelope, and n
 
 test "a sealed envelope gives no more than it gave just before, and may give less" {
   tab = open_with_no_treats_bought()
-  type_in_cell(tab, food_line, 1, "510")
+  type_in_cell(tab, "Food", "Feb", "510")
   tab.click("Protect Treats")
   expect cards(tab).contains("Treats $140.00")
   for (typed, treats, reserve) in [
@@ -43,7 +38,7 @@ test "a sealed envelope gives no more than it gave just before, and may give les
     ("400", "$200.00", "$4,600.00"),
     ("700", "$200.00", "$4,350.00"),
   ] {
-    type_in_cell(tab, food_line, 1, typed)
+    type_in_cell(tab, "Food", "Feb", typed)
     expect cards(tab).contains("Treats {treats}")
     expect todays_figures(tab).contains(" $1,200.00 {reserve} ")
   }
@@ -52,11 +47,11 @@ test "a sealed envelope gives no more than it gave just before, and may give les
 test "once it's unsealed it covers new overspending, but never what it was spared" {
   tab = open_with_no_treats_bought()
   tab.click("Protect Treats")
-  type_in_cell(tab, food_line, 1, "700")
+  type_in_cell(tab, "Food", "Feb", "700")
   tab.click("Protect Treats")
-  type_in_cell(tab, rent_line, 1, "990")
+  type_in_cell(tab, "Rent", "Feb", "990")
   expect cards(tab).contains("Treats $200.00")
-  type_in_cell(tab, food_line, 1, "730")
+  type_in_cell(tab, "Food", "Feb", "730")
   expect cards(tab).contains("Treats $170.00")
   expect todays_figures(tab).ends_with(" $4,350.00 $7,780.00")
 }

@@ -19,7 +19,7 @@ test "she can leave the sample and start her own budget" {
   expect todays_figures(tab) == "£1,800.00 £1,800.00 £0.00 £500.00 £7,200.00 £9,500.00"
 
   expect tab.count(css(".prompt")) == 1
-  type_in_cell(tab, 4, 3, "3000")
+  type_in_cell(tab, "Expected: My first client", "May", "3000")
   expect tab.count(css(".prompt")) == 0
   expect steady_pay(tab) == "£1,600.00"
   expect tab.texts(css(".limit")) == [

@@ -56,7 +56,7 @@ test "nothing is recorded if another tab has removed the envelope meanwhile" {
 test "a receipt from last month is previewed against today's balances, and keeps the seals" {
   tab = open_envelopes(small_budget())
   tab.click("Spent")
-  type_in_cell(tab, 6, 1, "")
+  type_in_cell(tab, "Treats", "Feb", "")
   for button in ["Protect Treats", "Spend from Food"] { tab.click(button) }
   expect tab.value("Date") == "2027-03-01"
   tab.type("Amount", "329.75")

@@ -1,6 +1,6 @@
 // She changes something early on the first of March, and flies to where it's still February.
 import test_tabs { BrowserTab, css, open_blank_tab }
-import ../helpers { cards, having_spent, insurance, open_envelopes, small_budget }
+import ../helpers { cards, having_spent, insurance, name_button, open_envelopes, small_budget }
 
 with test_tabs
 
@@ -48,7 +48,7 @@ test "a new pay in February doesn't take away an envelope that was removed from 
   february.click("Save")
   expect cards(february).ends_with("Treats $0.00 Spending money $150.00")
 
-  february.click(css(".name", text: "Treats"))
+  february.click(name_button(february, "Treats"))
   expect february.value("Each month") == "100"
 }
 
