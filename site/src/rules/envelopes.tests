@@ -58,7 +58,7 @@ test "January's payment counts after a change of name, or to a month up to five 
   }
 }
 
-test "what it spent as a monthly envelope doesn't count, though what it paid before that does" {
+test "what a bill spent as a monthly envelope doesn't count toward it, though what it paid before does" {
   var pot = having_paid(10_00, 50_00).relabeled(Envelope { ..insurance, goal: :monthly(0) })
   pot.spend(each(30_00, -30_00))
   expect pot.rolled_forward().relabeled(insurance).paid_early(january + 2) == 10_00

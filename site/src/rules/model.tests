@@ -649,7 +649,7 @@ test "every month's balances and the forecast are the plain budget's" (steps: St
   expect_same_books(after(steps))
 }
 
-test "so they are whichever month a bill is due in, and whenever she pays part of it" {
+test "the balances are the plain budget's whichever month a bill is due in, and whenever she pays part" {
   for due in 1..=12 {
     for paid_at in 0..14 {
       var both = after([:set_pay(100), :change_goal(0, 190, due)])
@@ -667,7 +667,7 @@ test "so they are whichever month a bill is due in, and whenever she pays part o
 // Each month she may give one envelope another month or none, and spend from it or get a refund.
 type Year = List<(MonthOfYear?, Flow)> where it.size <= 14
 
-test "so they are however a bill's month changes, and a change leaves the earlier months alone" (
+test "the balances are the plain budget's however a bill's month changes, and earlier months stay" (
   year: Year,
 ) {
   var both = after([:set_pay(100)])

@@ -25,7 +25,7 @@ test "what isn't clearly an amount is refused" {
 
 test "an amount that's written reads back" (amount: Cents) { expect read(write(amount)) == amount }
 
-test "so does one that may be below zero" (amount: Signed) {
+test "a signed amount that's written reads back" (amount: Signed) {
   expect read_signed(write(amount)) == amount
 }
 

@@ -27,7 +27,7 @@ test "a protected envelope can give, even while another is overspent" {
   expect held(moved(given, rent, none, 1), none) == 4600_01
 }
 
-test "but not to an overspent envelope, one that would pass it on, or an overdrawn reserve" {
+test "a protected envelope can't give to an overspent one, one that would pass it on, or an overdrawn reserve" {
   expect moved(having_spent(food, 429_76), rent, food, 50_00) fails :protected_source("Rent")
   expect moved(having_spent(food, 829_76), rent, spare, 50_00) fails :protected_source("Rent")
   expect moved(having_spent(food, 5529_76), rent, none, 50_00) fails :protected_source("Rent")

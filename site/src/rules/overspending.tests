@@ -21,7 +21,7 @@ test "the reserve pays before a more important pot would" {
   expect balances(pots) == [90, 0, 0]
 }
 
-test "when two are overspent, the more important is covered first" {
+test "when two pots are overspent, the more important is covered first" {
   var pots: List<Pot> = [pot(-30), pot(-30), pot(40)], reserve = 100
   expect cover(edit pots, edit reserve) == [
     Raid { to: 0, from: 2, amount: 30 },

@@ -58,7 +58,7 @@ test "a pay that can't fill the envelopes is pointed out" {
     == ["Your envelopes ask for $50.00 more than this month's pay, so the last ones go without."]
 }
 
-test "a pay that just fills them isn't" {
+test "a pay that just fills the envelopes brings no warning" {
   var exact = small_budget()
   exact.books.edit_month(now).pay = 1650_00
   expect open_with(exact).count(css(".alerts li")) == 0
@@ -132,7 +132,7 @@ test "while tax is short, today's figure and its card both say so, and keep thei
   expect tab.texts(css(".envelope.tax .alarming")) == ["$1,100.00 isn't there"]
 }
 
-test "neither does while only protected money is short" {
+test "while only protected money is short, today's tax figure and the cards say nothing of it" {
   tab = open_envelopes(having_spent(treats, 6000_00))
   expect tab.texts(css(".today .part.tax dt")) == ["Tax"] and missing_money(tab, ".news").is_empty()
 }

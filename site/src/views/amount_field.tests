@@ -14,7 +14,7 @@ test "Spend refuses a pasted column, says why, and keeps its amount" {
   expect tab.value("Amount") == "5" and tab.texts(css(".field-error")) == [refusal]
 }
 
-test "so does a bank balance" {
+test "a bank balance refuses a pasted column, says why, and stays blank" {
   tab = open_envelopes(small_budget())
   tab.click("Check February 2027")
   tab.paste("Bank balance", "7\r\n229.75\r\n")

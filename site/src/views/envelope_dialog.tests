@@ -139,7 +139,7 @@ test "a bill that's paid stays paid when its month is corrected" {
   expect grid_lines(tab, 3)[4] == "Insurance ▲ 600 - -"
 }
 
-test "it does if the new month is five after the payment, but not six" {
+test "a paid bill stays paid if its new month is five after the payment, but not six" {
   tab = open_envelopes(small_budget())
   record(tab, "Insurance", "600", date: "2027-02-10")
   change_month(tab, "July")
@@ -149,7 +149,7 @@ test "it does if the new month is five after the payment, but not six" {
   expect todays_figures(tab).starts_with("$1,929.75 ")
 }
 
-test "a payment that was too early to count does once the bill is brought forward"
+test "a payment that was too early for a bill counts once the bill is brought forward"
     with Clock = clock_at("2027-03-31T23:58:00Z") {
   tab = open_envelopes(small_budget())
   change_month(tab, "December")

@@ -66,7 +66,7 @@ test "an amount outlasts scrolling with a finger" {
   expect cards(tab).contains("Food $309.75")
 }
 
-test "so does one that's typed on a keyboard, after a tap that a question has interrupted" {
+test "an amount that's typed on a keyboard outlasts scrolling, after a tap that a question has interrupted" {
   tab = open_on_phone(small_budget())
   tap_and_type(tab, cell(tab, "Received: Harbor", "Mar"), "1200")
   for target in [cell(tab, "Expected: Harbor", "Mar"), "None of these"] { tab.tap(target) }
@@ -161,7 +161,7 @@ test "a column that's pasted into an open cell goes down the grid, and one Undo 
   expect stored(tab) == with_fern() and tab.is_disabled("Undo")
 }
 
-test "a row goes across it" {
+test "a row that's pasted into an open cell goes across the grid" {
   tab = open_with(with_fern())
   tab.double_click(cell(tab, "Expected: Harbor", "Apr"))
   tab.paste(cell_field, "450\t900")
@@ -177,7 +177,7 @@ test "an amount with a line break after it is one amount" {
   expect steady_pay(tab) == "$2,668.75"
 }
 
-test "so is one with a space between its thousands, whether it's typed or pasted" {
+test "an amount with a space between its thousands is one amount, whether it's typed or pasted" {
   tab = open_with(small_budget())
   tab.double_click(cell(tab, "Expected: Harbor", "Apr"))
   if each(true, false) { tab.type(cell_field, "1 200") } else { tab.paste(cell_field, "1 200") }

@@ -60,7 +60,7 @@ fn tops(tab: BrowserTab, selectors: [Str]) -> List<Int> {
   })
 }
 
-test "the chart draws its lines and bars at those amounts" {
+test "the chart draws its lines and bars at each month's amounts" {
   tab = open_with(small_budget())
   expect tab.texts(css(".grid-line")) == ["$0", "$2K", "$4K", "$6K", "$8K", "$10K", "$12K"]
   expect plotted(tab, ".reserve-line") == [60, 55, 30, 5, 70, 45]

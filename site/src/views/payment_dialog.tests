@@ -84,7 +84,7 @@ test "whichever payment comes, in whichever month, it's counted once and naming 
   expect todays_figures(tab) == today
 }
 
-test "pasting several cells asks nothing, even if only one of them changes" {
+test "pasting several Received cells doesn't ask which payment it was, even if only one changes" {
   (first, text) = each(("Feb", "4100\t12800"), ("Feb", "4000\t12800"), ("Mar", "12800\t50"))
   tab = open_with(small_budget())
   tab.click(cell(tab, "Received: Harbor", first))
@@ -92,7 +92,7 @@ test "pasting several cells asks nothing, even if only one of them changes" {
   expect offered(tab).is_empty() and tab.texts(cell(tab, "Received: Harbor", "Mar")) == ["12,800"]
 }
 
-test "nor does pasting one amount over several cells" {
+test "pasting one amount over several Received cells doesn't ask which payment it was" {
   tab = open_with(small_budget())
   tab.click(cell(tab, "Received: Harbor", "Feb"))
   tab.press("shift+right")
@@ -101,7 +101,7 @@ test "nor does pasting one amount over several cells" {
   expect tab.is_focused(css("[role=grid]"))
 }
 
-test "pasting one cell asks" {
+test "pasting one Received cell asks which payment it was" {
   tab = open_with(small_budget())
   tab.click(cell(tab, "Received: Harbor", "Mar"))
   tab.paste(css("[role=grid]"), "12800\r\n")
@@ -143,7 +143,7 @@ test "lowering or clearing what was received asks nothing, and nor does raising 
   }
 }
 
-test "she's asked on a touch screen too, where tapping another cell keeps the amount" {
+test "on a touch screen, tapping another cell keeps the amount and asks which payment it was" {
   tab = open_on_touch_screen(saved: small_budget())
   tab.tap(cell(tab, "Received: Harbor", "Mar"))
   tab.type(cell_field, "1200")
@@ -180,7 +180,7 @@ test "the rise is counted from what's saved, even if this tab hasn't heard of it
   expect waiting(tab) == ["$300.00", "$900.00"]
 }
 
-test "she's asked if she leaves the cell by Tab, or by a click on that payment's own button" {
+test "she's asked which payment it was if she leaves the cell by Tab, or by that payment's own button" {
   is_by_key = each(true, false)
   tab = open_with(small_budget())
   open_and_type(tab, cell(tab, "Received: Harbor", "Mar"), "1200")

@@ -44,7 +44,7 @@ test "a sealed envelope gives no more than it gave just before, and may give les
   }
 }
 
-test "once it's unsealed it covers new overspending, but never what it was spared" {
+test "an envelope that's unsealed covers new overspending, but never what it was spared" {
   tab = open_with_no_treats_bought()
   tab.click("Protect Treats")
   type_in_cell(tab, "Food", "Feb", "700")
@@ -56,7 +56,7 @@ test "once it's unsealed it covers new overspending, but never what it was spare
   expect todays_figures(tab).ends_with(" $4,350.00 $7,780.00")
 }
 
-test "a lower starting reserve doesn't raid a sealed envelope either" {
+test "a lower starting reserve doesn't raid a sealed envelope" {
   // February's 50 of spending money just covers Food, until the pay comes up short by that much.
   var thin = small_budget()
   thin.books.edit_month(now - 1).unitemized = Map.of_pairs([(food, 450_00)])
@@ -94,7 +94,7 @@ test "a budget that was saved with a raid on a sealed envelope opens with the sa
   expect todays_figures(tab) == "$1,850.00 $1,850.00 $300.00 $1,200.00 $4,450.00 $7,800.00"
 }
 
-test "and so it does when it's restored over a budget in which that envelope gave nothing" {
+test "a backup keeps its raid on a sealed envelope, even over a budget in which that gave nothing" {
   tab = open_with_no_treats_bought()
   tab.click("Protect Treats")
   restore_backup(tab, raided_before_sealing.bytes)

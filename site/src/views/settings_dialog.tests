@@ -78,7 +78,7 @@ test "changing the cushion doesn't bring next month's pay forward" {
   expect steady_pay(tab) == "$2,750.00" and todays_figures(tab) == before
 }
 
-test "nor does changing the tax rate" {
+test "changing the tax rate doesn't bring next month's pay forward" {
   tab = open_with(small_budget())
   tab.click("Draw this from April")
   tab.click("Settings")
