@@ -12,10 +12,13 @@ import ./forecast { Gap }
 import ./ledger { Statement }
 import ./lines { Subject, TypedCell }
 import ./money { Signed }
-import ./months { Day, MonthOfYear }
+import ./months { Day, Month, MonthOfYear }
 import ./moving { Request }
 import ./outlook { Outlook }
 import ./payments
+import ./plain_budget {
+  Errand, Jar, Page, PlainBudget, Slip, Totals, opening_reserve, opening_tax, pages_ahead,
+}
 import ./planning
 import ./preview
 import ./seals
@@ -27,46 +30,46 @@ import ./warnings
 
 const start = months.of(2027, 1)
 const client = 2
-const opening_reserve = 600
-const opening_tax = 30
 
-// The plain budget has pages for this many months after the present one.
-const pages_ahead = 6
-
-type Small = Int where 0 <= it <= 200
-type Flow = Int where -100 <= it <= 200
-type Balance = Int where -100 <= it <= 1000
+pub type Small = Int where 0 <= it <= 200
+pub type Flow = Int where -100 <= it <= 200
+pub type Balance = Int where -100 <= it <= 1000
 type DayOfAnyMonth = Int where 1 <= it <= 28
-type Place = Int where 0 <= it <= 5
 type Rate = Int where 0 <= it <= 100
 
-// Months from now. The last page is never typed on, so a new one can be copied from it.
-type Ago = Int where 0 <= it <= 6
+// An envelope, by where it's ranked at the time. A step that changes an envelope counts only her
+// own, and any other counts from Tax. Where a rank may be none, that's the reserve.
+pub type Rank = Int where 0 <= it <= 5
+
+// One of the payments that she's offered.
+type Choice = Int where 0 <= it <= 5
+
+// Months from now. These never reach the plain budget's last page.
+pub type Ago = Int where 0 <= it <= 6
 type Ahead = Int where 0 <= it < pages_ahead
 type Near = Int where -3 <= it < pages_ahead
 
-// What she does. A place counts through the envelopes as they're ranked at the time, and
-// where it may be none, that's the reserve.
-type Step =
+// What she does.
+pub type Step =
   | receive(Ago, Small)
-  | receive_and_name(Ago, Small, Place)
+  | receive_and_name(Ago, Small, Choice)
   | hope(Ahead, Small)
-  | spend(Place, Small)
-  | record(Ago, DayOfAnyMonth, Place, Flow)
-  | change_entry(Ago, Small, Ago, DayOfAnyMonth?, Place, Flow)
+  | spend(Rank, Small)
+  | record(Ago, DayOfAnyMonth, Rank, Flow)
+  | change_entry(Ago, Small, Ago, DayOfAnyMonth?, Rank, Flow)
   | delete_entry(Ago, Small)
-  | type_spent(Ago, Place, Flow)
-  | clear_spent(Ago, Place)
-  | carry(from: Place?, to: Place?, amount: Small)
-  | take_back(Small)
+  | type_spent(Ago, Rank, Flow)
+  | clear_spent(Ago, Rank)
+  | move(from: Rank?, to: Rank?, amount: Small)
+  | delete_move(Small)
   | check(Ago, Balance?)
-  | type_wanted(Near, Place, Small?)
+  | type_wanted(Near, Rank, Small?)
   | type_pay(Near, Small?)
   | add(Small, MonthOfYear?, Bool)
-  | change_goal(Place, Small, MonthOfYear?)
-  | protect(Place)
-  | promote(Place)
-  | remove(Place)
+  | change_goal(Rank, Small, MonthOfYear?)
+  | protect(Rank)
+  | promote(Rank)
+  | remove(Rank)
   | set_pay(Small)
   | set_future_pay(Small)
   | set_tax(Rate)
@@ -75,227 +78,36 @@ type Step =
   | wait(Ago)
 
 // Each correction works every page out again, so a longer history would take minutes.
-type Steps = List<Step> where it.size <= 100
+pub type Steps = List<Step> where it.size <= 100
 
-// A jar with a `due` month saves `amount` for a yearly bill, and any other wants it every month.
-data Jar {
-  id: Int,
-  amount: Int = 0,
-  due: Int? = none,
-  is_protected: Bool = false,
-  typed: Int? = none,
-  // The most that it may give to others, on account of a seal that was set in a later month.
-  most: Int? = none,
-  // These are filled in as the month is worked out.
-  spent: Int = 0,
-  asked: Int = 0,
-  given: Int = 0,
-  held: Int = 0,
-  // How many cents of overspending came to it to be covered, and how many of those it gave.
-  sought: Int = 0,
-  lost: Int = 0,
-}
+pub data Both { real: Budget, plain: PlainBudget }
 
-// A receipt in a month's pile. `number` counts them as they're recorded, and one that isn't
-// itemized has neither that nor a day.
-data Slip { jar: Int, amount: Int, day: Int = 0, number: Int = 0 }
-
-// Money that she carried from one jar to another by hand. None is the reserve.
-data Errand { from: Int?, to: Int?, amount: Int }
-
-// The jars go from tax to spending money.
-data Page {
-  jars: List<Jar>,
-  rate: Int,
-  usual_pay: Int,
-  typed_pay: Int? = none,
-  slips: List<Slip> = [],
-  errands: List<Errand> = [],
-  received: Int = 0,
-  hoped: Int = 0,
-  bank: Int? = none,
-  // Only the first page's is used.
-  first_reserve: Int = opening_reserve,
-  reserve: Int = 0,
-  // How many cents of overspending it covered.
-  from_reserve: Int = 0,
-  unexplained: Int = 0,
-}
-
-fn Page.jar(self, id: Int) -> Jar? { @jars.first_where(jar => jar.id == id) }
-
-// How many months there are from the page at `at` until a bill is due. The first page is January.
-fn months_left(at: Int, due: Int) -> Int {
-  var left = 0
-  while (at + left) % 12 + 1 != due { left += 1 }
-  left
-}
-
-// What the months that are `done` spent on the jar's next bill, in the five before it's due. That
-// goes by the month that it has now, and leaves out any when it was a monthly jar.
-fn paid_early(done: [Page], jar: Jar) -> Int {
-  due_at = done.size + months_left(done.size, jar.due else return 0)
-  var paid = 0
-  for at in max(0, due_at - 5)..done.size {
-    earlier = done[at].jar(jar.id) else continue
-    if earlier.due is not none { paid = max(0, paid + earlier.spent) }
+// Both budgets, with one client and four envelopes, once she has taken these steps.
+pub fn after(steps: [Step]) -> Both {
+  rules = Rules { pay: 150, tax_rate: 25, envelopes: [] }
+  books = Books { start, opening_reserve, opening_tax, rules }
+  var both = Both {
+    real: Budget { books, horizon: 4, cushion: 20 },
+    plain: PlainBudget(rules.pay, rules.tax_rate),
   }
 
-  paid
+  both.real.add_client("Harbor")
+  first_steps = [
+    Step.add(50, none, false), :add(190, 7, false), :add(40, none, true), :add(30, none, false),
+  ]
+  for step in first_steps { both.take_step(step) }
+  for step in steps { both.take_step(step) }
+  both
 }
 
-fn asked_by(done: [Page], jar: Jar) -> Int {
-  if jar.typed is some(typed) { return typed }
-  paydays = 1 + months_left(done.size, jar.due else return jar.amount)
-  var each = 0
-  while paid_early(done, jar) + jar.held + each * paydays < jar.amount { each += 1 }
-  each
-}
-
-fn Page.open_after(edit self, done: [Page]) {
-  if done.last() is some(last) {
-    @reserve = last.reserve + last.jars.filter(jar => @jar(jar.id) is none).sum(jar => jar.held)
-    for edit jar in @jars { jar.held = last.jar(jar.id)?.held else 0 }
-  } else {
-    (@reserve, @jars[0].held) = (@first_reserve, opening_tax)
-  }
-
-  for edit jar in @jars { jar.asked = asked_by(done, jar) }
-}
-
-fn Page.close(edit self, income: Int) {
-  var tax = 0
-  while tax * 100 < income * @rate { tax += 1 }
-  @jars[0].held += tax
-  @reserve += income - tax
-
-  for _ in 0..(@typed_pay else @usual_pay) {
-    if @reserve <= 0 { break }
-    var at = 1
-    while at < @jars.size - 1 and @jars[at].given == @jars[at].asked { at += 1 }
-    @jars[at].given += 1
-    @jars[at].held += 1
-    @reserve -= 1
-  }
-
-  for errand in copy @errands {
-    for _ in 0..errand.amount {
-      @drop_in(errand.from, -1)
-      @drop_in(errand.to, 1)
-    }
-  }
-
-  for edit jar in @jars {
-    jar.spent = @slips.filter(slip => slip.jar == jar.id).sum(slip => slip.amount)
-    jar.held -= jar.spent
-  }
-
-  for at in 0..@jars.size {
-    while @jars[at].held < 0 { @find_a_cent(at) }
-  }
-
-  // Last of all, she counts her money against the bank's.
-  balance = @bank else return
-  last = @jars.size - 1
-  @unexplained = balance - @reserve - @jars.sum(jar => jar.held)
-  for _ in 0..@unexplained { @reserve += 1 }
-  for _ in @unexplained..0 {
-    if @jars[last].held > 0 { @jars[last].held -= 1 } else { @reserve -= 1 }
-  }
-}
-
-fn Page.drop_in(edit self, id: Int?, cents: Int) {
-  if id is none { @reserve += cents }
-  for edit jar in @jars {
-    if id == jar.id { jar.held += cents }
-  }
-}
-
-fn Page.find_a_cent(edit self, needy: Int) {
-  @jars[needy].held += 1
-  for at in reverse needy + 1..@jars.size {
-    edit jar = @jars[at]
-    jar.sought += 1
-    if jar.held > 0 and not jar.is_protected and jar.most != jar.lost {
-      (jar.held, jar.lost) = (jar.held - 1, jar.lost + 1)
-      return
-    }
-  }
-
-  (@reserve, @from_reserve) = (@reserve - 1, @from_reserve + 1)
-}
-
-// A forecast spends each month's own money, and a bill in its month, as far as the jar goes.
-fn Page.spend_as_planned(edit self, done: [Page]) {
-  last = @jars.size - 1
-  for at, edit jar in @jars {
-    var to_spend = (if at == last { jar.given } else { jar.asked }) - max(0, jar.spent)
-    if jar.due is some(due) {
-      to_spend = if months_left(done.size, due) == 0 {
-        jar.amount - max(0, paid_early(done, jar) + jar.spent)
-      } else {
-        0
-      }
-    }
-
-    while to_spend > 0 and jar.held > 0 {
-      (to_spend, jar.spent, jar.held) = (to_spend - 1, jar.spent + 1, jar.held - 1)
-    }
-  }
-}
-
-// Works the pages out. From `first_hoped` on, everyone pays and she spends as planned.
-fn worked_out(pages: [Page], first_hoped: Int) -> List<Page> {
-  var done = List<Page>()
-  for at, blank in pages {
-    var page = copy blank
-    page.open_after(done)
-    page.close(if at < first_hoped { page.received } else { max(page.received, page.hoped) })
-    if at >= first_hoped { page.spend_as_planned(done) }
-    done.push(page)
-  }
-
-  done
-}
-
-// `present` is the position of this month's page.
-data Both { real: Budget, pages: List<Page>, present: Int = 0, recorded: Int = 0 }
-
-fn Both.seen(self) -> Outlook { outlook.of(@real, start + @present) }
-
-fn Both.today(self) -> Date {
-  months.date(start + @present, 28) else panic("every month has one")
-}
-
-fn Both.entry(self, ago: Ago, day: Day, place: Place, amount: Flow) -> Entry {
-  at = max(0, @present - ago)
-  jars = @pages[at].jars
-  Entry { envelope: jars[place % jars.size].id, month: start + at, day, amount }
-}
-
-fn Both.so_far(self) -> List<Page> { worked_out(@pages[..@present + 1], @present + 1) }
-
-fn Both.save_cell(edit self, subject: Subject, at: Int, amount: Int?) {
-  lines.save_cell(edit @real, TypedCell { subject, month: start + at, amount })
-}
-
-fn Both.change_pages(edit self, first: Int, change: fn(edit Page)) {
-  for at in first..@pages.size { change(edit @pages[at]) }
-}
-
-fn goal_of(amount: Small, due: MonthOfYear?) -> Goal {
-  if due is some(month) { :yearly(amount, month) } else { :monthly(amount) }
-}
-
-fn Both.take_step(edit self, step: Step) {
+// Makes a change and keeps the seals, as `state.change` does.
+pub fn Both.take_step(edit self, step: Step) {
   if step is :next_month | :wait(_) { return @make_change(step) }
   books = @real.books
-  pages = if reaches_back(step) { @so_far() } else { List<Page>() }
+  pages = if reaches_back(step) { @plain.so_far() } else { List<Page>() }
   @make_change(step)
-  seals.keep(edit @real.books, books, start + @present)
-  if reaches_back(step) {
-    for at in 0..@present { @hold_back(at, pages[at]) }
-  }
+  seals.keep(edit @real.books, books, @now())
+  if reaches_back(step) { @plain.keep_seals(pages) }
 }
 
 fn reaches_back(step: Step) -> Bool {
@@ -309,294 +121,264 @@ fn reaches_back(step: Step) -> Bool {
   }
 }
 
-// A sealed jar gives no more on an earlier page than it did. One that was spared there, and has
-// since been unsealed, only gives more for overspending that's new.
-fn Both.hold_back(edit self, at: Int, before: Page) {
-  for rank, was in reverse before.jars {
-    @pages[at].jars[rank].most = none
-    if @pages[@present].jar(was.id)?.is_protected == true {
-      @pages[at].jars[rank].most = was.lost
-    } else if was.lost < was.sought and was.held > 0 and not was.is_protected {
-      sought = worked_out(@pages[..at + 1], at + 1)[at].jars[rank].sought
-      @pages[at].jars[rank].most = was.lost + max(0, sought - was.sought)
-    }
+fn Both.make_change(edit self, step: Step) {
+  match step {
+    :receive(ago, amount) => @receive(@page_at(-ago), amount)
+    :receive_and_name(ago, amount, choice) => @receive_and_name(@page_at(-ago), amount, choice)
+    :hope(ahead, amount) => @hope(@page_at(ahead), amount)
+    :spend(rank, amount) => @record(@entry(0, 28, rank, amount))
+    :record(ago, day, rank, amount) => @record(@entry(ago, day, rank, amount))
+    :change_entry(from, nth, to, day, rank, amount) =>
+      @change_entry(from, nth, to, day, rank, amount)
+    :delete_entry(ago, nth) => @delete_entry(ago, nth)
+    :type_spent(ago, rank, amount) => @type_spent(@page_at(-ago), rank, amount)
+    :clear_spent(ago, rank) => @type_spent(@page_at(-ago), rank, none)
+    :move(from, to, amount) => _ = @move(@request(from, to, amount))
+    :delete_move(nth) => @delete_move(nth)
+    :check(ago, balance) => @check(@page_at(-ago), balance)
+    :type_wanted(near, rank, amount) => @type_wanted(@page_at(near), rank, amount)
+    :type_pay(near, amount) => @type_pay(@page_at(near), amount)
+    :add(amount, due, is_protected) => @add(amount, due, is_protected)
+    :change_goal(rank, amount, due) => if @has_own(rank) { @change_goal(rank, amount, due) }
+    :protect(rank) => if @has_own(rank) { @protect(rank) }
+    :promote(rank) => if rank > 0 and @has_own(rank) { @promote(rank) }
+    :remove(rank) => if @has_own(rank) { @remove(rank) }
+    :set_pay(pay) => @set_pay(pay)
+    :set_future_pay(pay) => @set_future_pay(pay)
+    :set_tax(rate) => @set_tax(rate)
+    :set_opening(amount) => @set_opening(amount)
+    :next_month => @plain.turn_page()
+    :wait(month_count) => for _ in 0..month_count { @plain.turn_page() }
   }
 }
 
-// She types more on the page at `at`, and says that it was one of the payments that she's offered.
-fn Both.name_payment(edit self, at: Int, amount: Small, place: Place) {
-  @pages[at].received += amount
-  typed = TypedCell { subject: :received(client), month: start + at, amount: @pages[at].received }
+pub fn Both.now(self) -> Month { start + @plain.present }
+
+pub fn Both.today(self) -> Date { months.date(@now(), 28) else panic("every month has one") }
+
+pub fn Both.seen(self) -> Outlook { outlook.of(@real, @now()) }
+
+// The page that's so many months from now, or the first if the budget isn't that old.
+fn Both.page_at(self, from_now: Int) -> Int { max(0, @plain.present + from_now) }
+
+fn Both.id_at(self, at: Int, rank: Rank) -> Int {
+  jars = @plain.pages[at].jars
+  jars[rank % jars.size].id
+}
+
+// Her own envelopes are all but the first and the last.
+fn Both.has_own(self, rank: Rank) -> Bool { rank < @plain.pages[@plain.present].jars.size - 2 }
+
+fn Both.save_cell(edit self, subject: Subject, at: Int, amount: Int?) {
+  lines.save_cell(edit @real, TypedCell { subject, month: start + at, amount })
+}
+
+// Income
+
+fn Both.receive(edit self, at: Int, amount: Small) {
+  @plain.pages[at].received += amount
+  @save_cell(:received(client), at, @plain.pages[at].received)
+}
+
+// She says that it was one of the payments that she's offered.
+fn Both.receive_and_name(edit self, at: Int, amount: Small, choice: Choice) {
+  if amount == 0 { return }
+  total = @plain.pages[at].received + amount
+  typed = TypedCell { subject: :received(client), month: start + at, amount: total }
   rise = payments.rise_of(@real, typed) else panic("it has gone up")
-  lines.save_cell(edit @real, typed)
+  @receive(at, amount)
 
-  owing = List
-    .filled_by(@pages.size, it => it)
-    .filter(it => it != at and @pages[it].hoped > @pages[it].received)
-  offered = if @pages[at].received > @pages[at].hoped {
-    owing
-  } else {
-    owing.filter(it => it < @present)
-  }
-
-  expect payments.months_to_offer(@real, start + @present, rise).map(it => it - start) == offered
+  offered = @plain.pages_to_offer(at)
+  expect payments.months_to_offer(@real, @now(), rise).map(it => it - start) == offered
   if offered.is_empty() { return }
 
-  due = offered[place % offered.size]
+  due = offered[choice % offered.size]
   payments.match_up(edit @real, rise, start + due)
-  for _ in 0..amount {
-    if @pages[due].hoped == @pages[due].received { break }
-    @pages[due].hoped -= 1
-    @pages[at].hoped += 1
-  }
+  @plain.name_payment(at, amount, due)
 }
 
-// The latest first, as they're listed.
-fn Page.sorted_slips(self) -> List<Slip> {
-  @slips.sorted_by(slip => (slip.day, slip.number, -slip.jar)).reversed()
+fn Both.hope(edit self, at: Int, amount: Small) {
+  @save_cell(:expected(client), at, amount)
+  @plain.pages[at].hoped = amount
+}
+
+// Spending
+
+pub fn Both.entry(self, ago: Ago, day: Day, rank: Rank, amount: Flow) -> Entry {
+  at = @page_at(-ago)
+  Entry { envelope: @id_at(at, rank), month: start + at, day, amount }
+}
+
+fn slip_of(typed: Entry, number: Int = 0) -> Slip {
+  Slip { jar: typed.envelope, amount: typed.amount, day: typed.day else 0, number }
+}
+
+fn Both.record(edit self, typed: Entry) {
+  spending.add_new(edit @real, @today(), typed)
+  @plain.add_slip(typed.month - start, slip_of(typed))
 }
 
 // Takes a slip out of a page's pile, and finds the entry that's listed in its place.
-fn Both.take_slip(edit self, at: Int, nth: Small) -> (Entry, Slip)? {
-  @pages[at].slips = @pages[at].sorted_slips()
-  if @pages[at].slips.is_empty() { return none }
-  line = nth % @pages[at].slips.size
-  (spending.listed(@real.books, start + at)[line], @pages[at].slips.remove(line))
+fn Both.take_slip(edit self, ago: Ago, nth: Small) -> (Entry, Slip)? {
+  at = @page_at(-ago)
+  if @plain.pages[at].slips.is_empty() { return none }
+  line = nth % @plain.pages[at].slips.size
+  (spending.listed(@real.books, start + at)[line], @plain.take_slip(at, line))
 }
 
 // With no `day`, it keeps its date or goes on having none.
 fn Both.change_entry(
   edit self,
-  shown: Entry,
-  take slip: Slip,
-  ago: Ago,
+  from: Ago,
+  nth: Small,
+  to: Ago,
   day: DayOfAnyMonth?,
-  place: Place,
+  rank: Rank,
   amount: Flow,
 ) {
-  var typed = Entry { ..@entry(ago, 1, place, amount), id: shown.id, day: shown.day }
+  (shown, slip) = @take_slip(from, nth) else return
+  ago = if day is none { from } else { to }
+  var typed = Entry { ..@entry(ago, 1, rank, amount), id: shown.id, day: shown.day }
   if day is some(it) { typed.day = it }
   if typed.day is none { typed.amount = amount.abs() + 1 }
   spending.save(edit @real, @today(), shown, typed)
-
-  if slip.day == 0 and day is not none {
-    @recorded += 1
-    slip.number = @recorded
-  }
-
-  (slip.jar, slip.day, slip.amount) = (typed.envelope, typed.day else 0, typed.amount)
-  edit pile = @pages[typed.month - start].slips
-  if pile.find_where(it => slip.day == 0 and it.day == 0 and it.jar == slip.jar) is some(twin) {
-    slip.amount += pile.remove(twin).amount
-  }
-
-  pile.push(slip)
+  @plain.add_slip(typed.month - start, slip_of(typed, number: slip.number))
 }
 
-fn Both.type_spent(edit self, at: Int, place: Place, typed: Int?) {
-  id = @pages[at].jars[place % @pages[at].jars.size].id
-  kept = @pages[at].slips.filter(slip => slip.jar != id or slip.day > 0)
-  others = kept.filter(slip => slip.jar == id).sum(slip => slip.amount)
-  rest = (typed else others) - others
-  if rest < 0 {
+fn Both.delete_entry(edit self, ago: Ago, nth: Small) {
+  (shown, _) = @take_slip(ago, nth) else return
+  spending.delete(edit @real.books, shown)
+}
+
+fn Both.type_spent(edit self, at: Int, rank: Rank, typed: Int?) {
+  id = @id_at(at, rank)
+  if @plain.type_spent(at, id, typed) {
+    @save_cell(:spent(id), at, typed)
+  } else {
     expect @save_cell(:spent(id), at, typed) fails :below_entries(_, _, _)
-    return
   }
-
-  @save_cell(:spent(id), at, typed)
-  @pages[at].slips = kept
-  if rest > 0 { @pages[at].slips.push(Slip { jar: id, amount: rest }) }
 }
 
-fn Both.request(self, from: Place?, to: Place?, amount: Small) -> Request {
-  ids = @pages[@present].jars.map(jar => jar.id)
-  Request { from: from.map(it => ids[it % ids.size]), to: to.map(it => ids[it % ids.size]), amount }
+// Moves and the bank
+
+pub fn Both.request(self, from: Rank?, to: Rank?, amount: Small) -> Request {
+  at = @plain.present
+  Request { from: from.map(it => @id_at(at, it)), to: to.map(it => @id_at(at, it)), amount }
 }
 
 // Returns false if it's refused.
-fn Both.carry(edit self, request: Request) -> Bool {
-  (now, before) = (start + @present, @so_far()[@present])
-  source = before.jars.first_where(jar => request.from == jar.id)
-  @pages[@present].errands.push(Errand {
-    from: request.from,
-    to: request.to,
-    amount: request.amount,
-  })
-
-  // It covers overspending if anyone else then has to give less, or the reserve was in debt.
-  tried = @so_far()[@present]
-  is_cover = (request.to is none and before.reserve < 0)
-    or tried.from_reserve < before.from_reserve
-    or before.jars.any(jar => (tried.jar(jar.id)?.lost else 0) < jar.lost)
-  is_allowed = 0 < request.amount <= (source?.held else before.reserve)
-    and request.from != request.to
-    and request.from != envelopes.tax.id
-    and not (source?.is_protected == true and is_cover)
+pub fn Both.move(edit self, request: Request) -> Bool {
+  now = @now()
+  is_allowed = @plain.carry(Errand { from: request.from, to: request.to, amount: request.amount })
   if is_allowed {
     moving.make(edit @real, now, request)
   } else {
-    _ = @pages[@present].errands.pop()
     expect moving.make(edit @real, now, request) fails _
   }
 
   is_allowed
 }
 
-fn Both.make_change(edit self, step: Step) {
-  (present, now, count) = (@present, start + @present, @pages[@present].jars.size)
-  match step {
-    :receive(ago, amount) => {
-      at = max(0, present - ago)
-      @pages[at].received += amount
-      @save_cell(:received(client), at, @pages[at].received)
-    }
-    :receive_and_name(ago, amount, place) => if amount > 0 {
-      @name_payment(max(0, present - ago), amount, place)
-    }
-    :hope(ahead, amount) => {
-      @save_cell(:expected(client), present + ahead, amount)
-      @pages[present + ahead].hoped = amount
-    }
-    :spend(place, amount) => @make_change(:record(0, 28, place, amount))
-    :record(ago, day, place, amount) => {
-      typed = @entry(ago, day, place, amount)
-      spending.add_new(edit @real, @today(), typed)
-      @recorded += 1
-      @pages[typed.month - start].slips.push(Slip {
-        jar: typed.envelope,
-        amount,
-        day,
-        number: @recorded,
-      })
-    }
-    :change_entry(from, nth, to, day, place, amount) => {
-      (shown, slip) = @take_slip(max(0, present - from), nth) else return
-      @change_entry(shown, slip, if day is none { from } else { to }, day, place, amount)
-    }
-    :delete_entry(ago, nth) => {
-      (shown, _) = @take_slip(max(0, present - ago), nth) else return
-      spending.delete(edit @real.books, shown)
-    }
-    :type_spent(ago, place, amount) => @type_spent(max(0, present - ago), place, amount)
-    :clear_spent(ago, place) => @type_spent(max(0, present - ago), place, none)
-    :carry(from, to, amount) => _ = @carry(@request(from, to, amount))
-    :take_back(nth) => if not @pages[present].errands.is_empty() {
-      line = nth % @pages[present].errands.size
-      moving.delete(edit @real.books, now, @real.books.in_month(now).moves[line].id)
-      _ = @pages[present].errands.remove(line)
-    }
-    :check(ago, balance) => {
-      at = max(0, present - ago)
-      given = balance.map(it => Signed(it))
-      if at == present {
-        expect bank.set_balance(edit @real.books, now, now, given) fails :month_not_over
-      } else {
-        bank.set_balance(edit @real.books, now, start + at, given)
-        @pages[at].bank = balance.map(it => Int(it))
-      }
-    }
-    :type_wanted(near, place, amount) => {
-      at = max(0, present + near)
-      if place >= @pages[at].jars.size - 2 { return }
-      @save_cell(:wanted(@pages[at].jars[place + 1].id), at, amount)
-      @pages[at].jars[place + 1].typed = amount.map(it => Int(it))
-    }
-    :type_pay(near, amount) => {
-      at = max(0, present + near)
-      @save_cell(:pay, at, amount)
-      @pages[at].typed_pay = amount.map(it => Int(it))
-    }
-    :add(amount, due, is_protected) => {
-      jar = Jar { id: @real.next_id, amount, due: due.map(it => Int(it)), is_protected }
-      @change_pages(present, page => page.jars.insert(count - 1, jar))
-      envelope = Envelope { id: 0, name: "", goal: goal_of(amount, due), is_protected }
-      planning.add_envelope(edit @real, now, envelope)
-    }
-    :change_goal(place, amount, due) => if place < count - 2 {
-      shown = @real.books.rules_in(now).envelopes[place]
-      changed = Envelope { ..shown, goal: goal_of(amount, due) }
-      planning.update_envelope(edit @real.books, now, shown, changed)
-      @change_pages(present, page => {
-        page.jars[place + 1] = Jar { ..page.jars[place + 1], amount, due: due.map(it => Int(it)) }
-      })
-    }
-    :protect(place) => if place < count - 2 {
-      is_protected = not @pages[present].jars[place + 1].is_protected
-      shown = @real.books.rules_in(now).envelopes[place]
-      planning.update_envelope(edit @real.books, now, shown, Envelope { ..shown, is_protected })
-      @change_pages(present, page => page.jars[place + 1].is_protected = is_protected)
-    }
-    :promote(place) => if 1 <= place < count - 2 {
-      ids = @real.books.rules_in(now).envelopes.map(it => it.id)
-      drag = sortable.plan([ids], ids[place], sortable.Place { list: 0, index: place - 1 })
-        else panic("it's in the list")
-      planning.reorder_envelope(edit @real.books, now, drag)
-      @change_pages(present, page => page.jars.swap(place, place + 1))
-    }
-    :remove(place) => if place < count - 2 {
-      jar = @pages[present].jars[place + 1]
-      if @pages[present].slips.any(slip => slip.jar == jar.id) {
-        expect planning.remove_envelope(edit @real.books, now, jar.id) fails :has_spending
-      } else if @pages[present].errands.any(it => it.from == jar.id or it.to == jar.id) {
-        expect planning.remove_envelope(edit @real.books, now, jar.id) fails :has_move
-      } else {
-        planning.remove_envelope(edit @real.books, now, jar.id)
-        @change_pages(present, page => _ = page.jars.remove(place + 1))
-      }
-    }
-    :set_pay(pay) => {
-      planning.set_pay(edit @real.books, now, pay)
-      @change_pages(present, page => (page.usual_pay, page.typed_pay) = (pay, none))
-    }
-    :set_future_pay(pay) => {
-      planning.set_future_pay(edit @real.books, now, pay)
-      @change_pages(present + 1, page => (page.usual_pay, page.typed_pay) = (pay, none))
-    }
-    :set_tax(rate) => {
-      chosen = Settings { ..settings.of(@real, now), tax_rate: rate }
-      settings.apply(edit @real, now, chosen)
-      @change_pages(present, page => page.rate = rate)
-    }
-    :set_opening(amount) => {
-      settings.apply(edit @real, now, Settings {
-        ..settings.of(@real, now),
-        opening_reserve: amount,
-      })
+fn Both.delete_move(edit self, nth: Small) {
+  (now, at) = (@now(), @plain.present)
+  if @plain.pages[at].errands.is_empty() { return }
+  line = nth % @plain.pages[at].errands.size
+  moving.delete(edit @real.books, now, @real.books.in_month(now).moves[line].id)
+  _ = @plain.pages[at].errands.remove(line)
+}
 
-      @pages[0].first_reserve = amount
-    }
-    :next_month => {
-      @pages.push(@pages[@pages.size - 1])
-      @present += 1
-    }
-    :wait(month_count) => for _ in 0..month_count { @take_step(:next_month) }
+fn Both.check(edit self, at: Int, balance: Balance?) {
+  (now, given) = (@now(), balance.map(it => Signed(it)))
+  if at == @plain.present {
+    expect bank.set_balance(edit @real.books, now, now, given) fails :month_not_over
+  } else {
+    bank.set_balance(edit @real.books, now, start + at, given)
+    @plain.pages[at].bank = balance.map(it => Int(it))
   }
 }
 
-fn after(steps: [Step]) -> Both {
-  rules = Rules { pay: 150, tax_rate: 25, envelopes: [] }
-  var real = Budget {
-    books: Books { start, opening_reserve, opening_tax, rules },
-    horizon: 4,
-    cushion: 20,
-  }
+// Envelopes. A page has Tax's jar above her own, so each of those is at `rank + 1`.
 
-  real.add_client("Harbor")
-  jars: List<Jar> = [
-    Jar { id: envelopes.tax.id, is_protected: true },
-    Jar { id: envelopes.spare.id },
-  ]
-  var both = Both {
-    real,
-    pages: List.filled(1 + pages_ahead, Page { jars, rate: 25, usual_pay: 150 }),
-  }
+fn Both.type_wanted(edit self, at: Int, rank: Rank, amount: Small?) {
+  if rank >= @plain.pages[at].jars.size - 2 { return }
+  @save_cell(:wanted(@plain.pages[at].jars[rank + 1].id), at, amount)
+  @plain.pages[at].jars[rank + 1].typed = amount.map(it => Int(it))
+}
 
-  first_steps = [
-    Step.add(50, none, false), :add(190, 7, false), :add(40, none, true), :add(30, none, false),
-  ]
-  for step in first_steps { both.take_step(step) }
-  for step in steps { both.take_step(step) }
-  both
+fn goal_of(amount: Small, due: MonthOfYear?) -> Goal {
+  if due is some(month) { :yearly(amount, month) } else { :monthly(amount) }
+}
+
+fn Both.add(edit self, amount: Small, due: MonthOfYear?, is_protected: Bool) {
+  jar = Jar { id: @real.next_id, amount, due: due.map(it => Int(it)), is_protected }
+  @plain.from_now_on(page => page.jars.insert(page.jars.size - 1, jar))
+  envelope = Envelope { id: 0, name: "", goal: goal_of(amount, due), is_protected }
+  planning.add_envelope(edit @real, @now(), envelope)
+}
+
+fn Both.change_goal(edit self, rank: Rank, amount: Small, due: MonthOfYear?) {
+  shown = @real.books.rules_in(@now()).envelopes[rank]
+  changed = Envelope { ..shown, goal: goal_of(amount, due) }
+  planning.update_envelope(edit @real.books, @now(), shown, changed)
+  @plain.from_now_on(page => {
+    page.jars[rank + 1] = Jar { ..page.jars[rank + 1], amount, due: due.map(it => Int(it)) }
+  })
+}
+
+fn Both.protect(edit self, rank: Rank) {
+  is_protected = not @plain.pages[@plain.present].jars[rank + 1].is_protected
+  shown = @real.books.rules_in(@now()).envelopes[rank]
+  planning.update_envelope(edit @real.books, @now(), shown, Envelope { ..shown, is_protected })
+  @plain.from_now_on(page => page.jars[rank + 1].is_protected = is_protected)
+}
+
+fn Both.promote(edit self, rank: Rank) {
+  ids = @real.books.rules_in(@now()).envelopes.map(it => it.id)
+  drag = sortable.plan([ids], ids[rank], sortable.Place { list: 0, index: rank - 1 })
+    else panic("it's in the list")
+  planning.reorder_envelope(edit @real.books, @now(), drag)
+  @plain.from_now_on(page => page.jars.swap(rank, rank + 1))
+}
+
+fn Both.remove(edit self, rank: Rank) {
+  (now, id) = (@now(), @plain.pages[@plain.present].jars[rank + 1].id)
+  match @plain.remove_jar(rank + 1) {
+    :done => planning.remove_envelope(edit @real.books, now, id)
+    :has_slip => {
+      expect planning.remove_envelope(edit @real.books, now, id) fails :has_spending
+    }
+    :has_errand => {
+      expect planning.remove_envelope(edit @real.books, now, id) fails :has_move
+    }
+  }
+}
+
+// Pay and settings
+
+fn Both.type_pay(edit self, at: Int, amount: Small?) {
+  @save_cell(:pay, at, amount)
+  @plain.pages[at].typed_pay = amount.map(it => Int(it))
+}
+
+fn Both.set_pay(edit self, pay: Small) {
+  planning.set_pay(edit @real.books, @now(), pay)
+  @plain.set_pay(@plain.present, pay)
+}
+
+fn Both.set_future_pay(edit self, pay: Small) {
+  planning.set_future_pay(edit @real.books, @now(), pay)
+  @plain.set_pay(@plain.present + 1, pay)
+}
+
+fn Both.set_tax(edit self, rate: Rate) {
+  settings.apply(edit @real, @now(), Settings { ..settings.of(@real, @now()), tax_rate: rate })
+  @plain.from_now_on(page => page.rate = rate)
+}
+
+fn Both.set_opening(edit self, amount: Small) {
+  chosen = Settings { ..settings.of(@real, @now()), opening_reserve: amount }
+  settings.apply(edit @real, @now(), chosen)
+  @plain.pages[0].first_reserve = amount
 }
 
 // The reserve, and then each envelope's id, what it asked for and what it has left.
@@ -622,27 +404,65 @@ fn expect_same_list(books: Books, statement: Statement, page: Page) {
 }
 
 fn expect_same_books(both: Both) {
-  (seen, so_far) = (both.seen(), both.so_far())
+  (seen, so_far) = (both.seen(), both.plain.so_far())
   expect seen.actual.map(real_figures) == so_far.map(plain_figures)
   expect seen.actual.map(it => it.unexplained) == so_far.map(it => it.unexplained)
 
-  page = so_far[both.present]
-  (reserve, tax) = (page.reserve, page.jars[0].held)
-  bills = page.jars.filter(jar => jar.due is not none).sum(jar => jar.held)
-  everyday = page.jars[1..].filter(jar => jar.due is none).sum(jar => jar.held)
-  money = so_far[0].first_reserve
-    + opening_tax
-    + so_far.sum(it => it.received - it.jars.sum(jar => jar.spent) + it.unexplained)
-  available = (money - tax - bills).clamp(0, everyday)
+  Totals { reserve, tax, bills, everyday, money, available } = both.plain.totals()
   expect seen.today == Today { reserve, tax, bills, everyday, money, available }
 
-  for at, it in both.pages {
+  for at, it in both.plain.pages {
     expect both.real.expected_from(start + at, client) == it.hoped
   }
 
   for at, statement in seen.actual { expect_same_list(both.real.books, statement, so_far[at]) }
   expect ([seen.month_end] + seen.coming[..pages_ahead]).map(real_figures)
-    == worked_out(both.pages, both.present)[both.present..].map(plain_figures)
+    == both.plain.forecast().map(plain_figures)
+}
+
+// What an envelope gave to cover overspending in each month so far.
+fn losses(seen: Outlook, id: Int) -> List<Int> {
+  seen.actual.map(it => it.closing.pots.sum(pot => if pot.envelope.id == id {
+    max(0, -pot.net_raids)
+  } else {
+    0
+  }))
+}
+
+// What no move may change: the earlier months, her money in all, and this month's pay, filling and
+// spending.
+fn expect_only_moved(before: Outlook, seen: Outlook) {
+  (was, it) = (before.this_month(), seen.this_month())
+  expect seen.actual[..seen.actual.size - 1] == before.actual[..before.actual.size - 1]
+  expect seen.today.money == before.today.money and (it.pay, it.tax) == (was.pay, was.tax)
+  expect it.closing.pots.map(pot => (pot.added, pot.spent))
+    == was.closing.pots.map(pot => (pot.added, pot.spent))
+}
+
+fn gap_told(both: Both) -> Gap? {
+  for warning in warnings.of(both.seen(), both.real.cushion) {
+    if warning is :pay_will_be_too_low(gap) { return gap }
+  }
+
+  none
+}
+
+fn shortfall_told(both: Both) -> Shortfall? {
+  for warning in warnings.of(both.seen(), both.real.cushion) {
+    if warning is :money_missing(short) { return short }
+  }
+
+  none
+}
+
+fn plain_gap(both: Both) -> Gap? {
+  (at, pay, missing) = try both.plain.first_unfilled(both.real.horizon)
+  Gap { month: start + at, pay, missing }
+}
+
+fn plain_shortfall(page: Page) -> Shortfall? {
+  (amount, tax) = try page.lacking()
+  Shortfall { amount, tax }
 }
 
 test "every month's balances and the forecast are the plain budget's" (steps: Steps) {
@@ -672,9 +492,9 @@ test "the balances are the plain budget's however a bill's month changes, and ea
 ) {
   var both = after([:set_pay(100)])
   for (due, spent) in year {
-    before = both.seen().actual[..both.present].map(real_figures)
+    before = both.seen().actual[..both.plain.present].map(real_figures)
     both.take_step(:change_goal(0, 190, due))
-    expect both.seen().actual[..both.present].map(real_figures) == before
+    expect both.seen().actual[..both.plain.present].map(real_figures) == before
     for step in [Step.receive(0, 150), :record(0, 1, 1, spent)] { both.take_step(step) }
     expect_same_books(both)
     both.take_step(:next_month)
@@ -705,13 +525,13 @@ test "a bill that's paid in full takes nothing more until its month is over, whi
 
 // Few of all the steps bear on a seal, so these are drawn by themselves.
 type Correction =
-  | seal(Place)
-  | type_spent(Ago, Place, Small)
-  | entry(Ago, Place, Flow)
-  | change_entry(Ago, Small, Ago, Place, Flow)
+  | seal(Rank)
+  | type_spent(Ago, Rank, Small)
+  | entry(Ago, Rank, Flow)
+  | change_entry(Ago, Small, Ago, Rank, Flow)
   | delete(Ago, Small)
-  | carry(Place?, Place?, Small)
-  | take_back(Small)
+  | move(Rank?, Rank?, Small)
+  | delete_move(Small)
   | bank(Ago, Balance?)
   | pay(Ago, Small)
   | opening(Small)
@@ -721,28 +541,19 @@ type Corrections = List<Correction> where it.size <= 100
 
 fn step_of(correction: Correction) -> Step {
   match correction {
-    :seal(place) => :protect(place % 4)
-    :type_spent(ago, place, amount) => :type_spent(ago % 3, place, amount)
-    :entry(ago, place, amount) => :record(ago % 3, 1, place, amount)
-    :change_entry(from, nth, to, place, amount) =>
-      :change_entry(from % 3, nth, to % 3, 1, place, amount)
+    :seal(rank) => :protect(rank % 4)
+    :type_spent(ago, rank, amount) => :type_spent(ago % 3, rank, amount)
+    :entry(ago, rank, amount) => :record(ago % 3, 1, rank, amount)
+    :change_entry(from, nth, to, rank, amount) =>
+      :change_entry(from % 3, nth, to % 3, 1, rank, amount)
     :delete(ago, nth) => :delete_entry(ago % 3, nth)
-    :carry(from, to, amount) => :carry(from, to, amount % 60)
-    :take_back(nth) => :take_back(nth)
+    :move(from, to, amount) => :move(from, to, amount % 60)
+    :delete_move(nth) => :delete_move(nth)
     :bank(ago, balance) => :check(ago % 3, balance)
     :pay(ago, amount) => :type_pay(-(ago % 3), amount)
     :opening(amount) => :set_opening(amount)
     :next_month => :next_month
   }
-}
-
-// What an envelope gave to cover overspending in each month so far.
-fn losses(seen: Outlook, id: Int) -> List<Int> {
-  seen.actual.map(it => it.closing.pots.sum(pot => if pot.envelope.id == id {
-    max(0, -pot.net_raids)
-  } else {
-    0
-  }))
 }
 
 test "nothing that she types takes another cent from a sealed envelope, and a seal changes no past month" (
@@ -759,8 +570,8 @@ test "nothing that she types takes another cent from a sealed envelope, and a se
     }
 
     if correction is :seal(_) {
-      expect seen.actual[..both.present].map(real_figures)
-        == before.actual[..both.present].map(real_figures)
+      expect seen.actual[..both.plain.present].map(real_figures)
+        == before.actual[..both.plain.present].map(real_figures)
     }
 
     expect_same_books(both)
@@ -769,22 +580,14 @@ test "nothing that she types takes another cent from a sealed envelope, and a se
   expect backup.read(json.encode(both.real)) == both.real
 }
 
-// Whether the plain budget can draw `pay` in each of the next months, if everyone pays.
-fn lasts(both: Both, pay: Int, month_count: Int) -> Bool {
-  next = both.present + 1
-  var pages = both.pages[..next + month_count].map(page => page)
-  for at in next..pages.size { pages[at].typed_pay = pay }
-  worked_out(pages, both.present)[next..].all(page => page.reserve >= both.real.cushion)
-}
-
 test "the steady pay lasts in the plain budget, and a cent more first fails in the month named" (
   steps: Steps,
 ) {
   both = after(steps)
-  steady = both.seen().steady
-  expect lasts(both, steady.pay, both.real.horizon) == not steady.is_short
-  expect lasts(both, steady.pay + 1, steady.limit)
-    and not lasts(both, steady.pay + 1, steady.limit + 1)
+  (steady, cushion) = (both.seen().steady, both.real.cushion)
+  expect both.plain.lasts(steady.pay, both.real.horizon, cushion) == not steady.is_short
+  expect both.plain.lasts(steady.pay + 1, steady.limit, cushion)
+    and not both.plain.lasts(steady.pay + 1, steady.limit + 1, cushion)
 }
 
 test "taking any pay from next month leaves today as it was" (steps: Steps, pay: Small) {
@@ -798,7 +601,7 @@ test "taking the steady pay doesn't move it, and only a cent more brings a warni
   var both = after(steps)
   steady = both.seen().steady
   for more in 0..=1 {
-    planning.set_future_pay(edit both.real.books, start + both.present, steady.pay + more)
+    planning.set_future_pay(edit both.real.books, both.now(), steady.pay + more)
     seen = both.seen()
     expect seen.steady == steady
     expect warnings.of(seen, both.real.cushion)
@@ -810,89 +613,44 @@ test "taking the steady pay doesn't move it, and only a cent more brings a warni
 test "the preview of an entry shows what it then does to each balance" (
   steps: Steps,
   ago: Ago,
-  place: Place,
+  rank: Rank,
   amount: Flow,
 ) {
   var both = after(steps)
-  before = both.so_far()[both.present]
-  typed = both.entry(ago, 1, place, amount)
+  before = both.plain.this_month()
+  typed = both.entry(ago, 1, rank, amount)
   (id, promised) = (typed.envelope, preview.of_entry(both.real, both.today(), none, typed))
 
-  both.take_step(:record(ago, 1, place, amount))
+  both.take_step(:record(ago, 1, rank, amount))
   expect promised.effects.map(it => (it.id, it.before, it.after))
-    == changes_between(before, both.so_far()[both.present], [id])
-}
-
-fn changes_between(before: Page, page: Page, named: [Int?]) -> List<(Int?, Int, Int)> {
-  var changes = List<(Int?, Int, Int)>()
-  for at, jar in before.jars {
-    if named.has(jar.id) or jar.held != page.jars[at].held {
-      changes.push((jar.id, jar.held, page.jars[at].held))
-    }
-  }
-
-  if named.has(none) or page.reserve != before.reserve {
-    changes.push((none, before.reserve, page.reserve))
-  }
-
-  changes
-}
-
-// What no move may change: the earlier months, her money in all, and this month's pay, filling and
-// spending.
-fn expect_only_moved(before: Outlook, seen: Outlook) {
-  (was, it) = (before.this_month(), seen.this_month())
-  expect seen.actual[..seen.actual.size - 1] == before.actual[..before.actual.size - 1]
-  expect seen.today.money == before.today.money and (it.pay, it.tax) == (was.pay, was.tax)
-  expect it.closing.pots.map(pot => (pot.added, pot.spent))
-    == was.closing.pots.map(pot => (pot.added, pot.spent))
+    == both.plain.this_month().changes_since(before, [id])
 }
 
 test "a move between any two places does what its preview showed, and nothing else" (
   corrections: Corrections,
-  place: Place,
+  rank: Rank,
   spent: Small,
   amount: Small,
 ) {
-  base = after([Step.wait(2)] + corrections.map(step_of) + [Step.spend(place, spent)])
-  (now, before, seen) = (start + base.present, base.so_far()[base.present], base.seen())
-  places: List<Place?> = [none, 0, 1, 2, 3, 4, 5]
-  for from in places {
-    for to in places {
+  base = after([Step.wait(2)] + corrections.map(step_of) + [Step.spend(rank, spent)])
+  (now, before, seen) = (base.now(), base.plain.this_month(), base.seen())
+  ranks: List<Rank?> = [none, 0, 1, 2, 3, 4, 5]
+  for from in ranks {
+    for to in ranks {
       var both = copy base
       request = both.request(from, to, amount % 60)
-      if not both.carry(request) {
+      if not both.move(request) {
         expect preview.of_move(base.real, now, request) fails _
         continue
       }
 
-      (promised, page) = (preview.of_move(base.real, now, request), both.so_far()[both.present])
+      (promised, page) = (preview.of_move(base.real, now, request), both.plain.this_month())
       expect promised.effects.map(it => (it.id, it.before, it.after))
-        == changes_between(before, page, [request.from, request.to])
-      expect promised.shortfall == lacking(page)
+        == page.changes_since(before, [request.from, request.to])
+      expect promised.shortfall == plain_shortfall(page)
       expect_only_moved(seen, both.seen())
     }
   }
-}
-
-// The first month of her plan in which the jars ask for more than the pay.
-fn plain_gap(both: Both) -> Gap? {
-  pages = worked_out(both.pages, both.present)
-  for at in both.present + 1..=both.present + both.real.horizon {
-    (pay, asked) =
-      (pages[at].typed_pay else pages[at].usual_pay, pages[at].jars.sum(jar => jar.asked))
-    if asked > pay { return Gap { month: start + at, pay, missing: asked - pay } }
-  }
-
-  none
-}
-
-fn gap_told(both: Both) -> Gap? {
-  for warning in warnings.of(both.seen(), both.real.cushion) {
-    if warning is :pay_will_be_too_low(gap) { return gap }
-  }
-
-  none
 }
 
 test "she's told the first month in which a pay can't fill her envelopes" (
@@ -906,40 +664,17 @@ test "she's told the first month in which a pay can't fill her envelopes" (
   expect gap_told(both) == plain_gap(both) and tried == plain_gap(both)
 }
 
-// Puts all her money back in the sealed jars, with tax first, and counts what they then lack.
-fn lacking(page: Page) -> Shortfall? {
-  var left = page.reserve + page.jars.sum(jar => jar.held), short = Shortfall { amount: 0, tax: 0 }
-  for jar in page.jars.filter(it => it.is_protected) {
-    for _ in 0..jar.held {
-      left -= 1
-      if left >= 0 { continue }
-      short.amount += 1
-      if jar.id == envelopes.tax.id { short.tax += 1 }
-    }
-  }
-
-  if short.amount > 0 { short } else { none }
-}
-
-fn shortfall_told(both: Both) -> Shortfall? {
-  for warning in warnings.of(both.seen(), both.real.cushion) {
-    if warning is :money_missing(short) { return short }
-  }
-
-  none
-}
-
 test "she's told just how much tax and protected money isn't there" (
   steps: Steps,
   opening: Small,
-  place: Place,
+  rank: Rank,
   amount: Small,
 ) {
   var both = after([Step.set_opening(opening), :receive(0, 200)] + steps)
   for _ in 0..3 {
-    promised = preview.of_entry(both.real, both.today(), none, both.entry(0, 28, place, amount))
-    both.take_step(:spend(place, amount))
-    expect shortfall_told(both) == lacking(both.so_far()[both.present])
+    promised = preview.of_entry(both.real, both.today(), none, both.entry(0, 28, rank, amount))
+    both.take_step(:spend(rank, amount))
+    expect shortfall_told(both) == plain_shortfall(both.plain.this_month())
     expect promised.shortfall == shortfall_told(both)
   }
 }
