@@ -197,8 +197,8 @@ pub fn Page.sorted_slips(self) -> List<Slip> {
   @slips.sorted_by(slip => (slip.day, slip.number, -slip.jar)).reversed()
 }
 
-// How much tax and protected money isn't there, and how much of that is tax. This puts all her money
-// back in the protected jars, with tax first, and counts what they then lack.
+// How much tax and protected money isn't there, and how much of that is tax. This puts all her
+// money back in the protected jars, with tax first, and counts what they then lack.
 pub fn Page.lacking(self) -> (Int, Int)? {
   var left = @reserve + @jars.sum(jar => jar.held), short = 0, short_of_tax = 0
   for jar in @jars.filter(it => it.is_protected) {
@@ -222,7 +222,10 @@ pub fn Page.changes_since(self, before: Page, named: [Int?]) -> List<(Int?, Int,
     }
   }
 
-  if named.has(none) or @reserve != before.reserve { changes.push((none, before.reserve, @reserve)) }
+  if named.has(none) or @reserve != before.reserve {
+    changes.push((none, before.reserve, @reserve))
+  }
+
   changes
 }
 
