@@ -113,8 +113,6 @@ spec fn are_as_booked(books: Books, month: Month, pots: [Pot]) -> Bool {
 proof fn matches_books(books: Books, next_id: Int, month: Month, statement: Statement) {
   require books.has_sound_ids(next_id) and accounts.is_kept_in(books, month, statement)
   claim are_as_booked(books, month, statement.closing.pots)
-
-  prove ledger.have_distinct_ids(statement.closing.pots)
 }
 
 proof fn carries_on(books: Books, month: Month, before: [Pot], pot: Pot) {

@@ -132,6 +132,9 @@ pub proof fn does_no_harm(before: Books, after: Books, now: Month) {
       (accounts.of(after, now).statements, accounts.of(before, now).statements, now - before.start)
     account_lemmas.has_statements(after, before, now, theirs)
     prove accounts.is_kept_in(after, now, ours[at]) and accounts.is_kept_in(before, now, theirs[at])
+
+    // Both sheets have the same spending, since it's added up from the same entries.
+    prove identical(after.in_month(now).spent(), before.in_month(now).spent())
     ledger.spends_alike(ours[at], theirs[at])
   }
 }
