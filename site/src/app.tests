@@ -16,6 +16,34 @@ test "a first visit shows the sample" {
   expect tab.texts(css(".checks strong")) == ["Unexplained: $23.40 missing"]
 }
 
+test "the example in README.md gives the figures that it says" {
+  tab = open_tab("/")
+  tab.click("Start your own")
+  for (field, text) in [
+    ("Starting reserve", "6000"),
+    ("Monthly pay", "2000"),
+    ("Tax rate", "25"),
+    ("Cushion", "500"),
+    ("Look ahead", "6 months"),
+  ] {
+    tab.type(field, text)
+  }
+
+  tab.click("Start")
+  today = "$2,000.00 $2,000.00 $0.00 $0.00 $4,000.00 $6,000.00"
+  expect todays_figures(tab) == today and steady_pay(tab) == "$583.33"
+
+  type_in_cell(tab, "Expected: My first client", "Jun", "12000")
+  expect steady_pay(tab) == "$1,750.00" and tab.texts(css(".limit mark")) == ["May 2027"]
+  expect todays_figures(tab) == today
+  expect tab.texts(css(".alerts li"))
+    == ["At the pay that you've planned, the reserve is below its cushion in May 2027."]
+
+  tab.click("Draw this from April")
+  expect tab.is_visible("Your pay is $2,000.00 this month, and $1,750.00 in April.")
+  expect tab.count(css(".alerts li")) == 0
+}
+
 test "today's money adds up, and leaves out what's only expected" {
   // She began with 5,000, has received 4,800 and has spent 1,770.25.
   expect todays_figures(open_with(small_budget()))
