@@ -61,10 +61,8 @@ pub fn field_of(column: Size) -> Text { "m{column}" }
 pub fn column_of(field: Str) -> Size? { Size.of(try (try field.strip_prefix("m")).to_int()) }
 
 pub fn row_of<S: Owned + Copy>(line: Line) -> Row<Figure<S>> {
-  [m0, m1, m2, m3, m4, m5, m6, m7, m8, m9, m10, m11] = line.cells.map(cell => Figure<S> {
-    cents: cents_in(cell),
-  }) else panic("a line has twelve cells")
-
+  figures = line.cells.map(cell => Figure<S> { cents: cents_in(cell) })
+  [m0, m1, m2, m3, m4, m5, m6, m7, m8, m9, m10, m11] = figures else panic("a line has twelve cells")
   Row { id: line.subject.key(), name: line.name, m0, m1, m2, m3, m4, m5, m6, m7, m8, m9, m10, m11 }
 }
 

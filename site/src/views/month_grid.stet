@@ -23,6 +23,7 @@ pub view MonthGrid(label: Str, shown: List<Line>, first: Month, is_signed: Bool 
   }
 }
 
+// `sign` is only there to give its type.
 view Spreadsheet<S: Sign + Owned + Copy>(sign: S, label: Str, shown: List<Line>, first: Month) {
   var was_refused = false
 
