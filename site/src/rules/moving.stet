@@ -133,8 +133,15 @@ pub proof fn does_no_harm(before: Books, after: Books, now: Month) {
     account_lemmas.has_statements(after, before, now, theirs)
     prove accounts.is_kept_in(after, now, ours[at]) and accounts.is_kept_in(before, now, theirs[at])
 
+    // Both begin this month with the same money, so they pay the same.
+    carried = accounts.carried_into(before, theirs, at)
+    prove accounts.settles_to(before, now, now, carried, theirs[at])
+    prove accounts.settles_to(after, now, now, carried, ours[at])
+
     // Both sheets have the same spending, since it's added up from the same entries.
     prove identical(after.in_month(now).spent(), before.in_month(now).spent())
+    prove identical(ours[at].sheet.spent, after.in_month(now).spent())
+    prove identical(theirs[at].sheet.spent, before.in_month(now).spent())
     ledger.spends_alike(ours[at], theirs[at])
   }
 }
